@@ -1,0 +1,3 @@
+view Page() {
+  <h1>"Inventing Market Day"</h1>
+}
