@@ -1,0 +1,101 @@
+// One person's day on the road: out along a route, a stay at its end, and perhaps back again.
+import ./calendar
+import ./grid { Cell }
+import ./route { Route }
+
+pub type Stage = waiting | outbound | stopped | homeward | home
+
+pub data Step { from: Cell, to: Cell, began: Int, ends: Int }
+
+// `at` and `last` are positions in the route: the cell that the walker is in or is stepping into,
+// and the one where they will stop. Nothing changes before the minute `due`. Someone with no
+// `turns_back` time spends the night where they stop.
+pub type Journey {
+  pub readonly route: Route,
+  pub readonly stage: Stage,
+  pub readonly turns_back: Int?,
+  at: Size = 0,
+  last: Size,
+  due: Int,
+}
+  claim @at <= @last <= @route.paces.size
+
+pub fn Journey.new(route: Route, sets_out: Int, turns_back: Int?) -> Journey {
+  Journey { route, stage: :waiting, turns_back, last: route.paces.size, due: sets_out }
+}
+
+pub fn Journey.at_home(place: Cell) -> Journey {
+  Journey {
+    route: Route.nowhere(place),
+    stage: :home,
+    turns_back: none,
+    last: 0,
+    due: calendar.dawn,
+  }
+}
+
+pub fn Journey.place(self) -> Cell { @route.cells[@at] }
+
+// Where the day is spent, which is short of the route's end if the walker broke off.
+pub fn Journey.stopping_place(self) -> Cell { @route.cells[@last] }
+
+// All the walking that's planned, including any way back.
+pub fn Journey.planned_minutes(self) -> Int {
+  if @turns_back is none { @route.minutes() } else { 2 * @route.minutes() }
+}
+
+pub fn Journey.is_abroad(self) -> Bool { @stage is :outbound | :stopped | :homeward }
+
+// The step that's under way, if there is one.
+pub fn Journey.step(self) -> Step? {
+  (from, pace) = match @stage {
+    :outbound => (@route.cells[@at - 1], @route.paces[@at - 1])
+    :homeward => (@route.cells[@at + 1], @route.paces[@at])
+    else => return none
+  }
+
+  Step { from, to: @place(), began: @due - pace, ends: @due }
+}
+
+// Gives up the rest of the way out, and stops where the present step ends.
+pub fn Journey.break_off(edit self) {
+  if @stage == :outbound { @last = @at }
+}
+
+// Does whatever is due by this minute, and returns the step that it began, if any.
+pub fn Journey.advance(edit self, minute: Int) -> Step? {
+  claim grid.distance(old @place(), @place()) <= 1
+  claim identical(@route, old @route) and @turns_back == old @turns_back
+
+  if minute < @due { return none }
+  match @stage {
+    :waiting | :outbound => @go_on()
+    :stopped | :homeward if @turns_back is not none => @go_back()
+    else => {}
+  }
+
+  @step()
+}
+
+fn Journey.go_on(edit self) {
+  if @at == @last {
+    @stage = :stopped
+    if @turns_back is some(minute) { @due = max(@due, minute) }
+    return
+  }
+
+  @stage = :outbound
+  @due += @route.paces[@at]
+  @at += 1
+}
+
+fn Journey.go_back(edit self) {
+  if @at == 0 {
+    @stage = :home
+    return
+  }
+
+  @stage = :homeward
+  @at -= 1
+  @due += @route.paces[@at]
+}
