@@ -1,0 +1,170 @@
+// Farmers and peddlers. Other modules can read a Person, but can only change one through the
+// functions here, so these rules hold whatever the rest of the world gets up to.
+import ./calendar { Weekday, hour }
+import ./grid { Cell }
+import ./journey { Journey, Step }
+import ./land { Land }
+import ./memory { Memory, Note, PersonId, Worth }
+import ./route { Route }
+
+// `range` is the most minutes of walking in a day, which for a farmer include the way home.
+pub table Role | range: Size {
+  farmer       | 6 * hour
+  peddler      | 5 * hour
+}
+
+pub const full_basket = 12
+const full_pack = 24
+
+pub data Goods { eggs: Size, cloth: Size }
+
+// A rambler has no destination. Anyone else who goes out is following one of their notes.
+pub type Errand = rest | ramble | follow(Note)
+
+// `deals` counts today's trades, and `company` is the largest crowd that they've stood in today.
+pub type Person {
+  pub readonly id: PersonId,
+  pub readonly role: Role,
+  pub readonly goods: Goods,
+  pub readonly memory: Memory = Memory(),
+  pub readonly errand: Errand = :rest,
+  pub readonly journey: Journey,
+  pub readonly deals: Size = 0,
+  company: Size = 0,
+}
+  // Nobody ever has a plan to walk beyond their range.
+  claim @journey.planned_minutes() <= @role.range
+
+pub fn Person.new(id: PersonId, role: Role, place: Cell, eggs: Size = 0) -> Person {
+  claim result.memory.notes.is_empty()
+
+  goods = Goods { eggs, cloth: if role == :peddler { full_pack } else { 0 } }
+  Person { id, role, goods, journey: Journey.at_home(place) }
+}
+
+pub fn Person.place(self) -> Cell { @journey.place() }
+
+// Where they woke up, which for a farmer is always their village.
+pub fn Person.lodging(self) -> Cell { @journey.route.cells[0] }
+
+pub fn Role.one_way_range(self) -> Size {
+  if self == :farmer { @range / 2 } else { @range }
+}
+
+// ## Walking
+
+// Takes up a suggested errand by a suggested way, as far as range and rivers allow. It returns
+// false for a note that isn't their own, or a way that doesn't get there.
+pub fn Person.set_out(edit self, land: Land, errand: Errand, way: [Cell], minute: Int) -> Bool {
+  claim if result {
+    @errand == errand and @journey.route.suits(land)
+  } else {
+    identical(self, old self)
+  }
+
+  claim if result and errand is :follow(_) { @memory.knows(@journey.route.end()) }
+  claim @place() == old @place() and @goods == old @goods and identical(@memory, old @memory)
+
+  route = Route.along(land, @place(), way, @role.one_way_range())
+  if errand is :follow(note) and not (@memory.notes.has(note) and route.end() == note.place) {
+    return false
+  }
+
+  // Farmers drift home over an hour, so that they don't all walk on the same spot.
+  turns_back = if @role == :farmer { some(calendar.closing_time + @id % 12 * 5) } else { none }
+  @journey = if errand == :rest {
+    Journey.at_home(@place())
+  } else {
+    Journey(route, minute, turns_back)
+  }
+
+  @errand = errand
+  true
+}
+
+pub fn Person.walk(edit self, minute: Int) -> Step? {
+  claim identical(self, Person { ..old self, journey: @journey })
+
+  @journey.advance(minute)
+}
+
+pub fn Person.break_off(edit self) { @journey.break_off() }
+
+pub fn Person.forget(edit self, is_useless: fn(Cell) -> Bool) { @memory.forget(is_useless) }
+
+// ## Meeting
+
+// Swaps `price` eggs for one length of cloth, and returns whether that could be done.
+pub fn trade(edit buyer: Person, edit seller: Person, price: Size) -> Bool {
+  spec both_stopped = old buyer.journey.stage == :stopped and old seller.journey.stage == :stopped
+  spec are_together = both_stopped and old buyer.place() == old seller.place()
+  spec can_pay = 1 <= price <= old buyer.goods.eggs and old seller.goods.cloth >= 1
+  claim result == (are_together and can_pay)
+  claim if result {
+    buyer.goods.eggs == old buyer.goods.eggs - price
+      and buyer.goods.cloth == old buyer.goods.cloth + 1
+  } else {
+    identical(buyer, old buyer) and identical(seller, old seller)
+  }
+
+  // Whatever one of them gives up, the other gets.
+  claim buyer.goods.eggs + seller.goods.eggs == old buyer.goods.eggs + old seller.goods.eggs
+  claim buyer.goods.cloth + seller.goods.cloth == old buyer.goods.cloth + old seller.goods.cloth
+
+  if buyer.journey.stage != :stopped or seller.journey.stage != :stopped { return false }
+  if buyer.place() != seller.place() { return false }
+  if price == 0 or buyer.goods.eggs < price or seller.goods.cloth == 0 { return false }
+  buyer.goods = Goods { eggs: buyer.goods.eggs - price, cloth: buyer.goods.cloth + 1 }
+  seller.goods = Goods { eggs: seller.goods.eggs + price, cloth: seller.goods.cloth - 1 }
+  buyer.deals += 1
+  seller.deals += 1
+  true
+}
+
+pub fn Person.listen(edit self, teller: Person, topic: Int) {
+  claim identical(self, Person { ..old self, memory: @memory })
+  claim every note in @memory.notes {
+    (old @memory.notes).has(note)
+      or (@place() == teller.place() and teller.memory.has_visited(note.place))
+  }
+
+  if @place() == teller.place() { @memory.hear(teller.id, teller.memory, topic) }
+}
+
+pub fn Person.notice_crowd(edit self, size: Size) { @company = max(@company, size) }
+
+// ## Nightfall
+
+// Remembers how today's stopping place paid.
+pub fn Person.reflect(edit self, today: Weekday) {
+  claim every note in @memory.notes {
+    (old @memory).knows(note.place) or note.place == @journey.stopping_place()
+  }
+
+  @memory.fade()
+  if @errand != :rest {
+    @memory.record_visit(@journey.stopping_place(), today, @payoff())
+  }
+
+  (@deals, @company) = (0, 0)
+}
+
+// Finding any trade at all matters most. Beyond that, a peddler counts sales, and a farmer likes a
+// lively fair.
+fn Person.payoff(self) -> Worth {
+  if @deals == 0 { return 0 }
+  match @role {
+    :farmer => 380 + 30 * min(@deals, 4) + 12 * min(@company, 30)
+    :peddler => 360 + 40 * min(@deals, 16)
+  }
+}
+
+// Goods are only made or used up overnight. Hens lay, and cloth is sewn into clothes. A peddler
+// eats or pickles eggs, and weaves.
+pub fn Person.do_chores(edit self) {
+  Goods { eggs, cloth } = @goods
+  @goods = match @role {
+    :farmer => Goods { eggs: min(eggs + 2, full_basket), cloth: max(cloth - 1, 0) }
+    :peddler => Goods { eggs: eggs / 2, cloth: min(cloth + 14, full_pack) }
+  }
+}
