@@ -43,6 +43,8 @@ pub fn Land.can_step(self, from: Cell, to: Cell) -> Bool {
   @ground[to] != :river or @ground[from] == :river
 }
 
+pub fn Land.has_room_to_trade(self, cell: Cell) -> Bool { @ground[cell] == :grass }
+
 // Worn ground is quicker, so walkers share each other's tracks, and tracks become roads.
 pub fn Land.step_minutes(self, from: Cell, to: Cell) -> StepMinutes {
   wear = @total_wear(grid.link(from, to))

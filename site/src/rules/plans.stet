@@ -1,0 +1,114 @@
+// How people decide where to go. Each sees only their own memory and the lie of the land, and
+// nothing of where anyone else is or which markets there are.
+import random { Rng }
+import ./calendar { Weekday, hour }
+import ./grid { Cell }
+import ./land { Land }
+import ./memory { Note }
+import ./person { Errand, Person }
+import ./route { Route }
+import ./wayfinding { Reach }
+
+const eggs_worth_carrying = 4
+const trips_a_week = 2
+
+// About how many cells a peddler expects to cover in a morning.
+const peddlers_stage = 11
+
+// `reach` is what's in range of where the person woke up.
+pub fn begin_day(edit someone: Person, land: Land, reach: Reach, today: Weekday, edit rng: Rng) {
+  if someone.role == :farmer { someone.forget(place => reach.minutes_to(place) is none) }
+  errand = choose_errand(someone, reach, today, edit rng)
+  (way, sets_out) = match errand {
+    :rest => (List<Cell>(), calendar.dawn)
+    :ramble => (ramble(someone, land, edit rng), 6 * hour + rng.below(3 * hour))
+    :follow(note) => (reach.way_to(note.place), time_to_leave(reach, note) + rng.below(hour + 30))
+  }
+
+  if not someone.set_out(land, errand, way, sets_out) { panic("a plan broke the rules") }
+}
+
+fn choose_errand(someone: Person, reach: Reach, today: Weekday, edit rng: Rng) -> Errand {
+  claim if result is :follow(note) { someone.memory.notes.has(note) }
+
+  options = someone.memory.notes.filter(note => {
+    note.worth >= memory.worthwhile and reach.minutes_to(note.place) is not none
+  })
+
+  match someone.role {
+    :farmer => farmers_errand(someone.goods.eggs, options, reach, today, edit rng)
+    :peddler => peddlers_errand(someone, options, reach, today, edit rng)
+  }
+}
+
+// A farmer saves their eggs for the best days that they know of. If eggs pile up anyway, they try a
+// good place on the wrong day, or walk out to see whom they meet.
+fn farmers_errand(
+  eggs: Int,
+  options: [Note],
+  reach: Reach,
+  today: Weekday,
+  edit rng: Rng,
+) -> Errand {
+  if eggs < eggs_worth_carrying { return :rest }
+  if options.filter(note => note.day == today).max_by(note => appeal(note, reach)) is some(best) {
+    better_days = Weekday.all.count(day => {
+      options.any(note => note.day == day and appeal(note, reach) > appeal(best, reach))
+    })
+
+    if better_days < trips_a_week or rng.chance(0.1) { return :follow(best) }
+  }
+
+  if eggs < person.full_basket - 2 or not rng.chance(0.3) { return :rest }
+  match options.max_by(note => appeal(note, reach)) {
+    some(favorite) if rng.chance(0.7) => :follow(favorite)
+    else => :ramble
+  }
+}
+
+// A peddler goes out every day, and thinks one day ahead, which is what links fairs into rounds.
+// The worse today's best hope is, the likelier they are to strike out for somewhere new.
+fn peddlers_errand(
+  peddler: Person,
+  options: [Note],
+  reach: Reach,
+  today: Weekday,
+  edit rng: Rng,
+) -> Errand {
+  best = options.max_by(note => {
+    hope(note, today) - walk_to(note, reach) / 4 + prospects(peddler, note.place, today.next()) / 2
+  }) else return :ramble
+
+  restlessness = if hope(best, today) < 300 { 0.4 } else { 0.02 }
+  if rng.chance(restlessness) { :ramble } else { :follow(best) }
+}
+
+fn appeal(note: Note, reach: Reach) -> Int { note.worth - walk_to(note, reach) }
+
+// A place that paid on one weekday might just pay on another.
+fn hope(note: Note, day: Weekday) -> Int {
+  if note.day == day { note.worth } else { note.worth / 5 }
+}
+
+// The best that could be hoped for on `day`, after a night at `place`.
+fn prospects(peddler: Person, place: Cell, day: Weekday) -> Int {
+  nearby = peddler.memory.notes.filter(note => grid.distance(place, note.place) <= peddlers_stage)
+  nearby.map(note => hope(note, day)).max() else 0
+}
+
+fn walk_to(note: Note, reach: Reach) -> Int {
+  reach.minutes_to(note.place) else panic("only places in range are considered")
+}
+
+// People aim to be there by the middle of the morning.
+fn time_to_leave(reach: Reach, note: Note) -> Int {
+  max(calendar.dawn, 9 * hour - walk_to(note, reach))
+}
+
+// A ramble ends at the last place in range that has room to trade.
+fn ramble(someone: Person, land: Land, edit rng: Rng) -> List<Cell> {
+  way = wayfinding.ramble(land, someone.place(), 16, edit rng)
+  cells = Route.along(land, someone.place(), way, someone.role.one_way_range()).cells
+  last = cells.find_last_where(cell => land.has_room_to_trade(cell)) else (cells.size - 1)
+  cells[1..last + 1]
+}
