@@ -5,6 +5,7 @@ import ./grid { Cell, Link }
 // `delay` is the minutes that this ground adds to a step, for each end of the step that's on it.
 pub table Ground | delay: Int | is_wet: Bool {
   grass          | 0          | false
+  fields         | 0          | false
   woods          | 14         | false
   river          | 20         | true
   ford           | 6          | true
