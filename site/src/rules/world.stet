@@ -1,0 +1,104 @@
+// The whole plain and everyone on it, which moves on five minutes at a time.
+import random { Rng }
+import ./calendar { Weekday }
+import ./grid { Cell }
+import ./land { Land }
+import ./meetings { Sale }
+import ./memory { PersonId }
+import ./person { Person, Role }
+import ./plans
+import ./wayfinding { Reach }
+
+pub const tick_minutes = 5
+const farmers_per_village = 11
+const village_spacing = 5
+
+pub data Village { place: Cell, fields: List<Cell> }
+
+// `people` are in order of id. `sales` are today's, each with the minute when it was made.
+pub type World {
+  pub readonly land: Land,
+  pub readonly villages: List<Village> = [],
+  pub readonly people: List<Person> = [],
+  pub readonly sales: List<(Int, Sale)> = [],
+  pub readonly day: Size = 0,
+  pub readonly minute: Int = calendar.dawn,
+  next_id: PersonId = 0,
+  rng: Rng,
+}
+
+pub fn World.new(take land: Land, seed: Int) -> World { World { land, rng: random.new(seed) } }
+
+pub fn World.weekday(self) -> Weekday { calendar.weekday_of(@day) }
+
+// ## Settling
+
+// Returns false if there's no room for a village here.
+pub fn World.found_village(edit self, place: Cell) -> Bool {
+  is_crowded = @villages.any(other => grid.distance(other.place, place) < village_spacing)
+  if is_crowded or @land.ground[place].is_wet { return false }
+
+  fields = (grid.neighbors(place) + [place]).filter(cell => not @land.ground[cell].is_wet)
+  for cell in fields { @land.cover(cell, :fields) }
+  @villages.push(Village { place, fields })
+  for _ in 0..farmers_per_village { @welcome(:farmer, place) }
+  true
+}
+
+// Returns false if the place is under water.
+pub fn World.add_peddler(edit self, place: Cell) -> Bool {
+  if @land.ground[place].is_wet { return false }
+  @welcome(:peddler, place)
+  true
+}
+
+fn World.welcome(edit self, role: Role, place: Cell) {
+  eggs = if role == :farmer { 4 + @rng.below(person.full_basket - 3) } else { 0 }
+  @people.push(Person(@next_id, role, place, eggs: eggs))
+  @next_id += 1
+}
+
+// ## Passing time
+
+pub fn World.tick(edit self) {
+  if @minute == calendar.dawn { @begin_day() }
+  @minute += tick_minutes
+  today = @weekday()
+  for edit someone in @people {
+    if someone.walk(@minute) is some(step) { @land.tread(step.from, step.to, today) }
+  }
+
+  for sale in meetings.mingle(edit @people, @land, edit @rng) { @sales.push((@minute, sale)) }
+  if @minute >= calendar.bedtime { @end_day() }
+}
+
+// Runs on until this many dawns have come.
+pub fn World.pass_days(edit self, days: Size) {
+  last = @day + days
+  while @day < last { @tick() }
+}
+
+fn World.begin_day(edit self) {
+  // Those who wake up together have the same ways open to them, so they share one search.
+  var reaches = Map<(Cell, Size), Reach>()
+  today = @weekday()
+  for edit someone in @people {
+    (start, range) = (someone.place(), someone.role.one_way_range())
+    if not reaches.has((start, range)) { reaches[(start, range)] = Reach(@land, start, range) }
+    plans.begin_day(edit someone, @land, reaches[(start, range)], today, edit @rng)
+  }
+}
+
+fn World.end_day(edit self) {
+  today = @weekday()
+  for edit someone in @people {
+    someone.reflect(today)
+    someone.do_chores()
+  }
+
+  meetings.talk_by_the_fire(edit @people, edit @rng)
+  @land.regrow()
+  _ = @land.build_bridges()
+  @sales.clear()
+  (@day, @minute) = (@day + 1, calendar.dawn)
+}

@@ -1,0 +1,60 @@
+import ./landscapes { Landscape }
+
+// An onlooker's own record of one person, which doesn't rely on that person's notes or plans.
+data Record { seen: Set<Cell> = Set(), minutes_walked: Int = 0 }
+
+fn check_sales(before: World, after: World) {
+  var eggs = before.people.map(p => Int(p.goods.eggs))
+  var cloth = before.people.map(p => Int(p.goods.cloth))
+  for (_, sale) in after.sales[before.sales.size..] {
+    (buyer, seller) = (after.people[sale.buyer], after.people[sale.seller])
+    expect buyer.place() == sale.place and seller.place() == sale.place
+    expect buyer.role == :farmer and seller.role == :peddler
+    eggs[buyer.id] -= sale.price
+    eggs[seller.id] += sale.price
+    cloth[buyer.id] += 1
+    cloth[seller.id] -= 1
+  }
+
+  expect after.people.all(p => p.goods.eggs == eggs[p.id] and p.goods.cloth == cloth[p.id])
+}
+
+fn check_walker(someone: Person, world: World, edit records: [Record]) {
+  records[someone.id].seen.add(someone.place())
+  if someone.journey.step() is some(step) and world.minute - tick_minutes < step.began {
+    records[someone.id].minutes_walked += step.ends - step.began
+  }
+
+  expect records[someone.id].minutes_walked <= (if someone.role == :farmer { 360 } else { 300 })
+  expect world.land.ground[someone.place()] != :river
+  if someone.errand is :follow(note) {
+    witness = if note.source is :news(teller) { teller } else { someone.id }
+    expect records[witness].seen.has(note.place)
+  }
+}
+
+test "an onlooker sees every rule kept for ten days" {
+  set_time_limit(120s)
+  var world = Landscape.valley.create(3)
+  var records = List.filled(world.people.size, Record {})
+  homes = world.people.map(someone => someone.place())
+  while world.day < 10 {
+    before = copy world
+    world.tick()
+    for someone in world.people { check_walker(someone, world, edit records) }
+    if world.day == before.day {
+      check_sales(before, world)
+    } else {
+      for edit record in records { record.minutes_walked = 0 }
+      expect world.people.all(p => p.role == :peddler or p.place() == homes[p.id])
+    }
+  }
+}
+
+test "a village needs dry land and some room" {
+  var land = Land()
+  land.cover(0, :river)
+  var world = World(land, 1)
+  expect [0, 10, 14, 15].map(place => world.found_village(place)) == [false, true, false, true]
+  expect world.people.size == 22 and world.land.ground[11] == :fields
+}
