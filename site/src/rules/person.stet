@@ -7,11 +7,10 @@ import ./land { Land }
 import ./memory { Memory, Note, PersonId, Worth }
 import ./route { Route }
 
-// `range` is the most minutes of walking in a day, which for a farmer include the way home.
-pub table Role | range: Size {
-  farmer       | 6 * hour
-  peddler      | 5 * hour
-}
+pub type Role = farmer | peddler
+
+// The most minutes that anyone will walk in a day. For a farmer, that includes the way home.
+pub const range = 6 * hour
 
 pub const full_basket = 12
 const full_pack = 24
@@ -33,7 +32,7 @@ pub type Person {
   company: Size = 0,
 }
   // Nobody ever has a plan to walk beyond their range.
-  claim @journey.planned_minutes() <= @role.range
+  claim @journey.planned_minutes() <= range
 
 pub fn Person.new(id: PersonId, role: Role, place: Cell, eggs: Size = 0) -> Person {
   claim result.memory.notes.is_empty()
@@ -48,7 +47,7 @@ pub fn Person.place(self) -> Cell { @journey.place() }
 pub fn Person.lodging(self) -> Cell { @journey.route.cells[0] }
 
 pub fn Role.one_way_range(self) -> Size {
-  if self == :farmer { @range / 2 } else { @range }
+  if self == :farmer { range / 2 } else { range }
 }
 
 // ## Walking
@@ -155,7 +154,7 @@ fn Person.payoff(self) -> Worth {
   if @deals == 0 { return 0 }
   match @role {
     :farmer => 380 + 30 * min(@deals, 4) + 12 * min(@company, 30)
-    :peddler => 360 + 40 * min(@deals, 16)
+    :peddler => 200 + 50 * min(@deals, 16)
   }
 }
 

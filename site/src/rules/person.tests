@@ -31,10 +31,10 @@ test "there is no trade from the next cell, or before arriving" {
 }
 
 test "a farmer leaves time to get home, and a peddler doesn't need to" {
-  due_east: List<Cell> = [1, 2, 3, 4, 5, 6, 7, 8, 9, 10, 11, 12]
+  due_east: List<Cell> = [1, 2, 3, 4, 5, 6, 7, 8, 9, 10, 11, 12, 13, 14]
   expect after_walk(:farmer, 0, due_east).place() == 6
   expect after_walk(:farmer, 0, due_east, until: calendar.bedtime).place() == 0
-  expect after_walk(:peddler, 0, due_east, until: calendar.bedtime).place() == 10
+  expect after_walk(:peddler, 0, due_east, until: calendar.bedtime).place() == 12
 }
 
 test "a place can only be set out for once it has been heard of in person" {
@@ -51,6 +51,6 @@ test "a place can only be set out for once it has been heard of in person" {
 test "a way that ends somewhere else is refused" {
   var peddler = lucky_peddler()
   note = peddler.memory.notes[0]
-  expect note == Note { place: 1, day: :friday, worth: 400, source: :visit }
+  expect note == Note { place: 1, day: :friday, worth: 250, source: :visit }
   expect not peddler.set_out(Land(), :follow(note), [2], 6 * hour)
 }

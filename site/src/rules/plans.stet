@@ -13,10 +13,11 @@ const eggs_worth_carrying = 4
 const trips_a_week = 2
 
 // About how many cells a peddler expects to cover in a morning.
-const peddlers_stage = 11
+const peddlers_stage = 14
 
 // `reach` is what's in range of where the person woke up.
 pub fn begin_day(edit someone: Person, land: Land, reach: Reach, today: Weekday, edit rng: Rng) {
+  // A peddler may come within range of a far place later in the week, but a farmer never will.
   if someone.role == :farmer { someone.forget(place => reach.minutes_to(place) is none) }
   errand = choose_errand(someone, reach, today, edit rng)
   (way, sets_out) = match errand {
@@ -31,13 +32,10 @@ pub fn begin_day(edit someone: Person, land: Land, reach: Reach, today: Weekday,
 fn choose_errand(someone: Person, reach: Reach, today: Weekday, edit rng: Rng) -> Errand {
   claim if result is :follow(note) { someone.memory.notes.has(note) }
 
-  options = someone.memory.notes.filter(note => {
-    note.worth >= memory.worthwhile and reach.minutes_to(note.place) is not none
-  })
-
+  known = someone.memory.notes.filter(note => note.worth >= memory.worthwhile)
   match someone.role {
-    :farmer => farmers_errand(someone.goods.eggs, options, reach, today, edit rng)
-    :peddler => peddlers_errand(someone, options, reach, today, edit rng)
+    :farmer => farmers_errand(someone.goods.eggs, known, reach, today, edit rng)
+    :peddler => peddlers_errand(known, someone.place(), reach, today, edit rng)
   }
 }
 
@@ -69,21 +67,31 @@ fn farmers_errand(
 // A peddler goes out every day, and thinks one day ahead, which is what links fairs into rounds.
 // The worse today's best hope is, the likelier they are to strike out for somewhere new.
 fn peddlers_errand(
-  peddler: Person,
-  options: [Note],
+  known: [Note],
+  camp: Cell,
   reach: Reach,
   today: Weekday,
   edit rng: Rng,
 ) -> Errand {
-  best = options.max_by(note => {
-    hope(note, today) - walk_to(note, reach) / 4 + prospects(peddler, note.place, today.next()) / 2
+  // Yesterday's customers have spent their eggs, so there's no point in staying.
+  elsewhere =
+    known.filter(note => are_apart(note.place, camp) and reach.minutes_to(note.place) is not none)
+  best = elsewhere.max_by(note => {
+    hope(note, today) - walk_to(note, reach) / 4 + prospects(known, note.place, today.next()) / 2
   }) else return :ramble
 
-  restlessness = if hope(best, today) < 300 { 0.4 } else { 0.02 }
+  restlessness = if hope(best, today) < 300 {
+    0.5
+  } else if hope(best, today) < 550 {
+    0.15
+  } else {
+    0.01
+  }
+
   if rng.chance(restlessness) { :ramble } else { :follow(best) }
 }
 
-fn appeal(note: Note, reach: Reach) -> Int { note.worth - walk_to(note, reach) }
+fn appeal(note: Note, reach: Reach) -> Int { note.worth - walk_to(note, reach) / 3 }
 
 // A place that paid on one weekday might just pay on another.
 fn hope(note: Note, day: Weekday) -> Int {
@@ -91,10 +99,15 @@ fn hope(note: Note, day: Weekday) -> Int {
 }
 
 // The best that could be hoped for on `day`, after a night at `place`.
-fn prospects(peddler: Person, place: Cell, day: Weekday) -> Int {
-  nearby = peddler.memory.notes.filter(note => grid.distance(place, note.place) <= peddlers_stage)
+fn prospects(known: [Note], place: Cell, day: Weekday) -> Int {
+  nearby = known.filter(note => {
+    are_apart(place, note.place) and grid.distance(place, note.place) <= peddlers_stage
+  })
+
   nearby.map(note => hope(note, day)).max() else 0
 }
+
+fn are_apart(a: Cell, b: Cell) -> Bool { grid.distance(a, b) > 3 }
 
 fn walk_to(note: Note, reach: Reach) -> Int {
   reach.minutes_to(note.place) else panic("only places in range are considered")

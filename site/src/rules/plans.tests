@@ -38,3 +38,11 @@ test "a peddler who knows of nowhere rambles, and wades out of a flood" {
   expect peddler.errand == :ramble
   expect land.ground[peddler.journey.route.end()] == :grass
 }
+
+test "a peddler moves on, by the fair that leads toward tomorrow's" {
+  var rng = random.new(1)
+  (here, west, east) =
+    (note_at(0, :monday, 1000), note_at(-8, :monday, 800), note_at(8, :monday, 700))
+  known = [here, west, east, note_at(18, :tuesday, 900)]
+  expect peddlers_errand(known, home, Reach(Land(), home, 360), :monday, edit rng) == :follow(east)
+}

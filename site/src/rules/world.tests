@@ -25,7 +25,7 @@ fn check_walker(someone: Person, world: World, edit records: [Record]) {
     records[someone.id].minutes_walked += step.ends - step.began
   }
 
-  expect records[someone.id].minutes_walked <= (if someone.role == :farmer { 360 } else { 300 })
+  expect records[someone.id].minutes_walked <= 360
   expect world.land.ground[someone.place()] != :river
   if someone.errand is :follow(note) {
     witness = if note.source is :news(teller) { teller } else { someone.id }
