@@ -64,7 +64,7 @@ pub fn ramble(land: Land, start: Cell, steps: Int, edit rng: Rng) -> List<Cell> 
 fn easiest_step(land: Land, here: Cell, heading: Side, edit rng: Rng) -> Cell? {
   var choices = List<(Int, Cell)>()
   for turn in -1..=1 {
-    next = grid.neighbor(here, grid.turned(heading, turn)) else return none
+    next = grid.neighbor(here, grid.turned(heading, turn)) else continue
     if land.can_step(here, next) {
       choices.push((land.step_minutes(here, next) + turn.abs() * 3 + rng.below(16), next))
     }

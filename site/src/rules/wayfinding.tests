@@ -60,3 +60,9 @@ test "a ramble can be walked from end to end" {
   expect way.size > 3
   expect Route.along(land, middle, way, 1000).cells[1..] == way
 }
+
+test "a rambler can get out of any corner" {
+  corner: Cell = each(0, grid.columns - 1, grid.cell_count - grid.columns, grid.cell_count - 1)
+  var rng = random.new(1)
+  expect List.filled_by(5, _ => ramble(Land(), corner, 16, edit rng)).any(way => way.size > 5)
+}
