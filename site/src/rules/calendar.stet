@@ -20,8 +20,5 @@ pub const bedtime = 21 * hour
 pub fn weekday_of(day: Size) -> Weekday { Weekday.all[day % 7] }
 pub fn week_of(day: Size) -> Int { day / 7 + 1 }
 
-pub fn Weekday.next(self) -> Weekday { weekday_of(Int(self) + 1) }
-
 expect weekday_of(6) == :sunday and week_of(6) == 1
 expect weekday_of(7) == :monday and week_of(7) == 2
-expect Weekday.sunday.next() == :monday

@@ -67,6 +67,20 @@ pub fn neighbors(cell: Cell) -> List<Cell> {
   found
 }
 
+// Every cell that's at most `radius` steps away, including the center.
+pub fn within(center: Cell, radius: Int) -> List<Cell> {
+  var found = List<Cell>()
+  for row in row_of(center) - radius..=row_of(center) + radius {
+    for column in column_of(center) - radius..=column_of(center) + radius {
+      if cell_at(column, row) is some(cell) and distance(center, cell) <= radius {
+        found.push(cell)
+      }
+    }
+  }
+
+  found
+}
+
 // An unbroken and nearly straight chain of cells, including both ends.
 pub fn line(from: Cell, to: Cell) -> List<Cell> {
   var chain: List<Cell> = [from], here = from

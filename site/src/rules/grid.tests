@@ -1,5 +1,6 @@
 expect neighbors(0) == [1, columns]
 expect neighbors(nearest(10, 10)).size == 6
+expect within(nearest(10, 10), 2).size == 19 and within(0, 1) == [0, 1, columns]
 expect distance(nearest(3, 4), nearest(9, 4)) == 6
 expect distance(nearest(3, 4), nearest(5, 8)) == 4
 

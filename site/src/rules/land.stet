@@ -6,7 +6,7 @@ import ./grid { Cell, Link }
 pub table Ground | delay: Int | is_wet: Bool {
   grass          | 0          | false
   fields         | 0          | false
-  woods          | 14         | false
+  woods          | 10         | false
   river          | 20         | true
   ford           | 6          | true
   bridge         | 0          | true

@@ -30,12 +30,12 @@ pub spec fn Memory.has_visited(self, place: Cell) -> Bool {
   any note in @notes { note.place == place and note.source == :visit }
 }
 
-// The latest visit counts for more than all the earlier ones together.
+// One wasted trip dents a good memory, and it takes a few to spoil it.
 pub fn Memory.record_visit(edit self, place: Cell, day: Weekday, payoff: Worth) {
   claim every note in @notes { note.place == place or (old @notes).has(note) }
 
   if @position_of(place, day) is some(at) {
-    worth = (@notes[at].worth * 2 + payoff * 3) / 5
+    worth = (@notes[at].worth * 3 + payoff * 2) / 5
     @notes[at] = Note { place, day, worth, source: :visit }
   } else if payoff > 0 {
     @keep(Note { place, day, worth: payoff, source: :visit })

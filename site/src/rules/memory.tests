@@ -4,11 +4,11 @@ fn after_visit(payoff: Worth) -> Memory {
   memory
 }
 
-test "each weekday at a place is remembered separately, and the latest visit counts most" {
+test "each weekday at a place is remembered separately, and a wasted trip lowers its worth" {
   var memory = after_visit(500)
-  memory.record_visit(7, :monday, 300)
+  memory.record_visit(7, :monday, 400)
   memory.record_visit(7, :friday, 0)
-  expect memory.notes.map(note => (note.day, note.worth)) == [(:friday, 200), (:monday, 300)]
+  expect memory.notes.map(note => (note.day, note.worth)) == [(:friday, 300), (:monday, 400)]
 }
 
 expect after_visit(0).notes.is_empty()

@@ -13,7 +13,10 @@ const eggs_worth_carrying = 4
 const trips_a_week = 2
 
 // About how many cells a peddler expects to cover in a morning.
-const peddlers_stage = 14
+const peddlers_stage = 13
+const days_of_foresight = 4
+
+data Prospect { place: Cell, hope: Int }
 
 // `reach` is what's in range of where the person woke up.
 pub fn begin_day(edit someone: Person, land: Land, reach: Reach, today: Weekday, edit rng: Rng) {
@@ -64,7 +67,7 @@ fn farmers_errand(
   }
 }
 
-// A peddler goes out every day, and thinks one day ahead, which is what links fairs into rounds.
+// A peddler goes out every day, and thinks ahead, which is what links fairs into rounds.
 // The worse today's best hope is, the likelier they are to strike out for somewhere new.
 fn peddlers_errand(
   known: [Note],
@@ -76,14 +79,15 @@ fn peddlers_errand(
   // Yesterday's customers have spent their eggs, so there's no point in staying.
   elsewhere =
     known.filter(note => are_apart(note.place, camp) and reach.minutes_to(note.place) is not none)
+  outlook = days_ahead(known, today)
   best = elsewhere.max_by(note => {
-    hope(note, today) - walk_to(note, reach) / 4 + prospects(known, note.place, today.next()) / 2
+    hope(note, today) - walk_to(note, reach) / 4 + prospects(outlook, note.place)
   }) else return :ramble
 
   restlessness = if hope(best, today) < 300 {
-    0.5
-  } else if hope(best, today) < 550 {
-    0.15
+    0.3
+  } else if hope(best, today) < 500 {
+    0.1
   } else {
     0.01
   }
@@ -98,13 +102,27 @@ fn hope(note: Note, day: Weekday) -> Int {
   if note.day == day { note.worth } else { note.worth / 5 }
 }
 
-// The best that could be hoped for on `day`, after a night at `place`.
-fn prospects(known: [Note], place: Cell, day: Weekday) -> Int {
-  nearby = known.filter(note => {
-    are_apart(place, note.place) and grid.distance(place, note.place) <= peddlers_stage
+// Each known place, with what could be hoped for from tomorrow on by spending tomorrow there. It's
+// worked out backward from the last day that a peddler thinks about.
+fn days_ahead(known: [Note], today: Weekday) -> List<Prospect> {
+  var outlook = List<Prospect>()
+  for ahead in reverse 1..=days_of_foresight {
+    day = calendar.weekday_of(Int(today) + ahead)
+    outlook = known.map(note => {
+      Prospect { place: note.place, hope: hope(note, day) + prospects(outlook, note.place) }
+    })
+  }
+
+  outlook
+}
+
+// The best of the outlook that's open after a night at `place`. Later days count for a little less.
+fn prospects(outlook: [Prospect], place: Cell) -> Int {
+  open = outlook.filter(next => {
+    are_apart(place, next.place) and grid.distance(place, next.place) <= peddlers_stage
   })
 
-  nearby.map(note => hope(note, day)).max() else 0
+  (open.map(next => next.hope).max() else 0) * 4 / 5
 }
 
 fn are_apart(a: Cell, b: Cell) -> Bool { grid.distance(a, b) > 3 }

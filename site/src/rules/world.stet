@@ -3,6 +3,7 @@ import random { Rng }
 import ./calendar { Weekday }
 import ./grid { Cell }
 import ./land { Land }
+import ./markets { Event, Markets }
 import ./meetings { Sale }
 import ./memory { PersonId }
 import ./person { Person, Role }
@@ -12,8 +13,10 @@ import ./wayfinding { Reach }
 pub const tick_minutes = 5
 const farmers_per_village = 11
 const village_spacing = 5
+const chronicle_length = 40
 
 pub data Village { place: Cell, fields: List<Cell> }
+pub data Entry { day: Size, event: Event }
 
 // `people` are in order of id. `sales` are today's, each with the minute when it was made.
 pub type World {
@@ -21,6 +24,8 @@ pub type World {
   pub readonly villages: List<Village> = [],
   pub readonly people: List<Person> = [],
   pub readonly sales: List<(Int, Sale)> = [],
+  pub readonly markets: Markets = Markets(),
+  pub readonly chronicle: List<Entry> = [],
   pub readonly day: Size = 0,
   pub readonly minute: Int = calendar.dawn,
   next_id: PersonId = 0,
@@ -98,7 +103,14 @@ fn World.end_day(edit self) {
 
   meetings.talk_by_the_fire(edit @people, edit @rng)
   @land.regrow()
-  _ = @land.build_bridges()
+  @write_chronicle()
   @sales.clear()
   (@day, @minute) = (@day + 1, calendar.dawn)
+}
+
+fn World.write_chronicle(edit self) {
+  var events = @markets.close_day(@weekday(), @sales.map(((_, sale)) => sale.place), @land)
+  for place in @land.build_bridges() { events.push(:bridged(place)) }
+  for event in events { @chronicle.push(Entry { day: @day, event }) }
+  @chronicle.remove_range(0, max(@chronicle.size - chronicle_length, 0))
 }

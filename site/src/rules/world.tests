@@ -58,3 +58,26 @@ test "a village needs dry land and some room" {
   expect [0, 10, 14, 15].map(place => world.found_village(place)) == [false, true, false, true]
   expect world.people.size == 22 and world.land.ground[11] == :fields
 }
+
+// Where each peddler spends each of the next seven nights.
+fn next_weeks_camps(edit world: World) -> List<Cell> {
+  var camps = List<Cell>()
+  for _ in 0..7 {
+    world.pass_days(1)
+    camps.append(world.people.filter(p => p.role == :peddler).map(p => p.place()))
+  }
+
+  camps
+}
+
+test "fairs, towns and weekly rounds appear by themselves" {
+  set_time_limit(120s)
+  var world = each(Landscape.valley, Landscape.banks, Landscape.forest).create(1)
+  expect world.markets.all.is_empty()
+  world.pass_days(9 * 7)
+  (first, second) = (next_weeks_camps(edit world), next_weeks_camps(edit world))
+  expect List.filled_by(first.size, i => first[i] == second[i]).count(is_same => is_same)
+    > first.size / 2
+  expect world.markets.all.count(market => market.rank() is :town | :borough) >= 5
+  expect Weekday.all.all(day => world.markets.all.any(market => market.fair_days().has(day)))
+}
