@@ -1,3 +1,8 @@
+import ./map { PlainMap }
+
 view Page() {
-  <h1>"Inventing Market Day"</h1>
+  <main>
+    <header><h1>"Inventing Market Day"</h1></header>
+    <PlainMap/>
+  </main>
 }

@@ -1,0 +1,57 @@
+// These tests find things in the picture by running the same world beside the page's.
+import shading { Vec2 }
+import test_tabs { BrowserTab, TestColor, css, open_blank_tab, open_tab, wait }
+import ./rules/grid { Cell }
+import ./rules/land { Ground }
+import ./rules/landscapes { Landscape }
+import ./rules/world { World }
+import ./scene/geometry { center }
+import ./scene/viewport { Viewport }
+import ./session
+
+with test_tabs
+
+fn open_page() -> BrowserTab {
+  tab = open_blank_tab()
+  tab.add_gpu()
+  tab.resize(1100, 700)
+  tab.set_frame_rate(4)
+  tab.visit("/")
+  wait(600ms)
+  tab
+}
+
+fn first_world() -> World { Landscape.valley.create(session.first_seed) }
+
+fn pixel_of(tab: BrowserTab, point: Vec2) -> (F64, F64) {
+  box = tab.bounding_box(css("canvas"))
+  Viewport { width: box.width, height: box.height }.pixel_of(point)
+}
+
+fn color_on(tab: BrowserTab, point: Vec2) -> TestColor {
+  (x, y) = pixel_of(tab, point)
+  tab.color_at(css("canvas"), x, y)
+}
+
+// A cell of this ground, from about halfway down the map.
+fn cell_of(world: World, ground: Ground) -> Cell {
+  cells = grid.within(grid.nearest(25, 20), 18).filter(cell => world.land.ground[cell] == ground)
+  cells[cells.size / 2]
+}
+
+fn is_water(color: TestColor) -> Bool { color.b > color.r + 30 }
+fn is_grass(color: TestColor) -> Bool { color.g > 180 and color.g > color.b + 30 }
+
+test "the river and the grass are drawn, and come back if the GPU is lost" {
+  set_time_limit(120s)
+  (tab, world) = (open_page(), first_world())
+  expect is_water(color_on(tab, center(cell_of(world, :river))))
+  expect is_grass(color_on(tab, center(cell_of(world, :grass))))
+  tab.lose_gpu(missing_for: 1s)
+  wait(3s)
+  expect is_water(color_on(tab, center(cell_of(world, :river))))
+}
+
+test "a browser with no GPU is told so" {
+  expect open_tab("/").is_visible("This page needs a browser with WebGPU.")
+}
