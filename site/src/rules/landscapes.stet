@@ -22,8 +22,8 @@ pub fn Landscape.create(self, seed: Int) -> World {
       edit rng,
     )
     if self == :valley {
-      spring = grid.nearest(columns - 1, 4 + rng.below(10))
-      tributary = dig_river(edit land, spring, river[river.size * 3 / 5], edit rng)
+      spring = grid.nearest(columns - 1, 14 + rng.below(10))
+      tributary = dig_river(edit land, spring, river[river.size * 2 / 3], edit rng)
       lay_fords(edit land, river, 3)
       lay_fords(edit land, tributary, 1)
     }
@@ -68,9 +68,11 @@ fn dig_river(edit land: Land, spring: Cell, mouth: Cell, edit rng: Rng) -> List<
   course
 }
 
+// A ford only leads anywhere if the river is one cell wide there.
 fn lay_fords(edit land: Land, river: [Cell], count: Int) {
+  narrows = river.filter(cell => grid.neighbors(cell).count(next => land.ground[next].is_wet) == 2)
   for ford in 0..count {
-    land.cover(river[river.size * (2 * ford + 1) / (2 * count)], :ford)
+    land.cover(narrows[narrows.size * (2 * ford + 1) / (2 * count)], :ford)
   }
 }
 

@@ -4,6 +4,7 @@ import graphics { Frame, Texture }
 import shading {
   Camera2d, Quad, Rgb, Rgba, Vec2, abs, exp, fract, noise, rgba, sin, smoothstep, srgb, vec2,
 }
+import ../rules/grid
 import ../rules/land { Ground, Land }
 import ./geometry { sheet }
 import ./palette { ink, paper }
@@ -29,8 +30,16 @@ table amounts_of(ground: Ground) -> Rgba? {
 pub fn blots(land: Land) -> List<Blot> {
   var found = List<Blot>()
   for cell, ground in land.ground {
-    if amounts_of(ground) is some(amounts) {
-      found.push(Blot { at: geometry.center(cell), amounts })
+    amounts = amounts_of(ground) else continue
+    at = geometry.center(cell)
+    found.push(Blot { at, amounts })
+
+    // A river at the edge of the plain runs on under the border.
+    around = grid.neighbors(cell)
+    if around.size < 6 {
+      var outward = Vec2.zero()
+      for next in around { outward += at - geometry.center(next) }
+      found.push(Blot { at: at + outward.normalize_or_zero() * 0.9, amounts })
     }
   }
 
@@ -78,9 +87,7 @@ fn tuft(at: Vec2, blur: F32) -> F32 {
 }
 
 fn water(at: Vec2, depth: F32, shallowness: F32, time: F32) -> Rgb {
-  bed = shallows
-    .mix(deep_water, smoothstep(0, 0.55, depth))
-    .mix(sand, smoothstep(0.25, 0.9, shallowness) * 0.65)
+  bed = shallows.mix(deep_water, smoothstep(0, 0.55, depth) * smoothstep(0.7, 0.15, shallowness))
   ripple = noise(at * vec2(1.6, 7) + vec2(sin(time * 0.7 + at.y) * 0.3, -time * 0.9))
   bed.mix(shading.white, smoothstep(0.76, 0.9, ripple) * 0.3)
 }
