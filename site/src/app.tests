@@ -1,5 +1,5 @@
 // These tests find things in the picture by running the same world beside the page's.
-import shading { Vec2 }
+import shading { Vec2, vec2 }
 import test_tabs { BrowserTab, TestColor, css, open_blank_tab, open_tab, wait }
 import ./rules/grid { Cell }
 import ./rules/land { Ground }
@@ -39,6 +39,19 @@ fn cell_of(world: World, ground: Ground) -> Cell {
   cells[cells.size / 2]
 }
 
+// Whether a color is close to one that's written as in CSS.
+fn is_like(color: TestColor, hex: Int) -> Bool {
+  gaps = [color.r - (hex >> 16), color.g - ((hex >> 8) & 255), color.b - (hex & 255)]
+  gaps.all(gap => gap.abs() < 24)
+}
+
+// Whether the color is at this point, or within a pixel of it.
+fn shows(tab: BrowserTab, point: Vec2, hex: Int) -> Bool {
+  (x, y) = pixel_of(tab, point)
+  nudges = [0.0, -1.0, 1.0]
+  nudges.any(dx => nudges.any(dy => is_like(tab.color_at(css("canvas"), x + dx, y + dy), hex)))
+}
+
 fn is_water(color: TestColor) -> Bool { color.b > color.r + 30 }
 fn is_grass(color: TestColor) -> Bool { color.g > 180 and color.g > color.b + 30 }
 
@@ -50,6 +63,18 @@ test "the river and the grass are drawn, and come back if the GPU is lost" {
   tab.lose_gpu(missing_for: 1s)
   wait(3s)
   expect is_water(color_on(tab, center(cell_of(world, :river))))
+}
+
+test "villages, fields, woods and fords are drawn" {
+  set_time_limit(120s)
+  (tab, world) = (open_page(), first_world())
+  village = center(world.villages[0].place)
+  expect shows(tab, village + vec2(0.05, -0.8), 0xc9a257)
+  expect [0xe6cd7f, 0xb3c47a, 0xd2b48a, 0xd7d488].any(
+    crop => shows(tab, village + vec2(-1.2, 0), crop)
+  )
+  expect color_on(tab, center(cell_of(world, :woods))).r < 150
+  expect shows(tab, center(cell_of(world, :ford)), 0xd5cfc0)
 }
 
 test "a browser with no GPU is told so" {

@@ -2,7 +2,7 @@
 import browser
 import gpu
 import graphics
-import ./scene/scene
+import ./scene/scene { Scene }
 import ./scene/viewport { Viewport }
 import ./session
 
@@ -29,6 +29,7 @@ task find_gpu {
 task play {
   run while @has_gpu == true and @screen is some(canvas)
 
+  var picture = Scene()
   var last_frame = await Window.next_frame()
   loop {
     now = await Window.next_frame()
@@ -36,7 +37,8 @@ task play {
     last_frame = now
     measure(canvas)
     session.pass_time(seconds)
-    scene.draw(session.plain, canvas, @lens.camera(), F32(now / 1000.0))
+    picture.update(session.plain, F32(seconds))
+    picture.draw(canvas, @lens.camera())
   }
 }
 

@@ -1,22 +1,53 @@
-// Draws a world, from the ground up.
+// Draws a world, from the ground up. A Scene keeps what's too slow to lay out for every frame.
 import browser
 import gpu
 import graphics { Frame }
 import shading { Camera2d }
 import ../rules/world { World }
+import ./countryside
 import ./geometry
-import ./ground
+import ./ground { Blot }
 import ./palette
+import ./sprite { Sprite }
 
-pub fn draw(world: World, canvas: HTMLCanvasElement, camera: Camera2d, time: F32) {
+pub type Scene {
+  blots: gpu.Buffer<Blot>,
+  scenery: List<Sprite> = [],
+  surveyed_on: Size? = none,
+  seconds: F32 = 0,
+}
+
+pub fn Scene.new() -> Scene { Scene { blots: gpu.Buffer.of(List<Blot>()) } }
+
+// Catches up with the world, after this many of the viewer's seconds.
+pub fn Scene.update(edit self, world: World, seconds: F32) {
+  @seconds += seconds
+  if @surveyed_on != world.day { @survey(world) }
+}
+
+// The land and the buildings only change overnight.
+fn Scene.survey(edit self, world: World) {
+  @blots = gpu.Buffer.of(ground.blots(world.land))
+  @scenery = countryside.sprites(world).sorted_by(item => item.depth())
+  @surveyed_on = world.day
+}
+
+pub fn Scene.draw(self, canvas: HTMLCanvasElement, camera: Camera2d) {
   var frame = Frame.new(canvas)
   blur = camera.size.y / F32(frame.height)
-  blended = ground.blend(edit frame, gpu.Buffer.of(ground.blots(world.land)))
+  blended = ground.blend(edit frame, @blots)
   frame.render_to_screen(palette.paper, (edit pass) => {
     pass.camera = camera
     pass.fill(pixel => {
       at = pixel.position_2d()
-      ground.color_at(at, pixel.sample(blended, at / geometry.sheet), time, blur)
+      ground.color_at(at, pixel.sample(blended, at / geometry.sheet), @seconds, blur)
     })
+
+    pass.draw_quads(
+      gpu.Buffer.of(@scenery),
+      :premultiplied,
+      item => item.quad(),
+      (pixel, item) => item.color_at(pixel.position_2d(), blur, 0),
+    )
   })
 }

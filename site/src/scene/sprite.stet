@@ -1,0 +1,51 @@
+// Everything on the map but the ground and the roads is a sprite, so that one call draws them all
+// in order from far to near.
+import shading { Quad, Rgb, Rgba, Vec2, vec2 }
+import ./brush { Brush }
+import ./buildings
+import ./geometry
+
+// Sprites are drawn a layer at a time.
+type Layer = flat | upright
+
+pub table Kind | layer: Layer {
+  field        | :flat
+  bridge       | :flat
+  boulder      | :flat
+  tree         | :upright
+  house        | :upright
+}
+
+// `facing` is the direction of the picture's x axis. An upright sprite can only face left or right.
+pub data Sprite {
+  kind: Kind,
+  at: Vec2,
+  size: F32 = 1,
+  color: Rgb = shading.white,
+  facing: Vec2 = vec2(1, 0),
+}
+
+pub fn Sprite.depth(self) -> Int { Int(@kind.layer) * 1_000_000 + geometry.thousandths(@at.y) }
+
+pub fn Sprite.quad(self) -> Quad {
+  if @kind.layer == :flat { return Quad.square(@at, @size * 0.8) }
+  Quad.square(@at - vec2(0, @size * 0.55), @size * 0.75)
+}
+
+pub fn Sprite.color_at(self, point: Vec2, blur: F32, dusk: F32) -> Rgba {
+  offset = (point - @at) / @size
+  p = vec2(
+    offset.dot(@facing),
+    if @kind.layer == :flat { offset.cross(@facing) } else { -offset.y },
+  )
+  var pen = Brush { blur: blur / @size }
+  match @kind {
+    :field => buildings.field(edit pen, p, @color)
+    :bridge => buildings.bridge(edit pen, p)
+    :boulder => buildings.boulder(edit pen, p)
+    :tree => buildings.tree(edit pen, p, @color)
+    :house => buildings.house(edit pen, p, @color, dusk)
+  }
+
+  pen.paint
+}
