@@ -26,3 +26,10 @@ h1 { margin: 0; font-size: 1.3rem; font-style: italic; }
 .map { grid-area: map; position: relative; overflow: hidden; }
 .map canvas { position: absolute; inset: 0; width: 100%; height: 100%; touch-action: none; }
 .no-gpu { position: absolute; inset: 40% 0 auto; text-align: center; }
+
+.week, .pace { display: flex; flex-wrap: wrap; align-items: center; gap: 3px; }
+.pace { gap: 8px; }
+.week time { min-width: 7.6em; font-variant-numeric: tabular-nums lining-nums; }
+.day { display: inline-block; min-width: 2.7em; padding: 1px 4px 0; border-bottom: 3px solid var(--day); border-radius: 4px 4px 1px 1px; background: color-mix(in srgb, var(--day) 20%, white); color: var(--ink); font-size: 0.8rem; line-height: 1.35; text-align: center; }
+.week .day { padding-block: 4px 2px; font-size: 0.9rem; }
+[aria-current=date] .day { background: color-mix(in srgb, var(--day) 72%, black); color: white; }

@@ -1,8 +1,15 @@
+import widgets/tooltips
+import ./clock { PaceButtons, WeekStrip }
 import ./map { PlainMap }
 
 view Page() {
-  <main>
-    <header><h1>"Inventing Market Day"</h1></header>
+  <main class="light">
+    <header>
+      <h1>"Inventing Market Day"</h1>
+      <WeekStrip/>
+      <PaceButtons/>
+    </header>
     <PlainMap/>
+    <tooltips.Tooltips/>
   </main>
 }

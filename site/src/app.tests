@@ -1,6 +1,7 @@
 // These tests find things in the picture by running the same world beside the page's.
 import shading { Vec2, vec2 }
 import test_tabs { BrowserTab, TestColor, css, open_blank_tab, open_tab, wait }
+import ./rules/calendar
 import ./rules/grid { Cell }
 import ./rules/land { Ground }
 import ./rules/landscapes { Landscape }
@@ -11,17 +12,54 @@ import ./session
 
 with test_tabs
 
+// The page starts paused, at the first dawn.
 fn open_page() -> BrowserTab {
   tab = open_blank_tab()
   tab.add_gpu()
   tab.resize(1100, 700)
   tab.set_frame_rate(4)
   tab.visit("/")
+  tab.click("Pause")
   wait(600ms)
   tab
 }
 
 fn first_world() -> World { Landscape.valley.create(session.first_seed) }
+
+fn clock_text(world: World) -> Text {
+  "Week {calendar.week_of(world.day)}, {calendar.time_text(world.minute)}"
+}
+
+// Plays for less than a day and pauses, and brings the test's world to the same minute.
+fn play_for(tab: BrowserTab, edit world: World, time: Duration) {
+  unseen(tab, () => {
+    tab.click("Play")
+    wait(time)
+    tab.click("Pause")
+  })
+
+  shown = tab.texts(css(".week time"))
+  while [clock_text(world)] != shown { world.tick() }
+}
+
+fn skip_months(tab: BrowserTab, edit world: World, months: Size) {
+  unseen(tab, () => {
+    for _ in 0..months {
+      tab.click("Skip 4 weeks")
+      wait(1s)
+    }
+  })
+
+  world.pass_days(28 * months)
+}
+
+// Drawing in software is slow, so only the frames after these steps are drawn.
+fn unseen(tab: BrowserTab, steps: fn()) {
+  tab.set_gpu_drawing(false)
+  steps()
+  tab.set_gpu_drawing(true)
+  wait(600ms)
+}
 
 fn pixel_of(tab: BrowserTab, point: Vec2) -> (F64, F64) {
   box = tab.bounding_box(css("canvas"))
@@ -75,6 +113,21 @@ test "villages, fields, woods and fords are drawn" {
   )
   expect color_on(tab, center(cell_of(world, :woods))).r < 150
   expect shows(tab, center(cell_of(world, :ford)), 0xd5cfc0)
+}
+
+test "the clock follows the pace" {
+  set_time_limit(120s)
+  tab = open_page()
+  var world = first_world()
+  expect tab.texts(css(".week time")) == ["Week 1, 05:00"]
+  play_for(tab, edit world, 2s)
+  expect tab.texts(css(".week time")) == ["Week 1, 10:00"]
+  skip_months(tab, edit world, 1)
+  expect tab.texts(css(".week time")) == ["Week 5, 05:00"]
+  expect tab.texts(css("[aria-current=date]")) == ["Mon"]
+  tab.click("Race")
+  wait(2s)
+  expect tab.texts(css("[aria-current=date]")) == ["Wed"]
 }
 
 test "a browser with no GPU is told so" {

@@ -3,15 +3,34 @@ import ./rules/landscapes { Landscape }
 import ./rules/world { tick_minutes }
 
 pub const first_seed = 2
-const minutes_a_second = 160.0
+
+pub table Pace | title: Str | minutes_a_second: F64 {
+  paused       | "Pause"    | 0.0
+  stroll       | "Stroll"   | 40.0
+  brisk        | "Play"     | 150.0
+  race         | "Race"     | 1200.0
+}
 
 pub var plain = Landscape.valley.create(first_seed)
+pub var pace = Pace.brisk
 
 // The world moves in whole ticks, and this is how far the picture has got into the next one.
 pub var spare_minutes = 0.0
 
+pub fn set_pace(chosen: Pace) { @pace = chosen }
+
+// The days go by one at a time, so that the page stays live and the roads can be seen to grow.
+pub action skip_month() {
+  skip if running
+
+  for _ in 0..28 {
+    @plain.pass_days(1)
+    await sleep(20ms)
+  }
+}
+
 pub fn pass_time(seconds: F64) {
-  @spare_minutes += seconds * minutes_a_second
+  @spare_minutes += seconds * @pace.minutes_a_second
   while @spare_minutes >= F64(tick_minutes) {
     @plain.tick()
     @spare_minutes -= F64(tick_minutes)

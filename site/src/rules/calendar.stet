@@ -20,5 +20,10 @@ pub const bedtime = 21 * hour
 pub fn weekday_of(day: Size) -> Weekday { Weekday.all[day % 7] }
 pub fn week_of(day: Size) -> Int { day / 7 + 1 }
 
+pub fn time_text(minute: Int) -> Text {
+  "{(minute / hour).zero_pad(2)}:{(minute % hour).zero_pad(2)}"
+}
+
+expect time_text(dawn + 5) == "05:05"
 expect weekday_of(6) == :sunday and week_of(6) == 1
 expect weekday_of(7) == :monday and week_of(7) == 2

@@ -1,0 +1,52 @@
+// The calendar along the top of the page, and the buttons that set its pace.
+import icons { Icon }
+import ./rules/calendar { Weekday }
+import ./scene/palette
+import ./session { Pace }
+
+pub view WeekStrip() {
+  live today = session.plain.weekday()
+
+  <div class="week">
+    <time>
+      "Week {calendar.week_of(session.plain.day)}, {calendar.time_text(session.plain.minute)}"
+    </time>
+    for day in Weekday.all {
+      <span aria-current={if day == @today { "date" } else { "false" }}>
+        <DayChip day={day}/>
+      </span>
+    }
+  </div>
+}
+
+// A weekday's name, marked with the color of its roads.
+pub view DayChip(day: Weekday) {
+  hex = palette.day_hex(day)
+
+  <span class="day" style.--day="rgb({hex >> 16} {(hex >> 8) & 255} {hex & 255})">{day.short}</span>
+}
+
+pub view PaceButtons() {
+  <div class="pace">
+    <div class="segmented" role="group" aria-label="Pace">
+      for pace in Pace.all {
+        <button
+          aria-label={pace.title}
+          data-tip={pace.title}
+          aria-pressed={session.pace == pace}
+          on.click={session.set_pace(pace)}
+        >
+          match pace {
+            :paused => <Icon name={icons.pause}/>
+            :stroll => <Icon name={icons.snail}/>
+            :brisk => <Icon name={icons.play}/>
+            :race => <Icon name={icons.fast_forward}/>
+          }
+        </button>
+      }
+    </div>
+    <button disabled={session.skip_month.running} on.click={session.skip_month()}>
+      "Skip 4 weeks"
+    </button>
+  </div>
+}
