@@ -18,6 +18,8 @@ main {
   display: grid;
   grid-template: "top side" auto "map side" minmax(0, 1fr) "tools side" auto / minmax(0, 1fr) auto;
   height: 100dvh;
+  color: var(--ink);
+  background: var(--paper);
 }
 
 main > header { grid-area: top; display: flex; flex-wrap: wrap; align-items: center; justify-content: space-between; gap: 6px 16px; padding: 8px 14px 2px; }

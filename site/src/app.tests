@@ -6,6 +6,7 @@ import ./rules/grid { Cell }
 import ./rules/land { Ground }
 import ./rules/landscapes { Landscape }
 import ./rules/world { World }
+import ./scene/crowd { Crowd }
 import ./scene/geometry { center }
 import ./scene/viewport { Viewport }
 import ./session
@@ -128,6 +129,35 @@ test "the clock follows the pace" {
   tab.click("Race")
   wait(2s)
   expect tab.texts(css("[aria-current=date]")) == ["Wed"]
+}
+
+test "people walk where the world has them, and peddlers put up stalls and then tents" {
+  set_time_limit(120s)
+  tab = open_page()
+  var world = first_world()
+  peddlers = world.people.filter(p => p.role == :peddler and world.land.ground[p.place()] == :grass)
+  expect shows(tab, center(peddlers[0].place()) - vec2(0, 0.4), 0x33304a)
+
+  play_for(tab, edit world, 3500ms)
+  alone = world.people.filter(p => {
+    p.journey.stage == :stopped
+      and world.land.ground[p.place()] == :grass
+      and world.people.count(other => grid.distance(other.place(), p.place()) <= 2) == 1
+  })
+
+  (farmer, peddler) = (alone[0], alone[alone.size - 1])
+  var crowd = Crowd()
+  crowd.update(world, F32(world.minute))
+  feet = crowd.position_of(farmer.id) else panic("everyone has a figure")
+  expect (feet - center(farmer.place())).length() < 0.6
+  expect shows(tab, feet - vec2(0, 0.64), 0xe8c965)
+  expect shows(tab, center(peddler.place()) - vec2(0, 1.25), 0xd7352f)
+
+  play_for(tab, edit world, 2s)
+  expect not shows(tab, center(peddler.place()) - vec2(0, 1.25), 0xd7352f)
+  expect [vec2(0.4, -0.35), vec2(-0.4, -0.35)].any(
+    fire => color_on(tab, center(peddler.place()) + fire).r == 255
+  )
 }
 
 test "a browser with no GPU is told so" {

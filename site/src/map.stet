@@ -37,8 +37,8 @@ task play {
     last_frame = now
     measure(canvas)
     session.pass_time(seconds)
-    picture.update(session.plain, F32(seconds))
-    picture.draw(canvas, @lens.camera())
+    picture.update(session.plain, session.minute(), F32(seconds))
+    picture.draw(session.plain, canvas, @lens.camera())
   }
 }
 

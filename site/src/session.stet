@@ -15,7 +15,9 @@ pub var plain = Landscape.valley.create(first_seed)
 pub var pace = Pace.brisk
 
 // The world moves in whole ticks, and this is how far the picture has got into the next one.
-pub var spare_minutes = 0.0
+var spare_minutes = 0.0
+
+pub fn minute() -> F32 { F32(@plain.minute) + F32(@spare_minutes) }
 
 pub fn set_pace(chosen: Pace) { @pace = chosen }
 

@@ -25,7 +25,7 @@ pub fn begin_day(edit someone: Person, land: Land, reach: Reach, today: Weekday,
   errand = choose_errand(someone, reach, today, edit rng)
   (way, sets_out) = match errand {
     :rest => (List<Cell>(), calendar.dawn)
-    :ramble => (ramble(someone, land, edit rng), 6 * hour + rng.below(3 * hour))
+    :ramble => (ramble(someone, land, edit rng), calendar.dawn + rng.below(2 * hour))
     :follow(note) => (reach.way_to(note.place), time_to_leave(reach, note) + rng.below(hour + 30))
   }
 

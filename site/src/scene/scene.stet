@@ -5,12 +5,14 @@ import graphics { Frame }
 import shading { Camera2d }
 import ../rules/world { World }
 import ./countryside
+import ./crowd { Crowd }
 import ./geometry
 import ./ground { Blot }
 import ./palette
 import ./sprite { Sprite }
 
 pub type Scene {
+  crowd: Crowd = Crowd(),
   blots: gpu.Buffer<Blot>,
   scenery: List<Sprite> = [],
   surveyed_on: Size? = none,
@@ -20,7 +22,8 @@ pub type Scene {
 pub fn Scene.new() -> Scene { Scene { blots: gpu.Buffer.of(List<Blot>()) } }
 
 // Catches up with the world, after this many of the viewer's seconds.
-pub fn Scene.update(edit self, world: World, seconds: F32) {
+pub fn Scene.update(edit self, world: World, minute: F32, seconds: F32) {
+  @crowd.update(world, minute)
   @seconds += seconds
   if @surveyed_on != world.day { @survey(world) }
 }
@@ -32,10 +35,11 @@ fn Scene.survey(edit self, world: World) {
   @surveyed_on = world.day
 }
 
-pub fn Scene.draw(self, canvas: HTMLCanvasElement, camera: Camera2d) {
+pub fn Scene.draw(self, world: World, canvas: HTMLCanvasElement, camera: Camera2d) {
   var frame = Frame.new(canvas)
   blur = camera.size.y / F32(frame.height)
   blended = ground.blend(edit frame, @blots)
+  sprites = (@scenery + @crowd.sprites(world)).sorted_by(item => item.depth())
   frame.render_to_screen(palette.paper, (edit pass) => {
     pass.camera = camera
     pass.fill(pixel => {
@@ -44,7 +48,7 @@ pub fn Scene.draw(self, canvas: HTMLCanvasElement, camera: Camera2d) {
     })
 
     pass.draw_quads(
-      gpu.Buffer.of(@scenery),
+      gpu.Buffer.of(sprites),
       :premultiplied,
       item => item.quad(),
       (pixel, item) => item.color_at(pixel.position_2d(), blur, 0),

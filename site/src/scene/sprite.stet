@@ -3,26 +3,36 @@
 import shading { Quad, Rgb, Rgba, Vec2, vec2 }
 import ./brush { Brush }
 import ./buildings
+import ./figures
 import ./geometry
 
 // Sprites are drawn a layer at a time.
-type Layer = flat | upright
+type Layer = flat | upright | airborne
 
-pub table Kind | layer: Layer {
-  field        | :flat
-  bridge       | :flat
-  boulder      | :flat
-  tree         | :upright
-  house        | :upright
+pub table Kind      | layer: Layer {
+  field             | :flat
+  bridge            | :flat
+  boulder           | :flat
+  tree              | :upright
+  house             | :upright
+  farmer_with_eggs  | :upright
+  farmer_with_cloth | :upright
+  peddler           | :upright
+  stall             | :upright
+  tent              | :upright
+  egg               | :airborne
+  cloth             | :airborne
 }
 
 // `facing` is the direction of the picture's x axis. An upright sprite can only face left or right.
+// `phase` is how far a moving picture is through its cycle.
 pub data Sprite {
   kind: Kind,
   at: Vec2,
   size: F32 = 1,
   color: Rgb = shading.white,
   facing: Vec2 = vec2(1, 0),
+  phase: F32 = 0,
 }
 
 pub fn Sprite.depth(self) -> Int { Int(@kind.layer) * 1_000_000 + geometry.thousandths(@at.y) }
@@ -45,6 +55,13 @@ pub fn Sprite.color_at(self, point: Vec2, blur: F32, dusk: F32) -> Rgba {
     :boulder => buildings.boulder(edit pen, p)
     :tree => buildings.tree(edit pen, p, @color)
     :house => buildings.house(edit pen, p, @color, dusk)
+    :farmer_with_eggs | :farmer_with_cloth =>
+      figures.farmer(edit pen, p, @color, @phase, @kind == :farmer_with_eggs)
+    :peddler => figures.peddler(edit pen, p, @phase)
+    :stall => figures.stall(edit pen, p, @color)
+    :tent => figures.tent(edit pen, p, @phase)
+    :egg => figures.egg(edit pen, p)
+    :cloth => figures.cloth(edit pen, p)
   }
 
   pen.paint
