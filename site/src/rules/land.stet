@@ -44,7 +44,11 @@ pub fn Land.can_step(self, from: Cell, to: Cell) -> Bool {
   @ground[to] != :river or @ground[from] == :river
 }
 
-pub fn Land.has_room_to_trade(self, cell: Cell) -> Bool { @ground[cell] == :grass }
+// A crowd needs open grass, where it won't spill into a river, into crops or off the map.
+pub fn Land.has_room_to_trade(self, cell: Cell) -> Bool {
+  @ground[cell] == :grass
+    and grid.neighbors(cell).count(next => @ground[next] is :grass | :woods) == 6
+}
 
 // Worn ground is quicker, so walkers share each other's tracks, and tracks become roads.
 pub fn Land.step_minutes(self, from: Cell, to: Cell) -> StepMinutes {

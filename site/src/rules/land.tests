@@ -35,3 +35,10 @@ test "only a busy ford gets a bridge" {
   expect land.build_bridges() == [1]
   expect land.ground[1] == :bridge and land.ground[5] == :ford
 }
+
+test "there is no room to trade on a bank, beside a field or at the edge" {
+  var land = Land()
+  land.cover(102, :river)
+  land.cover(106, :fields)
+  expect [4, 103, 104, 105].map(cell => land.has_room_to_trade(cell)) == [false, false, true, false]
+}
