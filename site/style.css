@@ -35,3 +35,14 @@ h1 { margin: 0; font-size: 1.3rem; font-style: italic; }
 .day { display: inline-block; min-width: 2.7em; padding: 1px 4px 0; border-bottom: 3px solid var(--day); border-radius: 4px 4px 1px 1px; background: color-mix(in srgb, var(--day) 20%, white); color: var(--ink); font-size: 0.8rem; line-height: 1.35; text-align: center; }
 .week .day { padding-block: 4px 2px; font-size: 0.9rem; }
 [aria-current=date] .day { background: color-mix(in srgb, var(--day) 72%, black); color: white; }
+.week:has([aria-pressed=true]) [aria-pressed=false] { opacity: 0.55; }
+.week [aria-pressed=true] .day { outline: 2px solid var(--ink); }
+
+.labels { position: absolute; inset: 0; pointer-events: none; user-select: none; }
+.labels span { position: absolute; translate: -50% 0; padding: 0 4px; border-radius: 3px; background: #f9f2e0cc; font-size: 0.85rem; line-height: 1.2; white-space: nowrap; animation: appear 0.8s; }
+.labels .rank-fair { font-size: 0.72rem; font-style: italic; }
+.labels .rank-town { font-weight: bold; }
+.labels .rank-borough { font-weight: bold; letter-spacing: 0.08em; font-variant: small-caps; font-size: 1rem; outline: 1px solid var(--faded); }
+.labels.distant span { font-size: 0.6rem; }
+.labels.distant .rank-fair { display: none; }
+@keyframes appear { from { opacity: 0; } }

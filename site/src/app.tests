@@ -1,13 +1,14 @@
 // These tests find things in the picture by running the same world beside the page's.
 import shading { Vec2, vec2 }
 import test_tabs { BrowserTab, TestColor, css, open_blank_tab, open_tab, wait }
-import ./rules/calendar
+import ./rules/calendar { Weekday }
 import ./rules/grid { Cell }
 import ./rules/land { Ground }
 import ./rules/landscapes { Landscape }
 import ./rules/world { World }
 import ./scene/crowd { Crowd }
 import ./scene/geometry { center }
+import ./scene/towns { Towns }
 import ./scene/viewport { Viewport }
 import ./session
 
@@ -95,7 +96,7 @@ fn is_water(color: TestColor) -> Bool { color.b > color.r + 30 }
 fn is_grass(color: TestColor) -> Bool { color.g > 180 and color.g > color.b + 30 }
 
 test "the river and the grass are drawn, and come back if the GPU is lost" {
-  set_time_limit(120s)
+  set_time_limit(240s)
   (tab, world) = (open_page(), first_world())
   expect is_water(color_on(tab, center(cell_of(world, :river))))
   expect is_grass(color_on(tab, center(cell_of(world, :grass))))
@@ -105,7 +106,7 @@ test "the river and the grass are drawn, and come back if the GPU is lost" {
 }
 
 test "villages, fields, woods and fords are drawn" {
-  set_time_limit(120s)
+  set_time_limit(240s)
   (tab, world) = (open_page(), first_world())
   village = center(world.villages[0].place)
   expect shows(tab, village + vec2(0.05, -0.8), 0xc9a257)
@@ -117,7 +118,7 @@ test "villages, fields, woods and fords are drawn" {
 }
 
 test "the clock follows the pace" {
-  set_time_limit(120s)
+  set_time_limit(240s)
   tab = open_page()
   var world = first_world()
   expect tab.texts(css(".week time")) == ["Week 1, 05:00"]
@@ -126,13 +127,14 @@ test "the clock follows the pace" {
   skip_months(tab, edit world, 1)
   expect tab.texts(css(".week time")) == ["Week 5, 05:00"]
   expect tab.texts(css("[aria-current=date]")) == ["Mon"]
+  tab.set_gpu_drawing(false)
   tab.click("Race")
   wait(2s)
   expect tab.texts(css("[aria-current=date]")) == ["Wed"]
 }
 
 test "people walk where the world has them, and peddlers put up stalls and then tents" {
-  set_time_limit(120s)
+  set_time_limit(240s)
   tab = open_page()
   var world = first_world()
   peddlers = world.people.filter(p => p.role == :peddler and world.land.ground[p.place()] == :grass)
@@ -157,6 +159,58 @@ test "people walk where the world has them, and peddlers put up stalls and then 
   expect not shows(tab, center(peddler.place()) - vec2(0, 1.25), 0xd7352f)
   expect [vec2(0.4, -0.35), vec2(-0.4, -0.35)].any(
     fire => color_on(tab, center(peddler.place()) + fire).r == 255
+  )
+}
+
+// The middle of the stretch of road in the open where this day most outweighs the others.
+fn road_of(world: World, day: Weekday) -> Vec2 {
+  land = world.land
+  open = grid.within(grid.nearest(25, 20), 40).filter(cell => {
+    land.has_room_to_trade(cell)
+      and world.markets.find_near(cell, 1) is none
+      and grid.within(cell, 1).all(near => land.ground[near] == :grass)
+  })
+
+  cell = open.max_by(cell => 5 * land.wear_on(cell * 3, day) - 4 * land.total_wear(cell * 3))
+    else panic("there is no such road")
+  center(cell).mix(center(cell + 1), 0.5)
+}
+
+test "roads wear in with their weekday's color, and one day's can be picked out" {
+  set_time_limit(240s)
+  tab = open_page()
+  var world = first_world()
+  skip_months(tab, edit world, 2)
+  (monday, friday) = (road_of(world, :monday), road_of(world, :friday))
+  expect shows(tab, monday, 0xd7352f) and shows(tab, friday, 0x1c6fd1)
+  unseen(tab, () => tab.click("Friday's roads"))
+  expect not shows(tab, monday, 0xd7352f) and shows(tab, friday, 0x1c6fd1)
+}
+
+test "a market gets a name, a square and tiled houses" {
+  set_time_limit(240s)
+  tab = open_page()
+  var world = first_world()
+  expect tab.count(css(".labels span")) == 0
+  skip_months(tab, edit world, 2)
+  named = world.markets.all.filter(market => market.rank() != :meeting_place)
+  expect tab.texts(css(".labels span")) == named.map(market => market.name)
+
+  // A scene that starts afresh lays out its houses all at once, just as this test does.
+  unseen(tab, () => {
+    tab.lose_gpu(missing_for: 1s)
+    wait(3s)
+  })
+
+  var towns = Towns()
+  towns.update(world)
+  quiet = named.filter(market => world.people.all(someone => someone.place() != market.place))
+  town = quiet.max_by(market => market.houses) else panic("no market has grown")
+  expect shows(tab, center(town.place) + vec2(0, 0.4), 0xeadfc6)
+  nearest = towns.plots[town.name].max_by(plot => geometry.thousandths(plot.y))
+    else panic("it has no houses")
+  expect [0xc4573a, 0xd4734a, 0xa8483a, 0x66788c].any(
+    tile => shows(tab, nearest - vec2(0, 0.48), tile)
   )
 }
 

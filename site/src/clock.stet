@@ -12,9 +12,16 @@ pub view WeekStrip() {
       "Week {calendar.week_of(session.plain.day)}, {calendar.time_text(session.plain.minute)}"
     </time>
     for day in Weekday.all {
-      <span aria-current={if day == @today { "date" } else { "false" }}>
+      <button
+        class="plain"
+        aria-label="{day.title}'s roads"
+        data-tip="Show only {day.title}'s roads"
+        aria-pressed={session.only_day == day}
+        aria-current={if day == @today { "date" } else { "false" }}
+        on.click={session.toggle_day(day)}
+      >
         <DayChip day={day}/>
-      </span>
+      </button>
     }
   </div>
 }

@@ -2,7 +2,8 @@
 import browser
 import gpu
 import graphics
-import ./scene/scene { Scene }
+import ./labels { Labels }
+import ./scene/scene { Scene, Viewing }
 import ./scene/viewport { Viewport }
 import ./session
 
@@ -37,9 +38,13 @@ task play {
     last_frame = now
     measure(canvas)
     session.pass_time(seconds)
-    picture.update(session.plain, session.minute(), F32(seconds))
+    picture.update(session.plain, viewing(), F32(seconds))
     picture.draw(session.plain, canvas, @lens.camera())
   }
+}
+
+fn viewing() -> Viewing {
+  Viewing { minute: session.minute(), only_day: session.only_day }
 }
 
 fn measure(canvas: HTMLCanvasElement) {
@@ -55,6 +60,7 @@ pub view PlainMap() {
       aria-label="A map of a plain, where farmers and peddlers walk out to find each other"
       on.mount={@screen = element}
     ></canvas>
+    <Labels markets={session.markets} lens={@lens}/>
     if @has_gpu == false {
       <p class="no-gpu" role="alert">"This page needs a browser with WebGPU."</p>
     }

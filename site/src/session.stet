@@ -1,4 +1,5 @@
 // The world that's on show, and how its time passes.
+import ./rules/calendar { Weekday }
 import ./rules/landscapes { Landscape }
 import ./rules/world { tick_minutes }
 
@@ -13,6 +14,10 @@ pub table Pace | title: Str | minutes_a_second: F64 {
 
 pub var plain = Landscape.valley.create(first_seed)
 pub var pace = Pace.brisk
+pub live markets = @plain.markets.all
+
+// The one weekday whose roads are shown, if the viewer has picked one.
+pub var only_day: Weekday? = none
 
 // The world moves in whole ticks, and this is how far the picture has got into the next one.
 var spare_minutes = 0.0
@@ -20,6 +25,10 @@ var spare_minutes = 0.0
 pub fn minute() -> F32 { F32(@plain.minute) + F32(@spare_minutes) }
 
 pub fn set_pace(chosen: Pace) { @pace = chosen }
+
+pub fn toggle_day(day: Weekday) {
+  @only_day = if @only_day == day { none } else { day }
+}
 
 // The days go by one at a time, so that the page stays live and the roads can be seen to grow.
 pub action skip_month() {

@@ -66,9 +66,9 @@ pub fn Land.traffic(self, cell: Cell) -> Int {
   grid.neighbors(cell).sum(next => @total_wear(grid.link(cell, next)))
 }
 
-pub fn Land.tread(edit self, from: Cell, to: Cell, day: Weekday) {
+pub fn Land.tread(edit self, from: Cell, to: Cell, day: Weekday, footprints: Size) {
   edit wear = @wear[grid.link(from, to) * 7 + Int(day)]
-  wear = min(wear + footprint, deepest_wear)
+  wear = min(wear + footprints * footprint, deepest_wear)
 }
 
 // Each night, grass grows back over a little of every road.

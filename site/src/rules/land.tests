@@ -1,6 +1,6 @@
-fn trodden(times: Int) -> Land {
+fn trodden(times: Size) -> Land {
   var land = Land()
-  for _ in 0..times { land.tread(0, 1, :friday) }
+  land.tread(0, 1, :friday, times)
   land
 }
 

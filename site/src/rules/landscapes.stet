@@ -5,9 +5,9 @@ import ./land { Land }
 import ./world { World }
 
 pub table Landscape | title: Str           | villages: Int | peddlers: Int | copses: Int {
-  valley            | "River valley"       | 26            | 18            | 9
-  banks             | "Two banks, no ford" | 26            | 18            | 6
-  forest            | "Forest clearings"   | 24            | 16            | 36
+  valley            | "River valley"       | 28            | 18            | 9
+  banks             | "Two banks, no ford" | 28            | 18            | 6
+  forest            | "Forest clearings"   | 27            | 17            | 36
   blank             | "Blank plain"        | 0             | 0             | 0
 }
 
@@ -79,7 +79,7 @@ fn lay_fords(edit land: Land, river: [Cell], count: Int) {
 // Each village takes the roomiest of several sites, which spreads them out without a pattern.
 fn settle(edit world: World, landscape: Landscape, edit rng: Rng) {
   for _ in 0..landscape.villages {
-    sites = List.filled_by(12, _ => dry_site(world.land, edit rng))
+    sites = List.filled_by(24, _ => dry_site(world.land, edit rng))
     if sites.max_by(site => elbow_room(world, site)) is some(site) { _ = world.found_village(site) }
   }
 

@@ -27,7 +27,7 @@ pub fn mingle(edit people: [Person], land: Land, edit rng: Rng) -> List<Sale> {
   sales
 }
 
-// In the evening, neighbors talk over the day, and so do peddlers who share a camp.
+// In the evening, neighbors talk over the day.
 pub fn talk_by_the_fire(edit people: [Person], edit rng: Rng) {
   for _, crowd in crowds(people, _ => true) { gossip(edit people, crowd, crowd.size * 4, edit rng) }
 }
@@ -46,7 +46,10 @@ fn gossip(edit people: [Person], crowd: [Size], remarks: Int, edit rng: Rng) {
   for _ in 0..remarks {
     (listener, teller) = (crowd[rng.below(crowd.size)], crowd[rng.below(crowd.size)])
     topics = people[teller].memory.notes.size
-    if listener != teller and topics > 0 {
+
+    // Peddlers keep their best pitches from each other.
+    are_rivals = people[listener].role == :peddler and people[teller].role == :peddler
+    if listener != teller and topics > 0 and not are_rivals {
       people[listener].listen(people[teller], rng.below(topics))
     }
   }

@@ -21,6 +21,7 @@ pub data Goods { eggs: Size, cloth: Size }
 pub type Errand = rest | ramble | follow(Note)
 
 // `deals` counts today's trades, and `company` is the largest crowd that they've stood in today.
+// `camps` are where they stopped on each of the last seven days, with the latest first.
 pub type Person {
   pub readonly id: PersonId,
   pub readonly role: Role,
@@ -29,6 +30,7 @@ pub type Person {
   pub readonly errand: Errand = :rest,
   pub readonly journey: Journey,
   pub readonly deals: Size = 0,
+  pub readonly camps: List<Cell> = [],
   company: Size = 0,
 }
   // Nobody ever has a plan to walk beyond their range.
@@ -145,6 +147,8 @@ pub fn Person.reflect(edit self, today: Weekday) {
     @memory.record_visit(@journey.stopping_place(), today, @payoff())
   }
 
+  @camps.insert(0, @journey.stopping_place())
+  @camps.truncate(7)
   (@deals, @company) = (0, 0)
 }
 

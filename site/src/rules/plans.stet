@@ -16,6 +16,9 @@ const trips_a_week = 2
 const peddlers_stage = 13
 const days_of_foresight = 4
 
+// A fair is worth this much more to a peddler who was there a week ago today.
+const force_of_habit = 300
+
 data Prospect { place: Cell, hope: Int }
 
 // `reach` is what's in range of where the person woke up.
@@ -38,7 +41,7 @@ fn choose_errand(someone: Person, reach: Reach, today: Weekday, edit rng: Rng) -
   known = someone.memory.notes.filter(note => note.worth >= memory.worthwhile)
   match someone.role {
     :farmer => farmers_errand(someone.goods.eggs, known, reach, today, edit rng)
-    :peddler => peddlers_errand(known, someone.place(), reach, today, edit rng)
+    :peddler => peddlers_errand(known, someone.camps, reach, today, edit rng)
   }
 }
 
@@ -57,12 +60,12 @@ fn farmers_errand(
       options.any(note => note.day == day and appeal(note, reach) > appeal(best, reach))
     })
 
-    if better_days < trips_a_week or rng.chance(0.1) { return :follow(best) }
+    if better_days < trips_a_week { return :follow(best) }
   }
 
-  if eggs < person.full_basket - 2 or not rng.chance(0.3) { return :rest }
+  if eggs < person.full_basket - 2 or not rng.chance(0.2) { return :rest }
   match options.max_by(note => appeal(note, reach)) {
-    some(favorite) if rng.chance(0.7) => :follow(favorite)
+    some(favorite) if rng.chance(0.25) => :follow(favorite)
     else => :ramble
   }
 }
@@ -71,17 +74,21 @@ fn farmers_errand(
 // The worse today's best hope is, the likelier they are to strike out for somewhere new.
 fn peddlers_errand(
   known: [Note],
-  camp: Cell,
+  camps: [Cell],
   reach: Reach,
   today: Weekday,
   edit rng: Rng,
 ) -> Errand {
-  // Yesterday's customers have spent their eggs, so there's no point in staying.
-  elsewhere =
-    known.filter(note => are_apart(note.place, camp) and reach.minutes_to(note.place) is not none)
+  // Recent customers have spent their eggs, so there's no point in staying or in turning back.
+  spent = camps[..min(camps.size, 2)]
+  elsewhere = known.filter(
+    note => spent.all(camp => are_apart(note.place, camp))
+      and reach.minutes_to(note.place) is not none
+  )
   outlook = days_ahead(known, today)
   best = elsewhere.max_by(note => {
-    hope(note, today) - walk_to(note, reach) / 4 + prospects(outlook, note.place)
+    habit = if note.day == today and camps.get(6) == note.place { force_of_habit } else { 0 }
+    hope(note, today) + habit - walk_to(note, reach) / 4 + prospects(outlook, note.place)
   }) else return :ramble
 
   restlessness = if hope(best, today) < 300 {

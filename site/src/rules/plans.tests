@@ -20,15 +20,15 @@ test "a farmer goes to the nearer of two fairs that pay alike, but not with an e
   expect percent_choosing(:rest, 6, [far, near], :monday) == 100
 }
 
-test "a farmer seldom bothers with a third-best day" {
+test "a farmer doesn't bother with a third-best day" {
   notes = [note_at(2, :monday, 700), note_at(2, :tuesday, 600), note_at(2, :friday, 500)]
   expect percent_choosing(:follow(notes[1]), 6, notes, :tuesday) == 100
-  expect percent_choosing(:follow(notes[2]), 6, notes, :friday) < 25
+  expect percent_choosing(:follow(notes[2]), 6, notes, :friday) == 0
 }
 
 test "a farmer who knows of nowhere sometimes rambles, once the basket is full" {
   expect percent_choosing(:ramble, 6, [], :monday) == 0
-  expect 15 < percent_choosing(:ramble, 12, [], :monday) < 50
+  expect 10 < percent_choosing(:ramble, 12, [], :monday) < 35
 }
 
 test "a peddler who knows of nowhere rambles, and wades out of a flood" {
@@ -44,5 +44,6 @@ test "a peddler moves on, by the fair that leads toward tomorrow's" {
   (here, west, east) =
     (note_at(0, :monday, 1000), note_at(-8, :monday, 800), note_at(8, :monday, 700))
   known = [here, west, east, note_at(18, :tuesday, 900)]
-  expect peddlers_errand(known, home, Reach(Land(), home, 360), :monday, edit rng) == :follow(east)
+  expect peddlers_errand(known, [home], Reach(Land(), home, 360), :monday, edit rng)
+    == :follow(east)
 }

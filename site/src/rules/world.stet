@@ -70,7 +70,9 @@ pub fn World.tick(edit self) {
   @minute += tick_minutes
   today = @weekday()
   for edit someone in @people {
-    if someone.walk(@minute) is some(step) { @land.tread(step.from, step.to, today) }
+    // A laden peddler marks the ground as much as three farmers do.
+    weight = if someone.role == :peddler { 3 } else { 1 }
+    if someone.walk(@minute) is some(step) { @land.tread(step.from, step.to, today, weight) }
   }
 
   for sale in meetings.mingle(edit @people, @land, edit @rng) { @sales.push((@minute, sale)) }

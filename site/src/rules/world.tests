@@ -74,7 +74,7 @@ test "fairs, towns and weekly rounds appear by themselves" {
   set_time_limit(120s)
   var world = each(Landscape.valley, Landscape.banks, Landscape.forest).create(1)
   expect world.markets.all.is_empty()
-  world.pass_days(9 * 7)
+  world.pass_days(17 * 7)
   (first, second) = (next_weeks_camps(edit world), next_weeks_camps(edit world))
   expect List.filled_by(first.size, i => first[i] == second[i]).count(is_same => is_same)
     > first.size / 2

@@ -45,3 +45,30 @@ pub fn bridge(edit pen: Brush, p: Vec2) {
   pen.inked(block(p, Vec2.zero(), vec2(0.6, 0.22)), srgb(0xc9a06c) * (0.8 + 0.3 * fract(p.x * 9)))
   pen.inked(block(vec2(p.x, abs(p.y)), vec2(0, 0.24), vec2(0.64, 0.025)), timber)
 }
+
+pub fn church(edit pen: Brush, p: Vec2, roof: Rgb, dusk: F32) {
+  pen.shadow(p, 0.55)
+  pen.inked(block(p, vec2(0.12, 0.15), vec2(0.26, 0.15)), stone)
+  pen.inked(taper(p, vec2(0.1, 0.3), 0.2, 0.33, 0.24), roof)
+  pen.inked(block(p, vec2(-0.2, 0.34), vec2(0.12, 0.34)), stone * 1.15)
+  pen.inked(taper(p, vec2(-0.2, 0.68), 0.52, 0.15, 0.005), roof)
+  windows = min(
+    oval(p, vec2(-0.2, 0.52), vec2(0.04, 0.08)),
+    oval(vec2(abs(p.x - 0.15), p.y), vec2(0.1, 0.16), vec2(0.04, 0.08)),
+  )
+  pen.wash(windows, dark_glass.mix(candlelight, dusk))
+  pen.wash(block(p, vec2(-0.2, 0.09), vec2(0.05, 0.09)), timber)
+}
+
+// A market flies one of these for each of its days.
+pub fn flag(edit pen: Brush, p: Vec2, color: Rgb) {
+  pen.wash(block(p, vec2(0, 0.5), vec2(0.03, 0.5)), timber)
+  pen.inked(taper(vec2(p.y - 0.8, p.x), vec2(0, 0.03), 0.42, 0.18, 0.01), color)
+}
+
+// Cobbles, which lie flat.
+pub fn square(edit pen: Brush, p: Vec2) {
+  edge = oval(p, Vec2.zero(), vec2(0.62, 0.5)) + (noise(p * 6) - 0.5) * 0.07
+  pen.wash(edge - 0.03, timber, opacity: 0.45)
+  pen.wash(edge, srgb(0xeadfc6) * (0.9 + noise(p * 22) * 0.2))
+}

@@ -3,35 +3,54 @@ import browser
 import gpu
 import graphics { Frame }
 import shading { Camera2d }
+import ../rules/calendar { Weekday }
 import ../rules/world { World }
 import ./countryside
 import ./crowd { Crowd }
 import ./geometry
 import ./ground { Blot }
 import ./palette
+import ./roads { Strand }
 import ./sprite { Sprite }
+import ./towns { Towns }
+
+// Roads wear slowly, so they're only laid out again after this many seconds.
+const road_interval = 0.2
+
+// How the viewer is looking at the world. `minute` may be between two of the world's ticks.
+pub data Viewing { minute: F32, only_day: Weekday? }
 
 pub type Scene {
   crowd: Crowd = Crowd(),
+  towns: Towns = Towns(),
   blots: gpu.Buffer<Blot>,
+  strands: gpu.Buffer<Strand>,
+  roads_due: F32 = 0,
   scenery: List<Sprite> = [],
   surveyed_on: Size? = none,
   seconds: F32 = 0,
 }
 
-pub fn Scene.new() -> Scene { Scene { blots: gpu.Buffer.of(List<Blot>()) } }
+pub fn Scene.new() -> Scene {
+  Scene { blots: gpu.Buffer.of(List<Blot>()), strands: gpu.Buffer.of(List<Strand>()) }
+}
 
 // Catches up with the world, after this many of the viewer's seconds.
-pub fn Scene.update(edit self, world: World, minute: F32, seconds: F32) {
-  @crowd.update(world, minute)
+pub fn Scene.update(edit self, world: World, viewing: Viewing, seconds: F32) {
+  @crowd.update(world, viewing.minute)
   @seconds += seconds
   if @surveyed_on != world.day { @survey(world) }
+  if @seconds >= @roads_due {
+    @strands = gpu.Buffer.of(roads.strands(world.land, viewing.only_day))
+    @roads_due = @seconds + road_interval
+  }
 }
 
 // The land and the buildings only change overnight.
 fn Scene.survey(edit self, world: World) {
   @blots = gpu.Buffer.of(ground.blots(world.land))
-  @scenery = countryside.sprites(world).sorted_by(item => item.depth())
+  @towns.update(world)
+  @scenery = (countryside.sprites(world) + @towns.sprites(world)).sorted_by(item => item.depth())
   @surveyed_on = world.day
 }
 
@@ -47,6 +66,7 @@ pub fn Scene.draw(self, world: World, canvas: HTMLCanvasElement, camera: Camera2
       ground.color_at(at, pixel.sample(blended, at / geometry.sheet), @seconds, blur)
     })
 
+    roads.draw(edit pass, @strands, blur)
     pass.draw_quads(
       gpu.Buffer.of(sprites),
       :premultiplied,

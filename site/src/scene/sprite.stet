@@ -13,6 +13,9 @@ pub table Kind      | layer: Layer {
   field             | :flat
   bridge            | :flat
   boulder           | :flat
+  square            | :flat
+  church            | :upright
+  flag              | :upright
   tree              | :upright
   house             | :upright
   farmer_with_eggs  | :upright
@@ -53,6 +56,9 @@ pub fn Sprite.color_at(self, point: Vec2, blur: F32, dusk: F32) -> Rgba {
     :field => buildings.field(edit pen, p, @color)
     :bridge => buildings.bridge(edit pen, p)
     :boulder => buildings.boulder(edit pen, p)
+    :square => buildings.square(edit pen, p)
+    :church => buildings.church(edit pen, p, @color, dusk)
+    :flag => buildings.flag(edit pen, p, @color)
     :tree => buildings.tree(edit pen, p, @color)
     :house => buildings.house(edit pen, p, @color, dusk)
     :farmer_with_eggs | :farmer_with_cloth =>
