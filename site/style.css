@@ -46,3 +46,10 @@ h1 { margin: 0; font-size: 1.3rem; font-style: italic; }
 .labels.distant span { font-size: 0.6rem; }
 .labels.distant .rank-fair { display: none; }
 @keyframes appear { from { opacity: 0; } }
+
+.tools { grid-area: tools; display: flex; flex-wrap: wrap; align-items: center; justify-content: space-between; gap: 4px 12px; padding: 2px 14px 6px; }
+.tools .segmented { flex-wrap: wrap; }
+.tools p { flex-basis: 100%; margin: 0; color: var(--faded); font-style: italic; }
+.restart { display: flex; gap: 6px; white-space: nowrap; }
+.map canvas { cursor: crosshair; }
+.map canvas.looking { cursor: grab; }

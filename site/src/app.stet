@@ -1,6 +1,8 @@
+import widgets/toasts
 import widgets/tooltips
 import ./clock { PaceButtons, WeekStrip }
 import ./map { PlainMap }
+import ./tools { Toolbar }
 
 view Page() {
   <main class="light">
@@ -10,6 +12,8 @@ view Page() {
       <PaceButtons/>
     </header>
     <PlainMap/>
+    <Toolbar/>
+    <toasts.ToastList/>
     <tooltips.Tooltips/>
   </main>
 }

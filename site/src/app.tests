@@ -162,8 +162,8 @@ test "people walk where the world has them, and peddlers put up stalls and then 
   )
 }
 
-// The middle of the stretch of road in the open where this day most outweighs the others.
-fn road_of(world: World, day: Weekday) -> Vec2 {
+// Points across all the lanes of the stretch of open road that this day has worn deepest.
+fn road_of(world: World, day: Weekday) -> List<Vec2> {
   land = world.land
   open = grid.within(grid.nearest(25, 20), 40).filter(cell => {
     land.has_room_to_trade(cell)
@@ -171,9 +171,9 @@ fn road_of(world: World, day: Weekday) -> Vec2 {
       and grid.within(cell, 1).all(near => land.ground[near] == :grass)
   })
 
-  cell = open.max_by(cell => 5 * land.wear_on(cell * 3, day) - 4 * land.total_wear(cell * 3))
-    else panic("there is no such road")
-  center(cell).mix(center(cell + 1), 0.5)
+  cell = open.max_by(cell => land.wear_on(cell * 3, day)) else panic("there is no such road")
+  middle = center(cell).mix(center(cell + 1), 0.5)
+  List.filled_by(7, k => middle + vec2(0, F32(k - 3) * 0.12))
 }
 
 test "roads wear in with their weekday's color, and one day's can be picked out" {
@@ -182,9 +182,11 @@ test "roads wear in with their weekday's color, and one day's can be picked out"
   var world = first_world()
   skip_months(tab, edit world, 2)
   (monday, friday) = (road_of(world, :monday), road_of(world, :friday))
-  expect shows(tab, monday, 0xd7352f) and shows(tab, friday, 0x1c6fd1)
+  expect monday.any(lane => shows(tab, lane, 0xd7352f))
+    and friday.any(lane => shows(tab, lane, 0x1c6fd1))
   unseen(tab, () => tab.click("Friday's roads"))
-  expect not shows(tab, monday, 0xd7352f) and shows(tab, friday, 0x1c6fd1)
+  expect not monday.any(lane => shows(tab, lane, 0xd7352f))
+    and friday.any(lane => shows(tab, lane, 0x1c6fd1))
 }
 
 test "a market gets a name, a square and tiled houses" {
@@ -212,6 +214,39 @@ test "a market gets a name, a square and tiled houses" {
   expect [0xc4573a, 0xd4734a, 0xa8483a, 0x66788c].any(
     tile => shows(tab, nearest - vec2(0, 0.48), tile)
   )
+}
+
+fn paint(tab: BrowserTab, tool: Str, stroke: [Cell]) {
+  unseen(tab, () => {
+    tab.click(tool)
+    for index, cell in stroke {
+      (x, y) = pixel_of(tab, center(cell))
+      tab.point_at(css("canvas"), x, y)
+      if index == 0 { tab.pointer_down() }
+    }
+
+    tab.pointer_up()
+  })
+}
+
+test "a river, a ford, a village and a peddler can be painted on a blank plain" {
+  set_time_limit(240s)
+  tab = open_page()
+  tab.type("Landscape", "Blank plain")
+  tab.click("New plain")
+  (crossing, site) = (grid.nearest(15, 20), grid.nearest(30, 10))
+  paint(tab, "River", [crossing - 8, crossing + 8])
+  expect is_water(color_on(tab, center(crossing)))
+  paint(tab, "Village", [crossing])
+  expect tab.is_visible("A village needs dry land, away from other villages.")
+  paint(tab, "Ford", [crossing])
+  expect shows(tab, center(crossing), 0xd5cfc0)
+  paint(tab, "Village", [site])
+  expect shows(tab, center(site) + vec2(0.05, -0.8), 0xc9a257)
+  paint(tab, "Clear", [site])
+  expect not shows(tab, center(site) + vec2(0.05, -0.8), 0xc9a257)
+  paint(tab, "Peddler", [site])
+  expect shows(tab, center(site) - vec2(0, 0.4), 0x33304a)
 }
 
 test "a browser with no GPU is told so" {

@@ -2,10 +2,15 @@
 import browser
 import gpu
 import graphics
+import extra/gestures { Motion }
+import extra/zoomable/buttons { Buttons }
 import ./labels { Labels }
+import ./rules/grid { Cell }
+import ./scene/geometry
 import ./scene/scene { Scene, Viewing }
 import ./scene/viewport { Viewport }
 import ./session
+import ./tools
 
 // A hidden tab gets no frames, so there's a limit to the time that one frame makes up.
 const longest_frame = 0.25
@@ -13,6 +18,10 @@ const longest_frame = 0.25
 var screen: HTMLCanvasElement? = none
 var has_gpu: Bool? = none
 var lens = Viewport {}
+var pointers = gestures.Pointers.new()
+
+// The cell that a stroke of paint has reached, while one is being made.
+var brush_at: Cell? = none
 
 // A browser may take its GPU away, as after a long sleep. The world waits until it's back.
 task find_gpu {
@@ -29,6 +38,7 @@ task find_gpu {
 
 task play {
   run while @has_gpu == true and @screen is some(canvas)
+  restart on session.restarts
 
   var picture = Scene()
   var last_frame = await Window.next_frame()
@@ -44,7 +54,7 @@ task play {
 }
 
 fn viewing() -> Viewing {
-  Viewing { minute: session.minute(), only_day: session.only_day }
+  Viewing { minute: session.minute(), only_day: session.only_day, edits: session.edits }
 }
 
 fn measure(canvas: HTMLCanvasElement) {
@@ -53,14 +63,57 @@ fn measure(canvas: HTMLCanvasElement) {
   @lens.height = F64(max(canvas.client_height, 1))
 }
 
+fn cell_under(event: PointerEvent) -> Cell? {
+  geometry.cell_under(@lens.point_under(event.x, event.y))
+}
+
+// Nothing is painted yet, since this may be the first finger of a pinch.
+fn press(event: PointerEvent) {
+  @pointers.press(event)
+  is_painting = tools.tool != :look and event.button == 0 and @pointers.count() == 1
+  @brush_at = if is_painting { cell_under(event) } else { none }
+}
+
+fn move(event: PointerEvent) {
+  motion = @pointers.move(event) else return
+  if @brush_at is some(from) {
+    to = cell_under(event) else return
+    tools.drag(from, to)
+    @brush_at = to
+  } else {
+    @lens.follow(motion)
+  }
+}
+
+fn lift(event: PointerEvent) {
+  is_tap = @pointers.lift(event)
+  if is_tap and @brush_at is some(place) { tools.dab(place) }
+  @brush_at = none
+}
+
 pub view PlainMap() {
   <section class="map">
     <canvas
       role="img"
       aria-label="A map of a plain, where farmers and peddlers walk out to find each other"
+      class.looking={tools.tool == :look}
+      tabindex="0"
+      on.keydown={
+        if gestures.key(event, @lens.width, @lens.height) is some(motion) { @lens.follow(motion) }
+      }
+      on.pointerdown={press(event)}
+      on.pointermove={move(event)}
+      on.pointerup={lift(event)}
+      on.pointercancel={@pointers.cancel(event)}
+      on.wheel.prevent={@lens.follow(gestures.wheel(event, always_zooms: true))}
       on.mount={@screen = element}
     ></canvas>
     <Labels markets={session.markets} lens={@lens}/>
+    <Buttons
+      can_zoom_in={@lens.zoom.scale < viewport.closest}
+      can_zoom_out={@lens.zoom.scale > 1.0}
+      on.zoom={@lens.follow(Motion { x: @lens.width / 2.0, y: @lens.height / 2.0, scale: value })}
+    />
     if @has_gpu == false {
       <p class="no-gpu" role="alert">"This page needs a browser with WebGPU."</p>
     }

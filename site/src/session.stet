@@ -1,5 +1,7 @@
 // The world that's on show, and how its time passes.
 import ./rules/calendar { Weekday }
+import ./rules/grid { Cell }
+import ./rules/land { Ground }
 import ./rules/landscapes { Landscape }
 import ./rules/world { tick_minutes }
 
@@ -21,6 +23,28 @@ pub var only_day: Weekday? = none
 
 // The world moves in whole ticks, and this is how far the picture has got into the next one.
 var spare_minutes = 0.0
+
+// These count new worlds and strokes of paint, so that the picture knows when it's out of date.
+pub var restarts = 0
+pub var edits = 0
+
+pub fn start_over(landscape: Landscape) {
+  skip_month.stop()
+  @plain = landscape.create(Random.below(1_000_000))
+  @restarts += 1
+}
+
+pub fn paint(place: Cell, ground: Ground) {
+  @edits += 1
+  @plain.paint(place, ground)
+}
+
+pub fn found_village(place: Cell) -> Bool {
+  @edits += 1
+  @plain.found_village(place)
+}
+
+pub fn add_peddler(place: Cell) -> Bool { @plain.add_peddler(place) }
 
 pub fn minute() -> F32 { F32(@plain.minute) + F32(@spare_minutes) }
 

@@ -91,15 +91,14 @@ fn peddlers_errand(
     hope(note, today) + habit - walk_to(note, reach) / 4 + prospects(outlook, note.place)
   }) else return :ramble
 
-  restlessness = if hope(best, today) < 300 {
-    0.3
-  } else if hope(best, today) < 500 {
-    0.1
-  } else {
-    0.01
-  }
+  chance = restlessness(hope(best, today), prospects(outlook, best.place))
+  if rng.chance(chance) { :ramble } else { :follow(best) }
+}
 
-  if rng.chance(restlessness) { :ramble } else { :follow(best) }
+// A ramble can leave a peddler out of reach of tomorrow's fair, so those with a good round ahead of
+// them seldom risk one.
+fn restlessness(today: Int, days_after: Int) -> F64 {
+  if today >= 400 { 0.005 } else if days_after >= 1500 { 0.04 } else { 0.25 }
 }
 
 fn appeal(note: Note, reach: Reach) -> Int { note.worth - walk_to(note, reach) / 3 }

@@ -2,7 +2,7 @@
 import random { Rng }
 import ./calendar { Weekday }
 import ./grid { Cell }
-import ./land { Land }
+import ./land { Ground, Land }
 import ./markets { Event, Markets }
 import ./meetings { Sale }
 import ./memory { PersonId }
@@ -61,6 +61,32 @@ fn World.welcome(edit self, role: Role, place: Cell) {
   eggs = if role == :farmer { 4 + @rng.below(person.full_basket - 3) } else { 0 }
   @people.push(Person(@next_id, role, place, eggs: eggs))
   @next_id += 1
+}
+
+// ## Painting
+
+// Those who are already out finish the walk that they planned, and see the change at dawn.
+pub fn World.paint(edit self, place: Cell, ground: Ground) {
+  if not can_cover(@land.ground[place], ground) { return }
+  if @villages.find_where(village => village.place == place) is some(at) {
+    @abandon(@villages.remove(at))
+  }
+
+  @land.cover(place, ground)
+}
+
+table can_cover(under: Ground, over: Ground) -> Bool {
+  _      | :grass or :river => true
+  :river | :ford            => true
+  :grass | :woods           => true
+  _      | _                => false
+}
+
+fn World.abandon(edit self, village: Village) {
+  @people.retain(someone => someone.role == :peddler or someone.lodging() != village.place)
+  for cell in village.fields {
+    if @land.ground[cell] == :fields { @land.cover(cell, :grass) }
+  }
 }
 
 // ## Passing time

@@ -81,3 +81,31 @@ test "fairs, towns and weekly rounds appear by themselves" {
   expect world.markets.all.count(market => market.rank() is :town | :borough) >= 5
   expect Weekday.all.all(day => world.markets.all.any(market => market.fair_days().has(day)))
 }
+
+test "a ford needs a river, and a village that is painted over leaves with its farmers" {
+  var world = World(Land(), 1)
+  expect world.found_village(110) and world.add_peddler(110)
+  world.paint(500, :ford)
+  world.paint(110, :woods)
+  expect world.land.ground[500] == :grass and world.villages.size == 1
+  world.paint(110, :river)
+  world.paint(110, :ford)
+  expect world.land.ground[110] == :ford and world.land.ground[111] == :grass
+  expect world.villages.is_empty() and world.people.map(p => p.role) == [:peddler]
+}
+
+test "the world carries on whatever is painted, at any hour" {
+  set_time_limit(120s)
+  seed = each(1, 2, 3)
+  var world = Landscape.valley.create(seed), rng = random.new(seed)
+  while world.day < 10 {
+    world.tick()
+    world.paint(rng.below(grid.cell_count), Ground.all[rng.below(Ground.all.size)])
+    if rng.chance(0.02) { _ = world.found_village(rng.below(grid.cell_count)) }
+    if rng.chance(0.005) { _ = world.add_peddler(rng.below(grid.cell_count)) }
+  }
+
+  farmers = world.people.filter(p => p.role == :farmer)
+  expect farmers.size == world.villages.size * farmers_per_village
+  expect farmers.all(p => world.villages.any(village => village.place == p.place()))
+}

@@ -18,7 +18,7 @@ import ./towns { Towns }
 const road_interval = 0.2
 
 // How the viewer is looking at the world. `minute` may be between two of the world's ticks.
-pub data Viewing { minute: F32, only_day: Weekday? }
+pub data Viewing { minute: F32, only_day: Weekday?, edits: Int }
 
 pub type Scene {
   crowd: Crowd = Crowd(),
@@ -27,7 +27,7 @@ pub type Scene {
   strands: gpu.Buffer<Strand>,
   roads_due: F32 = 0,
   scenery: List<Sprite> = [],
-  surveyed_on: Size? = none,
+  surveyed: (Size, Int)? = none,
   seconds: F32 = 0,
 }
 
@@ -39,19 +39,22 @@ pub fn Scene.new() -> Scene {
 pub fn Scene.update(edit self, world: World, viewing: Viewing, seconds: F32) {
   @crowd.update(world, viewing.minute)
   @seconds += seconds
-  if @surveyed_on != world.day { @survey(world) }
+  if @surveyed != (world.day, viewing.edits) {
+    @survey(world)
+    @surveyed = (world.day, viewing.edits)
+  }
+
   if @seconds >= @roads_due {
     @strands = gpu.Buffer.of(roads.strands(world.land, viewing.only_day))
     @roads_due = @seconds + road_interval
   }
 }
 
-// The land and the buildings only change overnight.
+// The land and the buildings only change overnight, or when they're painted.
 fn Scene.survey(edit self, world: World) {
   @blots = gpu.Buffer.of(ground.blots(world.land))
   @towns.update(world)
   @scenery = (countryside.sprites(world) + @towns.sprites(world)).sorted_by(item => item.depth())
-  @surveyed_on = world.day
 }
 
 pub fn Scene.draw(self, world: World, canvas: HTMLCanvasElement, camera: Camera2d) {

@@ -1,0 +1,76 @@
+// What the viewer can paint on the plain.
+import icons { Icon }
+import widgets/toasts
+import ./rules/grid { Cell }
+import ./rules/landscapes { Landscape }
+import ./session
+
+pub table Tool | title: Str | hint: Str {
+  look         | "Look"     | "Click someone to follow them. Drag to move, and scroll or pinch to zoom."
+  village      | "Village"  | "Click or drag to settle farmers, who know of no markets yet."
+  peddler      | "Peddler"  | "Click to set down a stranger with a pack of cloth."
+  river        | "River"    | "Drag to dig a river. Try cutting a town off from its villages."
+  ford         | "Ford"     | "Click on a river to make a crossing. A busy one gets a bridge."
+  woods        | "Woods"    | "Drag to plant trees, which are slow to walk through."
+  clear        | "Clear"    | "Drag to turn water, woods or a village back into grass."
+}
+
+pub var tool = Tool.look
+
+// Uses the tool where a stroke begins.
+pub fn dab(place: Cell) {
+  match @tool {
+    :village => if not session.found_village(place) {
+      toasts.show("A village needs dry land, away from other villages.")
+    }
+    :peddler => if not session.add_peddler(place) { toasts.show("A peddler needs dry land.") }
+    else => drag(place, place)
+  }
+}
+
+// Uses it on every cell that a stroke has crossed, so that a quick one leaves no gaps.
+pub fn drag(from: Cell, to: Cell) {
+  for place in grid.line(from, to) {
+    match @tool {
+      :look | :peddler => {}
+      :village => _ = session.found_village(place)
+      :river => session.paint(place, :river)
+      :ford => session.paint(place, :ford)
+      :woods => for cell in grid.within(place, 1) { session.paint(cell, :woods) }
+      :clear => for cell in grid.within(place, 1) { session.paint(cell, :grass) }
+    }
+  }
+}
+
+pub view Toolbar() {
+  var landscape = Landscape.valley
+
+  <footer class="tools">
+    <div class="segmented" role="group" aria-label="Tool">
+      for choice in Tool.all {
+        <button aria-pressed={@tool == choice} on.click={@tool = choice}>
+          <ToolIcon kind={choice}/>{choice.title}
+        </button>
+      }
+    </div>
+    <div class="restart">
+      <select aria-label="Landscape" value={edit @landscape}>
+        for choice in Landscape.all { <option value={choice.name}>{choice.title}</option> }
+      </select>
+      <button on.click={session.start_over(@landscape)}>"New plain"</button>
+    </div>
+    <p>{@tool.hint}</p>
+  </footer>
+}
+
+view ToolIcon(kind: Tool) {
+  match kind {
+    :look => <Icon name={icons.eye}/>
+    :village => <Icon name={icons.house}/>
+    :peddler => <Icon name={icons.backpack}/>
+    :river => <Icon name={icons.droplets}/>
+    :ford => <Icon name={icons.footprints}/>
+    :woods => <Icon name={icons.trees}/>
+    :clear => <Icon name={icons.eraser}/>
+  }
+}
