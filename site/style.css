@@ -53,3 +53,23 @@ h1 { margin: 0; font-size: 1.3rem; font-style: italic; }
 .restart { display: flex; gap: 6px; white-space: nowrap; }
 .map canvas { cursor: crosshair; }
 .map canvas.looking { cursor: grab; }
+
+aside { grid-area: side; display: flex; flex-direction: column; width: 19rem; min-height: 0; border-left: 1px solid var(--rule); background: var(--panel); }
+aside section { min-height: 0; padding: 10px 14px; overflow-y: auto; }
+aside section + section { border-top: 1px solid var(--rule); }
+aside h2 { margin: 0 0 4px; font-size: 1.1rem; font-variant: small-caps; letter-spacing: 0.04em; }
+aside p { margin: 0 0 6px; }
+aside ol { margin: 0; padding: 0; list-style: none; }
+aside li { display: flex; align-items: center; gap: 4px; margin: 0; padding: 3px 0; line-height: 1.2; }
+aside small { display: block; color: var(--faded); }
+.markets { flex: 3; }
+.markets li div { flex: 1; }
+.chronicle { flex: 2; }
+.chronicle li { align-items: baseline; }
+.chronicle small { flex: 0 0 4.2em; }
+
+@media (max-width: 800px) {
+  main { grid-template: "top" auto "map" 80vw "tools" auto "side" 1fr / minmax(0, 1fr); height: auto; min-height: 100dvh; }
+  aside { width: auto; border-left: 0; }
+  aside section { flex: none; max-height: 22rem; }
+}

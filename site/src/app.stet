@@ -1,6 +1,7 @@
 import widgets/toasts
 import widgets/tooltips
 import ./clock { PaceButtons, WeekStrip }
+import ./gazette { Chronicle, MarketList }
 import ./map { PlainMap }
 import ./tools { Toolbar }
 
@@ -13,6 +14,10 @@ view Page() {
     </header>
     <PlainMap/>
     <Toolbar/>
+    <aside>
+      <MarketList/>
+      <Chronicle/>
+    </aside>
     <toasts.ToastList/>
     <tooltips.Tooltips/>
   </main>

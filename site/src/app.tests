@@ -249,6 +249,24 @@ test "a river, a ford, a village and a peddler can be painted on a blank plain" 
   expect shows(tab, center(site) - vec2(0, 0.4), 0x33304a)
 }
 
+test "the panel lists the largest market first, and the latest news first" {
+  set_time_limit(240s)
+  tab = open_tab("/")
+  expect tab.has_text(css(".markets"), "Nobody has told these people")
+  tab.click("Skip 4 weeks")
+  wait(1s)
+  var world = first_world()
+  world.pass_days(28)
+  largest = world.markets.all.sorted_by(market => -market.houses)[0]
+  expect tab.texts(css(".markets b"))[0] == largest.name
+  expect tab.texts(css(".markets small"))[0]
+    == "{largest.rank().title}, {largest.weekly_sales()} sales a week"
+  expect tab.texts(css(".markets li:first-child .day"))
+    == largest.fair_days().map(day => "{day.short}")
+  expect tab.texts(css(".chronicle small"))
+    == world.chronicle.reversed().map(entry => "Week {entry.day / 7 + 1}")
+}
+
 test "a browser with no GPU is told so" {
   expect open_tab("/").is_visible("This page needs a browser with WebGPU.")
 }

@@ -1,0 +1,61 @@
+// The panel's lists: the markets that there are, and how they came to be.
+import ./clock { DayChip }
+import ./rules/calendar
+import ./rules/markets { Event }
+import ./session
+
+table describe(event: Event) -> Text {
+  :fair_began(name, day)  => "A {day.title} fair takes root at {name}."
+  :fair_lapsed(name, day) => "The {day.title} fair at {name} lapses."
+  :grew(name, rank)       => "{name} grows into a {rank.title}."
+  :deserted(name)         => "Grass grows where {name} stood."
+  :bridged(_)             => "A busy ford gets a bridge."
+}
+
+expect describe(:fair_began("Ashton", :friday)) == "A Friday fair takes root at Ashton."
+expect describe(:grew("Ashton", :town)) == "Ashton grows into a market town."
+
+pub view MarketList() {
+  live named = session.markets.filter(market => market.rank() != :meeting_place)
+
+  <section class="markets">
+    <h2>"Markets"</h2>
+    if @named.is_empty() {
+      <p>
+        "Nobody has told these people where or when to trade. Farmers walk out with eggs, peddlers carry cloth, and each remembers where they found the other, and on which day."
+      </p>
+      <p>
+        "A meeting that's kept for three weeks becomes a fair. Watch for the first, or skip ahead."
+      </p>
+    }
+    <ol>
+      for market in @named.sorted_by(market => -market.houses) key market.name {
+        <li>
+          <div>
+            <b>{market.name}</b>
+            <small>
+              "{market.rank().title}, {market.weekly_sales().with_noun("sale", "sales")} a week"
+            </small>
+          </div>
+          for day in market.fair_days() { <DayChip day={day}/> }
+        </li>
+      }
+    </ol>
+  </section>
+}
+
+pub view Chronicle() {
+  live entries = session.plain.chronicle
+
+  <section class="chronicle">
+    <h2>"Chronicle"</h2>
+    if @entries.is_empty() { <p>"Nothing has happened yet that's worth writing down."</p> }
+    <ol>
+      for index, entry in @entries.reversed() key index {
+        <li>
+          <small>"Week {calendar.week_of(entry.day)}"</small><span>{describe(entry.event)}</span>
+        </li>
+      }
+    </ol>
+  </section>
+}
