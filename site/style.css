@@ -62,6 +62,8 @@ aside p { margin: 0 0 6px; }
 aside ol { margin: 0; padding: 0; list-style: none; }
 aside li { display: flex; align-items: center; gap: 4px; margin: 0; padding: 3px 0; line-height: 1.2; }
 aside small { display: block; color: var(--faded); }
+.portrait { flex: 0 0 auto; min-height: 21rem; background: #fffaee; }
+.portrait button { margin-top: 6px; }
 .markets { flex: 3; }
 .markets li div { flex: 1; }
 .chronicle { flex: 2; }

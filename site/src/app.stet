@@ -3,6 +3,8 @@ import widgets/tooltips
 import ./clock { PaceButtons, WeekStrip }
 import ./gazette { Chronicle, MarketList }
 import ./map { PlainMap }
+import ./portrait { Portrait }
+import ./session
 import ./tools { Toolbar }
 
 view Page() {
@@ -15,6 +17,9 @@ view Page() {
     <PlainMap/>
     <Toolbar/>
     <aside>
+      if session.plain.find(session.followed) is some(someone) {
+        <Portrait someone={someone} markets={session.plain.markets}/>
+      }
       <MarketList/>
       <Chronicle/>
     </aside>

@@ -8,6 +8,8 @@ import ./rules/landscapes { Landscape }
 import ./rules/world { World }
 import ./scene/crowd { Crowd }
 import ./scene/geometry { center }
+import ./rules/names
+import ./scene/round
 import ./scene/towns { Towns }
 import ./scene/viewport { Viewport }
 import ./session
@@ -265,6 +267,23 @@ test "the panel lists the largest market first, and the latest news first" {
     == largest.fair_days().map(day => "{day.short}")
   expect tab.texts(css(".chronicle small"))
     == world.chronicle.reversed().map(entry => "Week {entry.day / 7 + 1}")
+}
+
+test "a peddler who is clicked on gets a pin, a portrait and a drawing of their round" {
+  set_time_limit(240s)
+  tab = open_page()
+  var world = first_world()
+  id = world.people.size - 1
+  paint(tab, "Look", [world.people[id].place()])
+  expect tab.texts(css(".portrait h2")) == ["{names.of_person(id)}, peddler"]
+  expect tab.is_visible("Carries 0 eggs and 24 cloth.")
+  expect shows(tab, center(world.people[id].place()) - vec2(0, 1.45), 0xffd21f)
+  skip_months(tab, edit world, 1)
+  sunday = round.arcs(world.people[id], world.day)[1]
+  chord = center(world.people[id].camps[0]).mix(center(world.people[id].camps[1]), 0.5)
+  expect shows(tab, chord.mix(sunday.bend, 0.5), 0xe0519f)
+  tab.click("Stop following")
+  expect tab.count(css(".portrait")) == 0
 }
 
 test "a browser with no GPU is told so" {

@@ -2,6 +2,7 @@
 import browser
 import gpu
 import graphics
+import shading { Vec2 }
 import extra/gestures { Motion }
 import extra/zoomable/buttons { Buttons }
 import ./labels { Labels }
@@ -22,6 +23,9 @@ var pointers = gestures.Pointers.new()
 
 // The cell that a stroke of paint has reached, while one is being made.
 var brush_at: Cell? = none
+
+// Only the picture knows where people are drawn, so a click on one waits for the next frame.
+var clicked: Vec2? = none
 
 // A browser may take its GPU away, as after a long sleep. The world waits until it's back.
 task find_gpu {
@@ -47,6 +51,10 @@ task play {
     seconds = min((now - last_frame) / 1000.0, longest_frame)
     last_frame = now
     measure(canvas)
+    if @clicked.take() is some(point) {
+      session.follow(picture.crowd.person_at(point, session.plain))
+    }
+
     session.pass_time(seconds)
     picture.update(session.plain, viewing(), F32(seconds))
     picture.draw(session.plain, canvas, @lens.camera())
@@ -54,7 +62,12 @@ task play {
 }
 
 fn viewing() -> Viewing {
-  Viewing { minute: session.minute(), only_day: session.only_day, edits: session.edits }
+  Viewing {
+    minute: session.minute(),
+    only_day: session.only_day,
+    followed: session.followed,
+    edits: session.edits,
+  }
 }
 
 fn measure(canvas: HTMLCanvasElement) {
@@ -87,6 +100,7 @@ fn move(event: PointerEvent) {
 
 fn lift(event: PointerEvent) {
   is_tap = @pointers.lift(event)
+  if is_tap and tools.tool == :look { @clicked = @lens.point_under(event.x, event.y) }
   if is_tap and @brush_at is some(place) { tools.dab(place) }
   @brush_at = none
 }

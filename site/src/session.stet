@@ -3,6 +3,7 @@ import ./rules/calendar { Weekday }
 import ./rules/grid { Cell }
 import ./rules/land { Ground }
 import ./rules/landscapes { Landscape }
+import ./rules/memory { PersonId }
 import ./rules/world { tick_minutes }
 
 pub const first_seed = 2
@@ -20,6 +21,7 @@ pub live markets = @plain.markets.all
 
 // The one weekday whose roads are shown, if the viewer has picked one.
 pub var only_day: Weekday? = none
+pub var followed: PersonId? = none
 
 // The world moves in whole ticks, and this is how far the picture has got into the next one.
 var spare_minutes = 0.0
@@ -31,6 +33,7 @@ pub var edits = 0
 pub fn start_over(landscape: Landscape) {
   skip_month.stop()
   @plain = landscape.create(Random.below(1_000_000))
+  @followed = none
   @restarts += 1
 }
 
@@ -49,6 +52,8 @@ pub fn add_peddler(place: Cell) -> Bool { @plain.add_peddler(place) }
 pub fn minute() -> F32 { F32(@plain.minute) + F32(@spare_minutes) }
 
 pub fn set_pace(chosen: Pace) { @pace = chosen }
+
+pub fn follow(id: PersonId?) { @followed = id }
 
 pub fn toggle_day(day: Weekday) {
   @only_day = if @only_day == day { none } else { day }

@@ -69,6 +69,10 @@ pub fn Memory.forget(edit self, is_useless: fn(Cell) -> Bool) {
   @notes.retain(note => not is_useless(note.place))
 }
 
+pub fn Memory.best_on(self, day: Weekday) -> Note? {
+  @notes.filter(note => note.day == day and note.worth >= worthwhile).max_by(note => note.worth)
+}
+
 fn Memory.position_of(self, place: Cell, day: Weekday) -> Int? {
   @notes.find_where(note => note.place == place and note.day == day)
 }

@@ -36,6 +36,10 @@ pub fn World.new(take land: Land, seed: Int) -> World { World { land, rng: rando
 
 pub fn World.weekday(self) -> Weekday { calendar.weekday_of(@day) }
 
+pub fn World.find(self, id: PersonId?) -> Person? {
+  @people.first_where(someone => id == someone.id)
+}
+
 // ## Settling
 
 // Returns false if there's no room for a village here.

@@ -26,6 +26,16 @@ pub fn Crowd.new() -> Crowd { Crowd {} }
 
 pub fn Crowd.position_of(self, id: PersonId) -> Vec2? { @figures.get(id)?.at }
 
+// The person who is drawn nearest to a point, unless nobody is near it.
+pub fn Crowd.person_at(self, point: Vec2, world: World) -> PersonId? {
+  nearby = world.people.filter_map(someone => {
+    gap = ((try @position_of(someone.id)) - vec2(0, 0.4) - point).length()
+    if gap < 1.5 { some((geometry.thousandths(gap), someone.id)) } else { none }
+  })
+
+  nearby.min().map(((_, id)) => id)
+}
+
 // `minute` is the time of day, which may be between two of the world's ticks.
 pub fn Crowd.update(edit self, world: World, minute: F32) {
   elapsed = max(minute - @minute + F32((world.day - @day) * (calendar.bedtime - calendar.dawn)), 0)

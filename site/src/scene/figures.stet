@@ -75,3 +75,9 @@ pub fn egg(edit pen: Brush, p: Vec2) { pen.inked(oval(p, vec2(0, 0.5), vec2(0.3,
 pub fn cloth(edit pen: Brush, p: Vec2) {
   pen.inked(block(p + vec2(0, sin(p.x * 7) * 0.07), vec2(0, 0.5), vec2(0.5, 0.24)), bolts[0])
 }
+
+// A pin that floats over the head of the person who is being followed.
+pub fn pin(edit pen: Brush, p: Vec2) {
+  pen.inked(min(disc(p, vec2(0, 0.8), 0.34), taper(p, vec2(0, 0), 0.68, 0, 0.31)), srgb(0xffd21f))
+  pen.wash(disc(p, vec2(0, 0.82), 0.11), ink)
+}

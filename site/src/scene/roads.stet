@@ -18,6 +18,12 @@ data Exit { side: Side, at: Vec2, shift: Vec2, width: F32, opacity: F32 }
 // The part of a thread that crosses one cell, which curves toward `bend`.
 pub data Strand { from: Exit, bend: Vec2, to: Exit, color: Rgb }
 
+// A strand that isn't part of any road.
+pub fn Strand.curve(from: Vec2, bend: Vec2, to: Vec2, widths: (F32, F32), color: Rgb) -> Strand {
+  start = Exit { side: 0, at: from, shift: Vec2.zero(), width: widths.0, opacity: 1 }
+  Strand { from: start, bend, to: Exit { ..start, at: to, width: widths.1 }, color }
+}
+
 // With `only`, the other days' threads are left out.
 pub fn strands(land: Land, only: Weekday?) -> List<Strand> {
   var beds = List<Strand>(), threads = List<Strand>()

@@ -1,9 +1,11 @@
 // Draws a world, from the ground up. A Scene keeps what's too slow to lay out for every frame.
 import browser
 import gpu
-import graphics { Frame }
+import graphics { Frame, RenderPass }
 import shading { Camera2d }
 import ../rules/calendar { Weekday }
+import ../rules/memory { PersonId }
+import ../rules/person { Person }
 import ../rules/world { World }
 import ./countryside
 import ./crowd { Crowd }
@@ -11,6 +13,7 @@ import ./geometry
 import ./ground { Blot }
 import ./palette
 import ./roads { Strand }
+import ./round
 import ./sprite { Sprite }
 import ./towns { Towns }
 
@@ -18,14 +21,15 @@ import ./towns { Towns }
 const road_interval = 0.2
 
 // How the viewer is looking at the world. `minute` may be between two of the world's ticks.
-pub data Viewing { minute: F32, only_day: Weekday?, edits: Int }
+pub data Viewing { minute: F32, only_day: Weekday?, followed: PersonId?, edits: Int }
 
 pub type Scene {
-  crowd: Crowd = Crowd(),
+  pub readonly crowd: Crowd = Crowd(),
   towns: Towns = Towns(),
   blots: gpu.Buffer<Blot>,
   strands: gpu.Buffer<Strand>,
   roads_due: F32 = 0,
+  followed: PersonId? = none,
   scenery: List<Sprite> = [],
   surveyed: (Size, Int)? = none,
   seconds: F32 = 0,
@@ -38,6 +42,7 @@ pub fn Scene.new() -> Scene {
 // Catches up with the world, after this many of the viewer's seconds.
 pub fn Scene.update(edit self, world: World, viewing: Viewing, seconds: F32) {
   @crowd.update(world, viewing.minute)
+  @followed = viewing.followed
   @seconds += seconds
   if @surveyed != (world.day, viewing.edits) {
     @survey(world)
@@ -70,11 +75,24 @@ pub fn Scene.draw(self, world: World, canvas: HTMLCanvasElement, camera: Camera2
     })
 
     roads.draw(edit pass, @strands, blur)
-    pass.draw_quads(
-      gpu.Buffer.of(sprites),
-      :premultiplied,
-      item => item.quad(),
-      (pixel, item) => item.color_at(pixel.position_2d(), blur, 0),
-    )
+    draw_sprites(edit pass, sprites, blur, 0)
+    if world.find(@followed) is some(someone) { @single_out(edit pass, someone, world.day, blur) }
   })
+}
+
+// A veil of paper goes over the map, so that one person's round stands out from all the roads.
+fn Scene.single_out(self, edit pass: RenderPass, someone: Person, today: Size, blur: F32) {
+  feet = @crowd.position_of(someone.id) else return
+  pass.fill_with_alpha(:alpha, _ => palette.paper.with_alpha(0.22))
+  roads.draw(edit pass, gpu.Buffer.of(round.arcs(someone, today)), blur)
+  draw_sprites(edit pass, [Sprite { kind: :pin, at: feet - shading.vec2(0, 0.95) }], blur, 0)
+}
+
+fn draw_sprites(edit pass: RenderPass, sprites: [Sprite], blur: F32, dusk: F32) {
+  pass.draw_quads(
+    gpu.Buffer.of(sprites),
+    :premultiplied,
+    item => item.quad(),
+    (pixel, item) => item.color_at(pixel.position_2d(), blur, dusk),
+  )
 }

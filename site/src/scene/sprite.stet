@@ -23,6 +23,7 @@ pub table Kind      | layer: Layer {
   peddler           | :upright
   stall             | :upright
   tent              | :upright
+  pin               | :airborne
   egg               | :airborne
   cloth             | :airborne
 }
@@ -66,6 +67,7 @@ pub fn Sprite.color_at(self, point: Vec2, blur: F32, dusk: F32) -> Rgba {
     :peddler => figures.peddler(edit pen, p, @phase)
     :stall => figures.stall(edit pen, p, @color)
     :tent => figures.tent(edit pen, p, @phase)
+    :pin => figures.pin(edit pen, p)
     :egg => figures.egg(edit pen, p)
     :cloth => figures.cloth(edit pen, p)
   }

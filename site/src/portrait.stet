@@ -1,0 +1,52 @@
+// What the person who is being followed carries, where they're going, and what they remember.
+import ./clock { DayChip }
+import ./rules/calendar { Weekday }
+import ./rules/grid { Cell }
+import ./rules/markets { Markets, outskirts }
+import ./rules/memory { Source }
+import ./rules/names
+import ./rules/person { Errand, Person }
+import ./session
+
+fn place_name(markets: Markets, place: Cell) -> Text {
+  if markets.find_near(place, outskirts) is some(at) {
+    markets.all[at].name
+  } else {
+    "a nameless spot"
+  }
+}
+
+table how_known(source: Source) -> Text {
+  :visit        => "been there"
+  :news(teller) => "told by {names.of_person(teller)}"
+}
+
+fn describe(errand: Errand, markets: Markets) -> Text {
+  match errand {
+    :rest => "Not out today."
+    :ramble => "Wandering, in the hope of meeting someone."
+    :follow(note) =>
+      "Set out for {place_name(markets, note.place)}, known for its {note.day.title}s."
+  }
+}
+
+expect how_known(:news(1)) == "told by Hob Lark"
+
+pub view Portrait(someone: Person, markets: Markets) {
+  <section class="portrait">
+    <h2>"{names.of_person(someone.id)}, {someone.role.name}"</h2>
+    <p>"Carries {someone.goods.eggs.with_noun("egg", "eggs")} and {someone.goods.cloth} cloth."</p>
+    <p>{describe(someone.errand, markets)}</p>
+    <ol aria-label="The best place they know for each day">
+      for day in Weekday.all {
+        note = someone.memory.best_on(day) else continue
+        <li>
+          <DayChip day={day}/>
+          <b>{place_name(markets, note.place)}</b>
+          <small>{how_known(note.source)}</small>
+        </li>
+      }
+    </ol>
+    <button class="small" on.click={session.follow(none)}>"Stop following"</button>
+  </section>
+}
