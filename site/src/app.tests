@@ -286,6 +286,16 @@ test "a peddler who is clicked on gets a pin, a portrait and a drawing of their 
   expect tab.count(css(".portrait")) == 0
 }
 
+test "the plain is dim and blue before sunrise, unless it's paused" {
+  set_time_limit(240s)
+  tab = open_page()
+  meadow = center(cell_of(first_world(), :grass))
+  by_day = color_on(tab, meadow)
+  unseen(tab, () => tab.click("Stroll"))
+  early = color_on(tab, meadow)
+  expect early.r < by_day.r - 25 and early.b > by_day.b - 25
+}
+
 test "a browser with no GPU is told so" {
   expect open_tab("/").is_visible("This page needs a browser with WebGPU.")
 }

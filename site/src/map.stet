@@ -7,6 +7,7 @@ import extra/gestures { Motion }
 import extra/zoomable/buttons { Buttons }
 import ./labels { Labels }
 import ./rules/grid { Cell }
+import ./scene/daylight
 import ./scene/geometry
 import ./scene/scene { Scene, Viewing }
 import ./scene/viewport { Viewport }
@@ -62,8 +63,11 @@ task play {
 }
 
 fn viewing() -> Viewing {
+  // Nights would flicker while the days race by, and a paused map is easier to read by daylight.
+  has_nights = session.pace is :stroll | :brisk and not session.skip_month.running
   Viewing {
     minute: session.minute(),
+    dusk: if has_nights { daylight.dusk_at(session.minute()) } else { 0 },
     only_day: session.only_day,
     followed: session.followed,
     edits: session.edits,

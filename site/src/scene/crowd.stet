@@ -70,7 +70,7 @@ fn spot(role: Role, rank: Int) -> Vec2 {
   match role {
     :peddler =>
       vec2(F32((rank + 1) % 3 - 1) * 1.05 + F32(rank / 3 % 2) * 0.5, -0.25 - F32(rank / 3) * 0.55)
-    :farmer => vec2(spiral(rank + 1).x * 0.27, 0.3 + spiral(rank + 1).y.abs() * 0.2)
+    :farmer => vec2(spiral(rank + 1).x * 0.32, 0.3 + spiral(rank + 1).y.abs() * 0.23)
   }
 }
 

@@ -9,6 +9,7 @@ import ../rules/person { Person }
 import ../rules/world { World }
 import ./countryside
 import ./crowd { Crowd }
+import ./daylight
 import ./geometry
 import ./ground { Blot }
 import ./palette
@@ -21,7 +22,7 @@ import ./towns { Towns }
 const road_interval = 0.2
 
 // How the viewer is looking at the world. `minute` may be between two of the world's ticks.
-pub data Viewing { minute: F32, only_day: Weekday?, followed: PersonId?, edits: Int }
+pub data Viewing { minute: F32, dusk: F32, only_day: Weekday?, followed: PersonId?, edits: Int }
 
 pub type Scene {
   pub readonly crowd: Crowd = Crowd(),
@@ -30,6 +31,7 @@ pub type Scene {
   strands: gpu.Buffer<Strand>,
   roads_due: F32 = 0,
   followed: PersonId? = none,
+  dusk: F32 = 0,
   scenery: List<Sprite> = [],
   surveyed: (Size, Int)? = none,
   seconds: F32 = 0,
@@ -43,6 +45,7 @@ pub fn Scene.new() -> Scene {
 pub fn Scene.update(edit self, world: World, viewing: Viewing, seconds: F32) {
   @crowd.update(world, viewing.minute)
   @followed = viewing.followed
+  @dusk = shading.mix(@dusk, viewing.dusk, min(seconds * 8, 1))
   @seconds += seconds
   if @surveyed != (world.day, viewing.edits) {
     @survey(world)
@@ -75,7 +78,14 @@ pub fn Scene.draw(self, world: World, canvas: HTMLCanvasElement, camera: Camera2
     })
 
     roads.draw(edit pass, @strands, blur)
-    draw_sprites(edit pass, sprites, blur, 0)
+    draw_sprites(edit pass, sprites, blur, @dusk)
+    pass.fill_with_alpha(
+      :multiply,
+      pixel => daylight.tint(pixel.position_2d(), @dusk, @seconds).opaque(),
+    )
+
+    // A camp is lit by its own fire, so it's drawn again over the dusk.
+    draw_sprites(edit pass, sprites.filter(item => item.kind == :tent), blur, @dusk)
     if world.find(@followed) is some(someone) { @single_out(edit pass, someone, world.day, blur) }
   })
 }

@@ -37,6 +37,7 @@ pub fn Towns.update(edit self, world: World) {
 
 fn can_stand(plot: Vec2, market: Market, land: Land) -> Bool {
   cell = geometry.cell_under(plot) else return false
+  if grid.neighbors(cell).size < 6 { return false }
   is_dry = grid.neighbors(cell)
     .all(next => not land.ground[next].is_wet or (center(next) - plot).length() > 1)
   land.ground[cell] == :grass and is_dry and (plot - center(market.place)).length() > square_radius
