@@ -72,6 +72,8 @@ aside small { display: block; color: var(--faded); }
 
 @media (max-width: 800px) {
   main { grid-template: "top" auto "map" 80vw "tools" auto "side" 1fr / minmax(0, 1fr); height: auto; min-height: 100dvh; }
+  .week time { flex-basis: 100%; }
+  .tools .segmented button { flex-direction: column; gap: 0; height: auto; min-width: 0; padding: 4px 7px; font-size: 0.75rem; }
   aside { width: auto; border-left: 0; }
   aside section { flex: none; max-height: 22rem; }
 }

@@ -296,6 +296,13 @@ test "the plain is dim and blue before sunrise, unless it's paused" {
   expect early.r < by_day.r - 25 and early.b > by_day.b - 25
 }
 
+test "every tool fits on a phone" {
+  set_time_limit(240s)
+  tab = open_tab("/")
+  tab.resize(390, 800)
+  expect tab.bounding_boxes(css(".tools button")).all(box => box.x + box.width <= 390.0)
+}
+
 test "a browser with no GPU is told so" {
   expect open_tab("/").is_visible("This page needs a browser with WebGPU.")
 }
