@@ -19,6 +19,13 @@ pub type Journey {
   due: Int,
 }
   claim @at <= @last <= @route.paces.size
+  claim match @stage {
+    :waiting => @at == 0
+    :outbound => @at > 0
+    :stopped => @at == @last
+    :homeward => @at < @last and @turns_back is not none
+    :home => @at == 0 and (@route.paces.is_empty() or @turns_back is not none)
+  }
 
 pub fn Journey.new(route: Route, sets_out: Int, turns_back: Int?) -> Journey {
   Journey { route, stage: :waiting, turns_back, last: route.paces.size, due: sets_out }
@@ -44,6 +51,15 @@ pub fn Journey.planned_minutes(self) -> Int {
   if @turns_back is none { @route.minutes() } else { 2 * @route.minutes() }
 }
 
+// The time of all the steps that have been begun. `advance` ties it to each change of place.
+pub spec fn Journey.minutes_walked(self) -> Int {
+  if @stage is :homeward | :home {
+    @route.paces[..@last].sum() + @route.paces[@at..@last].sum()
+  } else {
+    @route.paces[..@at].sum()
+  }
+}
+
 pub fn Journey.is_abroad(self) -> Bool { @stage is :outbound | :stopped | :homeward }
 
 // The step that's under way, if there is one.
@@ -59,6 +75,9 @@ pub fn Journey.step(self) -> Step? {
 
 // Gives up the rest of the way out, and stops where the present step ends.
 pub fn Journey.break_off(edit self) {
+  claim identical(self, Journey { ..old self, last: @last })
+  claim if @stage == :outbound { @stopping_place() == @place() } else { identical(self, old self) }
+
   if @stage == :outbound { @last = @at }
 }
 
@@ -66,6 +85,20 @@ pub fn Journey.break_off(edit self) {
 pub fn Journey.advance(edit self, minute: Int) -> Step? {
   claim grid.distance(old @place(), @place()) <= 1
   claim identical(@route, old @route) and @turns_back == old @turns_back
+
+  // The walker only moves by a step of the route, and all of that step's time is counted.
+  claim if result is some(step) {
+    step.from == old @place()
+      and step.to == @place()
+      and @step() == step
+      and @route.has_step(step.from, step.to, step.ends - step.began)
+      and @minutes_walked() == old @minutes_walked() + step.ends - step.began
+  } else {
+    @place() == old @place() and @minutes_walked() == old @minutes_walked()
+  }
+
+  // No step is cut short.
+  claim if old @step() is some(step) and minute < step.ends { identical(self, old self) }
 
   if minute < @due { return none }
   match @stage {
@@ -90,6 +123,8 @@ fn Journey.go_on(edit self) {
 }
 
 fn Journey.go_back(edit self) {
+  proved require @turns_back is not none
+
   if @at == 0 {
     @stage = :home
     return

@@ -33,8 +33,9 @@ pub type Person {
   pub readonly camps: List<Cell> = [],
   company: Size = 0,
 }
-  // Nobody ever has a plan to walk beyond their range.
-  claim @journey.planned_minutes() <= range
+  // Nobody walks for longer than they planned, or plans over six hours. The figure is written out,
+  // so that a change to `range` can't loosen the rule.
+  claim @journey.minutes_walked() <= @journey.planned_minutes() <= 360
 
 pub fn Person.new(id: PersonId, role: Role, place: Cell, eggs: Size = 0) -> Person {
   claim result.memory.notes.is_empty()

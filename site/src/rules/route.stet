@@ -42,3 +42,11 @@ pub spec fn Route.suits(self, land: Land) -> Bool {
       and @paces[i] == land.step_minutes(@cells[i], @cells[i + 1])
   }
 }
+
+// These cells follow each other in the route, in either order, and are this many minutes apart.
+pub spec fn Route.has_step(self, a: Cell, b: Cell, minutes: Int) -> Bool {
+  any i in 0..@paces.size {
+    @paces[i] == minutes
+      and ((@cells[i] == a and @cells[i + 1] == b) or (@cells[i] == b and @cells[i + 1] == a))
+  }
+}
