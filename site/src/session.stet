@@ -1,10 +1,9 @@
 // The world that's on show, and how its time passes.
-import ./rules/calendar { Weekday }
+import ./rules/calendar { Weekday, tick_minutes }
 import ./rules/grid { Cell }
 import ./rules/land { Ground }
 import ./rules/landscapes { Landscape }
 import ./rules/memory { PersonId }
-import ./rules/world { tick_minutes }
 
 pub const first_seed = 2
 

@@ -16,6 +16,9 @@ pub const dawn = 5 * hour
 pub const closing_time = 15 * hour
 pub const bedtime = 21 * hour
 
+// The world moves on by this many minutes at a time.
+pub const tick_minutes = 5
+
 // Days are counted from 0, which is the Monday of week 1.
 pub fn weekday_of(day: Size) -> Weekday { Weekday.all[day % 7] }
 pub fn week_of(day: Size) -> Int { day / 7 + 1 }

@@ -1,5 +1,5 @@
 // One person's day on the road: out along a route, a stay at its end, and perhaps back again.
-import ./calendar
+import ./calendar { bedtime, hour, tick_minutes }
 import ./grid { Cell }
 import ./route { Route }
 
@@ -26,8 +26,18 @@ pub type Journey {
     :homeward => @at < @last and @turns_back is not none
     :home => @at == 0 and (@route.paces.is_empty() or @turns_back is not none)
   }
+  // There's always time to get there with an hour to spare, and to get back before bedtime.
+  claim if @stage is :waiting | :outbound {
+    @due + @route.paces[@at..].sum() + hour <= (@turns_back else bedtime)
+      and if @turns_back is some(minute) { minute + @route.minutes() < bedtime }
+  } else {
+    @is_over() or @due + @route.paces[..@at].sum() < bedtime
+  }
 
 pub fn Journey.new(route: Route, sets_out: Int, turns_back: Int?) -> Journey {
+  proved require sets_out + route.minutes() + hour <= (turns_back else bedtime)
+  proved require if turns_back is some(minute) { minute + route.minutes() < bedtime }
+
   Journey { route, stage: :waiting, turns_back, last: route.paces.size, due: sets_out }
 }
 
@@ -60,6 +70,27 @@ pub spec fn Journey.minutes_walked(self) -> Int {
   }
 }
 
+// The walker is where they will spend the night.
+pub spec fn Journey.is_over(self) -> Bool {
+  @stage == :home or (@stage == :stopped and @turns_back is none)
+}
+
+// All that was due before this minute has been done.
+pub spec fn Journey.is_on_time(self, minute: Int) -> Bool {
+  claim if result and minute >= bedtime { @is_over() }
+
+  @is_over() or @due >= minute
+}
+
+// Nothing has changed, except perhaps where the walker means to stop.
+pub spec fn Journey.is_as_far_along(self, before: Journey) -> Bool {
+  identical(@route, before.route)
+    and @turns_back == before.turns_back
+    and @stage == before.stage
+    and @at == before.at
+    and @due == before.due
+}
+
 pub fn Journey.is_abroad(self) -> Bool { @stage is :outbound | :stopped | :homeward }
 
 // The step that's under way, if there is one.
@@ -75,7 +106,7 @@ pub fn Journey.step(self) -> Step? {
 
 // Gives up the rest of the way out, and stops where the present step ends.
 pub fn Journey.break_off(edit self) {
-  claim identical(self, Journey { ..old self, last: @last })
+  claim @is_as_far_along(old self)
   claim if @stage == :outbound { @stopping_place() == @place() } else { identical(self, old self) }
 
   if @stage == :outbound { @last = @at }
@@ -97,6 +128,8 @@ pub fn Journey.advance(edit self, minute: Int) -> Step? {
     @place() == old @place() and @minutes_walked() == old @minutes_walked()
   }
 
+  claim if old @is_on_time(minute - tick_minutes) { @is_on_time(minute) }
+
   // No step is cut short.
   claim if old @step() is some(step) and minute < step.ends { identical(self, old self) }
 
@@ -111,6 +144,8 @@ pub fn Journey.advance(edit self, minute: Int) -> Step? {
 }
 
 fn Journey.go_on(edit self) {
+  proved require @stage is :waiting | :outbound
+
   if @at == @last {
     @stage = :stopped
     if @turns_back is some(minute) { @due = max(@due, minute) }
@@ -123,7 +158,7 @@ fn Journey.go_on(edit self) {
 }
 
 fn Journey.go_back(edit self) {
-  proved require @turns_back is not none
+  proved require @stage is :stopped | :homeward and @turns_back is not none
 
   if @at == 0 {
     @stage = :home

@@ -15,6 +15,7 @@ pub data Sale { buyer: PersonId, seller: PersonId, place: Cell, price: Size }
 pub fn mingle(edit people: [Person], land: Land, edit rng: Rng) -> List<Sale> {
   claim people.sum(p => p.goods.eggs) == (old people).sum(p => p.goods.eggs)
   claim people.sum(p => p.goods.cloth) == (old people).sum(p => p.goods.cloth)
+  claim every at, someone in people { someone.has_stood_still((old people)[at]) }
 
   var sales = List<Sale>()
   for place, crowd in crowds(people, someone => someone.journey.is_abroad()) {
@@ -29,7 +30,14 @@ pub fn mingle(edit people: [Person], land: Land, edit rng: Rng) -> List<Sale> {
 
 // In the evening, neighbors talk over the day.
 pub fn talk_by_the_fire(edit people: [Person], edit rng: Rng) {
+  claim only_memories_differ(old people, people)
+
   for _, crowd in crowds(people, _ => true) { gossip(edit people, crowd, crowd.size * 4, edit rng) }
+}
+
+pub spec fn only_memories_differ(before: [Person], after: [Person]) -> Bool {
+  after.size == before.size
+    and every at, someone in after { someone.differs_only_in_memory(before[at]) }
 }
 
 // A crowd is a list of positions in `people`.
@@ -43,6 +51,8 @@ fn crowds(people: [Person], takes_part: fn(Person) -> Bool) -> Map<Cell, List<Si
 }
 
 fn gossip(edit people: [Person], crowd: [Size], remarks: Int, edit rng: Rng) {
+  claim only_memories_differ(old people, people)
+
   for _ in 0..remarks {
     (listener, teller) = (crowd[rng.below(crowd.size)], crowd[rng.below(crowd.size)])
     topics = people[teller].memory.notes.size

@@ -36,6 +36,8 @@ pub type Person {
   // Nobody walks for longer than they planned, or plans over six hours. The figure is written out,
   // so that a change to `range` can't loosen the rule.
   claim @journey.minutes_walked() <= @journey.planned_minutes() <= 360
+  // A farmer's day ends where it began.
+  claim if @role == :farmer { @journey.stage == :home or @journey.turns_back is not none }
 
 pub fn Person.new(id: PersonId, role: Role, place: Cell, eggs: Size = 0) -> Person {
   claim result.memory.notes.is_empty()
@@ -53,19 +55,37 @@ pub fn Role.one_way_range(self) -> Size {
   if self == :farmer { range / 2 } else { range }
 }
 
+// This is the same person on the same errand, and no further along with it.
+pub spec fn Person.has_stood_still(self, before: Person) -> Bool {
+  @id == before.id
+    and @role == before.role
+    and @errand == before.errand
+    and @journey.is_as_far_along(before.journey)
+}
+
+pub spec fn Person.differs_only_in_memory(self, before: Person) -> Bool {
+  identical(self, Person { ..before, memory: @memory })
+}
+
 // ## Walking
 
 // Takes up a suggested errand by a suggested way, as far as range and rivers allow. It returns
 // false for a note that isn't their own, or a way that doesn't get there.
 pub fn Person.set_out(edit self, land: Land, errand: Errand, way: [Cell], minute: Int) -> Bool {
+  proved require calendar.dawn <= minute <= 11 * hour
   claim if result {
-    @errand == errand and @journey.route.suits(land)
+    @errand == errand
+      and @journey.route.suits(land)
+      and @journey.is_on_time(calendar.dawn)
+      and @lodging() == @place()
+      and @journey.minutes_walked() == 0
   } else {
     identical(self, old self)
   }
 
   claim if result and errand is :follow(_) { @memory.knows(@journey.route.end()) }
-  claim @place() == old @place() and @goods == old @goods and identical(@memory, old @memory)
+  claim @place() == old @place()
+  claim identical(self, Person { ..old self, errand: @errand, journey: @journey })
 
   route = Route.along(land, @place(), way, @role.one_way_range())
   if errand is :follow(note) and not (@memory.notes.has(note) and route.end() == note.place) {
@@ -124,7 +144,7 @@ pub fn trade(edit buyer: Person, edit seller: Person, price: Size) -> Bool {
 }
 
 pub fn Person.listen(edit self, teller: Person, topic: Int) {
-  claim identical(self, Person { ..old self, memory: @memory })
+  claim @differs_only_in_memory(old self)
   claim every note in @memory.notes {
     (old @memory.notes).has(note)
       or (@place() == teller.place() and teller.memory.has_visited(note.place))

@@ -3,7 +3,7 @@ import random { Rng }
 import ./grid { Cell, Side }
 import ./land { Land }
 
-data Arrival { minutes: Int, from: Cell }
+data Arrival { minutes: Size, from: Cell }
 
 // The quickest way from one cell to each of those that are in range of it.
 pub type Reach { start: Cell, arrivals: Map<Cell, Arrival> }

@@ -1,6 +1,6 @@
 // The whole plain and everyone on it, which moves on five minutes at a time.
 import random { Rng }
-import ./calendar { Weekday }
+import ./calendar { Weekday, tick_minutes }
 import ./grid { Cell }
 import ./land { Ground, Land }
 import ./markets { Event, Markets }
@@ -10,7 +10,6 @@ import ./person { Person, Role }
 import ./plans
 import ./wayfinding { Reach }
 
-pub const tick_minutes = 5
 const farmers_per_village = 11
 const village_spacing = 5
 const chronicle_length = 40
@@ -31,6 +30,16 @@ pub type World {
   next_id: PersonId = 0,
   rng: Rng,
 }
+  // Nobody is ever behind with their walk, so nobody is caught on the road at bedtime.
+  claim @minute >= calendar.dawn
+  claim every someone in @people { someone.journey.is_on_time(@minute) }
+  // Every farmer has spent the night at home.
+  claim if @minute == calendar.dawn {
+    every someone in @people {
+      someone.journey.is_over()
+        and (someone.role == :peddler or someone.place() == someone.lodging())
+    }
+  }
 
 pub fn World.new(take land: Land, seed: Int) -> World { World { land, rng: random.new(seed) } }
 
@@ -96,15 +105,10 @@ fn World.abandon(edit self, village: Village) {
 // ## Passing time
 
 pub fn World.tick(edit self) {
-  if @minute == calendar.dawn { @begin_day() }
-  @minute += tick_minutes
   today = @weekday()
-  for edit someone in @people {
-    // A laden peddler marks the ground as much as three farmers do.
-    weight = if someone.role == :peddler { 3 } else { 1 }
-    if someone.walk(@minute) is some(step) { @land.tread(step.from, step.to, today, weight) }
-  }
-
+  if @minute == calendar.dawn { make_plans(edit @people, @land, today, edit @rng) }
+  @minute += tick_minutes
+  walk_on(edit @people, edit @land, today, @minute)
   for sale in meetings.mingle(edit @people, @land, edit @rng) { @sales.push((@minute, sale)) }
   if @minute >= calendar.bedtime { @end_day() }
 }
@@ -115,18 +119,32 @@ pub fn World.pass_days(edit self, days: Size) {
   while @day < last { @tick() }
 }
 
-fn World.begin_day(edit self) {
+fn make_plans(edit people: [Person], land: Land, today: Weekday, edit rng: Rng) {
+  claim every someone in people { someone.journey.is_on_time(calendar.dawn) }
+
   // Those who wake up together have the same ways open to them, so they share one search.
   var reaches = Map<(Cell, Size), Reach>()
-  today = @weekday()
-  for edit someone in @people {
+  for edit someone in people {
     (start, range) = (someone.place(), someone.role.one_way_range())
-    if not reaches.has((start, range)) { reaches[(start, range)] = Reach(@land, start, range) }
-    plans.begin_day(edit someone, @land, reaches[(start, range)], today, edit @rng)
+    if not reaches.has((start, range)) { reaches[(start, range)] = Reach(land, start, range) }
+    plans.begin_day(edit someone, land, reaches[(start, range)], today, edit rng)
+  }
+}
+
+fn walk_on(edit people: [Person], edit land: Land, today: Weekday, minute: Int) {
+  proved require every someone in people { someone.journey.is_on_time(minute - tick_minutes) }
+  claim every someone in people { someone.journey.is_on_time(minute) }
+
+  for edit someone in people {
+    // A laden peddler marks the ground as much as three farmers do.
+    weight = if someone.role == :peddler { 3 } else { 1 }
+    if someone.walk(minute) is some(step) { land.tread(step.from, step.to, today, weight) }
   }
 }
 
 fn World.end_day(edit self) {
+  proved require @minute >= calendar.bedtime
+
   today = @weekday()
   for edit someone in @people {
     someone.reflect(today)
