@@ -13,9 +13,11 @@ pub data Sale { buyer: PersonId, seller: PersonId, place: Cell, price: Size }
 
 // Gives everyone who is out a few minutes with those around them.
 pub fn mingle(edit people: [Person], land: Land, edit rng: Rng) -> List<Sale> {
-  claim people.sum(p => p.goods.eggs) == (old people).sum(p => p.goods.eggs)
-  claim people.sum(p => p.goods.cloth) == (old people).sum(p => p.goods.cloth)
-  claim every at, someone in people { someone.has_stood_still((old people)[at]) }
+  proved require are_in_order_of_id(people)
+  claim accounts_for_goods(result, old people, people)
+  claim every sale in result { sale.is_face_to_face(old people) }
+  claim have_same_totals(old people, people)
+  claim have_stood_still(old people, people)
 
   var sales = List<Sale>()
   for place, crowd in crowds(people, someone => someone.journey.is_abroad()) {
@@ -35,11 +37,6 @@ pub fn talk_by_the_fire(edit people: [Person], edit rng: Rng) {
   for _, crowd in crowds(people, _ => true) { gossip(edit people, crowd, crowd.size * 4, edit rng) }
 }
 
-pub spec fn only_memories_differ(before: [Person], after: [Person]) -> Bool {
-  after.size == before.size
-    and every at, someone in after { someone.differs_only_in_memory(before[at]) }
-}
-
 // A crowd is a list of positions in `people`.
 fn crowds(people: [Person], takes_part: fn(Person) -> Bool) -> Map<Cell, List<Size>> {
   var found = Map<Cell, List<Size>>()
@@ -51,7 +48,7 @@ fn crowds(people: [Person], takes_part: fn(Person) -> Bool) -> Map<Cell, List<Si
 }
 
 fn gossip(edit people: [Person], crowd: [Size], remarks: Int, edit rng: Rng) {
-  claim only_memories_differ(old people, people)
+  claim only_memories_differ(old people, people) and have_same_totals(old people, people)
 
   for _ in 0..remarks {
     (listener, teller) = (crowd[rng.below(crowd.size)], crowd[rng.below(crowd.size)])
@@ -67,6 +64,9 @@ fn gossip(edit people: [Person], crowd: [Size], remarks: Int, edit rng: Rng) {
 
 // A farmer and a peddler who cross paths both stop, unless either has somewhere better to be.
 fn hail(edit people: [Person], crowd: [Size]) {
+  claim have_stood_still(old people, people) and have_same_totals(old people, people)
+  claim every at, someone in people { someone.goods == (old people)[at].goods }
+
   willing = crowd.filter(at => would_stop(people[at]))
   if not Role.all.all(role => willing.any(at => people[at].role == role)) { return }
   for at in willing { people[at].break_off() }
@@ -79,6 +79,14 @@ fn would_stop(someone: Person) -> Bool {
 
 // Tries one sale between two who have stopped here.
 fn haggle(edit people: [Person], crowd: [Size], edit rng: Rng) -> Sale? {
+  proved require are_in_order_of_id(people)
+  claim have_stood_still(old people, people) and have_same_totals(old people, people)
+  claim if result is some(sale) {
+    accounts_for_goods([sale], old people, people) and sale.is_face_to_face(old people)
+  } else {
+    accounts_for_goods([], old people, people)
+  }
+
   present = crowd.filter(at => people[at].journey.stage == :stopped)
   for at in present { people[at].notice_crowd(present.size) }
   farmers = present.filter(at => people[at].role == :farmer)
@@ -95,4 +103,60 @@ fn haggle(edit people: [Person], crowd: [Size], edit rng: Rng) -> Sale? {
 // Cloth is dear where peddlers are scarce, and cheap where they crowd each other.
 pub fn going_price(farmers: Int, peddlers: Int) -> Size {
   if farmers > 8 * peddlers { 4 } else if farmers >= 2 * peddlers { 3 } else { 2 }
+}
+
+// ## What the claims mean
+// `before` and `after` are everyone on the plain, at two moments.
+
+// So no two people share an id.
+pub spec fn are_in_order_of_id(people: [Person]) -> Bool {
+  every later in 0..people.size {
+    every earlier in 0..later { people[earlier].id < people[later].id }
+  }
+}
+
+pub spec fn have_stood_still(before: [Person], after: [Person]) -> Bool {
+  after.size == before.size and every at, someone in after { someone.has_stood_still(before[at]) }
+}
+
+pub spec fn only_memories_differ(before: [Person], after: [Person]) -> Bool {
+  after.size == before.size
+    and every at, someone in after { someone.differs_only_in_memory(before[at]) }
+}
+
+spec fn have_same_totals(before: [Person], after: [Person]) -> Bool {
+  after.sum(p => p.goods.eggs) == before.sum(p => p.goods.eggs)
+    and after.sum(p => p.goods.cloth) == before.sum(p => p.goods.cloth)
+}
+
+// Each person's goods have changed by just their part in these sales.
+pub spec fn accounts_for_goods(sales: [Sale], before: [Person], after: [Person]) -> Bool {
+  after.size == before.size and every at, was in before {
+    after[at].goods.eggs == was.goods.eggs + sales.sum(sale => sale.eggs_to(was.id))
+      and after[at].goods.cloth == was.goods.cloth + sales.sum(sale => sale.cloth_to(was.id))
+  }
+}
+
+spec fn Sale.eggs_to(self, id: PersonId) -> Int {
+  if id == @seller { @price } else if id == @buyer { -@price } else { 0 }
+}
+
+spec fn Sale.cloth_to(self, id: PersonId) -> Int {
+  if id == @buyer { 1 } else if id == @seller { -1 } else { 0 }
+}
+
+// The buyer is a farmer and the seller a peddler, and both have stopped at the place of the sale.
+pub spec fn Sale.is_face_to_face(self, people: [Person]) -> Bool {
+  @price >= 1
+    and has_stopped_at(people, @buyer, :farmer, @place)
+    and has_stopped_at(people, @seller, :peddler, @place)
+}
+
+spec fn has_stopped_at(people: [Person], id: PersonId, role: Role, place: Cell) -> Bool {
+  any someone in people {
+    someone.id == id
+      and someone.role == role
+      and someone.journey.stage == :stopped
+      and someone.place() == place
+  }
 }

@@ -38,6 +38,8 @@ pub type Person {
   claim @journey.minutes_walked() <= @journey.planned_minutes() <= 360
   // A farmer's day ends where it began.
   claim if @role == :farmer { @journey.stage == :home or @journey.turns_back is not none }
+  // Walking, planning, listening and reflecting leave a person's goods alone.
+  claim every method except [do_chores] { @goods == old @goods }
 
 pub fn Person.new(id: PersonId, role: Role, place: Cell, eggs: Size = 0) -> Person {
   claim result.memory.notes.is_empty()
@@ -129,6 +131,9 @@ pub fn trade(edit buyer: Person, edit seller: Person, price: Size) -> Bool {
     identical(buyer, old buyer) and identical(seller, old seller)
   }
 
+  claim identical(buyer, Person { ..old buyer, goods: buyer.goods, deals: buyer.deals })
+  claim identical(seller, Person { ..old seller, goods: seller.goods, deals: seller.deals })
+
   // Whatever one of them gives up, the other gets.
   claim buyer.goods.eggs + seller.goods.eggs == old buyer.goods.eggs + old seller.goods.eggs
   claim buyer.goods.cloth + seller.goods.cloth == old buyer.goods.cloth + old seller.goods.cloth
@@ -186,9 +191,21 @@ fn Person.payoff(self) -> Worth {
 // Goods are only made or used up overnight. Hens lay, and cloth is sewn into clothes. A peddler
 // eats or pickles eggs, and weaves.
 pub fn Person.do_chores(edit self) {
+  claim @has_done_chores_once(old self)
+  claim identical(self, Person { ..old self, goods: @goods })
+
   Goods { eggs, cloth } = @goods
   @goods = match @role {
     :farmer => Goods { eggs: min(eggs + 2, full_basket), cloth: max(cloth - 1, 0) }
     :peddler => Goods { eggs: eggs / 2, cloth: min(cloth + 14, full_pack) }
+  }
+}
+
+// The figures are written out, so that the code is held to them.
+pub spec fn Person.has_done_chores_once(self, before: Person) -> Bool {
+  Goods { eggs, cloth } = before.goods
+  match before.role {
+    :farmer => @goods.eggs == min(eggs + 2, 12) and @goods.cloth == max(cloth - 1, 0)
+    :peddler => @goods.eggs == eggs / 2 and @goods.cloth == min(cloth + 14, 24)
   }
 }

@@ -30,6 +30,7 @@ pub type World {
   next_id: PersonId = 0,
   rng: Rng,
 }
+  claim meetings.are_in_order_of_id(@people) and every someone in @people { someone.id < @next_id }
   // Nobody is ever behind with their walk, so nobody is caught on the road at bedtime.
   claim @minute >= calendar.dawn
   claim every someone in @people { someone.journey.is_on_time(@minute) }
@@ -105,12 +106,35 @@ fn World.abandon(edit self, village: Village) {
 // ## Passing time
 
 pub fn World.tick(edit self) {
+  spec is_night = old @minute + tick_minutes >= calendar.bedtime
+  claim if is_night {
+    @day == old @day + 1 and @minute == calendar.dawn
+  } else {
+    @day == old @day and @minute == old @minute + tick_minutes
+  }
+
+  // By day, goods only move by the sales that are recorded. The day's last tick has no sale, and
+  // only brings one night's chores.
+  claim if is_night {
+    @sales.is_empty() and have_done_chores_once(old @people, @people)
+  } else {
+    (old @sales).is_prefix_of(@sales) and have_traded(@sales_since(old self), old @people, @people)
+  }
+
   today = @weekday()
   if @minute == calendar.dawn { make_plans(edit @people, @land, today, edit @rng) }
   @minute += tick_minutes
   walk_on(edit @people, edit @land, today, @minute)
-  for sale in meetings.mingle(edit @people, @land, edit @rng) { @sales.push((@minute, sale)) }
-  if @minute >= calendar.bedtime { @end_day() }
+  made = meetings.mingle(edit @people, @land, edit @rng)
+  @sales.append(made.map(sale => (@minute, sale)))
+  prove @sales_since(old self) == made
+  if @minute < calendar.bedtime { return }
+
+  // Every farmer is home by now, so the night doesn't clear away a sale that nobody saw.
+  prove if made.size > 0 { made[0].is_face_to_face(@people) }
+  prove made.is_empty()
+  prove have_kept_their_goods(old @people, @people)
+  @end_day()
 }
 
 // Runs on until this many dawns have come.
@@ -121,6 +145,7 @@ pub fn World.pass_days(edit self, days: Size) {
 
 fn make_plans(edit people: [Person], land: Land, today: Weekday, edit rng: Rng) {
   claim every someone in people { someone.journey.is_on_time(calendar.dawn) }
+  claim have_kept_their_goods(old people, people)
 
   // Those who wake up together have the same ways open to them, so they share one search.
   var reaches = Map<(Cell, Size), Reach>()
@@ -134,6 +159,7 @@ fn make_plans(edit people: [Person], land: Land, today: Weekday, edit rng: Rng) 
 fn walk_on(edit people: [Person], edit land: Land, today: Weekday, minute: Int) {
   proved require every someone in people { someone.journey.is_on_time(minute - tick_minutes) }
   claim every someone in people { someone.journey.is_on_time(minute) }
+  claim have_kept_their_goods(old people, people)
 
   for edit someone in people {
     // A laden peddler marks the ground as much as three farmers do.
@@ -144,6 +170,8 @@ fn walk_on(edit people: [Person], edit land: Land, today: Weekday, minute: Int) 
 
 fn World.end_day(edit self) {
   proved require @minute >= calendar.bedtime
+  claim @day == old @day + 1 and @minute == calendar.dawn and @sales.is_empty()
+  claim have_done_chores_once(old @people, @people)
 
   today = @weekday()
   for edit someone in @people {
@@ -163,4 +191,28 @@ fn World.write_chronicle(edit self) {
   for place in @land.build_bridges() { events.push(:bridged(place)) }
   for event in events { @chronicle.push(Entry { day: @day, event }) }
   @chronicle.remove_range(0, max(@chronicle.size - chronicle_length, 0))
+}
+
+// ## What the claims mean
+// `before` and `after` are everyone on the plain, at two moments.
+
+spec fn World.sales_since(self, earlier: World) -> [Sale] {
+  require earlier.sales.size <= @sales.size
+
+  @sales[earlier.sales.size..].map(((_, sale)) => sale)
+}
+
+spec fn have_kept_their_goods(before: [Person], after: [Person]) -> Bool {
+  after.size == before.size and every at, was in before {
+    after[at].id == was.id and after[at].role == was.role and after[at].goods == was.goods
+  }
+}
+
+spec fn have_traded(sales: [Sale], before: [Person], after: [Person]) -> Bool {
+  meetings.accounts_for_goods(sales, before, after)
+    and every sale in sales { sale.is_face_to_face(after) }
+}
+
+spec fn have_done_chores_once(before: [Person], after: [Person]) -> Bool {
+  after.size == before.size and every at, was in before { after[at].has_done_chores_once(was) }
 }
