@@ -33,10 +33,19 @@ pub type Journey {
   } else {
     @is_over() or @due + @route.paces[..@at].sum() < bedtime
   }
+  // A place only comes to count as stood at while the walker is stopped in it.
+  claim every method {
+    every place: Cell {
+      if @has_stood_at(place) {
+        (old self).has_stood_at(place) or (@stage == :stopped and @place() == place)
+      }
+    }
+  }
 
 pub fn Journey.new(route: Route, sets_out: Int, turns_back: Int?) -> Journey {
   proved require sets_out + route.minutes() + hour <= (turns_back else bedtime)
   proved require if turns_back is some(minute) { minute + route.minutes() < bedtime }
+  claim result.stage == :waiting
 
   Journey { route, stage: :waiting, turns_back, last: route.paces.size, due: sets_out }
 }
@@ -68,6 +77,10 @@ pub spec fn Journey.minutes_walked(self) -> Int {
   } else {
     @route.paces[..@at].sum()
   }
+}
+
+pub spec fn Journey.has_stood_at(self, place: Cell) -> Bool {
+  @stage is :stopped | :homeward | :home and @route.cells[@last] == place
 }
 
 // The walker is where they will spend the night.

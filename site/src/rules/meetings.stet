@@ -18,6 +18,7 @@ pub fn mingle(edit people: [Person], land: Land, edit rng: Rng) -> List<Sale> {
   claim every sale in result { sale.is_face_to_face(old people) }
   claim have_same_totals(old people, people)
   claim have_stood_still(old people, people)
+  claim have_only_heard_news(old people, people)
 
   var sales = List<Sale>()
   for place, crowd in crowds(people, someone => someone.journey.is_abroad()) {
@@ -33,6 +34,7 @@ pub fn mingle(edit people: [Person], land: Land, edit rng: Rng) -> List<Sale> {
 // In the evening, neighbors talk over the day.
 pub fn talk_by_the_fire(edit people: [Person], edit rng: Rng) {
   claim only_memories_differ(old people, people)
+  claim have_only_heard_news(old people, people)
 
   for _, crowd in crowds(people, _ => true) { gossip(edit people, crowd, crowd.size * 4, edit rng) }
 }
@@ -49,6 +51,7 @@ fn crowds(people: [Person], takes_part: fn(Person) -> Bool) -> Map<Cell, List<Si
 
 fn gossip(edit people: [Person], crowd: [Size], remarks: Int, edit rng: Rng) {
   claim only_memories_differ(old people, people) and have_same_totals(old people, people)
+  claim have_only_heard_news(old people, people)
 
   for _ in 0..remarks {
     (listener, teller) = (crowd[rng.below(crowd.size)], crowd[rng.below(crowd.size)])
@@ -66,6 +69,7 @@ fn gossip(edit people: [Person], crowd: [Size], remarks: Int, edit rng: Rng) {
 fn hail(edit people: [Person], crowd: [Size]) {
   claim have_stood_still(old people, people) and have_same_totals(old people, people)
   claim every at, someone in people { someone.goods == (old people)[at].goods }
+  claim have_learned_nothing(old people, people)
 
   willing = crowd.filter(at => would_stop(people[at]))
   if not Role.all.all(role => willing.any(at => people[at].role == role)) { return }
@@ -81,6 +85,7 @@ fn would_stop(someone: Person) -> Bool {
 fn haggle(edit people: [Person], crowd: [Size], edit rng: Rng) -> Sale? {
   proved require are_in_order_of_id(people)
   claim have_stood_still(old people, people) and have_same_totals(old people, people)
+  claim have_learned_nothing(old people, people)
   claim if result is some(sale) {
     accounts_for_goods([sale], old people, people) and sale.is_face_to_face(old people)
   } else {
@@ -122,6 +127,19 @@ pub spec fn have_stood_still(before: [Person], after: [Person]) -> Bool {
 pub spec fn only_memories_differ(before: [Person], after: [Person]) -> Bool {
   after.size == before.size
     and every at, someone in after { someone.differs_only_in_memory(before[at]) }
+}
+
+pub spec fn have_learned_nothing(before: [Person], after: [Person]) -> Bool {
+  after.size == before.size and every at, was in before { after[at].has_learned_nothing(was) }
+}
+
+// Each new note came from someone in the same cell, who had seen it for themselves.
+pub spec fn have_only_heard_news(before: [Person], after: [Person]) -> Bool {
+  after.size == before.size and every at, was in before {
+    every note in after[at].memory.notes {
+      was.memory.notes.has(note) or any teller in before { teller.could_tell(note, was.place()) }
+    }
+  }
 }
 
 spec fn have_same_totals(before: [Person], after: [Person]) -> Bool {

@@ -22,17 +22,24 @@ pub fn Memory.new() -> Memory {
   Memory { notes: [] }
 }
 
-pub spec fn Memory.knows(self, place: Cell) -> Bool {
-  any note in @notes { note.place == place }
+// It has this place, for this weekday and from this source, whatever it's worth.
+pub spec fn Memory.knows(self, note: Note) -> Bool {
+  any kept in @notes {
+    kept.place == note.place and kept.day == note.day and kept.source == note.source
+  }
 }
 
-pub spec fn Memory.has_visited(self, place: Cell) -> Bool {
-  any note in @notes { note.place == place and note.source == :visit }
+pub spec fn Memory.has_visited(self, place: Cell, day: Weekday) -> Bool {
+  any note in @notes {
+    note.place == place and note.day == day and note.source == :visit
+  }
 }
 
 // One wasted trip dents a good memory, and it takes a few to spoil it.
 pub fn Memory.record_visit(edit self, place: Cell, day: Weekday, payoff: Worth) {
-  claim every note in @notes { note.place == place or (old @notes).has(note) }
+  claim every note in @notes {
+    (old @notes).has(note) or (note.place == place and note.day == day and note.source == :visit)
+  }
 
   if @position_of(place, day) is some(at) {
     worth = (@notes[at].worth * 3 + payoff * 2) / 5
@@ -46,7 +53,8 @@ pub fn Memory.record_visit(edit self, place: Cell, day: Weekday, payoff: Worth) 
 // rumors would keep a dead fair alive for ever.
 pub fn Memory.hear(edit self, teller: PersonId, theirs: Memory, topic: Int) {
   claim every note in @notes {
-    (old @notes).has(note) or (note.source == :news(teller) and theirs.has_visited(note.place))
+    (old @notes).has(note)
+      or (note.source == :news(teller) and theirs.has_visited(note.place, note.day))
   }
 
   told = theirs.notes.get(topic) else return
@@ -57,7 +65,7 @@ pub fn Memory.hear(edit self, teller: PersonId, theirs: Memory, topic: Int) {
 
 // Every memory dims a little overnight.
 pub fn Memory.fade(edit self) {
-  claim every note in @notes { (old self).knows(note.place) }
+  claim every note in @notes { (old self).knows(note) }
 
   for edit note in @notes { note.worth = max(note.worth - note.worth / 60 - 1, 0) }
   @notes.retain(note => note.worth >= forgettable)

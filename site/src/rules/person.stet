@@ -40,6 +40,8 @@ pub type Person {
   claim if @role == :farmer { @journey.stage == :home or @journey.turns_back is not none }
   // Walking, planning, listening and reflecting leave a person's goods alone.
   claim every method except [do_chores] { @goods == old @goods }
+  // There are only two ways to learn anything.
+  claim every method except [listen, reflect] { @has_learned_nothing(old self) }
 
 pub fn Person.new(id: PersonId, role: Role, place: Cell, eggs: Size = 0) -> Person {
   claim result.memory.notes.is_empty()
@@ -69,6 +71,20 @@ pub spec fn Person.differs_only_in_memory(self, before: Person) -> Bool {
   identical(self, Person { ..before, memory: @memory })
 }
 
+pub spec fn Person.has_learned_nothing(self, before: Person) -> Bool {
+  every note in @memory.notes { before.memory.notes.has(note) }
+}
+
+// The note is about today, and a place where this person has stood today.
+pub spec fn Person.saw_today(self, note: Note, today: Weekday) -> Bool {
+  note.day == today and @journey.has_stood_at(note.place)
+}
+
+// The note names this person, who is here, and has visited its place on its weekday.
+pub spec fn Person.could_tell(self, note: Note, here: Cell) -> Bool {
+  note.source == :news(@id) and @place() == here and @memory.has_visited(note.place, note.day)
+}
+
 // ## Walking
 
 // Takes up a suggested errand by a suggested way, as far as range and rivers allow. It returns
@@ -85,7 +101,10 @@ pub fn Person.set_out(edit self, land: Land, errand: Errand, way: [Cell], minute
     identical(self, old self)
   }
 
-  claim if result and errand is :follow(_) { @memory.knows(@journey.route.end()) }
+  claim if result and errand is :follow(note) {
+    @memory.notes.has(note) and @journey.route.end() == note.place
+  }
+
   claim @place() == old @place()
   claim identical(self, Person { ..old self, errand: @errand, journey: @journey })
 
@@ -151,8 +170,7 @@ pub fn trade(edit buyer: Person, edit seller: Person, price: Size) -> Bool {
 pub fn Person.listen(edit self, teller: Person, topic: Int) {
   claim @differs_only_in_memory(old self)
   claim every note in @memory.notes {
-    (old @memory.notes).has(note)
-      or (@place() == teller.place() and teller.memory.has_visited(note.place))
+    (old @memory.notes).has(note) or teller.could_tell(note, @place())
   }
 
   if @place() == teller.place() { @memory.hear(teller.id, teller.memory, topic) }
@@ -164,8 +182,9 @@ pub fn Person.notice_crowd(edit self, size: Size) { @company = max(@company, siz
 
 // Remembers how today's stopping place paid.
 pub fn Person.reflect(edit self, today: Weekday) {
+  proved require @journey.is_over()
   claim every note in @memory.notes {
-    (old @memory).knows(note.place) or note.place == @journey.stopping_place()
+    (old @memory).knows(note) or (note.source == :visit and @saw_today(note, today))
   }
 
   @memory.fade()
