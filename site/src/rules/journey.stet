@@ -79,6 +79,13 @@ pub spec fn Journey.minutes_walked(self) -> Int {
   }
 }
 
+// Since being in this place with this many minutes walked, the walker has stayed there, or has
+// taken one step of the route and had its time counted.
+pub spec fn Journey.has_walked_from(self, place: Cell, minutes: Int) -> Bool {
+  (@place() == place and @minutes_walked() == minutes)
+    or @route.has_step(place, @place(), @minutes_walked() - minutes)
+}
+
 pub spec fn Journey.has_stood_at(self, place: Cell) -> Bool {
   @stage is :stopped | :homeward | :home and @route.cells[@last] == place
 }
@@ -102,6 +109,7 @@ pub spec fn Journey.is_as_far_along(self, before: Journey) -> Bool {
     and @stage == before.stage
     and @at == before.at
     and @due == before.due
+    and (@last == before.last or @stage == :outbound)
 }
 
 pub fn Journey.is_abroad(self) -> Bool { @stage is :outbound | :stopped | :homeward }

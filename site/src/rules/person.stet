@@ -75,6 +75,29 @@ pub spec fn Person.has_learned_nothing(self, before: Person) -> Bool {
   every note in @memory.notes { before.memory.notes.has(note) }
 }
 
+pub spec fn Person.has_only_seen_today(self, before: Person, today: Weekday) -> Bool {
+  every note in @memory.notes {
+    before.memory.knows(note) or (note.source == :visit and @saw_today(note, today))
+  }
+}
+
+// The day's route starts where they woke up and suits the land, and any destination is from a note
+// that they woke up with.
+pub spec fn Person.has_planned(self, before: Person, land: Land) -> Bool {
+  @lodging() == before.place()
+    and @journey.route.suits(land)
+    and if @errand is :follow(note) {
+      before.memory.notes.has(note) and @journey.route.end() == note.place
+    }
+}
+
+// They've kept to their plan, and have taken at most one more step of it.
+pub spec fn Person.has_walked_on(self, before: Person) -> Bool {
+  @errand == before.errand
+    and identical(@journey.route, before.journey.route)
+    and @journey.has_walked_from(before.place(), before.journey.minutes_walked())
+}
+
 // The note is about today, and a place where this person has stood today.
 pub spec fn Person.saw_today(self, note: Note, today: Weekday) -> Bool {
   note.day == today and @journey.has_stood_at(note.place)
@@ -183,9 +206,7 @@ pub fn Person.notice_crowd(edit self, size: Size) { @company = max(@company, siz
 // Remembers how today's stopping place paid.
 pub fn Person.reflect(edit self, today: Weekday) {
   proved require @journey.is_over()
-  claim every note in @memory.notes {
-    (old @memory).knows(note) or (note.source == :visit and @saw_today(note, today))
-  }
+  claim @has_only_seen_today(old self, today)
 
   @memory.fade()
   if @errand != :rest {

@@ -5,7 +5,7 @@ import ./grid { Cell }
 import ./land { Ground, Land }
 import ./markets { Event, Markets }
 import ./meetings { Sale }
-import ./memory { PersonId }
+import ./memory { Note, PersonId }
 import ./person { Person, Role }
 import ./plans
 import ./wayfinding { Reach }
@@ -121,20 +121,36 @@ pub fn World.tick(edit self) {
     (old @sales).is_prefix_of(@sales) and have_traded(@sales_since(old self), old @people, @people)
   }
 
+  // Plans are only made at dawn, and nobody moves except by a step of theirs.
+  claim every at, was in old @people {
+    if old @minute == calendar.dawn {
+      @people[at].has_planned(was, old @land)
+        and @people[at].journey.has_walked_from(was.place(), 0)
+    } else {
+      @people[at].has_walked_on(was)
+    }
+  }
+
+  claim have_only_seen_or_heard(old @people, @people, old @weekday())
+
   today = @weekday()
   if @minute == calendar.dawn { make_plans(edit @people, @land, today, edit @rng) }
   @minute += tick_minutes
   walk_on(edit @people, edit @land, today, @minute)
+  spec walked = @people
   made = meetings.mingle(edit @people, @land, edit @rng)
   @sales.append(made.map(sale => (@minute, sale)))
   prove @sales_since(old self) == made
+  proof news_is_accounted_for(old @people, walked, @people, today)
   if @minute < calendar.bedtime { return }
 
   // Every farmer is home by now, so the night doesn't clear away a sale that nobody saw.
   prove if made.size > 0 { made[0].is_face_to_face(@people) }
   prove made.is_empty()
   prove have_kept_their_goods(old @people, @people)
+  spec evening = @people
   @end_day()
+  proof accounts_join(old @people, evening, @people, today)
 }
 
 // Runs on until this many dawns have come.
@@ -146,6 +162,12 @@ pub fn World.pass_days(edit self, days: Size) {
 fn make_plans(edit people: [Person], land: Land, today: Weekday, edit rng: Rng) {
   claim every someone in people { someone.journey.is_on_time(calendar.dawn) }
   claim have_kept_their_goods(old people, people)
+    and meetings.have_learned_nothing(old people, people)
+  claim every at, was in old people {
+    people[at].has_planned(was, land)
+      and people[at].place() == was.place()
+      and people[at].journey.minutes_walked() == 0
+  }
 
   // Those who wake up together have the same ways open to them, so they share one search.
   var reaches = Map<(Cell, Size), Reach>()
@@ -160,6 +182,8 @@ fn walk_on(edit people: [Person], edit land: Land, today: Weekday, minute: Int) 
   proved require every someone in people { someone.journey.is_on_time(minute - tick_minutes) }
   claim every someone in people { someone.journey.is_on_time(minute) }
   claim have_kept_their_goods(old people, people)
+    and meetings.have_learned_nothing(old people, people)
+  claim every at, was in old people { people[at].has_walked_on(was) }
 
   for edit someone in people {
     // A laden peddler marks the ground as much as three farmers do.
@@ -172,18 +196,26 @@ fn World.end_day(edit self) {
   proved require @minute >= calendar.bedtime
   claim @day == old @day + 1 and @minute == calendar.dawn and @sales.is_empty()
   claim have_done_chores_once(old @people, @people)
+    and meetings.have_stood_still(old @people, @people)
+  claim have_only_seen_or_heard(old @people, @people, old @weekday())
 
-  today = @weekday()
-  for edit someone in @people {
-    someone.reflect(today)
-    someone.do_chores()
-  }
-
+  turn_in(edit @people, @weekday())
   meetings.talk_by_the_fire(edit @people, edit @rng)
   @land.regrow()
   @write_chronicle()
   @sales.clear()
   (@day, @minute) = (@day + 1, calendar.dawn)
+}
+
+fn turn_in(edit people: [Person], today: Weekday) {
+  proved require every someone in people { someone.journey.is_over() }
+  claim have_done_chores_once(old people, people) and meetings.have_stood_still(old people, people)
+  claim every at, was in old people { people[at].has_only_seen_today(was, today) }
+
+  for edit someone in people {
+    someone.reflect(today)
+    someone.do_chores()
+  }
 }
 
 fn World.write_chronicle(edit self) {
@@ -215,4 +247,52 @@ spec fn have_traded(sales: [Sale], before: [Person], after: [Person]) -> Bool {
 
 spec fn have_done_chores_once(before: [Person], after: [Person]) -> Bool {
   after.size == before.size and every at, was in before { after[at].has_done_chores_once(was) }
+}
+
+// Each note is one that its owner had, or saw for themselves today, or was told by the person whom
+// it names, who is in the same cell and saw it for themselves.
+spec fn have_only_seen_or_heard(before: [Person], after: [Person], today: Weekday) -> Bool {
+  after.size == before.size and every at, someone in after {
+    every note in someone.memory.notes {
+      before[at].memory.knows(note)
+        or (note.source == :visit and someone.saw_today(note, today))
+        or was_told(note, someone.place(), before, after, today)
+    }
+  }
+}
+
+spec fn was_told(
+  note: Note,
+  here: Cell,
+  before: [Person],
+  after: [Person],
+  today: Weekday,
+) -> Bool {
+  require after.size == before.size
+
+  any at, teller in after {
+    note.source == :news(teller.id)
+      and teller.place() == here
+      and (before[at].memory.has_visited(note.place, note.day) or teller.saw_today(note, today))
+  }
+}
+
+// ## Lemmas
+
+proof fn news_is_accounted_for(
+  before: [Person],
+  walked: [Person],
+  after: [Person],
+  today: Weekday,
+) {
+  require meetings.have_learned_nothing(before, walked)
+  require meetings.have_only_heard_news(walked, after) and meetings.have_stood_still(walked, after)
+  claim have_only_seen_or_heard(before, after, today)
+}
+
+proof fn accounts_join(before: [Person], evening: [Person], after: [Person], today: Weekday) {
+  require have_only_seen_or_heard(before, evening, today)
+  require have_only_seen_or_heard(evening, after, today)
+    and meetings.have_stood_still(evening, after)
+  claim have_only_seen_or_heard(before, after, today)
 }
