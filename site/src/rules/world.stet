@@ -41,6 +41,18 @@ pub type World {
         and (someone.role == :peddler or someone.place() == someone.lodging())
     }
   }
+  claim every someone in @people {
+    someone.role == :peddler or any village in @villages { village.place == someone.lodging() }
+  }
+  // Only time changes a person. The viewer can add people, who know nothing, or take them away.
+  claim every pub method except [tick, pass_days] {
+    @day == old @day and @minute == old @minute and every someone in @people {
+      (any was in old @people { identical(someone, was) })
+        or (someone.id >= old @next_id
+          and someone.memory.notes.is_empty()
+          and someone.errand == :rest)
+    }
+  }
 
 pub fn World.new(take land: Land, seed: Int) -> World { World { land, rng: random.new(seed) } }
 
@@ -72,6 +84,8 @@ pub fn World.add_peddler(edit self, place: Cell) -> Bool {
 }
 
 fn World.welcome(edit self, role: Role, place: Cell) {
+  proved require role == :peddler or any village in @villages { village.place == place }
+
   eggs = if role == :farmer { 4 + @rng.below(person.full_basket - 3) } else { 0 }
   @people.push(Person(@next_id, role, place, eggs: eggs))
   @next_id += 1
@@ -82,9 +96,7 @@ fn World.welcome(edit self, role: Role, place: Cell) {
 // Those who are already out finish the walk that they planned, and see the change at dawn.
 pub fn World.paint(edit self, place: Cell, ground: Ground) {
   if not can_cover(@land.ground[place], ground) { return }
-  if @villages.find_where(village => village.place == place) is some(at) {
-    @abandon(@villages.remove(at))
-  }
+  if @villages.find_where(village => village.place == place) is some(at) { @abandon(at) }
 
   @land.cover(place, ground)
 }
@@ -96,7 +108,9 @@ table can_cover(under: Ground, over: Ground) -> Bool {
   _      | _                => false
 }
 
-fn World.abandon(edit self, village: Village) {
+// `at` is a position in `villages`.
+fn World.abandon(edit self, at: Int) {
+  village = @villages.remove(at)
   @people.retain(someone => someone.role == :peddler or someone.lodging() != village.place)
   for cell in village.fields {
     if @land.ground[cell] == :fields { @land.cover(cell, :grass) }
