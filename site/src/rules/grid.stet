@@ -59,6 +59,8 @@ pub fn distance(a: Cell, b: Cell) -> Int {
 }
 
 pub fn neighbors(cell: Cell) -> List<Cell> {
+  claim every next in result { distance(cell, next) == 1 }
+
   var found = List<Cell>()
   for side in 0..6 {
     if neighbor(cell, side) is some(next) { found.push(next) }

@@ -72,7 +72,7 @@ pub fn Memory.fade(edit self) {
 }
 
 pub fn Memory.forget(edit self, is_useless: fn(Cell) -> Bool) {
-  claim every note in @notes { (old @notes).has(note) }
+  claim every note in @notes { (old @notes).has(note) and not is_useless(note.place) }
 
   @notes.retain(note => not is_useless(note.place))
 }

@@ -19,10 +19,18 @@ const days_of_foresight = 4
 // A fair is worth this much more to a peddler who was there a week ago today.
 const force_of_habit = 300
 
-data Prospect { place: Cell, hope: Int }
+// A day is worth at most 1,000, and each counts for four fifths of the one before it.
+type Hope = Int where 0 <= it <= 5000
+
+data Prospect { place: Cell, hope: Hope }
 
 // `reach` is what's in range of where the person woke up.
 pub fn begin_day(edit someone: Person, land: Land, reach: Reach, today: Weekday, edit rng: Rng) {
+  proved require reach.is_for(land, someone.place(), someone.role.one_way_range())
+
+  // No plan is ever refused, whatever has been painted.
+  claim never panics
+
   // A peddler may come within range of a far place later in the week, but a farmer never will.
   if someone.role == :farmer { someone.forget(place => reach.minutes_to(place) is none) }
   errand = choose_errand(someone, reach, today, edit rng)
@@ -36,7 +44,10 @@ pub fn begin_day(edit someone: Person, land: Land, reach: Reach, today: Weekday,
 }
 
 fn choose_errand(someone: Person, reach: Reach, today: Weekday, edit rng: Rng) -> Errand {
-  claim if result is :follow(note) { someone.memory.notes.has(note) }
+  proved require someone.role == :peddler or are_in_reach(someone.memory.notes, reach)
+  claim if result is :follow(note) {
+    someone.memory.notes.has(note) and reach.minutes_to(note.place) is not none
+  }
 
   known = someone.memory.notes.filter(note => note.worth >= memory.worthwhile)
   match someone.role {
@@ -54,6 +65,8 @@ fn farmers_errand(
   today: Weekday,
   edit rng: Rng,
 ) -> Errand {
+  proved require are_in_reach(options, reach)
+
   if eggs < eggs_worth_carrying { return :rest }
   if options.filter(note => note.day == today).max_by(note => appeal(note, reach)) is some(best) {
     better_days = Weekday.all.count(day => {
@@ -123,7 +136,7 @@ fn days_ahead(known: [Note], today: Weekday) -> List<Prospect> {
 }
 
 // The best of the outlook that's open after a night at `place`. Later days count for a little less.
-fn prospects(outlook: [Prospect], place: Cell) -> Int {
+fn prospects(outlook: [Prospect], place: Cell) -> Hope {
   open = outlook.filter(next => {
     are_apart(place, next.place) and grid.distance(place, next.place) <= peddlers_stage
   })
@@ -132,6 +145,10 @@ fn prospects(outlook: [Prospect], place: Cell) -> Int {
 }
 
 fn are_apart(a: Cell, b: Cell) -> Bool { grid.distance(a, b) > 3 }
+
+spec fn are_in_reach(notes: [Note], reach: Reach) -> Bool {
+  every note in notes { reach.minutes_to(note.place) is not none }
+}
 
 fn walk_to(note: Note, reach: Reach) -> Int {
   reach.minutes_to(note.place) else panic("only places in range are considered")

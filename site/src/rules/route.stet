@@ -15,10 +15,15 @@ pub fn Route.nowhere(start: Cell) -> Route { Route { cells: [start], paces: [] }
 pub fn Route.along(land: Land, start: Cell, ahead: [Cell], limit: Size) -> Route {
   claim result.cells[0] == start
   claim result.minutes() <= limit and result.suits(land)
+  claim if can_walk(land, start, ahead, limit) { result.end() == (ahead.last() else start) }
 
   var cells: List<Cell> = [start], paces = List<StepMinutes>(), spent = 0
-  for next in ahead {
+  for at, next in ahead {
     invariant spent == paces.sum() and spent <= limit
+    invariant paces.size == at and cells[at] == (ahead[..at].last() else start)
+    invariant if can_walk(land, start, ahead, limit) {
+      can_walk(land, cells[at], ahead[at..], limit - spent)
+    }
 
     here = cells[paces.size]
     pace = land.step_minutes(here, next)
@@ -49,4 +54,23 @@ pub spec fn Route.has_step(self, a: Cell, b: Cell, minutes: Int) -> Bool {
     @paces[i] == minutes
       and ((@cells[i] == a and @cells[i + 1] == b) or (@cells[i] == b and @cells[i + 1] == a))
   }
+}
+
+// Every step of the way can be taken, and all of them fit in `limit` minutes.
+pub spec fn can_walk(land: Land, here: Cell, ahead: [Cell], limit: Int) -> Bool {
+  is_passable(land, here, ahead) and minutes_along(land, here, ahead) <= limit
+}
+
+spec fn is_passable(land: Land, here: Cell, ahead: [Cell]) -> Bool {
+  next = ahead.first() else return true
+  grid.distance(here, next) == 1
+    and land.can_step(here, next)
+    and is_passable(land, next, ahead[1..])
+}
+
+spec fn minutes_along(land: Land, here: Cell, ahead: [Cell]) -> Int {
+  claim result >= 0
+
+  next = ahead.first() else return 0
+  land.step_minutes(here, next) + minutes_along(land, next, ahead[1..])
 }
