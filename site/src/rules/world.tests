@@ -69,3 +69,72 @@ test "every rule is kept whatever is painted, at any hour" {
   expect farmers.size == world.villages.size * farmers_per_village
   expect farmers.all(p => world.villages.any(village => village.place == p.place()))
 }
+
+// Paint that's scattered at random seldom lands on anyone, so a Stroke is aimed at a person.
+type Aim = feet | halfway | destination | lodging
+type Paint = cell(Ground) | ring(Ground) | village | peddler
+data Stroke { after_ticks: u8, target: u8, aim: Aim, paint: Paint }
+
+// Three villages, where trade has been going on for four weeks.
+fn busy_corner(edit watcher: Onlooker) -> World {
+  var world = World(Land(), 1)
+  for place in [grid.nearest(3, 3), grid.nearest(9, 3), grid.nearest(6, 9)] {
+    expect world.found_village(place)
+    for _ in 0..4 { expect world.add_peddler(place) }
+  }
+
+  watcher.watch_days(edit world, 28)
+  expect watcher.tally.trips_on_news > 0
+  world
+}
+
+fn apply(edit world: World, stroke: Stroke) {
+  someone = world.people[Int(stroke.target) % world.people.size]
+  cells = someone.journey.route.cells
+  place = match stroke.aim {
+    :feet => someone.place()
+    :halfway => cells[cells.size / 2]
+    :destination => someone.journey.route.end()
+    :lodging => someone.lodging()
+  }
+
+  match stroke.paint {
+    :cell(ground) => world.paint(place, ground)
+    :ring(ground) => for cell in grid.neighbors(place) { world.paint(cell, ground) }
+    :village => _ = world.found_village(place)
+    :peddler => _ = world.add_peddler(place)
+  }
+}
+
+test "every rule is kept when paint lands on people, their ways and their homes" (
+  strokes: List<Stroke>,
+) {
+  set_time_limit(120s)
+  var watcher = Onlooker()
+  var world = busy_corner(edit watcher)
+  for stroke in strokes {
+    for _ in 0..stroke.after_ticks { watcher.watch_tick(edit world) }
+    apply(edit world, stroke)
+  }
+
+  watcher.watch_days(edit world, 8)
+}
+
+test "every rule is kept when a grown valley is flooded at noon, and trade returns as it dries" {
+  set_time_limit(120s)
+  var world = Landscape.valley.create(2), watcher = Onlooker()
+  watcher.watch_days(edit world, 42)
+  expect world.markets.all.any(market => not market.fair_days().is_empty())
+  while world.minute < 12 * calendar.hour { watcher.watch_tick(edit world) }
+  for ground in [Ground.river, Ground.grass] {
+    for cell in 0..grid.cell_count {
+      if world.villages.all(village => village.place != cell) { world.paint(cell, ground) }
+    }
+
+    watcher.watch_days(edit world, 1)
+    before = watcher.tally
+    watcher.watch_days(edit world, 7)
+    expect (watcher.tally.wades > before.wades) == (ground == :river)
+    if ground == :grass { expect watcher.tally.sales > before.sales }
+  }
+}
