@@ -1,6 +1,7 @@
 // These tests find things in the picture by running the same world beside the page's.
 import shading { Vec2, vec2 }
 import test_tabs { BrowserTab, TestColor, css, open_blank_tab, open_tab, wait }
+import extra/gestures { Motion }
 import ./rules/calendar { Weekday }
 import ./rules/grid { Cell }
 import ./rules/land { Ground }
@@ -191,6 +192,14 @@ test "roads wear in with their weekday's color, and one day's can be picked out"
     and friday.any(lane => shows(tab, lane, 0x1c6fd1))
 }
 
+// A scene that starts afresh lays out its houses all at once, just as a test does.
+fn start_scene_afresh(tab: BrowserTab) {
+  unseen(tab, () => {
+    tab.lose_gpu(missing_for: 1s)
+    wait(3s)
+  })
+}
+
 test "a market gets a name, a square and tiled houses" {
   set_time_limit(240s)
   tab = open_page()
@@ -200,12 +209,7 @@ test "a market gets a name, a square and tiled houses" {
   named = world.markets.all.filter(market => market.rank() != :meeting_place)
   expect tab.texts(css(".labels span")) == named.map(market => market.name)
 
-  // A scene that starts afresh lays out its houses all at once, just as this test does.
-  unseen(tab, () => {
-    tab.lose_gpu(missing_for: 1s)
-    wait(3s)
-  })
-
+  start_scene_afresh(tab)
   var towns = Towns()
   towns.update(world)
   quiet = named.filter(market => world.people.all(someone => someone.place() != market.place))
@@ -249,6 +253,125 @@ test "a river, a ford, a village and a peddler can be painted on a blank plain" 
   expect not shows(tab, center(site) + vec2(0.05, -0.8), 0xc9a257)
   paint(tab, "Peddler", [site])
   expect shows(tab, center(site) - vec2(0, 0.4), 0x33304a)
+}
+
+// Zooms in twice, dragging the point toward the middle each time, and returns what's then in view.
+fn look_closely(tab: BrowserTab, point: Vec2) -> Viewport {
+  box = tab.bounding_box(css("canvas"))
+  (x, y) = (box.width / 2.0, box.height / 2.0)
+  var lens = Viewport { width: box.width, height: box.height }
+  unseen(tab, () => {
+    tab.click("Look")
+    for _ in 0..2 {
+      tab.click("Zoom in")
+      lens.follow(Motion { x, y, scale: 2.0 })
+      (across, down) = lens.pixel_of(point)
+      (dx, dy) = (((x - across) * 0.8).round(), ((y - down) * 0.8).round())
+      tab.point_at(css("canvas"), x - dx / 2.0, y - dy / 2.0)
+      tab.pointer_down()
+      tab.point_at(css("canvas"), x + dx / 2.0, y + dy / 2.0)
+      tab.pointer_up()
+      lens.follow(Motion { x, y, dx, dy })
+    }
+  })
+
+  lens
+}
+
+fn shows_closely(tab: BrowserTab, lens: Viewport, point: Vec2, hex: Int) -> Bool {
+  (x, y) = lens.pixel_of(point)
+  is_like(tab.color_at(css("canvas"), x, y), hex)
+}
+
+test "a town has a church, and flies a flag in the color of each of its days" {
+  set_time_limit(240s)
+  tab = open_page()
+  var world = first_world(), towns = Towns()
+  skip_months(tab, edit world, 3)
+  start_scene_afresh(tab)
+  towns.update(world)
+  town = world.markets.all.first_where(market => {
+    market.rank() == :town
+      and market.fair_days().size == 2
+      and world.people.all(someone => grid.distance(someone.place(), market.place) > 2)
+  }) else panic("no quiet town has two fairs")
+
+  lens = look_closely(tab, center(town.place))
+  tower = towns.plots[town.name][6] - vec2(0.28, 0.89)
+  expect shows_closely(tab, lens, tower, 0xe2dccc)
+  expect shows_closely(tab, lens, tower - vec2(0, 0.3), 0x66788c)
+  colors = [0xd7352f, 0xf07c12, 0xe3b505, 0x12945a, 0x1c6fd1, 0x7440c4, 0xe0519f]
+  for index, flag in [vec2(-0.19, -0.62), vec2(0.23, -0.62)] {
+    expect shows_closely(tab, lens, center(town.place) + flag, colors[Int(town.fair_days()[index])])
+  }
+}
+
+fn busiest_cells(world: World) -> List<Cell> {
+  grid.within(grid.nearest(25, 20), 18).sorted_by(cell => -world.land.traffic(cell))[..20]
+}
+
+// Whether a ford here, in a short river from west to east, would be bridged within four weeks.
+fn gets_a_bridge(take world: World, crossing: Cell) -> Bool {
+  for cell in crossing - 3..=crossing + 3 { world.paint(cell, :river) }
+  world.paint(crossing, :ford)
+  world.pass_days(28)
+  world.land.ground[crossing] == :bridge
+}
+
+test "a ford on a busy road gets a bridge" {
+  set_time_limit(480s)
+  tab = open_page()
+  var world = first_world()
+  skip_months(tab, edit world, 1)
+  crossing = busiest_cells(world).first_where(cell => gets_a_bridge(world, cell))
+    else panic("no road is busy enough")
+  paint(tab, "River", [crossing - 3, crossing + 3])
+  paint(tab, "Ford", [crossing])
+  lens = look_closely(tab, center(crossing))
+  planks = [center(crossing) - vec2(0.2, 0), center(crossing) + vec2(0.2, 0)]
+  expect not planks.any(plank => shows_closely(tab, lens, plank, 0xc39b69))
+  skip_months(tab, edit world, 1)
+  expect planks.all(plank => shows_closely(tab, lens, plank, 0xc39b69))
+
+  // It runs from bank to bank, and not along the river.
+  expect shows_closely(tab, lens, center(crossing) - vec2(0, 0.6), 0xc39b69)
+  expect not shows_closely(tab, lens, center(crossing) + vec2(0.6, 0), 0xc39b69)
+}
+
+// Where something is when it has been tossed this share of the way between two people.
+fn in_the_air(crowd: Crowd, from: Size, to: Size, share: F32) -> Vec2 {
+  start = crowd.position_of(from) else panic("everyone has a figure")
+  end = crowd.position_of(to) else panic("everyone has a figure")
+  start.mix(end, share) - vec2(0, 0.34 + share * (1 - share) * 2.6)
+}
+
+test "eggs and cloth fly between a buyer and a seller, and are gone when the trading is over" {
+  set_time_limit(240s)
+  tab = open_page()
+  var world = first_world(), crowd = Crowd()
+  skip_months(tab, edit world, 1)
+  play_for(tab, edit world, 2s)
+  crowd.update(world, F32(world.minute))
+
+  flying = world.sales.filter(((made, _)) => world.minute - made is 5..=20)
+  pitch = flying[0].1.place
+  lens = look_closely(tab, center(pitch))
+
+  // Goods hide each other at a busy stall, so only some of them can be seen.
+  var sighted = List<(Vec2, Int)>()
+  (shell, red_cloth) = (0xfffbf0, 0xc92f4a)
+  for (made, sale) in flying {
+    if sale.place != pitch { continue }
+    share = F32(world.minute - made) / 30
+    sighted.push((in_the_air(crowd, sale.buyer, sale.seller, share * 1.3), shell))
+    sighted.push((in_the_air(crowd, sale.seller, sale.buyer, share), red_cloth))
+  }
+
+  sighted.retain(((point, color)) => shows_closely(tab, lens, point, color))
+  play_for(tab, edit world, 1500ms)
+  sighted.retain(((point, color)) => not shows_closely(tab, lens, point, color))
+  colors = sighted.map(((_, color)) => color)
+  expect colors.has(shell) and colors.has(red_cloth)
 }
 
 test "the panel lists the largest market first, and the latest news first" {
