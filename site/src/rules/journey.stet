@@ -18,7 +18,7 @@ pub type Journey {
   last: Size,
   due: Int,
 }
-  claim @at <= @last <= @route.paces.size
+  claim @at <= @last <= @route.paces.size and @due >= 0
   claim match @stage {
     :waiting => @at == 0
     :outbound => @at > 0
@@ -43,7 +43,7 @@ pub type Journey {
   }
 
 pub fn Journey.new(route: Route, sets_out: Int, turns_back: Int?) -> Journey {
-  proved require sets_out + route.minutes() + hour <= (turns_back else bedtime)
+  proved require sets_out >= 0 and sets_out + route.minutes() + hour <= (turns_back else bedtime)
   proved require if turns_back is some(minute) { minute + route.minutes() < bedtime }
   claim result.stage == :waiting
 
@@ -151,8 +151,12 @@ pub fn Journey.advance(edit self, minute: Int) -> Step? {
 
   claim if old @is_on_time(minute - tick_minutes) { @is_on_time(minute) }
 
-  // No step is cut short.
+  // No step is cut short, or dated earlier than it began.
   claim if old @step() is some(step) and minute < step.ends { identical(self, old self) }
+  claim if result is some(step) and old @step() is some(earlier) { step.began == earlier.ends }
+  claim if result is some(step) and old @is_on_time(minute - tick_minutes) {
+    minute - tick_minutes <= step.began <= minute
+  }
 
   if minute < @due { return none }
   match @stage {
