@@ -42,3 +42,17 @@ test "there is no room to trade on a bank, beside a field or at the edge" {
   land.cover(106, :fields)
   expect [4, 103, 104, 105].map(cell => land.has_room_to_trade(cell)) == [false, false, true, false]
 }
+
+test "a step is slowed by the ground at each of its ends" {
+  (ground, one_end, both_ends) = each(
+    (Ground.woods, 38, 48),
+    (Ground.river, 48, 68),
+    (Ground.bridge, 28, 28),
+    (Ground.fields, 28, 28),
+  )
+  var land = Land()
+  land.cover(1, ground)
+  land.cover(2, ground)
+  expect [land.step_minutes(0, 1), land.step_minutes(1, 0), land.step_minutes(1, 2)]
+    == [one_end, one_end, both_ends]
+}

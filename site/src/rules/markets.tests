@@ -35,3 +35,12 @@ test "nearby pitches are one market, and far ones are two" {
   _ = pass_weeks(edit markets, 1, sales_at(0, 10) + sales_at(2, 5) + sales_at(9, 20))
   expect markets.all.map(market => (market.place, market.weekly_sales())) == [(0, 15), (9, 20)]
 }
+
+test "a market moves to a pitch that does most of its trade, and can grow into a borough" {
+  var markets = Markets()
+  _ = pass_weeks(edit markets, 1, sales_at(0, 30))
+  _ = pass_weeks(edit markets, 1, sales_at(1, 20))
+  expect markets.all.map(market => market.place) == [0]
+  expect pass_weeks(edit markets, 9, sales_at(1, 96)).last() == :grew("Ashton", :borough)
+  expect markets.all.map(market => (market.place, market.houses)) == [(1, 16)]
+}

@@ -53,5 +53,38 @@ test "evening talk reaches those at the same fire, and nobody else" {
   expect people[3].memory.notes.is_empty()
 }
 
+// A farmer and a peddler, who are still where they traded on Monday.
+fn old_hands() -> List<Person> {
+  var people = crossing_paths()
+  _ = spend_morning(edit people, Land())
+  for edit someone in people { someone.reflect(:monday) }
+  people
+}
+
+test "a peddler tells a farmer on the road about a good pitch, but not another peddler" {
+  var people = [old_hands()[1], rambler(9, :farmer, 101, [102]), rambler(10, :peddler, 103, [102])]
+  _ = spend_morning(edit people, Land())
+  expect people[1].memory.notes.map(note => (note.place, note.day, note.source))
+    == [(102, :monday, :news(8))]
+  expect people[2].memory.notes.is_empty()
+}
+
+test "a farmer values company as well as deals, and only a faint hope is dropped on the way" {
+  var people = old_hands()
+  expect people.map(someone => someone.memory.notes[0].worth)
+    == [380 + 2 * 30 + 2 * 12, 200 + 2 * 50]
+  for edit someone in people {
+    expect someone.set_out(Land(), :follow(someone.memory.notes[0]), [103, 102], 400)
+    _ = someone.walk(400)
+  }
+
+  expect people.map(would_stop) == [false, true]
+}
+
+test "cloth costs more when two farmers meet one peddler" {
+  var people = crossing_paths() + [rambler(9, :farmer, 100, [101, 102])]
+  expect spend_morning(edit people, Land()).map(sale => sale.price) == [3, 3]
+}
+
 expect [going_price(3, 2), going_price(4, 2), going_price(16, 2), going_price(17, 2)]
   == [2, 3, 3, 4]

@@ -41,3 +41,17 @@ test "a full memory keeps its best notes" {
   memory.record_visit(99, :monday, 100)
   expect memory.notes.map(note => Int(note.place)).sorted() == List.filled_by(16, i => i + 4)
 }
+
+test "a disappointment isn't worth telling" {
+  var listener = Memory()
+  listener.hear(1, after_visit(149), 0)
+  expect listener.notes.is_empty()
+}
+
+test "the best place for a day is the one that paid most on that day, if any was worthwhile" {
+  var memory = after_visit(500)
+  memory.record_visit(8, :friday, 600)
+  memory.record_visit(9, :monday, 900)
+  memory.record_visit(9, :sunday, 149)
+  expect memory.best_on(:friday)?.place == 8 and memory.best_on(:sunday) is none
+}

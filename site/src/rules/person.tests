@@ -54,3 +54,14 @@ test "a way that ends somewhere else is refused" {
   expect note == Note { place: 1, day: :friday, worth: 250, source: :visit }
   expect not peddler.set_out(Land(), :follow(note), [2], 6 * hour)
 }
+
+test "each night dims a memory and starts the counts afresh, and a week of camps is kept" {
+  var peddler = lucky_peddler()
+  expect peddler.set_out(Land(), :rest, [], 6 * hour)
+  peddler.notice_crowd(5)
+  peddler.reflect(:saturday)
+  expect peddler.memory.notes.map(note => note.worth) == [245]
+  expect (peddler.deals, peddler.company) == (0, 0)
+  for day in Weekday.all { peddler.reflect(day) }
+  expect peddler.camps.size == 7
+}

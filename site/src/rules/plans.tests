@@ -47,3 +47,13 @@ test "a peddler moves on, by the fair that leads toward tomorrow's" {
   expect peddlers_errand(known, [home], Reach(Land(), home, 360), :monday, edit rng)
     == :follow(east)
 }
+
+test "a peddler keeps to last week's fair, though another pays a little better" {
+  var rng = random.new(1)
+  (usual, better) = (note_at(-8, :monday, 600), note_at(8, :monday, 800))
+  reach = Reach(Land(), home, 360)
+  camps: List<Cell> = List.filled(6, home)
+  expect peddlers_errand([usual, better], camps, reach, :monday, edit rng) == :follow(better)
+  expect peddlers_errand([usual, better], camps + [usual.place], reach, :monday, edit rng)
+    == :follow(usual)
+}

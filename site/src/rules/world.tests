@@ -8,12 +8,66 @@ test "an onlooker sees every rule kept for ten days" {
   expect watcher.tally.sales > 0 and watcher.tally.wades == 0
 }
 
+test "skipping days comes to the same as watching every tick" {
+  var watched = Landscape.valley.create(3), watcher = Onlooker()
+  for _ in 0..50 { watcher.watch_tick(edit watched) }
+  var skipped = copy watched
+  skipped.pass_days(5)
+  watcher.watch_days(edit watched, 5)
+  expect skipped.day == 5 and skipped.people == watched.people and skipped.land == watched.land
+}
+
 test "a village needs dry land and some room" {
   var land = Land()
   land.cover(0, :river)
   var world = World(land, 1)
   expect [0, 10, 14, 15].map(place => world.found_village(place)) == [false, true, false, true]
   expect world.people.size == 22 and world.land.ground[11] == :fields
+}
+
+test "a river beside a village outlasts it, and no peddler is set down in it" {
+  var world = World(Land(), 1)
+  world.paint(111, :river)
+  expect world.found_village(110) and not world.add_peddler(111)
+  expect world.land.ground[111] == :river
+  world.paint(110, :grass)
+  expect world.land.ground[111] == :river and world.people.is_empty()
+}
+
+test "a peddler leaves three footprints on each step, on that weekday's road alone" {
+  var world = World(Land(), 1)
+  world.pass_days(2)
+  expect world.add_peddler(grid.nearest(20, 20))
+  while world.minute < calendar.closing_time { world.tick() }
+  cells = world.people[0].journey.route.cells
+  expect cells.size > 1
+  for at in 1..cells.size {
+    link = grid.link(cells[at - 1], cells[at])
+    expect Weekday.all.map(day => world.land.wear_on(link, day)) == [0, 0, 300, 0, 0, 0, 0]
+  }
+}
+
+test "overnight, grass grows back and a busy ford is bridged" {
+  var land = Land()
+  land.cover(1, :ford)
+  land.tread(0, 1, :friday, 100)
+  var world = World(land, 1)
+  world.pass_days(1)
+  expect world.land.traffic(1) == 10_000 - 250 - 5 and world.land.ground[1] == :bridge
+  expect world.chronicle == [Entry { day: 0, event: :bridged(1) }]
+}
+
+test "the chronicle keeps its latest forty entries" {
+  var land = Land()
+  for cell in 0..45 {
+    land.cover(cell, :ford)
+    land.tread(cell, cell + 1, :friday, 100)
+  }
+
+  var world = World(land, 1)
+  world.pass_days(1)
+  expect world.chronicle.map(entry => entry.event)
+    == List.filled_by(40, at => Event.bridged(at + 5))
 }
 
 // Where each peddler spends each of the next seven nights.
