@@ -27,6 +27,8 @@ data Prospect { place: Cell, hope: Hope }
 // `reach` is what's in range of where the person woke up.
 pub fn begin_day(edit someone: Person, land: Land, reach: Reach, today: Weekday, edit rng: Rng) {
   proved require reach.is_for(land, someone.place(), someone.role.one_way_range())
+  claim someone.has_planned(old someone, land) and someone.journey.is_on_time(calendar.dawn)
+  claim someone.place() == old someone.place() and someone.journey.minutes_walked() == 0
 
   // No plan is ever refused, whatever has been painted.
   claim never panics

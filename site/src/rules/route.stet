@@ -20,7 +20,6 @@ pub fn Route.along(land: Land, start: Cell, ahead: [Cell], limit: Size) -> Route
   var cells: List<Cell> = [start], paces = List<StepMinutes>(), spent = 0
   for at, next in ahead {
     invariant spent == paces.sum() and spent <= limit
-    invariant paces.size == at and cells[at] == (ahead[..at].last() else start)
     invariant if can_walk(land, start, ahead, limit) {
       can_walk(land, cells[at], ahead[at..], limit - spent)
     }

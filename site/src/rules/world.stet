@@ -185,7 +185,8 @@ fn make_plans(edit people: [Person], land: Land, today: Weekday, edit rng: Rng) 
 
   // Those who wake up together have the same ways open to them, so they share one search.
   var reaches = Map<(Cell, Size), Reach>()
-  for edit someone in people {
+  for at, edit someone in people {
+    invariant every earlier in 0..at { people[earlier].journey.is_on_time(calendar.dawn) }
     invariant every key, reach in reaches { reach.is_for(land, key.0, key.1) }
 
     (start, range) = (someone.place(), someone.role.one_way_range())
