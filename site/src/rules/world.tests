@@ -30,8 +30,9 @@ test "a river beside a village outlasts it, and no peddler is set down in it" {
   world.paint(111, :river)
   expect world.found_village(110) and not world.add_peddler(111)
   expect world.land.ground[111] == :river
+  world.paint(109, :river)
   world.paint(110, :grass)
-  expect world.land.ground[111] == :river and world.people.is_empty()
+  expect world.land.ground[109..112] == [:river, :grass, :river] and world.people.is_empty()
 }
 
 test "a peddler leaves three footprints on each step, on that weekday's road alone" {
