@@ -69,6 +69,22 @@ test "a peddler tells a farmer on the road about a good pitch, but not another p
   expect people[2].memory.notes.is_empty()
 }
 
+test "no news crosses a river while two people are still on its banks" {
+  var land = Land(), peddler = old_hands()[1], farmer = Person(9, :farmer, 104)
+  land.cover(103, :ford)
+  expect peddler.set_out(land, :ramble, [103], 400) and farmer.set_out(land, :ramble, [103], 400)
+  var people = [peddler, farmer], rng = random.new(1)
+
+  // The step from either bank takes 34 minutes, and its second half is in the ford.
+  for minute in 400..500 {
+    for edit someone in people { _ = someone.walk(minute) }
+    _ = mingle(edit people, land, edit rng)
+    if minute < 417 { expect people[1].memory.notes.is_empty() }
+  }
+
+  expect people[1].memory.notes.map(note => note.source) == [:news(8)]
+}
+
 test "a farmer values company as well as deals, and only a faint hope is dropped on the way" {
   var people = old_hands()
   expect people.map(someone => someone.memory.notes[0].worth)
