@@ -60,7 +60,14 @@ pub fn Journey.at_home(place: Cell) -> Journey {
   }
 }
 
+// Someone who is walking hasn't got there yet, and may be a whole cell away.
 pub fn Journey.place(self) -> Cell { @route.cells[@at] }
+
+// The cell that they're really in. A walker crosses into the next one halfway through a step.
+pub fn Journey.whereabouts(self, minute: Int) -> Cell {
+  step = @step() else return @place()
+  if minute - step.began < step.ends - minute { step.from } else { step.to }
+}
 
 // Where the day is spent, which is short of the route's end if the walker broke off.
 pub fn Journey.stopping_place(self) -> Cell { @route.cells[@last] }

@@ -1,5 +1,6 @@
 // Someone who watches every tick of a world, keeps their own records, and checks the three rules
 // against those. The figures here are written out, so that they don't follow the code's.
+import shading { Vec2, vec2 }
 import ./calendar { Weekday }
 import ./grid { Cell }
 import ./land { Land }
@@ -118,12 +119,27 @@ fn Onlooker.check_notes(edit self, someone: Person, world: World, today: Weekday
     match note.source {
       :visit => expect @records[someone.id].todays_stop == note.place and note.day == today
       :news(teller) => {
-        expect teller != someone.id and world.find(teller)?.place() == someone.place()
+        other = world.find(teller) else panic("the teller isn't on the plain")
+        expect teller != someone.id and are_in_earshot(someone, other, world.minute)
         expect @records[teller].stops.has((note.place, note.day))
         @records[someone.id].news.add((note.place, note.day))
       }
     }
   }
+}
+
+// No more than a cell's width lies between them. The last thousandth allows for rounding.
+fn are_in_earshot(a: Person, b: Person, minute: Int) -> Bool {
+  (position_of(a, minute) - position_of(b, minute)).length() < 1.001
+}
+
+fn position_of(someone: Person, minute: Int) -> Vec2 {
+  step = someone.journey.step() else return middle_of(someone.place())
+  middle_of(step.from).mix(middle_of(step.to), F32(minute - step.began) / F32(step.ends - step.began))
+}
+
+fn middle_of(cell: Cell) -> Vec2 {
+  vec2(F32(cell % 50) + F32(cell / 50 % 2) / 2, F32(cell / 50) * 0.866)
 }
 
 // A step that's first seen at `minute` may have begun up to five minutes sooner.

@@ -103,6 +103,10 @@ pub spec fn Person.saw_today(self, note: Note, today: Weekday) -> Bool {
   note.day == today and @journey.has_stood_at(note.place)
 }
 
+pub spec fn Person.is_beside(self, other: Person, minute: Int) -> Bool {
+  @journey.whereabouts(minute) == other.journey.whereabouts(minute)
+}
+
 // The note names this person, who is here, and has visited its place on its weekday.
 pub spec fn Person.could_tell(self, note: Note, here: Cell) -> Bool {
   note.source == :news(@id) and @place() == here and @memory.has_visited(note.place, note.day)

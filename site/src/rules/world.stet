@@ -145,7 +145,7 @@ pub fn World.tick(edit self) {
     }
   }
 
-  claim have_only_seen_or_heard(old @people, @people, old @weekday())
+  claim have_only_seen_or_heard(old @people, @people, old @weekday(), old @minute + tick_minutes)
 
   today = @weekday()
   if @minute == calendar.dawn { make_plans(edit @people, @land, today, edit @rng) }
@@ -155,7 +155,7 @@ pub fn World.tick(edit self) {
   made = meetings.mingle(edit @people, @land, edit @rng)
   @sales.append(made.map(sale => (@minute, sale)))
   prove @sales_since(old self) == made
-  proof news_is_accounted_for(old @people, walked, @people, today)
+  proof news_is_accounted_for(old @people, walked, @people, today, @minute)
   if @minute < calendar.bedtime { return }
 
   // Every farmer is home by now, so the night doesn't clear away a sale that nobody saw.
@@ -164,7 +164,7 @@ pub fn World.tick(edit self) {
   prove have_kept_their_goods(old @people, @people)
   spec evening = @people
   @end_day()
-  proof accounts_join(old @people, evening, @people, today)
+  proof accounts_join(old @people, evening, @people, today, old @minute + tick_minutes)
 }
 
 // Runs on until this many dawns have come.
@@ -214,7 +214,7 @@ fn World.end_day(edit self) {
   claim @day == old @day + 1 and @minute == calendar.dawn and @sales.is_empty()
   claim have_done_chores_once(old @people, @people)
     and meetings.have_stood_still(old @people, @people)
-  claim have_only_seen_or_heard(old @people, @people, old @weekday())
+  claim have_only_seen_or_heard(old @people, @people, old @weekday(), old @minute)
 
   turn_in(edit @people, @weekday())
   meetings.talk_by_the_fire(edit @people, edit @rng)
@@ -267,29 +267,35 @@ spec fn have_done_chores_once(before: [Person], after: [Person]) -> Bool {
 }
 
 // Each note is one that its owner had, or saw for themselves today, or was told by the person whom
-// it names, who is in the same cell and saw it for themselves.
-spec fn have_only_seen_or_heard(before: [Person], after: [Person], today: Weekday) -> Bool {
+// it names, who is beside them at this minute and saw it for themselves.
+spec fn have_only_seen_or_heard(
+  before: [Person],
+  after: [Person],
+  today: Weekday,
+  minute: Int,
+) -> Bool {
   after.size == before.size and every at, someone in after {
     every note in someone.memory.notes {
       before[at].memory.knows(note)
         or (note.source == :visit and someone.saw_today(note, today))
-        or was_told(note, someone.place(), before, after, today)
+        or was_told(note, someone, before, after, today, minute)
     }
   }
 }
 
 spec fn was_told(
   note: Note,
-  here: Cell,
+  listener: Person,
   before: [Person],
   after: [Person],
   today: Weekday,
+  minute: Int,
 ) -> Bool {
   require after.size == before.size
 
   any at, teller in after {
     note.source == :news(teller.id)
-      and teller.place() == here
+      and teller.is_beside(listener, minute)
       and (before[at].memory.has_visited(note.place, note.day) or teller.saw_today(note, today))
   }
 }
@@ -301,15 +307,22 @@ proof fn news_is_accounted_for(
   walked: [Person],
   after: [Person],
   today: Weekday,
+  minute: Int,
 ) {
   require meetings.have_learned_nothing(before, walked)
   require meetings.have_only_heard_news(walked, after) and meetings.have_stood_still(walked, after)
-  claim have_only_seen_or_heard(before, after, today)
+  claim have_only_seen_or_heard(before, after, today, minute)
 }
 
-proof fn accounts_join(before: [Person], evening: [Person], after: [Person], today: Weekday) {
-  require have_only_seen_or_heard(before, evening, today)
-  require have_only_seen_or_heard(evening, after, today)
+proof fn accounts_join(
+  before: [Person],
+  evening: [Person],
+  after: [Person],
+  today: Weekday,
+  minute: Int,
+) {
+  require have_only_seen_or_heard(before, evening, today, minute)
+  require have_only_seen_or_heard(evening, after, today, minute)
     and meetings.have_stood_still(evening, after)
-  claim have_only_seen_or_heard(before, after, today)
+  claim have_only_seen_or_heard(before, after, today, minute)
 }
