@@ -310,12 +310,15 @@ fn busiest_cells(world: World) -> List<Cell> {
   grid.within(grid.nearest(25, 20), 18).sorted_by(cell => -world.land.traffic(cell))[..20]
 }
 
-// Whether a ford here, in a short river from west to east, would be bridged within four weeks.
+// Whether a ford here, in a short river from west to east, would be bridged within four weeks, with
+// no market or peddler close enough to stand in front of it.
 fn gets_a_bridge(take world: World, crossing: Cell) -> Bool {
   for cell in crossing - 3..=crossing + 3 { world.paint(cell, :river) }
   world.paint(crossing, :ford)
   world.pass_days(28)
   world.land.ground[crossing] == :bridge
+    and world.markets.find_near(crossing, 1) is none
+    and world.people.all(p => p.role == :farmer or grid.distance(p.place(), crossing) > 2)
 }
 
 test "a ford on a busy road gets a bridge" {
@@ -363,7 +366,11 @@ test "eggs and cloth fly between a buyer and a seller, and are gone when the tra
   for (made, sale) in flying {
     if sale.place != pitch { continue }
     share = F32(world.minute - made) / 30
-    sighted.push((in_the_air(crowd, sale.buyer, sale.seller, share * 1.3), shell))
+    for egg in 0..sale.price {
+      flown = max(share * 1.3 - F32(egg) * 0.1, 0)
+      sighted.push((in_the_air(crowd, sale.buyer, sale.seller, flown), shell))
+    }
+
     sighted.push((in_the_air(crowd, sale.seller, sale.buyer, share), red_cloth))
   }
 

@@ -66,7 +66,7 @@ pub fn Journey.place(self) -> Cell { @route.cells[@at] }
 // The cell that they're really in. A walker crosses into the next one halfway through a step.
 pub fn Journey.whereabouts(self, minute: Int) -> Cell {
   step = @step() else return @place()
-  if minute - step.began < step.ends - minute { step.from } else { step.to }
+  if minute < step.ends - (step.ends - step.began) / 2 { step.from } else { step.to }
 }
 
 // Where the day is spent, which is short of the route's end if the walker broke off.

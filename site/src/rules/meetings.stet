@@ -12,18 +12,27 @@ const faint_hope = 400
 pub data Sale { buyer: PersonId, seller: PersonId, place: Cell, price: Size }
 
 // Gives everyone who is out a few minutes with those around them.
-pub fn mingle(edit people: [Person], land: Land, edit rng: Rng) -> List<Sale> {
+pub fn mingle(edit people: [Person], land: Land, minute: Int, edit rng: Rng) -> List<Sale> {
   proved require are_in_order_of_id(people)
   claim accounts_for_goods(result, old people, people)
   claim every sale in result { sale.is_face_to_face(old people) }
   claim have_same_totals(old people, people)
   claim have_stood_still(old people, people)
-  claim have_only_heard_news(old people, people)
+  claim have_only_heard_news(old people, people, minute)
 
+  for _, crowd in crowds(
+    people,
+    someone => if_abroad(someone, someone.journey.whereabouts(minute)),
+  ) {
+    if crowd.size > 1 {
+      gossip(edit people, crowd, crowd.size.ceil_div(8), minute, edit rng)
+    }
+  }
+
+  // People can hail each other from further off than they can talk, as they make for the same cell.
   var sales = List<Sale>()
-  for place, crowd in crowds(people, someone => someone.journey.is_abroad()) {
+  for place, crowd in crowds(people, someone => if_abroad(someone, someone.place())) {
     if crowd.size < 2 { continue }
-    gossip(edit people, crowd, crowd.size.ceil_div(8), edit rng)
     if land.has_room_to_trade(place) { hail(edit people, crowd) }
     if haggle(edit people, crowd, edit rng) is some(sale) { sales.push(sale) }
   }
@@ -32,26 +41,32 @@ pub fn mingle(edit people: [Person], land: Land, edit rng: Rng) -> List<Sale> {
 }
 
 // In the evening, neighbors talk over the day.
-pub fn talk_by_the_fire(edit people: [Person], edit rng: Rng) {
+pub fn talk_by_the_fire(edit people: [Person], minute: Int, edit rng: Rng) {
   claim only_memories_differ(old people, people)
-  claim have_only_heard_news(old people, people)
+  claim have_only_heard_news(old people, people, minute)
 
-  for _, crowd in crowds(people, _ => true) { gossip(edit people, crowd, crowd.size * 4, edit rng) }
+  for _, crowd in crowds(people, someone => someone.place()) {
+    gossip(edit people, crowd, crowd.size * 4, minute, edit rng)
+  }
 }
 
-// A crowd is a list of positions in `people`.
-fn crowds(people: [Person], takes_part: fn(Person) -> Bool) -> Map<Cell, List<Size>> {
+fn if_abroad(someone: Person, cell: Cell) -> Cell? {
+  if someone.journey.is_abroad() { cell } else { none }
+}
+
+// A crowd is a list of positions in `people`. Those with no cell are left out.
+fn crowds(people: [Person], cell_of: fn(Person) -> Cell?) -> Map<Cell, List<Size>> {
   var found = Map<Cell, List<Size>>()
   for at, someone in people {
-    if takes_part(someone) { found.get_or_insert(someone.place(), []).push(at) }
+    if cell_of(someone) is some(cell) { found.get_or_insert(cell, []).push(at) }
   }
 
   found
 }
 
-fn gossip(edit people: [Person], crowd: [Size], remarks: Int, edit rng: Rng) {
+fn gossip(edit people: [Person], crowd: [Size], remarks: Int, minute: Int, edit rng: Rng) {
   claim only_memories_differ(old people, people) and have_same_totals(old people, people)
-  claim have_only_heard_news(old people, people)
+  claim have_only_heard_news(old people, people, minute)
 
   for _ in 0..remarks {
     (listener, teller) = (crowd[rng.below(crowd.size)], crowd[rng.below(crowd.size)])
@@ -60,7 +75,7 @@ fn gossip(edit people: [Person], crowd: [Size], remarks: Int, edit rng: Rng) {
     // Peddlers keep their best pitches from each other.
     are_rivals = people[listener].role == :peddler and people[teller].role == :peddler
     if listener != teller and topics > 0 and not are_rivals {
-      people[listener].listen(people[teller], rng.below(topics))
+      people[listener].listen(people[teller], rng.below(topics), minute)
     }
   }
 }
@@ -133,11 +148,11 @@ pub spec fn have_learned_nothing(before: [Person], after: [Person]) -> Bool {
   after.size == before.size and every at, was in before { after[at].has_learned_nothing(was) }
 }
 
-// Each new note came from someone in the same cell, who had seen it for themselves.
-pub spec fn have_only_heard_news(before: [Person], after: [Person]) -> Bool {
+// Each new note came from someone beside them at this minute, who had seen it for themselves.
+pub spec fn have_only_heard_news(before: [Person], after: [Person], minute: Int) -> Bool {
   after.size == before.size and every at, was in before {
     every note in after[at].memory.notes {
-      was.memory.notes.has(note) or any teller in before { teller.could_tell(note, was.place()) }
+      was.memory.notes.has(note) or any teller in before { teller.could_tell(note, was, minute) }
     }
   }
 }

@@ -10,7 +10,7 @@ fn spend_morning(edit people: [Person], land: Land) -> List<Sale> {
   var rng = random.new(1), sales = List<Sale>()
   for minute in calendar.dawn..calendar.closing_time by 5 {
     for edit someone in people { _ = someone.walk(minute) }
-    sales.append(mingle(edit people, land, edit rng))
+    sales.append(mingle(edit people, land, minute, edit rng))
   }
 
   sales
@@ -48,7 +48,7 @@ test "evening talk reaches those at the same fire, and nobody else" {
   _ = spend_morning(edit people, Land())
   for edit someone in people { someone.reflect(:monday) }
   people.extend([Person(9, :farmer, 102), Person(10, :farmer, 103)])
-  talk_by_the_fire(edit people, edit rng)
+  talk_by_the_fire(edit people, calendar.bedtime, edit rng)
   expect people[2].memory.notes.map(note => note.place) == [102]
   expect people[3].memory.notes.is_empty()
 }
@@ -78,7 +78,7 @@ test "no news crosses a river while two people are still on its banks" {
   // The step from either bank takes 34 minutes, and its second half is in the ford.
   for minute in 400..500 {
     for edit someone in people { _ = someone.walk(minute) }
-    _ = mingle(edit people, land, edit rng)
+    _ = mingle(edit people, land, minute, edit rng)
     if minute < 417 { expect people[1].memory.notes.is_empty() }
   }
 

@@ -135,7 +135,8 @@ fn are_in_earshot(a: Person, b: Person, minute: Int) -> Bool {
 
 fn position_of(someone: Person, minute: Int) -> Vec2 {
   step = someone.journey.step() else return middle_of(someone.place())
-  middle_of(step.from).mix(middle_of(step.to), F32(minute - step.began) / F32(step.ends - step.began))
+  middle_of(step.from)
+    .mix(middle_of(step.to), F32(minute - step.began) / F32(step.ends - step.began))
 }
 
 fn middle_of(cell: Cell) -> Vec2 {

@@ -107,9 +107,11 @@ pub spec fn Person.is_beside(self, other: Person, minute: Int) -> Bool {
   @journey.whereabouts(minute) == other.journey.whereabouts(minute)
 }
 
-// The note names this person, who is here, and has visited its place on its weekday.
-pub spec fn Person.could_tell(self, note: Note, here: Cell) -> Bool {
-  note.source == :news(@id) and @place() == here and @memory.has_visited(note.place, note.day)
+// The note names this person, who is beside the listener, and has visited its place on its weekday.
+pub spec fn Person.could_tell(self, note: Note, listener: Person, minute: Int) -> Bool {
+  note.source == :news(@id)
+    and @is_beside(listener, minute)
+    and @memory.has_visited(note.place, note.day)
 }
 
 // ## Walking
@@ -194,13 +196,15 @@ pub fn trade(edit buyer: Person, edit seller: Person, price: Size) -> Bool {
   true
 }
 
-pub fn Person.listen(edit self, teller: Person, topic: Int) {
+pub fn Person.listen(edit self, teller: Person, topic: Int, minute: Int) {
   claim @differs_only_in_memory(old self)
   claim every note in @memory.notes {
-    (old @memory.notes).has(note) or teller.could_tell(note, @place())
+    (old @memory.notes).has(note) or teller.could_tell(note, old self, minute)
   }
 
-  if @place() == teller.place() { @memory.hear(teller.id, teller.memory, topic) }
+  if @journey.whereabouts(minute) == teller.journey.whereabouts(minute) {
+    @memory.hear(teller.id, teller.memory, topic)
+  }
 }
 
 pub fn Person.notice_crowd(edit self, size: Size) { @company = max(@company, size) }

@@ -40,8 +40,8 @@ test "a farmer leaves time to get home, and a peddler doesn't need to" {
 test "a place can only be set out for once it has been heard of in person" {
   teller = lucky_peddler()
   var near = Person(1, :farmer, 1), far = Person(2, :farmer, 2)
-  near.listen(teller, 0)
-  far.listen(teller, 0)
+  near.listen(teller, 0, 12 * hour)
+  far.listen(teller, 0, 12 * hour)
   expect far.memory.notes.is_empty()
   expect not far.set_out(Land(), :follow(teller.memory.notes[0]), [1], 6 * hour)
   heard = near.memory.notes[0]

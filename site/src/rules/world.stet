@@ -152,7 +152,7 @@ pub fn World.tick(edit self) {
   @minute += tick_minutes
   walk_on(edit @people, edit @land, today, @minute)
   spec walked = @people
-  made = meetings.mingle(edit @people, @land, edit @rng)
+  made = meetings.mingle(edit @people, @land, @minute, edit @rng)
   @sales.append(made.map(sale => (@minute, sale)))
   prove @sales_since(old self) == made
   proof news_is_accounted_for(old @people, walked, @people, today, @minute)
@@ -217,7 +217,7 @@ fn World.end_day(edit self) {
   claim have_only_seen_or_heard(old @people, @people, old @weekday(), old @minute)
 
   turn_in(edit @people, @weekday())
-  meetings.talk_by_the_fire(edit @people, edit @rng)
+  meetings.talk_by_the_fire(edit @people, @minute, edit @rng)
   @land.regrow()
   @write_chronicle()
   @sales.clear()
@@ -310,7 +310,8 @@ proof fn news_is_accounted_for(
   minute: Int,
 ) {
   require meetings.have_learned_nothing(before, walked)
-  require meetings.have_only_heard_news(walked, after) and meetings.have_stood_still(walked, after)
+  require meetings.have_only_heard_news(walked, after, minute)
+    and meetings.have_stood_still(walked, after)
   claim have_only_seen_or_heard(before, after, today, minute)
 }
 
