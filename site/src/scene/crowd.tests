@@ -22,3 +22,27 @@ test "yesterday's stall isn't put up again at dawn" {
   world.pass_days(1)
   expect stalls_drawn(edit crowd, world) == 0
 }
+
+test "stalls are drawn for just the peddlers who have stopped today, at any frame rate" (
+  seed: u8,
+  ticks_between_frames: List<u8>,
+) {
+  var world = World(Land(), Int(seed)), crowd = Crowd(), stopped_at: Int? = none
+  expect world.add_peddler(grid.nearest(20, 20))
+  for ticks in ticks_between_frames {
+    for _ in 0..ticks % 64 {
+      world.tick()
+      if world.minute == calendar.dawn {
+        stopped_at = none
+      } else if stopped_at is none and world.people[0].journey.stage == :stopped {
+        stopped_at = world.minute
+      }
+    }
+
+    stalls = stalls_drawn(edit crowd, world)
+    match stopped_at {
+      none => expect stalls == 0
+      some(minute) => if minute + hour <= world.minute <= closing_time { expect stalls == 1 }
+    }
+  }
+}
