@@ -51,11 +51,10 @@ pub fn Crowd.update(edit self, world: World, minute: F32) {
 
     edit figure = @figures.get_or_insert(someone.id, Figure { at: goal })
     figure.approach(goal, elapsed)
-    figure.minutes_stopped = if someone.journey.stage == :stopped {
-      figure.minutes_stopped + elapsed
-    } else {
-      0
-    }
+
+    // Until the first tick of a day, people still have yesterday's journeys.
+    has_stopped_today = someone.journey.stage == :stopped and world.minute > calendar.dawn
+    figure.minutes_stopped = if has_stopped_today { figure.minutes_stopped + elapsed } else { 0 }
   }
 }
 
