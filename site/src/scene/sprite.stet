@@ -7,13 +7,13 @@ import ./figures
 import ./geometry
 
 // Sprites are drawn a layer at a time.
-type Layer = flat | upright | airborne
+type Layer = flat | crossing | upright | airborne
 
 pub table Kind      | layer: Layer {
   field             | :flat
-  bridge            | :flat
-  boulder           | :flat
   square            | :flat
+  bridge            | :crossing
+  boulder           | :crossing
   church            | :upright
   flag              | :upright
   tree              | :upright
@@ -27,6 +27,8 @@ pub table Kind      | layer: Layer {
   egg               | :airborne
   cloth             | :airborne
 }
+
+fn Kind.lies_flat(self) -> Bool { @layer is :flat | :crossing }
 
 // `facing` is the direction of the picture's x axis. An upright sprite can only face left or right.
 // `phase` is how far a moving picture is through its cycle.
@@ -42,16 +44,13 @@ pub data Sprite {
 pub fn Sprite.depth(self) -> Int { Int(@kind.layer) * 1_000_000 + geometry.thousandths(@at.y) }
 
 pub fn Sprite.quad(self) -> Quad {
-  if @kind.layer == :flat { return Quad.square(@at, @size * 0.8) }
+  if @kind.lies_flat() { return Quad.square(@at, @size * 0.8) }
   Quad.square(@at - vec2(0, @size * 0.55), @size * 0.75)
 }
 
 pub fn Sprite.color_at(self, point: Vec2, blur: F32, dusk: F32) -> Rgba {
   offset = (point - @at) / @size
-  p = vec2(
-    offset.dot(@facing),
-    if @kind.layer == :flat { offset.cross(@facing) } else { -offset.y },
-  )
+  p = vec2(offset.dot(@facing), if @kind.lies_flat() { offset.cross(@facing) } else { -offset.y })
   var pen = Brush { blur: blur / @size }
   match @kind {
     :field => buildings.field(edit pen, p, @color)

@@ -59,11 +59,10 @@ pub fn Towns.sprites(self, world: World) -> List<Sprite> {
   for market in world.markets.all {
     for index, plot in @plots[market.name] { found.push(building(market, index, plot)) }
     if market.rank() == :meeting_place { continue }
-    found.push(Sprite {
-      kind: :square,
-      at: center(market.place),
-      size: min(1 + F32(market.houses) * 0.06, 1.8),
-    })
+    size = square_size(market, world.land)
+    if size > 0 {
+      found.push(Sprite { kind: :square, at: center(market.place), size })
+    }
 
     days = market.fair_days()
     for index, day in days {
@@ -73,6 +72,19 @@ pub fn Towns.sprites(self, world: World) -> List<Sprite> {
   }
 
   found
+}
+
+// A square grows with its town, but stops short of any water, so it has no size in a river. Its
+// cobbles reach 0.7 of its size from the middle, and water reaches half a unit from its cell's.
+fn square_size(market: Market, land: Land) -> F32 {
+  var size = min(1 + F32(market.houses) * 0.06, 1.8)
+  for cell in grid.within(market.place, 2) {
+    if land.ground[cell].is_wet {
+      size = min(size, ((center(cell) - center(market.place)).length() - 0.5) / 0.7)
+    }
+  }
+
+  max(size, 0)
 }
 
 // The building that makes a place a town is its church, and larger halls follow as it grows.
