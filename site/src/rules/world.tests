@@ -48,6 +48,16 @@ test "a peddler leaves three footprints on each step, on that weekday's road alo
   }
 }
 
+test "a farmer who comes home across a new river leaves no road on it" {
+  var world = World(Land(), 1)
+  expect world.found_village(grid.nearest(20, 20))
+  while world.people[0].journey.stage != :stopped { world.tick() }
+  cut = world.people[0].journey.route.cells[2]
+  world.paint(cut, :river)
+  world.pass_days(1)
+  expect world.land.traffic(cut) == 0
+}
+
 test "overnight, grass grows back and a busy ford is bridged" {
   var land = Land()
   land.cover(1, :ford)
