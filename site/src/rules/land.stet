@@ -1,6 +1,6 @@
 // What covers the plain, how feet have worn it, and how long it takes to cross.
 import ./calendar { Weekday }
-import ./grid { Cell, Link }
+import ./grid { Cell, Link, Side }
 
 // `delay` is the minutes that this ground adds to a step, for each end of the step that's on it.
 pub table Ground | delay: Int | is_wet: Bool {
@@ -26,6 +26,19 @@ pub type Land {
   pub readonly ground: List<Ground> = List.filled(grid.cell_count, Ground.grass),
   wear: List<Wear> = List.filled(grid.link_count * 7, 0),
 } where ground.size == grid.cell_count and wear.size == grid.link_count * 7
+  // No road ever runs into a river.
+  claim every cell: Cell {
+    every side: Side {
+      if @ground[cell] == :river { has_no_road(@wear, cell, side) }
+    }
+  }
+
+spec fn has_no_road(wear: [Wear], cell: Cell, side: Side) -> Bool {
+  require wear.size == grid.link_count * 7
+
+  next = grid.neighbor(cell, side) else return true
+  every day in 0..7 { wear[grid.link(cell, next) * 7 + day] == 0 }
+}
 
 pub fn Land.new() -> Land { Land {} }
 
