@@ -43,13 +43,18 @@ spec fn has_no_road(wear: [Wear], cell: Cell, side: Side) -> Bool {
 pub fn Land.new() -> Land { Land {} }
 
 pub fn Land.cover(edit self, cell: Cell, ground: Ground) {
-  @ground[cell] = ground
-  if ground != :river { return }
-
   // A river washes away the roads that ran into it.
-  for next in grid.neighbors(cell) {
-    for day in 0..7 { @wear[grid.link(cell, next) * 7 + day] = 0 }
+  if ground == :river {
+    for side in 0..6 {
+      invariant every earlier in 0..side { has_no_road(@wear, cell, earlier) }
+
+      next = grid.neighbor(cell, side) else continue
+      link = grid.link(cell, next)
+      @wear[link * 7..link * 7 + 7].fill(0)
+    }
   }
+
+  @ground[cell] = ground
 }
 
 // Nobody walks into a river, but someone who has had one painted over them can wade out.
@@ -79,7 +84,11 @@ pub fn Land.traffic(self, cell: Cell) -> Int {
   grid.neighbors(cell).sum(next => @total_wear(grid.link(cell, next)))
 }
 
+// Someone may be wading, or finishing a walk that a river has been painted across.
 pub fn Land.tread(edit self, from: Cell, to: Cell, day: Weekday, footprints: Size) {
+  proved require grid.distance(from, to) == 1
+
+  if @ground[from] == :river or @ground[to] == :river { return }
   edit wear = @wear[grid.link(from, to) * 7 + Int(day)]
   wear = min(wear + footprints * footprint, deepest_wear)
 }
