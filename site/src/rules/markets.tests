@@ -44,3 +44,9 @@ test "a market moves to a pitch that does most of its trade, and can grow into a
   expect pass_weeks(edit markets, 9, sales_at(1, 96)).last() == :grew("Ashton", :borough)
   expect markets.all.map(market => (market.place, market.houses)) == [(1, 16)]
 }
+
+test "a new market is at its busiest pitch, and smaller ones don't draw it away" {
+  var markets = Markets()
+  _ = markets.close_day(:friday, sales_at(0, 30) + sales_at(2, 8) + sales_at(4, 8), Land())
+  expect markets.all.map(market => (market.place, market.weekly_sales())) == [(0, 38), (4, 8)]
+}
