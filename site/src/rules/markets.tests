@@ -50,3 +50,24 @@ test "a new market is at its busiest pitch, and smaller ones don't draw it away"
   _ = markets.close_day(:friday, sales_at(0, 30) + sales_at(2, 8) + sales_at(4, 8), Land())
   expect markets.all.map(market => (market.place, market.weekly_sales())) == [(0, 38), (4, 8)]
 }
+
+test "every gathering belongs to a market, whichever sales were made first" (
+  days: List<List<(u8, u8)>>,
+) {
+  var markets = Markets()
+  land = Land()
+  for day, pitches in days {
+    // The pitches are close together, so that they compete for the same markets.
+    sales = pitches.flat_map(((place, count)) => sales_at(Int(place) % 12, Int(count) % 32))
+    var backward = copy markets
+    _ = markets.close_day(calendar.weekday_of(day), sales, land)
+    _ = backward.close_day(calendar.weekday_of(day), sales.reversed(), land)
+    for place in 0..12 {
+      if sales.count(sale => sale == place) >= 8 {
+        expect markets.all.any(market => grid.distance(market.place, place) <= 2)
+      }
+    }
+
+    expect backward == markets
+  }
+}
