@@ -68,8 +68,8 @@ pub fn Markets.find_near(self, place: Cell, radius: Int) -> Int? {
 pub fn Markets.close_day(edit self, today: Weekday, sales: [Cell], land: Land) -> List<Event> {
   var pitches = Map<Cell, Int>(), events = List<Event>()
   for place in sales { pitches.get_or_insert(place, 0) += 1 }
-  for place, count in pitches {
-    if count >= gathering_sales { @note_gathering(place, count, land) }
+  for place in pitches.keys().sorted_by(place => (-pitches[place], place)) {
+    if pitches[place] >= gathering_sales { @note_gathering(place, pitches, land) }
   }
 
   var takings = List.filled(@all.size, 0)
@@ -83,10 +83,12 @@ pub fn Markets.close_day(edit self, today: Weekday, sales: [Cell], land: Land) -
   events
 }
 
-// A market begins at a gathering, and moves to any pitch that does most of its trade.
-fn Markets.note_gathering(edit self, place: Cell, sales: Int, land: Land) {
+// A market begins at a gathering, and moves to a busier pitch that does most of its trade. The
+// busiest gatherings are noted first, so no market moves twice in a day.
+fn Markets.note_gathering(edit self, place: Cell, pitches: Map<Cell, Int>, land: Land) {
   if @find_near(place, outskirts) is some(at) {
-    if 3 * sales > 2 * @all[at].weekly_sales() { @all[at].place = place }
+    is_busier = pitches[place] > (pitches.get(@all[at].place) else 0)
+    if is_busier and 3 * pitches[place] > 2 * @all[at].weekly_sales() { @all[at].place = place }
   } else {
     @all.push(Market { name: names.of_place(land, place, @all.map(market => market.name)), place })
   }

@@ -33,7 +33,7 @@ test "a gathering becomes a fair, grows into a town, and is deserted when the tr
 test "nearby pitches are one market, and far ones are two" {
   var markets = Markets()
   _ = pass_weeks(edit markets, 1, sales_at(0, 10) + sales_at(2, 5) + sales_at(9, 20))
-  expect markets.all.map(market => (market.place, market.weekly_sales())) == [(0, 15), (9, 20)]
+  expect markets.all.map(market => (market.place, market.weekly_sales())) == [(9, 20), (0, 15)]
 }
 
 test "a market moves to a pitch that does most of its trade, and can grow into a borough" {
