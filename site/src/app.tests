@@ -410,7 +410,7 @@ test "a peddler who is clicked on gets a pin, a portrait and a drawing of their 
   expect shows(tab, center(world.people[id].place()) - vec2(0, 1.45), 0xffd21f)
   skip_months(tab, edit world, 1)
   sunday = round.arcs(world.people[id], world.day)[1]
-  chord = center(world.people[id].camps[0]).mix(center(world.people[id].camps[1]), 0.5)
+  chord = center(world.people[id].camps()[0]).mix(center(world.people[id].camps()[1]), 0.5)
   expect shows(tab, chord.mix(sunday.bend, 0.5), 0xe0519f)
   tab.click("Stop following")
   expect tab.count(css(".portrait")) == 0

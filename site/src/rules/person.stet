@@ -20,8 +20,11 @@ pub data Goods { eggs: Size, cloth: Size }
 // A rambler has no destination. Anyone else who goes out is following one of their notes.
 pub type Errand = rest | ramble | follow(Note)
 
+// Where someone woke up on one day, and where they stopped.
+pub data Trip { from: Cell, to: Cell }
+
 // `deals` counts today's trades, and `company` is the largest crowd that they've stood in today.
-// `camps` are where they stopped on each of the last seven days, with the latest first.
+// `trips` are those of the last seven days, with the latest first.
 pub type Person {
   pub readonly id: PersonId,
   pub readonly role: Role,
@@ -30,7 +33,7 @@ pub type Person {
   pub readonly errand: Errand = :rest,
   pub readonly journey: Journey,
   pub readonly deals: Size = 0,
-  pub readonly camps: List<Cell> = [],
+  pub readonly trips: List<Trip> = [],
   company: Size = 0,
 }
   // Nobody walks for longer than they planned, or plans over six hours. The figure is written out,
@@ -54,6 +57,8 @@ pub fn Person.place(self) -> Cell { @journey.place() }
 
 // Where they woke up, which for a farmer is always their village.
 pub fn Person.lodging(self) -> Cell { @journey.route.cells[0] }
+
+pub fn Person.camps(self) -> List<Cell> { @trips.map(trip => trip.to) }
 
 pub fn Role.one_way_range(self) -> Size {
   if self == :farmer { range / 2 } else { range }
@@ -221,8 +226,8 @@ pub fn Person.reflect(edit self, today: Weekday) {
     @memory.record_visit(@journey.stopping_place(), today, @payoff())
   }
 
-  @camps.insert(0, @journey.stopping_place())
-  @camps.truncate(7)
+  @trips.insert(0, Trip { from: @lodging(), to: @journey.stopping_place() })
+  @trips.truncate(7)
   (@deals, @company) = (0, 0)
 }
 

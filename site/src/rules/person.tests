@@ -63,5 +63,5 @@ test "each night dims a memory and starts the counts afresh, and a week of camps
   expect peddler.memory.notes.map(note => note.worth) == [245]
   expect (peddler.deals, peddler.company) == (0, 0)
   for day in Weekday.all { peddler.reflect(day) }
-  expect peddler.camps.size == 7
+  expect peddler.camps().size == 7
 }

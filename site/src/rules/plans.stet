@@ -54,7 +54,7 @@ fn choose_errand(someone: Person, reach: Reach, today: Weekday, edit rng: Rng) -
   known = someone.memory.notes.filter(note => note.worth >= memory.worthwhile)
   match someone.role {
     :farmer => farmers_errand(someone.goods.eggs, known, reach, today, edit rng)
-    :peddler => peddlers_errand(known, someone.camps, reach, today, edit rng)
+    :peddler => peddlers_errand(known, someone.camps(), reach, today, edit rng)
   }
 }
 

@@ -8,16 +8,9 @@ import ./roads { Strand }
 
 pub fn arcs(someone: Person, today: Size) -> List<Strand> {
   var found = List<Strand>()
-  for days_before, camp in someone.camps {
-    start = if someone.role == :farmer {
-      some(someone.lodging())
-    } else {
-      someone.camps.get(days_before + 1)
-    }
-
-    if start is some(from) and from != camp {
-      found.append(arc(center(from), center(camp), calendar.weekday_of(today - 1 - days_before)))
-    }
+  for days_before, trip in someone.trips {
+    day = calendar.weekday_of(today - 1 - days_before)
+    if trip.from != trip.to { found.append(arc(center(trip.from), center(trip.to), day)) }
   }
 
   found
