@@ -222,11 +222,13 @@ test "a market gets a name, a square and tiled houses" {
   )
 }
 
-fn paint(tab: BrowserTab, tool: Str, stroke: [Cell]) {
+fn paint(tab: BrowserTab, tool: Str, stroke: [Cell]) { drag(tab, tool, stroke.map(center)) }
+
+fn drag(tab: BrowserTab, tool: Str, points: [Vec2]) {
   unseen(tab, () => {
     tab.click(tool)
-    for index, cell in stroke {
-      (x, y) = pixel_of(tab, center(cell))
+    for index, point in points {
+      (x, y) = pixel_of(tab, point)
       tab.point_at(css("canvas"), x, y)
       if index == 0 { tab.pointer_down() }
     }
@@ -235,11 +237,16 @@ fn paint(tab: BrowserTab, tool: Str, stroke: [Cell]) {
   })
 }
 
-test "a river, a ford, a village and a peddler can be painted on a blank plain" {
-  set_time_limit(240s)
+fn open_blank_plain() -> BrowserTab {
   tab = open_page()
   tab.type("Landscape", "Blank plain")
   tab.click("New plain")
+  tab
+}
+
+test "a river, a ford, a village and a peddler can be painted on a blank plain" {
+  set_time_limit(240s)
+  tab = open_blank_plain()
   (crossing, site) = (grid.nearest(15, 20), grid.nearest(30, 10))
   paint(tab, "River", [crossing - 8, crossing + 8])
   expect is_water(color_on(tab, center(crossing)))
@@ -253,6 +260,24 @@ test "a river, a ford, a village and a peddler can be painted on a blank plain" 
   expect not shows(tab, center(site) + vec2(0.05, -0.8), 0xc9a257)
   paint(tab, "Peddler", [site])
   expect shows(tab, center(site) - vec2(0, 0.4), 0x33304a)
+}
+
+test "a river can be dug from the margin and out again, and none is dug along the margin" {
+  set_time_limit(240s)
+  tab = open_blank_plain()
+  (north, middle, south) = (grid.nearest(0, 10), grid.nearest(0, 20), grid.nearest(0, 30))
+  margin = vec2(2, 0)
+  drag(tab, "River", [center(north) - margin, center(north + 4)])
+  drag(tab, "River", [center(north + 46), center(north + 49) + margin])
+  drag(tab, "River", [
+    center(middle + 4),
+    center(middle) - margin,
+    center(south) - margin,
+    center(south + 4),
+  ])
+  places: List<Cell> = [north + 1, north + 48, middle + 1, south + 1, grid.nearest(4, 25)]
+  expect places.map(place => is_water(color_on(tab, center(place))))
+    == [true, true, true, true, false]
 }
 
 // Zooms in twice, dragging the point toward the middle each time, and returns what's then in view.
