@@ -6,12 +6,12 @@ import shading { Vec2 }
 import extra/gestures { Motion }
 import extra/zoomable/buttons { Buttons }
 import ./labels { Labels }
-import ./rules/grid { Cell }
 import ./scene/daylight
 import ./scene/geometry
 import ./scene/scene { Scene, Viewing }
 import ./scene/viewport { Viewport }
 import ./session
+import ./stroke { Stroke }
 import ./tools
 
 // A hidden tab gets no frames, so there's a limit to the time that one frame makes up.
@@ -22,8 +22,8 @@ var has_gpu: Bool? = none
 var lens = Viewport {}
 var pointers = gestures.Pointers.new()
 
-// The cell that a stroke of paint has reached, while one is being made.
-var brush_at: Cell? = none
+// The stroke of paint that's being made, if there is one.
+var stroke: Stroke? = none
 
 // Only the picture knows where people are drawn, so a click on one waits for the next frame.
 var clicked: Vec2? = none
@@ -80,23 +80,19 @@ fn measure(canvas: HTMLCanvasElement) {
   @lens.height = F64(max(canvas.client_height, 1))
 }
 
-fn cell_under(event: PointerEvent) -> Cell? {
-  geometry.cell_under(@lens.point_under(event.x, event.y))
-}
+fn point_under(event: PointerEvent) -> Vec2 { @lens.point_under(event.x, event.y) }
 
 // Nothing is painted yet, since this may be the first finger of a pinch.
 fn press(event: PointerEvent) {
   @pointers.press(event)
   is_painting = tools.tool != :look and event.button == 0 and @pointers.count() == 1
-  @brush_at = if is_painting { cell_under(event) } else { none }
+  @stroke = if is_painting { Stroke(point_under(event)) } else { none }
 }
 
 fn move(event: PointerEvent) {
   motion = @pointers.move(event) else return
-  if @brush_at is some(from) {
-    to = cell_under(event) else return
-    tools.drag(from, to)
-    @brush_at = to
+  if edit @stroke is some(line) {
+    tools.drag(line.move_to(point_under(event)))
   } else {
     @lens.follow(motion)
   }
@@ -104,9 +100,12 @@ fn move(event: PointerEvent) {
 
 fn lift(event: PointerEvent) {
   is_tap = @pointers.lift(event)
-  if is_tap and tools.tool == :look { @clicked = @lens.point_under(event.x, event.y) }
-  if is_tap and @brush_at is some(place) { tools.dab(place) }
-  @brush_at = none
+  if is_tap and tools.tool == :look { @clicked = point_under(event) }
+  if is_tap and @stroke is not none and geometry.cell_under(point_under(event)) is some(place) {
+    tools.dab(place)
+  }
+
+  @stroke = none
 }
 
 pub view PlainMap() {

@@ -24,13 +24,13 @@ pub fn dab(place: Cell) {
       toasts.show("A village needs dry land, away from other villages.")
     }
     :peddler => if not session.add_peddler(place) { toasts.show("A peddler needs dry land.") }
-    else => drag(place, place)
+    else => drag([place])
   }
 }
 
-// Uses it on every cell that a stroke has crossed, so that a quick one leaves no gaps.
-pub fn drag(from: Cell, to: Cell) {
-  for place in grid.line(from, to) {
+// Uses it on the cells that a stroke has crossed.
+pub fn drag(cells: [Cell]) {
+  for place in cells {
     match @tool {
       :look | :peddler => {}
       :village => _ = session.found_village(place)
