@@ -1,5 +1,4 @@
 import shading { vec2 }
-import ./scene/brush
 
 // A stroke starts by a corner, so that it's often off the plain, and moves up to 8 units each way.
 test "paint follows the pointer, on and off the plain" (is_top_left: Bool, moves: List<(i8, i8)>) {
@@ -25,4 +24,10 @@ test "one sweep across the sheet leaves no way round" (top: u8, bottom: u8) {
   cells = stroke.move_to(vec2(5 + F32(bottom) / 6.5, geometry.sheet.y + 3))
   expect cells.first().map(grid.row_of) == 0 and cells.last().map(grid.row_of) == grid.rows - 1
   for at in 1..cells.size { expect grid.distance(cells[at - 1], cells[at]) == 1 }
+}
+
+test "a long, quick stroke doesn't bow" {
+  (from, to) = (vec2(8.1, 13.6), vec2(1, 21.3))
+  var stroke = Stroke(from)
+  expect stroke.move_to(to).all(cell => brush.stroke(geometry.center(cell), from, to, 1) < 0)
 }
