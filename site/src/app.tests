@@ -280,6 +280,17 @@ test "a river can be dug from the margin and out again, and none is dug along th
     == [true, true, true, true, false]
 }
 
+test "a village can be founded from the keyboard" {
+  tab = open_tab("/")
+  tab.type("Landscape", "Blank plain")
+  tab.click("New plain")
+  tab.click("Village")
+  tab.press_in(css("canvas"), "enter")
+  expect not tab.is_visible("A village needs dry land, away from other villages.")
+  tab.press_in(css("canvas"), "enter")
+  expect tab.is_visible("A village needs dry land, away from other villages.")
+}
+
 // Zooms in twice, dragging the point toward the middle each time, and returns what's then in view.
 fn look_closely(tab: BrowserTab, point: Vec2) -> Viewport {
   box = tab.bounding_box(css("canvas"))
