@@ -14,6 +14,7 @@ import ./scene/round
 import ./scene/towns { Towns }
 import ./scene/viewport { Viewport }
 import ./session
+import ./tools { Tool }
 
 with test_tabs
 
@@ -289,6 +290,55 @@ test "a village can be founded from the keyboard" {
   expect not tab.is_visible("A village needs dry land, away from other villages.")
   tab.press_in(css("canvas"), "enter")
   expect tab.is_visible("A village needs dry land, away from other villages.")
+}
+
+fn press_keys(tab: BrowserTab, tool: Tool, keys: Str) {
+  unseen(tab, () => {
+    tab.click(tool.title)
+    for key in keys.words() { tab.press_in(css("canvas"), key) }
+  })
+}
+
+// The cursor starts in the middle of the map. A new tool won't compile until it has a case here.
+test "every tool works with keys alone" {
+  set_time_limit(240s)
+  tab = open_blank_plain()
+  middle = grid.nearest(25, 20)
+  for tool in Tool.all.reversed() {
+    match tool {
+      :clear => {
+        press_keys(tab, :river, "enter")
+        expect is_water(color_on(tab, center(middle)))
+        press_keys(tab, :clear, "space")
+        expect is_grass(color_on(tab, center(middle)))
+      }
+      :woods => {
+        press_keys(tab, :woods, "up up up up enter down down down down")
+        expect color_on(tab, center(grid.nearest(25, 16))).r < 150
+      }
+      :ford => {
+        press_keys(tab, :river, "enter")
+        press_keys(tab, :ford, "enter")
+        expect shows(tab, center(middle), 0xd5cfc0)
+      }
+      :river => {
+        press_keys(tab, :river, "right right shift+right shift+right right right right")
+        expect [3, 6].map(east => is_water(color_on(tab, center(middle + east)))) == [true, false]
+      }
+      :peddler => {
+        press_keys(tab, :peddler, "enter")
+        expect shows(tab, center(middle + 7) - vec2(0, 0.4), 0x33304a)
+      }
+      :village => {
+        press_keys(tab, :village, "down down down down enter up up up up")
+        expect shows(tab, center(grid.nearest(32, 24)) + vec2(0.05, -0.8), 0xc9a257)
+      }
+      :look => {
+        press_keys(tab, :look, "enter")
+        expect tab.texts(css(".portrait h2")) == ["Agnes Webb, peddler"]
+      }
+    }
+  }
 }
 
 // Zooms in twice, dragging the point toward the middle each time, and returns what's then in view.
