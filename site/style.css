@@ -47,6 +47,11 @@ h1 { margin: 0; font-size: 1.3rem; font-style: italic; }
 .labels.distant .rank-fair { display: none; }
 @keyframes appear { from { opacity: 0; } }
 
+.keys { display: none; position: absolute; inset: 0; pointer-events: none; }
+canvas:focus-visible ~ .keys { display: block; }
+.keys span { position: absolute; aspect-ratio: 1; translate: -50% -50%; border-radius: 50%; outline: 2px solid var(--ink); box-shadow: 0 0 0 4px white; }
+.keys p { position: absolute; top: 8px; left: 50%; translate: -50% 0; width: max-content; max-width: 90%; margin: 0; padding: 2px 8px; border-radius: var(--radius); background: var(--panel); font-size: 0.85rem; }
+
 .tools { grid-area: tools; display: flex; flex-wrap: wrap; align-items: center; justify-content: space-between; gap: 4px 12px; padding: 2px 14px 6px; }
 .tools .segmented { flex-wrap: wrap; }
 .tools p { flex-basis: 100%; margin: 0; color: var(--faded); font-style: italic; }

@@ -6,6 +6,7 @@ import shading { Vec2 }
 import extra/gestures { Motion }
 import extra/zoomable/buttons { Buttons }
 import ./labels { Labels }
+import ./rules/grid { Cell }
 import ./scene/daylight
 import ./scene/geometry
 import ./scene/scene { Scene, Viewing }
@@ -24,6 +25,15 @@ var pointers = gestures.Pointers.new()
 
 // The stroke of paint that's being made, if there is one.
 var stroke: Stroke? = none
+
+// The cell that the keys act on. If it has been dragged or zoomed out of view, they use the middle.
+var last_cursor = grid.nearest(grid.columns / 2, grid.rows / 2)
+
+live cursor = if @lens.shows(geometry.center(@last_cursor)) {
+  @last_cursor
+} else {
+  geometry.cell_under(@lens.middle()) else @last_cursor
+}
 
 // Only the picture knows where people are drawn, so a click on one waits for the next frame.
 var clicked: Vec2? = none
@@ -108,6 +118,42 @@ fn lift(event: PointerEvent) {
   @stroke = none
 }
 
+table arrow(key: Str) -> (Int, Int)? {
+  "ArrowLeft"  => (-1, 0)
+  "ArrowRight" => (1, 0)
+  "ArrowUp"    => (0, -1)
+  "ArrowDown"  => (0, 1)
+  else         => none
+}
+
+fn press_key(event: KeyEvent) {
+  if event.ctrl or event.alt or event.meta { return }
+  here = @cursor
+  if arrow(event.key) is some((across, down)) {
+    event.prevent_default()
+    next = grid.nearest(grid.column_of(here) + across, grid.row_of(here) + down)
+    if event.shift { tools.drag([here, next]) }
+    @last_cursor = next
+    @lens.center_on(geometry.center(next))
+  } else if event.key is "Enter" | " " {
+    event.prevent_default()
+    if event.repeat { return }
+    if tools.tool == :look { @clicked = geometry.center(here) } else { tools.dab(here) }
+  } else if gestures.key(event, @lens.width, @lens.height) is some(motion) {
+    @lens.follow(motion)
+  }
+}
+
+// The style sheet shows this while the keyboard is being used on the map.
+view KeyCursor(place: Cell) {
+  (x, y) = @lens.pixel_of(geometry.center(place))
+
+  <div class="keys">
+    <p id="map-keys">"Arrows move, Enter clicks, Shift with an arrow drags, and + and − zoom."</p>
+    <span style.left="{x}px" style.top="{y}px" style.width="{@lens.pixels_per_unit()}px"></span>
+  </div>
+}
+
 pub view PlainMap() {
   <section class="map">
     <canvas
@@ -115,9 +161,8 @@ pub view PlainMap() {
       aria-label="A map of a plain, where farmers and peddlers walk out to find each other"
       class.looking={tools.tool == :look}
       tabindex="0"
-      on.keydown={
-        if gestures.key(event, @lens.width, @lens.height) is some(motion) { @lens.follow(motion) }
-      }
+      aria-describedby="map-keys"
+      on.keydown={press_key(event)}
       on.pointerdown={press(event)}
       on.pointermove={move(event)}
       on.pointerup={lift(event)}
@@ -126,6 +171,7 @@ pub view PlainMap() {
       on.mount={@screen = element}
     ></canvas>
     <Labels markets={session.markets} lens={@lens}/>
+    <KeyCursor place={@cursor}/>
     <Buttons
       can_zoom_in={@lens.zoom.scale < viewport.closest}
       can_zoom_out={@lens.zoom.scale > 1.0}
