@@ -42,7 +42,18 @@ pub type World {
     }
   }
   claim every someone in @people {
-    someone.role == :peddler or any village in @villages { village.place == someone.lodging() }
+    someone.role == :peddler or @has_village_at(someone.lodging())
+  }
+  // Nobody vanishes, except for the farmers of a village that's gone.
+  claim every pub method except [tick, pass_days] {
+    every was in old @people {
+      (any someone in @people { identical(someone, was) })
+        or (was.role == :farmer and not @has_village_at(was.lodging()))
+    }
+  }
+  // No two villages share a cell.
+  claim every later in 0..@villages.size {
+    every earlier in 0..later { @villages[earlier].place != @villages[later].place }
   }
   // Only time changes a person. The viewer can add people, who know nothing, or take them away.
   claim every pub method except [tick, pass_days] {
@@ -84,7 +95,7 @@ pub fn World.add_peddler(edit self, place: Cell) -> Bool {
 }
 
 fn World.welcome(edit self, role: Role, place: Cell) {
-  proved require role == :peddler or any village in @villages { village.place == place }
+  proved require role == :peddler or @has_village_at(place)
 
   eggs = if role == :farmer { 4 + @rng.below(person.full_basket - 3) } else { 0 }
   @people.push(Person(@next_id, role, place, eggs: eggs))
@@ -95,6 +106,8 @@ fn World.welcome(edit self, role: Role, place: Cell) {
 
 // Those who are already out finish the walk that they planned, and see the change at dawn.
 pub fn World.paint(edit self, place: Cell, ground: Ground) {
+  claim every village in old @villages { village.place == place or @villages.has(village) }
+
   if not can_cover(@land.ground[place], ground) { return }
   if @villages.find_where(village => village.place == place) is some(at) { @abandon(at) }
 
@@ -244,6 +257,10 @@ fn World.write_chronicle(edit self) {
 
 // ## What the claims mean
 // `before` and `after` are everyone on the plain, at two moments.
+
+spec fn World.has_village_at(self, place: Cell) -> Bool {
+  any village in @villages { village.place == place }
+}
 
 spec fn World.sales_since(self, earlier: World) -> [Sale] {
   require earlier.sales.size <= @sales.size
