@@ -93,6 +93,16 @@ pub spec fn Journey.has_walked_from(self, place: Cell, minutes: Int) -> Bool {
     or @route.has_step(place, @place(), @minutes_walked() - minutes)
 }
 
+// Since the tick before this minute, any step that isn't due to end has gone on, and the walker has
+// only changed place by beginning a step in that tick.
+pub spec fn Journey.has_kept_time(self, before: Journey, minute: Int) -> Bool {
+  if before.step() is some(step) and minute < step.ends { return @step() == step }
+  match @step() {
+    some(step) => minute - tick_minutes <= step.began <= minute
+    none => @place() == before.place()
+  }
+}
+
 pub spec fn Journey.has_stood_at(self, place: Cell) -> Bool {
   @stage is :stopped | :homeward | :home and @route.cells[@last] == place
 }
@@ -156,7 +166,9 @@ pub fn Journey.advance(edit self, minute: Int) -> Step? {
     @place() == old @place() and @minutes_walked() == old @minutes_walked()
   }
 
-  claim if old @is_on_time(minute - tick_minutes) { @is_on_time(minute) }
+  claim if old @is_on_time(minute - tick_minutes) {
+    @is_on_time(minute) and @has_kept_time(old self, minute)
+  }
 
   // No step is cut short, or dated earlier than it began.
   claim if old @step() is some(step) and minute < step.ends { identical(self, old self) }

@@ -41,6 +41,8 @@ pub type Person {
   claim @journey.minutes_walked() <= @journey.planned_minutes() <= 360
   // A farmer's day ends where it began.
   claim if @role == :farmer { @journey.stage == :home or @journey.turns_back is not none }
+  // Someone who rests goes nowhere.
+  claim if @errand == :rest { @journey.route.paces.is_empty() }
   // Walking, planning, listening and reflecting leave a person's goods alone.
   claim every method except [do_chores] { @goods == old @goods }
   // There are only two ways to learn anything.

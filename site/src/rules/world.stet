@@ -158,6 +158,7 @@ pub fn World.tick(edit self) {
     }
   }
 
+  claim have_kept_time(old @people, @people, old @minute + tick_minutes)
   claim have_only_seen_or_heard(old @people, @people, old @weekday(), old @minute + tick_minutes)
 
   today = @weekday()
@@ -194,6 +195,7 @@ fn make_plans(edit people: [Person], land: Land, today: Weekday, edit rng: Rng) 
     people[at].has_planned(was, land)
       and people[at].place() == was.place()
       and people[at].journey.minutes_walked() == 0
+      and people[at].journey.step() is none
   }
 
   // Those who wake up together have the same ways open to them, so they share one search.
@@ -214,6 +216,7 @@ fn walk_on(edit people: [Person], edit land: Land, today: Weekday, minute: Int) 
   claim have_kept_their_goods(old people, people)
     and meetings.have_learned_nothing(old people, people)
   claim every at, was in old people { people[at].has_walked_on(was) }
+  claim have_kept_time(old people, people, minute)
 
   for edit someone in people {
     // A laden peddler marks the ground as much as three farmers do.
@@ -272,6 +275,11 @@ spec fn have_kept_their_goods(before: [Person], after: [Person]) -> Bool {
   after.size == before.size and every at, was in before {
     after[at].id == was.id and after[at].role == was.role and after[at].goods == was.goods
   }
+}
+
+spec fn have_kept_time(before: [Person], after: [Person], minute: Int) -> Bool {
+  after.size == before.size
+    and every at, was in before { after[at].journey.has_kept_time(was.journey, minute) }
 }
 
 spec fn have_traded(sales: [Sale], before: [Person], after: [Person]) -> Bool {
