@@ -15,3 +15,15 @@ test "roads are still laid out on a fast screen, after two days of watching" {
   for _ in 0..144 { scene.update(world, by_day, 1.0 / 144) }
   expect scene.strands.size > 0
 }
+
+test "the scene keeps time, however long it has been open and however fast the screen" (
+  hours_open: u16,
+  extra_frames: u8,
+) {
+  var scene = Scene()
+  world = World(Land(), 1)
+  scene.update(world, by_day, F32(hours_open) * 3600)
+  (start, frames) = (scene.seconds, 4 + Int(extra_frames))
+  for _ in 0..frames { scene.update(world, by_day, 1 / F32(frames)) }
+  expect (scene.seconds - start - 1).abs() < 0.001
+}
