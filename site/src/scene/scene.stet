@@ -29,12 +29,12 @@ pub type Scene {
   towns: Towns = Towns(),
   blots: gpu.Buffer<Blot>,
   strands: gpu.Buffer<Strand>,
-  roads_due: F32 = 0,
+  roads_due: F64 = 0,
   followed: PersonId? = none,
   dusk: F32 = 0,
   scenery: List<Sprite> = [],
   surveyed: (Size, Int)? = none,
-  seconds: F32 = 0,
+  seconds: F64 = 0,
 }
 
 pub fn Scene.new() -> Scene {
@@ -46,7 +46,7 @@ pub fn Scene.update(edit self, world: World, viewing: Viewing, seconds: F32) {
   @crowd.update(world, viewing.minute)
   @followed = viewing.followed
   @dusk = shading.mix(@dusk, viewing.dusk, min(seconds * 8, 1))
-  @seconds += seconds
+  @seconds += F64(seconds)
   if @surveyed != (world.day, viewing.edits) {
     @survey(world)
     @surveyed = (world.day, viewing.edits)
@@ -68,20 +68,21 @@ fn Scene.survey(edit self, world: World) {
 pub fn Scene.draw(self, world: World, canvas: HTMLCanvasElement, camera: Camera2d) {
   var frame = Frame.new(canvas)
   blur = camera.size.y / F32(frame.height)
+  seconds = F32(@seconds)
   blended = ground.blend(edit frame, @blots)
   sprites = (@scenery + @crowd.sprites(world)).sorted_by(item => item.depth())
   frame.render_to_screen(palette.paper, (edit pass) => {
     pass.camera = camera
     pass.fill(pixel => {
       at = pixel.position_2d()
-      ground.color_at(at, pixel.sample(blended, at / geometry.sheet), @seconds, blur)
+      ground.color_at(at, pixel.sample(blended, at / geometry.sheet), seconds, blur)
     })
 
     roads.draw(edit pass, @strands, blur)
     draw_sprites(edit pass, sprites, blur, @dusk)
     pass.fill_with_alpha(
       :multiply,
-      pixel => daylight.tint(pixel.position_2d(), @dusk, @seconds).opaque(),
+      pixel => daylight.tint(pixel.position_2d(), @dusk, seconds).opaque(),
     )
 
     // A camp is lit by its own fire, so it's drawn again over the dusk.
