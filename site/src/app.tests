@@ -512,6 +512,29 @@ test "the plain is dim and blue before sunrise, unless it's paused" {
   expect early.r < by_day.r - 25 and early.b > by_day.b - 25
 }
 
+test "a cottage's window is lit before sunrise" {
+  set_time_limit(240s)
+  (tab, site) = (open_blank_plain(), grid.nearest(25, 20))
+  paint(tab, "Village", [site])
+  lens = look_closely(tab, center(site))
+  window = center(site) + vec2(0.616, 0.25)
+  expect shows_closely(tab, lens, window, 0x4d5560)
+  unseen(tab, () => tab.click("Stroll"))
+  (x, y) = lens.pixel_of(window)
+  expect tab.color_at(css("canvas"), x, y).r > 200
+}
+
+test "the shadows of clouds drift over the grass" {
+  set_time_limit(240s)
+  tab = open_blank_plain()
+  meadows = List.filled_by(20, k => center(grid.nearest(5 + k % 5 * 10, 5 + k / 5 * 10)))
+  before = meadows.map(point => color_on(tab, point).g)
+  unseen(tab, () => wait(30s))
+  changes = List.filled_by(20, k => color_on(tab, meadows[k]).g - before[k])
+  expect changes.any(change => change > 4) and changes.any(change => change < -4)
+  expect changes.all(change => change.abs() < 16)
+}
+
 test "every tool fits on a phone" {
   set_time_limit(240s)
   tab = open_tab("/")
