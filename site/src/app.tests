@@ -512,7 +512,7 @@ test "the plain is dim and blue before sunrise, unless it's paused" {
   expect early.r < by_day.r - 25 and early.b > by_day.b - 25
 }
 
-test "a cottage's window is lit before sunrise" {
+test "a window is lit at night, and its light is warm at every hour" {
   set_time_limit(240s)
   (tab, site) = (open_blank_plain(), grid.nearest(25, 20))
   paint(tab, "Village", [site])
@@ -521,7 +521,17 @@ test "a cottage's window is lit before sunrise" {
   expect shows_closely(tab, lens, window, 0x4d5560)
   unseen(tab, () => tab.click("Stroll"))
   (x, y) = lens.pixel_of(window)
-  expect tab.color_at(css("canvas"), x, y).r > 200
+  before_sunrise = tab.color_at(css("canvas"), x, y)
+  tab.click("Play")
+  day = List.filled_by(26, _ => {
+    wait(250ms)
+    tab.color_at(css("canvas"), x, y)
+  })
+
+  lit = day.filter(color => color.g > 160)
+  expect lit.size >= 4 and lit.size < 13
+  expect lit.all(color => color.r > color.g > color.b)
+  expect before_sunrise.r > 200
 }
 
 test "the shadows of clouds drift over the grass" {
