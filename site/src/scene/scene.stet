@@ -79,14 +79,14 @@ pub fn Scene.draw(self, world: World, canvas: HTMLCanvasElement, camera: Camera2
     })
 
     roads.draw(edit pass, @strands, blur)
-    draw_sprites(edit pass, sprites, blur, @dusk)
     pass.fill_with_alpha(
       :multiply,
       pixel => daylight.tint(pixel.position_2d(), @dusk, seconds).opaque(),
     )
 
-    // A camp is lit by its own fire, so it's drawn again over the dusk.
-    draw_sprites(edit pass, sprites.filter(item => item.kind == :tent), blur, @dusk)
+    // Camps go last, so that no roof or tree hides their fires.
+    @draw_sprites(edit pass, sprites.filter(item => item.kind != :tent), blur)
+    @draw_sprites(edit pass, sprites.filter(item => item.kind == :tent), blur)
     if world.find(@followed) is some(someone) { @single_out(edit pass, someone, world.day, blur) }
   })
 }
@@ -96,14 +96,20 @@ fn Scene.single_out(self, edit pass: RenderPass, someone: Person, today: Size, b
   feet = @crowd.position_of(someone.id) else return
   pass.fill_with_alpha(:alpha, _ => palette.paper.with_alpha(0.22))
   roads.draw(edit pass, gpu.Buffer.of(round.arcs(someone, today)), blur)
-  draw_sprites(edit pass, [Sprite { kind: :pin, at: feet - shading.vec2(0, 0.95) }], blur, 0)
+  @draw_sprites(edit pass, [Sprite { kind: :pin, at: feet - shading.vec2(0, 0.95) }], blur)
 }
 
-fn draw_sprites(edit pass: RenderPass, sprites: [Sprite], blur: F32, dusk: F32) {
+// A sprite is tinted before it reaches the screen, which would cut down a window's bright light.
+// A camp is lit by its own fire.
+fn Scene.draw_sprites(self, edit pass: RenderPass, sprites: [Sprite], blur: F32) {
+  (dusk, seconds) = (@dusk, F32(@seconds))
   pass.draw_quads(
     gpu.Buffer.of(sprites),
     :premultiplied,
     item => item.quad(),
-    (pixel, item) => item.color_at(pixel.position_2d(), blur, dusk),
+    (pixel, item) => {
+      color = item.color_at(pixel.position_2d(), blur, dusk)
+      if item.kind is :tent | :pin { color } else { color * daylight.tint(pixel.position_2d(), dusk, seconds).opaque() }
+    },
   )
 }
