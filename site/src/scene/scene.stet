@@ -109,7 +109,11 @@ fn Scene.draw_sprites(self, edit pass: RenderPass, sprites: [Sprite], blur: F32)
     item => item.quad(),
     (pixel, item) => {
       color = item.color_at(pixel.position_2d(), blur, dusk)
-      if item.kind is :tent | :pin { color } else { color * daylight.tint(pixel.position_2d(), dusk, seconds).opaque() }
+      if item.kind is :tent | :pin {
+        color
+      } else {
+        color * daylight.tint(pixel.position_2d(), dusk, seconds).opaque()
+      }
     },
   )
 }
