@@ -1,8 +1,9 @@
 // The calendar along the top of the page, and the buttons that set its pace.
 import icons { Icon }
+import ./pace { Pace }
 import ./rules/calendar { Weekday }
 import ./scene/palette
-import ./session { Pace }
+import ./session
 
 pub view WeekStrip() {
   live today = session.plain.weekday()

@@ -1,4 +1,5 @@
 // The world that's on show, and how its time passes.
+import ./pace { Pace }
 import ./rules/calendar { Weekday, tick_minutes }
 import ./rules/grid { Cell }
 import ./rules/land { Ground }
@@ -6,13 +7,6 @@ import ./rules/landscapes { Landscape }
 import ./rules/memory { PersonId }
 
 pub const first_seed = 2
-
-pub table Pace | title: Str | minutes_a_second: F64 {
-  paused       | "Pause"    | 0.0
-  stroll       | "Stroll"   | 40.0
-  brisk        | "Play"     | 150.0
-  race         | "Race"     | 1200.0
-}
 
 pub var plain = Landscape.valley.create(first_seed)
 pub var pace = Pace.brisk

@@ -1,4 +1,5 @@
 // One person's day on the road: out along a route, a stay at its end, and perhaps back again.
+import json { Json }
 import ./calendar { bedtime, hour, tick_minutes }
 import ./grid { Cell }
 import ./route { Route }
@@ -41,6 +42,8 @@ pub type Journey {
       }
     }
   }
+
+pub Journey is Json
 
 pub fn Journey.new(route: Route, sets_out: Int, turns_back: Int?) -> Journey {
   proved require sets_out >= 0 and sets_out + route.minutes() + hour <= (turns_back else bedtime)

@@ -1,4 +1,5 @@
 // What covers the plain, how feet have worn it, and how long it takes to cross.
+import json { Json }
 import ./calendar { Weekday }
 import ./grid { Cell, Link, Side }
 
@@ -27,11 +28,13 @@ pub type Land {
   wear: List<Wear> = List.filled(grid.link_count * 7, 0),
 } where ground.size == grid.cell_count and wear.size == grid.link_count * 7
   // No road ever runs into a river.
-  claim every cell: Cell {
-    every side: Side {
+  claim every cell in 0..grid.cell_count {
+    every side in 0..6 {
       if @ground[cell] == :river { has_no_road(@wear, cell, side) }
     }
   }
+
+pub Land is Json
 
 spec fn has_no_road(wear: [Wear], cell: Cell, side: Side) -> Bool {
   require wear.size == grid.link_count * 7

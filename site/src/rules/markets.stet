@@ -1,6 +1,8 @@
 // A historian's record of where trade keeps happening. Nobody on the plain can read it, so a market
 // is only ever the result of where people go, and never the cause.
+import json { Json }
 import ./calendar { Weekday }
+import ./counts
 import ./grid { Cell }
 import ./land { Land }
 import ./names
@@ -43,7 +45,17 @@ pub type Event =
 
 pub type Markets { pub readonly all: List<Market> }
 
+pub Markets is Json
+
 pub fn Markets.new() -> Markets { Markets { all: [] } }
+
+pub fn Markets.could_have_arisen(self) -> Bool {
+  Set.of(@all.map(market => market.name)).size == @all.size
+    and @all.all(market => {
+      counts.could_have_arisen([market.houses])
+        and market.week.all(day => counts.could_have_arisen([day.sales, day.standing]))
+    })
+}
 
 pub fn Market.fair_days(self) -> List<Weekday> {
   Weekday.all.filter(day => @week[Int(day)].is_regular)

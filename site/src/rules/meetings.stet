@@ -125,6 +125,8 @@ pub fn going_price(farmers: Int, peddlers: Int) -> Size {
   if farmers > 8 * peddlers { 4 } else if farmers >= 2 * peddlers { 3 } else { 2 }
 }
 
+pub fn Sale.has_a_going_price(self) -> Bool { 2 <= @price <= 4 }
+
 // ## What the claims mean
 // `before` and `after` are everyone on the plain, at two moments.
 

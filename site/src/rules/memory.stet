@@ -1,5 +1,6 @@
 // What one person knows about where trade is to be had. A place gets into a Memory by a visit or by
 // someone else's word, and in no other way.
+import json { Json }
 import ./calendar { Weekday }
 import ./grid { Cell }
 
@@ -15,6 +16,8 @@ pub type Source = visit | news(teller: PersonId)
 pub data Note { place: Cell, day: Weekday, worth: Worth, source: Source }
 
 pub type Memory { pub readonly notes: List<Note> }
+
+pub Memory is Json
 
 pub fn Memory.new() -> Memory {
   claim result.notes.is_empty()

@@ -1,6 +1,8 @@
 // Farmers and peddlers. Other modules can read a Person, but can only change one through the
 // functions here, so these rules hold whatever the rest of the world gets up to.
+import json { Json }
 import ./calendar { Weekday, hour }
+import ./counts
 import ./grid { Cell }
 import ./journey { Journey, Step }
 import ./land { Land }
@@ -43,10 +45,14 @@ pub type Person {
   claim if @role == :farmer { @journey.stage == :home or @journey.turns_back is not none }
   // Someone who rests goes nowhere.
   claim if @errand == :rest { @journey.route.paces.is_empty() }
+  // Someone with a destination has a route that ends there.
+  claim if @errand is :follow(note) { @journey.route.end() == note.place }
   // Walking, planning, listening and reflecting leave a person's goods alone.
   claim every method except [do_chores] { @goods == old @goods }
   // There are only two ways to learn anything.
   claim every method except [listen, reflect] { @has_learned_nothing(old self) }
+
+pub Person is Json
 
 pub fn Person.new(id: PersonId, role: Role, place: Cell, eggs: Size = 0) -> Person {
   claim result.memory.notes.is_empty()
@@ -64,6 +70,19 @@ pub fn Person.camps(self) -> List<Cell> { @trips.map(trip => trip.to) }
 
 pub fn Role.one_way_range(self) -> Size {
   if self == :farmer { range / 2 } else { range }
+}
+
+// The plain is this many days old, and has had this many people.
+pub fn Person.could_have_arisen(self, days: Size, arrivals: Size) -> Bool {
+  has_room = if @role == :farmer { @goods.eggs <= full_basket } else { @goods.cloth <= full_pack }
+  has_real_tellers = @memory.notes.all(note => {
+    if note.source is :news(teller) { teller != @id and teller < arrivals } else { true }
+  })
+
+  has_room
+    and has_real_tellers
+    and @trips.size <= min(days, 7)
+    and counts.could_have_arisen([@goods.eggs, @goods.cloth, @deals])
 }
 
 // This is the same person on the same errand, and no further along with it.

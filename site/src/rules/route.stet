@@ -1,5 +1,6 @@
 // A planned walk. Other modules can suggest any cells that they like, but only `Route.along` makes
 // a Route, and it goes no further than the land and the walker's range allow.
+import json { Json }
 import ./grid { Cell }
 import ./land { Land, StepMinutes }
 
@@ -7,6 +8,8 @@ import ./land { Land, StepMinutes }
 pub type Route { pub readonly cells: List<Cell>, pub readonly paces: List<StepMinutes> }
   claim @cells.size == @paces.size + 1
   claim every i in 0..@paces.size { grid.distance(@cells[i], @cells[i + 1]) == 1 }
+
+pub Route is Json
 
 pub fn Route.nowhere(start: Cell) -> Route { Route { cells: [start], paces: [] } }
 

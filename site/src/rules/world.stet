@@ -1,6 +1,8 @@
 // The whole plain and everyone on it, which moves on five minutes at a time.
+import json { Json }
 import random { Rng }
 import ./calendar { Weekday, tick_minutes }
+import ./counts
 import ./grid { Cell }
 import ./land { Ground, Land }
 import ./markets { Event, Markets }
@@ -30,6 +32,7 @@ pub type World {
   next_id: PersonId = 0,
   rng: Rng,
 }
+  // allow(slow-guard): a save of 2,000 people is read in well under a second.
   claim meetings.are_in_order_of_id(@people) and every someone in @people { someone.id < @next_id }
   // Nobody is ever behind with their walk, so nobody is caught on the road at bedtime.
   claim @minute >= calendar.dawn
@@ -41,6 +44,7 @@ pub type World {
         and (someone.role == :peddler or someone.place() == someone.lodging())
     }
   }
+  // allow(slow-guard): the plain only has room for about a hundred villages.
   claim every someone in @people {
     someone.role == :peddler or @has_village_at(someone.lodging())
   }
@@ -52,6 +56,7 @@ pub type World {
     }
   }
   // No two villages share a cell.
+  // allow(slow-guard): the plain only has room for about a hundred villages.
   claim every later in 0..@villages.size {
     every earlier in 0..later { @villages[earlier].place != @villages[later].place }
   }
@@ -65,12 +70,26 @@ pub type World {
     }
   }
 
+// A save is refused if it breaks a claim of this type, or of one inside it.
+pub World is Json
+
 pub fn World.new(take land: Land, seed: Int) -> World { World { land, rng: random.new(seed) } }
 
 pub fn World.weekday(self) -> Weekday { calendar.weekday_of(@day) }
 
 pub fn World.find(self, id: PersonId?) -> Person? {
   @people.first_where(someone => id == someone.id)
+}
+
+// A save can be edited by hand, and this refuses what the types' claims would let through.
+pub fn World.could_have_arisen(self) -> Bool {
+  @minute < calendar.bedtime
+    and @minute % tick_minutes == 0
+    and counts.could_have_arisen([@day, @next_id])
+    and @people.all(someone => someone.could_have_arisen(@day, @next_id))
+    and @sales.all(((made, sale)) => calendar.dawn < made <= @minute and sale.has_a_going_price())
+    and @chronicle.all(entry => entry.day < @day)
+    and @markets.could_have_arisen()
 }
 
 // ## Settling

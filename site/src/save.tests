@@ -1,0 +1,148 @@
+import random
+import ./rules/calendar
+import ./rules/grid
+import ./rules/land { Ground, Land }
+import ./rules/landscapes { Landscape }
+import ./rules/onlooker { Onlooker }
+import ./scene/round
+import ./scene/scene { Scene, Viewing }
+
+fn text_of(world: World) -> Text { Save { world, pace: :paused }.to_text() }
+
+fn brought_back(world: World) -> World {
+  save = Save.from_text(text_of(world)) else panic("a true save was refused")
+  save.world
+}
+
+// Dice can't be compared, but any difference between them soon shows in the rest.
+pub fn are_alike(a: World, b: World) -> Bool {
+  (a.day, a.minute) == (b.day, b.minute)
+    and a.land == b.land
+    and a.villages == b.villages
+    and a.people == b.people
+    and a.sales == b.sales
+    and a.markets == b.markets
+    and a.chronicle == b.chronicle
+}
+
+test "a plain that's saved at any hour, whatever is painted, goes on as its unsaved twin does" {
+  set_time_limit(120s)
+  seed = each(1, 2)
+  var world = Landscape.valley.create(seed), rng = random.new(seed), watcher = Onlooker()
+  watcher.watch_days(edit world, 21)
+  var twin = copy world
+  while world.day < 29 {
+    watcher.watch_tick(edit world)
+    twin.tick()
+    (place, ground) = (rng.below(grid.cell_count), Ground.all[rng.below(Ground.all.size)])
+    world.paint(place, ground)
+    twin.paint(place, ground)
+    if rng.chance(0.02) {
+      expect world.found_village(place) == twin.found_village(place)
+    }
+
+    if rng.chance(0.01) { expect world.add_peddler(place) == twin.add_peddler(place) }
+    expect world.could_have_arisen()
+    if world.minute == calendar.dawn or rng.chance(0.02) {
+      world = brought_back(world)
+      expect are_alike(world, twin)
+    }
+  }
+}
+
+test "a blank plain comes back, at any pace" (pace: Pace) {
+  save = Save { world: Landscape.blank.create(7), pace }
+  expect Save.from_text(save.to_text()) is some(back)
+    and back.pace == pace
+    and are_alike(back.world, save.world)
+}
+
+// Noon on a day of trade, in the fifth week of two villages.
+fn small_plain() -> World {
+  var world = World(Land(), 1)
+  for place in [grid.nearest(3, 3), grid.nearest(8, 3)] {
+    expect world.found_village(place)
+    for _ in 0..4 { expect world.add_peddler(place) }
+  }
+
+  world.pass_days(28)
+  while world.minute != 12 * calendar.hour or world.sales.is_empty() { world.tick() }
+  world
+}
+
+// Replaces the value after the first `before`, up to the next comma or bracket.
+pub fn edited(text: Str, before: Str, value: Str) -> Text {
+  (head, some(rest)) = text.cut_text(before) else panic("the save has no {before}")
+  end = rest.bytes.find_in(ascii_set(",]}")) else panic("the save ends too soon")
+  "{head}{before}{value}{rest[end..]}"
+}
+
+// One farmer's route gets a second cell that's two from their village.
+pub fn with_a_leap(text: Str, world: World) -> Text {
+  farmer = world.people.first_where(p => p.role == :farmer and p.journey.route.cells.size > 2)
+    else panic("no farmer has gone far")
+  edited(text, `"cells":[` + "{farmer.lodging()},", "{farmer.lodging() + 2}")
+}
+
+test "a save that's cut off, or has a route that leaps two cells, is refused" {
+  world = small_plain()
+  text = text_of(world)
+  expect Save.from_text(text) is not none
+  expect Save.from_text(text.first_bytes(text.size / 2)) is none and Save.from_text("") is none
+  expect Save.from_text(with_a_leap(text, world)) is none
+}
+
+test "a save that breaks a rule is refused" {
+  text = text_of(small_plain())
+  for (before, value) in [
+    (`"eggs":`, "-1"),
+    (`"eggs":`, "1.5"),
+    (`"eggs":`, "13"),
+    (`"price":`, "0"),
+    (`"news":`, "30"),
+    (`"follow":{"place":`, "1999"),
+    (`"minute":`, "1260"),
+    (`"minute":`, "1000"),
+    (`"id":`, "1"),
+    (`"villages":[{"place":`, "1999"),
+    (`"houses":`, "-1"),
+  ] {
+    expect (before, Save.from_text(edited(text, before, value)) is none) == (before, true)
+  }
+}
+
+test "whatever number is changed in a save, it's refused, or it can be played and drawn" {
+  set_time_limit(240s)
+  text = text_of(small_plain())
+  value = each("-1", "0", "1", "59", "1999", "72057594037927936", "9223372036854775807")
+  names = "id eggs cloth place worth news turns_back at last due deals from company buyer price"
+  fields = "{names} sales standing houses day minute next_id".words().list()
+  for field in fields {
+    for changed in with_number_changed(text, field, value) {
+      save = Save.from_text(changed) else continue
+      play_and_draw(save.world)
+    }
+  }
+}
+
+// The first and the last of the numbers that have this name are changed, one at a time.
+fn with_number_changed(text: Str, field: Str, value: Str) -> List<Text> {
+  label = "\"{field}\":"
+  parts = text.split_text(label).list()
+  numbered = List.filled_by(parts.size, at => at).filter(at => at > 0 and parts[at][0].is_digit())
+  [numbered[0], numbered[numbered.size - 1]].map(at => {
+    parts[..at].join(label) + edited(label + parts[at..].join(label), label, value)
+  })
+}
+
+fn play_and_draw(take world: World) {
+  var scene = Scene()
+  for _ in 0..3 {
+    minute = F32(world.minute)
+    scene.update(world, Viewing { minute, dusk: 0, only_day: none, followed: none, edits: 0 }, 1)
+    expect scene.crowd.sprites(world).size > 0
+    for someone in world.people { _ = round.arcs(someone, world.day) }
+    _ = world.add_peddler(0)
+    world.pass_days(1)
+  }
+}
