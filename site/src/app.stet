@@ -1,3 +1,4 @@
+import widgets/shortcuts
 import widgets/toasts
 import widgets/tooltips
 import ./clock { PaceButtons, WeekStrip }
@@ -7,8 +8,15 @@ import ./portrait { Portrait }
 import ./session
 import ./tools { Toolbar }
 
+fn press_key(event: KeyEvent) {
+  if shortcuts.keys_of(event) == "mod+z" {
+    event.prevent_default()
+    session.undo()
+  }
+}
+
 view Page() {
-  <main class="light">
+  <main class="light" on.keydown={press_key(event)}>
     <header>
       <h1>"Inventing Market Day"</h1>
       <WeekStrip/>

@@ -19,7 +19,7 @@ import ./tools { Tool }
 with test_tabs
 
 // The page starts paused, at the first dawn.
-fn open_page() -> BrowserTab {
+pub fn open_page() -> BrowserTab {
   tab = open_blank_tab()
   tab.add_gpu()
   tab.resize(1100, 700)
@@ -30,14 +30,14 @@ fn open_page() -> BrowserTab {
   tab
 }
 
-fn first_world() -> World { Landscape.valley.create(session.first_seed) }
+pub fn first_world() -> World { Landscape.valley.create(session.first_seed) }
 
-fn clock_text(world: World) -> Text {
+pub fn clock_text(world: World) -> Text {
   "Week {calendar.week_of(world.day)}, {calendar.time_text(world.minute)}"
 }
 
 // Plays for less than a day and pauses, and brings the test's world to the same minute.
-fn play_for(tab: BrowserTab, edit world: World, time: Duration) {
+pub fn play_for(tab: BrowserTab, edit world: World, time: Duration) {
   unseen(tab, () => {
     tab.click("Play")
     wait(time)
@@ -48,7 +48,7 @@ fn play_for(tab: BrowserTab, edit world: World, time: Duration) {
   while [clock_text(world)] != shown { world.tick() }
 }
 
-fn skip_months(tab: BrowserTab, edit world: World, months: Size) {
+pub fn skip_months(tab: BrowserTab, edit world: World, months: Size) {
   unseen(tab, () => {
     for _ in 0..months {
       tab.click("Skip 4 weeks")
@@ -60,19 +60,19 @@ fn skip_months(tab: BrowserTab, edit world: World, months: Size) {
 }
 
 // Drawing in software is slow, so only the frames after these steps are drawn.
-fn unseen(tab: BrowserTab, steps: fn()) {
+pub fn unseen(tab: BrowserTab, steps: fn()) {
   tab.set_gpu_drawing(false)
   steps()
   tab.set_gpu_drawing(true)
   wait(600ms)
 }
 
-fn pixel_of(tab: BrowserTab, point: Vec2) -> (F64, F64) {
+pub fn pixel_of(tab: BrowserTab, point: Vec2) -> (F64, F64) {
   box = tab.bounding_box(css("canvas"))
   Viewport { width: box.width, height: box.height }.pixel_of(point)
 }
 
-fn color_on(tab: BrowserTab, point: Vec2) -> TestColor {
+pub fn color_on(tab: BrowserTab, point: Vec2) -> TestColor {
   (x, y) = pixel_of(tab, point)
   tab.color_at(css("canvas"), x, y)
 }
@@ -90,13 +90,13 @@ fn is_like(color: TestColor, hex: Int) -> Bool {
 }
 
 // Whether the color is at this point, or within a pixel of it.
-fn shows(tab: BrowserTab, point: Vec2, hex: Int) -> Bool {
+pub fn shows(tab: BrowserTab, point: Vec2, hex: Int) -> Bool {
   (x, y) = pixel_of(tab, point)
   nudges = [0.0, -1.0, 1.0]
   nudges.any(dx => nudges.any(dy => is_like(tab.color_at(css("canvas"), x + dx, y + dy), hex)))
 }
 
-fn is_water(color: TestColor) -> Bool { color.b > color.r + 30 }
+pub fn is_water(color: TestColor) -> Bool { color.b > color.r + 30 }
 fn is_grass(color: TestColor) -> Bool { color.g > 180 and color.g > color.b + 30 }
 
 test "the river and the grass are drawn, and come back if the GPU is lost" {
@@ -167,7 +167,7 @@ test "people walk where the world has them, and peddlers put up stalls and then 
 }
 
 // Points across all the lanes of the stretch of open road that this day has worn deepest.
-fn road_of(world: World, day: Weekday) -> List<Vec2> {
+pub fn road_of(world: World, day: Weekday) -> List<Vec2> {
   land = world.land
   open = grid.within(grid.nearest(25, 20), 40).filter(cell => {
     land.has_room_to_trade(cell)
@@ -223,7 +223,7 @@ test "a market gets a name, a square and tiled houses" {
   )
 }
 
-fn paint(tab: BrowserTab, tool: Str, stroke: [Cell]) { drag(tab, tool, stroke.map(center)) }
+pub fn paint(tab: BrowserTab, tool: Str, stroke: [Cell]) { drag(tab, tool, stroke.map(center)) }
 
 fn drag(tab: BrowserTab, tool: Str, points: [Vec2]) {
   unseen(tab, () => {
@@ -238,7 +238,7 @@ fn drag(tab: BrowserTab, tool: Str, points: [Vec2]) {
   })
 }
 
-fn open_blank_plain() -> BrowserTab {
+pub fn open_blank_plain() -> BrowserTab {
   tab = open_page()
   tab.type("Landscape", "Blank plain")
   tab.click("New plain")

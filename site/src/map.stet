@@ -94,6 +94,7 @@ fn point_under(event: PointerEvent) -> Vec2 { @lens.point_under(event.x, event.y
 
 // Nothing is painted yet, since this may be the first finger of a pinch.
 fn press(event: PointerEvent) {
+  session.end_stroke()
   @pointers.press(event)
   is_painting = tools.tool != :look and event.button == 0 and @pointers.count() == 1
   @stroke = if is_painting { Stroke(point_under(event)) } else { none }
@@ -115,7 +116,22 @@ fn lift(event: PointerEvent) {
     tools.dab(place)
   }
 
+  end_drag()
+}
+
+fn cancel(event: PointerEvent) {
+  @pointers.cancel(event)
+  end_drag()
+}
+
+fn end_drag() {
   @stroke = none
+  session.end_stroke()
+}
+
+// A key that's touched in the middle of a drag doesn't cut it in two.
+fn end_key_stroke() {
+  if @stroke is none { session.end_stroke() }
 }
 
 table arrow(key: Str) -> (Int, Int)? {
@@ -127,6 +143,9 @@ table arrow(key: Str) -> (Int, Int)? {
 }
 
 fn press_key(event: KeyEvent) {
+  // A key that's held down may repeat, and that includes Shift.
+  goes_on = event.shift and (arrow(event.key) is not none or event.key == "Shift")
+  if not goes_on { end_key_stroke() }
   if event.ctrl or event.alt or event.meta { return }
   here = @cursor
   if arrow(event.key) is some((across, down)) {
@@ -139,6 +158,7 @@ fn press_key(event: KeyEvent) {
     event.prevent_default()
     if event.repeat { return }
     if tools.tool == :look { @clicked = geometry.center(here) } else { tools.dab(here) }
+    end_key_stroke()
   } else if gestures.key(event, @lens.width, @lens.height) is some(motion) {
     @lens.follow(motion)
   }
@@ -163,10 +183,12 @@ pub view PlainMap() {
       tabindex="0"
       aria-describedby="map-keys"
       on.keydown={press_key(event)}
+      on.keyup={if event.key == "Shift" { end_key_stroke() }}
+      on.blur={end_key_stroke()}
       on.pointerdown={press(event)}
       on.pointermove={move(event)}
       on.pointerup={lift(event)}
-      on.pointercancel={@pointers.cancel(event)}
+      on.pointercancel={cancel(event)}
       on.wheel.prevent={@lens.follow(gestures.wheel(event, always_zooms: true))}
       on.mount={@screen = element}
     ></canvas>

@@ -1,12 +1,22 @@
 // The world that's on show, and how its time passes.
+import extra/undo { History }
+import widgets/toasts
 import ./pace { Pace }
 import ./rules/calendar { Weekday, tick_minutes }
 import ./rules/grid { Cell }
 import ./rules/land { Ground }
 import ./rules/landscapes { Landscape }
 import ./rules/memory { PersonId }
+import ./rules/world { World }
 
 pub const first_seed = 2
+const undo_depth = 10
+
+// A world that Undo can bring back. It's another plain if "New plain" replaced it.
+pub data Earlier { world: World, is_another_plain: Bool }
+
+// A stroke holds on to the world as it found it, and only becomes a step once it changes something.
+type Progress = idle | begun(before: World) | recorded
 
 pub var plain = Landscape.valley.create(first_seed)
 pub var pace = Pace.brisk
@@ -19,28 +29,64 @@ pub var followed: PersonId? = none
 // The world moves in whole ticks, and this is how far the picture has got into the next one.
 var spare_minutes = 0.0
 
-// These count new worlds and strokes of paint, so that the picture knows when it's out of date.
+// These count the times that the world has been replaced, and that the viewer has changed it in any
+// way, so that the picture knows when it's out of date.
 pub var restarts = 0
 pub var edits = 0
 
+pub var history = History<Earlier>.new(max_steps: undo_depth)
+
+var stroke = Progress.idle
+
 pub fn start_over(landscape: Landscape) {
-  skip_month.stop()
-  @plain = landscape.create(Random.below(1_000_000))
+  @history.record(Earlier { world: @plain, is_another_plain: true })
   @followed = none
-  @restarts += 1
+  put_on_show(landscape.create(Random.below(1_000_000)))
 }
 
-pub fn paint(place: Cell, ground: Ground) {
+pub fn undo() {
+  var earlier = Earlier { world: @plain, is_another_plain: false }
+  if not @history.undo(edit earlier) { return }
+
+  // Ids are given out again after an Undo, and each plain has its own.
+  if earlier.is_another_plain or earlier.world.find(@followed) is none { @followed = none }
+  @pace = :paused
+  put_on_show(earlier.world)
+  toasts.show("Went back to week {calendar.week_of(@plain.day)}.")
+}
+
+fn put_on_show(take world: World) {
+  skip_month.stop()
+  @plain = world
+  @restarts += 1
   @edits += 1
-  @plain.paint(place, ground)
+  end_stroke()
+}
+
+// These three return whether they changed anything. All that they do until `end_stroke` is one step
+// to undo.
+pub fn paint(place: Cell, ground: Ground) -> ignorable Bool {
+  add_to_stroke((edit world) => world.paint(place, ground))
 }
 
 pub fn found_village(place: Cell) -> Bool {
-  @edits += 1
-  @plain.found_village(place)
+  add_to_stroke((edit world) => world.found_village(place))
 }
 
-pub fn add_peddler(place: Cell) -> Bool { @plain.add_peddler(place) }
+pub fn add_peddler(place: Cell) -> Bool { add_to_stroke((edit world) => world.add_peddler(place)) }
+
+fn add_to_stroke(change: fn(edit World) -> Bool) -> Bool {
+  if @stroke is :idle { @stroke = :begun(@plain) }
+  if not change(edit @plain) { return false }
+  if replace(edit @stroke, :recorded) is :begun(before) {
+    @history.record(Earlier { world: before, is_another_plain: false })
+  }
+
+  @edits += 1
+  true
+}
+
+pub fn end_stroke() { @stroke = :idle }
 
 pub fn minute() -> F32 { F32(@plain.minute) + F32(@spare_minutes) }
 

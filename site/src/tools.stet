@@ -54,6 +54,9 @@ pub view Toolbar() {
       }
     </div>
     <div class="restart">
+      <button disabled={not session.history.can_undo()} on.click={session.undo()}>
+        <Icon name={icons.undo_2}/>"Undo"
+      </button>
       <select aria-label="Landscape" value={edit @landscape}>
         for choice in Landscape.all { <option value={choice.name}>{choice.title}</option> }
       </select>

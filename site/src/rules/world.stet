@@ -96,6 +96,8 @@ pub fn World.could_have_arisen(self) -> Bool {
 
 // Returns false if there's no room for a village here.
 pub fn World.found_village(edit self, place: Cell) -> Bool {
+  claim if result { @villages.size == old @villages.size + 1 } else { identical(self, old self) }
+
   is_crowded = @villages.any(other => grid.distance(other.place, place) < village_spacing)
   if is_crowded or @land.ground[place].is_wet { return false }
 
@@ -108,6 +110,8 @@ pub fn World.found_village(edit self, place: Cell) -> Bool {
 
 // Returns false if the place is under water.
 pub fn World.add_peddler(edit self, place: Cell) -> Bool {
+  claim if result { @people.size == old @people.size + 1 } else { identical(self, old self) }
+
   if @land.ground[place].is_wet { return false }
   @welcome(:peddler, place)
   true
@@ -124,13 +128,20 @@ fn World.welcome(edit self, role: Role, place: Cell) {
 // ## Painting
 
 // Those who are already out finish the walk that they planned, and see the change at dawn.
-pub fn World.paint(edit self, place: Cell, ground: Ground) {
+// Returns whether anything changed.
+pub fn World.paint(edit self, place: Cell, ground: Ground) -> ignorable Bool {
   claim every village in old @villages { village.place == place or @villages.has(village) }
+  claim if result {
+    old @land.ground[place] != ground and @land.ground[place] == ground
+  } else {
+    identical(self, old self)
+  }
 
-  if not can_cover(@land.ground[place], ground) { return }
+  if @land.ground[place] == ground or not can_cover(@land.ground[place], ground) { return false }
   if @villages.find_where(village => village.place == place) is some(at) { @abandon(at) }
 
   @land.cover(place, ground)
+  true
 }
 
 table can_cover(under: Ground, over: Ground) -> Bool {

@@ -1,0 +1,165 @@
+import test_tabs { BrowserTab, css, open_tab, wait }
+import ./app { first_world, open_blank_plain, open_page, paint, skip_months }
+import ./rules/grid
+import ./scene/geometry { center }
+import ./viewer { click_on, clock, open_blank, skip, use_keys }
+
+with test_tabs
+
+// Undoes all that it can, and counts the steps.
+fn undo_all(tab: BrowserTab) -> Int {
+  var steps = 0
+  while tab.is_enabled("Undo") {
+    tab.click("Undo")
+    steps += 1
+  }
+
+  steps
+}
+
+test "Undo takes the clock back, pauses and says which week it is" {
+  tab = open_tab("/")
+  expect tab.is_disabled("Undo")
+  skip(tab, 1)
+  markets = tab.texts(css(".markets li"))
+  use_keys(tab, "River", "enter")
+  skip(tab, 1)
+  expect clock(tab) == "Week 9, 05:00" and tab.attribute("Pause", "aria-pressed") == "false"
+  match each("button", "ctrl+z", "meta+z") {
+    "button" => tab.click("Undo")
+    keys => tab.press(keys)
+  }
+
+  expect clock(tab) == "Week 5, 05:00" and tab.attribute("Pause", "aria-pressed") == "true"
+  expect tab.is_visible("Went back to week 5.") and tab.is_disabled("Undo")
+  expect tab.texts(css(".markets li")) == markets
+}
+
+test "Undo stops a skip, and brings back the plain from before New plain" {
+  tab = open_tab("/")
+  skip(tab, 1)
+  chronicle = tab.texts(css(".chronicle li"))
+  tab.click("New plain")
+  tab.click("Skip 4 weeks")
+  wait(200ms)
+  expect clock(tab) == "Week 2, 05:00"
+  tab.click("Undo")
+  wait(1s)
+  expect clock(tab) == "Week 5, 05:00" and tab.texts(css(".chronicle li")) == chronicle
+}
+
+test "with nothing to undo, its keys do nothing" {
+  tab = open_tab("/")
+  tab.press("ctrl+z")
+  expect tab.attribute("Play", "aria-pressed") == "true" and tab.count(css(".toast")) == 0
+}
+
+// The first step is always "New plain".
+test "each Enter is a stroke, unless it changes nothing" {
+  (tool, keys, strokes) = each(
+    ("Peddler", "enter enter", 2),
+    ("Village", "enter enter", 1),
+    ("River", "enter enter right enter", 2),
+    ("Woods", "enter enter", 1),
+    ("Ford", "enter shift+right", 0),
+    ("Clear", "enter shift+right", 0),
+    ("Look", "enter shift+right", 0),
+    ("Peddler", "enter enter enter enter enter enter enter enter enter enter enter", 9),
+  )
+  tab = open_blank()
+  use_keys(tab, tool, keys)
+  expect undo_all(tab) == 1 + strokes
+}
+
+test "a run of Shift with arrows is one stroke, until Shift is let go or something else is done" {
+  tab = open_blank()
+  use_keys(tab, "River", "left")
+  tab.key_down("shift")
+  for key in ["right", "right", "down"] { tab.press(key) }
+  tab.key_repeat("shift")
+  tab.press("down")
+  interruption = each("none", "release", "key", "focus")
+  match interruption {
+    "release" => {
+      tab.key_up("shift")
+      tab.key_down("shift")
+    }
+    "key" => tab.press("x")
+    "focus" => {
+      tab.focus("New plain")
+      tab.focus(css("canvas"))
+    }
+    else => {}
+  }
+
+  for key in ["down", "left"] { tab.press(key) }
+  tab.key_up("shift")
+  expect undo_all(tab) == (if interruption == "none" { 2 } else { 3 })
+}
+
+fn followed(tab: BrowserTab) -> List<Text> { tab.texts(css(".portrait h2")) }
+
+test "of eleven peddlers, Undo takes back ten and leaves the first" {
+  set_time_limit(240s)
+  tab = open_blank_plain()
+  tab.set_gpu_drawing(false)
+  sites = List.filled_by(11, k => grid.nearest(3 + 4 * k, 20))
+  for site in sites { click_on(tab, "Peddler", site) }
+  click_on(tab, "Look", sites[10])
+  expect followed(tab) == ["Alys Gosling, peddler"]
+  expect undo_all(tab) == 10
+  click_on(tab, "Look", sites[1])
+  expect followed(tab).is_empty()
+  click_on(tab, "Look", sites[0])
+  expect followed(tab) == ["Agnes Webb, peddler"]
+}
+
+test "Undo stops following whoever is gone, and follows nobody else in their place" {
+  set_time_limit(240s)
+  (tab, site) = (open_blank_plain(), grid.nearest(25, 20))
+  tab.set_gpu_drawing(false)
+  click_on(tab, "Peddler", site)
+  click_on(tab, "Look", site)
+  click_on(tab, "River", site + 5)
+  tab.click("Undo")
+  expect followed(tab) == ["Agnes Webb, peddler"]
+  tab.click("Undo")
+  click_on(tab, "Peddler", site + 5)
+  expect followed(tab).is_empty()
+
+  // Two valleys have the same ids, for different people.
+  tab.type("Landscape", "River valley")
+  tab.click("New plain")
+  tab.click("New plain")
+  for column in 5..45 by 2 {
+    if followed(tab).is_empty() { click_on(tab, "Look", grid.nearest(column, 20)) }
+  }
+
+  expect followed(tab).size == 1
+  tab.click("Undo")
+  expect followed(tab).is_empty()
+}
+
+test "a river that's dragged through Yarbury is undone a month later, with the roads as they were" {
+  set_time_limit(480s)
+  tab = open_page()
+  var world = first_world()
+  skip_months(tab, edit world, 3)
+  yarbury = world.markets.all.first_where(market => market.name == "Yarbury")
+    else panic("there is no Yarbury")
+  course: List<grid.Cell> = [-10, -3, 4, 10].map(rows => yarbury.place + rows * grid.columns)
+  (bank, road) = (center(course[0]), app.road_of(world, :saturday))
+  (markets, lanes) = (tab.texts(css(".markets li")), road.map(lane => app.color_on(tab, lane)))
+  paint(tab, "River", course)
+  expect app.is_water(app.color_on(tab, bank))
+  skip_months(tab, edit world, 1)
+  expect tab.texts(css(".markets li")) != markets
+
+  app.unseen(tab, () => tab.click("Undo"))
+  expect clock(tab) == "Week 13, 05:00" and tab.attribute("Pause", "aria-pressed") == "true"
+  expect tab.texts(css(".markets li")) == markets and tab.is_disabled("Undo")
+  expect not app.is_water(app.color_on(tab, bank))
+  for k, lane in road {
+    expect app.shows(tab, lane, (lanes[k].r << 16) | (lanes[k].g << 8) | lanes[k].b)
+  }
+}

@@ -1,0 +1,36 @@
+// Steps that the page's tests share.
+import test_tabs { BrowserTab, css, open_tab, wait }
+import ./app
+import ./rules/grid { Cell }
+import ./scene/geometry { center }
+
+// A tab with no GPU is far quicker. Its clock only moves by skipping, and it's painted by keys.
+pub fn open_blank() -> BrowserTab {
+  tab = open_tab("/")
+  tab.type("Landscape", "Blank plain")
+  tab.click("New plain")
+  tab
+}
+
+pub fn use_keys(tab: BrowserTab, tool: Str, keys: Str) {
+  tab.click(tool)
+  for key in keys.words() { tab.press_in(css("canvas"), key) }
+}
+
+pub fn skip(tab: BrowserTab, months: Int) {
+  for _ in 0..months {
+    tab.click("Skip 4 weeks")
+    wait(1s)
+  }
+}
+
+pub fn clock(tab: BrowserTab) -> Text { tab.texts(css(".week time"))[0] }
+
+pub fn click_on(tab: BrowserTab, tool: Str, place: Cell) {
+  tab.click(tool)
+  (x, y) = app.pixel_of(tab, center(place))
+  tab.point_at(css("canvas"), x, y)
+  tab.pointer_down()
+  tab.pointer_up()
+  wait(600ms)
+}
