@@ -8,9 +8,14 @@ import ./rules/land { Ground }
 import ./rules/landscapes { Landscape }
 import ./rules/memory { PersonId }
 import ./rules/world { World }
+import ./save { Save }
+import ./shelf
 
 pub const first_seed = 2
 const undo_depth = 10
+
+// A reload may lose five seconds of watching, and this leaves some over for a slow frame.
+const time_between_saves = 3s
 
 // A world that Undo can bring back. It's another plain if "New plain" replaced it.
 pub data Earlier { world: World, is_another_plain: Bool }
@@ -18,8 +23,10 @@ pub data Earlier { world: World, is_another_plain: Bool }
 // A stroke holds on to the world as it found it, and only becomes a step once it changes something.
 type Progress = idle | begun(before: World) | recorded
 
-pub var plain = Landscape.valley.create(first_seed)
-pub var pace = Pace.brisk
+var found = shelf.take_down()
+
+pub var plain = if @found is :kept(kept) { kept.world } else { Landscape.valley.create(first_seed) }
+pub var pace = if @found is :kept(kept) { kept.pace } else { Pace.brisk }
 pub live markets = @plain.markets.all
 
 // The one weekday whose roads are shown, if the viewer has picked one.
@@ -37,6 +44,44 @@ pub var edits = 0
 pub var history = History<Earlier>.new(max_steps: undo_depth)
 
 var stroke = Progress.idle
+
+// Nothing that's saved can change unless this does.
+data Version { edits: Int, day: Size, minute: Int, pace: Pace }
+
+var saved_version: Version? = none
+var has_failed_to_save = false
+
+fn save_changes() {
+  version = Version { edits: @edits, day: @plain.day, minute: @plain.minute, pace: @pace }
+  if @saved_version == version { return }
+  if shelf.put_away(Save { world: @plain, pace: @pace }) {
+    @saved_version = version
+  } else if not @has_failed_to_save {
+    @has_failed_to_save = true
+    warn("This browser won't save the plain, so a reload will lose what's new.")
+  }
+}
+
+fn warn(message: Str) { toasts.show(message, kind: :warning, duration: 15s) }
+
+task own_up_to_a_lost_save {
+  if @found is :unreadable { warn("The saved plain couldn't be read, so this is the first valley.") }
+}
+
+task save_now_and_then {
+  loop {
+    save_changes()
+    await sleep(time_between_saves)
+  }
+}
+
+// A paused page may be in the middle of a skip, and a phone may close a hidden one unannounced.
+task save_on_leaving {
+  loop {
+    await Window.wait_for(["pagehide", "visibilitychange"])
+    save_changes()
+  }
+}
 
 pub fn start_over(landscape: Landscape) {
   @history.record(Earlier { world: @plain, is_another_plain: true })
@@ -60,7 +105,8 @@ fn put_on_show(take world: World) {
   @plain = world
   @restarts += 1
   @edits += 1
-  end_stroke()
+  @stroke = :idle
+  save_changes()
 }
 
 // These three return whether they changed anything. All that they do until `end_stroke` is one step
@@ -86,11 +132,16 @@ fn add_to_stroke(change: fn(edit World) -> Bool) -> Bool {
   true
 }
 
-pub fn end_stroke() { @stroke = :idle }
+pub fn end_stroke() {
+  if replace(edit @stroke, :idle) is :recorded { save_changes() }
+}
 
 pub fn minute() -> F32 { F32(@plain.minute) + F32(@spare_minutes) }
 
-pub fn set_pace(chosen: Pace) { @pace = chosen }
+pub fn set_pace(chosen: Pace) {
+  @pace = chosen
+  save_changes()
+}
 
 pub fn follow(id: PersonId?) { @followed = id }
 
@@ -106,6 +157,8 @@ pub action skip_month() {
     @plain.pass_days(1)
     await sleep(20ms)
   }
+
+  save_changes()
 }
 
 pub fn pass_time(seconds: F64) {

@@ -26,10 +26,14 @@ pub fn skip(tab: BrowserTab, months: Int) {
 
 pub fn clock(tab: BrowserTab) -> Text { tab.texts(css(".week time"))[0] }
 
-pub fn click_on(tab: BrowserTab, tool: Str, place: Cell) {
-  tab.click(tool)
+pub fn point_to(tab: BrowserTab, place: Cell) {
   (x, y) = app.pixel_of(tab, center(place))
   tab.point_at(css("canvas"), x, y)
+}
+
+pub fn click_on(tab: BrowserTab, tool: Str, place: Cell) {
+  tab.click(tool)
+  point_to(tab, place)
   tab.pointer_down()
   tab.pointer_up()
   wait(600ms)

@@ -1,0 +1,143 @@
+import test_tabs { BrowserTab, css, open_blank_tab, open_tab, wait }
+import ./app { first_world, open_page, play_for }
+import ./rules/grid
+import ./rules/world { World }
+import ./save { are_alike, with_a_leap }
+import ./viewer { click_on, clock, open_blank, point_to, skip, use_keys }
+
+with test_tabs
+
+const unreadable = "The saved plain couldn't be read, so this is the first valley."
+const unsaved = "This browser won't save the plain, so a reload will lose what's new."
+
+fn saved_plain(tab: BrowserTab) -> World {
+  text = tab.stored(:local, plain_key) else panic("nothing is saved")
+  (Save.from_text(text) else panic("the save can't be read")).world
+}
+
+fn sales_of(tab: BrowserTab, market: Str) -> Text {
+  tab.texts(css(".markets li", showing: market))[0]
+}
+
+test "a first visit opens the first valley, playing, and has nothing to say" {
+  tab = open_tab("/")
+  expect are_alike(saved_plain(tab), first_world())
+  expect tab.attribute("Play", "aria-pressed") == "true" and tab.count(css(".toast")) == 0
+}
+
+test "after a reload at week 13, the valley goes on as it would have" {
+  set_time_limit(480s)
+  tab = open_page()
+  tab.set_gpu_drawing(false)
+  skip(tab, 3)
+  panel = tab.texts(css("aside li"))
+  tab.reload()
+  wait(1s)
+  expect clock(tab) == "Week 13, 05:00" and tab.attribute("Pause", "aria-pressed") == "true"
+  expect tab.texts(css("aside li")) == panel and tab.texts(css(".markets b"))[0] == "Harbury"
+  expect sales_of(tab, "Harbury").contains(" 137 sales a week")
+  skip(tab, 1)
+  expect sales_of(tab, "Harbury").contains(" 134 sales a week")
+  expect sales_of(tab, "Yarbury").contains(" 115 sales a week")
+  var world = first_world()
+  world.pass_days(4 * 28)
+  expect are_alike(saved_plain(tab), world)
+}
+
+test "a village that's cleared while its farmers are out comes back by Undo, and outlasts a reload" {
+  set_time_limit(480s)
+  tab = open_page()
+  var world = first_world()
+  app.skip_months(tab, edit world, 1)
+  play_for(tab, edit world, 2s)
+  tab.set_gpu_drawing(false)
+  farmer = world.people.first_where(p => p.role == :farmer and p.journey.is_abroad())
+    else panic("nobody is out")
+  click_on(tab, "Clear", farmer.lodging())
+  expect saved_plain(tab).people.size == world.people.size - 11
+  tab.click("Undo")
+  expect are_alike(saved_plain(tab), world)
+
+  tab.reload()
+  wait(1s)
+  sales_so_far = world.sales.size
+  play_for(tab, edit world, 3s)
+  expect world.sales.size > sales_so_far and are_alike(saved_plain(tab), world)
+}
+
+test "each kind of stroke is saved as soon as it's finished" {
+  set_time_limit(240s)
+  (tab, middle) = (app.open_blank_plain(), grid.nearest(25, 20))
+  tab.set_gpu_drawing(false)
+  expect saved_plain(tab).people.is_empty()
+  use_keys(tab, "Peddler", "enter")
+  expect saved_plain(tab).people.size == 1
+  use_keys(tab, "River", "shift+right")
+  expect saved_plain(tab).land.ground[middle + 1] == :river
+  tab.click("Woods")
+  point_to(tab, middle + 5)
+  tab.pointer_down()
+  point_to(tab, middle + 9)
+  tab.pointer_up()
+  expect saved_plain(tab).land.ground[middle + 9] == :woods
+  tab.click("Village")
+  point_to(tab, middle - 9)
+  tab.pointer_down()
+  tab.pointer_up()
+  expect saved_plain(tab).villages.size == 1
+}
+
+test "what's watched is saved within five seconds, and the pace comes back too" {
+  set_time_limit(240s)
+  tab = open_page()
+  tab.set_gpu_drawing(false)
+  tab.click("Stroll")
+  for second in 1..=12 {
+    wait(1s)
+    expect saved_plain(tab).minute >= 5 * 60 + 40 * (second - 5)
+  }
+
+  tab.reload()
+  expect tab.attribute("Stroll", "aria-pressed") == "true"
+}
+
+test "a paused page loses nothing, even in the middle of a skip" {
+  tab = open_tab("/")
+  tab.click("Pause")
+  tab.click("Skip 4 weeks")
+  wait(200ms)
+  tab.reload()
+  expect clock(tab) == "Week 2, 05:00"
+}
+
+test "a save that's cut off, or has a route that leaps, gives way to the first valley" {
+  var world = first_world()
+  world.pass_days(10)
+  text = Save { world, pace: :paused }.to_text()
+  damage = each("none", "cut", "leap")
+  tab = open_blank_tab()
+  tab.store(:local, plain_key, match damage {
+    "cut" => "{text.first_bytes(text.size / 2)}"
+    "leap" => with_a_leap(text, world)
+    else => text
+  })
+
+  tab.visit("/")
+  expect tab.is_visible(unreadable) == (damage != "none")
+  expect clock(tab) == (if damage == "none" { "Week 2, 05:00" } else { "Week 1, 05:00" })
+  expect are_alike(saved_plain(tab), if damage == "none" { world } else { first_world() })
+}
+
+test "a browser that won't save is told so once, plays on, and saves when it can" {
+  tab = open_blank()
+  tab.set_storage_full(true)
+  use_keys(tab, "Peddler", "enter enter")
+  expect tab.count(css(".toast")) == 1 and tab.is_visible(unsaved)
+  wait(30s)
+  use_keys(tab, "Peddler", "enter")
+  skip(tab, 1)
+  expect tab.count(css(".toast")) == 0 and clock(tab) == "Week 5, 05:00"
+  tab.set_storage_full(false)
+  wait(5s)
+  expect saved_plain(tab).people.size == 3
+}
