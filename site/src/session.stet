@@ -54,7 +54,8 @@ var has_failed_to_save = false
 fn save_changes() {
   version = Version { edits: @edits, day: @plain.day, minute: @plain.minute, pace: @pace }
   if @saved_version == version { return }
-  if shelf.put_away(Save { world: @plain, pace: @pace }) {
+  is_painted = @edits > (@saved_version?.edits else 0)
+  if shelf.put_away(Save { world: @plain, pace: @pace }, is_painted) {
     @saved_version = version
   } else if not @has_failed_to_save {
     @has_failed_to_save = true

@@ -1,3 +1,4 @@
+import random
 import test_tabs { BrowserTab, css, open_blank_tab, open_tab, wait }
 import ./app { first_world, open_page, play_for }
 import ./rules/grid
@@ -11,7 +12,7 @@ const unreadable = "The saved plain couldn't be read, so this is the first valle
 const unsaved = "This browser won't save the plain, so a reload will lose what's new."
 
 fn saved_plain(tab: BrowserTab) -> World {
-  text = tab.stored(:local, plain_key) else panic("nothing is saved")
+  text = tab.stored(:session, plain_key) else panic("nothing is saved")
   (Save.from_text(text) else panic("the save can't be read")).world
 }
 
@@ -140,4 +141,84 @@ test "a browser that won't save is told so once, plays on, and saves when it can
   tab.set_storage_full(false)
   wait(5s)
   expect saved_plain(tab).people.size == 3
+}
+
+// How many people and days a tab's plain has had, which tells these tests' plains apart.
+fn likeness(tab: BrowserTab) -> (Int, Text) { (saved_plain(tab).people.size, clock(tab)) }
+
+test "a later visit opens the plain that was painted last, however long another is watched" {
+  idler = open_blank()
+  painter = open_tab("/")
+  use_keys(painter, "Peddler", "enter")
+  skip(painter, 1)
+  painter.close()
+  skip(idler, 2)
+  use_keys(idler, "Clear", "enter")
+  wait(10s)
+  idler.reload()
+  expect likeness(idler) == (0, "Week 9, 05:00")
+  idler.close()
+  expect likeness(open_tab("/")) == (1, "Week 5, 05:00")
+}
+
+type Deed = paint | watch | undo | reload | reopen
+
+// A model of one tab's plain. `stroke` numbers the last thing that was painted on it.
+data Sketch { peddlers: Int = 0, week: Int = 1, stroke: Int = 0 }
+
+test "whatever two tabs do, each keeps its own plain, and a new one gets the last painted" {
+  set_time_limit(240s)
+  var rng = random.new(each(1, 2, 3))
+  var tabs = [open_blank(), open_tab("/")], sketches = [Sketch {}, Sketch {}], kept = Sketch {}
+  var earlier = [List<Sketch>(), List<Sketch>()]
+  for step in 0..40 {
+    (at, deed) = (rng.below(2), Deed.all[rng.below(Deed.all.size)])
+    edit sketch = sketches[at]
+    match deed {
+      :paint => {
+        use_keys(tabs[at], "Peddler", "enter")
+        earlier[at].push(sketch)
+        sketch = Sketch { ..sketch, peddlers: sketch.peddlers + 1, stroke: step + 1 }
+      }
+      :watch => {
+        skip(tabs[at], 1)
+        sketch.week += 4
+      }
+      :undo => {
+        sketch = Sketch { ..earlier[at].pop() else continue, stroke: step + 1 }
+        tabs[at].click("Undo")
+      }
+      :reload => {
+        tabs[at].reload()
+        earlier[at].clear()
+      }
+      :reopen => {
+        tabs[at].close()
+        tabs[at] = open_tab("/")
+        sketch = kept
+        earlier[at].clear()
+      }
+    }
+
+    if sketch.stroke >= kept.stroke { kept = sketch }
+    for k, tab in tabs {
+      expect likeness(tab) == (sketches[k].peddlers, "Week {sketches[k].week}, 05:00")
+    }
+  }
+}
+
+test "a tab whose own save is damaged says so, and leaves the last painted plain alone" {
+  tab = open_blank()
+  use_keys(tab, "Peddler", "enter")
+  tab.store(:session, plain_key, "\{")
+  tab.reload()
+  expect tab.is_visible(unreadable) and likeness(tab) == (326, "Week 1, 05:00")
+  expect likeness(open_tab("/")) == (1, "Week 1, 05:00")
+}
+
+test "a damaged save is only reported to the first visit that finds it" {
+  tab = open_blank()
+  tab.store(:local, plain_key, "\{")
+  expect open_tab("/").is_visible(unreadable)
+  expect not open_tab("/").is_visible(unreadable)
 }
