@@ -70,6 +70,7 @@ aside small { display: block; color: var(--faded); }
 .portrait { flex: 0 0 auto; min-height: 21rem; background: #fffaee; }
 .portrait button { margin-top: 6px; }
 .markets { flex: 3; }
+.advice { font-weight: bold; }
 .markets li div { flex: 1; }
 .chronicle { flex: 2; }
 .chronicle li { align-items: baseline; }

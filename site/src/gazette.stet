@@ -1,4 +1,5 @@
 // The panel's lists: the markets that there are, and how they came to be.
+import ./advice
 import ./clock { DayChip }
 import ./rules/calendar
 import ./rules/markets { Event }
@@ -20,6 +21,7 @@ pub view MarketList() {
 
   <section class="markets">
     <h2>"Markets"</h2>
+    for line in advice.for_plain(session.plain) { <p class="advice">{line}</p> }
     if @named.is_empty() {
       <p>
         "Nobody has told these people where or when to trade. Farmers walk out with eggs, peddlers carry cloth, and each remembers where they found the other, and on which day."
