@@ -6,3 +6,23 @@ fn names_on(world: World) -> List<Text> { world.people.map(someone => of_person(
 test "the first valley's 326 people have 326 names" {
   expect Set.of(names_on(Landscape.valley.create(2))).size == 326
 }
+
+test "2,000 people have 2,000 names that never change, however many have come and gone before" {
+  var world = Landscape.valley.create(2)
+  first_names = names_on(world)
+  site = world.villages[27].place
+  for _ in 0..each(0, 500) {
+    world.paint(site, :grass)
+    expect world.found_village(site)
+  }
+
+  while world.people.size < 2000 { expect world.add_peddler(site) }
+  expect Set.of(names_on(world)).size == 2000
+  expect names_on(world)[..297] == first_names[..297]
+}
+
+// A teller is still named after their village has gone.
+test "no name is ever given twice" (start: u32) {
+  ids = List.filled_by(3000, k => k) + List.filled_by(3000, k => 3000 + Int(start) + k)
+  expect Set.of(ids.map(id => of_person(id))).size == 6000
+}
