@@ -7,9 +7,31 @@ const given_names = words(
   "Agnes Hob Maud Wat Joan Piers Cecily Col Edith Giles Alys Ralf Sibyl Hugh Avice Simkin Emma Odo Rose"
 )
 
-const bynames = words(
-  "Webb Lark Reed Frost Finch Moss Brook Swift Thorne Hare Gosling Pike Lamb Wren Sparrow Dunn Fox"
-)
+// There are 19 given names, and 17 bynames in a row. Those are both prime, so people can take the
+// next of each in turn, and use every pair before they go on to the next row.
+const bynames = [
+  words(
+    "Webb Lark Reed Frost Finch Moss Brook Swift Thorne Hare Gosling Pike Lamb Wren Sparrow Dunn Fox"
+  ),
+  words(
+    "Cooper Dyer Fuller Mason Carter Baker Tanner Sawyer Potter Glover Miller Smith Wright Ward Cook Page Day"
+  ),
+  words(
+    "Heath Marsh Wood Hill Dale Field Lane Green Banks Wells Moor Holt Shaw Croft Stone Lea Combe"
+  ),
+  words(
+    "Crane Drake Rook Hawk Dove Swan Jay Teal Crow Heron Kite Coot Quail Snipe Raven Martin Pye"
+  ),
+  words(
+    "Short Long Bright Sharp Wise Young Strong Little Merry Noble Hardy Blunt Gray White Black Brown Russet"
+  ),
+  words(
+    "Birch Alder Hazel Rowan Sedge Briar Broom Furze Yarrow Tansy Sorrel Clover Barley Rye Flax Nettle Sage"
+  ),
+  words(
+    "Bell Buck Hart Roe Bull Colt Brock Otter Roach Tench Perch Winter Summer Snow Gale Rain Starr"
+  ),
+]
 
 const stems = words(
   "Ash Bram Cold Dun Elm Fern Gold Hay Ivy Kings Long Mill Nor Oak Pen Rush Stan Thorn Wil Yar Har Lin Sut"
@@ -19,8 +41,12 @@ const open_endings = words("ton bury stow wick ham by")
 
 fn words(text: Str) -> List<Text> { text.words().list().map(word => "{word}") }
 
+// No id is used twice on a plain, so no name is. Once every row is spent, names get a number.
 pub fn of_person(id: PersonId) -> Text {
-  "{given_names[id % given_names.size]} {bynames[id % bynames.size]}"
+  rows_spent = id / (given_names.size * bynames[0].size)
+  (row, namesakes) = (bynames[rows_spent % bynames.size], rows_spent / bynames.size)
+  name = "{given_names[id % given_names.size]} {row[id % row.size]}"
+  if namesakes == 0 { name } else { "{name} no. {namesakes + 1}" }
 }
 
 // A place is named for what's near it, and gets the first such name that isn't taken.

@@ -26,3 +26,6 @@ test "no name is ever given twice" (start: u32) {
   ids = List.filled_by(3000, k => k) + List.filled_by(3000, k => 3000 + Int(start) + k)
   expect Set.of(ids.map(id => of_person(id))).size == 6000
 }
+
+expect [0, 322, 323, 2261].map(id => of_person(id))
+  == ["Agnes Webb", "Rose Fox", "Agnes Cooper", "Agnes Webb no. 2"]
