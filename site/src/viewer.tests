@@ -1,7 +1,9 @@
 // Steps that the page's tests share.
-import test_tabs { BrowserTab, css, open_tab, wait }
+import test_tabs { BrowserTab, css, open_blank_tab, open_tab, wait }
 import ./app
 import ./rules/grid { Cell }
+import ./rules/world { World }
+import ./save { Save }
 import ./scene/geometry { center }
 
 // A tab with no GPU is far quicker. Its clock only moves by skipping, and it's painted by keys.
@@ -10,6 +12,25 @@ pub fn open_blank() -> BrowserTab {
   tab.type("Landscape", "Blank plain")
   tab.click("New plain")
   tab
+}
+
+// Opens a paused plain from a save, at 1280 by 800, which is quicker than skipping to it. Its frames
+// run, but nothing is drawn.
+pub fn open_saved(world: World) -> BrowserTab {
+  tab = open_blank_tab()
+  tab.add_gpu()
+  tab.set_gpu_drawing(false)
+  tab.set_frame_rate(4)
+  tab.store(:local, "plain", Save { world, pace: :paused }.to_text())
+  tab.visit("/")
+  wait(1s)
+  tab
+}
+
+pub fn week_13() -> World {
+  var world = app.first_world()
+  world.pass_days(84)
+  world
 }
 
 pub fn use_keys(tab: BrowserTab, tool: Str, keys: Str) {
