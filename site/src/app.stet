@@ -26,7 +26,11 @@ view Page() {
     <Toolbar/>
     <aside>
       if session.plain.find(session.followed) is some(someone) {
-        <Portrait someone={someone} markets={session.plain.markets}/>
+        <Portrait
+          someone={someone}
+          errand={session.plain.todays_errand(someone)}
+          markets={session.plain.markets}
+        />
       }
       <MarketList/>
       <Chronicle/>

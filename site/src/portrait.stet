@@ -21,8 +21,9 @@ table how_known(source: Source) -> Text {
   :news(teller) => "told by {names.of_person(teller)}"
 }
 
-fn describe(errand: Errand, markets: Markets) -> Text {
-  match errand {
+fn describe(errand: Errand?, markets: Markets) -> Text {
+  plan = errand else return "Hasn't set out yet."
+  match plan {
     :rest => "Not out today."
     :ramble => "Wandering, in the hope of meeting someone."
     :follow(note) =>
@@ -32,11 +33,11 @@ fn describe(errand: Errand, markets: Markets) -> Text {
 
 expect how_known(:news(1)) == "told by Hob Lark"
 
-pub view Portrait(someone: Person, markets: Markets) {
+pub view Portrait(someone: Person, errand: Errand?, markets: Markets) {
   <section class="portrait">
     <h2>"{names.of_person(someone.id)}, {someone.role.name}"</h2>
     <p>"Carries {someone.goods.eggs.with_noun("egg", "eggs")} and {someone.goods.cloth} cloth."</p>
-    <p>{describe(someone.errand, markets)}</p>
+    <p>{describe(errand, markets)}</p>
     <ol aria-label="The best place they know for each day">
       for day in Weekday.all {
         note = someone.memory.best_on(day) else continue

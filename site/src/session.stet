@@ -66,7 +66,9 @@ fn save_changes() {
 fn warn(message: Str) { toasts.show(message, kind: :warning, duration: 15s) }
 
 task own_up_to_a_lost_save {
-  if @found is :unreadable { warn("The saved plain couldn't be read, so this is the first valley.") }
+  if @found is :unreadable {
+    warn("The saved plain couldn't be read, so this is the first valley.")
+  }
 }
 
 task save_now_and_then {

@@ -14,8 +14,8 @@ pub fn open_blank() -> BrowserTab {
   tab
 }
 
-// Opens a paused plain from a save, at 1280 by 800, which is quicker than skipping to it. Its frames
-// run, but nothing is drawn.
+// Opens a paused plain from a save, at 1280 by 800, which is quicker than skipping to it. Its
+// frames run, but nothing is drawn.
 pub fn open_saved(world: World) -> BrowserTab {
   tab = open_blank_tab()
   tab.add_gpu()

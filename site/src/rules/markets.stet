@@ -50,11 +50,10 @@ pub Markets is Json
 pub fn Markets.new() -> Markets { Markets { all: [] } }
 
 pub fn Markets.could_have_arisen(self) -> Bool {
-  Set.of(@all.map(market => market.name)).size == @all.size
-    and @all.all(market => {
-      counts.could_have_arisen([market.houses])
-        and market.week.all(day => counts.could_have_arisen([day.sales, day.standing]))
-    })
+  Set.of(@all.map(market => market.name)).size == @all.size and @all.all(market => {
+    counts.could_have_arisen([market.houses])
+      and market.week.all(day => counts.could_have_arisen([day.sales, day.standing]))
+  })
 }
 
 pub fn Market.fair_days(self) -> List<Weekday> {

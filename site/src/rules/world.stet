@@ -8,7 +8,7 @@ import ./land { Ground, Land }
 import ./markets { Event, Markets }
 import ./meetings { Sale }
 import ./memory { Note, PersonId }
-import ./person { Person, Role }
+import ./person { Errand, Person, Role }
 import ./plans
 import ./wayfinding { Reach }
 
@@ -79,6 +79,13 @@ pub fn World.weekday(self) -> Weekday { calendar.weekday_of(@day) }
 
 pub fn World.find(self, id: PersonId?) -> Person? {
   @people.first_where(someone => id == someone.id)
+}
+
+// Returns none until they've made today's plan.
+pub fn World.todays_errand(self, someone: Person) -> Errand? {
+  claim if @minute == calendar.dawn { result is none }
+
+  someone.errand
 }
 
 // A save can be edited by hand, and this refuses what the types' claims would let through.

@@ -203,3 +203,23 @@ test "every rule is kept when a grown valley is flooded at noon, and trade retur
     if ground == :grass { expect watcher.tally.sales > before.sales }
   }
 }
+
+test "people have an errand for today just if they were there when its plans were made" (
+  ticks_between_arrivals: List<u8>,
+) {
+  var world = World(Land(), 1), planned = Map<PersonId, Errand>()
+  expect world.found_village(grid.nearest(20, 20))
+  for ticks in ticks_between_arrivals {
+    for _ in 0..ticks {
+      is_planning = world.minute == 5 * 60
+      world.tick()
+      if is_planning { planned = Map.of(world.people, p => (p.id, p.errand)) }
+      if world.minute == 5 * 60 { planned.clear() }
+    }
+
+    expect world.add_peddler(grid.nearest(20, 20))
+    for someone in world.people {
+      expect world.todays_errand(someone) == planned.get(someone.id)
+    }
+  }
+}
