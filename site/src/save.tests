@@ -20,6 +20,7 @@ pub fn are_alike(a: World, b: World) -> Bool {
     and a.land == b.land
     and a.villages == b.villages
     and a.people == b.people
+    and a.people.all(someone => a.todays_errand(someone) == b.todays_errand(someone))
     and a.sales == b.sales
     and a.markets == b.markets
     and a.chronicle == b.chronicle
@@ -116,7 +117,7 @@ test "whatever number is changed in a save, it's refused, or it can be played an
   text = text_of(small_plain())
   value = each("-1", "0", "1", "59", "1999", "72057594037927936", "9223372036854775807")
   names = "id eggs cloth place worth news turns_back at last due deals from company buyer price"
-  fields = "{names} sales standing houses day minute next_id".words().list()
+  fields = "{names} sales standing houses day minute next_id planners".words().list()
   for field in fields {
     for changed in with_number_changed(text, field, value) {
       save = Save.from_text(changed) else continue

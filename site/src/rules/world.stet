@@ -19,7 +19,8 @@ const chronicle_length = 40
 pub data Village { place: Cell, fields: List<Cell> }
 pub data Entry { day: Size, event: Event }
 
-// `people` are in order of id. `sales` are today's, each with the minute when it was made.
+// `people` are in order of id. `sales` are today's, each with the minute when it was made. Those
+// whose ids are less than `planners` have made today's plan.
 pub type World {
   pub readonly land: Land,
   pub readonly villages: List<Village> = [],
@@ -30,6 +31,7 @@ pub type World {
   pub readonly day: Size = 0,
   pub readonly minute: Int = calendar.dawn,
   next_id: PersonId = 0,
+  planners: PersonId = 0,
   rng: Rng,
 }
   // allow(slow-guard): a save of 2,000 people is read in well under a second.
@@ -37,6 +39,8 @@ pub type World {
   // Nobody is ever behind with their walk, so nobody is caught on the road at bedtime.
   claim @minute >= calendar.dawn
   claim every someone in @people { someone.journey.is_on_time(@minute) }
+  // Nobody has planned at dawn, and a newcomer doesn't until the next.
+  claim @planners <= @next_id and if @minute == calendar.dawn { @planners == 0 }
   // Every farmer has spent the night at home.
   claim if @minute == calendar.dawn {
     every someone in @people {
@@ -85,7 +89,7 @@ pub fn World.find(self, id: PersonId?) -> Person? {
 pub fn World.todays_errand(self, someone: Person) -> Errand? {
   claim if @minute == calendar.dawn { result is none }
 
-  someone.errand
+  if someone.id < @planners { someone.errand } else { none }
 }
 
 // A save can be edited by hand, and this refuses what the types' claims would let through.
@@ -199,7 +203,11 @@ pub fn World.tick(edit self) {
   claim have_only_seen_or_heard(old @people, @people, old @weekday(), old @minute + tick_minutes)
 
   today = @weekday()
-  if @minute == calendar.dawn { make_plans(edit @people, @land, today, edit @rng) }
+  if @minute == calendar.dawn {
+    make_plans(edit @people, @land, today, edit @rng)
+    @planners = @next_id
+  }
+
   @minute += tick_minutes
   walk_on(edit @people, edit @land, today, @minute)
   spec walked = @people
@@ -274,7 +282,7 @@ fn World.end_day(edit self) {
   @land.regrow()
   @write_chronicle()
   @sales.clear()
-  (@day, @minute) = (@day + 1, calendar.dawn)
+  (@day, @minute, @planners) = (@day + 1, calendar.dawn, 0)
 }
 
 fn turn_in(edit people: [Person], today: Weekday) {

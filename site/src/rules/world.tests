@@ -204,8 +204,10 @@ test "every rule is kept when a grown valley is flooded at noon, and trade retur
   }
 }
 
+type Waits = List<u8> where it.size <= 20
+
 test "people have an errand for today just if they were there when its plans were made" (
-  ticks_between_arrivals: List<u8>,
+  ticks_between_arrivals: Waits,
 ) {
   var world = World(Land(), 1), planned = Map<PersonId, Errand>()
   expect world.found_village(grid.nearest(20, 20))
