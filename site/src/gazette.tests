@@ -1,0 +1,17 @@
+import test_tabs { css, open_blank_tab }
+import ./save { Save }
+import ./viewer { week_13 }
+
+test "markets with as many houses are listed by their sales, and show both" with test_tabs {
+  set_time_limit(120s)
+  tab = open_blank_tab()
+  tab.store(:local, "plain", Save { world: week_13(), pace: :paused }.to_text())
+  tab.visit("/")
+  expect tab.texts(css(".markets b"))[..4] == ["Harbury", "Yarbury", "Longton", "Longstow"]
+  expect tab.texts(css(".markets small"))[..4] == [
+    "borough, 22 houses, 137 sales a week",
+    "market town, 12 houses, 79 sales a week",
+    "market town, 12 houses, 75 sales a week",
+    "market town, 12 houses, 73 sales a week",
+  ]
+}
