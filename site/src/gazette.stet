@@ -17,7 +17,7 @@ expect describe(:fair_began("Ashton", :friday)) == "A Friday fair takes root at 
 expect describe(:grew("Ashton", :town)) == "Ashton grows into a market town."
 
 pub view MarketList() {
-  live named = session.markets.filter(market => market.rank() != :meeting_place)
+  live named = session.plain.markets.named()
 
   <section class="markets">
     <h2>"Markets"</h2>
@@ -31,7 +31,7 @@ pub view MarketList() {
       </p>
     }
     <ol>
-      for market in @named.sorted_by(market => -market.houses) key market.name {
+      for market in @named key market.name {
         <li>
           <div>
             <b>{market.name}</b>

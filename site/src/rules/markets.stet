@@ -68,6 +68,20 @@ pub fn Market.rank(self) -> Rank {
   if @fair_days().is_empty() { :meeting_place } else { :fair }
 }
 
+// The markets that are more than meeting places, with the largest first.
+pub fn Markets.named(self) -> List<Market> {
+  claim is_permutation(result, @all.filter(market => market.rank() != :meeting_place))
+  claim every at in 1..result.size { may_come_before(result[at - 1], result[at]) }
+
+  @all.filter(market => market.rank() != :meeting_place).sorted_by(market => -market.houses)
+}
+
+spec fn may_come_before(a: Market, b: Market) -> Bool {
+  if a.houses != b.houses { return a.houses > b.houses }
+  if a.weekly_sales() != b.weekly_sales() { return a.weekly_sales() > b.weekly_sales() }
+  a.name <= b.name
+}
+
 // The position in `all` of the nearest market, if it's within `radius` of the place.
 pub fn Markets.find_near(self, place: Cell, radius: Int) -> Int? {
   nearest = try @all.map(market => grid.distance(market.place, place)).min()
