@@ -475,10 +475,10 @@ test "the panel lists the largest market first, and the latest news first" {
   wait(1s)
   var world = first_world()
   world.pass_days(28)
-  largest = world.markets.all.sorted_by(market => -market.houses)[0]
+  largest = world.markets.all.sorted_by(market => (-market.houses, -market.weekly_sales()))[0]
   expect tab.texts(css(".markets b"))[0] == largest.name
   expect tab.texts(css(".markets small"))[0]
-    == "{largest.rank().title}, {largest.weekly_sales()} sales a week"
+    == "{largest.rank().title}, {largest.houses} houses, {largest.weekly_sales()} sales a week"
   expect tab.texts(css(".markets li:first-child .day"))
     == largest.fair_days().map(day => "{day.short}")
   expect tab.texts(css(".chronicle small"))

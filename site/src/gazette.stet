@@ -36,7 +36,8 @@ pub view MarketList() {
           <div>
             <b>{market.name}</b>
             <small>
-              "{market.rank().title}, {market.weekly_sales().with_noun("sale", "sales")} a week"
+              "{market.rank().title}, {market.houses.with_noun("house", "houses")}, "
+              "{market.weekly_sales().with_noun("sale", "sales")} a week"
             </small>
           </div>
           for day in market.fair_days() { <DayChip day={day}/> }

@@ -73,7 +73,9 @@ pub fn Markets.named(self) -> List<Market> {
   claim is_permutation(result, @all.filter(market => market.rank() != :meeting_place))
   claim every at in 1..result.size { may_come_before(result[at - 1], result[at]) }
 
-  @all.filter(market => market.rank() != :meeting_place).sorted_by(market => -market.houses)
+  @all
+    .filter(market => market.rank() != :meeting_place)
+    .sorted_by(market => (-market.houses, -market.weekly_sales(), market.name[..]))
 }
 
 spec fn may_come_before(a: Market, b: Market) -> Bool {
