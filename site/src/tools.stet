@@ -2,6 +2,7 @@
 import icons { Icon }
 import widgets/toasts
 import ./rules/grid { Cell }
+import ./rules/land { Ground }
 import ./rules/landscapes { Landscape }
 import ./session
 
@@ -19,11 +20,16 @@ pub var tool = Tool.look
 
 // Uses the tool where a stroke begins.
 pub fn dab(place: Cell) {
+  ground = session.plain.land.ground[place]
   match @tool {
     :village => if not session.found_village(place) {
       toasts.show("A village needs dry land, away from other villages.")
     }
     :peddler => if not session.add_peddler(place) { toasts.show("A peddler needs dry land.") }
+    :ford => if not session.paint(place, :ford) and not ground.is_wet {
+      toasts.show("A ford needs a river.")
+    }
+    :woods => if not spread(place, :woods) and ground != :woods { toasts.show("Woods need grass.") }
     else => drag([place])
   }
 }
@@ -36,10 +42,20 @@ pub fn drag(cells: [Cell]) {
       :village => _ = session.found_village(place)
       :river => session.paint(place, :river)
       :ford => session.paint(place, :ford)
-      :woods => for cell in grid.within(place, 1) { session.paint(cell, :woods) }
-      :clear => for cell in grid.within(place, 1) { session.paint(cell, :grass) }
+      :woods => _ = spread(place, :woods)
+      :clear => _ = spread(place, :grass)
     }
   }
+}
+
+// Paints a cell and its neighbors, and returns whether any of them changed.
+fn spread(place: Cell, ground: Ground) -> Bool {
+  var has_changed = false
+  for cell in grid.within(place, 1) {
+    if session.paint(cell, ground) { has_changed = true }
+  }
+
+  has_changed
 }
 
 pub view Toolbar() {

@@ -1,5 +1,5 @@
 import test_tabs { css, open_blank_tab }
-import ./rules/land { Ground, Land }
+import ./rules/land { Land }
 import ./rules/world { World }
 import ./save { Save }
 import ./viewer { open_blank, use_keys }
