@@ -55,7 +55,7 @@ canvas:focus-visible ~ .keys { display: block; }
 .tools { grid-area: tools; display: flex; flex-wrap: wrap; align-items: center; justify-content: space-between; gap: 4px 12px; padding: 2px 14px 6px; }
 .tools .segmented { flex-wrap: wrap; }
 .tools p { flex-basis: 100%; margin: 0; color: var(--faded); font-style: italic; }
-.restart { display: flex; gap: 6px; white-space: nowrap; }
+.restart { display: flex; flex-wrap: wrap; gap: 6px; white-space: nowrap; }
 .map canvas { cursor: crosshair; }
 .map canvas.looking { cursor: grab; }
 
@@ -75,6 +75,19 @@ aside small { display: block; color: var(--faded); }
 .chronicle { flex: 2; }
 .chronicle li { align-items: baseline; }
 .chronicle small { flex: 0 0 4.2em; }
+
+/* Messages cover no control, so they keep to the panel's lists, below any portrait. */
+.markets { anchor-name: --lists; }
+.toasts { --toasts-inset: anchor(--lists top, 50%) 8px 8px auto; width: calc(19rem - 16px); height: auto; margin: 0; padding: 0; justify-content: end; align-content: end; overflow: clip; overflow-clip-margin: 6px; pointer-events: none; }
+.toast { pointer-events: auto; }
+
+/* Where the lists are short or out of sight, they go on the map, above its buttons, and can be painted through. */
+@media (max-width: 800px), (max-height: 650px) {
+  .map { anchor-name: --map; }
+  .toasts { position-anchor: --map; --toasts-inset: calc(anchor(top, 0px) + 6px) auto calc(anchor(bottom, 50%) + 48px) 8px; width: min(28rem, 100vw - 16px); justify-content: start; align-content: start; }
+  .toast { margin: 0 0 2px; padding-block: 0; font-size: 0.85rem; line-height: 1.2; pointer-events: none; }
+  .toast button { pointer-events: auto; }
+}
 
 @media (max-width: 800px) {
   main { grid-template: "top" auto "map" 80vw "tools" auto "side" 1fr / minmax(0, 1fr); height: auto; min-height: 100dvh; }
