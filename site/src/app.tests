@@ -342,7 +342,7 @@ test "every tool works with keys alone" {
 }
 
 // Zooms in twice, dragging the point toward the middle each time, and returns what's then in view.
-fn look_closely(tab: BrowserTab, point: Vec2) -> Viewport {
+pub fn look_closely(tab: BrowserTab, point: Vec2) -> Viewport {
   box = tab.bounding_box(css("canvas"))
   (x, y) = (box.width / 2.0, box.height / 2.0)
   var lens = Viewport { width: box.width, height: box.height }
