@@ -43,6 +43,7 @@ h1 { margin: 0; font-size: 1.3rem; font-style: italic; }
 .labels .rank-fair { font-size: 0.72rem; font-style: italic; }
 .labels .rank-town { font-weight: bold; }
 .labels .rank-borough { font-weight: bold; letter-spacing: 0.08em; font-variant: small-caps; font-size: 1rem; outline: 1px solid var(--faded); }
+.labels .crowded { visibility: hidden; animation: none; }
 .labels.distant span { font-size: 0.6rem; }
 .labels.distant .rank-fair { display: none; }
 @keyframes appear { from { opacity: 0; } }

@@ -208,7 +208,10 @@ test "a market gets a name, a square and tiled houses" {
   expect tab.count(css(".labels span")) == 0
   skip_months(tab, edit world, 2)
   named = world.markets.all.filter(market => market.rank() != :meeting_place)
-  expect tab.texts(css(".labels span")) == named.map(market => market.name)
+
+  // Stanham's label would lie under the zoom buttons.
+  expect tab.texts(css(".labels span"))
+    == named.map(market => market.name).filter(name => name != "Stanham")
 
   start_scene_afresh(tab)
   var towns = Towns()

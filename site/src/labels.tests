@@ -6,14 +6,14 @@ import ./viewer { open_saved, week_13 }
 
 with test_tabs
 
-const labels = ".labels span"
+const label_spans = ".labels span"
 
 // The names of the labels that cover another, or lie under a button. They're cut off at the map's
 // edge, so only its own buttons count.
 fn clashes(tab: BrowserTab) -> List<Text> {
-  names = tab.texts(css(labels))
+  names = tab.texts(css(label_spans))
   if names.is_empty() { return [] }
-  (boxes, buttons) = (tab.bounding_boxes(css(labels)), tab.bounding_boxes(css(".map button")))
+  (boxes, buttons) = (tab.bounding_boxes(css(label_spans)), tab.bounding_boxes(css(".map button")))
   List
     .filled_by(names.size, at => at)
     .filter(at => (boxes[..at] + boxes[at + 1..] + buttons).any(box => box.overlaps(boxes[at])))
@@ -24,7 +24,7 @@ test "at week 13, Harbury can be read whole, and no label is under another or a 
   set_time_limit(240s)
   tab = open_saved(week_13())
   expect clashes(tab) == []
-  shown = tab.texts(css(labels))
+  shown = tab.texts(css(label_spans))
   expect tab.texts(css(".markets b"))[..9].all(town => shown.has(town))
   expect shown.has("Sutby") and not shown.has("Bramhurst") and not shown.has("Stanham")
 }
@@ -43,7 +43,7 @@ test "no label is covered, at any zoom, wherever the map is dragged, in a window
         expect clashes(tab) == []
         tab.point_at(css("canvas"), frame.width / 2.0, frame.height / 2.0)
         tab.pointer_down()
-        tab.point_at(css("canvas"), frame.width * rng.float(), frame.height * rng.float())
+        tab.point_at(css("canvas"), (frame.width - 1.0) * rng.float(), frame.height * rng.float())
         tab.pointer_up()
         wait(250ms)
       }
@@ -54,7 +54,7 @@ test "no label is covered, at any zoom, wherever the map is dragged, in a window
 
     tab.click("Show all")
     wait(250ms)
-    expect tab.texts(css(labels)).has(tab.texts(css(".markets b"))[0])
+    expect tab.texts(css(label_spans)).has(tab.texts(css(".markets b"))[0])
   }
 }
 
@@ -65,5 +65,5 @@ test "a label that has given way comes back when there's room" {
   name = each("Bramhurst", "Stanham")
   market = world.markets.all.first_where(market => market.name == name) else panic("it's gone")
   _ = app.look_closely(tab, geometry.center(market.place))
-  expect clashes(tab) == [] and tab.texts(css(labels)).has(name)
+  expect clashes(tab) == [] and tab.texts(css(label_spans)).has(name)
 }

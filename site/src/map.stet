@@ -88,6 +88,7 @@ fn measure(canvas: HTMLCanvasElement) {
   graphics.resize_to_display(canvas)
   @lens.width = F64(max(canvas.client_width, 1))
   @lens.height = F64(max(canvas.client_height, 1))
+  labels.measure(canvas)
 }
 
 fn point_under(event: PointerEvent) -> Vec2 { @lens.point_under(event.x, event.y) }
@@ -192,7 +193,7 @@ pub view PlainMap() {
       on.wheel.prevent={@lens.follow(gestures.wheel(event, always_zooms: true))}
       on.mount={@screen = element}
     ></canvas>
-    <Labels markets={session.markets} lens={@lens}/>
+    <Labels markets={session.plain.markets} lens={@lens}/>
     <KeyCursor place={@cursor}/>
     <Buttons
       can_zoom_in={@lens.zoom.scale < viewport.closest}

@@ -27,7 +27,6 @@ var found = shelf.take_down()
 
 pub var plain = if @found is :kept(kept) { kept.world } else { Landscape.valley.create(first_seed) }
 pub var pace = if @found is :kept(kept) { kept.pace } else { Pace.brisk }
-pub live markets = @plain.markets.all
 
 // The one weekday whose roads are shown, if the viewer has picked one.
 pub var only_day: Weekday? = none
