@@ -72,14 +72,16 @@ aside small { display: block; color: var(--faded); }
 .portrait button { margin-top: 6px; }
 .markets { flex: 3; }
 .advice { font-weight: bold; }
-.markets li div { flex: 1; }
+.markets li { flex-wrap: wrap; gap: 0 4px; }
+.markets li b { flex: 1; }
+.markets li small { flex-basis: 100%; }
 .chronicle { flex: 2; }
 .chronicle li { align-items: baseline; }
 .chronicle small { flex: 0 0 4.2em; }
 
 /* Messages cover no control, so they keep to the panel's lists, below any portrait. */
 .markets { anchor-name: --lists; }
-.toasts { --toasts-inset: anchor(--lists top, 50%) 8px 8px auto; width: calc(19rem - 16px); height: auto; margin: 0; padding: 0; justify-content: end; align-content: end; overflow: clip; overflow-clip-margin: 6px; pointer-events: none; }
+.toasts { --toasts-inset: anchor(--lists top, 50%) 8px 8px auto; width: calc(19rem - 16px); height: auto; max-height: none; margin: 0; padding: 0; justify-content: end; align-content: end; overflow: clip; overflow-clip-margin: 6px; pointer-events: none; }
 .toast { pointer-events: auto; }
 
 /* Where the lists are short or out of sight, they go on the map, above its buttons, and can be painted through. */

@@ -33,14 +33,12 @@ pub view MarketList() {
     <ol>
       for market in @named key market.name {
         <li>
-          <div>
-            <b>{market.name}</b>
-            <small>
-              "{market.rank().title}, {market.houses.with_noun("house", "houses")}, "
-              "{market.weekly_sales().with_noun("sale", "sales")} a week"
-            </small>
-          </div>
+          <b>{market.name}</b>
           for day in market.fair_days() { <DayChip day={day}/> }
+          <small>
+            "{market.rank().title}, {market.houses.with_noun("house", "houses")}, "
+            "{market.weekly_sales().with_noun("sale", "sales")} a week"
+          </small>
         </li>
       }
     </ol>

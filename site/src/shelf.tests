@@ -2,6 +2,7 @@ import random
 import test_tabs { BrowserTab, css, open_blank_tab, open_tab, wait }
 import ./app { first_world, open_page, play_for }
 import ./rules/grid
+import ./rules/landscapes { Landscape }
 import ./rules/world { World }
 import ./save { are_alike, with_a_leap }
 import ./viewer { click_on, clock, open_blank, point_to, skip, use_keys }
@@ -221,4 +222,25 @@ test "a damaged save is only reported to the first visit that finds it" {
   tab.store(:local, plain_key, "\{")
   expect open_tab("/").is_visible(unreadable)
   expect not open_tab("/").is_visible(unreadable)
+}
+
+// Villages as close as they can be, and peddlers for the rest, with five weeks of memories.
+pub fn crowded_plain() -> World {
+  var world = Landscape.blank.create(1)
+  for cell in 0..grid.cell_count { _ = world.found_village(cell) }
+  while world.people.size < 1999 { expect world.add_peddler(world.people.size) }
+  world.pass_days(35)
+  while world.minute < 14 * 60 { world.tick() }
+  world
+}
+
+test "a plain of 2,000 people fits in a real browser's storage, and nobody changes on a reload" {
+  set_time_limit(480s)
+  var world = crowded_plain()
+  tab = viewer.open_saved(world)
+  use_keys(tab, "Peddler", "enter")
+  expect world.add_peddler(grid.nearest(25, 20)) and world.people.size == 2000
+  tab.reload()
+  expect tab.count(css(".toast")) == 0 and are_alike(saved_plain(tab), world)
+  expect tab.stored(:local, plain_key) == tab.stored(:session, plain_key)
 }
