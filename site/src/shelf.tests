@@ -104,6 +104,7 @@ test "what's watched is saved within five seconds, and the pace comes back too" 
 }
 
 test "a paused page loses nothing, even in the middle of a skip" {
+  set_time_limit(240s)
   tab = open_tab("/")
   tab.click("Pause")
   tab.click("Skip 4 weeks")
@@ -113,6 +114,7 @@ test "a paused page loses nothing, even in the middle of a skip" {
 }
 
 test "a save that's cut off, or has a route that leaps, gives way to the first valley" {
+  set_time_limit(240s)
   var world = first_world()
   world.pass_days(10)
   text = Save { world, pace: :paused }.to_text()

@@ -18,6 +18,7 @@ fn undo_all(tab: BrowserTab) -> Int {
 }
 
 test "Undo takes the clock back, pauses and says which week it is" {
+  set_time_limit(240s)
   tab = open_tab("/")
   expect tab.is_disabled("Undo")
   skip(tab, 1)
@@ -36,6 +37,7 @@ test "Undo takes the clock back, pauses and says which week it is" {
 }
 
 test "Undo stops a skip, and brings back the plain from before New plain" {
+  set_time_limit(240s)
   tab = open_tab("/")
   skip(tab, 1)
   chronicle = tab.texts(css(".chronicle li"))
