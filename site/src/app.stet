@@ -11,7 +11,9 @@ import ./tools { Toolbar }
 fn press_key(event: KeyEvent) {
   if shortcuts.keys_of(event) == "mod+z" {
     event.prevent_default()
-    session.undo()
+
+    // There's no Redo, so keys that are held too long mustn't take back ten strokes.
+    if not event.repeat { session.undo() }
   }
 }
 

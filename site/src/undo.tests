@@ -56,6 +56,17 @@ test "with nothing to undo, its keys do nothing" {
   expect tab.attribute("Play", "aria-pressed") == "true" and tab.count(css(".toast")) == 0
 }
 
+test "holding Ctrl+Z takes back just one stroke" {
+  tab = open_blank()
+  use_keys(tab, "Peddler", "enter enter")
+  tab.key_down("ctrl")
+  tab.key_down("z")
+  tab.key_repeat("z")
+  tab.key_up("z")
+  tab.key_up("ctrl")
+  expect undo_all(tab) == 2
+}
+
 // The first step is always "New plain".
 test "each Enter is a stroke, unless it changes nothing" {
   (tool, keys, strokes) = each(
