@@ -36,3 +36,28 @@ test "an unpainted seed has the history that it has always had" {
   expect settled.map(landscape => fingerprint(landscape.create(2), 35))
     == [659121625, 353614261, 919680645]
 }
+
+pub fn digest_of(text: Str) -> Int {
+  var digest = 0
+  for byte in text.bytes { digest = (digest * 31 + Int(byte)) % 1_000_000_007 }
+  digest
+}
+
+fn story_of_markets(take world: World, days: Size) -> Text {
+  var story = ""
+  while world.day < days {
+    world.pass_days(1)
+    for market in world.markets.all {
+      story.add("{market.name} {market.place} {market.houses} {market.weekly_sales()},")
+    }
+  }
+
+  story
+}
+
+test "an unpainted seed has the markets that it has always had, under the same names" {
+  set_time_limit(120s)
+  settled = [Landscape.valley, Landscape.banks, Landscape.forest]
+  expect settled.map(landscape => digest_of(story_of_markets(landscape.create(2), 70)))
+    == [486042589, 786387654, 406998303]
+}
