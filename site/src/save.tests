@@ -1,10 +1,12 @@
+import json
 import random
 import ./rules/calendar
 import ./rules/grid
 import ./rules/land { Ground, Land }
-import ./rules/landscapes { Landscape }
+import ./rules/landscapes { Landscape, digest_of }
 import ./rules/onlooker { Onlooker }
 import ./scene/round
+import ./viewer { week_13 }
 import ./scene/scene { Scene, Viewing }
 
 fn text_of(world: World) -> Text { Save { world, pace: :paused }.to_text() }
@@ -23,6 +25,7 @@ pub fn are_alike(a: World, b: World) -> Bool {
     and a.people.all(someone => a.todays_errand(someone) == b.todays_errand(someone))
     and a.sales == b.sales
     and a.markets == b.markets
+    and a.register == b.register
     and a.chronicle == b.chronicle
 }
 
@@ -146,4 +149,25 @@ fn play_and_draw(take world: World) {
     _ = world.add_peddler(0)
     world.pass_days(1)
   }
+}
+
+// The text that the program saved before it kept the books.
+pub fn as_saved_before_the_books(world: World) -> Text {
+  var tree = json.Tree.read_json(text_of(world)) else panic("a save is JSON")
+  _ = tree.remove_at(["world", "register"])
+  tree.json()
+}
+
+test "week 13, as it was saved before the books, opens with a name for each village" {
+  set_time_limit(120s)
+  world = week_13()
+  text = as_saved_before_the_books(world)
+
+  // These were taken from that program's own save.
+  expect (text.size, digest_of(text)) == (415_442, 539_643_218)
+  opened = (Save.from_text(text) else panic("it was refused")).world
+  expect opened.people == world.people and opened.land == world.land
+  expect opened.register.all.map(listing => (listing.id, listing.place, listing.farmers))
+    == world.register.all.map(listing => (listing.id, listing.place, listing.farmers))
+  expect brought_back(opened).register == opened.register
 }

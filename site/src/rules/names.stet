@@ -2,6 +2,7 @@
 import ./grid { Cell }
 import ./land { Ground, Land }
 import ./memory { PersonId }
+import ./register { VillageId }
 
 const given_names = words(
   "Agnes Hob Maud Wat Joan Piers Cecily Col Edith Giles Alys Ralf Sibyl Hugh Avice Simkin Emma Odo Rose"
@@ -39,6 +40,13 @@ const stems = words(
 
 const open_endings = words("ton bury stow wick ham by")
 
+// No market's name ends as a village's does. The two counts, 29 and 7, are prime as well.
+const village_stems = words(
+  "Apple Bar Cal Dray Eas Fox Gar Hal Ick Kel Lang Mar Net Ot Pud Quen Rad Sax Tat Up Wen Yax Bid Crow Den Far Hem Os Shel"
+)
+
+const village_endings = words("thorpe cote worth ley stead well mere")
+
 fn words(text: Str) -> List<Text> { text.words().list().map(word => "{word}") }
 
 // No id is used twice on a plain, so no name is. Once every row is spent, names get a number.
@@ -46,6 +54,12 @@ pub fn of_person(id: PersonId) -> Text {
   rows_spent = id / (given_names.size * bynames[0].size)
   (row, namesakes) = (bynames[rows_spent % bynames.size], rows_spent / bynames.size)
   name = "{given_names[id % given_names.size]} {row[id % row.size]}"
+  if namesakes == 0 { name } else { "{name} no. {namesakes + 1}" }
+}
+
+pub fn of_village(id: VillageId) -> Text {
+  name = village_stems[id % village_stems.size] + village_endings[id % village_endings.size]
+  namesakes = id / (village_stems.size * village_endings.size)
   if namesakes == 0 { name } else { "{name} no. {namesakes + 1}" }
 }
 

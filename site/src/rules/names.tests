@@ -29,3 +29,20 @@ test "no name is ever given twice" (start: u32) {
 
 expect [0, 322, 323, 2261].map(id => of_person(id))
   == ["Agnes Webb", "Rose Fox", "Agnes Cooper", "Agnes Webb no. 2"]
+
+test "no village's name is ever given twice" (start: u32) {
+  ids = List.filled_by(500, k => k) + List.filled_by(500, k => 500 + Int(start) + k)
+  expect Set.of(ids.map(id => of_village(id))).size == 1000
+}
+
+test "no market can have a village's name, however many names are taken" {
+  var land = Land(), taken = List<Text>()
+  for cell, ground in [Ground.bridge, Ground.ford, Ground.river] { land.cover(cell, ground) }
+  land.cover(50, :woods)
+  while taken.last() != "Cross 0" { taken.push(of_place(land, 0, taken)) }
+  expect taken.size == 23 * 10 + 1
+  for id in 0..1000 { expect not taken.has(of_village(id)) }
+}
+
+expect [0, 1, 202, 203].map(id => of_village(id))
+  == ["Applethorpe", "Barcote", "Shelmere", "Applethorpe no. 2"]

@@ -10,6 +10,7 @@ import ./meetings { Sale }
 import ./memory { Note, PersonId }
 import ./person { Errand, Person, Role }
 import ./plans
+import ./register { Register }
 import ./wayfinding { Reach }
 
 const farmers_per_village = 11
@@ -27,6 +28,7 @@ pub type World {
   pub readonly people: List<Person> = [],
   pub readonly sales: List<(Int, Sale)> = [],
   pub readonly markets: Markets = Markets(),
+  pub readonly register: Register = Register(),
   pub readonly chronicle: List<Entry> = [],
   pub readonly day: Size = 0,
   pub readonly minute: Int = calendar.dawn,
@@ -101,6 +103,21 @@ pub fn World.could_have_arisen(self) -> Bool {
     and @sales.all(((made, sale)) => calendar.dawn < made <= @minute and sale.has_a_going_price())
     and @chronicle.all(entry => entry.day < @day)
     and @markets.could_have_arisen()
+    and @register.could_have_arisen(@day, @next_id)
+    and @register.standing().map(listing => (listing.place, listing.farmers))
+      == @villages.map(village => (village.place, @farmers_of(village.place)))
+}
+
+// A save from before the books were kept has villages that were never entered in them.
+pub fn World.enter_old_villages(edit self) {
+  if @register.next_id > 0 { return }
+  for place in @villages.map(village => village.place) {
+    @register.enter(place, @farmers_of(place), @day, @minute, @day)
+  }
+}
+
+fn World.farmers_of(self, place: Cell) -> List<PersonId> {
+  @people.filter(p => p.role == :farmer and p.lodging() == place).map(farmer => farmer.id)
 }
 
 // ## Settling
@@ -116,6 +133,7 @@ pub fn World.found_village(edit self, place: Cell) -> Bool {
   for cell in fields { @land.cover(cell, :fields) }
   @villages.push(Village { place, fields })
   for _ in 0..farmers_per_village { @welcome(:farmer, place) }
+  @register.enter(place, @farmers_of(place), @day, @minute, 0)
   true
 }
 
@@ -166,6 +184,7 @@ table can_cover(under: Ground, over: Ground) -> Bool {
 fn World.abandon(edit self, at: Int) {
   village = @villages.remove(at)
   @people.retain(someone => someone.role == :peddler or someone.lodging() != village.place)
+  @register.mark_as_gone(village.place, @day)
   for cell in village.fields {
     if @land.ground[cell] == :fields { @land.cover(cell, :grass) }
   }
@@ -281,6 +300,7 @@ fn World.end_day(edit self) {
   meetings.talk_by_the_fire(edit @people, @minute, edit @rng)
   @land.regrow()
   @write_chronicle()
+  @register.close_day(@day)
   @sales.clear()
   (@day, @minute, @planners) = (@day + 1, calendar.dawn, 0)
 }

@@ -1,0 +1,81 @@
+// The historian's list of villages, which tells each from any other that has stood on its site.
+// Nobody on the plain can read it.
+import json { Json }
+import ./calendar
+import ./counts
+import ./grid { Cell }
+import ./memory { PersonId }
+
+pub type VillageId = Size
+
+// Its purchases weren't recorded before the day `recorded_from`, if it came from an older save.
+pub data Listing {
+  id: VillageId,
+  place: Cell,
+  farmers: List<PersonId>,
+  first_whole_day: Size,
+  recorded_from: Size,
+  gone_on: Size? = none,
+}
+
+// A village that's gone is kept for as long as last week's sales can include its own.
+pub type Register { pub readonly all: List<Listing> = [], pub readonly next_id: VillageId = 0 }
+  // No two villages share an id, which is what each is named from.
+  // allow(slow-guard): it's only checked as a save is read.
+  claim every later in 0..@all.size {
+    @all[later].id < @next_id and every earlier in 0..later { @all[earlier].id < @all[later].id }
+  }
+  // No id is given out again, and none passes to another village.
+  claim every method {
+    @next_id >= old @next_id and every listing in @all {
+      listing.id >= old @next_id or any was in old @all {
+        was.id == listing.id and was.place == listing.place and was.farmers == listing.farmers
+      }
+    }
+  }
+
+pub Register is Json
+
+pub fn Register.new() -> Register { Register {} }
+
+pub fn Register.could_have_arisen(self, today: Size, arrivals: Size) -> Bool {
+  counts.could_have_arisen([@next_id]) and @all.all(listing => {
+    listing.first_whole_day <= today + 1
+      and listing.recorded_from <= today
+      and (listing.gone_on else 0) <= today
+      and listing.farmers.all(farmer => farmer < arrivals)
+  })
+}
+
+pub fn Register.standing(self) -> List<Listing> { @all.filter(listing => listing.gone_on is none) }
+
+pub fn Register.find(self, id: VillageId) -> read Listing? {
+  @all.first_where(listing => listing.id == id)
+}
+
+pub fn Register.still_stands(self, id: VillageId) -> Bool {
+  @find(id) is some(listing) and listing.gone_on is none
+}
+
+pub fn Register.enter(
+  edit self,
+  place: Cell,
+  take farmers: List<PersonId>,
+  today: Size,
+  minute: Int,
+  recorded_from: Size,
+) {
+  first_whole_day = if minute == calendar.dawn { today } else { today + 1 }
+  @all.push(Listing { id: @next_id, place, farmers, first_whole_day, recorded_from })
+  @next_id += 1
+}
+
+pub fn Register.mark_as_gone(edit self, place: Cell, today: Size) {
+  for edit listing in @all {
+    if listing.place == place and listing.gone_on is none { listing.gone_on = today }
+  }
+}
+
+pub fn Register.close_day(edit self, today: Size) {
+  @all.retain(listing => today - (listing.gone_on else today) < 7)
+}
