@@ -26,6 +26,7 @@ pub fn are_alike(a: World, b: World) -> Bool {
     and a.sales == b.sales
     and a.markets == b.markets
     and a.register == b.register
+    and a.painted_weeks == b.painted_weeks
     and a.chronicle == b.chronicle
 }
 
@@ -110,6 +111,10 @@ test "a save that breaks a rule is refused" {
     (`"id":`, "1"),
     (`"villages":[{"place":`, "1999"),
     (`"houses":`, "-1"),
+    (`"farmers":[`, "11"),
+    (`"deals":[{"village":`, "2"),
+    (`"deals":[{"village":`, `0,"peddler":11},{"village":0`),
+    (`"past_weeks":[`, "-1"),
   ] {
     expect (before, Save.from_text(edited(text, before, value)) is none) == (before, true)
   }
@@ -120,7 +125,8 @@ test "whatever number is changed in a save, it's refused, or it can be played an
   text = text_of(small_plain())
   value = each("-1", "0", "1", "59", "1999", "72057594037927936", "9223372036854775807")
   names = "id eggs cloth place worth news turns_back at last due deals from company buyer price"
-  fields = "{names} sales standing houses day minute next_id planners".words().list()
+  in_books = "village peddler first_whole_day recorded_from"
+  fields = "{names} sales standing houses day minute next_id planners {in_books}".words().list()
   for field in fields {
     for changed in with_number_changed(text, field, value) {
       save = Save.from_text(changed) else continue
@@ -154,7 +160,18 @@ fn play_and_draw(take world: World) {
 // The text that the program saved before it kept the books.
 pub fn as_saved_before_the_books(world: World) -> Text {
   var tree = json.Tree.read_json(text_of(world)) else panic("a save is JSON")
-  _ = tree.remove_at(["world", "register"])
+  for field in ["register", "painted_weeks"] { _ = tree.remove_at(["world", field]) }
+  for field in ["deserted", "wayside"] { _ = tree.remove_at(["world", "markets", field]) }
+  for at in 0..world.markets.all.size {
+    for field in ["beginning", "past_weeks"] {
+      _ = tree.remove_at(["world", "markets", "all", "{at}", field])
+    }
+
+    for day in 0..7 {
+      _ = tree.remove_at(["world", "markets", "all", "{at}", "week", "{day}", "deals"])
+    }
+  }
+
   tree.json()
 }
 

@@ -126,6 +126,7 @@ pub fn add_peddler(place: Cell) -> Bool { add_to_stroke((edit world) => world.ad
 fn add_to_stroke(change: fn(edit World) -> Bool) -> Bool {
   if @stroke is :idle { @stroke = :begun(@plain) }
   if not change(edit @plain) { return false }
+  @plain.note_painting()
   if replace(edit @stroke, :recorded) is :begun(before) {
     @history.record(Earlier { world: before, is_another_plain: false })
   }

@@ -242,6 +242,7 @@ test "a plain of 2,000 people fits in a real browser's storage, and nobody chang
   tab = viewer.open_saved(world)
   use_keys(tab, "Peddler", "enter")
   expect world.add_peddler(grid.nearest(25, 20)) and world.people.size == 2000
+  world.note_painting()
   tab.reload()
   expect tab.count(css(".toast")) == 0 and are_alike(saved_plain(tab), world)
   expect tab.stored(:local, plain_key) == tab.stored(:session, plain_key)

@@ -5,7 +5,9 @@ import ./calendar { Weekday }
 import ./counts
 import ./grid { Cell }
 import ./land { Land }
+import ./memory { PersonId }
 import ./names
+import ./register { VillageId }
 
 // Sales this many cells from a market are counted as part of it.
 pub const outskirts = 2
@@ -17,6 +19,9 @@ const weeks_to_be_regular = 3
 // A market can support one house for this many sales a week.
 const sales_per_house = 6
 
+// A market remembers the sales of this many weeks.
+pub const weeks_kept = 52
+
 pub table Rank  | title: Str {
   meeting_place | "meeting place"
   fair          | "fair"
@@ -24,16 +29,39 @@ pub table Rank  | title: Str {
   borough       | "borough"
 }
 
-// One weekday at one market. `standing` goes up for each week that it's held, and down for each
-// that it isn't, so a fair can survive a bad week.
-pub data Gathering { sales: Int = 0, standing: Int = 0, is_regular: Bool = false }
+// Who a sale was between. A save from before the books can hold a sale to a village that had
+// already gone, and so has no name.
+pub data Deal { village: VillageId?, peddler: PersonId }
+pub data Receipt { place: Cell, deal: Deal }
 
+// One weekday at one market. `standing` goes up for each week that it's held, and down for each
+// that it isn't, so a fair can survive a bad week. It has a deal for each sale, or else none at all
+// if it was held before the books were kept.
+pub data Gathering {
+  sales: Int = 0,
+  standing: Int = 0,
+  is_regular: Bool = false,
+  deals: List<Deal> = [],
+} where deals.is_empty() or deals.size == sales
+
+// A market's first gathering, and who traded at it.
+pub data Beginning {
+  day: Size,
+  place: Cell,
+  peddlers: List<PersonId> = [],
+  villages: List<VillageId?> = [],
+}
+
+// `past_weeks` has the sales of each week, up to the last that's finished. A market that's older
+// than the books has no `beginning`, and lacks its early weeks.
 pub data Market {
   name: Text,
   place: Cell,
   week: List<Gathering> = List.filled(7, Gathering {}),
   houses: Int = 0,
   highest_rank: Rank = :meeting_place,
+  beginning: Beginning? = none,
+  past_weeks: List<Int> = [],
 } where week.size == 7
 
 pub type Event =
@@ -43,17 +71,46 @@ pub type Event =
   | deserted(name: Text)
   | bridged(place: Cell)
 
-pub type Markets { pub readonly all: List<Market> }
+// Each of last week's sales is kept in just one place: at a market, at one that has been `deserted`
+// since, or in its weekday's list by the `wayside`.
+pub type Markets {
+  pub readonly all: List<Market>,
+  pub readonly deserted: List<Market> = [],
+  pub readonly wayside: List<List<Deal>> = List.filled(7, List<Deal>()),
+} where wayside.size == 7
 
 pub Markets is Json
 
 pub fn Markets.new() -> Markets { Markets { all: [] } }
 
-pub fn Markets.could_have_arisen(self) -> Bool {
-  Set.of(@all.map(market => market.name)).size == @all.size and @all.all(market => {
-    counts.could_have_arisen([market.houses])
-      and market.week.all(day => counts.could_have_arisen([day.sales, day.standing]))
-  })
+// The plain is this many days old, and has had this many villages and people.
+pub fn Markets.could_have_arisen(self, days: Size, villages: Size, arrivals: Size) -> Bool {
+  Set.of(@all.map(market => market.name)).size == @all.size
+    and @all.all(market => market.could_have_arisen(days, villages, arrivals))
+    and @deserted.all(market => market.could_have_arisen(days, villages, arrivals))
+    and @wayside.all(deals => deals.all(deal => deal.could_have_arisen(villages, arrivals)))
+}
+
+fn Market.could_have_arisen(self, days: Size, villages: Size, arrivals: Size) -> Bool {
+  has_begun = if @beginning is some(first) {
+    first.day < days
+      and first.peddlers.all(peddler => peddler < arrivals)
+      and first.villages.all(village => village is none or (village else 0) < villages)
+  } else {
+    true
+  }
+
+  has_begun
+    and counts.could_have_arisen([@houses] + @past_weeks)
+    and @past_weeks.size <= min(days / 7, weeks_kept)
+    and @week.all(day => {
+      counts.could_have_arisen([day.sales, day.standing])
+        and day.deals.all(deal => deal.could_have_arisen(villages, arrivals))
+    })
+}
+
+fn Deal.could_have_arisen(self, villages: Size, arrivals: Size) -> Bool {
+  @peddler < arrivals and (@village is none or (@village else 0) < villages)
 }
 
 pub fn Market.fair_days(self) -> List<Weekday> {
@@ -91,40 +148,57 @@ pub fn Markets.find_near(self, place: Cell, radius: Int) -> Int? {
   @all.find_where(market => grid.distance(market.place, place) == nearest)
 }
 
-// `sales` has the place of each of today's sales.
-pub fn Markets.close_day(edit self, today: Weekday, sales: [Cell], land: Land) -> List<Event> {
+// Today's sales take the place of those of a week ago.
+pub fn Markets.close_day(edit self, day: Size, sales: [Receipt], land: Land) -> List<Event> {
+  today = calendar.weekday_of(day)
   var pitches = Map<Cell, Int>(), events = List<Event>()
-  for place in sales { pitches.get_or_insert(place, 0) += 1 }
+  for sale in sales { pitches.get_or_insert(sale.place, 0) += 1 }
   for place in pitches.keys().sorted_by(place => (-pitches[place], place)) {
-    if pitches[place] >= gathering_sales { @note_gathering(place, pitches, land) }
+    if pitches[place] >= gathering_sales { @note_gathering(day, place, pitches, land) }
   }
 
-  var takings = List.filled(@all.size, 0)
-  for place, count in pitches {
-    if @find_near(place, outskirts) is some(at) { takings[at] += count }
-  }
+  (takings, strays) = @share_out(sales)
+  for at, deals in takings { events.append(@all[at].record(day, deals)) }
+  @wayside[Int(today)] = strays
+  for edit market in @deserted { market.week[Int(today)] = Gathering {} }
 
-  for at, count in takings { events.append(@all[at].record(today, count)) }
-
+  @deserted.append(@all.filter(market => market.is_deserted()))
   @all.retain(market => not market.is_deserted())
+  @deserted.retain(market => market.week.any(gathering => not gathering.deals.is_empty()))
   events
+}
+
+// Returns the deals that each market counts, and those that none does.
+fn Markets.share_out(self, sales: [Receipt]) -> (List<List<Deal>>, List<Deal>) {
+  var takings = List.filled(@all.size, List<Deal>()), strays = List<Deal>()
+  for sale in sales {
+    match @find_near(sale.place, outskirts) {
+      some(at) => takings[at].push(sale.deal)
+      none => strays.push(sale.deal)
+    }
+  }
+
+  (takings, strays)
 }
 
 // A market begins at a gathering, and moves to a busier pitch that does most of its trade. The
 // busiest gatherings are noted first, so no market moves twice in a day.
-fn Markets.note_gathering(edit self, place: Cell, pitches: Map<Cell, Int>, land: Land) {
+fn Markets.note_gathering(edit self, day: Size, place: Cell, pitches: Map<Cell, Int>, land: Land) {
   if @find_near(place, outskirts) is some(at) {
     is_busier = pitches[place] > (pitches.get(@all[at].place) else 0)
     if is_busier and 3 * pitches[place] > 2 * @all[at].weekly_sales() { @all[at].place = place }
   } else {
-    @all.push(Market { name: names.of_place(land, place, @all.map(market => market.name)), place })
+    name = names.of_place(land, place, @all.map(market => market.name))
+    @all.push(Market { name, place, beginning: Beginning { day, place } })
   }
 }
 
-fn Market.record(edit self, today: Weekday, sales: Int) -> List<Event> {
+fn Market.record(edit self, day: Size, deals: [Deal]) -> List<Event> {
+  today = calendar.weekday_of(day)
   var events = List<Event>()
   was_regular = @week[Int(today)].is_regular
-  @week[Int(today)].record(sales)
+  @week[Int(today)].record(deals)
+  @add_to_past(day, deals)
   is_regular = @week[Int(today)].is_regular
   if is_regular and not was_regular { events.push(:fair_began(@name, today)) }
   if was_regular and not is_regular { events.push(:fair_lapsed(@name, today)) }
@@ -139,11 +213,26 @@ fn Market.record(edit self, today: Weekday, sales: Int) -> List<Event> {
   events
 }
 
-fn Gathering.record(edit self, sales: Int) {
-  @sales = sales
-  @standing =
+fn Gathering.record(edit self, deals: [Deal]) {
+  sales = deals.size
+  standing =
     (@standing + (if sales >= gathering_sales { 1 } else { -1 })).clamp(0, weeks_to_be_regular)
-  @is_regular = @standing == weeks_to_be_regular or (@is_regular and @standing > 0)
+  is_regular = standing == weeks_to_be_regular or (@is_regular and standing > 0)
+  self = Gathering { sales, standing, is_regular, deals }
+}
+
+fn Market.add_to_past(edit self, day: Size, deals: [Deal]) {
+  if edit @beginning is some(first) and first.day == day {
+    for deal in deals {
+      if not first.peddlers.has(deal.peddler) { first.peddlers.push(deal.peddler) }
+      if not first.villages.has(deal.village) { first.villages.push(deal.village) }
+    }
+  }
+
+  if calendar.weekday_of(day) == :sunday {
+    @past_weeks.push(@weekly_sales())
+    if @past_weeks.size > weeks_kept { _ = @past_weeks.remove(0) }
+  }
 }
 
 // Houses go up on fair days, and those that trade can't support fall down, one each week.

@@ -57,6 +57,10 @@ pub fn Register.still_stands(self, id: VillageId) -> Bool {
   @find(id) is some(listing) and listing.gone_on is none
 }
 
+pub fn Register.home_of(self, farmer: PersonId) -> VillageId? {
+  @all.first_where(listing => listing.farmers.has(farmer))?.id
+}
+
 pub fn Register.enter(
   edit self,
   place: Cell,

@@ -5,7 +5,7 @@ import ./calendar { Weekday, tick_minutes }
 import ./counts
 import ./grid { Cell }
 import ./land { Ground, Land }
-import ./markets { Event, Markets }
+import ./markets { Deal, Event, Markets, Receipt }
 import ./meetings { Sale }
 import ./memory { Note, PersonId }
 import ./person { Errand, Person, Role }
@@ -30,6 +30,7 @@ pub type World {
   pub readonly markets: Markets = Markets(),
   pub readonly register: Register = Register(),
   pub readonly chronicle: List<Entry> = [],
+  pub readonly painted_weeks: List<Int> = [],
   pub readonly day: Size = 0,
   pub readonly minute: Int = calendar.dawn,
   next_id: PersonId = 0,
@@ -100,9 +101,11 @@ pub fn World.could_have_arisen(self) -> Bool {
     and @minute % tick_minutes == 0
     and counts.could_have_arisen([@day, @next_id])
     and @people.all(someone => someone.could_have_arisen(@day, @next_id))
-    and @sales.all(((made, sale)) => calendar.dawn < made <= @minute and sale.has_a_going_price())
+    and @sales.all(((made, sale)) => {
+      calendar.dawn < made <= @minute and sale.has_a_going_price() and sale.seller < @next_id
+    })
     and @chronicle.all(entry => entry.day < @day)
-    and @markets.could_have_arisen()
+    and @markets.could_have_arisen(@day, @register.next_id, @next_id)
     and @register.could_have_arisen(@day, @next_id)
     and @register.standing().map(listing => (listing.place, listing.farmers))
       == @villages.map(village => (village.place, @farmers_of(village.place)))
@@ -171,6 +174,14 @@ pub fn World.paint(edit self, place: Cell, ground: Ground) -> ignorable Bool {
 
   @land.cover(place, ground)
   true
+}
+
+// A landscape is made by painting too, so the page says when it's the viewer who has painted. No
+// chart goes back past the weeks that are kept.
+pub fn World.note_painting(edit self) {
+  week = calendar.week_of(@day)
+  @painted_weeks.retain(earlier => week - markets.weeks_kept <= earlier < week)
+  @painted_weeks.push(week)
 }
 
 table can_cover(under: Ground, over: Ground) -> Bool {
@@ -317,10 +328,16 @@ fn turn_in(edit people: [Person], today: Weekday) {
 }
 
 fn World.write_chronicle(edit self) {
-  var events = @markets.close_day(@weekday(), @sales.map(((_, sale)) => sale.place), @land)
+  receipts = @sales.map(((_, sale)) => receipt_for(sale, @register))
+  var events = @markets.close_day(@day, receipts, @land)
   for place in @land.build_bridges() { events.push(:bridged(place)) }
   for event in events { @chronicle.push(Entry { day: @day, event }) }
   @chronicle.remove_range(0, max(@chronicle.size - chronicle_length, 0))
+}
+
+fn receipt_for(sale: Sale, register: Register) -> Receipt {
+  deal = Deal { village: register.home_of(sale.buyer), peddler: sale.seller }
+  Receipt { place: sale.place, deal }
 }
 
 // ## What the claims mean
