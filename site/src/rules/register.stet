@@ -18,6 +18,10 @@ pub data Listing {
   gone_on: Size? = none,
 }
 
+pub fn Listing.stood_all_last_week(self, today: Size) -> Bool {
+  @first_whole_day <= today - 7 and (@gone_on else today) == today
+}
+
 // A village that's gone is kept for as long as last week's sales can include its own.
 pub type Register { pub readonly all: List<Listing> = [], pub readonly next_id: VillageId = 0 }
   // No two villages share an id, which is what each is named from.

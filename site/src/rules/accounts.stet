@@ -1,0 +1,129 @@
+// Last week's sales, added up for a market or for a village.
+import ./calendar { Weekday }
+import ./grid { Cell }
+import ./markets { Deal, Market, Markets }
+import ./memory { PersonId }
+import ./names
+import ./person { Role }
+import ./register { Listing, VillageId }
+import ./world { World }
+
+// ## A market's sales
+
+pub type Party = village(VillageId) | peddler(PersonId) | unrecorded
+pub data Share { party: Party, sales: Int }
+
+pub table Party.name(self) -> Text {
+  :village(id) => names.of_village(id)
+  :peddler(id) => names.of_person(id)
+  :unrecorded  => "not recorded"
+}
+
+pub fn buyer(village: VillageId?) -> Party {
+  if village is some(id) { :village(id) } else { :unrecorded }
+}
+
+fn party_to(deal: Deal, side: Role) -> Party {
+  if side == :peddler { :peddler(deal.peddler) } else { buyer(deal.village) }
+}
+
+// The days that had no sale are left out.
+pub fn by_weekday(market: Market) -> List<(Weekday, Int)> {
+  Weekday.all.map(day => (day, market.week[Int(day)].sales)).filter(((_, sales)) => sales != 0)
+}
+
+// The sales by the farmers' villages or by peddler, most first and then by name. Any that weren't
+// recorded come last.
+pub fn by_party(market: Market, side: Role) -> List<Share> {
+  var tally = Map<Party, Int>()
+  for gathering in market.week {
+    for deal in gathering.deals { tally.get_or_insert(party_to(deal, side), 0) += 1 }
+    if gathering.deals.is_empty() and gathering.sales != 0 {
+      tally.get_or_insert(:unrecorded, 0) += gathering.sales
+    }
+  }
+
+  tally
+    .map((party, sales) => Share { party, sales })
+    .sorted_by(share => (share.party == :unrecorded, -share.sales, share.party.name()))
+}
+
+pub data Week { number: Int, sales: Int, is_painted: Bool }
+
+pub fn finished_weeks(market: Market, world: World) -> List<Week> {
+  first = calendar.week_of(world.day) - market.past_weeks.size
+  List.filled_by(market.past_weeks.size, k => {
+    number = first + k
+    Week { number, sales: market.past_weeks[k], is_painted: world.painted_weeks.has(number) }
+  })
+}
+
+// ## A village's purchases
+
+// A market is known by its position in `Markets.all` or in `Markets.deserted`.
+pub type Venue = market(Size) | deserted(Size) | wayside
+pub data Purchase { venue: Venue, day: Weekday, count: Int }
+
+pub fn Venue.name(self, markets: Markets) -> Text {
+  match self {
+    :market(at) => markets.all[at].name
+    :deserted(at) => markets.deserted[at].name
+    :wayside => "the wayside"
+  }
+}
+
+pub fn Venue.place(self, markets: Markets) -> Cell? {
+  match self {
+    :market(at) => markets.all[at].place
+    :deserted(at) => markets.deserted[at].place
+    :wayside => none
+  }
+}
+
+fn Venue.deals(self, markets: Markets, day: Weekday) -> [Deal] {
+  match self {
+    :market(at) => markets.all[at].week[Int(day)].deals
+    :deserted(at) => markets.deserted[at].week[Int(day)].deals
+    :wayside => markets.wayside[Int(day)]
+  }
+}
+
+fn venues(markets: Markets) -> List<Venue> {
+  List.filled_by(markets.all.size, at => Venue.market(at))
+    + List.filled_by(markets.deserted.size, at => Venue.deserted(at))
+    + [Venue.wayside]
+}
+
+// By market and weekday, most first.
+pub fn purchases(markets: Markets, village: VillageId) -> List<Purchase> {
+  var found = List<Purchase>()
+  for venue in venues(markets) {
+    for day in Weekday.all {
+      count = venue.deals(markets, day).count(deal => deal.village == village)
+      if count > 0 { found.push(Purchase { venue, day, count }) }
+    }
+  }
+
+  found.sorted_by(purchase => (-purchase.count, purchase.venue.name(markets)))
+}
+
+// The days of last week that came before the village's purchases were recorded.
+pub fn unrecorded_days(village: Listing, today: Size) -> List<Weekday> {
+  first = max(today - 7, 0)
+  List.filled_by(max(village.recorded_from - first, 0), k => calendar.weekday_of(first + k))
+}
+
+// The villages that stood all last week and bought nothing, by name.
+pub fn unserved(world: World) -> List<VillageId> {
+  var buyers = Set<VillageId?>()
+  for venue in venues(world.markets) {
+    for day in Weekday.all {
+      for deal in venue.deals(world.markets, day) { buyers.add(deal.village) }
+    }
+  }
+
+  world.register.all
+    .filter(village => village.stood_all_last_week(world.day) and not buyers.has(village.id))
+    .map(village => village.id)
+    .sorted_by(id => names.of_village(id))
+}
