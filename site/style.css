@@ -70,26 +70,38 @@ aside li { display: flex; align-items: center; gap: 4px; margin: 0; padding: 3px
 aside small { display: block; color: var(--faded); }
 .portrait { flex: 0 0 auto; min-height: 21rem; background: #fffaee; }
 .portrait button { margin-top: 6px; }
+.place-card { flex: 0 0 68%; padding-top: 0; background: #fffaee; }
+.place-card > header { position: sticky; top: 0; z-index: 3; display: flex; align-items: center; justify-content: space-between; padding-top: 6px; background: inherit; }
+.place-card h3 { margin: 10px 0 2px; font-size: 0.95rem; }
+.place-card table { margin-bottom: 4px; }
+.place-card :is(table, thead, tr, th, td) { height: auto; background: none; }
+.place-card :is(th, td) { padding-block: 2px; line-height: 1.25; }
+.place-card td { border: 0; }
+.place-card td:last-child { font-variant-numeric: tabular-nums lining-nums; }
+#chosen { outline-offset: -2px; }
+#chosen-title { scroll-margin-bottom: 8rem; }
 .markets { flex: 3; }
 .advice { font-weight: bold; }
-.markets li { flex-wrap: wrap; gap: 0 4px; }
+.markets li { padding: 0; }
+.markets li button { display: flex; flex: 1; flex-wrap: wrap; align-items: center; gap: 0 4px; margin-inline: -6px; padding: 3px 6px; border-radius: var(--radius); line-height: 1.2; text-align: start; }
+.markets li button:is(:hover, [aria-current=true]) { background: var(--paper); }
 .markets li b { flex: 1; }
 .markets li small { flex-basis: 100%; }
 .chronicle { flex: 2; }
 .chronicle li { align-items: baseline; }
 .chronicle small { flex: 0 0 4.2em; }
 
-/* Messages cover no control, so they keep to the panel's lists, below any portrait. */
-.markets { anchor-name: --lists; }
-.toasts { --toasts-inset: anchor(--lists top, 50%) 8px 8px auto; width: calc(19rem - 16px); height: auto; max-height: none; margin: 0; padding: 0; justify-content: end; align-content: end; overflow: clip; overflow-clip-margin: 6px; pointer-events: none; }
-.toast { pointer-events: auto; }
+/* Messages cover no control, so they go on the map, above its buttons, and can be clicked through. */
+.map { anchor-name: --map; }
+.toasts { position-anchor: --map; --toasts-inset: calc(anchor(top, 0px) + 6px) auto calc(anchor(bottom, 50%) + 48px) 8px; width: min(28rem, 100vw - 16px); height: auto; max-height: none; margin: 0; padding: 0; justify-content: start; align-content: start; overflow: clip; overflow-clip-margin: 6px; pointer-events: none; }
+.toast { margin: 0 0 2px; padding-block: 0; font-size: 0.85rem; line-height: 1.2; pointer-events: none; }
+.toast button { pointer-events: auto; }
 
-/* Where the lists are short or out of sight, they go on the map, above its buttons, and can be painted through. */
-@media (max-width: 800px), (max-height: 650px) {
-  .map { anchor-name: --map; }
-  .toasts { position-anchor: --map; --toasts-inset: calc(anchor(top, 0px) + 6px) auto calc(anchor(bottom, 50%) + 48px) 8px; width: min(28rem, 100vw - 16px); justify-content: start; align-content: start; }
-  .toast { margin: 0 0 2px; padding-block: 0; font-size: 0.85rem; line-height: 1.2; pointer-events: none; }
-  .toast button { pointer-events: auto; }
+/* The chronicle has no controls, so they go there instead when it's tall enough. */
+@media (min-width: 801px) and (min-height: 700px) {
+  .chronicle { anchor-name: --chronicle; }
+  main:not(:has(#chosen)) .toasts { position-anchor: --chronicle; --toasts-inset: anchor(top, 60%) 8px 8px auto; width: calc(19rem - 16px); justify-content: end; align-content: end; }
+  main:not(:has(#chosen)) .toast { pointer-events: auto; }
 }
 
 @media (max-width: 800px) {
@@ -98,4 +110,5 @@ aside small { display: block; color: var(--faded); }
   .tools .segmented button { flex-direction: column; gap: 0; height: auto; min-width: 0; padding: 4px 7px; font-size: 0.75rem; }
   aside { width: auto; border-left: 0; }
   aside section { flex: none; max-height: 22rem; }
+  aside .place-card { flex: none; max-height: none; }
 }

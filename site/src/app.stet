@@ -1,6 +1,8 @@
 import widgets/shortcuts
 import widgets/toasts
 import widgets/tooltips
+import ./cards { MarketCard }
+import ./choosing
 import ./clock { PaceButtons, WeekStrip }
 import ./gazette { Chronicle, MarketList }
 import ./map { PlainMap }
@@ -9,6 +11,7 @@ import ./session
 import ./tools { Toolbar }
 
 fn press_key(event: KeyEvent) {
+  if event.key == "Escape" { choosing.close() }
   if shortcuts.keys_of(event) == "mod+z" {
     event.prevent_default()
 
@@ -33,6 +36,9 @@ view Page() {
           errand={session.plain.todays_errand(someone)}
           markets={session.plain.markets}
         />
+      }
+      if session.chosen?.market_in(session.plain) is some(market) {
+        <MarketCard key={market.name} market={market}/>
       }
       <MarketList/>
       <Chronicle/>

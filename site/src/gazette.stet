@@ -1,9 +1,11 @@
 // The panel's lists: the markets that there are, and how they came to be.
 import ./advice
+import ./choosing
 import ./clock { DayChip }
 import ./rules/calendar
 import ./rules/markets { Event }
 import ./session
+import ./subject { Subject }
 
 table describe(event: Event) -> Text {
   :fair_began(name, day)  => "A {day.title} fair takes root at {name}."
@@ -33,12 +35,19 @@ pub view MarketList() {
     <ol>
       for market in @named key market.name {
         <li>
-          <b>{market.name}</b>
-          for day in market.fair_days() { <DayChip day={day}/> }
-          <small>
-            "{market.rank().title}, {market.houses.with_noun("house", "houses")}, "
-            "{market.weekly_sales().with_noun("sale", "sales")} a week"
-          </small>
+          <button
+            id="row-{market.name}"
+            class="plain"
+            aria-current={session.chosen == Subject.of(market)}
+            on.click={choosing.open_from_panel(Subject.of(market))}
+          >
+            <b>{market.name}</b>
+            for day in market.fair_days() { <DayChip day={day}/> }
+            <small>
+              "{market.rank().title}, {market.houses.with_noun("house", "houses")}, "
+              "{market.weekly_sales().with_noun("sale", "sales")} a week"
+            </small>
+          </button>
         </li>
       }
     </ol>

@@ -13,6 +13,7 @@ import ./scene/scene { Scene, Viewing }
 import ./scene/viewport { Viewport }
 import ./session
 import ./stroke { Stroke }
+import ./subject { Subject }
 import ./tools
 
 // A hidden tab gets no frames, so there's a limit to the time that one frame makes up.
@@ -63,7 +64,7 @@ task play {
     last_frame = now
     measure(canvas)
     if @clicked.take() is some(point) {
-      session.follow(picture.crowd.person_at(point, session.plain))
+      session.choose(picture.crowd.person_at(point, session.plain).map(id => Subject.person(id)))
     }
 
     session.pass_time(seconds)
@@ -89,6 +90,11 @@ fn measure(canvas: HTMLCanvasElement) {
   @lens.width = F64(max(canvas.client_width, 1))
   @lens.height = F64(max(canvas.client_height, 1))
   labels.measure(canvas)
+}
+
+pub fn bring_into_view(place: Cell) {
+  @last_cursor = place
+  @lens.center_on(geometry.center(place))
 }
 
 fn point_under(event: PointerEvent) -> Vec2 { @lens.point_under(event.x, event.y) }
@@ -153,8 +159,7 @@ fn press_key(event: KeyEvent) {
     event.prevent_default()
     next = grid.nearest(grid.column_of(here) + across, grid.row_of(here) + down)
     if event.shift { tools.drag([here, next]) }
-    @last_cursor = next
-    @lens.center_on(geometry.center(next))
+    bring_into_view(next)
   } else if event.key is "Enter" | " " {
     event.prevent_default()
     if event.repeat { return }
@@ -178,6 +183,7 @@ view KeyCursor(place: Cell) {
 pub view PlainMap() {
   <section class="map">
     <canvas
+      id="map"
       role="img"
       aria-label="A map of a plain, where farmers and peddlers walk out to find each other"
       class.looking={tools.tool == :look}

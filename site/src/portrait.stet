@@ -1,4 +1,5 @@
 // What the person who is being followed carries, where they're going, and what they remember.
+import ./choosing
 import ./clock { DayChip }
 import ./rules/calendar { Weekday }
 import ./rules/grid { Cell }
@@ -6,7 +7,6 @@ import ./rules/markets { Markets, outskirts }
 import ./rules/memory { Source }
 import ./rules/names
 import ./rules/person { Errand, Person }
-import ./session
 
 fn place_name(markets: Markets, place: Cell) -> Text {
   if markets.find_near(place, outskirts) is some(at) {
@@ -34,8 +34,8 @@ fn describe(errand: Errand?, markets: Markets) -> Text {
 expect how_known(:news(1)) == "told by Hob Lark"
 
 pub view Portrait(someone: Person, errand: Errand?, markets: Markets) {
-  <section class="portrait">
-    <h2>"{names.of_person(someone.id)}, {someone.role.name}"</h2>
+  <section id="chosen" class="portrait" tabindex="-1" aria-labelledby="chosen-title">
+    <h2 id="chosen-title">"{names.of_person(someone.id)}, {someone.role.name}"</h2>
     <p>"Carries {someone.goods.eggs.with_noun("egg", "eggs")} and {someone.goods.cloth} cloth."</p>
     <p>{describe(errand, markets)}</p>
     <ol aria-label="The best place they know for each day">
@@ -48,6 +48,6 @@ pub view Portrait(someone: Person, errand: Errand?, markets: Markets) {
         </li>
       }
     </ol>
-    <button class="small" on.click={session.follow(none)}>"Stop following"</button>
+    <button class="small" on.click={choosing.close()}>"Stop following"</button>
   </section>
 }

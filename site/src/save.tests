@@ -9,7 +9,7 @@ import ./scene/round
 import ./viewer { week_13 }
 import ./scene/scene { Scene, Viewing }
 
-fn text_of(world: World) -> Text { Save { world, pace: :paused }.to_text() }
+pub fn text_of(world: World) -> Text { Save { world, pace: :paused }.to_text() }
 
 fn brought_back(world: World) -> World {
   save = Save.from_text(text_of(world)) else panic("a true save was refused")

@@ -10,6 +10,7 @@ import ./rules/memory { PersonId }
 import ./rules/world { World }
 import ./save { Save }
 import ./shelf
+import ./subject { Subject }
 
 pub const first_seed = 2
 const undo_depth = 10
@@ -30,7 +31,10 @@ pub var pace = if @found is :kept(kept) { kept.pace } else { Pace.brisk }
 
 // The one weekday whose roads are shown, if the viewer has picked one.
 pub var only_day: Weekday? = none
-pub var followed: PersonId? = none
+
+// One card or portrait is open at a time.
+pub var chosen: Subject? = none
+pub live followed: PersonId? = if @chosen is some(:person(id)) { id } else { none }
 
 // The world moves in whole ticks, and this is how far the picture has got into the next one.
 var spare_minutes = 0.0
@@ -87,7 +91,7 @@ task save_on_leaving {
 
 pub fn start_over(landscape: Landscape) {
   @history.record(Earlier { world: @plain, is_another_plain: true })
-  @followed = none
+  @chosen = none
   put_on_show(landscape.create(Random.below(1_000_000)))
 }
 
@@ -96,7 +100,7 @@ pub fn undo() {
   if not @history.undo(edit earlier) { return }
 
   // Ids are given out again after an Undo, and each plain has its own.
-  if earlier.is_another_plain or earlier.world.find(@followed) is none { @followed = none }
+  if earlier.is_another_plain or @chosen?.place_in(earlier.world) is none { @chosen = none }
   @pace = :paused
   put_on_show(earlier.world)
   toasts.show("Went back to week {calendar.week_of(@plain.day)}.")
@@ -127,6 +131,7 @@ fn add_to_stroke(change: fn(edit World) -> Bool) -> Bool {
   if @stroke is :idle { @stroke = :begun(@plain) }
   if not change(edit @plain) { return false }
   @plain.note_painting()
+  close_card_if_gone()
   if replace(edit @stroke, :recorded) is :begun(before) {
     @history.record(Earlier { world: before, is_another_plain: false })
   }
@@ -141,12 +146,18 @@ pub fn end_stroke() {
 
 pub fn minute() -> F32 { F32(@plain.minute) + F32(@spare_minutes) }
 
-pub fn set_pace(chosen: Pace) {
-  @pace = chosen
+pub fn set_pace(next: Pace) {
+  @pace = next
   save_changes()
 }
 
-pub fn follow(id: PersonId?) { @followed = id }
+pub fn choose(subject: Subject?) { @chosen = subject }
+
+// It stays closed even if its market is listed again.
+fn close_card_if_gone() {
+  if @chosen is some(:person(_)) { return }
+  if @chosen?.place_in(@plain) is none { @chosen = none }
+}
 
 pub fn toggle_day(day: Weekday) {
   @only_day = if @only_day == day { none } else { day }
@@ -158,6 +169,7 @@ pub action skip_month() {
 
   for _ in 0..28 {
     @plain.pass_days(1)
+    close_card_if_gone()
     await sleep(20ms)
   }
 
@@ -168,6 +180,7 @@ pub fn pass_time(seconds: F64) {
   @spare_minutes += seconds * @pace.minutes_a_second
   while @spare_minutes >= F64(tick_minutes) {
     @plain.tick()
+    close_card_if_gone()
     @spare_minutes -= F64(tick_minutes)
   }
 }

@@ -1,9 +1,9 @@
-import test_tabs { css, open_blank_tab, open_tab, wait }
+import test_tabs { BoundingBox, BrowserTab, css, open_blank_tab, open_tab, wait }
 import ./app
 import ./rules/land { Land }
 import ./rules/world { World }
 import ./save { Save }
-import ./viewer { click_on, clock, open_blank, open_saved, skip, use_keys }
+import ./viewer { click_on, clock, open_blank, open_saved, skip, use_keys, week_13 }
 
 with test_tabs
 
@@ -59,20 +59,30 @@ test "refusals leave New plain and Undo uncovered, and aren't steps to undo" {
   expect clock(tab) == "Week 5, 05:00" and tab.is_disabled("Undo")
 }
 
-const controls = "button:not(.toast button), select"
+// The list of markets is cut off at its own edge, so the rows past that are out of sight.
+fn controls_in_sight(tab: BrowserTab) -> List<BoundingBox> {
+  tab.bounding_boxes(css("button:not(.toast button, .markets button), select, .markets"))
+}
 
 test "no message covers any control, in a window of any shape, wherever it's scrolled" {
   set_time_limit(480s)
-  world = app.first_world()
+  world = week_13()
   tab = open_saved(world)
 
   // A portrait has a button too, and a warning shows beside the most messages that there can be.
-  click_on(tab, "Look", world.people[325].place())
-  expect tab.is_visible("Stop following")
+  match each("portrait", "card", "neither") {
+    "portrait" => {
+      click_on(tab, "Look", world.people[325].place())
+      expect tab.is_visible("Stop following")
+    }
+    "card" => tab.click(css("#row-Harbury"))
+    else => {}
+  }
+
   tab.set_storage_full(true)
   use_keys(tab, "River", "enter")
   for (width, height) in [
-    (1280, 800), (1920, 1080), (1000, 660), (844, 390), (780, 360), (390, 800), (320, 568),
+    (1280, 800), (1920, 1080), (1000, 700), (1000, 660), (844, 390), (780, 360), (390, 800), (320, 568),
   ] {
     tab.resize(width, height)
     use_keys(tab, "Village", "enter enter enter")
@@ -80,8 +90,7 @@ test "no message covers any control, in a window of any shape, wherever it's scr
     for scroll in [-2000.0, 200.0, 200.0] {
       tab.scroll_by(css(".tools p"), 0.0, scroll)
       messages = tab.bounding_boxes(css(".toast"))
-      covered = tab.bounding_boxes(css(controls))
-        .filter(control => messages.any(message => message.overlaps(control)))
+      covered = controls_in_sight(tab).filter(control => messages.any(message => message.overlaps(control)))
       expect (width, height, covered) == (width, height, [])
       expect messages.size == 4
         and messages.all(box => box.x >= 0.0 and box.x + box.width <= F64(width))

@@ -27,6 +27,14 @@ pub fn open_saved(world: World) -> BrowserTab {
   tab
 }
 
+// The same with no GPU, so its clock only moves by skipping.
+pub fn open_panel(save: Str) -> BrowserTab {
+  tab = open_blank_tab()
+  tab.store(:local, "plain", save)
+  tab.visit("/")
+  tab
+}
+
 pub fn week_13() -> World {
   var world = app.first_world()
   world.pass_days(84)

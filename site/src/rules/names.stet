@@ -42,7 +42,7 @@ const open_endings = words("ton bury stow wick ham by")
 
 // No market's name ends as a village's does. The two counts, 29 and 7, are prime as well.
 const village_stems = words(
-  "Apple Bar Cal Dray Eas Fox Gar Hal Ick Kel Lang Mar Net Ot Pud Quen Rad Sax Tat Up Wen Yax Bid Crow Den Far Hem Os Shel"
+  "Apple Bar Cal Dray Eas Fox Gar Hal Ick Kel Lang Mar Net Ot Pud Quen Rad Sax Tat Up Wen Yax Bid Bur Den Far Hem Os Shel"
 )
 
 const village_endings = words("thorpe cote worth ley stead well mere")

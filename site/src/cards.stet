@@ -1,0 +1,92 @@
+// The cards of markets and villages.
+import fields
+import icons { Icon }
+import extra/data_table { Query }
+import ./choosing
+import ./clock { DayChip }
+import ./mentions { Mention, Name, Names }
+import ./rules/accounts { Party }
+import ./rules/calendar { Weekday }
+import ./rules/markets { Market }
+import ./rules/person { Role }
+import ./rules/world { World }
+import ./session
+
+view Card(title: Str, children: view()) {
+  <section id="chosen" class="place-card" tabindex="-1" aria-labelledby="chosen-title">
+    <header>
+      <h2 id="chosen-title">{title}</h2>
+      <button class="ghost icon small" aria-label="Close card" on.click={choosing.close()}>
+        <Icon name={icons.x}/>
+      </button>
+    </header>
+    children()
+  </section>
+}
+
+// A line has a name, a weekday or both.
+data Line { mention: Mention = Mention { name: "" }, day: Weekday? = none, sales: Int }
+Line is fields.Fields
+
+view Breakdown(heading: Str, lines: List<Line>) {
+  live columns = [
+    data_table.column("mention.name", heading, sortable: false, cell_class: "wrap"),
+    data_table.column("sales", "Sales", sortable: false),
+  ]
+  live sheet = data_table.table(
+    lines,
+    line => "{line.mention.name} {line.day?.name else ""}",
+    @columns,
+    Query { page_size: max(lines.size, 1) },
+  )
+
+  <data_table.Table table={@sheet} label={heading} cards={false}>
+    view cell(line, field) {
+      if field == "sales" {
+        "{line.sales}"
+      } else {
+        <Name mention={line.mention}/>
+        if line.day is some(day) { " " <DayChip day={day}/> }
+      }
+    }
+  </data_table.Table>
+}
+
+fn lines_by_party(market: Market, side: Role, world: World) -> List<Line> {
+  accounts.by_party(market, side)
+    .map(share => Line { mention: mentions.of_party(share.party, world), sales: share.sales })
+}
+
+fn mentions_by_name(parties: [Party], world: World) -> List<Mention> {
+  parties.map(party => mentions.of_party(party, world)).sorted_by(mention => mention.name[..])
+}
+
+view HowItBegan(market: Market) {
+  <p class="beginning">
+    if market.beginning is some(first) {
+      "It began on {calendar.weekday_of(first.day).title} of week {calendar.week_of(first.day)}, when "
+      <Names all={mentions_by_name(first.peddlers.map(id => Party.peddler(id)), session.plain)}/>
+      " sold to "
+      <Names all={mentions_by_name(first.villages.map(accounts.buyer), session.plain)}/>
+      if first.place == market.place { "." } else { ". It has since moved." }
+    } else {
+      "How it began is not recorded."
+    }
+  </p>
+}
+
+pub view MarketCard(market: Market) {
+  live by_weekday = accounts.by_weekday(market).map(((day, sales)) => Line { day, sales })
+
+  <Card title={market.name}>
+    <HowItBegan market={market}/>
+    if market.weekly_sales() == 0 {
+      <h3>"There were no sales last week."</h3>
+    } else {
+      <h3>"{market.weekly_sales().with_noun("sale", "sales")} last week"</h3>
+      <Breakdown heading="By weekday" lines={@by_weekday}/>
+      <Breakdown heading="By village" lines={lines_by_party(market, :farmer, session.plain)}/>
+      <Breakdown heading="By peddler" lines={lines_by_party(market, :peddler, session.plain)}/>
+    }
+  </Card>
+}

@@ -1,0 +1,124 @@
+import test_tabs { BrowserTab, css, wait }
+import ./app
+import ./rules/accounts { village_at }
+import ./rules/grid
+import ./rules/names
+import ./save { text_of }
+import ./viewer { clock, open_panel, open_saved, skip, use_keys, week_13 }
+
+with test_tabs
+
+pub fn open_market(tab: BrowserTab, name: Str) { tab.click(css(".markets button", showing: name)) }
+
+pub fn title(tab: BrowserTab) -> List<Text> { tab.texts(css("#chosen-title")) }
+
+// Each row of one of the card's tables, as its cells with a space between them.
+pub fn rows(tab: BrowserTab, heading: Str) -> List<Text> {
+  cells = tab.texts(css("#chosen table[aria-label='{heading}'] td"))
+  List.filled_by(cells.size / 2, k => "{cells[2 * k].trim()} {cells[2 * k + 1]}")
+}
+
+pub fn village(world: World, column: Int, row: Int) -> Text {
+  names.of_village(village_at(world, column, row))
+}
+
+test "Harbury's card says how it began, and who keeps it" {
+  set_time_limit(120s)
+  world = week_13()
+  tab = open_panel(text_of(world))
+  open_market(tab, "Harbury")
+  expect title(tab) == ["Harbury"]
+  expect tab.texts(css(".beginning")) == [
+    "It began on Sunday of week 2, when Simkin Wren sold to {village(world, 22, 2)}. It has since moved.",
+  ]
+  expect accounts.market_named(world, "Harbury").beginning?.place == grid.nearest(19, 6)
+  expect tab.is_visible("137 sales last week") and rows(tab, "By weekday") == ["Thu 79", "Sun 58"]
+  expect rows(tab, "By village") == [
+    "{village(world, 22, 2)} 47",
+    "{village(world, 15, 4)} 44",
+    "{village(world, 20, 9)} 24",
+    "{village(world, 13, 12)} 22",
+  ]
+  expect rows(tab, "By peddler")
+    == ["Avice Lamb 37", "Col Moss 30", "Piers Frost 29", "Sibyl Gosling 26", "Simkin Wren 15"]
+}
+
+test "Sutby's card is opened, followed up and closed with keys alone" {
+  set_time_limit(120s)
+  world = week_13()
+  tab = open_panel(text_of(world))
+  row = css("#row-Sutby")
+  tab.focus("New plain")
+  for _ in 0..15 { tab.press("tab") }
+  expect tab.is_focused(row)
+  tab.press("enter")
+  expect title(tab) == ["Sutby"] and tab.is_focused(css("#chosen"))
+  expect tab.texts(css(".beginning"))
+    == ["It began on Tuesday of week 6, when Agnes Cooper sold to {village(world, 34, 28)}."]
+  tab.press("escape")
+  expect title(tab) == [] and tab.is_focused(row)
+  for key in "enter tab enter".words() { tab.press(key) }
+  expect title(tab) == [] and tab.is_focused(row)
+  for key in "enter tab tab enter".words() { tab.press(key) }
+  expect title(tab) == ["Agnes Cooper, peddler"] and tab.is_focused(css("#chosen"))
+  tab.press("escape")
+  expect title(tab) == [] and tab.is_focused(css("canvas"))
+}
+
+test "Harbury's card keeps up with the clock, and has the same figures after a reload" {
+  set_time_limit(480s)
+  tab = open_saved(week_13())
+  open_market(tab, "Harbury")
+  tab.click("Play")
+  while tab.texts(css("[aria-current=date]")) != ["Thu"] { wait(500ms) }
+  while tab.texts(css("[aria-current=date]")) == ["Thu"] {
+    expect tab.is_visible("148 sales last week")
+    expect rows(tab, "By weekday") == ["Wed 11", "Thu 79", "Sun 58"]
+    wait(500ms)
+  }
+
+  tab.click("Pause")
+  expect tab.is_visible("128 sales last week")
+  expect rows(tab, "By weekday") == ["Wed 11", "Thu 59", "Sun 58"]
+  expect rows(tab, "By peddler")[0] == "Piers Frost 34"
+  card = tab.texts(css("#chosen"))
+  tab.reload()
+  open_market(tab, "Harbury")
+  expect tab.texts(css("#chosen")) == card
+}
+
+fn open_at_week_9() -> BrowserTab {
+  var world = app.first_world()
+  world.pass_days(56)
+  open_panel(text_of(world))
+}
+
+test "a card closes for another plain, and for good when its market leaves the list" {
+  set_time_limit(240s)
+  tab = open_at_week_9()
+  open_market(tab, "Harbury")
+  tab.click("New plain")
+  expect title(tab) == []
+  tab.click("Undo")
+  expect title(tab) == []
+
+  // Elmhurst's only fair lapses in week 9, and it has another by week 13.
+  open_market(tab, "Elmhurst")
+  expect title(tab) == ["Elmhurst"]
+  skip(tab, 1)
+  expect title(tab) == [] and tab.texts(css(".markets b")).has("Elmhurst")
+}
+
+test "Undo leaves a card open for the same market, but not for an earlier one of its name" {
+  set_time_limit(240s)
+  tab = open_at_week_9()
+  use_keys(tab, "River", "enter")
+  skip(tab, 2)
+
+  // Goldhurst has been deserted by now, and another has begun.
+  name = each("Harbury", "Goldhurst")
+  open_market(tab, name)
+  tab.click("Undo")
+  expect clock(tab) == "Week 9, 05:00" and tab.texts(css(".markets b")).has(name)
+  expect title(tab).has(name) == (name == "Harbury")
+}

@@ -1,0 +1,27 @@
+// Opening and closing a card, and where that leaves the focus and the view.
+import ./map
+import ./session
+import ./subject { Subject }
+
+pub fn open_from_panel(subject: Subject) {
+  session.choose(subject)
+  if subject.place_in(session.plain) is some(place) { map.bring_into_view(place) }
+  Window.focus("chosen")
+  show_map_and_card()
+}
+
+// On a phone, the card is further down the page than the map.
+fn show_map_and_card() {
+  Window.scroll_to("map")
+  Window.scroll_into_view("chosen-title")
+}
+
+// If the focus was in the card, it goes to the market's row, or else to the map.
+pub fn close() {
+  subject = session.chosen else return
+  had_focus = not Window.find("#chosen:focus-within", "").is_empty()
+  session.choose(none)
+  if had_focus {
+    Window.focus(if subject is :market(name, _) { "row-{name}" } else { "map" })
+  }
+}

@@ -1,0 +1,38 @@
+// The names in the panel, each of which leads to whoever or whatever it names.
+import ./choosing
+import ./rules/accounts { Party }
+import ./rules/world { World }
+import ./subject { Subject }
+
+pub data Mention { name: Text, note: Text = "", opens: Subject? = none }
+
+pub fn of_party(party: Party, world: World) -> Mention {
+  subject: Subject = match party {
+    :village(id) => :village(id)
+    :peddler(id) => :person(id)
+    :unrecorded => return Mention { name: party.name() }
+  }
+
+  if subject.place_in(world) is none { return Mention { name: party.name(), note: "gone" } }
+  Mention { name: party.name(), opens: subject }
+}
+
+pub view Name(mention: Mention) {
+  if mention.opens is some(subject) {
+    <button class="link" on.click={choosing.open_from_panel(subject)}>{mention.name}</button>
+  } else if mention.note.is_empty() {
+    {mention.name}
+  } else {
+    "{mention.name} ({mention.note})"
+  }
+}
+
+// As in "Hob, Maud and Wat".
+pub view Names(all: List<Mention>) {
+  for at, mention in all key mention.name {
+    if at > 0 {
+      if at == all.size - 1 { " and " } else { ", " }
+    }
+    <Name mention={mention}/>
+  }
+}
