@@ -70,14 +70,29 @@ aside li { display: flex; align-items: center; gap: 4px; margin: 0; padding: 3px
 aside small { display: block; color: var(--faded); }
 .portrait { flex: 0 0 auto; min-height: 21rem; background: #fffaee; }
 .portrait button { margin-top: 6px; }
-.place-card { flex: 0 0 68%; padding-top: 0; background: #fffaee; }
+.place-card { flex: 0 0 68%; padding-top: 0; scroll-padding-top: 2.5rem; background: #fffaee; }
 .place-card > header { position: sticky; top: 0; z-index: 3; display: flex; align-items: center; justify-content: space-between; padding-top: 6px; background: inherit; }
 .place-card h3 { margin: 10px 0 2px; font-size: 0.95rem; }
 .place-card table { margin-bottom: 4px; }
-.place-card :is(table, thead, tr, th, td) { height: auto; background: none; }
+.place-card :is(table, thead, tr, th, td) { height: auto; background: none; box-shadow: none; }
 .place-card :is(th, td) { padding-block: 2px; line-height: 1.25; }
 .place-card td { border: 0; }
 .place-card td:last-child { font-variant-numeric: tabular-nums lining-nums; }
+.place-card summary { padding-block: 2px; }
+
+/* A crowded chart gives just its first and last weeks, and the figure of its highest. */
+.chart { display: flex; height: 6.5rem; margin-bottom: 1.3rem; border-bottom: 1px solid var(--faded); font-size: 0.7rem; font-variant-numeric: lining-nums; }
+.chart li { position: relative; flex: 1; align-items: end; min-width: 0; max-width: 3rem; padding: 1.1rem 0.5px 0; }
+.chart .column { position: relative; width: 100%; background: #b98a5e; }
+.chart :is(b, small) { position: absolute; left: 50%; translate: -50% 0; font-size: inherit; font-weight: normal; }
+.chart b { bottom: 100%; background: #fffaeecc; }
+.chart small { top: calc(100% + 3px); }
+.chart:not(.roomy) :is(li:not(.highest) b, li:not(:first-child, :last-child) small) { display: none; }
+.chart .painted, .legend::before { background: repeating-linear-gradient(-45deg, #1c6fd188 0 2px, transparent 2px 5px); }
+.chart .painted .column { background: #1c6fd1; }
+.legend { color: var(--faded); font-size: 0.85rem; }
+.legend::before { content: ""; display: inline-block; width: 1em; height: 1em; margin-right: 6px; vertical-align: -0.15em; }
+
 #chosen { outline-offset: -2px; }
 #chosen-title { scroll-margin-bottom: 8rem; }
 .markets { flex: 3; }
@@ -111,4 +126,5 @@ aside small { display: block; color: var(--faded); }
   aside { width: auto; border-left: 0; }
   aside section { flex: none; max-height: 22rem; }
   aside .place-card { flex: none; max-height: none; }
+  .place-card td { padding-block: 5px; }
 }

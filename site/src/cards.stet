@@ -2,12 +2,13 @@
 import fields
 import icons { Icon }
 import extra/data_table { Query }
+import ./chart { Chart }
 import ./choosing
 import ./clock { DayChip }
 import ./mentions { Mention, Name, Names }
 import ./rules/accounts { Party }
 import ./rules/calendar { Weekday }
-import ./rules/markets { Market }
+import ./rules/markets { Market, weeks_kept }
 import ./rules/person { Role }
 import ./rules/world { World }
 import ./session
@@ -88,5 +89,9 @@ pub view MarketCard(market: Market) {
       <Breakdown heading="By village" lines={lines_by_party(market, :farmer, session.plain)}/>
       <Breakdown heading="By peddler" lines={lines_by_party(market, :peddler, session.plain)}/>
     }
+    <Chart
+      weeks={accounts.finished_weeks(market, session.plain)}
+      lacks_earlier_weeks={market.beginning is none and market.past_weeks.size < weeks_kept}
+    />
   </Card>
 }

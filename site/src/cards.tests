@@ -18,6 +18,20 @@ pub fn rows(tab: BrowserTab, heading: Str) -> List<Text> {
   List.filled_by(cells.size / 2, k => "{cells[2 * k].trim()} {cells[2 * k + 1]}")
 }
 
+// The chart's weeks, as its table has them. Its columns have to say the same.
+pub fn chart(tab: BrowserTab) -> List<Text> {
+  if tab.count(css("details[open]")) == 0 { tab.click("The figures") }
+  cells = tab.texts(css("details td"))
+  weeks = List.filled_by(cells.size / 3, k => (cells[3 * k], cells[3 * k + 1], cells[3 * k + 2]))
+  expect tab.texts(css(".chart small")) == weeks.map(week => week.0)
+  expect tab.texts(css(".chart b")) == weeks.map(week => week.1)
+  expect tab.texts(css(".chart .painted small"))
+    == weeks.filter(week => week.2 == "yes").map(week => week.0)
+  weeks.map(
+    ((number, sales, painted)) => "{number}:{sales}{if painted == "yes" { "*" } else { "" }}"
+  )
+}
+
 pub fn village(world: World, column: Int, row: Int) -> Text {
   names.of_village(village_at(world, column, row))
 }
@@ -41,6 +55,7 @@ test "Harbury's card says how it began, and who keeps it" {
   ]
   expect rows(tab, "By peddler")
     == ["Avice Lamb 37", "Col Moss 30", "Piers Frost 29", "Sibyl Gosling 26", "Simkin Wren 15"]
+  expect chart(tab).join(" ") == "2:24 3:73 4:74 5:75 6:93 7:94 8:107 9:114 10:113 11:121 12:137"
 }
 
 test "Sutby's card is opened, followed up and closed with keys alone" {
@@ -55,6 +70,9 @@ test "Sutby's card is opened, followed up and closed with keys alone" {
   expect title(tab) == ["Sutby"] and tab.is_focused(css("#chosen"))
   expect tab.texts(css(".beginning"))
     == ["It began on Tuesday of week 6, when Agnes Cooper sold to {village(world, 34, 28)}."]
+  tab.press_in(css("summary"), "enter")
+  expect tab.count(css("details[open]")) == 1
+  expect chart(tab).join(" ") == "6:35 7:48 8:36 9:17 10:24 11:24 12:24"
   tab.press("escape")
   expect title(tab) == [] and tab.is_focused(row)
   for key in "enter tab enter".words() { tab.press(key) }
@@ -81,10 +99,11 @@ test "Harbury's card keeps up with the clock, and has the same figures after a r
   expect tab.is_visible("128 sales last week")
   expect rows(tab, "By weekday") == ["Wed 11", "Thu 59", "Sun 58"]
   expect rows(tab, "By peddler")[0] == "Piers Frost 34"
+  expect chart(tab).last() == "12:137"
   card = tab.texts(css("#chosen"))
   tab.reload()
   open_market(tab, "Harbury")
-  expect tab.texts(css("#chosen")) == card
+  expect chart(tab).last() == "12:137" and tab.texts(css("#chosen")) == card
 }
 
 fn open_at_week_9() -> BrowserTab {
@@ -121,4 +140,27 @@ test "Undo leaves a card open for the same market, but not for an earlier one of
   tab.click("Undo")
   expect clock(tab) == "Week 9, 05:00" and tab.texts(css(".markets b")).has(name)
   expect title(tab).has(name) == (name == "Harbury")
+}
+
+test "a chart's columns are as tall as their sales, and it has the latest 52 weeks" {
+  set_time_limit(240s)
+  var world = app.first_world()
+  for week in 1..=60 {
+    if week is 8 | 9 | 60 { world.note_painting() }
+    world.pass_days(7)
+  }
+
+  world.note_painting()
+  tab = open_panel(text_of(world))
+  open_market(tab, "Harbury")
+  tab.click("The figures")
+  cells = tab.texts(css("details td"))
+  expect cells.size == 3 * 52 and (cells[0], cells[153]) == ("9", "60")
+  expect (cells[2], cells[155]) == ("yes", "yes") and cells.count(cell => cell == "yes") == 2
+  sales = accounts.market_named(world, "Harbury").past_weeks.map(count => F64(count))
+  heights = tab.bounding_boxes(css(".chart .column")).map(box => box.height)
+  expect heights[51] > 20.0
+  for at, height in heights {
+    expect (height - heights[51] * sales[at] / sales[51]).abs() < 2.0
+  }
 }
