@@ -102,6 +102,7 @@ aside small { display: block; color: var(--faded); }
 .markets li button:is(:hover, [aria-current=true]) { background: var(--paper); }
 .markets li b { flex: 1; }
 .markets li small { flex-basis: 100%; }
+.unserved { flex: none; max-height: min(5.5rem, 12%); padding-block: 6px 0; }
 .chronicle { flex: 2; }
 .chronicle li { align-items: baseline; }
 .chronicle small { flex: 0 0 4.2em; }
@@ -126,5 +127,6 @@ aside small { display: block; color: var(--faded); }
   aside { width: auto; border-left: 0; }
   aside section { flex: none; max-height: 22rem; }
   aside .place-card { flex: none; max-height: none; }
+  aside .unserved { max-height: 22rem; }
   .place-card td { padding-block: 5px; }
 }

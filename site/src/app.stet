@@ -1,10 +1,10 @@
 import widgets/shortcuts
 import widgets/toasts
 import widgets/tooltips
-import ./cards { MarketCard }
+import ./cards { MarketCard, VillageCard }
 import ./choosing
 import ./clock { PaceButtons, WeekStrip }
-import ./gazette { Chronicle, MarketList }
+import ./gazette { Chronicle, MarketList, Unserved }
 import ./map { PlainMap }
 import ./portrait { Portrait }
 import ./session
@@ -40,7 +40,11 @@ view Page() {
       if session.chosen?.market_in(session.plain) is some(market) {
         <MarketCard key={market.name} market={market}/>
       }
+      if session.chosen is some(:village(id)) and session.plain.register.find(id) is some(village) {
+        <VillageCard key={id} village={village}/>
+      }
       <MarketList/>
+      <Unserved/>
       <Chronicle/>
     </aside>
     <toasts.ToastList/>

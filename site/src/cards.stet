@@ -9,9 +9,12 @@ import ./mentions { Mention, Name, Names }
 import ./rules/accounts { Party }
 import ./rules/calendar { Weekday }
 import ./rules/markets { Market, weeks_kept }
+import ./rules/names
 import ./rules/person { Role }
+import ./rules/register { Listing }
 import ./rules/world { World }
 import ./session
+import ./subject { Subject }
 
 view Card(title: Str, children: view()) {
   <section id="chosen" class="place-card" tabindex="-1" aria-labelledby="chosen-title">
@@ -29,10 +32,10 @@ view Card(title: Str, children: view()) {
 data Line { mention: Mention = Mention { name: "" }, day: Weekday? = none, sales: Int }
 Line is fields.Fields
 
-view Breakdown(heading: Str, lines: List<Line>) {
+view Breakdown(heading: Str, lines: List<Line>, counted: Str = "Sales") {
   live columns = [
     data_table.column("mention.name", heading, sortable: false, cell_class: "wrap"),
-    data_table.column("sales", "Sales", sortable: false),
+    data_table.column("sales", counted, sortable: false),
   ]
   live sheet = data_table.table(
     lines,
@@ -93,5 +96,43 @@ pub view MarketCard(market: Market) {
       weeks={accounts.finished_weeks(market, session.plain)}
       lacks_earlier_weeks={market.beginning is none and market.past_weeks.size < weeks_kept}
     />
+  </Card>
+}
+
+fn lines_by_market(village: Listing, world: World) -> List<Line> {
+  accounts.purchases(world.markets, village.id).map(purchase => {
+    mention = mentions.of_venue(purchase.venue, world.markets)
+    Line { mention, day: purchase.day, sales: purchase.count }
+  })
+}
+
+fn farmers_of(village: Listing) -> List<Mention> {
+  village.farmers
+    .map(id => Mention { name: names.of_person(id), opens: Subject.person(id) })
+    .sorted_by(mention => mention.name[..])
+}
+
+pub view VillageCard(village: Listing) {
+  live lines = lines_by_market(village, session.plain)
+  live total = @lines.sum(line => line.sales)
+  live unrecorded = accounts.unrecorded_days(village, session.plain.day)
+
+  <Card title="{names.of_village(village.id)}, village">
+    <p class="farmers">"Its farmers are " <Names all={farmers_of(village)}/> "."</p>
+    if @unrecorded.is_empty() {
+      <h3>
+        if @total == 0 {
+          "There were no purchases last week."
+        } else {
+          "{@total.with_noun("purchase", "purchases")} last week"
+        }
+      </h3>
+    } else {
+      <h3>"Last week's purchases"</h3>
+      <p class="unrecorded">"{@unrecorded.map(day => "{day.short}").join(", ")}: not recorded."</p>
+    }
+    if @total > 0 {
+      <Breakdown heading="By market and weekday" lines={@lines} counted="Bought"/>
+    }
   </Card>
 }

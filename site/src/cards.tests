@@ -3,7 +3,7 @@ import ./app
 import ./rules/accounts { village_at }
 import ./rules/grid
 import ./rules/names
-import ./save { text_of }
+import ./save { Save, as_saved_before_the_books, text_of }
 import ./viewer { clock, open_panel, open_saved, skip, use_keys, week_13 }
 
 with test_tabs
@@ -163,4 +163,82 @@ test "a chart's columns are as tall as their sales, and it has the latest 52 wee
   for at, height in heights {
     expect (height - heights[51] * sales[at] / sales[51]).abs() < 2.0
   }
+}
+
+pub fn open_name(tab: BrowserTab, name: Str) { tab.click(css("#chosen td button", text: name)) }
+
+fn unserved(tab: BrowserTab) -> List<Text> { tab.texts(css(".unserved button")) }
+
+const by_market = "By market and weekday"
+
+test "a village's card names its farmers and what they bought, and each name leads on" {
+  set_time_limit(120s)
+  world = week_13()
+  tab = open_panel(text_of(world))
+  open_market(tab, "Harbury")
+  open_name(tab, village(world, 22, 2))
+  expect title(tab) == ["{village(world, 22, 2)}, village"] and tab.is_focused(css("#chosen"))
+  expect tab.is_visible("50 purchases last week")
+  expect rows(tab, by_market) == ["Harbury Thu 25", "Harbury Sun 22", "Coldwick Tue 3"]
+  farmers = world.people
+    .filter(p => p.role == :farmer and p.place() == grid.nearest(22, 2))
+    .map(farmer => names.of_person(farmer.id))
+  expect farmers.size == 11 and tab.texts(css(".farmers button")) == farmers.sorted()
+  open_name(tab, "Coldwick")
+  expect title(tab) == ["Coldwick"]
+  open_name(tab, village(world, 22, 2))
+  tab.click(farmers[3])
+  expect title(tab) == ["{farmers[3]}, farmer"]
+
+  expect unserved(tab) == [village(world, 21, 37), village(world, 23, 29)].sorted()
+  tab.click(village(world, 21, 37))
+  expect title(tab) == ["{village(world, 21, 37)}, village"]
+  expect tab.is_visible("There were no purchases last week.")
+}
+
+test "week 13 as it was saved before the books says what it never recorded, and then records it" {
+  set_time_limit(240s)
+  world = week_13()
+  tab = open_panel(as_saved_before_the_books(world))
+  open_market(tab, "Harbury")
+  expect tab.count(css(".toast")) == 0 and unserved(tab) == []
+  expect tab.texts(css(".beginning")) == ["How it began is not recorded."]
+  expect rows(tab, "By weekday") == ["Thu 79", "Sun 58"]
+  expect rows(tab, "By village") == ["not recorded 137"]
+    and rows(tab, "By peddler") == ["not recorded 137"]
+  expect tab.is_visible("Earlier weeks are not recorded.") and tab.count(css(".chart")) == 0
+  skip(tab, 1)
+  expect tab.is_visible("134 sales last week")
+    and rows(tab, "By village") == [
+      "{village(world, 22, 2)} 47",
+      "{village(world, 15, 4)} 36",
+      "{village(world, 20, 9)} 30",
+      "{village(world, 13, 12)} 21",
+    ]
+  expect chart(tab).join(" ") == "13:126 14:135 15:143 16:134"
+  expect tab.texts(css(".beginning")) == ["How it began is not recorded."]
+}
+
+test "a save from before the books that's opened in mid-week has just its later days recorded" {
+  set_time_limit(240s)
+  var world = week_13()
+  world.pass_days(3)
+  while world.minute < 12 * 60 { world.tick() }
+  var opened = (Save.from_text(as_saved_before_the_books(world)) else panic("it's refused")).world
+  opened.pass_days(1)
+  tab = open_panel(text_of(opened))
+  open_market(tab, "Harbury")
+  expect rows(tab, "By weekday") == ["Wed 11", "Thu 59", "Sun 58"]
+  expect rows(tab, "By village").last() == "not recorded 69"
+  open_name(tab, village(world, 22, 2))
+  expect tab.texts(css(".unrecorded")) == ["Fri, Sat, Sun, Mon, Tue, Wed: not recorded."]
+
+  // It isn't known that a village was there at Thursday's dawn.
+  opened.pass_days(6)
+  world.pass_days(7)
+  expect accounts.unserved(opened) == [] and accounts.unserved(world) != []
+  opened.pass_days(1)
+  world.pass_days(1)
+  expect accounts.unserved(opened) == accounts.unserved(world)
+  expect accounts.market_named(opened, "Harbury").past_weeks == [126]
 }

@@ -2,6 +2,8 @@
 import ./advice
 import ./choosing
 import ./clock { DayChip }
+import ./mentions { Names }
+import ./rules/accounts
 import ./rules/calendar
 import ./rules/markets { Event }
 import ./session
@@ -52,6 +54,15 @@ pub view MarketList() {
       }
     </ol>
   </section>
+}
+
+pub view Unserved() {
+  live villages =
+    accounts.unserved(session.plain).map(id => mentions.of_party(:village(id), session.plain))
+
+  if not @villages.is_empty() {
+    <section class="unserved"><p>"Bought nothing last week: " <Names all={@villages}/></p></section>
+  }
 }
 
 pub view Chronicle() {

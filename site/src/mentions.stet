@@ -1,6 +1,7 @@
 // The names in the panel, each of which leads to whoever or whatever it names.
 import ./choosing
-import ./rules/accounts { Party }
+import ./rules/accounts { Party, Venue }
+import ./rules/markets { Markets }
 import ./rules/world { World }
 import ./subject { Subject }
 
@@ -15,6 +16,16 @@ pub fn of_party(party: Party, world: World) -> Mention {
 
   if subject.place_in(world) is none { return Mention { name: party.name(), note: "gone" } }
   Mention { name: party.name(), opens: subject }
+}
+
+pub fn of_venue(venue: Venue, markets: Markets) -> Mention {
+  name = venue.name(markets)
+  match venue {
+    :market(at) if markets.all[at].rank() == :meeting_place => Mention { name, note: "not listed" }
+    :market(at) => Mention { name, opens: Subject.of(markets.all[at]) }
+    :deserted(_) => Mention { name, note: "gone" }
+    :wayside => Mention { name }
+  }
 }
 
 pub view Name(mention: Mention) {
