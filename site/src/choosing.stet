@@ -10,6 +10,11 @@ pub fn open_from_panel(subject: Subject) {
   show_map_and_card()
 }
 
+pub fn open_from_map(subject: Subject?) {
+  session.choose(subject)
+  if subject is some(:village(_) | :market(_, _)) { show_map_and_card() }
+}
+
 // On a phone, the card is further down the page than the map.
 fn show_map_and_card() {
   Window.scroll_to("map")

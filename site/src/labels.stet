@@ -1,7 +1,7 @@
 // The markets' names, which are text laid over the canvas.
 import browser
 import page { Rect }
-import shading { vec2 }
+import shading { Vec2, vec2 }
 import ./crowding
 import ./rules/markets { Market, Markets }
 import ./scene/geometry
@@ -44,7 +44,7 @@ fn anchor_of(market: Market, lens: Viewport) -> (F64, F64) {
 }
 
 // A smaller market gives way to a larger one, and a label waits until it has been measured.
-fn names_with_room(markets: Markets, lens: Viewport, measurements: Measurements) -> Set<Text> {
+fn boxes_with_room(markets: Markets, lens: Viewport, measurements: Measurements) -> Map<Text, Rect> {
   var names = List<Text>(), boxes = List<Rect>()
   for market in markets.named() {
     (width, height) = measurements.sizes.get(market.name) else continue
@@ -58,17 +58,28 @@ fn names_with_room(markets: Markets, lens: Viewport, measurements: Measurements)
     })
   }
 
-  var shown = Set<Text>()
+  var shown = Map<Text, Rect>()
   for at, has_room in crowding.find_room(boxes, measurements.buttons) {
-    if has_room { shown.add(names[at]) }
+    if has_room { shown[names[at]] = boxes[at] }
   }
 
   shown
 }
 
+// Labels let the pointer through to the canvas, so that a drag or a stroke can begin on one.
+pub fn market_at(point: Vec2, markets: Markets, lens: Viewport) -> read Market? {
+  (x, y) = lens.pixel_of(point)
+  shown = boxes_with_room(markets, lens, @measured)
+  markets.all.first_where(market => {
+    shown.get(market.name) is some(box)
+      and box.x <= x <= box.x + box.width
+      and box.y <= y <= box.y + box.height
+  })
+}
+
 // A label that has no room is hidden but still laid out, so that it can be measured.
 pub view Labels(markets: Markets, lens: Viewport) {
-  live shown = names_with_room(markets, lens, @measured)
+  live shown = boxes_with_room(markets, lens, @measured)
 
   <div class="labels" class.distant={lens.pixels_per_unit() < 13.0} aria-hidden="true">
     for market in markets.all key market.name {

@@ -5,7 +5,9 @@ import graphics
 import shading { Vec2 }
 import extra/gestures { Motion }
 import extra/zoomable/buttons { Buttons }
+import ./choosing
 import ./labels { Labels }
+import ./looking
 import ./rules/grid { Cell }
 import ./scene/daylight
 import ./scene/geometry
@@ -63,14 +65,17 @@ task play {
     seconds = min((now - last_frame) / 1000.0, longest_frame)
     last_frame = now
     measure(canvas)
-    if @clicked.take() is some(point) {
-      session.choose(picture.crowd.person_at(point, session.plain).map(id => Subject.person(id)))
-    }
-
+    if @clicked.take() is some(point) { look_at(point, picture) }
     session.pass_time(seconds)
     picture.update(session.plain, viewing(), F32(seconds))
     picture.draw(session.plain, canvas, @lens.camera())
   }
+}
+
+fn look_at(point: Vec2, picture: Scene) {
+  labeled = labels.market_at(point, session.plain.markets, @lens).map(market => Subject.of(market))
+  subject = if labeled is none { looking.subject_at(point, picture.crowd, session.plain) } else { labeled }
+  choosing.open_from_map(subject)
 }
 
 fn viewing() -> Viewing {

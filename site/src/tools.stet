@@ -7,7 +7,7 @@ import ./rules/landscapes { Landscape }
 import ./session
 
 pub table Tool | title: Str | hint: Str {
-  look         | "Look"     | "Click someone to follow them. Drag to move, and scroll or pinch to zoom."
+  look         | "Look"     | "Click a market, a village or someone. Drag to move, and scroll or pinch to zoom."
   village      | "Village"  | "Click or drag to settle farmers, who know of no markets yet."
   peddler      | "Peddler"  | "Click to set down a stranger with a pack of cloth."
   river        | "River"    | "Drag to dig a river. Try cutting a town off from its villages."

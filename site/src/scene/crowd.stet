@@ -7,6 +7,7 @@ import ../rules/meetings { Sale }
 import ../rules/memory { PersonId }
 import ../rules/person { Person, Role }
 import ../rules/world { World }
+import ./brush
 import ./geometry { center, scatter, spiral }
 import ./palette
 import ./sprite { Sprite }
@@ -26,15 +27,31 @@ pub fn Crowd.new() -> Crowd { Crowd {} }
 
 pub fn Crowd.position_of(self, id: PersonId) -> Vec2? { @figures.get(id)?.at }
 
-// The person who is drawn nearest to a point, unless nobody is near it.
-pub fn Crowd.person_at(self, point: Vec2, world: World) -> PersonId? {
-  nearby = world.people.filter_map(someone => {
-    gap = ((try @position_of(someone.id)) - vec2(0, 0.4) - point).length()
-    if gap < 1.5 { some((geometry.thousandths(gap), someone.id)) } else { none }
+// The person whose figure is at this point.
+pub fn Crowd.person_under(self, point: Vec2, world: World) -> PersonId? {
+  @nearest(point, world, (feet, role) => {
+    head = feet - vec2(0, if role == :peddler { 0.75 } else { 0.45 })
+    brush.stroke(point, feet, head, 0.3) < 0
+  })
+}
+
+pub fn Crowd.person_near(self, point: Vec2, world: World) -> PersonId? {
+  @nearest(point, world, (feet, _) => gap_between(point, feet) < 1.5)
+}
+
+// Only those who are outdoors are drawn, and so can be picked.
+fn Crowd.nearest(self, point: Vec2, world: World, is_hit: fn(Vec2, Role) -> Bool) -> PersonId? {
+  hits = world.people.filter_map(someone => {
+    feet = try @position_of(someone.id)
+    is_outdoors = someone.role == :peddler or someone.journey.is_abroad()
+    if not is_outdoors or not is_hit(feet, someone.role) { return none }
+    some((geometry.thousandths(gap_between(point, feet)), someone.id))
   })
 
-  nearby.min().map(((_, id)) => id)
+  hits.min().map(((_, id)) => id)
 }
+
+fn gap_between(point: Vec2, feet: Vec2) -> F32 { (feet - vec2(0, 0.4) - point).length() }
 
 // `minute` is the time of day, which may be between two of the world's ticks.
 pub fn Crowd.update(edit self, world: World, minute: F32) {
