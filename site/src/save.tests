@@ -26,6 +26,7 @@ pub fn are_alike(a: World, b: World) -> Bool {
     and a.sales == b.sales
     and a.markets == b.markets
     and a.register == b.register
+    and a.walks == b.walks
     and a.painted_weeks == b.painted_weeks
     and a.chronicle == b.chronicle
 }
@@ -115,6 +116,7 @@ test "a save that breaks a rule is refused" {
     (`"deals":[{"village":`, "2"),
     (`"deals":[{"village":`, `0,"peddler":11},{"village":0`),
     (`"past_weeks":[`, "-1"),
+    (`"days":[[[`, "11,0,[4]],[11"),
   ] {
     expect (before, Save.from_text(edited(text, before, value)) is none) == (before, true)
   }
@@ -160,7 +162,7 @@ fn play_and_draw(take world: World) {
 // The text that the program saved before it kept the books.
 pub fn as_saved_before_the_books(world: World) -> Text {
   var tree = json.Tree.read_json(text_of(world)) else panic("a save is JSON")
-  for field in ["register", "painted_weeks"] { _ = tree.remove_at(["world", field]) }
+  for field in ["register", "walks", "painted_weeks"] { _ = tree.remove_at(["world", field]) }
   for field in ["deserted", "wayside"] { _ = tree.remove_at(["world", "markets", field]) }
   for at in 0..world.markets.all.size {
     for field in ["beginning", "past_weeks"] {

@@ -42,6 +42,14 @@ pub fn neighbor(cell: Cell, side: Side) -> Cell? {
   }
 }
 
+pub fn side_toward(cell: Cell, next: Cell) -> Side {
+  for side in 0..6 {
+    if neighbor(cell, side) == next { return side }
+  }
+
+  panic("they aren't neighbors")
+}
+
 pub fn turned(side: Side, sixths: Int) -> Side { (side + sixths.floor_mod(6)) % 6 }
 
 // The link between two neighbors, which is the same in both directions.

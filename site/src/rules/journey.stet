@@ -75,6 +75,8 @@ pub fn Journey.whereabouts(self, minute: Int) -> Cell {
 // Where the day is spent, which is short of the route's end if the walker broke off.
 pub fn Journey.stopping_place(self) -> Cell { @route.cells[@last] }
 
+pub fn Journey.way_out(self) -> [Cell] { @route.cells[..@last + 1] }
+
 // All the walking that's planned, including any way back.
 pub fn Journey.planned_minutes(self) -> Int {
   if @turns_back is none { @route.minutes() } else { 2 * @route.minutes() }

@@ -11,6 +11,7 @@ import ./memory { Note, PersonId }
 import ./person { Errand, Person, Role }
 import ./plans
 import ./register { Register }
+import ./walks { Walks }
 import ./wayfinding { Reach }
 
 const farmers_per_village = 11
@@ -30,6 +31,7 @@ pub type World {
   pub readonly markets: Markets = Markets(),
   pub readonly register: Register = Register(),
   pub readonly chronicle: List<Entry> = [],
+  pub readonly walks: Walks = Walks(),
   pub readonly painted_weeks: List<Int> = [],
   pub readonly day: Size = 0,
   pub readonly minute: Int = calendar.dawn,
@@ -106,6 +108,7 @@ pub fn World.could_have_arisen(self) -> Bool {
     })
     and @chronicle.all(entry => entry.day < @day)
     and @markets.could_have_arisen(@day, @register.next_id, @next_id)
+    and @walks.could_have_arisen(@day)
     and @register.could_have_arisen(@day, @next_id)
     and @register.standing().map(listing => (listing.place, listing.farmers))
       == @villages.map(village => (village.place, @farmers_of(village.place)))
@@ -312,6 +315,7 @@ fn World.end_day(edit self) {
   @land.regrow()
   @write_chronicle()
   @register.close_day(@day)
+  @walks.close_day(@people)
   @sales.clear()
   (@day, @minute, @planners) = (@day + 1, calendar.dawn, 0)
 }
