@@ -10,7 +10,6 @@ import ./rules/world { World }
 import ./scene/crowd { Crowd }
 import ./scene/geometry { center }
 import ./rules/names
-import ./scene/round
 import ./scene/towns { Towns }
 import ./scene/viewport { Viewport }
 import ./session
@@ -488,6 +487,15 @@ test "the panel lists the largest market first, and the latest news first" {
     == world.chronicle.reversed().map(entry => "Week {entry.day / 7 + 1}")
 }
 
+// Whether the color is in one of the lanes on the right of a step.
+pub fn shows_step(tab: BrowserTab, from: Cell, to: Cell, hex: Int) -> Bool {
+  (middle, ahead) = (center(from).mix(center(to), 0.5), center(to) - center(from))
+  List.filled_by(4, k => F32(k) * 0.2 + 0.11).any(aside => {
+    (x, y) = pixel_of(tab, middle + vec2(-ahead.y, ahead.x).normalize_or_zero() * aside)
+    is_like(tab.color_at(css("canvas"), x, y), hex)
+  })
+}
+
 test "a peddler who is clicked on gets a pin, a portrait and a drawing of their round" {
   set_time_limit(240s)
   tab = open_page()
@@ -498,9 +506,8 @@ test "a peddler who is clicked on gets a pin, a portrait and a drawing of their 
   expect tab.is_visible("Carries 0 eggs and 24 cloth.")
   expect shows(tab, center(world.people[id].place()) - vec2(0, 1.45), 0xffd21f)
   skip_months(tab, edit world, 1)
-  sunday = round.arcs(world.people[id], world.day)[1]
-  chord = center(world.people[id].camps()[0]).mix(center(world.people[id].camps()[1]), 0.5)
-  expect shows(tab, chord.mix(sunday.bend, 0.5), 0xe0519f)
+  sunday = world.people[id].journey.way_out()
+  expect shows_step(tab, sunday[0], sunday[1], 0xe0519f)
   tab.click("Stop following")
   expect tab.count(css(".portrait")) == 0
 }

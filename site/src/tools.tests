@@ -1,5 +1,4 @@
 import test_tabs { BoundingBox, BrowserTab, css, open_blank_tab, open_tab, wait }
-import ./app
 import ./rules/land { Land }
 import ./rules/world { World }
 import ./save { Save }
@@ -82,7 +81,8 @@ test "no message covers any control, in a window of any shape, wherever it's scr
   tab.set_storage_full(true)
   use_keys(tab, "River", "enter")
   for (width, height) in [
-    (1280, 800), (1920, 1080), (1000, 700), (1000, 660), (844, 390), (780, 360), (390, 800), (320, 568),
+    (1280, 800), (1920, 1080), (1000, 700), (1000, 660), (844, 390), (780, 360), (390, 800),
+    (320, 568),
   ] {
     tab.resize(width, height)
     use_keys(tab, "Village", "enter enter enter")
@@ -90,7 +90,8 @@ test "no message covers any control, in a window of any shape, wherever it's scr
     for scroll in [-2000.0, 200.0, 200.0] {
       tab.scroll_by(css(".tools p"), 0.0, scroll)
       messages = tab.bounding_boxes(css(".toast"))
-      covered = controls_in_sight(tab).filter(control => messages.any(message => message.overlaps(control)))
+      covered =
+        controls_in_sight(tab).filter(control => messages.any(message => message.overlaps(control)))
       expect (width, height, covered) == (width, height, [])
       expect messages.size == 4
         and messages.all(box => box.x >= 0.0 and box.x + box.width <= F64(width))

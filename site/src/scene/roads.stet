@@ -13,7 +13,7 @@ const earth = srgb(0xf3e6c2)
 const pieces_per_strand = 5
 
 // Where a thread leaves a cell. `shift` moves it sideways into its own lane.
-data Exit { side: Side, at: Vec2, shift: Vec2, width: F32, opacity: F32 }
+pub data Exit { side: Side, at: Vec2, shift: Vec2, width: F32, opacity: F32 }
 
 // The part of a thread that crosses one cell, which curves toward `bend`.
 pub data Strand { from: Exit, bend: Vec2, to: Exit, color: Rgb }
@@ -22,6 +22,10 @@ pub data Strand { from: Exit, bend: Vec2, to: Exit, color: Rgb }
 pub fn Strand.curve(from: Vec2, bend: Vec2, to: Vec2, widths: (F32, F32), color: Rgb) -> Strand {
   start = Exit { side: 0, at: from, shift: Vec2.zero(), width: widths.0, opacity: 1 }
   Strand { from: start, bend, to: Exit { ..start, at: to, width: widths.1 }, color }
+}
+
+pub fn Strand.straight(from: Vec2, to: Vec2, widths: (F32, F32), color: Rgb) -> Strand {
+  Strand.curve(from, from.mix(to, 0.5), to, widths, color)
 }
 
 // With `only`, the other days' threads are left out.

@@ -87,15 +87,15 @@ pub fn Scene.draw(self, world: World, canvas: HTMLCanvasElement, camera: Camera2
     // Camps go last, so that no roof or tree hides their fires.
     @draw_sprites(edit pass, sprites.filter(item => item.kind != :tent), blur)
     @draw_sprites(edit pass, sprites.filter(item => item.kind == :tent), blur)
-    if world.find(@followed) is some(someone) { @single_out(edit pass, someone, world.day, blur) }
+    if world.find(@followed) is some(someone) { @single_out(edit pass, someone, world, blur) }
   })
 }
 
 // A veil of paper goes over the map, so that one person's round stands out from all the roads.
-fn Scene.single_out(self, edit pass: RenderPass, someone: Person, today: Size, blur: F32) {
+fn Scene.single_out(self, edit pass: RenderPass, someone: Person, world: World, blur: F32) {
   feet = @crowd.position_of(someone.id) else return
   pass.fill_with_alpha(:alpha, _ => palette.paper.with_alpha(0.22))
-  roads.draw(edit pass, gpu.Buffer.of(round.arcs(someone, today)), blur)
+  roads.draw(edit pass, gpu.Buffer.of(round.of(someone, world)), blur)
   @draw_sprites(edit pass, [Sprite { kind: :pin, at: feet - shading.vec2(0, 0.95) }], blur)
 }
 
