@@ -30,7 +30,7 @@ view Page() {
     <PlainMap/>
     <Toolbar/>
     <aside>
-      if session.plain.find(session.followed) is some(someone) {
+      if session.chosen is some(:person(id)) and session.plain.find(id) is some(someone) {
         <Portrait
           someone={someone}
           errand={session.plain.todays_errand(someone)}

@@ -85,7 +85,7 @@ fn viewing() -> Viewing {
     minute: session.minute(),
     dusk: if has_nights { daylight.dusk_at(session.minute()) } else { 0 },
     only_day: session.only_day,
-    followed: session.followed,
+    chosen: session.chosen,
     edits: session.edits,
   }
 }

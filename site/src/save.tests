@@ -151,7 +151,7 @@ fn play_and_draw(take world: World) {
   var scene = Scene()
   for _ in 0..3 {
     minute = F32(world.minute)
-    scene.update(world, Viewing { minute, dusk: 0, only_day: none, followed: none, edits: 0 }, 1)
+    scene.update(world, Viewing { minute, dusk: 0, only_day: none, chosen: none, edits: 0 }, 1)
     expect scene.crowd.sprites(world).size > 0
     for someone in world.people { _ = round.of(someone, world) }
     _ = world.add_peddler(0)

@@ -6,7 +6,6 @@ import ./rules/calendar { Weekday, tick_minutes }
 import ./rules/grid { Cell }
 import ./rules/land { Ground }
 import ./rules/landscapes { Landscape }
-import ./rules/memory { PersonId }
 import ./rules/world { World }
 import ./save { Save }
 import ./shelf
@@ -34,7 +33,6 @@ pub var only_day: Weekday? = none
 
 // One card or portrait is open at a time.
 pub var chosen: Subject? = none
-pub live followed: PersonId? = if @chosen is some(:person(id)) { id } else { none }
 
 // The world moves in whole ticks, and this is how far the picture has got into the next one.
 var spare_minutes = 0.0

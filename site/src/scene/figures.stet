@@ -8,6 +8,7 @@ const straw = srgb(0xe8c965)
 const wicker = srgb(0xa9743c)
 const shell = srgb(0xfffbf0)
 const long_coat = srgb(0x33304a)
+const gold = srgb(0xffd21f)
 const bolts = [srgb(0xc92f4a), srgb(0xf2b632), srgb(0x2a8fb8)]
 
 // `stride` is how far through the cycle of walking the legs are, as an angle.
@@ -78,6 +79,15 @@ pub fn cloth(edit pen: Brush, p: Vec2) {
 
 // A pin that floats over the head of the person who is being followed.
 pub fn pin(edit pen: Brush, p: Vec2) {
-  pen.inked(min(disc(p, vec2(0, 0.8), 0.34), taper(p, vec2(0, 0), 0.68, 0, 0.31)), srgb(0xffd21f))
+  pen.inked(min(disc(p, vec2(0, 0.8), 0.34), taper(p, vec2(0, 0), 0.68, 0, 0.31)), gold)
   pen.wash(disc(p, vec2(0, 0.82), 0.11), ink)
 }
+
+// A ring round the place whose card is open, with a knot where its lines meet.
+pub fn ring(edit pen: Brush, p: Vec2) {
+  pen.inked(abs(p.length() - 0.64) - 0.055, gold)
+  pen.inked(p.length() - 0.24, gold)
+}
+
+// The far end of one of those lines.
+pub fn knot(edit pen: Brush, p: Vec2) { pen.inked(p.length() - 0.36, gold) }

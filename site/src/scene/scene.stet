@@ -4,9 +4,9 @@ import gpu
 import graphics { Frame, RenderPass }
 import shading { Camera2d }
 import ../rules/calendar { Weekday }
-import ../rules/memory { PersonId }
 import ../rules/person { Person }
 import ../rules/world { World }
+import ../subject { Subject }
 import ./countryside
 import ./crowd { Crowd }
 import ./daylight
@@ -16,13 +16,14 @@ import ./palette
 import ./roads { Strand }
 import ./round
 import ./sprite { Sprite }
+import ./ties
 import ./towns { Towns }
 
 // Roads wear slowly, so they're only laid out again after this many seconds.
 const road_interval = 0.2
 
 // How the viewer is looking at the world. `minute` may be between two of the world's ticks.
-pub data Viewing { minute: F32, dusk: F32, only_day: Weekday?, followed: PersonId?, edits: Int }
+pub data Viewing { minute: F32, dusk: F32, only_day: Weekday?, chosen: Subject?, edits: Int }
 
 pub type Scene {
   pub readonly crowd: Crowd = Crowd(),
@@ -30,7 +31,7 @@ pub type Scene {
   blots: gpu.Buffer<Blot>,
   strands: gpu.Buffer<Strand>,
   roads_due: F64 = 0,
-  followed: PersonId? = none,
+  chosen: Subject? = none,
   dusk: F32 = 0,
   scenery: List<Sprite> = [],
   surveyed: (Size, Int)? = none,
@@ -44,7 +45,7 @@ pub fn Scene.new() -> Scene {
 // Catches up with the world, after this many of the viewer's seconds.
 pub fn Scene.update(edit self, world: World, viewing: Viewing, seconds: F32) {
   @crowd.update(world, viewing.minute)
-  @followed = viewing.followed
+  @chosen = viewing.chosen
   @dusk = shading.mix(@dusk, viewing.dusk, min(seconds * 8, 1))
   @seconds += F64(seconds)
   if @surveyed != (world.day, viewing.edits) {
@@ -87,7 +88,11 @@ pub fn Scene.draw(self, world: World, canvas: HTMLCanvasElement, camera: Camera2
     // Camps go last, so that no roof or tree hides their fires.
     @draw_sprites(edit pass, sprites.filter(item => item.kind != :tent), blur)
     @draw_sprites(edit pass, sprites.filter(item => item.kind == :tent), blur)
-    if world.find(@followed) is some(someone) { @single_out(edit pass, someone, world, blur) }
+    match @chosen {
+      some(:person(id)) => if world.find(id) is some(someone) { @single_out(edit pass, someone, world, blur) }
+      some(place) => @tie(edit pass, place, world, blur)
+      none => {}
+    }
   })
 }
 
@@ -97,6 +102,13 @@ fn Scene.single_out(self, edit pass: RenderPass, someone: Person, world: World, 
   pass.fill_with_alpha(:alpha, _ => palette.paper.with_alpha(0.22))
   roads.draw(edit pass, gpu.Buffer.of(round.of(someone, world)), blur)
   @draw_sprites(edit pass, [Sprite { kind: :pin, at: feet - shading.vec2(0, 0.95) }], blur)
+}
+
+fn Scene.tie(self, edit pass: RenderPass, subject: Subject, world: World, blur: F32) {
+  place = subject.place_in(world) else return
+  all = ties.of(subject, world)
+  roads.draw(edit pass, gpu.Buffer.of(ties.strands(place, all)), blur)
+  @draw_sprites(edit pass, ties.marks(place, all), blur)
 }
 
 // A sprite is tinted before it reaches the screen, which would cut down a window's bright light.
@@ -109,7 +121,7 @@ fn Scene.draw_sprites(self, edit pass: RenderPass, sprites: [Sprite], blur: F32)
     item => item.quad(),
     (pixel, item) => {
       color = item.color_at(pixel.position_2d(), blur, dusk)
-      if item.kind is :tent | :pin {
+      if item.kind is :tent | :pin | :ring | :knot {
         color
       } else {
         color * daylight.tint(pixel.position_2d(), dusk, seconds).opaque()

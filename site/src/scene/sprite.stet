@@ -12,6 +12,8 @@ type Layer = flat | crossing | upright | airborne
 pub table Kind      | layer: Layer {
   field             | :flat
   square            | :flat
+  ring              | :flat
+  knot              | :flat
   bridge            | :crossing
   boulder           | :crossing
   church            | :upright
@@ -67,6 +69,8 @@ pub fn Sprite.color_at(self, point: Vec2, blur: F32, dusk: F32) -> Rgba {
     :stall => figures.stall(edit pen, p, @color)
     :tent => figures.tent(edit pen, p, @phase)
     :pin => figures.pin(edit pen, p)
+    :ring => figures.ring(edit pen, p)
+    :knot => figures.knot(edit pen, p)
     :egg => figures.egg(edit pen, p)
     :cloth => figures.cloth(edit pen, p)
   }

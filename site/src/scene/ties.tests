@@ -1,0 +1,40 @@
+import shading
+import test_tabs
+import ../app
+import ../cards { open_market, open_name, village }
+import ../rules/accounts { market_named, village_at }
+import ../viewer { open_saved, week_13 }
+
+fn tie(column: Int, row: Int, sales: Int) -> Tie { Tie { place: grid.nearest(column, row), sales } }
+
+test "Harbury is tied to its four villages, even one that's gone, and they to their markets" {
+  set_time_limit(120s)
+  var world = week_13()
+  (harbury, coldwick) = (market_named(world, "Harbury"), market_named(world, "Coldwick"))
+  expect of(:village(village_at(world, 22, 2)), world)
+    == [Tie { place: harbury.place, sales: 47 }, Tie { place: coldwick.place, sales: 3 }]
+  expect of(:village(village_at(world, 8, 34)), world) == []
+  four = [tie(22, 2, 47), tie(15, 4, 44), tie(20, 9, 24), tie(13, 12, 22)]
+  expect of(Subject.of(harbury), world) == four
+  widths = strands(harbury.place, four)[4..].map(strand => strand.from.width)
+  expect widths[0] > widths[1] > widths[2] > widths[3] > 0
+  expect world.paint(grid.nearest(22, 2), :grass) and of(Subject.of(harbury), world) == four
+}
+
+test "the map rings the chosen place, and draws its lines" with test_tabs {
+  set_time_limit(480s)
+  world = week_13()
+  tab = open_saved(world)
+  (gold, ink) = (0xffd21f, 0x3b2d24)
+  square = center(market_named(world, "Harbury").place)
+  sites = [(22, 2), (15, 4), (20, 9), (13, 12)].map(((x, y)) => center(grid.nearest(x, y)))
+  app.unseen(tab, () => open_market(tab, "Harbury"))
+  expect app.shows(tab, square - shading.vec2(0, 1.02), gold)
+  for site in sites {
+    expect app.shows(tab, site, gold) and app.shows(tab, site.mix(square, 0.2), ink)
+  }
+
+  app.unseen(tab, () => open_name(tab, village(world, 22, 2)))
+  expect app.shows(tab, sites[0] - shading.vec2(0, 1.02), gold) and app.shows(tab, square, gold)
+  expect not app.shows(tab, sites[1], gold) and not app.shows(tab, sites[1].mix(square, 0.2), ink)
+}
