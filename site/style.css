@@ -31,6 +31,7 @@ h1 { margin: 0; font-size: 1.3rem; font-style: italic; }
 
 .week, .pace { display: flex; flex-wrap: wrap; align-items: center; gap: 3px; }
 .pace { gap: 8px; }
+.pace > [aria-pressed=true] { background: var(--ink); color: white; }
 .week time { min-width: 7.6em; font-variant-numeric: tabular-nums lining-nums; }
 .day { display: inline-block; min-width: 2.7em; padding: 1px 4px 0; border-bottom: 3px solid var(--day); border-radius: 4px 4px 1px 1px; background: color-mix(in srgb, var(--day) 20%, white); color: var(--ink); font-size: 0.8rem; line-height: 1.35; text-align: center; }
 .week .day { padding-block: 4px 2px; font-size: 0.9rem; }
@@ -70,7 +71,9 @@ aside li { display: flex; align-items: center; gap: 4px; margin: 0; padding: 3px
 aside small { display: block; color: var(--faded); }
 .portrait { flex: 0 0 auto; min-height: 21rem; background: #fffaee; }
 .portrait button { margin-top: 6px; }
-.place-card { flex: 0 0 68%; padding-top: 0; scroll-padding-top: 2.5rem; background: #fffaee; }
+.rounds { flex: none; padding-block: 6px 0; }
+.place-card ~ .markets { min-height: min(8rem, 25%); }
+.place-card { flex: 0 1 68%; padding-top: 0; scroll-padding-top: 2.5rem; background: #fffaee; }
 .place-card > header { position: sticky; top: 0; z-index: 3; display: flex; align-items: center; justify-content: space-between; padding-top: 6px; background: inherit; }
 .place-card h3 { margin: 10px 0 2px; font-size: 0.95rem; }
 .place-card table { margin-bottom: 4px; }

@@ -7,6 +7,7 @@ import ./clock { PaceButtons, WeekStrip }
 import ./gazette { Chronicle, MarketList, Unserved }
 import ./map { PlainMap }
 import ./portrait { Portrait }
+import ./rounds { RoundsCaption }
 import ./session
 import ./tools { Toolbar }
 
@@ -30,6 +31,7 @@ view Page() {
     <PlainMap/>
     <Toolbar/>
     <aside>
+      if session.shows_rounds { <RoundsCaption/> }
       if session.chosen is some(:person(id)) and session.plain.find(id) is some(someone) {
         <Portrait
           someone={someone}

@@ -19,7 +19,11 @@ view Columns(weeks: List<Week>) {
 
   <ol class="chart" class.roomy={weeks.size <= roomy} aria-hidden="true">
     for week in weeks key week.number {
-      <li class.painted={week.is_painted} class.highest={@highest == week} data-tip={describe(week)}>
+      <li
+        class.painted={week.is_painted}
+        class.highest={@highest == week}
+        data-tip={describe(week)}
+      >
         <span class="column" style.height="{100 * week.sales / max(@highest?.sales else 0, 1)}%">
           <b>"{week.sales}"</b>
         </span>
@@ -37,7 +41,11 @@ view Figures(weeks: List<Week>) {
   ]
   live sheet = data_table.table(
     weeks.map(week => {
-      Figure { week: week.number, sales: week.sales, painted: if week.is_painted { "yes" } else { "" } }
+      Figure {
+        week: week.number,
+        sales: week.sales,
+        painted: if week.is_painted { "yes" } else { "" },
+      }
     }),
     figure => "{figure.week}",
     @columns,

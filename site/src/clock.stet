@@ -1,6 +1,7 @@
 // The calendar along the top of the page, and the buttons that set its pace.
 import icons { Icon }
 import ./pace { Pace }
+import ./rounds { RoundsButton }
 import ./rules/calendar { Weekday }
 import ./scene/palette
 import ./session
@@ -36,6 +37,7 @@ pub view DayChip(day: Weekday) {
 
 pub view PaceButtons() {
   <div class="pace">
+    <RoundsButton/>
     <div class="segmented" role="group" aria-label="Pace">
       for pace in Pace.all {
         <button

@@ -44,7 +44,11 @@ fn anchor_of(market: Market, lens: Viewport) -> (F64, F64) {
 }
 
 // A smaller market gives way to a larger one, and a label waits until it has been measured.
-fn boxes_with_room(markets: Markets, lens: Viewport, measurements: Measurements) -> Map<Text, Rect> {
+fn boxes_with_room(
+  markets: Markets,
+  lens: Viewport,
+  measurements: Measurements,
+) -> Map<Text, Rect> {
   var names = List<Text>(), boxes = List<Rect>()
   for market in markets.named() {
     (width, height) = measurements.sizes.get(market.name) else continue

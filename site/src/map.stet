@@ -74,7 +74,12 @@ task play {
 
 fn look_at(point: Vec2, picture: Scene) {
   labeled = labels.market_at(point, session.plain.markets, @lens).map(market => Subject.of(market))
-  subject = if labeled is none { looking.subject_at(point, picture.crowd, session.plain) } else { labeled }
+  subject = if labeled is none {
+    looking.subject_at(point, picture.crowd, session.plain)
+  } else {
+    labeled
+  }
+
   choosing.open_from_map(subject)
 }
 
@@ -86,6 +91,7 @@ fn viewing() -> Viewing {
     dusk: if has_nights { daylight.dusk_at(session.minute()) } else { 0 },
     only_day: session.only_day,
     chosen: session.chosen,
+    shows_rounds: session.shows_rounds,
     edits: session.edits,
   }
 }

@@ -28,8 +28,9 @@ var found = shelf.take_down()
 pub var plain = if @found is :kept(kept) { kept.world } else { Landscape.valley.create(first_seed) }
 pub var pace = if @found is :kept(kept) { kept.pace } else { Pace.brisk }
 
-// The one weekday whose roads are shown, if the viewer has picked one.
+// The one weekday whose roads and walks are shown, if the viewer has picked one.
 pub var only_day: Weekday? = none
+pub var shows_rounds = false
 
 // One card or portrait is open at a time.
 pub var chosen: Subject? = none
@@ -160,6 +161,8 @@ fn close_card_if_gone() {
 pub fn toggle_day(day: Weekday) {
   @only_day = if @only_day == day { none } else { day }
 }
+
+pub fn toggle_rounds() { @shows_rounds = not @shows_rounds }
 
 // The days go by one at a time, so that the page stays live and the roads can be seen to grow.
 pub action skip_month() {

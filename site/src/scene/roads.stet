@@ -116,7 +116,7 @@ fn onward(from: Exit, exits: [Exit]) -> Exit? {
 }
 
 // Each strand is a strip of triangles. One that's thinner than a pixel is drawn fainter instead.
-pub fn draw(edit pass: RenderPass, all: gpu.Buffer<Strand>, blur: F32) {
+pub fn draw(edit pass: RenderPass, all: gpu.Buffer<Strand>, blur: F32, strength: F32 = 1) {
   camera = pass.camera
   pass.draw(
     :triangle_strip,
@@ -135,7 +135,7 @@ pub fn draw(edit pass: RenderPass, all: gpu.Buffer<Strand>, blur: F32) {
     (_, blended, index) => {
       (aside, width, opacity) = (blended.x, blended.y, blended.z)
       cover = saturate((max(width, blur) / 2 - abs(aside)) / blur + 0.5) * min(width / blur, 1)
-      all.items()[index].color.with_alpha(cover * opacity)
+      all.items()[index].color.with_alpha(cover * opacity * strength)
     },
   )
 }

@@ -5,19 +5,28 @@ import ../rules/grid { Cell }
 import ../rules/person { Person }
 import ../rules/walks { Selection, Walk }
 import ../rules/world { World }
+import ../subject { Subject }
 import ./geometry { center }
 import ./palette
 import ./roads { Strand }
 
 // Lanes are this wide, unless that would make one side of a road wider than `widest_side`.
-const lane_width: F32 = 0.22
+const lane_width: F32 = 0.2
 const widest_side: F32 = 0.75
 const outline: F32 = 0.08
-const steps_between_arrows = 3
+const steps_between_arrows = 4
 
-pub fn of(someone: Person, world: World) -> List<Strand> {
+// The walks that "Rounds" draws. A market's card leaves the whole rounds of those who sold there.
+pub fn selection(world: World, chosen: Subject?, only_day: Weekday?) -> Selection {
+  market = chosen?.market_in(world) else return Selection { day: only_day }
+  sellers = market.week.flat_map(gathering => gathering.deals.map(deal => deal.peddler))
+  Selection { peddlers: Set.of(sellers), day: only_day }
+}
+
+// With `only`, a peddler's other days are left out.
+pub fn of(someone: Person, world: World, only: Weekday? = none) -> List<Strand> {
   if someone.role == :farmer { return arcs(someone, world.day) }
-  threads(world.walks.select(Selection { peddlers: Set.of([someone.id]) }, world.day))
+  threads(world.walks.select(Selection { peddlers: Set.of([someone.id]), day: only }, world.day))
 }
 
 fn arcs(someone: Person, today: Size) -> List<Strand> {
@@ -66,7 +75,8 @@ fn Traffic.lane(self, from: Cell, to: Cell, day: Weekday) -> Lane {
   Lane { at: center(from).mix(center(to), 0.5) + shift, shift, ahead, width }
 }
 
-// Each weekday has its own lane, with arrows along it. Outlines go first, so none hides a color.
+// Each weekday has its own lane, with arrows along it. The lanes' outlines go first, so that none
+// hides a color.
 pub fn threads(all: [Walk]) -> List<Strand> {
   traffic = Traffic.of(all)
 
@@ -74,10 +84,14 @@ pub fn threads(all: [Walk]) -> List<Strand> {
   var turns = Set<(Cell, Cell, Cell, Weekday)>(), arrows = Set<(Cell, Cell, Weekday)>()
   for Walk { day, cells, .. } in all {
     last = cells.size - 1
+    var next_arrow = Int(day) % min(steps_between_arrows, last)
     for at, cell in cells {
-      turns.add((cells[max(at - 1, 0)], cell, cells[min(at + 1, last)], day))
-      has_arrow = (at + Int(day)) % min(steps_between_arrows, last) == 0
-      if at < last and has_arrow { arrows.add((cell, cells[at + 1], day)) }
+      after = cells[min(at + 1, last)]
+      turns.add((cells[max(at - 1, 0)], cell, after, day))
+      if at < last and (at == next_arrow or arrows.has((cell, after, day))) {
+        arrows.add((cell, after, day))
+        next_arrow = at + steps_between_arrows
+      }
     }
   }
 
@@ -97,8 +111,7 @@ pub fn threads(all: [Walk]) -> List<Strand> {
 
   for (from, to, day) in arrows {
     lane = traffic.lane(from, to, day)
-    outlines.push(arrow(lane, outline, palette.ink))
-    colors.push(arrow(lane, 0, palette.day_color(day)))
+    colors.extend([arrow(lane, outline, palette.ink), arrow(lane, 0, palette.day_color(day))])
   }
 
   outlines + colors
@@ -120,9 +133,9 @@ fn Traffic.ends_in(self, cell: Cell, before: Cell, after: Cell, day: Weekday) ->
   (entry, @lane(cell, after, day))
 }
 
-// It's as wide as three lanes, and `margin` larger all round.
+// It's wider than its lane, and `margin` larger all round.
 fn arrow(lane: Lane, margin: F32, color: Rgb) -> Strand {
   tail = lane.at - lane.ahead * (0.2 + margin * 0.7)
   tip = lane.at + lane.ahead * (0.4 + margin * 1.5)
-  Strand.straight(tail, tip, (lane.width * 2.7 + margin * 2.5, 0), color)
+  Strand.straight(tail, tip, (lane.width * 2.2 + margin * 2.5, 0), color)
 }

@@ -22,8 +22,21 @@ import ./towns { Towns }
 // Roads wear slowly, so they're only laid out again after this many seconds.
 const road_interval = 0.2
 
+// The roads keep this much of their color under the rounds.
+const dimmed: F32 = 0.15
+
 // How the viewer is looking at the world. `minute` may be between two of the world's ticks.
-pub data Viewing { minute: F32, dusk: F32, only_day: Weekday?, chosen: Subject?, edits: Int }
+pub data Viewing {
+  minute: F32,
+  dusk: F32,
+  only_day: Weekday?,
+  chosen: Subject?,
+  shows_rounds: Bool = false,
+  edits: Int,
+}
+
+// All that the rounds depend on, since they're only laid out again when that changes.
+data Tracing { day: Size, chosen: Subject?, only_day: Weekday? }
 
 pub type Scene {
   pub readonly crowd: Crowd = Crowd(),
@@ -31,6 +44,8 @@ pub type Scene {
   blots: gpu.Buffer<Blot>,
   strands: gpu.Buffer<Strand>,
   roads_due: F64 = 0,
+  rounds: gpu.Buffer<Strand>,
+  traced: Tracing? = none,
   chosen: Subject? = none,
   dusk: F32 = 0,
   scenery: List<Sprite> = [],
@@ -39,7 +54,11 @@ pub type Scene {
 }
 
 pub fn Scene.new() -> Scene {
-  Scene { blots: gpu.Buffer.of(List<Blot>()), strands: gpu.Buffer.of(List<Strand>()) }
+  Scene {
+    blots: gpu.Buffer.of(List<Blot>()),
+    strands: gpu.Buffer.of(List<Strand>()),
+    rounds: gpu.Buffer.of(List<Strand>()),
+  }
 }
 
 // Catches up with the world, after this many of the viewer's seconds.
@@ -57,6 +76,16 @@ pub fn Scene.update(edit self, world: World, viewing: Viewing, seconds: F32) {
     @strands = gpu.Buffer.of(roads.strands(world.land, viewing.only_day))
     @roads_due = @seconds + road_interval
   }
+
+  @trace_rounds(world, viewing)
+}
+
+fn Scene.trace_rounds(edit self, world: World, viewing: Viewing) {
+  Viewing { chosen, only_day, shows_rounds, .. } = viewing
+  wanted = if shows_rounds { some(Tracing { day: world.day, chosen, only_day }) } else { none }
+  if replace(edit @traced, wanted) == wanted or not shows_rounds { return }
+  walks = world.walks.select(round.selection(world, chosen, only_day), world.day)
+  @rounds = gpu.Buffer.of(round.threads(walks))
 }
 
 // The land and the buildings only change overnight, or when they're painted.
@@ -79,7 +108,7 @@ pub fn Scene.draw(self, world: World, canvas: HTMLCanvasElement, camera: Camera2
       ground.color_at(at, pixel.sample(blended, at / geometry.sheet), seconds, blur)
     })
 
-    roads.draw(edit pass, @strands, blur)
+    roads.draw(edit pass, @strands, blur, strength: if @traced is none { 1 } else { dimmed })
     pass.fill_with_alpha(
       :multiply,
       pixel => daylight.tint(pixel.position_2d(), @dusk, seconds).opaque(),
@@ -88,8 +117,11 @@ pub fn Scene.draw(self, world: World, canvas: HTMLCanvasElement, camera: Camera2
     // Camps go last, so that no roof or tree hides their fires.
     @draw_sprites(edit pass, sprites.filter(item => item.kind != :tent), blur)
     @draw_sprites(edit pass, sprites.filter(item => item.kind == :tent), blur)
+    if @traced is not none { roads.draw(edit pass, @rounds, blur) }
     match @chosen {
-      some(:person(id)) => if world.find(id) is some(someone) { @single_out(edit pass, someone, world, blur) }
+      some(:person(id)) => if world.find(id) is some(someone) {
+        @single_out(edit pass, someone, world, blur)
+      }
       some(place) => @tie(edit pass, place, world, blur)
       none => {}
     }
@@ -100,7 +132,7 @@ pub fn Scene.draw(self, world: World, canvas: HTMLCanvasElement, camera: Camera2
 fn Scene.single_out(self, edit pass: RenderPass, someone: Person, world: World, blur: F32) {
   feet = @crowd.position_of(someone.id) else return
   pass.fill_with_alpha(:alpha, _ => palette.paper.with_alpha(0.22))
-  roads.draw(edit pass, gpu.Buffer.of(round.of(someone, world)), blur)
+  roads.draw(edit pass, gpu.Buffer.of(round.of(someone, world, only: @traced?.only_day)), blur)
   @draw_sprites(edit pass, [Sprite { kind: :pin, at: feet - shading.vec2(0, 0.95) }], blur)
 }
 
