@@ -150,26 +150,115 @@ pub fn Markets.find_near(self, place: Cell, radius: Int) -> Int? {
 
 // Today's sales take the place of those of a week ago.
 pub fn Markets.close_day(edit self, day: Size, sales: [Receipt], land: Land) -> List<Event> {
-  today = calendar.weekday_of(day)
-  var pitches = Map<Cell, Int>(), events = List<Event>()
+  // Each of today's sales is counted once, and none of another day's is lost or counted again.
+  claim every weekday: Weekday {
+    every deal: Deal {
+      @times_counted(weekday, deal)
+        == if weekday == calendar.weekday_of(day) {
+          sales.count(sale => sale.deal == deal)
+        } else {
+          (old self).times_counted(weekday, deal)
+        }
+    }
+  }
+
+  @note_gatherings(day, sales, land)
+  (takings, strays) = @share_out(sales)
+  events = record_takings(edit @all, day, takings)
+  @wayside[Int(calendar.weekday_of(day))] = strays
+  forget_takings(edit @deserted, calendar.weekday_of(day))
+  @set_aside_deserted()
+  events
+}
+
+fn Markets.note_gatherings(edit self, day: Size, sales: [Receipt], land: Land) {
+  claim @counts_the_same_as(old self)
+
+  var pitches = Map<Cell, Int>()
   for sale in sales { pitches.get_or_insert(sale.place, 0) += 1 }
   for place in pitches.keys().sorted_by(place => (-pitches[place], place)) {
     if pitches[place] >= gathering_sales { @note_gathering(day, place, pitches, land) }
   }
+}
 
-  (takings, strays) = @share_out(sales)
-  for at, deals in takings { events.append(@all[at].record(day, deals)) }
-  @wayside[Int(today)] = strays
-  for edit market in @deserted { market.week[Int(today)] = Gathering {} }
+fn record_takings(edit markets: [Market], day: Size, takings: [List<Deal>]) -> List<Event> {
+  proved require takings.size == markets.size
+  claim every weekday: Weekday {
+    every deal: Deal {
+      times_counted_at(markets, weekday, deal)
+        == if weekday == calendar.weekday_of(day) {
+          takings.sum(deals => deals.count(it => it == deal))
+        } else {
+          times_counted_at(old markets, weekday, deal)
+        }
+    }
+  }
 
-  @deserted.append(@all.filter(market => market.is_deserted()))
-  @all.retain(market => not market.is_deserted())
-  @deserted.retain(market => market.week.any(gathering => not gathering.deals.is_empty()))
+  var events = List<Event>()
+  for at, deals in takings {
+    invariant markets.size == takings.size and every weekday: Weekday {
+      every deal: Deal {
+        if weekday == calendar.weekday_of(day) {
+          times_counted_at(markets[..at], weekday, deal)
+            == takings[..at].sum(earlier => earlier.count(it => it == deal))
+        } else {
+          times_counted_at(markets, weekday, deal) == times_counted_at(old markets, weekday, deal)
+        }
+      }
+    }
+
+    events.append(markets[at].record(day, deals))
+  }
+
   events
 }
 
+fn forget_takings(edit markets: [Market], today: Weekday) {
+  claim every weekday: Weekday {
+    every deal: Deal {
+      times_counted_at(markets, weekday, deal)
+        == if weekday == today { 0 } else { times_counted_at(old markets, weekday, deal) }
+    }
+  }
+
+  for edit market in markets { market.week[Int(today)] = Gathering {} }
+}
+
+// A deserted market is kept until the last of its sales is over a week old.
+fn Markets.set_aside_deserted(edit self) {
+  claim @counts_the_same_as(old self)
+
+  @deserted.append(@all.filter(market => market.is_deserted()))
+  @all.retain(market => not market.is_deserted())
+  prove every day: Weekday {
+    every deal: Deal {
+      @times_counted(day, deal) == (old self).times_counted(day, deal)
+    }
+  } by {
+    splitting_loses_none(old @all, day, deal)
+  }
+
+  spec before = @deserted
+  @deserted.retain(market => market.has_deals())
+  prove every day: Weekday {
+    every deal: Deal {
+      times_counted_at(@deserted, day, deal) == times_counted_at(before, day, deal)
+    }
+  } by {
+    splitting_loses_none(before, day, deal)
+  }
+}
+
+fn Market.has_deals(self) -> Bool { @week.any(gathering => not gathering.deals.is_empty()) }
+
 // Returns the deals that each market counts, and those that none does.
 fn Markets.share_out(self, sales: [Receipt]) -> (List<List<Deal>>, List<Deal>) {
+  claim result.0.size == @all.size
+  claim every deal: Deal {
+    result.0.sum(deals => deals.count(it => it == deal)) + result.1.count(it => it == deal)
+      == sales.count(sale => sale.deal == deal)
+  }
+
   var takings = List.filled(@all.size, List<Deal>()), strays = List<Deal>()
   for sale in sales {
     match @find_near(sale.place, outskirts) {
@@ -184,6 +273,8 @@ fn Markets.share_out(self, sales: [Receipt]) -> (List<List<Deal>>, List<Deal>) {
 // A market begins at a gathering, and moves to a busier pitch that does most of its trade. The
 // busiest gatherings are noted first, so no market moves twice in a day.
 fn Markets.note_gathering(edit self, day: Size, place: Cell, pitches: Map<Cell, Int>, land: Land) {
+  claim @counts_the_same_as(old self)
+
   if @find_near(place, outskirts) is some(at) {
     is_busier = pitches[place] > (pitches.get(@all[at].place) else 0)
     if is_busier and 3 * pitches[place] > 2 * @all[at].weekly_sales() { @all[at].place = place }
@@ -194,6 +285,11 @@ fn Markets.note_gathering(edit self, day: Size, place: Cell, pitches: Map<Cell, 
 }
 
 fn Market.record(edit self, day: Size, deals: [Deal]) -> List<Event> {
+  claim every at in 0..7 {
+    @week[at].deals
+      == if at == Int(calendar.weekday_of(day)) { deals } else { (old @week)[at].deals }
+  }
+
   today = calendar.weekday_of(day)
   var events = List<Event>()
   was_regular = @week[Int(today)].is_regular
@@ -244,4 +340,32 @@ fn Market.build_or_decay(edit self, today: Weekday) {
 
 fn Market.is_deserted(self) -> Bool {
   @houses == 0 and @week.all(gathering => gathering.standing == 0)
+}
+
+// ## What the claims mean
+
+pub spec fn Markets.times_counted(self, day: Weekday, deal: Deal) -> Int {
+  times_counted_at(@all, day, deal)
+    + times_counted_at(@deserted, day, deal)
+    + @wayside[Int(day)].count(it => it == deal)
+}
+
+spec fn times_counted_at(markets: [Market], day: Weekday, deal: Deal) -> Int {
+  markets.sum(market => market.week[Int(day)].deals.count(it => it == deal))
+}
+
+spec fn Markets.counts_the_same_as(self, before: Markets) -> Bool {
+  every day: Weekday {
+    every deal: Deal { @times_counted(day, deal) == before.times_counted(day, deal) }
+  }
+}
+
+proof fn splitting_loses_none(markets: [Market], day: Weekday, deal: Deal) {
+  claim times_counted_at(markets, day, deal)
+    == times_counted_at(markets.filter(market => market.is_deserted()), day, deal)
+      + times_counted_at(markets.filter(market => not market.is_deserted()), day, deal)
+  claim times_counted_at(markets, day, deal)
+    == times_counted_at(markets.filter(market => market.has_deals()), day, deal)
+
+  if markets.size > 0 { splitting_loses_none(markets[..markets.size - 1], day, deal) }
 }
