@@ -69,6 +69,10 @@ pub type World {
   claim every later in 0..@villages.size {
     every earlier in 0..later { @villages[earlier].place != @villages[later].place }
   }
+  // Painting leaves the books alone, so a village that's gone stays in the figures.
+  claim every pub method except [tick, pass_days] {
+    identical(@markets, old @markets) and identical(@walks, old @walks)
+  }
   // Only time changes a person. The viewer can add people, who know nothing, or take them away.
   claim every pub method except [tick, pass_days] {
     @day == old @day and @minute == old @minute and every someone in @people {
@@ -222,6 +226,13 @@ pub fn World.tick(edit self) {
     (old @sales).is_prefix_of(@sales) and have_traded(@sales_since(old self), old @people, @people)
   }
 
+  // The night enters each of the day's sales in the books, once, in place of those of a week ago.
+  claim if is_night {
+    @has_entered_the_sales_of(old self)
+  } else {
+    identical(@markets, old @markets)
+  }
+
   // Plans are only made at dawn, and nobody moves except by a step of theirs.
   claim every at, was in old @people {
     if old @minute == calendar.dawn {
@@ -309,6 +320,7 @@ fn World.end_day(edit self) {
   claim have_done_chores_once(old @people, @people)
     and meetings.have_stood_still(old @people, @people)
   claim have_only_seen_or_heard(old @people, @people, old @weekday(), old @minute)
+  claim @has_entered_the_sales_of(old self)
 
   turn_in(edit @people, @weekday())
   meetings.talk_by_the_fire(edit @people, @minute, edit @rng)
@@ -332,6 +344,8 @@ fn turn_in(edit people: [Person], today: Weekday) {
 }
 
 fn World.write_chronicle(edit self) {
+  claim @has_entered_the_sales_of(old self)
+
   receipts = @sales.map(((_, sale)) => receipt_for(sale, @register))
   var events = @markets.close_day(@day, receipts, @land)
   for place in @land.build_bridges() { events.push(:bridged(place)) }
@@ -349,6 +363,21 @@ fn receipt_for(sale: Sale, register: Register) -> Receipt {
 
 spec fn World.has_village_at(self, place: Cell) -> Bool {
   any village in @villages { village.place == place }
+}
+
+spec fn World.has_entered_the_sales_of(self, evening: World) -> Bool {
+  every day: Weekday {
+    every deal: Deal {
+      @markets.times_counted(day, deal)
+        == if day == evening.weekday() {
+          evening.sales.count(((_, sale)) => {
+            deal.peddler == sale.seller and deal.village == evening.register.home_of(sale.buyer)
+          })
+        } else {
+          evening.markets.times_counted(day, deal)
+        }
+    }
+  }
 }
 
 spec fn World.sales_since(self, earlier: World) -> [Sale] {
