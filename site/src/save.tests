@@ -1,11 +1,14 @@
 import json
 import random
+import ./rules/accounts
 import ./rules/calendar
 import ./rules/grid
 import ./rules/land { Ground, Land }
 import ./rules/landscapes { Landscape, digest_of }
 import ./rules/onlooker { Onlooker }
 import ./scene/round
+import ./scene/ties
+import ./subject { Subject }
 import ./viewer { week_13 }
 import ./scene/scene { Scene, Viewing }
 
@@ -151,11 +154,34 @@ fn play_and_draw(take world: World) {
   var scene = Scene()
   for _ in 0..3 {
     minute = F32(world.minute)
-    scene.update(world, Viewing { minute, dusk: 0, only_day: none, chosen: none, edits: 0 }, 1)
+    viewing = Viewing {
+      minute,
+      dusk: 0,
+      only_day: none,
+      chosen: none,
+      shows_rounds: true,
+      edits: 0,
+    }
+
+    scene.update(world, viewing, 1)
+    read_the_books(world)
     expect scene.crowd.sprites(world).size > 0
     for someone in world.people { _ = round.of(someone, world) }
     _ = world.add_peddler(0)
     world.pass_days(1)
+  }
+}
+
+fn read_the_books(world: World) {
+  _ = accounts.unserved(world)
+  for market in world.markets.all {
+    _ = ties.of(Subject.of(market), world)
+    expect accounts.finished_weeks(market, world).all(week => week.number >= 1)
+  }
+
+  for village in world.register.all {
+    _ = ties.of(:village(village.id), world)
+    expect accounts.unrecorded_days(village, world.day).size <= 7
   }
 }
 
@@ -189,4 +215,39 @@ test "week 13, as it was saved before the books, opens with a name for each vill
   expect opened.register.all.map(listing => (listing.id, listing.place, listing.farmers))
     == world.register.all.map(listing => (listing.id, listing.place, listing.farmers))
   expect brought_back(opened).register == opened.register
+}
+
+fn without_its_books(world: World) -> World {
+  (Save.from_text(as_saved_before_the_books(world)) else panic("it was refused")).world
+}
+
+test "nobody reads the books, so a plain goes on the same however often they're lost" {
+  set_time_limit(120s)
+  var world = Landscape.valley.create(4), forgetful = Landscape.valley.create(4)
+  while world.day < 35 {
+    for _ in 0..331 {
+      world.tick()
+      forgetful.tick()
+    }
+
+    forgetful = without_its_books(forgetful)
+    expect forgetful.people == world.people and forgetful.land == world.land
+    expect forgetful.sales == world.sales and forgetful.chronicle == world.chronicle
+  }
+}
+
+test "an older save's sales to a village that had already gone are given to no other" {
+  var world = small_plain()
+  while world.minute < 18 * calendar.hour { world.tick() }
+  sold = world.sales.size
+  for site in world.villages.map(village => village.place) {
+    expect world.paint(site, :grass) and world.found_village(site)
+  }
+
+  world = without_its_books(world)
+  world.pass_days(1)
+  today = Int(calendar.weekday_of(world.day - 1))
+  deals = world.markets.all.flat_map(it => it.week[today].deals) + world.markets.wayside[today]
+  expect sold > 0 and deals.map(deal => deal.village) == List.filled(sold, none)
+  expect are_alike(brought_back(world), world)
 }
