@@ -119,6 +119,7 @@ test "a save that breaks a rule is refused" {
     (`"deals":[{"village":`, "2"),
     (`"deals":[{"village":`, `0,"peddler":11},{"village":0`),
     (`"past_weeks":[`, "-1"),
+    (`"peddlers":[`, "11,11"),
     (`"days":[[[`, "11,0,[4]],[11"),
   ] {
     expect (before, Save.from_text(edited(text, before, value)) is none) == (before, true)

@@ -94,6 +94,8 @@ pub fn Markets.could_have_arisen(self, days: Size, villages: Size, arrivals: Siz
 fn Market.could_have_arisen(self, days: Size, villages: Size, arrivals: Size) -> Bool {
   has_begun = if @beginning is some(first) {
     first.day < days
+      and Set.of(first.peddlers).size == first.peddlers.size
+      and Set.of(first.villages).size == first.villages.size
       and first.peddlers.all(peddler => peddler < arrivals)
       and first.villages.all(village => village is none or (village else 0) < villages)
   } else {
