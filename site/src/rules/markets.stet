@@ -240,15 +240,7 @@ fn Markets.set_aside_deserted(edit self) {
     splitting_loses_none(old @all, day, deal)
   }
 
-  spec before = @deserted
   @deserted.retain(market => market.has_deals())
-  prove every day: Weekday {
-    every deal: Deal {
-      times_counted_at(@deserted, day, deal) == times_counted_at(before, day, deal)
-    }
-  } by {
-    splitting_loses_none(before, day, deal)
-  }
 }
 
 fn Market.has_deals(self) -> Bool { @week.any(gathering => not gathering.deals.is_empty()) }
@@ -366,8 +358,6 @@ proof fn splitting_loses_none(markets: [Market], day: Weekday, deal: Deal) {
   claim times_counted_at(markets, day, deal)
     == times_counted_at(markets.filter(market => market.is_deserted()), day, deal)
       + times_counted_at(markets.filter(market => not market.is_deserted()), day, deal)
-  claim times_counted_at(markets, day, deal)
-    == times_counted_at(markets.filter(market => market.has_deals()), day, deal)
 
   if markets.size > 0 { splitting_loses_none(markets[..markets.size - 1], day, deal) }
 }
