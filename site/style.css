@@ -73,7 +73,7 @@ aside small { display: block; color: var(--faded); }
 .portrait button { margin-top: 6px; }
 .rounds { flex: none; padding-block: 6px 0; }
 .place-card ~ .markets { min-height: min(8rem, 25%); }
-.place-card { flex: 0 1 68%; padding-top: 0; scroll-padding-top: 2.5rem; background: #fffaee; }
+.place-card { flex: 0 1 auto; min-height: min(21rem, 50%); max-height: 68%; padding-top: 0; scroll-padding-top: 2.5rem; background: #fffaee; }
 .place-card > header { position: sticky; top: 0; z-index: 3; display: flex; align-items: center; justify-content: space-between; padding-top: 6px; background: inherit; }
 .place-card h3 { margin: 10px 0 2px; font-size: 0.95rem; }
 .place-card table { margin-bottom: 4px; }
@@ -117,10 +117,10 @@ aside small { display: block; color: var(--faded); }
 .toast button { pointer-events: auto; }
 
 /* The chronicle has no controls, so they go there instead when it's tall enough. */
-@media (min-width: 801px) and (min-height: 700px) {
+@media (min-width: 801px) and (min-height: 651px) {
   .chronicle { anchor-name: --chronicle; }
   main:not(:has(#chosen)) .toasts { position-anchor: --chronicle; --toasts-inset: anchor(top, 60%) 8px 8px auto; width: calc(19rem - 16px); justify-content: end; align-content: end; }
-  main:not(:has(#chosen)) .toast { pointer-events: auto; }
+  main:not(:has(#chosen)) .toast { padding-block: 4px; pointer-events: auto; }
 }
 
 @media (max-width: 800px) {
@@ -129,7 +129,7 @@ aside small { display: block; color: var(--faded); }
   .tools .segmented button { flex-direction: column; gap: 0; height: auto; min-width: 0; padding: 4px 7px; font-size: 0.75rem; }
   aside { width: auto; border-left: 0; }
   aside section { flex: none; max-height: 22rem; }
-  aside .place-card { flex: none; max-height: none; }
+  aside .place-card { flex: none; min-height: 0; max-height: none; }
   aside .unserved { max-height: 22rem; }
   .place-card td { padding-block: 5px; }
 }
