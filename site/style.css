@@ -101,7 +101,7 @@ aside small { display: block; color: var(--faded); }
 .markets { flex: 3; }
 .advice { font-weight: bold; }
 .markets li { padding: 0; }
-.markets li button { display: flex; flex: 1; flex-wrap: wrap; align-items: center; gap: 0 4px; margin-inline: -6px; padding: 3px 6px; border-radius: var(--radius); line-height: 1.2; text-align: start; }
+.markets li button { display: flex; flex: 1; flex-wrap: wrap; align-items: center; justify-content: start; gap: 0 4px; margin-inline: -6px; padding: 3px 6px; border-radius: var(--radius); line-height: 1.2; text-align: start; }
 .markets li button:is(:hover, [aria-current=true]) { background: var(--paper); }
 .markets li b { flex: 1; }
 .markets li small { flex-basis: 100%; }
