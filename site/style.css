@@ -73,18 +73,18 @@ aside small { display: block; color: var(--faded); }
 .portrait button { margin-top: 6px; }
 .rounds { flex: none; padding-block: 6px 0; }
 .place-card ~ .markets { min-height: min(8rem, 25%); }
-.place-card { flex: 0 1 auto; min-height: min(21rem, 50%); max-height: 68%; padding-top: 0; scroll-padding-top: 2.5rem; background: #fffaee; }
+.place-card { flex: 0 1 auto; min-height: min(21rem, 50%); max-height: 72%; padding-top: 0; scroll-padding-top: 2.5rem; background: #fffaee; }
 .place-card > header { position: sticky; top: 0; z-index: 3; display: flex; align-items: center; justify-content: space-between; padding-top: 6px; background: inherit; }
-.place-card h3 { margin: 10px 0 2px; font-size: 0.95rem; }
+.place-card h3 { margin: 4px 0 2px; font-size: 0.95rem; }
 .place-card table { margin-bottom: 4px; }
 .place-card :is(table, thead, tr, th, td) { height: auto; background: none; box-shadow: none; }
-.place-card :is(th, td) { padding-block: 2px; line-height: 1.25; }
+.place-card :is(th, td) { padding-block: 1px; line-height: 1.25; }
 .place-card td { border: 0; }
 .place-card td:last-child { font-variant-numeric: tabular-nums lining-nums; }
 .place-card summary { padding-block: 2px; }
 
 /* A crowded chart gives just its first and last weeks, and the figure of its highest. */
-.chart { display: flex; height: 6.5rem; margin-bottom: 1.3rem; border-bottom: 1px solid var(--faded); font-size: 0.7rem; font-variant-numeric: lining-nums; }
+.chart { display: flex; height: 5.5rem; margin-bottom: 1.3rem; border-bottom: 1px solid var(--faded); font-size: 0.7rem; font-variant-numeric: lining-nums; }
 .chart li { position: relative; flex: 1; align-items: end; min-width: 0; max-width: 3rem; padding: 1.1rem 0.5px 0; }
 .chart .column { position: relative; width: 100%; background: #b98a5e; }
 .chart :is(b, small) { position: absolute; left: 50%; translate: -50% 0; font-size: inherit; font-weight: normal; }

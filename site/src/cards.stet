@@ -79,11 +79,17 @@ view HowItBegan(market: Market) {
   </p>
 }
 
+// The chart comes before the tables, which can be of any length. With its foot cut off, it would
+// make growth look steeper than it was.
 pub view MarketCard(market: Market) {
   live by_weekday = accounts.by_weekday(market).map(((day, sales)) => Line { day, sales })
 
   <Card title={market.name}>
     <HowItBegan market={market}/>
+    <Chart
+      weeks={accounts.finished_weeks(market, session.plain)}
+      lacks_earlier_weeks={market.beginning is none and market.past_weeks.size < weeks_kept}
+    />
     if market.weekly_sales() == 0 {
       <h3>"There were no sales last week."</h3>
     } else {
@@ -92,10 +98,6 @@ pub view MarketCard(market: Market) {
       <Breakdown heading="By village" lines={lines_by_party(market, :farmer, session.plain)}/>
       <Breakdown heading="By peddler" lines={lines_by_party(market, :peddler, session.plain)}/>
     }
-    <Chart
-      weeks={accounts.finished_weeks(market, session.plain)}
-      lacks_earlier_weeks={market.beginning is none and market.past_weeks.size < weeks_kept}
-    />
   </Card>
 }
 

@@ -165,6 +165,25 @@ test "a chart's columns are as tall as their sales, and it has the latest 52 wee
   }
 }
 
+test "at 1280 by 800, every market's card shows the whole of its chart with no scrolling" {
+  set_time_limit(240s)
+  world = week_13()
+  tab = open_panel(text_of(world))
+  tab.resize(1280, 800)
+  if each(false, true) { tab.click("Rounds") }
+  for market in world.markets.named().reversed() {
+    open_market(tab, market.name)
+    card = tab.bounding_box(css("#chosen"))
+    expect card.y >= 0.0 and card.y + card.height <= 800.0
+    for part in tab.bounding_boxes(css(".chart :is(.column, b, small)")) {
+      expect part.y >= card.y and part.y + part.height <= card.y + card.height
+    }
+  }
+
+  expect title(tab) == ["Harbury"]
+  expect tab.texts(css(".chart small")).join(" ") == "2 3 4 5 6 7 8 9 10 11 12"
+}
+
 pub fn open_name(tab: BrowserTab, name: Str) { tab.click(css("#chosen td button", text: name)) }
 
 fn unserved(tab: BrowserTab) -> List<Text> { tab.texts(css(".unserved button")) }
