@@ -55,7 +55,7 @@ canvas:focus-visible ~ .keys { display: block; }
 .keys p { position: absolute; top: 8px; left: 50%; translate: -50% 0; width: max-content; max-width: 90%; margin: 0; padding: 2px 8px; border-radius: var(--radius); background: var(--panel); font-size: 0.85rem; }
 
 .tools { grid-area: tools; display: flex; flex-wrap: wrap; align-items: center; justify-content: space-between; gap: 4px 12px; padding: 2px 14px 6px; }
-.tools .segmented { flex-wrap: wrap; }
+.tools .segmented { flex-wrap: wrap; max-width: 100%; }
 .tools p { flex-basis: 100%; margin: 0; color: var(--faded); font-style: italic; }
 .restart { display: flex; flex-wrap: wrap; gap: 6px; white-space: nowrap; }
 .map canvas { cursor: crosshair; }
@@ -121,6 +121,11 @@ aside small { display: block; color: var(--faded); }
   .chronicle { anchor-name: --chronicle; }
   main:not(:has(#chosen)) .toasts { position-anchor: --chronicle; --toasts-inset: anchor(top, 60%) 8px 8px auto; width: calc(19rem - 16px); justify-content: end; align-content: end; }
   main:not(:has(#chosen)) .toast { padding-block: 4px; pointer-events: auto; }
+}
+
+/* Beside the panel, a second row of tools would take its height from the map. */
+@media (max-width: 900px) {
+  .tools .segmented button { gap: 4px; padding-inline: 5px; }
 }
 
 @media (max-width: 800px) {

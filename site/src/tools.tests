@@ -58,6 +58,20 @@ test "refusals leave New plain and Undo uncovered, and aren't steps to undo" {
   expect clock(tab) == "Week 5, 05:00" and tab.is_disabled("Undo")
 }
 
+test "all seven tools show whole and in one row beside the panel, on a phone that's on its side" {
+  set_time_limit(120s)
+  tab = open_tab("/")
+  for width in [844, 801, 900, 901] {
+    tab.resize(width, 390)
+    panel = tab.bounding_box(css("aside"))
+    boxes = tab.bounding_boxes(css(".tools .segmented button"))
+    expect boxes.size == 7 and boxes.all(box => box.y == boxes[0].y)
+    for box in boxes {
+      expect box.x >= 0.0 and box.x + box.width <= panel.x and box.y + box.height <= 390.0
+    }
+  }
+}
+
 // The list of markets is cut off at its own edge, so the rows past that are out of sight.
 fn controls_in_sight(tab: BrowserTab) -> List<BoundingBox> {
   tab.bounding_boxes(css("button:not(.toast button, .markets button), select, .markets"))
