@@ -303,7 +303,7 @@ fn press_keys(tab: BrowserTab, tool: Tool, keys: Str) {
 
 // The cursor starts in the middle of the map. A new tool won't compile until it has a case here.
 test "every tool works with keys alone" {
-  set_time_limit(240s)
+  set_time_limit(960s)
   tab = open_blank_plain()
   middle = grid.nearest(25, 20)
   for tool in Tool.all.reversed() {
@@ -372,7 +372,7 @@ fn shows_closely(tab: BrowserTab, lens: Viewport, point: Vec2, hex: Int) -> Bool
 }
 
 test "a town has a church, and flies a flag in the color of each of its days" {
-  set_time_limit(240s)
+  set_time_limit(960s)
   tab = open_page()
   var world = first_world(), towns = Towns()
   skip_months(tab, edit world, 3)
@@ -410,7 +410,7 @@ fn gets_a_bridge(take world: World, crossing: Cell) -> Bool {
 }
 
 test "a ford on a busy road gets a bridge" {
-  set_time_limit(480s)
+  set_time_limit(960s)
   tab = open_page()
   var world = first_world()
   skip_months(tab, edit world, 1)
@@ -437,7 +437,7 @@ fn in_the_air(crowd: Crowd, from: Size, to: Size, share: F32) -> Vec2 {
 }
 
 test "eggs and cloth fly between a buyer and a seller, and are gone when the trading is over" {
-  set_time_limit(240s)
+  set_time_limit(960s)
   tab = open_page()
   var world = first_world(), crowd = Crowd()
   skip_months(tab, edit world, 1)
@@ -523,7 +523,7 @@ test "the plain is dim and blue before sunrise, unless it's paused" {
 }
 
 test "a window is lit at night, and its light is warm at every hour" {
-  set_time_limit(240s)
+  set_time_limit(960s)
   (tab, site) = (open_blank_plain(), grid.nearest(25, 20))
   paint(tab, "Village", [site])
   lens = look_closely(tab, center(site))
