@@ -21,13 +21,15 @@ table how_known(source: Source) -> Text {
   :news(teller) => "told by {names.of_person(teller)}"
 }
 
-fn describe(errand: Errand?, markets: Markets) -> Text {
+fn describe(errand: Errand?, place: Cell, markets: Markets) -> Text {
   plan = errand else return "Hasn't set out yet."
   match plan {
     :rest => "Not out today."
     :ramble => "Wandering, in the hope of meeting someone."
     :follow(note) =>
       "Set out for {place_name(markets, note.place)}, known for its {note.day.title}s."
+    :sent(note) => "Set out for {place_name(markets, note.place)}, as you asked."
+    :stay => "Spending the day at {place_name(markets, place)}, as you asked."
   }
 }
 
@@ -37,7 +39,7 @@ pub view Portrait(someone: Person, errand: Errand?, markets: Markets) {
   <section id="chosen" class="portrait" tabindex="-1" aria-labelledby="chosen-title">
     <h2 id="chosen-title">"{names.of_person(someone.id)}, {someone.role.name}"</h2>
     <p>"Carries {someone.goods.eggs.with_noun("egg", "eggs")} and {someone.goods.cloth} cloth."</p>
-    <p>{describe(errand, markets)}</p>
+    <p>{describe(errand, someone.place(), markets)}</p>
     <ol aria-label="The best place they know for each day">
       for day in Weekday.all {
         note = someone.memory.best_on(day) else continue

@@ -93,7 +93,11 @@ fn hail(edit people: [Person], crowd: [Size]) {
 
 fn would_stop(someone: Person) -> Bool {
   if someone.journey.stage != :outbound { return someone.journey.stage == :stopped }
-  if someone.errand is :follow(note) { note.worth < faint_hope } else { true }
+  match someone.errand {
+    :follow(note) => note.worth < faint_hope
+    :sent(_) => false
+    else => true
+  }
 }
 
 // Tries one sale between two who have stopped here.

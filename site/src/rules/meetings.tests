@@ -97,6 +97,15 @@ test "a farmer values company as well as deals, and only a faint hope is dropped
   expect people.map(would_stop) == [false, true]
 }
 
+test "a peddler who was sent walks on past a farmer, however faint their hope" {
+  var peddler = old_hands()[1]
+  (note, is_sent) = (peddler.memory.notes[0], each(false, true))
+  expect peddler.set_out(Land(), if is_sent { :sent(note) } else { :follow(note) }, [103, 102], 400)
+  var people = [peddler, rambler(9, :farmer, 104, [103])]
+  expect spend_morning(edit people, Land()).is_empty() == is_sent
+  expect people[0].place() == if is_sent { 102 } else { 103 }
+}
+
 test "cloth costs more when two farmers meet one peddler" {
   var people = crossing_paths() + [rambler(9, :farmer, 100, [101, 102])]
   expect spend_morning(edit people, Land()).map(sale => sale.price) == [3, 3]

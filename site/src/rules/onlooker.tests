@@ -101,7 +101,11 @@ fn Onlooker.check_goods(self, someone: Person) {
 }
 
 fn Onlooker.check_destination(edit self, someone: Person) {
-  :follow(note) = someone.errand else return
+  if someone.errand == :stay {
+    expect someone.journey.route.cells == [@records[someone.id].place]
+  }
+
+  :follow(note) | :sent(note) = someone.errand else return
   destination = (someone.journey.route.end(), note.day)
   if note.source == :visit {
     expect @records[someone.id].stops.has(destination)

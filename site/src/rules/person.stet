@@ -19,8 +19,12 @@ const full_pack = 24
 
 pub data Goods { eggs: Size, cloth: Size }
 
-// A rambler has no destination. Anyone else who goes out is following one of their notes.
-pub type Errand = rest | ramble | follow(Note)
+// A rambler has no destination. Anyone else who goes out is following one of their notes, whether
+// they chose it or were `sent`. Someone who is sent to where they already are will `stay` and
+// trade.
+pub type Errand = rest | ramble | follow(Note) | sent(Note) | stay
+
+pub fn Errand.is_ordered(self) -> Bool { self is :sent(_) | :stay }
 
 // Where someone woke up on one day, and where they stopped.
 pub data Trip { from: Cell, to: Cell }
@@ -43,10 +47,15 @@ pub type Person {
   claim @journey.minutes_walked() <= @journey.planned_minutes() <= 360
   // A farmer's day ends where it began.
   claim if @role == :farmer { @journey.stage == :home or @journey.turns_back is not none }
-  // Someone who rests goes nowhere.
+  // Someone who rests or stays goes nowhere.
   claim if @errand == :rest { @journey.route.paces.is_empty() }
+  claim if @errand == :stay { @journey.route.paces.is_empty() }
   // Someone with a destination has a route that ends there.
   claim if @errand is :follow(note) { @journey.route.end() == note.place }
+  // So does someone who was sent, and they never stop short of it.
+  claim if @errand is :sent(note) {
+    @journey.route.end() == note.place and @journey.stopping_place() == note.place
+  }
   // Walking, planning, listening and reflecting leave a person's goods alone.
   claim every method except [do_chores] { @goods == old @goods }
   // There are only two ways to learn anything.
@@ -81,6 +90,7 @@ pub fn Person.could_have_arisen(self, days: Size, arrivals: Size) -> Bool {
 
   has_room
     and has_real_tellers
+    and (@role == :peddler or not @errand.is_ordered())
     and @trips.size <= min(days, 7)
     and counts.could_have_arisen([@goods.eggs, @goods.cloth, @deals])
 }
@@ -112,7 +122,7 @@ pub spec fn Person.has_only_seen_today(self, before: Person, today: Weekday) -> 
 pub spec fn Person.has_planned(self, before: Person, land: Land) -> Bool {
   @lodging() == before.place()
     and @journey.route.suits(land)
-    and if @errand is :follow(note) {
+    and if @errand is :follow(note) | :sent(note) {
       before.memory.notes.has(note) and @journey.route.end() == note.place
     }
 }
@@ -156,7 +166,7 @@ pub fn Person.set_out(edit self, land: Land, errand: Errand, way: [Cell], minute
     identical(self, old self)
   }
 
-  claim if result and errand is :follow(note) {
+  claim if result and errand is :follow(note) | :sent(note) {
     @memory.notes.has(note) and @journey.route.end() == note.place
   }
 
@@ -164,9 +174,13 @@ pub fn Person.set_out(edit self, land: Land, errand: Errand, way: [Cell], minute
   claim identical(self, Person { ..old self, errand: @errand, journey: @journey })
 
   route = Route.along(land, @place(), way, @role.one_way_range())
-  if errand is :follow(note) and not (@memory.notes.has(note) and route.end() == note.place) {
-    return false
+  gets_there = match errand {
+    :follow(note) | :sent(note) => @memory.notes.has(note) and route.end() == note.place
+    :stay => way.is_empty()
+    :rest | :ramble => true
   }
+
+  if not gets_there { return false }
 
   // Farmers drift home over an hour, so that they don't all walk on the same spot.
   turns_back = if @role == :farmer { some(calendar.closing_time + @id % 12 * 5) } else { none }
@@ -186,7 +200,11 @@ pub fn Person.walk(edit self, minute: Int) -> Step? {
   @journey.advance(minute)
 }
 
-pub fn Person.break_off(edit self) { @journey.break_off() }
+pub fn Person.break_off(edit self) {
+  proved require @errand is not :sent(_) or @journey.stage != :outbound
+
+  @journey.break_off()
+}
 
 pub fn Person.forget(edit self, is_useless: fn(Cell) -> Bool) { @memory.forget(is_useless) }
 

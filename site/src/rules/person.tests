@@ -65,3 +65,20 @@ test "each night dims a memory and starts the counts afresh, and a week of camps
   for day in Weekday.all { peddler.reflect(day) }
   expect peddler.camps().size == 7
 }
+
+test "someone who is sent needs a note of their own too, and someone who stays takes no step" {
+  var peddler = lucky_peddler(), stranger = Person(1, :peddler, 2)
+  note = peddler.memory.notes[0]
+  expect not stranger.set_out(Land(), :sent(note), [1], 6 * hour)
+  expect not peddler.set_out(Land(), :sent(note), [2], 6 * hour)
+  expect not stranger.set_out(Land(), :stay, [1], 6 * hour)
+}
+
+test "a peddler who stays can trade where they woke up, and remembers how it paid" {
+  var farmer = after_walk(:farmer, 0, [1]), peddler = Person(1, :peddler, 1)
+  expect peddler.set_out(Land(), :stay, [], calendar.dawn)
+  _ = peddler.walk(calendar.dawn + 5)
+  expect trade(edit farmer, edit peddler, 3)
+  peddler.reflect(:friday)
+  expect peddler.memory.notes == [Note { place: 1, day: :friday, worth: 250, source: :visit }]
+}

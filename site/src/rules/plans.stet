@@ -24,9 +24,27 @@ type Hope = Int where 0 <= it <= 5000
 
 data Prospect { place: Cell, hope: Hope }
 
-// `reach` is what's in range of where the person woke up.
-pub fn begin_day(edit someone: Person, land: Land, reach: Reach, today: Weekday, edit rng: Rng) {
+// `reach` is what's in range of where the person woke up. An errand that's `ordered` takes the
+// place of what they would have chosen.
+pub fn begin_day(
+  edit someone: Person,
+  land: Land,
+  reach: Reach,
+  today: Weekday,
+  edit rng: Rng,
+  ordered: Errand? = none,
+) {
   proved require reach.is_for(land, someone.place(), someone.role.one_way_range())
+  proved require if ordered is some(given) {
+    someone.role == :peddler and can_take_up(given, someone, reach)
+  }
+
+  claim if ordered is some(given) {
+    someone.errand == given
+  } else {
+    not someone.errand.is_ordered()
+  }
+
   claim someone.has_planned(old someone, land) and someone.journey.is_on_time(calendar.dawn)
   claim someone.place() == old someone.place() and someone.journey.minutes_walked() == 0
 
@@ -35,11 +53,12 @@ pub fn begin_day(edit someone: Person, land: Land, reach: Reach, today: Weekday,
 
   // A peddler may come within range of a far place later in the week, but a farmer never will.
   if someone.role == :farmer { someone.forget(place => reach.minutes_to(place) is none) }
-  errand = choose_errand(someone, reach, today, edit rng)
+  errand = ordered else choose_errand(someone, reach, today, edit rng)
   (way, sets_out) = match errand {
-    :rest => (List<Cell>(), calendar.dawn)
+    :rest | :stay => (List<Cell>(), calendar.dawn)
     :ramble => (ramble(someone, land, edit rng), calendar.dawn + rng.below(2 * hour))
-    :follow(note) => (reach.way_to(note.place), time_to_leave(reach, note) + rng.below(hour + 30))
+    :follow(note) | :sent(note) =>
+      (reach.way_to(note.place), time_to_leave(reach, note) + rng.below(hour + 30))
   }
 
   if not someone.set_out(land, errand, way, sets_out) { panic("a plan broke the rules") }
@@ -47,9 +66,7 @@ pub fn begin_day(edit someone: Person, land: Land, reach: Reach, today: Weekday,
 
 fn choose_errand(someone: Person, reach: Reach, today: Weekday, edit rng: Rng) -> Errand {
   proved require someone.role == :peddler or are_in_reach(someone.memory.notes, reach)
-  claim if result is :follow(note) {
-    someone.memory.notes.has(note) and reach.minutes_to(note.place) is not none
-  }
+  claim can_take_up(result, someone, reach) and not result.is_ordered()
 
   known = someone.memory.notes.filter(note => note.worth >= memory.worthwhile)
   match someone.role {
@@ -147,6 +164,13 @@ fn prospects(outlook: [Prospect], place: Cell) -> Hope {
 }
 
 fn are_apart(a: Cell, b: Cell) -> Bool { grid.distance(a, b) > 3 }
+
+// Any destination is from their own memory, and is in range.
+pub spec fn can_take_up(errand: Errand, someone: Person, reach: Reach) -> Bool {
+  if errand is :follow(note) | :sent(note) {
+    someone.memory.notes.has(note) and reach.minutes_to(note.place) is not none
+  }
+}
 
 spec fn are_in_reach(notes: [Note], reach: Reach) -> Bool {
   every note in notes { reach.minutes_to(note.place) is not none }
