@@ -6,6 +6,7 @@ import ./rules/grid
 import ./rules/land { Ground, Land }
 import ./rules/landscapes { Landscape, digest_of }
 import ./rules/onlooker { Onlooker }
+import ./rules/person { Errand }
 import ./scene/round
 import ./scene/ties
 import ./subject { Subject }
@@ -31,6 +32,7 @@ pub fn are_alike(a: World, b: World) -> Bool {
     and a.register == b.register
     and a.walks == b.walks
     and a.painted_weeks == b.painted_weeks
+    and a.orders == b.orders
     and a.chronicle == b.chronicle
 }
 
@@ -57,6 +59,29 @@ test "a plain that's saved at any hour, whatever is painted, goes on as its unsa
       expect are_alike(world, twin)
     }
   }
+}
+
+test "a plain that's saved with trips waiting or under way goes on as its unsaved twin does" {
+  set_time_limit(120s)
+  var world = week_13(), rng = random.new(1), errands = List<Errand>()
+  var twin = copy world
+  while world.day < 88 {
+    someone = rng.choice(world.people.filter(p => p.role == :peddler)) else panic("there are some")
+    near = world.markets.named().filter(it => grid.distance(it.place, someone.place()) < 8)
+    if rng.choice(near) is some(market) {
+      expect world.send(someone.id, market.name) == twin.send(someone.id, market.name)
+    }
+
+    if world.minute is 300 | 420 | 900 {
+      world = brought_back(world)
+      expect are_alike(world, twin)
+      errands.append(world.people.map(p => p.errand))
+    }
+
+    expect world.tick() == twin.tick()
+  }
+
+  expect errands.has(:stay) and errands.any(errand => errand is :sent(_))
 }
 
 test "a blank plain comes back, at any pace" (pace: Pace) {
@@ -126,6 +151,16 @@ test "a save that breaks a rule is refused" {
   }
 }
 
+test "a save is refused if it sends a farmer, or someone who isn't there" {
+  text = text_of(small_plain())
+  for (id, is_peddler) in [(11, true), (0, false), (30, false)] {
+    changed = text.replace(`"orders":[]`, "\"orders\":[[{id},\"Ashton\"]]")
+    expect (Save.from_text(changed) is not none) == is_peddler
+  }
+
+  expect Save.from_text(text.replace(`"errand":"rest"`, `"errand":"stay"`)) is none
+}
+
 test "whatever number is changed in a save, it's refused, or it can be played and drawn" {
   set_time_limit(240s)
   text = text_of(small_plain())
@@ -186,9 +221,22 @@ fn read_the_books(world: World) {
   }
 }
 
+// The text that the program saved before a peddler could be sent.
+fn as_saved_before_sending(world: World) -> Text { text_of(world).replace(`"orders":[],`, "") }
+
+test "week 13, as it was saved before a peddler could be sent, opens with no trip waiting" {
+  set_time_limit(120s)
+  world = week_13()
+  text = as_saved_before_sending(world)
+
+  // These were taken from that program's own save.
+  expect (text.size, digest_of(text)) == (455_965, 304_143_417)
+  expect Save.from_text(text) is some(opened) and are_alike(opened.world, world)
+}
+
 // The text that the program saved before it kept the books.
 pub fn as_saved_before_the_books(world: World) -> Text {
-  var tree = json.Tree.read_json(text_of(world)) else panic("a save is JSON")
+  var tree = json.Tree.read_json(as_saved_before_sending(world)) else panic("a save is JSON")
   for field in ["register", "walks", "painted_weeks"] { _ = tree.remove_at(["world", field]) }
   for field in ["deserted", "wayside"] { _ = tree.remove_at(["world", "markets", field]) }
   for at in 0..world.markets.all.size {

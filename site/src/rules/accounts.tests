@@ -3,7 +3,7 @@ import ./land { Ground, Land }
 import ./landscapes { Landscape }
 import ./markets { Receipt }
 
-fn valley_at_week_13() -> World {
+pub fn valley_at_week_13() -> World {
   var world = Landscape.valley.create(2)
   world.pass_days(84)
   world

@@ -150,6 +150,15 @@ pub fn Markets.find_near(self, place: Cell, radius: Int) -> Int? {
   @all.find_where(market => grid.distance(market.place, place) == nearest)
 }
 
+pub fn Markets.lists(self, name: Str) -> Bool {
+  @all.any(market => market.name == name and market.rank() != :meeting_place)
+}
+
+// Whether a sale at this place would go to the market of this name.
+pub fn Markets.counts_sales_at(self, name: Str, place: Cell) -> Bool {
+  @find_near(place, outskirts) is some(at) and @all[at].name == name
+}
+
 // Today's sales take the place of those of a week ago.
 pub fn Markets.close_day(edit self, day: Size, sales: [Receipt], land: Land) -> List<Event> {
   // Each of today's sales is counted once, and none of another day's is lost or counted again.

@@ -4,13 +4,16 @@ import shading { Vec2, vec2 }
 import ./calendar { Weekday }
 import ./grid { Cell }
 import ./land { Land }
+import ./markets { Market }
 import ./meetings { Sale }
 import ./memory { Note, PersonId }
+import ./orders { Orders, Refusal }
 import ./person { Person }
 import ./world { World }
 
 // `stops` are where this person has been seen standing, and `news` is what they've been seen to
 // hear. `notes` are only kept to notice new ones. `step_ends` is the soonest that they may move on.
+// `sent_to` is the market where they have to end today.
 data Record {
   home: Cell,
   place: Cell,
@@ -23,16 +26,18 @@ data Record {
   minutes_by_land: Int = 0,
   minutes_by_clock: Int = 0,
   step_ends: Int = 0,
+  sent_to: Text? = none,
 }
 
 // What has been witnessed, so that a test can tell that the rules were put to some use.
-pub data Tally { sales: Int = 0, return_visits: Int = 0, trips_on_news: Int = 0, wades: Int = 0 }
+pub data Tally { sales: Int = 0, return_visits: Int = 0, trips_on_news: Int = 0, wades: Int = 0, trips_ordered: Int = 0, trips_refused: Int = 0 }
 
-// `records` has one for each id. `morning_land` is the land that today's plans were made on.
+// `records` has one for each id. Today's plans were made on `morning_land`, and among `morning_markets`.
 pub type Onlooker {
   pub readonly tally: Tally = Tally {},
   records: Map<PersonId, Record> = Map(),
   morning_land: Land = Land(),
+  morning_markets: List<Market> = [],
 }
 
 // An onlooker has to be there from the world's first tick.
@@ -47,8 +52,14 @@ pub fn Onlooker.watch_tick(edit self, edit world: World) {
   @greet_newcomers(world.people)
   (day, earlier_sales, is_dawn) = (world.day, world.sales.size, world.minute == 5 * 60)
   today = Weekday.all[day % 7]
-  if is_dawn { @morning_land = world.land }
-  world.tick()
+  if is_dawn { (@morning_land, @morning_markets) = (world.land, world.markets.all) }
+  waiting = copy world.orders
+  refusals = world.tick()
+  if is_dawn {
+    @check_orders(waiting, refusals, world)
+  } else {
+    expect world.orders == waiting and refusals.is_empty()
+  }
 
   // The night clears the list of sales, so one in the last tick would show as goods gone astray.
   is_night = world.day != day
@@ -66,7 +77,7 @@ pub fn Onlooker.watch_tick(edit self, edit world: World) {
 
     record.pass_tick(someone, today)
     if someone.memory.notes != record.notes { @check_notes(someone, world, today) }
-    if is_night { @records[someone.id].pass_night(someone) }
+    if is_night { @records[someone.id].pass_night(someone, @morning_markets) }
     @check_goods(someone)
   }
 }
@@ -114,6 +125,19 @@ fn Onlooker.check_destination(edit self, someone: Person) {
     expect @records[someone.id].news.has(destination)
     @tally.trips_on_news += 1
   }
+}
+
+fn Onlooker.check_orders(edit self, waiting: Orders, refusals: [Refusal], world: World) {
+  expect world.orders.is_empty() and refusals.all(it => waiting.get(it.peddler) == it.market)
+  for someone in world.people {
+    is_refused = refusals.any(refusal => refusal.peddler == someone.id)
+    market = if is_refused { none } else { waiting.get(someone.id) }
+    expect (someone.errand is :sent(_) | :stay) == (market is not none)
+    @records[someone.id].sent_to = market
+  }
+
+  @tally.trips_ordered += waiting.size - refusals.size
+  @tally.trips_refused += refusals.size
 }
 
 fn Onlooker.check_notes(edit self, someone: Person, world: World, today: Weekday) {
@@ -166,8 +190,14 @@ fn Record.pass_tick(edit self, someone: Person, today: Weekday) {
   }
 }
 
-fn Record.pass_night(edit self, someone: Person) {
+fn Record.pass_night(edit self, someone: Person, markets: [Market]) {
   expect someone.journey.step() is none
+  if @sent_to is some(name) {
+    nearest = markets.min_by(market => grid.distance(market.place, @place)) else panic("it's gone")
+    expect nearest.name == name and grid.distance(nearest.place, @place) <= 2
+    expect @todays_stop == @place
+  }
+
   if someone.role == :farmer {
     expect @place == @home
     (@eggs, @cloth) = (min(@eggs + 2, 12), max(@cloth - 1, 0))

@@ -136,7 +136,7 @@ fn restlessness(today: Int, days_after: Int) -> F64 {
 fn appeal(note: Note, reach: Reach) -> Int { note.worth - walk_to(note, reach) / 3 }
 
 // A place that paid on one weekday might just pay on another.
-fn hope(note: Note, day: Weekday) -> Int {
+pub fn hope(note: Note, day: Weekday) -> Int {
   if note.day == day { note.worth } else { note.worth / 5 }
 }
 

@@ -8,6 +8,7 @@ import ./land { Ground, Land }
 import ./markets { Deal, Event, Markets, Receipt }
 import ./meetings { Sale }
 import ./memory { Note, PersonId }
+import ./orders { Obstacle, Orders, Refusal }
 import ./person { Errand, Person, Role }
 import ./plans
 import ./register { Register }
@@ -33,6 +34,7 @@ pub type World {
   pub readonly chronicle: List<Entry> = [],
   pub readonly walks: Walks = Walks(),
   pub readonly painted_weeks: List<Int> = [],
+  pub readonly orders: Orders = Map(),
   pub readonly day: Size = 0,
   pub readonly minute: Int = calendar.dawn,
   next_id: PersonId = 0,
@@ -73,6 +75,10 @@ pub type World {
   claim every pub method except [tick, pass_days] {
     identical(@markets, old @markets) and identical(@walks, old @walks)
   }
+  // Painting sends nobody, and calls nobody off.
+  claim every pub method except [tick, pass_days, send, call_off] {
+    identical(@orders, old @orders)
+  }
   // Only time changes a person. The viewer can add people, who know nothing, or take them away.
   claim every pub method except [tick, pass_days] {
     @day == old @day and @minute == old @minute and every someone in @people {
@@ -110,6 +116,7 @@ pub fn World.could_have_arisen(self) -> Bool {
     and @sales.all(((made, sale)) => {
       calendar.dawn < made <= @minute and sale.has_a_going_price() and sale.seller < @next_id
     })
+    and @orders.all((id, _) => @has_peddler(id))
     and @chronicle.all(entry => entry.day < @day)
     and @markets.could_have_arisen(@day, @register.next_id, @next_id)
     and @walks.could_have_arisen(@day)
@@ -128,6 +135,10 @@ pub fn World.enter_old_villages(edit self) {
 
 fn World.farmers_of(self, place: Cell) -> List<PersonId> {
   @people.filter(p => p.role == :farmer and p.lodging() == place).map(farmer => farmer.id)
+}
+
+fn World.has_peddler(self, id: PersonId) -> Bool {
+  @people.any(someone => someone.id == id and someone.role == :peddler)
 }
 
 // ## Settling
@@ -208,9 +219,40 @@ fn World.abandon(edit self, at: Int) {
   }
 }
 
+// ## Sending
+
+// The order waits for the next dawn. These two return whether anything changed.
+pub fn World.send(edit self, id: PersonId, market: Str) -> Bool {
+  claim result == (@has_peddler(id) and @markets.lists(market) and old @orders.get(id) != market)
+  claim if result { @orders.get(id) == market } else { identical(self, old self) }
+  claim @differs_only_in_the_order_of(id, old self)
+
+  if not @has_peddler(id) or not @markets.lists(market) { return false }
+  if @orders.get(id) == market { return false }
+  @orders[id] = market
+  true
+}
+
+pub fn World.call_off(edit self, id: PersonId) -> Bool {
+  claim result == old @orders.has(id) and not @orders.has(id)
+  claim @differs_only_in_the_order_of(id, old self)
+
+  @orders.swap_remove(id) is not none
+}
+
+// What would keep someone from their waiting trip, if nothing changed before its dawn.
+pub fn World.obstacle_for(self, someone: Person) -> Obstacle? {
+  market = try @orders.get(someone.id)
+  camp = someone.journey.stopping_place()
+  reach = Reach(@land, camp, someone.role.one_way_range())
+  verdict = orders.judge(market, @markets, someone, camp, reach, @weekday())
+  if verdict is :refuse(obstacle) { obstacle } else { none }
+}
+
 // ## Passing time
 
-pub fn World.tick(edit self) {
+// Returns the trips that were due and couldn't be made.
+pub fn World.tick(edit self) -> ignorable List<Refusal> {
   spec is_night = old @minute + tick_minutes >= calendar.bedtime
   claim if is_night {
     @day == old @day + 1 and @minute == calendar.dawn
@@ -243,12 +285,22 @@ pub fn World.tick(edit self) {
     }
   }
 
+  // An order waits for dawn, and is then either obeyed or refused. So it's good for just one trip.
+  claim if old @minute == calendar.dawn {
+    @orders.is_empty()
+      and every someone in @people { has_answered(someone, old @orders, old @markets, result) }
+  } else {
+    identical(@orders, old @orders) and result.is_empty()
+  }
+
   claim have_kept_time(old @people, @people, old @minute + tick_minutes)
   claim have_only_seen_or_heard(old @people, @people, old @weekday(), old @minute + tick_minutes)
 
   today = @weekday()
+  var refusals = List<Refusal>()
   if @minute == calendar.dawn {
-    make_plans(edit @people, @land, today, edit @rng)
+    refusals = make_plans(edit @people, @land, @orders, @markets, today, edit @rng)
+    @orders.clear()
     @planners = @next_id
   }
 
@@ -259,7 +311,7 @@ pub fn World.tick(edit self) {
   @sales.append(made.map(sale => (@minute, sale)))
   prove @sales_since(old self) == made
   proof news_is_accounted_for(old @people, walked, @people, today, @minute)
-  if @minute < calendar.bedtime { return }
+  if @minute < calendar.bedtime { return refusals }
 
   // Every farmer is home by now, so the night doesn't clear away a sale that nobody saw.
   prove if made.size > 0 { made[0].is_face_to_face(@people) }
@@ -268,15 +320,27 @@ pub fn World.tick(edit self) {
   spec evening = @people
   @end_day()
   proof accounts_join(old @people, evening, @people, today, old @minute + tick_minutes)
+  refusals
 }
 
-// Runs on until this many dawns have come.
-pub fn World.pass_days(edit self, days: Size) {
+// Runs on until this many dawns have come, and returns the trips that couldn't be made meanwhile.
+pub fn World.pass_days(edit self, days: Size) -> ignorable List<Refusal> {
   last = @day + days
-  while @day < last { @tick() }
+  var refusals = List<Refusal>()
+  while @day < last { refusals.append(@tick()) }
+  refusals
 }
 
-fn make_plans(edit people: [Person], land: Land, today: Weekday, edit rng: Rng) {
+// An order that's refused throws no dice, so the day goes just as it would have without it.
+fn make_plans(
+  edit people: [Person],
+  land: Land,
+  waiting: Orders,
+  markets: Markets,
+  today: Weekday,
+  edit rng: Rng,
+) -> List<Refusal> {
+  claim every someone in people { has_answered(someone, waiting, markets, result) }
   claim every someone in people { someone.journey.is_on_time(calendar.dawn) }
   claim have_kept_their_goods(old people, people)
     and meetings.have_learned_nothing(old people, people)
@@ -288,15 +352,26 @@ fn make_plans(edit people: [Person], land: Land, today: Weekday, edit rng: Rng) 
   }
 
   // Those who wake up together have the same ways open to them, so they share one search.
-  var reaches = Map<(Cell, Size), Reach>()
+  var reaches = Map<(Cell, Size), Reach>(), refusals = List<Refusal>()
   for at, edit someone in people {
     invariant every earlier in 0..at { people[earlier].journey.is_on_time(calendar.dawn) }
     invariant every key, reach in reaches { reach.is_for(land, key.0, key.1) }
 
     (start, range) = (someone.place(), someone.role.one_way_range())
     if not reaches.has((start, range)) { reaches[(start, range)] = Reach(land, start, range) }
-    plans.begin_day(edit someone, land, reaches[(start, range)], today, edit rng)
+    reach = reaches[(start, range)]
+    var ordered: Errand? = none
+    if someone.role == :peddler and waiting.get(someone.id) is some(market) {
+      match orders.judge(market, markets, someone, start, reach, today) {
+        :go(errand) => ordered = errand
+        :refuse(obstacle) => refusals.push(Refusal { peddler: someone.id, market, obstacle })
+      }
+    }
+
+    plans.begin_day(edit someone, land, reach, today, edit rng, ordered: ordered)
   }
+
+  refusals
 }
 
 fn walk_on(edit people: [Person], edit land: Land, today: Weekday, minute: Int) {
@@ -363,6 +438,29 @@ fn receipt_for(sale: Sale, register: Register) -> Receipt {
 
 spec fn World.has_village_at(self, place: Cell) -> Bool {
   any village in @villages { village.place == place }
+}
+
+spec fn World.differs_only_in_the_order_of(self, id: PersonId, before: World) -> Bool {
+  identical(self, World { ..before, orders: @orders }) and every other: PersonId {
+    other == id or @orders.get(other) == before.orders.get(other)
+  }
+}
+
+// A peddler who was waiting has a route that ends at their market, or else is named in a refusal.
+// Nobody else is on an errand that they didn't choose.
+spec fn has_answered(
+  someone: Person,
+  waiting: Orders,
+  markets: Markets,
+  refusals: [Refusal],
+) -> Bool {
+  if someone.role == :farmer { return not someone.errand.is_ordered() }
+  market = waiting.get(someone.id) else return not someone.errand.is_ordered()
+  if someone.errand.is_ordered() {
+    markets.lists(market) and markets.counts_sales_at(market, someone.journey.route.end())
+  } else {
+    any refusal in refusals { refusal.peddler == someone.id and refusal.market == market }
+  }
 }
 
 spec fn World.has_entered_the_sales_of(self, evening: World) -> Bool {

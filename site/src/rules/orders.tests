@@ -1,0 +1,158 @@
+import random
+import ./accounts { market_named, valley_at_week_13 }
+import ./land { Ground }
+import ./landscapes { Landscape }
+import ./names
+import ./onlooker { Onlooker }
+import ./world { World }
+
+pub fn named(world: World, name: Str) -> Person {
+  world.people.first_where(p => names.of_person(p.id) == name) else panic("there is no {name}")
+}
+
+// The market that counts the sales where someone has stopped.
+pub fn whereabouts(world: World, name: Str) -> Text {
+  at = world.markets.find_near(named(world, name).place(), 2) else return "the wayside"
+  world.markets.all[at].name
+}
+
+fn send(edit world: World, name: Str, market: Str) {
+  expect world.send(named(world, name).id, market)
+}
+
+// Returns the trips that couldn't be made.
+pub fn play_until(edit world: World, day: Size, hour: Int) -> ignorable List<Refusal> {
+  var refusals = List<Refusal>()
+  while (world.day, world.minute) < (day, hour * 60) { refusals.append(world.tick()) }
+  refusals
+}
+
+fn have_the_same_history(a: World, b: World) -> Bool {
+  a.people == b.people
+    and a.land == b.land
+    and a.markets == b.markets
+    and a.chronicle == b.chronicle
+}
+
+test "one peddler stays where he is, another walks to her market, and then they choose again" {
+  set_time_limit(120s)
+  var world = valley_at_week_13()
+  var unsent = copy world
+  send(edit world, "Odo Dunn", "Penham")
+  send(edit world, "Agnes Cooper", "Dunwick")
+  expect world.people == unsent.people
+  while world.day == 84 {
+    expect world.tick().is_empty() and named(world, "Odo Dunn").place() == grid.nearest(48, 26)
+  }
+
+  unsent.pass_days(1)
+  both = ["Odo Dunn", "Agnes Cooper"]
+  expect both.map(name => whereabouts(unsent, name)) == ["Millstow", "Brambury"]
+  expect both.map(name => whereabouts(world, name)) == ["Penham", "Dunwick"]
+  world.tick()
+  expect world.orders.is_empty() and world.people.all(p => not p.errand.is_ordered())
+}
+
+test "a peddler who is on the road finishes the day first" {
+  set_time_limit(120s)
+  var world = valley_at_week_13()
+  play_until(edit world, 84, 8)
+  var unsent = copy world
+  expect named(world, "Hob Dyer").journey.stage == :outbound
+  send(edit world, "Hob Dyer", "Wilham")
+  expect world.pass_days(1).is_empty() and whereabouts(world, "Hob Dyer") == "Longton"
+  unsent.pass_days(1)
+  expect have_the_same_history(world, unsent)
+  unsent.tick()
+  expect named(unsent, "Hob Dyer").errand == :ramble
+  expect world.pass_days(1).is_empty() and whereabouts(world, "Hob Dyer") == "Wilham"
+}
+
+test "a trip to a market that leaves the list is refused at dawn, and changes nothing" {
+  set_time_limit(120s)
+  var world = valley_at_week_13()
+  play_until(edit world, 96, 12)
+  var unsent = copy world
+  send(edit world, "Ralf Hare", "Elmhurst")
+  expect world.obstacle_for(named(world, "Ralf Hare")) is none
+  expect world.pass_days(1).is_empty()
+    and world.obstacle_for(named(world, "Ralf Hare")) == :unlisted
+  expect world.tick() == [Refusal { peddler: 315, market: "Elmhurst", obstacle: :unlisted }]
+  expect named(world, "Ralf Hare").errand == :ramble
+  expect world.pass_days(7).is_empty()
+  unsent.pass_days(8)
+  expect have_the_same_history(world, unsent)
+}
+
+test "a walk of just six hours will do, and so will the one known spot that's in range" {
+  set_time_limit(120s)
+  var world = valley_at_week_13()
+  send(edit world, "Hob Dyer", "Oakby")
+  send(edit world, "Ralf Hare", "Brambury")
+  expect world.pass_days(1).is_empty() and whereabouts(world, "Hob Dyer") == "Oakby"
+  expect named(world, "Hob Dyer").journey.planned_minutes() == 360
+  expect named(world, "Ralf Hare").place() == grid.nearest(34, 37)
+}
+
+test "nobody goes to a market that they don't know, or can't get to in a day" {
+  set_time_limit(120s)
+  var world = valley_at_week_13()
+  for cell in grid.neighbors(market_named(world, "Coldham").place) { world.paint(cell, :river) }
+  world.paint(market_named(world, "Oakby").place, :woods)
+  var unsent = copy world
+
+  // The stranger is five cells from Millstow, and the woods add ten minutes to Hob Dyer's six
+  // hours.
+  expect world.add_peddler(grid.nearest(48, 26)) and unsent.add_peddler(grid.nearest(48, 26))
+  expect world.send(326, "Millstow")
+  send(edit world, "Hob Dyer", "Oakby")
+  send(edit world, "Maud Fuller", "Coldham")
+  foreseen = world.people.filter_map(someone => world.obstacle_for(someone))
+  expect foreseen == [:too_far, :too_far, :unknown]
+  expect world.pass_days(7).map(refusal => (refusal.peddler, refusal.obstacle))
+    == [(324, :too_far), (325, :too_far), (326, :unknown)]
+  unsent.pass_days(7)
+  expect have_the_same_history(world, unsent)
+}
+
+test "a stranger who is set down at a market's edge can spend the day there, and trades" {
+  set_time_limit(120s)
+  var world = valley_at_week_13()
+  square = market_named(world, "Millstow").place
+  for place in [square, square - 2, square - 3] {
+    expect world.add_peddler(place) and world.send(world.people.size - 1, "Millstow")
+  }
+
+  expect play_until(edit world, 84, 20).map(refusal => refusal.peddler) == [328]
+  expect world.people[326..328].map(p => p.place()) == [square, square - 2]
+  expect world.people[326].deals > 0
+}
+
+test "only a peddler can be sent, only to a listed market, and a second choice replaces the first" {
+  set_time_limit(120s)
+  var world = valley_at_week_13()
+  expect not world.send(0, "Harbury") and not world.send(326, "Harbury")
+  expect not world.send(325, "Wilhurst") and not world.send(325, "") and not world.call_off(325)
+  expect world.send(325, "Ashbury") and not world.send(325, "Ashbury")
+  expect world.send(324, "Wilham") and world.send(325, "Coldham") and world.call_off(324)
+  expect world.orders.keys() == [325] and world.orders.get(325) == "Coldham"
+}
+
+test "every rule is kept when peddlers are sent anywhere at any hour, whatever is painted" {
+  set_time_limit(240s)
+  seed = each(1, 2, 3)
+  var world = Landscape.valley.create(seed), rng = random.new(seed), watcher = Onlooker()
+  watcher.watch_days(edit world, 42)
+  while world.day < 63 {
+    watcher.watch_tick(edit world)
+    someone = rng.choice(world.people.filter(p => p.role == :peddler)) else panic("there are some")
+    near = world.markets.named().filter(it => grid.distance(it.place, someone.place()) < 16)
+    if rng.choice(near) is some(market) { _ = world.send(someone.id, market.name) }
+    if rng.chance(0.1) { _ = world.call_off(someone.id) }
+    if rng.chance(0.1) {
+      world.paint(rng.below(grid.cell_count), Ground.all[rng.below(Ground.all.size)])
+    }
+  }
+
+  expect watcher.tally.trips_ordered > 50 and watcher.tally.trips_refused > 50
+}
