@@ -69,8 +69,13 @@ aside p { margin: 0 0 6px; }
 aside ol { margin: 0; padding: 0; list-style: none; }
 aside li { display: flex; align-items: center; gap: 4px; margin: 0; padding: 3px 0; line-height: 1.2; }
 aside small { display: block; color: var(--faded); }
-.portrait { flex: 0 0 auto; min-height: 21rem; background: #fffaee; }
-.portrait button { margin-top: 6px; }
+.portrait { flex: 0 1 auto; min-height: 21rem; background: #fffaee; }
+.portrait > button { margin-top: 6px; }
+.sending { display: flex; flex-wrap: wrap; column-gap: 6px; }
+.sending p { flex-basis: 100%; font-weight: bold; }
+.sending p:empty { margin: 0; }
+.sending > button { margin-bottom: 6px; }
+.destinations small { margin-left: auto; font-style: italic; }
 .rounds { flex: none; padding-block: 6px 0; }
 .place-card ~ .markets { min-height: min(8rem, 25%); }
 .place-card { flex: 0 1 auto; min-height: min(21rem, 50%); max-height: 72%; padding-top: 0; scroll-padding-top: 2.5rem; background: #fffaee; }
@@ -135,6 +140,7 @@ aside small { display: block; color: var(--faded); }
   aside { width: auto; border-left: 0; }
   aside section { flex: none; max-height: 22rem; }
   aside .place-card { flex: none; min-height: 0; max-height: none; }
+  aside .portrait { max-height: none; }
   aside .unserved { max-height: 22rem; }
   .place-card td { padding-block: 5px; }
 }

@@ -7,6 +7,7 @@ import ./rules/markets { Markets, outskirts }
 import ./rules/memory { Source }
 import ./rules/names
 import ./rules/person { Errand, Person }
+import ./sending { Sending }
 
 fn place_name(markets: Markets, place: Cell) -> Text {
   if markets.find_near(place, outskirts) is some(at) {
@@ -40,6 +41,7 @@ pub view Portrait(someone: Person, errand: Errand?, markets: Markets) {
     <h2 id="chosen-title">"{names.of_person(someone.id)}, {someone.role.name}"</h2>
     <p>"Carries {someone.goods.eggs.with_noun("egg", "eggs")} and {someone.goods.cloth} cloth."</p>
     <p>{describe(errand, someone.place(), markets)}</p>
+    if someone.role == :peddler { <Sending key={someone.id} someone={someone}/> }
     <ol aria-label="The best place they know for each day">
       for day in Weekday.all {
         note = someone.memory.best_on(day) else continue

@@ -6,6 +6,7 @@ import ./rules/calendar { Weekday, tick_minutes }
 import ./rules/grid { Cell }
 import ./rules/land { Ground }
 import ./rules/landscapes { Landscape }
+import ./rules/memory { PersonId }
 import ./rules/world { World }
 import ./save { Save }
 import ./shelf
@@ -141,6 +142,19 @@ fn add_to_stroke(change: fn(edit World) -> Bool) -> Bool {
 
 pub fn end_stroke() {
   if replace(edit @stroke, :idle) is :recorded { save_changes() }
+}
+
+pub fn send(id: PersonId, market: Str) { change_orders((edit world) => world.send(id, market)) }
+pub fn call_off(id: PersonId) { change_orders((edit world) => world.call_off(id)) }
+
+// This is a whole stroke by itself, but paints nothing, so it marks no week.
+fn change_orders(change: fn(edit World) -> Bool) {
+  end_stroke()
+  before = Earlier { world: @plain, is_another_plain: false }
+  if not change(edit @plain) { return }
+  @history.record(before)
+  @edits += 1
+  save_changes()
 }
 
 pub fn minute() -> F32 { F32(@plain.minute) + F32(@spare_minutes) }

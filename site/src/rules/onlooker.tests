@@ -30,9 +30,17 @@ data Record {
 }
 
 // What has been witnessed, so that a test can tell that the rules were put to some use.
-pub data Tally { sales: Int = 0, return_visits: Int = 0, trips_on_news: Int = 0, wades: Int = 0, trips_ordered: Int = 0, trips_refused: Int = 0 }
+pub data Tally {
+  sales: Int = 0,
+  return_visits: Int = 0,
+  trips_on_news: Int = 0,
+  wades: Int = 0,
+  trips_ordered: Int = 0,
+  trips_refused: Int = 0,
+}
 
-// `records` has one for each id. Today's plans were made on `morning_land`, and among `morning_markets`.
+// `records` has one for each id. Today's plans were made on `morning_land`, and among
+// `morning_markets`.
 pub type Onlooker {
   pub readonly tally: Tally = Tally {},
   records: Map<PersonId, Record> = Map(),
@@ -52,7 +60,10 @@ pub fn Onlooker.watch_tick(edit self, edit world: World) {
   @greet_newcomers(world.people)
   (day, earlier_sales, is_dawn) = (world.day, world.sales.size, world.minute == 5 * 60)
   today = Weekday.all[day % 7]
-  if is_dawn { (@morning_land, @morning_markets) = (world.land, world.markets.all) }
+  if is_dawn {
+    (@morning_land, @morning_markets) = (world.land, world.markets.all)
+  }
+
   waiting = copy world.orders
   refusals = world.tick()
   if is_dawn {

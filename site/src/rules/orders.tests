@@ -74,9 +74,9 @@ test "a trip to a market that leaves the list is refused at dawn, and changes no
   play_until(edit world, 96, 12)
   var unsent = copy world
   send(edit world, "Ralf Hare", "Elmhurst")
-  expect world.obstacle_for(named(world, "Ralf Hare")) is none
+  expect world.foresee(named(world, "Ralf Hare"), "Elmhurst") is :go(_)
   expect world.pass_days(1).is_empty()
-    and world.obstacle_for(named(world, "Ralf Hare")) == :unlisted
+    and world.foresee(named(world, "Ralf Hare"), "Elmhurst") == :refuse(:unlisted)
   expect world.tick() == [Refusal { peddler: 315, market: "Elmhurst", obstacle: :unlisted }]
   expect named(world, "Ralf Hare").errand == :ramble
   expect world.pass_days(7).is_empty()
@@ -107,8 +107,8 @@ test "nobody goes to a market that they don't know, or can't get to in a day" {
   expect world.send(326, "Millstow")
   send(edit world, "Hob Dyer", "Oakby")
   send(edit world, "Maud Fuller", "Coldham")
-  foreseen = world.people.filter_map(someone => world.obstacle_for(someone))
-  expect foreseen == [:too_far, :too_far, :unknown]
+  expect world.orders.map((id, market) => world.foresee(world.people[id], market))
+    == [:refuse(:unknown), :refuse(:too_far), :refuse(:too_far)]
   expect world.pass_days(7).map(refusal => (refusal.peddler, refusal.obstacle))
     == [(324, :too_far), (325, :too_far), (326, :unknown)]
   unsent.pass_days(7)

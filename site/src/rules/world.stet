@@ -8,7 +8,7 @@ import ./land { Ground, Land }
 import ./markets { Deal, Event, Markets, Receipt }
 import ./meetings { Sale }
 import ./memory { Note, PersonId }
-import ./orders { Obstacle, Orders, Refusal }
+import ./orders { Orders, Refusal, Verdict }
 import ./person { Errand, Person, Role }
 import ./plans
 import ./register { Register }
@@ -240,13 +240,12 @@ pub fn World.call_off(edit self, id: PersonId) -> Bool {
   @orders.swap_remove(id) is not none
 }
 
-// What would keep someone from their waiting trip, if nothing changed before its dawn.
-pub fn World.obstacle_for(self, someone: Person) -> Obstacle? {
-  market = try @orders.get(someone.id)
+// What would come of a trip to this market, if nothing changed before the next dawn.
+pub fn World.foresee(self, someone: Person, market: Str) -> Verdict {
   camp = someone.journey.stopping_place()
   reach = Reach(@land, camp, someone.role.one_way_range())
-  verdict = orders.judge(market, @markets, someone, camp, reach, @weekday())
-  if verdict is :refuse(obstacle) { obstacle } else { none }
+  day = if @minute == calendar.dawn { @day } else { @day + 1 }
+  orders.judge(market, @markets, someone, camp, reach, calendar.weekday_of(day))
 }
 
 // ## Passing time

@@ -1,0 +1,69 @@
+// The part of a peddler's portrait that sends them to a market, and what's said of such a trip.
+import icons { Icon }
+import widgets/menus
+import ./rules/calendar
+import ./rules/orders { Obstacle }
+import ./rules/person { Person }
+import ./rules/world { World }
+import ./session
+
+table reason(obstacle: Obstacle) -> Str {
+  :unlisted => "it has left the list of markets"
+  :unknown  => "they don't remember being there, or hearing of it"
+  :too_far  => "no spot that they know there is within a day's walk"
+}
+
+fn describe_waiting(someone: Person, market: Str, world: World) -> Text {
+  day = if world.minute == calendar.dawn { "today" } else { "tomorrow" }
+  match world.foresee(someone, market) {
+    :go(:stay) => "Will stay at {market} {day}."
+    :go(_) => "Will go to {market} {day}."
+    :refuse(obstacle) =>
+      "Is to go to {market} {day}, but can't as things stand: {reason(obstacle)}."
+  }
+}
+
+data Choice { key name: Text, is_known: Bool }
+
+// A peddler only knows a few of the markets, so those come first.
+fn choices_for(someone: Person, world: World) -> List<Choice> {
+  choices = world.markets.named().map(market => {
+    is_known = world.markets.counts_sales_at(market.name, someone.journey.stopping_place())
+      or not orders.notes_on(market.name, world.markets, someone).is_empty()
+    Choice { name: market.name, is_known }
+  })
+
+  choices.sorted_by(choice => (not choice.is_known, choice.name[..]))
+}
+
+pub view Sending(someone: Person) {
+  live waiting = session.plain.orders.get(someone.id)
+  live choices = choices_for(someone, session.plain)
+
+  <div class="sending">
+    <p role="status">
+      if @waiting is some(market) {
+        {describe_waiting(someone, market, session.plain)}
+      } else if @choices.is_empty() {
+        "There's no market to send them to."
+      }
+    </p>
+    if not @choices.is_empty() {
+      <menus.Menu class="small" popup_label="Markets" popup_class="destinations">
+        view label() { "Send to" <Icon name={icons.chevron_down}/> }
+        for choice in @choices {
+          <menus.RadioItem
+            checked={@waiting == choice.name}
+            on.click={session.send(someone.id, choice.name)}
+          >
+            {choice.name}
+            if not choice.is_known { " " <small>"unknown to them"</small> }
+          </menus.RadioItem>
+        }
+      </menus.Menu>
+    }
+    if @waiting is not none {
+      <button class="small" on.click={session.call_off(someone.id)}>"Call off"</button>
+    }
+  </div>
+}

@@ -1,0 +1,203 @@
+import test_tabs { BrowserTab, css, open_blank_tab, open_tab, wait }
+import ./cards { open_market, title }
+import ./rules/grid
+import ./rules/land { Land }
+import ./rules/orders { named, play_until, whereabouts }
+import ./rules/walks { Selection }
+import ./save { Save, text_of }
+import ./viewer { click_on, clock, open_panel, open_saved, skip, use_keys, week_13 }
+
+with test_tabs
+
+fn follow(tab: BrowserTab, world: World, name: Str) {
+  click_on(tab, "Look", named(world, name).place())
+  expect title(tab) == ["{name}, peddler"]
+}
+
+// A tab with no GPU has no map to click on, so this goes by the card of a market where they sell.
+fn follow_from_card(tab: BrowserTab, market: Str, name: Str) {
+  open_market(tab, market)
+  cards.open_name(tab, name)
+}
+
+fn send(tab: BrowserTab, choice: Str) {
+  tab.click("Send to")
+  tab.click(css(".destinations button", text: choice))
+}
+
+fn press(tab: BrowserTab, keys: Str) {
+  for key in keys.words() { tab.press(key) }
+}
+
+fn errand(tab: BrowserTab) -> Text { tab.texts(css(".portrait p"))[1] }
+fn waiting(tab: BrowserTab) -> Text { tab.texts(css(".sending p")).join("") }
+
+// The page saves its plain after each stroke, and when it's paused.
+fn saved(tab: BrowserTab) -> World {
+  (Save.from_text(tab.stored(:session, "plain") else "") else panic("nothing is saved")).world
+}
+
+fn play_to(tab: BrowserTab, day: Str) {
+  tab.click("Play")
+  while tab.texts(css("[aria-current=date]")) != [day] { wait(250ms) }
+  tab.click("Pause")
+}
+
+test "Agnes Cooper is sent to Dunwick, and walks there" {
+  set_time_limit(480s)
+  world = week_13()
+  tab = open_saved(world)
+  follow(tab, world, "Agnes Cooper")
+  expect not tab.is_visible("Call off")
+  send(tab, "Dunwick")
+  expect waiting(tab) == "Will go to Dunwick today." and tab.is_visible("Call off")
+  expect tab.is_visible("Carries 11 eggs and 24 cloth.") and saved(tab).people == world.people
+  tab.click("Play")
+  wait(500ms)
+  expect errand(tab) == "Set out for Dunwick, as you asked."
+  expect waiting(tab) == "" and not tab.is_visible("Call off")
+  play_to(tab, "Tue")
+  tuesday = saved(tab)
+  walk = tuesday.walks.select(Selection { peddlers: Set.of([323]), day: :monday }, tuesday.day)[0]
+  expect (walk.cells.first(), walk.cells.last()) == (grid.nearest(29, 27), grid.nearest(35, 32))
+  expect waiting(tab) == "" and tuesday.orders.is_empty()
+}
+
+test "Maud Fuller is sent with keys alone, each choice is a step to undo, and a reload keeps it" {
+  set_time_limit(480s)
+  world = week_13()
+  tab = open_saved(world)
+  tab.focus(css("#row-Longton"))
+  tab.press("enter")
+  tab.press_in(css("#chosen td button", text: "Maud Fuller"), "enter")
+  press(tab, "tab enter down up enter")
+  expect waiting(tab) == "Will go to Ashbury today." and tab.is_focused("Send to")
+  press(tab, "enter c enter")
+  expect waiting(tab) == "Will go to Coldham today." and saved(tab).orders.values() == ["Coldham"]
+
+  // Neither choosing it again nor leaving the menu is a step, and Escape only closes the menu.
+  press(tab, "enter c enter enter down escape ctrl+z")
+  expect waiting(tab) == "Will go to Ashbury today."
+  tab.press("ctrl+z")
+  expect title(tab) == ["Maud Fuller, peddler"] and waiting(tab) == "" and tab.is_disabled("Undo")
+  press(tab, "enter c enter tab enter")
+  expect waiting(tab) == "" and tab.is_focused(css("#chosen"))
+  press(tab, "tab enter c enter")
+  tab.reload()
+  wait(1s)
+  play_to(tab, "Tue")
+  expect whereabouts(saved(tab), "Maud Fuller") == "Coldham"
+}
+
+test "Hob Dyer is sent while he's on the road, and goes the next day" {
+  set_time_limit(480s)
+  var world = week_13()
+  play_until(edit world, 84, 8)
+  tab = open_saved(world)
+  follow_from_card(tab, "Linbury", "Hob Dyer")
+  send(tab, "Wilham")
+  expect errand(tab) == "Set out for Longton, known for its Mondays."
+  expect waiting(tab) == "Will go to Wilham tomorrow."
+  play_to(tab, "Wed")
+  expect named(saved(tab), "Hob Dyer").camps()[..2] == [grid.nearest(28, 9), grid.nearest(38, 4)]
+}
+
+test "Odo Dunn stays at Penham, while Agnes Cooper goes to Dunwick" {
+  set_time_limit(480s)
+  world = week_13()
+  tab = open_saved(world)
+  follow(tab, world, "Agnes Cooper")
+  send(tab, "Dunwick")
+  follow(tab, world, "Odo Dunn")
+  expect waiting(tab) == ""
+  send(tab, "Penham")
+  expect waiting(tab) == "Will stay at Penham today."
+  tab.click("Play")
+  wait(2s)
+  expect errand(tab) == "Spending the day at Penham, as you asked."
+  play_to(tab, "Tue")
+  expect ["Odo Dunn", "Agnes Cooper"].map(name => named(saved(tab), name).camps()[0])
+    == [grid.nearest(48, 26), grid.nearest(35, 32)]
+}
+
+test "a trip that's called off leaves history as it was, and marks no week" {
+  set_time_limit(240s)
+  tab = open_panel(text_of(week_13()))
+  follow_from_card(tab, "Sutby", "Agnes Cooper")
+  send(tab, "Dunwick")
+  tab.click("Call off")
+  expect waiting(tab) == "" and saved(tab).orders.is_empty()
+  skip(tab, 1)
+  open_market(tab, "Harbury")
+  tab.click("The figures")
+  cells = tab.texts(css("details td"))
+  expect cells[cells.size - 12..].join(" ") == "13 126  14 135  15 143  16 134 "
+  expect not cells.has("yes") and tab.count(css(".painted")) == 0
+  tab.click("Undo")
+  follow_from_card(tab, "Sutby", "Agnes Cooper")
+  expect clock(tab) == "Week 13, 05:00" and waiting(tab) == "Will go to Dunwick today."
+}
+
+test "a new tab opens the plain on which someone was last sent" {
+  set_time_limit(240s)
+  tab = open_panel(text_of(week_13()))
+  open_tab("/").click("New plain")
+  follow_from_card(tab, "Sutby", "Agnes Cooper")
+  send(tab, "Dunwick")
+  later = open_tab("/")
+  follow_from_card(later, "Sutby", "Agnes Cooper")
+  expect waiting(later) == "Will go to Dunwick today."
+}
+
+test "every listed market is offered, those that are known first, and a farmer gets no offer" {
+  set_time_limit(240s)
+  world = week_13()
+  tab = open_panel(text_of(world))
+  follow_from_card(tab, "Sutby", "Agnes Cooper")
+  tab.click("Send to")
+  known: List<Text> = ["Brambury", "Dunwick", "Sutby"]
+  others = tab.texts(css(".markets b")).filter(name => not known.has(name)).sorted()
+  expect tab.texts(css(".destinations button"))
+    == known + others.map(name => "{name} unknown to them")
+  tab.press("escape")
+  send(tab, "Harbury unknown to them")
+  expect waiting(tab)
+    == "Is to go to Harbury today, but can't as things stand: they don't remember being there, or hearing of it."
+  tab.click("Pudthorpe")
+  tab.click(tab.texts(css(".farmers button"))[0])
+  expect tab.has_text(css("#chosen-title"), "farmer") and not tab.is_visible("Send to")
+}
+
+test "on a blank plain, there's no market to send a peddler to" {
+  set_time_limit(240s)
+  tab = open_saved(World(Land(), 1))
+  use_keys(tab, "Peddler", "enter")
+  use_keys(tab, "Look", "enter")
+  wait(600ms)
+  expect waiting(tab) == "There's no market to send them to." and not tab.is_visible("Send to")
+}
+
+test "on a phone, a peddler is sent and called off by taps" {
+  set_time_limit(480s)
+  (width, height) = each((390, 664), (844, 390))
+  tab = open_blank_tab()
+  tab.add_touch_screen()
+  tab.resize(width, height)
+  tab.store(:local, "plain", text_of(week_13()))
+  tab.visit("/")
+  follow_from_card(tab, "Sutby", "Agnes Cooper")
+  for choice in ["Yarbury unknown to them", "Dunwick"] {
+    tab.tap("Send to")
+    wait(250ms)
+    box = tab.bounding_box(css(".destinations"))
+    expect box.x >= 0.0 and box.x + box.width <= F64(width)
+    expect box.y >= 0.0 and box.y + box.height <= F64(height)
+    tab.tap(css(".destinations button", text: choice))
+  }
+
+  expect waiting(tab) == "Will go to Dunwick today." and not tab.overflows_horizontally(css("html"))
+  tab.tap("Call off")
+  expect waiting(tab) == ""
+  tab.tap("Stop following")
+  expect title(tab) == []
+}
