@@ -1,8 +1,10 @@
 // The part of a peddler's portrait that sends them to a market, and what's said of such a trip.
 import icons { Icon }
 import widgets/menus
+import widgets/toasts
 import ./rules/calendar
-import ./rules/orders { Obstacle }
+import ./rules/names
+import ./rules/orders { Obstacle, Refusal }
 import ./rules/person { Person }
 import ./rules/world { World }
 import ./session
@@ -11,6 +13,15 @@ table reason(obstacle: Obstacle) -> Str {
   :unlisted => "it has left the list of markets"
   :unknown  => "they don't remember being there, or hearing of it"
   :too_far  => "no spot that they know there is within a day's walk"
+}
+
+// The viewer may be skipping or looking elsewhere, so these stay until they're dismissed.
+pub fn report(refusals: [Refusal]) {
+  for refusal in refusals {
+    name = names.of_person(refusal.peddler)
+    message = "{name} won't go to {refusal.market}: {reason(refusal.obstacle)}."
+    toasts.show(message, kind: :warning, duration: 0s)
+  }
 }
 
 fn describe_waiting(someone: Person, market: Str, world: World) -> Text {

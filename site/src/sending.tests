@@ -2,6 +2,7 @@ import test_tabs { BrowserTab, css, open_blank_tab, open_tab, wait }
 import ./cards { open_market, title }
 import ./rules/grid
 import ./rules/land { Land }
+import ./rules/names
 import ./rules/orders { named, play_until, whereabouts }
 import ./rules/walks { Selection }
 import ./save { Save, text_of }
@@ -136,6 +137,54 @@ test "a trip that's called off leaves history as it was, and marks no week" {
   tab.click("Undo")
   follow_from_card(tab, "Sutby", "Agnes Cooper")
   expect clock(tab) == "Week 13, 05:00" and waiting(tab) == "Will go to Dunwick today."
+}
+
+// With the oldest first.
+fn messages(tab: BrowserTab) -> List<Text> {
+  tab.texts(css(".toast")).reversed().map(text => text.replace(" ×", ""))
+}
+
+test "the page says why Ralf Hare won't go to Elmhurst, whether the days are played or skipped" {
+  set_time_limit(480s)
+  var world = week_13()
+  play_until(edit world, 96, 12)
+  tab = open_saved(world)
+  follow_from_card(tab, "Elmhurst", "Ralf Hare")
+  send(tab, "Elmhurst")
+  expect waiting(tab) == "Will go to Elmhurst tomorrow." and messages(tab) == []
+  if each("play", "skip") == "play" {
+    play_to(tab, "Sun")
+    expect errand(tab) == "Wandering, in the hope of meeting someone."
+  } else {
+    skip(tab, 2)
+  }
+
+  wait(20s)
+  expect messages(tab) == ["Ralf Hare won't go to Elmhurst: it has left the list of markets."]
+  expect waiting(tab) == ""
+  tab.click("Dismiss")
+  expect messages(tab) == []
+}
+
+test "every peddler whose trip can't be made is named, however many there are" {
+  set_time_limit(240s)
+  var world = week_13()
+  peddlers = world.people.filter(p => p.role == :peddler)
+  for someone in peddlers {
+    farthest = world.markets.named().max_by(market => grid.distance(market.place, someone.place()))
+    expect world.send(someone.id, farthest?.name else "")
+  }
+
+  world.paint(grid.nearest(35, 32), :river)
+  expect world.send(323, "Dunwick")
+  tab = open_panel(text_of(world))
+  skip(tab, 1)
+  expect messages(tab).map(text => "{text.cut_text(" won't go to ").0}")
+    == peddlers.map(someone => names.of_person(someone.id))
+  expect messages(tab)[peddlers.size - 3..peddlers.size - 1] == [
+    "Agnes Cooper won't go to Dunwick: no spot that they know there is within a day's walk.",
+    "Hob Dyer won't go to Stanham: they don't remember being there, or hearing of it.",
+  ]
 }
 
 test "a new tab opens the plain on which someone was last sent" {

@@ -9,6 +9,7 @@ import ./rules/landscapes { Landscape }
 import ./rules/memory { PersonId }
 import ./rules/world { World }
 import ./save { Save }
+import ./sending
 import ./shelf
 import ./subject { Subject }
 
@@ -183,7 +184,7 @@ pub action skip_month() {
   skip if running
 
   for _ in 0..28 {
-    @plain.pass_days(1)
+    sending.report(@plain.pass_days(1))
     close_card_if_gone()
     await sleep(20ms)
   }
@@ -194,7 +195,7 @@ pub action skip_month() {
 pub fn pass_time(seconds: F64) {
   @spare_minutes += seconds * @pace.minutes_a_second
   while @spare_minutes >= F64(tick_minutes) {
-    @plain.tick()
+    sending.report(@plain.tick())
     close_card_if_gone()
     @spare_minutes -= F64(tick_minutes)
   }
