@@ -156,3 +156,34 @@ test "every rule is kept when peddlers are sent anywhere at any hour, whatever i
 
   expect watcher.tally.trips_ordered > 50 and watcher.tally.trips_refused > 50
 }
+
+// Returns the refusals that are foreseen for the rest.
+fn call_off_those_who_would_go(edit world: World) -> List<Refusal> {
+  var foreseen = List<Refusal>()
+  for peddler in world.orders.keys().sorted() {
+    market = copy world.orders[peddler]
+    match world.foresee(world.people[peddler], market) {
+      :go(_) => expect world.call_off(peddler)
+      :refuse(obstacle) => foreseen.push(Refusal { peddler, market, obstacle })
+    }
+  }
+
+  foreseen
+}
+
+test "trips that are called off or refused leave a seed's history as it was, and are foreseen" {
+  set_time_limit(240s)
+  landscape = each(Landscape.valley, Landscape.banks, Landscape.forest)
+  var world = landscape.create(5), unsent = landscape.create(5), rng = random.new(5), refused = 0
+  while world.day < 56 {
+    someone = rng.choice(world.people.filter(p => p.role == :peddler)) else panic("there are some")
+    if rng.choice(world.markets.named()) is some(market) { _ = world.send(someone.id, market.name) }
+    var foreseen = List<Refusal>()
+    if world.minute == 5 * 60 { foreseen = call_off_those_who_would_go(edit world) }
+    expect world.tick() == foreseen
+    unsent.tick()
+    refused += foreseen.size
+  }
+
+  expect refused > 100 and have_the_same_history(world, unsent)
+}
