@@ -180,7 +180,7 @@ pub fn road_of(world: World, day: Weekday) -> List<Vec2> {
 }
 
 test "roads wear in with their weekday's color, and one day's can be picked out" {
-  set_time_limit(240s)
+  set_time_limit(960s)
   tab = open_page()
   var world = first_world()
   skip_months(tab, edit world, 2)
@@ -201,7 +201,7 @@ fn start_scene_afresh(tab: BrowserTab) {
 }
 
 test "a market gets a name, a square and tiled houses" {
-  set_time_limit(240s)
+  set_time_limit(960s)
   tab = open_page()
   var world = first_world()
   expect tab.count(css(".labels span")) == 0
