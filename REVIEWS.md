@@ -36,3 +36,41 @@ README.md allows each of these, but they could hurt.
 - Saves that are cut short, or edited to break a route, the clock, goods or a role. All are refused with a message.
 - The "Send to" menu by keys while racing, random steps on the page, and every week 13 card in eight shapes of window.
 - For 116 days, no peddler on a market's card was refused a trip there as unknown.
+
+## 2027-01-09, a second review, at 90055de
+
+Two more bugs, both on a phone that's on its side and at most 800 pixels wide, where the page scrolls and the panel is under the map. The first review's were in wider windows. None was found in the world's rules, the books, sending, Undo or saving.
+
+The built site was driven in Chromium in real time, with an emulated touch screen whose swipes and flicks scroll the page. No real phone was tried. "Week 13" is as above.
+
+### Bugs
+
+**1. On a small phone on its side, the map fills the screen, and the page can't be scrolled past it.**
+- Input: a phone at 667 by 375, or at 780 by 360. Open week 13, and flick up from just above the map to get to the tools: 96 pixels in 100, 130 or 200 ms.
+- Right: the tools, the panel and the pace buttons can all be reached by scrolling. SPEC.md has the viewer paint, and the ticket says that sending works on a phone, which takes both the portrait and Play.
+- Seen: the page comes to rest with nothing but map on the screen, and no button. Swipes and flicks then don't scroll it up or down, from the middle or from either edge. The map is 534 pixels tall in the first window, and 624 in the second.
+- A slow swipe doesn't get there either. It stops after about 90 pixels, with the tools still more than 180 below the screen. Only a hard flick, of 70 ms or less, carries past the map.
+- With Look, a tap on Harbury's label jumps to its card, but leaves Harbury itself off the screen. Slow swipes back toward Play then stop with the top of the map 188 or 293 pixels above the screen.
+
+**2. There, messages are off the screen whenever the tools are on it, even the warning that nothing is being saved.**
+- Input: a phone at 667 by 375, at week 13, scrolled so that the tools and the foot of the map show together (404 pixels down). Tap Ford, and then grass. Add a peddler, and tap Undo. Then fill the browser's storage, and add another peddler.
+- Right: three messages that can be read. README.md says that a click that can't do its tool's work says why, that Undo says which week it went back to, and that "if the browser won't save, the page says so once".
+- Seen: none of them shows. Each is put 284 pixels above the top of the screen, and times out there. The warning doesn't come again, and a reload loses the peddlers that were added since, with no word that the viewer could have seen.
+- At 780 by 360 the ford's message is off the screen too. On an upright phone, at 390 by 664, a trip's refusal could be read.
+
+### For the owner to decide
+These could fairly be wanted, but could hurt.
+- **A drag paints land that's out of sight.** At 1280 by 800 and week 13, zoom in once, and drag Clear from (940, 405) in the window to (1250, 405), over the panel. Osmere, which was never on the screen, is removed with its 11 farmers, and nothing says so. README.md has paint follow the pointer, and Undo is there for someone who notices.
+- **A ford may lead nowhere.** On a blank plain at 1280 by 800, dig a river slowly from (400, 50) in the window to (600, 730), in 170 moves, and click Ford at (503, 400). Its stones stop in midstream, the banks aren't joined, and there's no message, though the hint says "Click on a river to make a crossing". That happened for 3 of 60 clicks along this stroke. Over 30 slow straight strokes it's true of 17% of the river's cells, and of none if each stroke is one quick move. On "Two banks, no ford" it's 3%.
+- **A forgotten tab can wipe out a year of watching.** Paint at week 13, open a second tab, leave it playing in the background, and skip the first to week 69. Close the first, so that the second shows for five seconds, and close that. A later visit opens week 13, and week 69 is lost. README.md says "as it was last seen".
+- **"New plain" doesn't ask first,** and after a reload the old plain can't be had back. README.md says that Undo doesn't outlast a reload.
+- **A dead town stays listed for months.** At week 13, clear every village. All the markets but one leave the list within six weeks, and that one stays for 15.
+
+### Tried, with nothing wrong
+- 20 seeds of each settled landscape, for 26 weeks. Each had a fair within about four weeks and a town by week 8, every town's picture had its church, and no peddler was stuck at the end.
+- The first valley for 20 years. It kept 14 to 23 markets, and each year's save read back and was under 0.5 MB.
+- 1,500 seeds each of "Two banks, no ford", which never had a way across, and of the valley, where every village could be reached. No way round 120 rivers that were dug from edge to edge, at four speeds.
+- The panel's advice of six villages and four peddlers, on 60 seeds. Each had a fair by week 15.
+- Each of week 13's markets drowned in a lake, and a peddler in a clearing deep in the woods. Everyone got out, and nothing was sold in the water.
+- Holding Enter on Undo or on "New plain", which acts once. Escape in the "Send to" menu, which leaves the portrait open.
+- A drag that's let go outside the map, a pinch with River in hand, resizing while zoomed in, a click at double pixel density, dark mode, and a 52-week chart at week 69.
