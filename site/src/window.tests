@@ -1,0 +1,87 @@
+// What can be seen in a window, and how a finger gets about in it.
+import test_tabs { BoundingBox, BrowserTab, css, open_blank_tab, wait }
+import ./rules/world { World }
+import ./save { text_of }
+
+pub data Phone { tab: BrowserTab, window: BoundingBox }
+
+pub fn window_of(width: Int, height: Int) -> BoundingBox {
+  BoundingBox { x: 0.0, y: 0.0, width: F64(width), height: F64(height) }
+}
+
+// Opens a paused plain. Its frames run, but nothing is drawn.
+pub fn Phone.new(world: World, width: Int, height: Int) -> Phone {
+  tab = open_blank_tab()
+  tab.add_touch_screen()
+  tab.add_gpu()
+  tab.set_gpu_drawing(false)
+  tab.set_frame_rate(4)
+  tab.resize(width, height)
+  tab.store(:local, "plain", text_of(world))
+  tab.visit("/")
+  wait(1s)
+  Phone { tab, window: window_of(width, height) }
+}
+
+pub fn bottom(box: BoundingBox) -> F64 { box.y + box.height }
+pub fn right(box: BoundingBox) -> F64 { box.x + box.width }
+
+// Browsers scroll by whole pixels, so this allows for part of one.
+pub fn is_inside(box: BoundingBox, frame: BoundingBox) -> Bool {
+  box.x > frame.x - 1.0
+    and box.y > frame.y - 1.0
+    and right(box) < right(frame) + 1.0
+    and bottom(box) < bottom(frame) + 1.0
+}
+
+// Whether it's whole in the window, and isn't behind the map or scrolled out of the panel.
+pub fn Phone.shows(self, target: Str) -> Bool {
+  (box, panel) = (@tab.bounding_box(target), @tab.bounding_box(css("aside")))
+  is_inside(box, @window)
+    and not box.overlaps(@tab.bounding_box(css("canvas")))
+    and (is_inside(box, panel) or not box.overlaps(panel))
+}
+
+// A finger's width of the window has to be free, and a swipe is short enough to skip nothing.
+const finger_width = 44.0
+const longest_swipe = 130.0
+
+pub table Way | sign: F64 {
+  to_the_top  | 1.0
+  to_the_foot | -1.0
+}
+
+// The map takes every swipe, so this one is in the panel, or else wherever the map isn't. Returns
+// whether anything scrolled.
+pub fn Phone.swipe(self, way: Way) -> Bool {
+  (map, panel) = (@tab.bounding_box(css("canvas")), @tab.bounding_box(css("aside")))
+  x = panel.x + 8.0
+  free = List
+    .filled_by(@window.height.to_int_clamped(0, 4000) / 4, k => {
+      BoundingBox { x, y: F64(4 * k), width: 1.0, height: finger_width }
+    })
+    .filter(spot => is_inside(spot, @window) and not spot.overlaps(map))
+  in_panel = free.filter(spot => is_inside(spot, panel))
+  spots = if in_panel.is_empty() { free } else { in_panel }
+  spot = (if way == :to_the_top { spots.first() } else { spots.last() }) else return false
+  from = spot.y + finger_width / 2.0
+  to = (from + way.sign * longest_swipe).clamp(0.0, @window.height - 1.0)
+
+  landmarks = css("main, aside li:first-child")
+  before = @tab.bounding_boxes(landmarks)
+  @tab.finger_down(css("main"), x, from - before[0].y)
+  @tab.finger_move(css("main"), x, to - before[0].y)
+  @tab.finger_up()
+  @tab.bounding_boxes(landmarks) != before
+}
+
+// Swipes until the control shows, and taps it there. Returns false if it can't be got to.
+pub fn Phone.swipe_and_tap(self, target: Str) -> Bool {
+  for way in Way.all {
+    while not @shows(target) and @swipe(way) {}
+  }
+
+  if not @shows(target) { return false }
+  @tab.tap(target)
+  true
+}
