@@ -1,7 +1,8 @@
 import test_tabs { css }
+import ./app
 import ./cards { title }
 import ./viewer { week_13 }
-import ./window { Phone }
+import ./window { Phone, Way, controls, is_inside }
 
 with test_tabs
 
@@ -10,11 +11,45 @@ test "on a small phone on its side, a finger gets to Clear, to Harbury's card an
   (width, height) = each((667, 375), (780, 360), (568, 320))
   phone = Phone(week_13(), width, height)
   for swipes in [0, 2, 40] {
-    while phone.swipe(:to_the_top) {}
     for _ in 0..swipes { _ = phone.swipe(:to_the_foot) }
     expect phone.swipe_and_tap("Clear") and phone.tab.attribute("Clear", "aria-pressed") == "true"
     expect phone.swipe_and_tap(css("#row-Harbury")) and title(phone.tab) == ["Harbury"]
     expect phone.swipe_and_tap("Play") and phone.tab.attribute("Play", "aria-pressed") == "true"
-    for control in ["Pause", "Close card", "Look"] { expect phone.swipe_and_tap(control) }
+    for control in ["Close card", "Look", "Pause"] { expect phone.swipe_and_tap(control) }
+  }
+}
+
+// Phones on their sides, with and without the browser's bar, then upright, and then small tablets.
+const shapes: List<(Int, Int)> = [
+  (568, 320), (568, 270), (667, 375), (740, 304), (780, 360),
+  (320, 454), (320, 568), (390, 664), (430, 932), (800, 520), (768, 1024),
+]
+
+// Swipes as far as the page goes, and counts the controls that never showed whole.
+fn count_missed(phone: Phone, way: Way) -> Int {
+  var is_missed = controls(phone.tab, phone.window).map(_ => true)
+  loop {
+    for at, control in controls(phone.tab, phone.window) {
+      if is_inside(control.box, control.frame) { is_missed[at] = false }
+    }
+
+    if not phone.swipe(way) { return is_missed.count(is_so => is_so) }
+  }
+}
+
+// A swipe takes half a second, so this plain is young, and its lists are short.
+test "on any phone, swipes from either end of the page bring every control into sight" {
+  set_time_limit(960s)
+  var world = app.first_world()
+  world.pass_days(28)
+  var phone = Phone(world, 390, 664)
+  has_card = each(false, true)
+  if has_card { phone.tab.tap(css(".markets li:first-child button")) }
+  for (width, height) in if has_card { [(568, 320), (320, 568)] } else { shapes } {
+    phone.resize(width, height)
+    while phone.swipe(:to_the_top) {}
+    expect (width, height, count_missed(phone, :to_the_foot)) == (width, height, 0)
+    expect (width, height, count_missed(phone, :to_the_top)) == (width, height, 0)
+    expect not phone.tab.overflows_horizontally(css("html"))
   }
 }

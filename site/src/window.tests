@@ -9,18 +9,27 @@ pub fn window_of(width: Int, height: Int) -> BoundingBox {
   BoundingBox { x: 0.0, y: 0.0, width: F64(width), height: F64(height) }
 }
 
-// Opens a paused plain. Its frames run, but nothing is drawn.
-pub fn Phone.new(world: World, width: Int, height: Int) -> Phone {
+// Opens a paused plain. It's far quicker with no GPU, but then the map can't be tapped or played.
+pub fn Phone.new(world: World, width: Int, height: Int, has_gpu: Bool = false) -> Phone {
   tab = open_blank_tab()
   tab.add_touch_screen()
-  tab.add_gpu()
-  tab.set_gpu_drawing(false)
+  if has_gpu {
+    tab.add_gpu()
+    tab.set_gpu_drawing(false)
+  }
+
   tab.set_frame_rate(4)
   tab.resize(width, height)
   tab.store(:local, "plain", text_of(world))
   tab.visit("/")
   wait(1s)
   Phone { tab, window: window_of(width, height) }
+}
+
+pub fn Phone.resize(edit self, width: Int, height: Int) {
+  @tab.resize(width, height)
+  @window = window_of(width, height)
+  wait(500ms)
 }
 
 pub fn bottom(box: BoundingBox) -> F64 { box.y + box.height }
@@ -44,15 +53,15 @@ pub fn Phone.shows(self, target: Str) -> Bool {
 
 // A finger's width of the window has to be free, and a swipe is short enough to skip nothing.
 const finger_width = 44.0
-const longest_swipe = 130.0
+const longest_swipe = 120.0
 
 pub table Way | sign: F64 {
   to_the_top  | 1.0
   to_the_foot | -1.0
 }
 
-// The map takes every swipe, so this one is in the panel, or else wherever the map isn't. Returns
-// whether anything scrolled.
+// The map takes every swipe, so this one is in the panel if enough of it shows, or else wherever
+// the map isn't. Returns whether anything scrolled.
 pub fn Phone.swipe(self, way: Way) -> Bool {
   (map, panel) = (@tab.bounding_box(css("canvas")), @tab.bounding_box(css("aside")))
   x = panel.x + 8.0
@@ -62,12 +71,12 @@ pub fn Phone.swipe(self, way: Way) -> Bool {
     })
     .filter(spot => is_inside(spot, @window) and not spot.overlaps(map))
   in_panel = free.filter(spot => is_inside(spot, panel))
-  spots = if in_panel.is_empty() { free } else { in_panel }
-  spot = (if way == :to_the_top { spots.first() } else { spots.last() }) else return false
+  spots = if in_panel.size > 20 { in_panel } else { free }
+  spot = spots.get(spots.size / 2) else return false
   from = spot.y + finger_width / 2.0
   to = (from + way.sign * longest_swipe).clamp(0.0, @window.height - 1.0)
 
-  landmarks = css("main, aside li:first-child")
+  landmarks = css("main, aside section > :last-child")
   before = @tab.bounding_boxes(landmarks)
   @tab.finger_down(css("main"), x, from - before[0].y)
   @tab.finger_move(css("main"), x, to - before[0].y)
@@ -84,4 +93,30 @@ pub fn Phone.swipe_and_tap(self, target: Str) -> Bool {
   if not @shows(target) { return false }
   @tab.tap(target)
   true
+}
+
+// Its width or its height is negative if they don't meet.
+fn common_part(a: BoundingBox, b: BoundingBox) -> BoundingBox {
+  (x, y) = (max(a.x, b.x), max(a.y, b.y))
+  BoundingBox { x, y, width: min(right(a), right(b)) - x, height: min(bottom(a), bottom(b)) - y }
+}
+
+// `frame` is the part of the window in which the control can be seen.
+pub data Control { box: BoundingBox, frame: BoundingBox }
+
+// Every control on the page but the messages' own, in an order that scrolling doesn't change.
+pub fn controls(tab: BrowserTab, window: BoundingBox) -> List<Control> {
+  panel = common_part(window, tab.bounding_box(css("aside")))
+  var found = List<Control>()
+  for box in tab.bounding_boxes(css(":is(main > header, .map, .tools) :is(button, select)")) {
+    found.push(Control { box, frame: window })
+  }
+
+  for section in ["#chosen", ".markets", ".unserved"] {
+    if tab.count(css(section)) == 0 { continue }
+    boxes = tab.bounding_boxes(css("{section}, {section} :is(button, summary)"))
+    for box in boxes[1..] { found.push(Control { box, frame: common_part(boxes[0], panel) }) }
+  }
+
+  found
 }
