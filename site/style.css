@@ -133,8 +133,9 @@ aside small { display: block; color: var(--faded); }
   .tools .segmented button { gap: 4px; padding-inline: 5px; }
 }
 
+/* The map takes every swipe, so it leaves half of the window to scroll by. */
 @media (max-width: 800px) {
-  main { grid-template: "top" auto "map" 80vw "tools" auto "side" 1fr / minmax(0, 1fr); height: auto; min-height: 100dvh; }
+  main { grid-template: "top" auto "map" min(80vw, 50svh) "tools" auto "side" 1fr / minmax(0, 1fr); height: auto; min-height: 100dvh; }
   .week time { flex-basis: 100%; }
   .tools .segmented button { flex-direction: column; gap: 0; height: auto; min-width: 0; padding: 4px 7px; font-size: 0.75rem; }
   aside { width: auto; border-left: 0; }
