@@ -1,8 +1,8 @@
-import test_tabs { css }
+import test_tabs { css, wait }
 import ./app
-import ./cards { title }
+import ./cards { open_name, title }
 import ./viewer { week_13 }
-import ./window { Phone, Way, controls, is_inside }
+import ./window { Phone, Way, controls, is_inside, is_readable }
 
 with test_tabs
 
@@ -52,4 +52,25 @@ test "on any phone, swipes from either end of the page bring every control into 
     expect (width, height, count_missed(phone, :to_the_top)) == (width, height, 0)
     expect not phone.tab.overflows_horizontally(css("html"))
   }
+}
+
+test "at 812 by 325, the map has room for its buttons, and for all of a trip's refusal" {
+  set_time_limit(480s)
+  var phone = Phone(week_13(), 812, 325, has_gpu: true)
+  tab = phone.tab
+  map = tab.bounding_box(css("canvas"))
+  expect map.height >= 163.0
+  expect tab.bounding_boxes(css(".map button")).count(box => is_inside(box, map)) == 3
+  tab.tap(css("#row-Sutby"))
+  open_name(tab, "Agnes Cooper")
+  tab.tap("Send to")
+  tab.tap(css(".destinations button", text: "Harbury unknown to them"))
+  tab.tap("Play")
+  wait(500ms)
+  refusal = "Agnes Cooper won't go to Harbury: they don't remember being there, or hearing of it."
+  expect is_readable(tab, phone.window, refusal)
+  phone.resize(844, 390)
+  expect tab.bounding_box(css("canvas")).height >= 195.0
+  phone.resize(667, 375)
+  expect 188.0 <= tab.bounding_box(css("canvas")).height <= 375.0
 }

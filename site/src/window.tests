@@ -120,3 +120,16 @@ pub fn controls(tab: BrowserTab, window: BoundingBox) -> List<Control> {
 
   found
 }
+
+// Whether the newest message says this, shows whole, and covers no control.
+pub fn is_readable(tab: BrowserTab, window: BoundingBox, message: Str) -> Bool {
+  (newest, list) = (tab.bounding_boxes(css(".toast"))[0], tab.bounding_box(css(".toasts")))
+  tab.texts(css(".toast"))[0] == "{message} ×"
+    and is_inside(newest, common_part(list, window))
+    and not controls(tab, window).any(control => control.lies_under(newest))
+}
+
+pub fn Control.lies_under(self, message: BoundingBox) -> Bool {
+  covered = common_part(common_part(@box, @frame), message)
+  covered.width > 0.0 and covered.height > 0.0
+}
