@@ -1,6 +1,8 @@
+import random
 import test_tabs { css, wait }
 import ./app
 import ./cards { open_name, title }
+import ./tools { Tool }
 import ./viewer { week_13 }
 import ./window { Phone, Way, controls, is_inside, is_readable }
 
@@ -21,7 +23,7 @@ test "on a small phone on its side, a finger gets to Clear, to Harbury's card an
 
 // Phones on their sides, with and without the browser's bar, then upright, and then small tablets.
 const shapes: List<(Int, Int)> = [
-  (568, 320), (568, 270), (667, 375), (740, 304), (780, 360),
+  (568, 320), (568, 270), (667, 375), (740, 304), (780, 360), (812, 325), (844, 390), (932, 430),
   (320, 454), (320, 568), (390, 664), (430, 932), (800, 520), (768, 1024),
 ]
 
@@ -73,4 +75,28 @@ test "at 812 by 325, the map has room for its buttons, and for all of a trip's r
   expect tab.bounding_box(css("canvas")).height >= 195.0
   phone.resize(667, 375)
   expect 188.0 <= tab.bounding_box(css("canvas")).height <= 375.0
+}
+
+// A tool's hint takes some of the map's room, so each size is tried with another.
+test "on any phone on its side, the map has from half to all of the height, clear of the controls" {
+  set_time_limit(480s)
+  var phone = Phone(week_13(), 568, 320), rng = random.new(1)
+  var sizes: List<(Int, Int)> = [(932, 320), (801, 320), (568, 320), (568, 430), (932, 430)]
+  for _ in 0..40 { sizes.push((568 + rng.below(365), 320 + rng.below(111))) }
+  for at, (width, height) in sizes {
+    phone.resize(width, height)
+    phone.tab.click(Tool.all[at % Tool.all.size].title)
+    map = phone.tab.bounding_box(css("canvas"))
+    expect (width, height, map.height >= F64(height) / 2.0) == (width, height, true)
+    expect is_inside(map, phone.window)
+    expect phone.tab.bounding_boxes(css(".map button")).all(box => is_inside(box, map))
+
+    // The weekdays, the paces and the tools, and then Rounds, Skip, Undo, the menu and New plain.
+    boxes = phone.tab.bounding_boxes(css(":is(main > header, .tools) :is(button, select)"))
+    expect boxes.size == 7 + 4 + 7 + 5
+    for k, box in boxes {
+      expect min(box.width, box.height) >= 24.0 and is_inside(box, phone.window)
+      expect not box.overlaps(map) and not boxes[..k].any(other => other.overlaps(box))
+    }
+  }
 }
