@@ -117,7 +117,7 @@ aside small { display: block; color: var(--faded); }
 
 /* Messages cover no control, so they go on the map, above its buttons, and can be clicked through. */
 .map { anchor-name: --map; }
-.toasts { position-anchor: --map; --toasts-inset: calc(anchor(top, 0px) + 6px) auto calc(anchor(bottom, 50%) + 48px) 8px; width: min(28rem, 100vw - 16px); height: auto; max-height: none; margin: 0; padding: 0; justify-content: start; align-content: start; overflow: clip; overflow-clip-margin: 6px; pointer-events: none; }
+.toasts { position-anchor: --map; --toasts-inset: calc(anchor(top, 0px) + 6px) auto calc(anchor(bottom, 50%) + 48px) 8px; width: min(28rem, anchor-size(width, 100vw) - 16px); height: auto; max-height: none; margin: 0; padding: 0; justify-content: start; align-content: start; overflow: clip; overflow-clip-margin: 6px; pointer-events: none; }
 .toast { margin: 0 0 2px; padding-block: 0; font-size: 0.85rem; line-height: 1.2; pointer-events: none; }
 .toast button { pointer-events: auto; }
 
@@ -133,15 +133,40 @@ aside small { display: block; color: var(--faded); }
   .tools .segmented button { gap: 4px; padding-inline: 5px; }
 }
 
-/* The map takes every swipe, so it leaves half of the window to scroll by. */
-@media (max-width: 800px) {
+/* A phone, either way up. */
+@media (max-width: 800px), (max-height: 500px) {
+  .tools .segmented button { flex-direction: column; gap: 0; height: auto; min-width: 0; padding: 4px 7px; font-size: 0.75rem; }
+  aside .place-card { flex: none; min-height: 0; max-height: none; }
+  .place-card td { padding-block: 5px; }
+}
+
+/* Upright, the page scrolls. The map takes every swipe, so it leaves half of the window to scroll by. */
+@media (max-width: 500px), (max-width: 800px) and (min-height: 501px) {
   main { grid-template: "top" auto "map" min(80vw, 50svh) "tools" auto "side" 1fr / minmax(0, 1fr); height: auto; min-height: 100dvh; }
   .week time { flex-basis: 100%; }
-  .tools .segmented button { flex-direction: column; gap: 0; height: auto; min-width: 0; padding: 4px 7px; font-size: 0.75rem; }
   aside { width: auto; border-left: 0; }
   aside section { flex: none; max-height: 22rem; }
-  aside .place-card { flex: none; min-height: 0; max-height: none; }
   aside .portrait { max-height: none; }
   aside .unserved { max-height: 22rem; }
-  .place-card td { padding-block: 5px; }
+}
+
+/* On its side, the header goes above the panel to leave the map its height, and only the panel scrolls. */
+@media (min-width: 501px) and (max-height: 500px) {
+  main { grid-template: "map top" auto "map side" minmax(0, 1fr) "tools side" auto / minmax(0, 1fr) 19rem; }
+  main > header { gap: 3px 2px; padding: 4px 6px; border: solid var(--rule); border-width: 0 0 1px 1px; }
+  h1 { flex: 1 0 58%; font-size: 1rem; }
+  .week { display: contents; }
+  .week time { font-size: 0.85rem; text-align: end; }
+  .pace { flex-basis: 100%; justify-content: space-between; gap: 2px; }
+  .pace > button, .restart > * { height: 36px; min-height: 0; padding-block: 0; font-size: 0.85rem; }
+  .pace > button, .restart button { padding-inline: 6px; }
+  .pace .segmented button { height: 30px; min-height: 0; min-width: 0; padding-inline: 7px; }
+  .tools { gap: 3px 6px; padding: 3px 6px; }
+  .tools .segmented { flex: 1 17rem; flex-wrap: nowrap; }
+  .tools .segmented button { flex: auto; padding-inline: 1px; }
+  .tools p { font-size: 0.75rem; line-height: 1.15; }
+  .restart { flex: 1 15rem; flex-wrap: nowrap; gap: 3px; min-width: 0; }
+  .restart select { flex: 1; width: 0; min-width: 0; text-overflow: ellipsis; }
+  aside { display: block; width: auto; overflow-y: auto; }
+  aside :is(section, .place-card) { min-height: 0; max-height: none; overflow: visible; }
 }

@@ -30,7 +30,7 @@ view Page() {
     </header>
     <PlainMap/>
     <Toolbar/>
-    <aside>
+    <aside id="panel">
       if session.shows_rounds { <RoundsCaption/> }
       if session.chosen is some(:person(id)) and session.plain.find(id) is some(someone) {
         <Portrait

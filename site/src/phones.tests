@@ -3,7 +3,7 @@ import test_tabs { css, wait }
 import ./app
 import ./cards { open_name, title }
 import ./tools { Tool }
-import ./viewer { week_13 }
+import ./viewer { click_on, week_13 }
 import ./window { Phone, Way, controls, is_inside, is_readable }
 
 with test_tabs
@@ -13,7 +13,10 @@ test "on a small phone on its side, a finger gets to Clear, to Harbury's card an
   (width, height) = each((667, 375), (780, 360), (568, 320))
   phone = Phone(week_13(), width, height)
   for swipes in [0, 2, 40] {
-    for _ in 0..swipes { _ = phone.swipe(:to_the_foot) }
+    for _ in 0..swipes {
+      if not phone.swipe(:to_the_foot) { break }
+    }
+
     expect phone.swipe_and_tap("Clear") and phone.tab.attribute("Clear", "aria-pressed") == "true"
     expect phone.swipe_and_tap(css("#row-Harbury")) and title(phone.tab) == ["Harbury"]
     expect phone.swipe_and_tap("Play") and phone.tab.attribute("Play", "aria-pressed") == "true"
@@ -99,4 +102,16 @@ test "on any phone on its side, the map has from half to all of the height, clea
       expect not box.overlaps(map) and not boxes[..k].any(other => other.overlaps(box))
     }
   }
+}
+
+test "on a phone on its side, a portrait or a card opens in sight, wherever the panel was scrolled" {
+  set_time_limit(480s)
+  world = week_13()
+  phone = Phone(world, 667, 375, has_gpu: true)
+  phone.tab.scroll_by(css("aside"), 0.0, 3000.0)
+  click_on(phone.tab, "Look", world.people[325].place())
+  expect phone.shows(css("#chosen-title")) and phone.shows("Send to")
+  phone.tab.tap(css("#row-Harbury"))
+  expect title(phone.tab) == ["Harbury"] and phone.shows(css(".beginning"))
+  expect phone.shows(css(".chart"))
 }

@@ -64,7 +64,9 @@ pub table Way | sign: F64 {
 // the map isn't. Returns whether anything scrolled.
 pub fn Phone.swipe(self, way: Way) -> Bool {
   (map, panel) = (@tab.bounding_box(css("canvas")), @tab.bounding_box(css("aside")))
-  x = panel.x + 8.0
+
+  // A browser gives the map a touch that's only just beside it.
+  x = panel.x + panel.width / 2.0
   free = List
     .filled_by(@window.height.to_int_clamped(0, 4000) / 4, k => {
       BoundingBox { x, y: F64(4 * k), width: 1.0, height: finger_width }
