@@ -2,9 +2,10 @@ import random
 import test_tabs { css, wait }
 import ./app
 import ./cards { open_name, title }
+import ./rules/grid
 import ./tools { Tool }
 import ./viewer { click_on, week_13 }
-import ./window { Phone, Way, controls, is_inside, is_readable }
+import ./window { Phone, Way, bottom, controls, is_inside, is_readable }
 
 with test_tabs
 
@@ -114,4 +115,31 @@ test "on a phone on its side, a portrait or a card opens in sight, wherever the 
   phone.tab.tap(css("#row-Harbury"))
   expect title(phone.tab) == ["Harbury"] and phone.shows(css(".beginning"))
   expect phone.shows(css(".chart"))
+}
+
+test "scrolled to the tools, a ford's reason, Undo's week and the warning about saving all show" {
+  set_time_limit(480s)
+  (width, height) = each((667, 375), (390, 664))
+  (world, meadow) = (week_13(), grid.nearest(8, 38))
+  phone = Phone(world, width, height, has_gpu: true)
+  tab = phone.tab
+  for _ in 0..20 {
+    tab.scroll_by(css(".tools p"), 0.0, 20.0)
+    if not phone.shows("Ford") or bottom(tab.bounding_box(css("canvas"))) < 60.0 {
+      tab.scroll_by(css(".tools p"), 0.0, -20.0)
+    }
+  }
+
+  expect world.land.ground[meadow] == :grass
+  phone.tap_with("Ford", meadow)
+  expect is_readable(tab, phone.window, "A ford needs a river.")
+  phone.tap_with("Peddler", meadow)
+  tab.tap("Undo")
+  expect is_readable(tab, phone.window, "Went back to week 13.")
+  tab.set_storage_full(true)
+  phone.tap_with("Peddler", meadow)
+  warning = "This browser won't save the plain, so a reload will lose what's new."
+  expect is_readable(tab, phone.window, warning)
+  list = tab.bounding_box(css(".toasts"))
+  expect tab.bounding_boxes(css(".toast")).count(box => is_inside(box, list)) == 3
 }

@@ -1,7 +1,10 @@
 // What can be seen in a window, and how a finger gets about in it.
 import test_tabs { BoundingBox, BrowserTab, css, open_blank_tab, wait }
+import ./app
+import ./rules/grid { Cell }
 import ./rules/world { World }
 import ./save { text_of }
+import ./scene/geometry { center }
 
 pub data Phone { tab: BrowserTab, window: BoundingBox }
 
@@ -95,6 +98,18 @@ pub fn Phone.swipe_and_tap(self, target: Str) -> Bool {
   if not @shows(target) { return false }
   @tab.tap(target)
   true
+}
+
+pub fn Phone.tap_with(self, tool: Str, place: Cell) {
+  @tab.tap(tool)
+  wait(250ms)
+  (x, y) = app.pixel_of(@tab, center(place))
+  (map, page) = (@tab.bounding_box(css("canvas")), @tab.bounding_box(css("main")))
+
+  // A step that names the canvas would scroll it into view.
+  @tab.finger_down(css("main"), map.x + x, map.y - page.y + y)
+  @tab.finger_up()
+  expect @tab.bounding_box(css("main")) == page
 }
 
 // Its width or its height is negative if they don't meet.
