@@ -143,3 +143,32 @@ test "scrolled to the tools, a ford's reason, Undo's week and the warning about 
   list = tab.bounding_box(css(".toasts"))
   expect tab.bounding_boxes(css(".toast")).count(box => is_inside(box, list)) == 3
 }
+
+test "on any phone, wherever it's scrolled, the newest message shows, however many are up" {
+  set_time_limit(960s)
+  var world = week_13()
+  for someone in world.people.filter(p => p.role == :peddler) {
+    expect world.send(someone.id, "Harbury")
+  }
+
+  var phone = Phone(world, 390, 664)
+  tab = phone.tab
+  viewer.skip(tab, 1)
+  expect tab.count(css(".toast")) == 11
+  if each(false, true) { tab.tap(css("#row-Harbury")) }
+  viewer.use_keys(tab, "River", "enter")
+  tab.tap("Peddler")
+  refusal = "Maud Fuller won't go to Harbury: they don't remember being there, or hearing of it."
+  for (width, height) in [(320, 454), (390, 664), (768, 1024), (568, 270), (932, 430)] {
+    phone.resize(width, height)
+    tab.tap(css("h1"))
+    tab.focus(css("canvas"))
+    for swipes in [0, 1, 2, 4] {
+      for _ in 0..swipes { _ = phone.swipe(:to_the_foot) }
+      expect (width, swipes, is_readable(tab, phone.window, refusal)) == (width, swipes, true)
+      tab.press("enter")
+      expect is_readable(tab, phone.window, "A peddler needs dry land.")
+      wait(6s)
+    }
+  }
+}

@@ -123,30 +123,47 @@ pub data Control { box: BoundingBox, frame: BoundingBox }
 
 // Every control on the page but the messages' own, in an order that scrolling doesn't change.
 pub fn controls(tab: BrowserTab, window: BoundingBox) -> List<Control> {
-  panel = common_part(window, tab.bounding_box(css("aside")))
+  (map, panel) = (tab.bounding_box(css("canvas")), tab.bounding_box(css("aside")))
   var found = List<Control>()
-  for box in tab.bounding_boxes(css(":is(main > header, .map, .tools) :is(button, select)")) {
+  for box in tab.bounding_boxes(css(":is(main > header, .map) button")) {
     found.push(Control { box, frame: window })
+  }
+
+  // Where the panel is below the map, it and the tools can't be seen through the map.
+  is_stacked = panel.x < right(map) - 1.0
+  top = if is_stacked { max(bottom(map), 0.0) } else { 0.0 }
+  open = BoundingBox { ..window, y: top, height: window.height - top }
+
+  for box in tab.bounding_boxes(css(".tools :is(button, select)")) {
+    found.push(Control { box, frame: open })
   }
 
   for section in ["#chosen", ".markets", ".unserved"] {
     if tab.count(css(section)) == 0 { continue }
     boxes = tab.bounding_boxes(css("{section}, {section} :is(button, summary)"))
-    for box in boxes[1..] { found.push(Control { box, frame: common_part(boxes[0], panel) }) }
+    frame = common_part(boxes[0], common_part(panel, open))
+    for box in boxes[1..] { found.push(Control { box, frame }) }
   }
 
   found
 }
 
-// Whether the newest message says this, shows whole, and covers no control.
+// Whether the newest message says this and shows whole, and none covers a control.
 pub fn is_readable(tab: BrowserTab, window: BoundingBox, message: Str) -> Bool {
   (newest, list) = (tab.bounding_boxes(css(".toast"))[0], tab.bounding_box(css(".toasts")))
   tab.texts(css(".toast"))[0] == "{message} ×"
     and is_inside(newest, common_part(list, window))
-    and not controls(tab, window).any(control => control.lies_under(newest))
+    and covered_controls(tab, window).is_empty()
 }
 
-pub fn Control.lies_under(self, message: BoundingBox) -> Bool {
-  covered = common_part(common_part(@box, @frame), message)
-  covered.width > 0.0 and covered.height > 0.0
+// Messages that don't fit are cut off at their list's edge.
+fn covered_controls(tab: BrowserTab, window: BoundingBox) -> List<Control> {
+  list = tab.bounding_box(css(".toasts"))
+  messages = tab.bounding_boxes(css(".toast")).map(box => common_part(box, list))
+  controls(tab, window).filter(control => {
+    messages.any(message => {
+      covered = common_part(common_part(control.box, control.frame), message)
+      covered.width > 0.0 and covered.height > 0.0
+    })
+  })
 }
