@@ -102,7 +102,7 @@ aside small { display: block; color: var(--faded); }
 .legend::before { content: ""; display: inline-block; width: 1em; height: 1em; margin-right: 6px; vertical-align: -0.15em; }
 
 #chosen { outline-offset: -2px; }
-#chosen-title { scroll-margin-bottom: 8rem; }
+#chosen-title { scroll-margin-block: 1rem 8rem; }
 .markets { flex: 3; }
 .advice { font-weight: bold; }
 .markets li { padding: 0; }
@@ -140,11 +140,14 @@ aside small { display: block; color: var(--faded); }
   .place-card td { padding-block: 5px; }
 }
 
-/* Upright, the page scrolls. The map takes every swipe, so it leaves half of the window to scroll by. */
+/* Upright, the page scrolls under the map, which stays in sight to hold the messages. It takes every
+   swipe, so it leaves half of the window to scroll by. */
 @media (max-width: 500px), (max-width: 800px) and (min-height: 501px) {
-  main { grid-template: "top" auto "map" min(80vw, 50svh) "tools" auto "side" 1fr / minmax(0, 1fr); height: auto; min-height: 100dvh; }
+  :root { --map-height: min(80vw, 50svh); scroll-padding-top: var(--map-height); }
+  main { display: flex; flex-direction: column; height: auto; min-height: 100dvh; }
+  .map { position: sticky; top: 0; z-index: 4; height: var(--map-height); background: var(--paper); }
   .week time { flex-basis: 100%; }
-  aside { width: auto; border-left: 0; }
+  aside { flex: auto; width: auto; border-left: 0; }
   aside section { flex: none; max-height: 22rem; }
   aside .portrait { max-height: none; }
   aside .unserved { max-height: 22rem; }

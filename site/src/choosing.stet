@@ -8,23 +8,20 @@ pub fn open_from_panel(subject: Subject) {
   if subject.place_in(session.plain) is some(place) { map.bring_into_view(place) }
   Window.focus("chosen")
   show_top_of_panel()
-  show_map_and_card()
+  show_card()
 }
 
 pub fn open_from_map(subject: Subject?) {
   session.choose(subject)
   if subject is not none { show_top_of_panel() }
-  if subject is some(:village(_) | :market(_, _)) { show_map_and_card() }
+  if subject is some(:village(_) | :market(_, _)) { show_card() }
 }
 
 // On a phone that's on its side, the panel scrolls as a whole.
 fn show_top_of_panel() { Window.scroll("panel", 0, 0) }
 
 // On an upright phone, the card is further down the page than the map.
-fn show_map_and_card() {
-  Window.scroll_to("map")
-  Window.scroll_into_view("chosen-title")
-}
+fn show_card() { Window.scroll_into_view("chosen-title") }
 
 // If the focus was in the card, it goes to the market's row, or else to the map.
 pub fn close() {

@@ -1,8 +1,9 @@
-import test_tabs { BoundingBox, BrowserTab, css, open_blank_tab, open_tab, wait }
+import test_tabs { css, open_blank_tab, open_tab, wait }
 import ./rules/land { Land }
 import ./rules/world { World }
 import ./save { Save }
 import ./viewer { click_on, clock, open_blank, open_saved, skip, use_keys, week_13 }
+import ./window { covered_controls, is_inside, window_of }
 
 with test_tabs
 
@@ -72,11 +73,6 @@ test "all seven tools show whole and in one row beside the panel, on a phone tha
   }
 }
 
-// The list of markets is cut off at its own edge, so the rows past that are out of sight.
-fn controls_in_sight(tab: BrowserTab) -> List<BoundingBox> {
-  tab.bounding_boxes(css("button:not(.toast button, .markets button), select, .markets"))
-}
-
 test "no message covers any control, in a window of any shape, wherever it's scrolled" {
   set_time_limit(480s)
   world = week_13()
@@ -99,16 +95,14 @@ test "no message covers any control, in a window of any shape, wherever it's scr
     (320, 568),
   ] {
     tab.resize(width, height)
+    window = window_of(width, height)
     use_keys(tab, "Village", "enter enter enter")
     wait(250ms)
     for scroll in [-2000.0, 200.0, 200.0] {
       tab.scroll_by(css(".tools p"), 0.0, scroll)
       messages = tab.bounding_boxes(css(".toast"))
-      covered =
-        controls_in_sight(tab).filter(control => messages.any(message => message.overlaps(control)))
-      expect (width, height, covered) == (width, height, [])
-      expect messages.size == 4
-        and messages.all(box => box.x >= 0.0 and box.x + box.width <= F64(width))
+      expect (width, height, covered_controls(tab, window)) == (width, height, [])
+      expect messages.size == 4 and messages.all(box => is_inside(box, window))
     }
   }
 }

@@ -157,7 +157,7 @@ pub fn is_readable(tab: BrowserTab, window: BoundingBox, message: Str) -> Bool {
 }
 
 // Messages that don't fit are cut off at their list's edge.
-fn covered_controls(tab: BrowserTab, window: BoundingBox) -> List<Control> {
+pub fn covered_controls(tab: BrowserTab, window: BoundingBox) -> List<Control> {
   list = tab.bounding_box(css(".toasts"))
   messages = tab.bounding_boxes(css(".toast")).map(box => common_part(box, list))
   controls(tab, window).filter(control => {
