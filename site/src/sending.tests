@@ -5,8 +5,8 @@ import ./rules/land { Land }
 import ./rules/names
 import ./rules/orders { named, play_until, whereabouts }
 import ./rules/walks { Selection }
-import ./save { Save, text_of }
-import ./viewer { click_on, clock, open_panel, open_saved, skip, use_keys, week_13 }
+import ./save { text_of }
+import ./viewer { click_on, clock, open_panel, open_saved, saved, skip, use_keys, week_13 }
 
 with test_tabs
 
@@ -32,11 +32,6 @@ fn press(tab: BrowserTab, keys: Str) {
 
 fn errand(tab: BrowserTab) -> Text { tab.texts(css(".portrait p"))[1] }
 fn waiting(tab: BrowserTab) -> Text { tab.texts(css(".sending p")).join("") }
-
-// The page saves its plain after each stroke, and when it's paused.
-fn saved(tab: BrowserTab) -> World {
-  (Save.from_text(tab.stored(:session, "plain") else "") else panic("nothing is saved")).world
-}
 
 fn play_to(tab: BrowserTab, day: Str) {
   tab.click("Play")

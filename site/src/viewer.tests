@@ -2,6 +2,7 @@
 import test_tabs { BrowserTab, css, open_blank_tab, open_tab, wait }
 import ./app
 import ./rules/grid { Cell }
+import ./rules/land { Ground }
 import ./rules/world { World }
 import ./save { Save }
 import ./scene/geometry { center }
@@ -35,6 +36,11 @@ pub fn open_panel(save: Str) -> BrowserTab {
   tab
 }
 
+// The page saves its plain after each stroke, and when it's paused.
+pub fn saved(tab: BrowserTab) -> World {
+  (Save.from_text(tab.stored(:session, "plain") else "") else panic("nothing is saved")).world
+}
+
 pub fn week_13() -> World {
   var world = app.first_world()
   world.pass_days(84)
@@ -66,4 +72,19 @@ pub fn click_on(tab: BrowserTab, tool: Str, place: Cell) {
   tab.pointer_down()
   tab.pointer_up()
   wait(600ms)
+}
+
+// The points are the window's pixels, and a single one is a click.
+pub fn drag_through(tab: BrowserTab, tool: Str, points: [(F64, F64)]) {
+  tab.click(tool)
+  for index, (x, y) in points {
+    tab.point_at(css("main"), x, y)
+    if index == 0 { tab.pointer_down() }
+  }
+
+  tab.pointer_up()
+}
+
+pub fn cells_of(world: World, ground: Ground) -> List<Cell> {
+  List.filled_by(grid.cell_count, cell => Cell(cell)).filter(cell => world.land.ground[cell] == ground)
 }
