@@ -1,9 +1,15 @@
-import test_tabs { wait }
+import random
+import shading { Vec2 }
+import test_tabs { css }
+import extra/gestures { Motion }
 import ./rules/accounts { village_at }
 import ./rules/grid
-import ./rules/land { Land }
+import ./rules/land { Ground, Land }
 import ./rules/names
 import ./rules/world { World }
+import ./scene/geometry { center }
+import ./scene/viewport { Viewport }
+import ./tools { Tool }
 import ./viewer { cells_of, drag_through, open_saved, saved, week_13 }
 
 with test_tabs
@@ -31,4 +37,45 @@ test "a river that's dragged off the map and back is two stretches, and one stro
   tab.click("Show all")
   drag_through(tab, "River", [(400.0, 400.0), (400.0, 10.0)])
   expect grid.row_of(cells_of(saved(tab), :river)[0]) == 0
+}
+
+// How many cells' widths a point is beyond the edge of what's shown, or less than 0 if it's inside.
+fn overshoot(point: Vec2, lens: Viewport) -> F64 {
+  (x, y) = lens.pixel_of(point)
+  max(max(-x, x - lens.width), max(-y, y - lens.height)) / lens.pixels_per_unit()
+}
+
+// A plain on which the tool has work everywhere, and how far it reaches round the cell that it's
+// on.
+table trial(kind: Tool) -> (Ground, Int)? {
+  :look or :peddler  => none
+  :river             => (:grass, 0)
+  :ford              => (:river, 0)
+  :village or :woods => (:grass, 1)
+  :clear             => (:woods, 1)
+}
+
+test "with any tool, at any zoom, a drag all over the window only changes land that's shown" {
+  set_time_limit(480s)
+  kind = each(Tool.all)
+  (ground, reach) = trial(kind) else return
+  var land = Land(), rng = random.new(Int(kind))
+  for cell in 0..grid.cell_count { land.cover(cell, ground) }
+  tab = open_saved(World(land, 1))
+  map = tab.bounding_box(css("canvas"))
+  var lens = Viewport { width: map.width, height: map.height }
+  for _ in 0..3 {
+    tab.click("Zoom in")
+    lens.follow(Motion { x: map.width / 2.0, y: map.height / 2.0, scale: 2.0 })
+    path = List.filled_by(12, _ => (1279.0 * rng.float(), 799.0 * rng.float()))
+    drag_through(tab, kind.title, [(500.0, 400.0)] + path + [(1279.0, 400.0)])
+    after = saved(tab).land.ground
+    changed = cells_of(World(land, 1), ground).filter(cell => after[cell] != ground)
+    farthest = changed.map(cell => overshoot(center(cell), lens)).max() else panic("it did nothing")
+    expect farthest < F64(reach) + 1.2
+
+    // A village needs room, but the other tools go right to the edge, at their full width.
+    expect kind == :village or farthest > F64(reach) - 0.7
+    tab.click("Undo")
+  }
 }
