@@ -1,7 +1,7 @@
 import random
 import shading { Vec2 }
 import test_tabs { css }
-import extra/gestures { Motion }
+import extra/zoomable/zoom { Zoom }
 import ./rules/accounts { village_at }
 import ./rules/grid
 import ./rules/land { Ground, Land }
@@ -30,7 +30,13 @@ test "a river that's dragged off the map and back is two stretches, and one stro
   tab.click("Zoom in")
   drag_through(tab, "River", [(900.0, 300.0), (1200.0, 300.0), (1200.0, 500.0), (900.0, 500.0)])
   dug = cells_of(saved(tab), :river).map(cell => (grid.column_of(cell), grid.row_of(cell)))
-  expect dug == [(35, 17), (36, 17), (37, 17), (38, 17), (35, 23), (36, 23), (37, 23), (38, 23)]
+  expect dug == [(35, 17), (36, 17), (37, 17), (35, 23), (36, 23), (37, 23)]
+
+  // Column 37 is the last that the pointer was over while it was on the map.
+  map = tab.bounding_box(css("canvas"))
+  lens = Viewport { width: map.width, height: map.height, zoom: Zoom.new(scale: 2.0) }
+  expect [300.0, 500.0].map(y => geometry.cell_under(lens.point_under(map.width, y - map.y)))
+    == [grid.cell_at(37, 17), grid.cell_at(37, 23)]
   tab.click("Undo")
   expect cells_of(saved(tab), :river) == [] and tab.is_disabled("Undo")
 
@@ -63,10 +69,9 @@ test "with any tool, at any zoom, a drag all over the window only changes land t
   for cell in 0..grid.cell_count { land.cover(cell, ground) }
   tab = open_saved(World(land, 1))
   map = tab.bounding_box(css("canvas"))
-  var lens = Viewport { width: map.width, height: map.height }
-  for _ in 0..3 {
+  for scale in [2.0, 4.0, viewport.closest] {
     tab.click("Zoom in")
-    lens.follow(Motion { x: map.width / 2.0, y: map.height / 2.0, scale: 2.0 })
+    lens = Viewport { width: map.width, height: map.height, zoom: Zoom.new(scale: scale) }
     path = List.filled_by(12, _ => (1279.0 * rng.float(), 799.0 * rng.float()))
     drag_through(tab, kind.title, [(500.0, 400.0)] + path + [(1279.0, 400.0)])
     after = saved(tab).land.ground

@@ -121,7 +121,7 @@ fn press(event: PointerEvent) {
 fn move(event: PointerEvent) {
   motion = @pointers.move(event) else return
   if edit @stroke is some(line) {
-    tools.drag(line.move_to(point_under(event)))
+    tools.drag(line.move_to(point_under(event), @lens.camera()))
   } else {
     @lens.follow(motion)
   }
