@@ -3,6 +3,7 @@ import ./rules/grid { Cell, nearest }
 import ./rules/land { Land }
 import ./rules/wayfinding { Reach }
 import ./rules/world { World }
+import ./stroke { slowly_dug }
 import ./viewer { cells_of, click_on, drag_through, open_saved, point_to, saved, use_keys }
 
 with test_tabs
@@ -74,4 +75,23 @@ test "a click finishes a crossing that a drag began" {
   click_on(tab, "Ford", nearest(25, 20))
   expect fords(tab) == [nearest(24, 20), nearest(25, 20), nearest(26, 20)]
   expect joins_west_and_east(saved(tab).land) and tab.count(css(".toast")) == 0
+}
+
+// This knows nothing of stretches, and only asks whether someone can now walk across.
+test "wherever a slowly dug river is clicked, there's then a way over it, or nothing has changed" {
+  set_time_limit(240s)
+  before = World(slowly_dug(each(0..12)), 1)
+  expect not joins_west_and_east(before.land)
+  var refused = 0
+  for cell in cells_of(before, :river) {
+    var world = copy before
+    if world.lay_crossing(cell) {
+      expect (cell, joins_west_and_east(world.land)) == (cell, true)
+    } else {
+      refused += 1
+      expect world.land.ground == before.land.ground
+    }
+  }
+
+  expect refused <= 1
 }

@@ -116,11 +116,13 @@ fn put_on_show(take world: World) {
   save_changes()
 }
 
-// These three return whether they changed anything. All that they do until `end_stroke` is one step
+// These four return whether they changed anything. All that they do until `end_stroke` is one step
 // to undo.
 pub fn paint(place: Cell, ground: Ground) -> ignorable Bool {
   add_to_stroke((edit world) => world.paint(place, ground))
 }
+
+pub fn lay_crossing(place: Cell) -> Bool { add_to_stroke((edit world) => world.lay_crossing(place)) }
 
 pub fn found_village(place: Cell) -> Bool {
   add_to_stroke((edit world) => world.found_village(place))

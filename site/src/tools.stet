@@ -26,7 +26,7 @@ pub fn dab(place: Cell) {
       toasts.show("A village needs dry land, away from other villages.")
     }
     :peddler => if not session.add_peddler(place) { toasts.show("A peddler needs dry land.") }
-    :ford => if not session.paint(place, :ford) and not ground.is_wet {
+    :ford => if not session.lay_crossing(place) and not ground.is_wet {
       toasts.show("A ford needs a river.")
     }
     :woods => if not spread(place, :woods) and ground != :woods { toasts.show("Woods need grass.") }

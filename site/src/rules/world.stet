@@ -3,6 +3,7 @@ import json { Json }
 import random { Rng }
 import ./calendar { Weekday, tick_minutes }
 import ./counts
+import ./crossings
 import ./grid { Cell }
 import ./land { Ground, Land }
 import ./markets { Deal, Event, Markets, Receipt }
@@ -192,6 +193,13 @@ pub fn World.paint(edit self, place: Cell, ground: Ground) -> ignorable Bool {
 
   @land.cover(place, ground)
   true
+}
+
+// Fords the river here. Returns whether it did.
+pub fn World.lay_crossing(edit self, place: Cell) -> Bool {
+  claim if result { crossings.is_crossing(@land.ground, place) } else { identical(self, old self) }
+
+  @paint(place, :ford)
 }
 
 // A landscape is made by painting too, so the page says when it's the viewer who has painted. No
