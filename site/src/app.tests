@@ -319,7 +319,7 @@ test "every tool works with keys alone" {
         expect color_on(tab, center(grid.nearest(25, 16))).r < 150
       }
       :ford => {
-        press_keys(tab, :river, "enter")
+        press_keys(tab, :river, "left shift+right shift+right left")
         press_keys(tab, :ford, "enter")
         expect shows(tab, center(middle), 0xd5cfc0)
       }

@@ -78,20 +78,13 @@ test "a click finishes a crossing that a drag began" {
 }
 
 // This knows nothing of stretches, and only asks whether someone can now walk across.
-test "wherever a slowly dug river is clicked, there's then a way over it, or nothing has changed" {
+test "wherever one of these slowly dug rivers is clicked, there's then a way over it" {
   set_time_limit(240s)
   before = World(slowly_dug(each(0..12)), 1)
   expect not joins_west_and_east(before.land)
-  var refused = 0
   for cell in cells_of(before, :river) {
     var world = copy before
-    if world.lay_crossing(cell) {
-      expect (cell, joins_west_and_east(world.land)) == (cell, true)
-    } else {
-      refused += 1
-      expect world.land.ground == before.land.ground
-    }
+    expect world.lay_crossing(cell)
+    expect (cell, joins_west_and_east(world.land)) == (cell, true)
   }
-
-  expect refused <= 1
 }

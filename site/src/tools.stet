@@ -26,8 +26,10 @@ pub fn dab(place: Cell) {
       toasts.show("A village needs dry land, away from other villages.")
     }
     :peddler => if not session.add_peddler(place) { toasts.show("A peddler needs dry land.") }
-    :ford => if not session.lay_crossing(place) and not ground.is_wet {
+    :ford => if not ground.is_wet {
       toasts.show("A ford needs a river.")
+    } else if ground == :river and not session.lay_crossing(place) {
+      toasts.show("There's no short crossing here. Drag to lay a longer ford.")
     }
     :woods => if not spread(place, :woods) and ground != :woods { toasts.show("Woods need grass.") }
     else => drag([place])

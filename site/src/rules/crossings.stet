@@ -9,6 +9,19 @@ pub fn is_crossing(ground: [Ground], cell: Cell) -> Bool {
     and has_two_banks(ground, patch_from(cell, next => ground[next] is :ford | :bridge))
 }
 
+// Whether these cells are river, and would make a crossing as fords. They may be the same cell.
+pub fn would_cross(ground: [Ground], cell: Cell, other: Cell) -> Bool {
+  ground[cell] == :river
+    and ground[other] == :river
+    and is_crossing(forded(ground, cell, other), cell)
+}
+
+pub fn forded(take ground: List<Ground>, cell: Cell, other: Cell) -> List<Ground> {
+  ground[cell] = :ford
+  ground[other] = :ford
+  ground
+}
+
 fn has_two_banks(ground: [Ground], run: [Cell]) -> Bool {
   dry = run.flat_map(grid.neighbors).filter(next => not ground[next].is_wet)
   first = dry.first() else return false

@@ -3,7 +3,7 @@ import json { Json }
 import random { Rng }
 import ./calendar { Weekday, tick_minutes }
 import ./counts
-import ./crossings
+import ./crossings { would_cross }
 import ./grid { Cell }
 import ./land { Ground, Land }
 import ./markets { Deal, Event, Markets, Receipt }
@@ -195,11 +195,29 @@ pub fn World.paint(edit self, place: Cell, ground: Ground) -> ignorable Bool {
   true
 }
 
-// Fords the river here. Returns whether it did.
+// Fords this cell alone if that makes a crossing, or else with a neighbor. Returns false if neither
+// does.
 pub fn World.lay_crossing(edit self, place: Cell) -> Bool {
+  spec was = old @land.ground
   claim if result { crossings.is_crossing(@land.ground, place) } else { identical(self, old self) }
+  claim result == any other in [place] + grid.neighbors(place) { would_cross(was, place, other) }
+  claim if would_cross(was, place, place) { @land.ground == crossings.forded(was, place, place) }
 
-  @paint(place, :ford)
+  // It only turns river into ford, here and in at most one cell beside it.
+  claim identical(self, World { ..old self, land: @land })
+  claim if result {
+    any other in [place] + grid.neighbors(place) {
+      was[place] == :river and was[other] == :river and every cell, ground in @land.ground {
+        ground == if cell == place or cell == other { :ford } else { was[cell] }
+      }
+    }
+  }
+
+  choices = [place] + grid.neighbors(place)
+  partner = choices.first_where(other => would_cross(@land.ground, place, other)) else return false
+  @land.cover(place, :ford)
+  @land.cover(partner, :ford)
+  true
 }
 
 // A landscape is made by painting too, so the page says when it's the viewer who has painted. No
