@@ -22,7 +22,7 @@ pub fn forded(take ground: List<Ground>, cell: Cell, other: Cell) -> List<Ground
   ground
 }
 
-fn has_two_banks(ground: [Ground], run: [Cell]) -> Bool {
+pub fn has_two_banks(ground: [Ground], run: [Cell]) -> Bool {
   dry = run.flat_map(grid.neighbors).filter(next => not ground[next].is_wet)
   first = dry.first() else return false
   banks = Set.of(dry)
