@@ -170,6 +170,6 @@ aside small { display: block; color: var(--faded); }
   .tools p { font-size: 0.75rem; line-height: 1.15; }
   .restart { flex: 1 15rem; flex-wrap: nowrap; gap: 3px; min-width: 0; }
   .restart select { flex: 1; width: 0; min-width: 0; text-overflow: ellipsis; }
-  aside { display: block; width: auto; overflow-y: auto; }
+  aside { display: block; width: auto; overflow-y: auto; scroll-padding-top: 2.5rem; }
   aside :is(section, .place-card) { min-height: 0; max-height: none; overflow: visible; }
 }
