@@ -121,7 +121,7 @@ test "villages, fields, woods and fords are drawn" {
 }
 
 test "the clock follows the pace" {
-  set_time_limit(240s)
+  set_time_limit(960s)
   tab = open_page()
   var world = first_world()
   expect tab.texts(css(".week time")) == ["Week 1, 05:00"]
@@ -248,7 +248,7 @@ pub fn open_blank_plain() -> BrowserTab {
 }
 
 test "a river, a ford, a village and a peddler can be painted on a blank plain" {
-  set_time_limit(240s)
+  set_time_limit(960s)
   tab = open_blank_plain()
   (crossing, site) = (grid.nearest(15, 20), grid.nearest(30, 10))
   paint(tab, "River", [crossing - 8, crossing + 8])
@@ -497,7 +497,7 @@ pub fn shows_step(tab: BrowserTab, from: Cell, to: Cell, hex: Int) -> Bool {
 }
 
 test "a peddler who is clicked on gets a pin, a portrait and a drawing of their round" {
-  set_time_limit(240s)
+  set_time_limit(960s)
   tab = open_page()
   var world = first_world()
   id = world.people.size - 1

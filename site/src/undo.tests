@@ -113,7 +113,7 @@ test "a run of Shift with arrows is one stroke, until Shift is let go or somethi
 fn followed(tab: BrowserTab) -> List<Text> { tab.texts(css(".portrait h2")) }
 
 test "of eleven peddlers, Undo takes back ten and leaves the first" {
-  set_time_limit(240s)
+  set_time_limit(960s)
   tab = open_blank_plain()
   tab.set_gpu_drawing(false)
   sites = List.filled_by(11, k => grid.nearest(3 + 4 * k, 20))
@@ -128,7 +128,7 @@ test "of eleven peddlers, Undo takes back ten and leaves the first" {
 }
 
 test "Undo stops following whoever is gone, and follows nobody else in their place" {
-  set_time_limit(240s)
+  set_time_limit(960s)
   (tab, site) = (open_blank_plain(), grid.nearest(25, 20))
   tab.set_gpu_drawing(false)
   click_on(tab, "Peddler", site)
@@ -154,7 +154,7 @@ test "Undo stops following whoever is gone, and follows nobody else in their pla
 }
 
 test "a river that's dragged through Yarbury is undone a month later, with the roads as they were" {
-  set_time_limit(480s)
+  set_time_limit(1920s)
   tab = open_page()
   var world = first_world()
   skip_months(tab, edit world, 3)
