@@ -142,7 +142,7 @@ aside small { display: block; color: var(--faded); }
 
 /* Upright, the page scrolls under the map, which stays in sight to hold the messages. It takes every
    swipe, so it leaves half of the window to scroll by. */
-@media (max-width: 500px), (max-width: 800px) and (min-height: 501px) {
+@media (max-width: 500px), (max-width: 800px) and (height > 500px) {
   :root { --map-height: min(80vw, 50svh); scroll-padding-top: var(--map-height); }
   main { display: flex; flex-direction: column; height: auto; min-height: 100dvh; }
   .map { position: sticky; top: 0; z-index: 4; height: var(--map-height); background: var(--paper); }
@@ -154,7 +154,7 @@ aside small { display: block; color: var(--faded); }
 }
 
 /* On its side, the header goes above the panel to leave the map its height, and only the panel scrolls. */
-@media (min-width: 501px) and (max-height: 500px) {
+@media (width > 500px) and (max-height: 500px) {
   main { grid-template: "map top" auto "map side" minmax(0, 1fr) "tools side" auto / minmax(0, 1fr) 19rem; }
   main > header { gap: 3px 2px; padding: 4px 6px; border: solid var(--rule); border-width: 0 0 1px 1px; }
   h1 { flex: 1 0 58%; font-size: 1rem; }
