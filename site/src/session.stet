@@ -122,7 +122,9 @@ pub fn paint(place: Cell, ground: Ground) -> ignorable Bool {
   add_to_stroke((edit world) => world.paint(place, ground))
 }
 
-pub fn lay_crossing(place: Cell) -> Bool { add_to_stroke((edit world) => world.lay_crossing(place)) }
+pub fn lay_crossing(place: Cell) -> Bool {
+  add_to_stroke((edit world) => world.lay_crossing(place))
+}
 
 pub fn found_village(place: Cell) -> Bool {
   add_to_stroke((edit world) => world.found_village(place))

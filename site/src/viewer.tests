@@ -86,5 +86,7 @@ pub fn drag_through(tab: BrowserTab, tool: Str, points: [(F64, F64)]) {
 }
 
 pub fn cells_of(world: World, ground: Ground) -> List<Cell> {
-  List.filled_by(grid.cell_count, cell => Cell(cell)).filter(cell => world.land.ground[cell] == ground)
+  List
+    .filled_by(grid.cell_count, cell => Cell(cell))
+    .filter(cell => world.land.ground[cell] == ground)
 }
