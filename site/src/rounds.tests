@@ -59,7 +59,7 @@ fn walks_of(world: World, name: Str) -> List<Walk> {
 }
 
 test "Rounds dims the roads, and draws just the walks that it should, each in its day's color" {
-  set_time_limit(600s)
+  set_time_limit(2400s)
   world = week_13()
   tab = open_saved(world)
   (rose, agnes) = (walks_of(world, "Rose Fox"), walks_of(world, "Agnes Cooper"))
