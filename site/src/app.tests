@@ -5,14 +5,13 @@ import extra/gestures { Motion }
 import ./rules/calendar { Weekday }
 import ./rules/grid { Cell }
 import ./rules/land { Ground }
-import ./rules/landscapes { Landscape }
+import ./rules/names
 import ./rules/world { World }
 import ./scene/crowd { Crowd }
 import ./scene/geometry { center }
-import ./rules/names
 import ./scene/towns { Towns }
 import ./scene/viewport { Viewport }
-import ./session
+import ./testing/plains { first_valley }
 import ./tools { Tool }
 
 with test_tabs
@@ -28,8 +27,6 @@ pub fn open_page() -> BrowserTab {
   wait(600ms)
   tab
 }
-
-pub fn first_world() -> World { Landscape.valley.create(session.first_seed) }
 
 pub fn clock_text(world: World) -> Text {
   "Week {calendar.week_of(world.day)}, {calendar.time_text(world.minute)}"
@@ -100,7 +97,7 @@ fn is_grass(color: TestColor) -> Bool { color.g > 180 and color.g > color.b + 30
 
 test "the river and the grass are drawn, and come back if the GPU is lost" {
   set_time_limit(240s)
-  (tab, world) = (open_page(), first_world())
+  (tab, world) = (open_page(), first_valley())
   expect is_water(color_on(tab, center(cell_of(world, :river))))
   expect is_grass(color_on(tab, center(cell_of(world, :grass))))
   tab.lose_gpu(missing_for: 1s)
@@ -110,7 +107,7 @@ test "the river and the grass are drawn, and come back if the GPU is lost" {
 
 test "villages, fields, woods and fords are drawn" {
   set_time_limit(240s)
-  (tab, world) = (open_page(), first_world())
+  (tab, world) = (open_page(), first_valley())
   village = center(world.villages[0].place)
   expect shows(tab, village + vec2(0.05, -0.8), 0xc9a257)
   expect [0xe6cd7f, 0xb3c47a, 0xd2b48a, 0xd7d488].any(
@@ -123,7 +120,7 @@ test "villages, fields, woods and fords are drawn" {
 test "the clock follows the pace" {
   set_time_limit(960s)
   tab = open_page()
-  var world = first_world()
+  var world = first_valley()
   expect tab.texts(css(".week time")) == ["Week 1, 05:00"]
   play_for(tab, edit world, 2s)
   expect tab.texts(css(".week time")) == ["Week 1, 10:00"]
@@ -139,7 +136,7 @@ test "the clock follows the pace" {
 test "people walk where the world has them, and peddlers put up stalls and then tents" {
   set_time_limit(240s)
   tab = open_page()
-  var world = first_world()
+  var world = first_valley()
   peddlers = world.people.filter(p => p.role == :peddler and world.land.ground[p.place()] == :grass)
   expect shows(tab, center(peddlers[0].place()) - vec2(0, 0.4), 0x33304a)
 
@@ -182,7 +179,7 @@ pub fn road_of(world: World, day: Weekday) -> List<Vec2> {
 test "roads wear in with their weekday's color, and one day's can be picked out" {
   set_time_limit(960s)
   tab = open_page()
-  var world = first_world()
+  var world = first_valley()
   skip_months(tab, edit world, 2)
   (monday, friday) = (road_of(world, :monday), road_of(world, :friday))
   expect monday.any(lane => shows(tab, lane, 0xd7352f))
@@ -203,7 +200,7 @@ fn start_scene_afresh(tab: BrowserTab) {
 test "a market gets a name, a square and tiled houses" {
   set_time_limit(960s)
   tab = open_page()
-  var world = first_world()
+  var world = first_valley()
   expect tab.count(css(".labels span")) == 0
   skip_months(tab, edit world, 2)
   named = world.markets.all.filter(market => market.rank() != :meeting_place)
@@ -374,7 +371,7 @@ fn shows_closely(tab: BrowserTab, lens: Viewport, point: Vec2, hex: Int) -> Bool
 test "a town has a church, and flies a flag in the color of each of its days" {
   set_time_limit(960s)
   tab = open_page()
-  var world = first_world(), towns = Towns()
+  var world = first_valley(), towns = Towns()
   skip_months(tab, edit world, 3)
   start_scene_afresh(tab)
   towns.update(world)
@@ -412,7 +409,7 @@ fn gets_a_bridge(take world: World, crossing: Cell) -> Bool {
 test "a ford on a busy road gets a bridge" {
   set_time_limit(960s)
   tab = open_page()
-  var world = first_world()
+  var world = first_valley()
   skip_months(tab, edit world, 1)
   crossing = busiest_cells(world).first_where(cell => gets_a_bridge(world, cell))
     else panic("no road is busy enough")
@@ -439,7 +436,7 @@ fn in_the_air(crowd: Crowd, from: Size, to: Size, share: F32) -> Vec2 {
 test "eggs and cloth fly between a buyer and a seller, and are gone when the trading is over" {
   set_time_limit(960s)
   tab = open_page()
-  var world = first_world(), crowd = Crowd()
+  var world = first_valley(), crowd = Crowd()
   skip_months(tab, edit world, 1)
   play_for(tab, edit world, 2s)
   crowd.update(world, F32(world.minute))
@@ -475,8 +472,7 @@ test "the panel lists the largest market first, and the latest news first" {
   expect tab.has_text(css(".markets"), "Nobody has told these people")
   tab.click("Skip 4 weeks")
   wait(1s)
-  var world = first_world()
-  world.pass_days(28)
+  world = first_valley(after_days: 28)
   largest = world.markets.all.sorted_by(market => (-market.houses, -market.weekly_sales()))[0]
   expect tab.texts(css(".markets b"))[0] == largest.name
   expect tab.texts(css(".markets small"))[0]
@@ -499,7 +495,7 @@ pub fn shows_step(tab: BrowserTab, from: Cell, to: Cell, hex: Int) -> Bool {
 test "a peddler who is clicked on gets a pin, a portrait and a drawing of their round" {
   set_time_limit(960s)
   tab = open_page()
-  var world = first_world()
+  var world = first_valley()
   id = world.people.size - 1
   paint(tab, "Look", [world.people[id].place()])
   expect tab.texts(css(".portrait h2")) == ["{names.of_person(id)}, peddler"]
@@ -515,7 +511,7 @@ test "a peddler who is clicked on gets a pin, a portrait and a drawing of their 
 test "the plain is dim and blue before sunrise, unless it's paused" {
   set_time_limit(240s)
   tab = open_page()
-  meadow = center(cell_of(first_world(), :grass))
+  meadow = center(cell_of(first_valley(), :grass))
   by_day = color_on(tab, meadow)
   unseen(tab, () => tab.click("Stroll"))
   early = color_on(tab, meadow)

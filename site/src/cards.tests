@@ -1,10 +1,10 @@
 import test_tabs { BrowserTab, css, wait }
-import ./app
-import ./rules/accounts { village_at }
+import ./rules/accounts
 import ./rules/grid
 import ./rules/names
-import ./save { Save, as_saved_before_the_books, text_of }
-import ./viewer { clock, open_panel, open_saved, skip, use_keys, week_13 }
+import ./testing/plains { first_valley, market_named, village_name, week_13 }
+import ./testing/saves { as_saved_before_the_books, plain_in, text_of }
+import ./viewer { clock, open_panel, open_saved, skip, use_keys }
 
 with test_tabs
 
@@ -32,10 +32,6 @@ pub fn chart(tab: BrowserTab) -> List<Text> {
   )
 }
 
-pub fn village(world: World, column: Int, row: Int) -> Text {
-  names.of_village(village_at(world, column, row))
-}
-
 test "Harbury's card says how it began, and who keeps it" {
   set_time_limit(120s)
   world = week_13()
@@ -43,15 +39,15 @@ test "Harbury's card says how it began, and who keeps it" {
   open_market(tab, "Harbury")
   expect title(tab) == ["Harbury"]
   expect tab.texts(css(".beginning")) == [
-    "It began on Sunday of week 2, when Simkin Wren sold to {village(world, 22, 2)}. It has since moved.",
+    "It began on Sunday of week 2, when Simkin Wren sold to {village_name(world, 22, 2)}. It has since moved.",
   ]
-  expect accounts.market_named(world, "Harbury").beginning?.place == grid.nearest(19, 6)
+  expect market_named(world, "Harbury").beginning?.place == grid.nearest(19, 6)
   expect tab.is_visible("137 sales last week") and rows(tab, "By weekday") == ["Thu 79", "Sun 58"]
   expect rows(tab, "By village") == [
-    "{village(world, 22, 2)} 47",
-    "{village(world, 15, 4)} 44",
-    "{village(world, 20, 9)} 24",
-    "{village(world, 13, 12)} 22",
+    "{village_name(world, 22, 2)} 47",
+    "{village_name(world, 15, 4)} 44",
+    "{village_name(world, 20, 9)} 24",
+    "{village_name(world, 13, 12)} 22",
   ]
   expect rows(tab, "By peddler")
     == ["Avice Lamb 37", "Col Moss 30", "Piers Frost 29", "Sibyl Gosling 26", "Simkin Wren 15"]
@@ -69,7 +65,7 @@ test "Sutby's card is opened, followed up and closed with keys alone" {
   tab.press("enter")
   expect title(tab) == ["Sutby"] and tab.is_focused(css("#chosen"))
   expect tab.texts(css(".beginning"))
-    == ["It began on Tuesday of week 6, when Agnes Cooper sold to {village(world, 34, 28)}."]
+    == ["It began on Tuesday of week 6, when Agnes Cooper sold to {village_name(world, 34, 28)}."]
   tab.press_in(css("summary"), "enter")
   expect tab.count(css("details[open]")) == 1
   expect chart(tab).join(" ") == "6:35 7:48 8:36 9:17 10:24 11:24 12:24"
@@ -106,11 +102,7 @@ test "Harbury's card keeps up with the clock, and has the same figures after a r
   expect chart(tab).last() == "12:137" and tab.texts(css("#chosen")) == card
 }
 
-fn open_at_week_9() -> BrowserTab {
-  var world = app.first_world()
-  world.pass_days(56)
-  open_panel(text_of(world))
-}
+fn open_at_week_9() -> BrowserTab { open_panel(text_of(first_valley(after_days: 56))) }
 
 test "a card closes for another plain, and for good when its market leaves the list" {
   set_time_limit(240s)
@@ -144,7 +136,7 @@ test "Undo leaves a card open for the same market, but not for an earlier one of
 
 test "a chart's columns are as tall as their sales, and it has the latest 52 weeks" {
   set_time_limit(240s)
-  var world = app.first_world()
+  var world = first_valley()
   for week in 1..=60 {
     if week is 8 | 9 | 60 { world.note_painting() }
     world.pass_days(7)
@@ -157,7 +149,7 @@ test "a chart's columns are as tall as their sales, and it has the latest 52 wee
   cells = tab.texts(css("details td"))
   expect cells.size == 3 * 52 and (cells[0], cells[153]) == ("9", "60")
   expect (cells[2], cells[155]) == ("yes", "yes") and cells.count(cell => cell == "yes") == 2
-  sales = accounts.market_named(world, "Harbury").past_weeks.map(count => F64(count))
+  sales = market_named(world, "Harbury").past_weeks.map(count => F64(count))
   heights = tab.bounding_boxes(css(".chart .column")).map(box => box.height)
   expect heights[51] > 20.0
   for at, height in heights {
@@ -195,8 +187,8 @@ test "a village's card names its farmers and what they bought, and each name lea
   world = week_13()
   tab = open_panel(text_of(world))
   open_market(tab, "Harbury")
-  open_name(tab, village(world, 22, 2))
-  expect title(tab) == ["{village(world, 22, 2)}, village"] and tab.is_focused(css("#chosen"))
+  open_name(tab, village_name(world, 22, 2))
+  expect title(tab) == ["{village_name(world, 22, 2)}, village"] and tab.is_focused(css("#chosen"))
   expect tab.is_visible("50 purchases last week")
   expect rows(tab, by_market) == ["Harbury Thu 25", "Harbury Sun 22", "Coldwick Tue 3"]
   farmers = world.people
@@ -205,13 +197,13 @@ test "a village's card names its farmers and what they bought, and each name lea
   expect farmers.size == 11 and tab.texts(css(".farmers button")) == farmers.sorted()
   open_name(tab, "Coldwick")
   expect title(tab) == ["Coldwick"]
-  open_name(tab, village(world, 22, 2))
+  open_name(tab, village_name(world, 22, 2))
   tab.click(farmers[3])
   expect title(tab) == ["{farmers[3]}, farmer"]
 
-  expect unserved(tab) == [village(world, 21, 37), village(world, 23, 29)].sorted()
-  tab.click(village(world, 21, 37))
-  expect title(tab) == ["{village(world, 21, 37)}, village"]
+  expect unserved(tab) == [village_name(world, 21, 37), village_name(world, 23, 29)].sorted()
+  tab.click(village_name(world, 21, 37))
+  expect title(tab) == ["{village_name(world, 21, 37)}, village"]
   expect tab.is_visible("There were no purchases last week.")
 }
 
@@ -229,10 +221,10 @@ test "week 13 as it was saved before the books says what it never recorded, and 
   skip(tab, 1)
   expect tab.is_visible("134 sales last week")
     and rows(tab, "By village") == [
-      "{village(world, 22, 2)} 47",
-      "{village(world, 15, 4)} 36",
-      "{village(world, 20, 9)} 30",
-      "{village(world, 13, 12)} 21",
+      "{village_name(world, 22, 2)} 47",
+      "{village_name(world, 15, 4)} 36",
+      "{village_name(world, 20, 9)} 30",
+      "{village_name(world, 13, 12)} 21",
     ]
   expect chart(tab).join(" ") == "13:126 14:135 15:143 16:134"
   expect tab.texts(css(".beginning")) == ["How it began is not recorded."]
@@ -243,13 +235,13 @@ test "a save from before the books that's opened in mid-week has just its later 
   var world = week_13()
   world.pass_days(3)
   while world.minute < 12 * 60 { world.tick() }
-  var opened = (Save.from_text(as_saved_before_the_books(world)) else panic("it's refused")).world
+  var opened = plain_in(as_saved_before_the_books(world))
   opened.pass_days(1)
   tab = open_panel(text_of(opened))
   open_market(tab, "Harbury")
   expect rows(tab, "By weekday") == ["Wed 11", "Thu 59", "Sun 58"]
   expect rows(tab, "By village").last() == "not recorded 69"
-  open_name(tab, village(world, 22, 2))
+  open_name(tab, village_name(world, 22, 2))
   expect tab.texts(css(".unrecorded")) == ["Fri, Sat, Sun, Mon, Tue, Wed: not recorded."]
 
   // It isn't known that a village was there at Thursday's dawn.
@@ -259,5 +251,5 @@ test "a save from before the books that's opened in mid-week has just its later 
   opened.pass_days(1)
   world.pass_days(1)
   expect accounts.unserved(opened) == accounts.unserved(world)
-  expect accounts.market_named(opened, "Harbury").past_weeks == [126]
+  expect market_named(opened, "Harbury").past_weeks == [126]
 }

@@ -2,15 +2,16 @@ import random
 import shading { Vec2 }
 import test_tabs { css }
 import extra/zoomable/zoom { Zoom }
-import ./rules/accounts { village_at }
+import ./rules/accounts
 import ./rules/grid
 import ./rules/land { Ground, Land }
 import ./rules/names
 import ./rules/world { World }
 import ./scene/geometry { center }
 import ./scene/viewport { Viewport }
+import ./testing/plains { cells_of, village_at, week_13 }
 import ./tools { Tool }
-import ./viewer { cells_of, drag_through, open_saved, saved, week_13 }
+import ./viewer { drag_through, open_saved, saved_plain }
 
 with test_tabs
 
@@ -19,7 +20,7 @@ test "Clear spares Osmere when it's dragged off the map and over the panel" {
   tab = open_saved(week_13())
   tab.click("Zoom in")
   drag_through(tab, "Clear", [(940.0, 405.0), (1250.0, 405.0)])
-  world = saved(tab)
+  world = saved_plain(tab)
   expect (world.villages.size, world.people.size) == (28, 326)
   expect names.of_village(village_at(world, 43, 20)) == "Osmere"
 }
@@ -29,7 +30,7 @@ test "a river that's dragged off the map and back is two stretches, and one stro
   tab = open_saved(World(Land(), 1))
   tab.click("Zoom in")
   drag_through(tab, "River", [(900.0, 300.0), (1200.0, 300.0), (1200.0, 500.0), (900.0, 500.0)])
-  dug = cells_of(saved(tab), :river).map(cell => (grid.column_of(cell), grid.row_of(cell)))
+  dug = cells_of(saved_plain(tab), :river).map(cell => (grid.column_of(cell), grid.row_of(cell)))
   expect dug == [(35, 17), (36, 17), (37, 17), (35, 23), (36, 23), (37, 23)]
 
   // Column 37 is the last that the pointer was over while it was on the map.
@@ -38,11 +39,11 @@ test "a river that's dragged off the map and back is two stretches, and one stro
   expect [300.0, 500.0].map(y => geometry.cell_under(lens.point_under(map.width, y - map.y)))
     == [grid.cell_at(37, 17), grid.cell_at(37, 23)]
   tab.click("Undo")
-  expect cells_of(saved(tab), :river) == [] and tab.is_disabled("Undo")
+  expect cells_of(saved_plain(tab), :river) == [] and tab.is_disabled("Undo")
 
   tab.click("Show all")
   drag_through(tab, "River", [(400.0, 400.0), (400.0, 10.0)])
-  expect grid.row_of(cells_of(saved(tab), :river)[0]) == 0
+  expect grid.row_of(cells_of(saved_plain(tab), :river)[0]) == 0
 }
 
 // How many cells' widths a point is beyond the edge of what's shown, or less than 0 if it's inside.
@@ -74,7 +75,7 @@ test "with any tool, at any zoom, a drag all over the window only changes land t
     lens = Viewport { width: map.width, height: map.height, zoom: Zoom.new(scale: scale) }
     path = List.filled_by(12, _ => (1279.0 * rng.float(), 799.0 * rng.float()))
     drag_through(tab, kind.title, [(500.0, 400.0)] + path + [(1279.0, 400.0)])
-    after = saved(tab).land.ground
+    after = saved_plain(tab).land.ground
     changed = cells_of(World(land, 1), ground).filter(cell => after[cell] != ground)
     farthest = changed.map(cell => overshoot(center(cell), lens)).max() else panic("it did nothing")
     expect farthest < F64(reach) + 1.2

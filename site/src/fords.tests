@@ -3,14 +3,15 @@ import ./rules/grid { Cell, nearest }
 import ./rules/land { Land }
 import ./rules/wayfinding { Reach }
 import ./rules/world { World }
-import ./stroke { slowly_dug }
-import ./viewer { cells_of, click_on, drag_through, open_saved, point_to, saved, use_keys }
+import ./stroke
+import ./testing/plains { cells_of, slowly_dug }
+import ./viewer { click_on, drag_through, open_saved, point_to, saved_plain, use_keys }
 
 with test_tabs
 
 const too_wide = "There's no short crossing here. Drag to lay a longer ford."
 
-fn fords(tab: BrowserTab) -> List<Cell> { cells_of(saved(tab), :ford) }
+fn fords(tab: BrowserTab) -> List<Cell> { cells_of(saved_plain(tab), :ford) }
 
 fn joins_west_and_east(land: Land) -> Bool {
   Reach(land, nearest(0, 20), 100_000).minutes_to(nearest(49, 20)) is not none
@@ -21,14 +22,14 @@ test "on a river that was dug slowly, a click lays two cells if one would stop i
   tab = open_saved(World(Land(), 1))
   path = List.filled_by(171, k => (400.0 + 200.0 * F64(k) / 170.0, 50.0 + 4.0 * F64(k)))
   drag_through(tab, "River", path)
-  expect not joins_west_and_east(saved(tab).land)
+  expect not joins_west_and_east(saved_plain(tab).land)
   drag_through(tab, "Ford", [(503.0, 400.0)])
   others = fords(tab).filter(cell => cell != nearest(25, 20))
   expect fords(tab).size == 2 and others.size == 1
   expect [nearest(26, 20), nearest(25, 19), nearest(25, 21)].has(others[0])
-  expect joins_west_and_east(saved(tab).land) and tab.count(css(".toast")) == 0
+  expect joins_west_and_east(saved_plain(tab).land) and tab.count(css(".toast")) == 0
   tab.click("Undo")
-  expect fords(tab) == [] and saved(tab).land.ground[nearest(25, 20)] == :river
+  expect fords(tab) == [] and saved_plain(tab).land.ground[nearest(25, 20)] == :river
   click_on(tab, "Ford", nearest(24, 14))
   expect fords(tab) == [nearest(24, 14)]
 }
@@ -74,7 +75,7 @@ test "a click finishes a crossing that a drag began" {
   expect fords(tab) == [nearest(24, 20)]
   click_on(tab, "Ford", nearest(25, 20))
   expect fords(tab) == [nearest(24, 20), nearest(25, 20), nearest(26, 20)]
-  expect joins_west_and_east(saved(tab).land) and tab.count(css(".toast")) == 0
+  expect joins_west_and_east(saved_plain(tab).land) and tab.count(css(".toast")) == 0
 }
 
 // This knows nothing of stretches, and only asks whether someone can now walk across.

@@ -1,11 +1,11 @@
 import test_tabs { css, open_blank_tab }
-import ./save { Save }
-import ./viewer { week_13 }
+import ./testing/plains { week_13 }
+import ./testing/saves { text_of }
 
 test "markets with as many houses are listed by their sales, and show both" with test_tabs {
   set_time_limit(120s)
   tab = open_blank_tab()
-  tab.store(:local, "plain", Save { world: week_13(), pace: :paused }.to_text())
+  tab.store(:local, "plain", text_of(week_13()))
   tab.visit("/")
   expect tab.texts(css(".markets b"))[..4] == ["Harbury", "Yarbury", "Longton", "Longstow"]
   expect tab.texts(css(".markets small"))[..4] == [

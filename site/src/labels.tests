@@ -1,8 +1,9 @@
 import random
 import test_tabs { BrowserTab, css, wait }
-import ./app
+import ./app { look_closely }
 import ./rules/landscapes { Landscape }
-import ./viewer { open_saved, week_13 }
+import ./testing/plains { week_13 }
+import ./viewer { open_saved }
 
 with test_tabs
 
@@ -64,6 +65,6 @@ test "a label that has given way comes back when there's room" {
   tab = open_saved(world)
   name = each("Bramhurst", "Stanham")
   market = world.markets.all.first_where(market => market.name == name) else panic("it's gone")
-  _ = app.look_closely(tab, geometry.center(market.place))
+  _ = look_closely(tab, geometry.center(market.place))
   expect clashes(tab) == [] and tab.texts(css(label_spans)).has(name)
 }

@@ -1,12 +1,13 @@
 import shading { vec2 }
 import test_tabs { BrowserTab, css, open_blank_tab, wait }
-import ./cards { chart, open_market, rows, title, village }
-import ./rules/accounts { market_named, village_at }
+import ./cards { chart, open_market, rows, title }
+import ./rules/accounts
 import ./rules/land { Land }
 import ./rules/names
-import ./save { text_of }
 import ./scene/geometry { center }
-import ./viewer { click_on, open_saved, skip, week_13 }
+import ./testing/plains { market_named, village_name, week_13 }
+import ./testing/saves { text_of }
+import ./viewer { click_on, open_saved, point_to, skip }
 
 with test_tabs
 
@@ -93,11 +94,11 @@ test "a label, a square and a village open their cards, and looking changes noth
   expect not tab.texts(css("#chosen button")).has("Wilhurst")
 
   // The keys' cursor is left on whatever was last opened from the panel.
-  tab.click(village(world, 21, 37))
+  tab.click(village_name(world, 21, 37))
   tab.press("escape")
   tab.press("enter")
   wait(600ms)
-  expect title(tab) == ["{village(world, 21, 37)}, village"]
+  expect title(tab) == ["{village_name(world, 21, 37)}, village"]
   expect tab.is_disabled("Undo") and tab.stored(:session, "plain") == text_of(world)
 }
 
@@ -106,7 +107,7 @@ test "a river that cuts Yarbury off shows on its card and its village's, until i
   tab = open_saved(week_13())
   tab.click("River")
   for row in 21..=29 {
-    viewer.point_to(tab, grid.nearest(11, row))
+    point_to(tab, grid.nearest(11, row))
     if row == 21 { tab.pointer_down() }
   }
 
@@ -132,7 +133,7 @@ test "a river that cuts Yarbury off shows on its card and its village's, until i
 test "a village that's cleared stays in the figures, and one on its site starts afresh" {
   set_time_limit(480s)
   world = week_13()
-  (tab, site, name) = (open_saved(world), grid.nearest(22, 2), village(world, 22, 2))
+  (tab, site, name) = (open_saved(world), grid.nearest(22, 2), village_name(world, 22, 2))
   click_on(tab, "Look", site)
   expect title(tab) == ["{name}, village"]
   click_on(tab, "Clear", site)

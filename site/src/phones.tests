@@ -1,10 +1,10 @@
 import random
 import test_tabs { css, wait }
-import ./app
 import ./cards { open_name, title }
 import ./rules/grid
+import ./testing/plains { first_valley, week_13 }
 import ./tools { Tool }
-import ./viewer { click_on, week_13 }
+import ./viewer { click_on, skip, use_keys }
 import ./window { Phone, Way, bottom, controls, is_inside, is_readable }
 
 with test_tabs
@@ -46,9 +46,7 @@ fn count_missed(phone: Phone, way: Way) -> Int {
 // A swipe takes half a second, so this plain is young, and its lists are short.
 test "on any phone, swipes from either end of the page bring every control into sight" {
   set_time_limit(960s)
-  var world = app.first_world()
-  world.pass_days(28)
-  var phone = Phone(world, 390, 664)
+  var phone = Phone(first_valley(after_days: 28), 390, 664)
   has_card = each(false, true)
   if has_card { phone.tab.tap(css(".markets li:first-child button")) }
   for (width, height) in if has_card { [(568, 320), (320, 568)] } else { shapes } {
@@ -153,10 +151,10 @@ test "on any phone, wherever it's scrolled, the newest message shows, however ma
 
   var phone = Phone(world, 390, 664)
   tab = phone.tab
-  viewer.skip(tab, 1)
+  skip(tab, 1)
   expect tab.count(css(".toast")) == 11
   if each(false, true) { tab.tap(css("#row-Harbury")) }
-  viewer.use_keys(tab, "River", "enter")
+  use_keys(tab, "River", "enter")
   tab.tap("Peddler")
   refusal = "Maud Fuller won't go to Harbury: they don't remember being there, or hearing of it."
   for (width, height) in [(320, 454), (390, 664), (768, 1024), (568, 270), (932, 430)] {

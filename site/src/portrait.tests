@@ -1,5 +1,6 @@
 import test_tabs { css, wait }
-import ./viewer { click_on, open_saved, week_13 }
+import ./testing/plains { week_13 }
+import ./viewer { click_on, open_saved }
 
 test "the peddler camped at Sutby hasn't set out at Monday's dawn, and then does" with test_tabs {
   set_time_limit(240s)

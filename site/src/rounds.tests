@@ -1,14 +1,15 @@
 import shading { vec2 }
 import test_tabs { BrowserTab, css }
 import ./app { shows, shows_step, unseen }
-import ./cards { open_market }
+import ./cards { open_market, open_name }
 import ./rules/grid
 import ./rules/names
 import ./rules/walks { Selection }
 import ./rules/world { World }
-import ./save { as_saved_before_the_books, text_of }
 import ./scene/geometry { center }
-import ./viewer { open_panel, open_saved, skip, week_13 }
+import ./testing/plains { village_name, week_13 }
+import ./testing/saves { as_saved_before_the_books, text_of }
+import ./viewer { open_panel, open_saved, skip }
 
 with test_tabs
 
@@ -28,7 +29,7 @@ test "Rounds has every peddler's walks, or one weekday's, or those of a market's
   expect caption(tab) == "Last Monday's rounds of those who sold at Harbury. 5 walks by 5 peddlers."
   tab.click("Monday's roads")
   expect caption(tab) == "Last week's rounds of those who sold at Harbury. 35 walks by 5 peddlers."
-  cards.open_name(tab, cards.village(world, 22, 2))
+  open_name(tab, village_name(world, 22, 2))
   expect caption(tab) == "Last week's rounds. 126 walks by 18 peddlers."
   tab.click("Rounds")
   expect caption(tab) == "" and tab.attribute("Rounds", "aria-pressed") == "false"
@@ -103,7 +104,7 @@ test "Rose Fox's Monday crosses the bridge when she's followed, even after it's 
   tab = open_saved(world)
   unseen(tab, () => {
     open_market(tab, "Brambourne")
-    cards.open_name(tab, "Rose Fox")
+    open_name(tab, "Rose Fox")
   })
 
   expect shows_walk(tab, monday)

@@ -1,40 +1,21 @@
-import json
 import random
 import ./rules/accounts
 import ./rules/calendar
 import ./rules/grid
 import ./rules/land { Ground, Land }
-import ./rules/landscapes { Landscape, digest_of }
+import ./rules/landscapes { Landscape }
 import ./rules/onlooker { Onlooker }
 import ./rules/person { Errand }
 import ./scene/round
+import ./scene/scene { Scene, Viewing }
 import ./scene/ties
 import ./subject { Subject }
-import ./viewer { week_13 }
-import ./scene/scene { Scene, Viewing }
-
-pub fn text_of(world: World) -> Text { Save { world, pace: :paused }.to_text() }
-
-fn brought_back(world: World) -> World {
-  save = Save.from_text(text_of(world)) else panic("a true save was refused")
-  save.world
+import ./testing/plains { are_alike, digest_of, week_13 }
+import ./testing/saves {
+  as_saved_before_sending, as_saved_before_the_books, edited, plain_in, text_of, with_a_leap,
 }
 
-// Dice can't be compared, but any difference between them soon shows in the rest.
-pub fn are_alike(a: World, b: World) -> Bool {
-  (a.day, a.minute) == (b.day, b.minute)
-    and a.land == b.land
-    and a.villages == b.villages
-    and a.people == b.people
-    and a.people.all(someone => a.todays_errand(someone) == b.todays_errand(someone))
-    and a.sales == b.sales
-    and a.markets == b.markets
-    and a.register == b.register
-    and a.walks == b.walks
-    and a.painted_weeks == b.painted_weeks
-    and a.orders == b.orders
-    and a.chronicle == b.chronicle
-}
+fn brought_back(world: World) -> World { plain_in(text_of(world)) }
 
 test "a plain that's saved at any hour, whatever is painted, goes on as its unsaved twin does" {
   set_time_limit(120s)
@@ -102,20 +83,6 @@ fn small_plain() -> World {
   world.pass_days(28)
   while world.minute != 12 * calendar.hour or world.sales.is_empty() { world.tick() }
   world
-}
-
-// Replaces the value after the first `before`, up to the next comma or bracket.
-pub fn edited(text: Str, before: Str, value: Str) -> Text {
-  (head, some(rest)) = text.cut_text(before) else panic("the save has no {before}")
-  end = rest.bytes.find_in(ascii_set(",]}")) else panic("the save ends too soon")
-  "{head}{before}{value}{rest[end..]}"
-}
-
-// One farmer's route gets a second cell that's two from their village.
-pub fn with_a_leap(text: Str, world: World) -> Text {
-  farmer = world.people.first_where(p => p.role == :farmer and p.journey.route.cells.size > 2)
-    else panic("no farmer has gone far")
-  edited(text, `"cells":[` + "{farmer.lodging()},", "{farmer.lodging() + 2}")
 }
 
 test "a save that's cut off, or has a route that leaps two cells, is refused" {
@@ -221,9 +188,6 @@ fn read_the_books(world: World) {
   }
 }
 
-// The text that the program saved before a peddler could be sent.
-fn as_saved_before_sending(world: World) -> Text { text_of(world).replace(`"orders":[],`, "") }
-
 test "week 13, as it was saved before a peddler could be sent, opens with no trip waiting" {
   set_time_limit(120s)
   world = week_13()
@@ -234,24 +198,6 @@ test "week 13, as it was saved before a peddler could be sent, opens with no tri
   expect Save.from_text(text) is some(opened) and are_alike(opened.world, world)
 }
 
-// The text that the program saved before it kept the books.
-pub fn as_saved_before_the_books(world: World) -> Text {
-  var tree = json.Tree.read_json(as_saved_before_sending(world)) else panic("a save is JSON")
-  for field in ["register", "walks", "painted_weeks"] { _ = tree.remove_at(["world", field]) }
-  for field in ["deserted", "wayside"] { _ = tree.remove_at(["world", "markets", field]) }
-  for at in 0..world.markets.all.size {
-    for field in ["beginning", "past_weeks"] {
-      _ = tree.remove_at(["world", "markets", "all", "{at}", field])
-    }
-
-    for day in 0..7 {
-      _ = tree.remove_at(["world", "markets", "all", "{at}", "week", "{day}", "deals"])
-    }
-  }
-
-  tree.json()
-}
-
 test "week 13, as it was saved before the books, opens with a name for each village" {
   set_time_limit(120s)
   world = week_13()
@@ -259,16 +205,14 @@ test "week 13, as it was saved before the books, opens with a name for each vill
 
   // These were taken from that program's own save.
   expect (text.size, digest_of(text)) == (415_442, 539_643_218)
-  opened = (Save.from_text(text) else panic("it was refused")).world
+  opened = plain_in(text)
   expect opened.people == world.people and opened.land == world.land
   expect opened.register.all.map(listing => (listing.id, listing.place, listing.farmers))
     == world.register.all.map(listing => (listing.id, listing.place, listing.farmers))
   expect brought_back(opened).register == opened.register
 }
 
-fn without_its_books(world: World) -> World {
-  (Save.from_text(as_saved_before_the_books(world)) else panic("it was refused")).world
-}
+fn without_its_books(world: World) -> World { plain_in(as_saved_before_the_books(world)) }
 
 test "nobody reads the books, so a plain goes on the same however often they're lost" {
   set_time_limit(120s)

@@ -1,24 +1,24 @@
 import test_tabs { BrowserTab, css, open_blank_tab, open_tab, wait }
-import ./cards { open_market, title }
+import ./cards { open_market, open_name, title }
 import ./rules/grid
 import ./rules/land { Land }
 import ./rules/names
-import ./rules/orders { named, play_until, whereabouts }
 import ./rules/walks { Selection }
-import ./save { text_of }
-import ./viewer { click_on, clock, open_panel, open_saved, saved, skip, use_keys, week_13 }
+import ./testing/plains { person_named, play_until, week_13, whereabouts }
+import ./testing/saves { text_of }
+import ./viewer { click_on, clock, open_panel, open_saved, saved_plain, skip, use_keys }
 
 with test_tabs
 
 fn follow(tab: BrowserTab, world: World, name: Str) {
-  click_on(tab, "Look", named(world, name).place())
+  click_on(tab, "Look", person_named(world, name).place())
   expect title(tab) == ["{name}, peddler"]
 }
 
 // A tab with no GPU has no map to click on, so this goes by the card of a market where they sell.
 fn follow_from_card(tab: BrowserTab, market: Str, name: Str) {
   open_market(tab, market)
-  cards.open_name(tab, name)
+  open_name(tab, name)
 }
 
 fn send(tab: BrowserTab, choice: Str) {
@@ -47,13 +47,13 @@ test "Agnes Cooper is sent to Dunwick, and walks there" {
   expect not tab.is_visible("Call off")
   send(tab, "Dunwick")
   expect waiting(tab) == "Will go to Dunwick today." and tab.is_visible("Call off")
-  expect tab.is_visible("Carries 11 eggs and 24 cloth.") and saved(tab).people == world.people
+  expect tab.is_visible("Carries 11 eggs and 24 cloth.") and saved_plain(tab).people == world.people
   tab.click("Play")
   wait(500ms)
   expect errand(tab) == "Set out for Dunwick, as you asked."
   expect waiting(tab) == "" and not tab.is_visible("Call off")
   play_to(tab, "Tue")
-  tuesday = saved(tab)
+  tuesday = saved_plain(tab)
   walk = tuesday.walks.select(Selection { peddlers: Set.of([323]), day: :monday }, tuesday.day)[0]
   expect (walk.cells.first(), walk.cells.last()) == (grid.nearest(29, 27), grid.nearest(35, 32))
   expect waiting(tab) == "" and tuesday.orders.is_empty()
@@ -69,7 +69,8 @@ test "Maud Fuller is sent with keys alone, each choice is a step to undo, and a 
   press(tab, "tab enter down up enter")
   expect waiting(tab) == "Will go to Ashbury today." and tab.is_focused("Send to")
   press(tab, "enter c enter")
-  expect waiting(tab) == "Will go to Coldham today." and saved(tab).orders.values() == ["Coldham"]
+  expect waiting(tab) == "Will go to Coldham today."
+    and saved_plain(tab).orders.values() == ["Coldham"]
 
   // Neither choosing it again nor leaving the menu is a step, and Escape only closes the menu.
   press(tab, "enter c enter enter down escape ctrl+z")
@@ -82,7 +83,7 @@ test "Maud Fuller is sent with keys alone, each choice is a step to undo, and a 
   tab.reload()
   wait(1s)
   play_to(tab, "Tue")
-  expect whereabouts(saved(tab), "Maud Fuller") == "Coldham"
+  expect whereabouts(saved_plain(tab), "Maud Fuller") == "Coldham"
 }
 
 test "Hob Dyer is sent while he's on the road, and goes the next day" {
@@ -95,7 +96,8 @@ test "Hob Dyer is sent while he's on the road, and goes the next day" {
   expect errand(tab) == "Set out for Longton, known for its Mondays."
   expect waiting(tab) == "Will go to Wilham tomorrow."
   play_to(tab, "Wed")
-  expect named(saved(tab), "Hob Dyer").camps()[..2] == [grid.nearest(28, 9), grid.nearest(38, 4)]
+  expect person_named(saved_plain(tab), "Hob Dyer").camps()[..2]
+    == [grid.nearest(28, 9), grid.nearest(38, 4)]
 }
 
 test "Odo Dunn stays at Penham, while Agnes Cooper goes to Dunwick" {
@@ -112,7 +114,7 @@ test "Odo Dunn stays at Penham, while Agnes Cooper goes to Dunwick" {
   wait(2s)
   expect errand(tab) == "Spending the day at Penham, as you asked."
   play_to(tab, "Tue")
-  expect ["Odo Dunn", "Agnes Cooper"].map(name => named(saved(tab), name).camps()[0])
+  expect ["Odo Dunn", "Agnes Cooper"].map(name => person_named(saved_plain(tab), name).camps()[0])
     == [grid.nearest(48, 26), grid.nearest(35, 32)]
 }
 
@@ -122,7 +124,7 @@ test "a trip that's called off leaves history as it was, and marks no week" {
   follow_from_card(tab, "Sutby", "Agnes Cooper")
   send(tab, "Dunwick")
   tab.click("Call off")
-  expect waiting(tab) == "" and saved(tab).orders.is_empty()
+  expect waiting(tab) == "" and saved_plain(tab).orders.is_empty()
   skip(tab, 1)
   open_market(tab, "Harbury")
   tab.click("The figures")

@@ -13,7 +13,7 @@ import ./sending
 import ./shelf
 import ./subject { Subject }
 
-pub const first_seed = 2
+const first_seed = 2
 const undo_depth = 10
 
 // A reload may lose five seconds of watching, and this leaves some over for a slow frame.

@@ -1,21 +1,17 @@
 import random
 import test_tabs { BrowserTab, css, open_blank_tab, open_tab, wait }
-import ./app { first_world, open_page, play_for }
+import ./app { open_blank_plain, open_page, play_for, skip_months }
 import ./rules/grid
 import ./rules/landscapes { Landscape }
 import ./rules/world { World }
-import ./save { are_alike, with_a_leap }
-import ./viewer { click_on, clock, open_blank, point_to, skip, use_keys }
+import ./testing/plains { are_alike, first_valley }
+import ./testing/saves { text_of, with_a_leap }
+import ./viewer { click_on, clock, open_blank, open_saved, point_to, saved_plain, skip, use_keys }
 
 with test_tabs
 
 const unreadable = "The saved plain couldn't be read, so this is the first valley."
 const unsaved = "This browser won't save the plain, so a reload will lose what's new."
-
-fn saved_plain(tab: BrowserTab) -> World {
-  text = tab.stored(:session, plain_key) else panic("nothing is saved")
-  (Save.from_text(text) else panic("the save can't be read")).world
-}
 
 fn sales_of(tab: BrowserTab, market: Str) -> Text {
   tab.texts(css(".markets li", showing: market))[0]
@@ -23,7 +19,7 @@ fn sales_of(tab: BrowserTab, market: Str) -> Text {
 
 test "a first visit opens the first valley, playing, and has nothing to say" {
   tab = open_tab("/")
-  expect are_alike(saved_plain(tab), first_world())
+  expect are_alike(saved_plain(tab), first_valley())
   expect tab.attribute("Play", "aria-pressed") == "true" and tab.count(css(".toast")) == 0
 }
 
@@ -41,16 +37,14 @@ test "after a reload at week 13, the valley goes on as it would have" {
   skip(tab, 1)
   expect sales_of(tab, "Harbury").contains(" 134 sales a week")
   expect sales_of(tab, "Yarbury").contains(" 115 sales a week")
-  var world = first_world()
-  world.pass_days(4 * 28)
-  expect are_alike(saved_plain(tab), world)
+  expect are_alike(saved_plain(tab), first_valley(after_days: 4 * 28))
 }
 
 test "a village that's cleared while its farmers are out comes back by Undo, and outlasts a reload" {
   set_time_limit(480s)
   tab = open_page()
-  var world = first_world()
-  app.skip_months(tab, edit world, 1)
+  var world = first_valley()
+  skip_months(tab, edit world, 1)
   play_for(tab, edit world, 2s)
   tab.set_gpu_drawing(false)
   farmer = world.people.first_where(p => p.role == :farmer and p.journey.is_abroad())
@@ -69,7 +63,7 @@ test "a village that's cleared while its farmers are out comes back by Undo, and
 
 test "each kind of stroke is saved as soon as it's finished" {
   set_time_limit(240s)
-  (tab, middle) = (app.open_blank_plain(), grid.nearest(25, 20))
+  (tab, middle) = (open_blank_plain(), grid.nearest(25, 20))
   tab.set_gpu_drawing(false)
   expect saved_plain(tab).people.is_empty()
   use_keys(tab, "Peddler", "enter")
@@ -115,9 +109,8 @@ test "a paused page loses nothing, even in the middle of a skip" {
 
 test "a save that's cut off, or has a route that leaps, gives way to the first valley" {
   set_time_limit(240s)
-  var world = first_world()
-  world.pass_days(10)
-  text = Save { world, pace: :paused }.to_text()
+  world = first_valley(after_days: 10)
+  text = text_of(world)
   damage = each("none", "cut", "leap")
   tab = open_blank_tab()
   tab.store(:local, plain_key, match damage {
@@ -129,7 +122,7 @@ test "a save that's cut off, or has a route that leaps, gives way to the first v
   tab.visit("/")
   expect tab.is_visible(unreadable) == (damage != "none")
   expect clock(tab) == (if damage == "none" { "Week 2, 05:00" } else { "Week 1, 05:00" })
-  expect are_alike(saved_plain(tab), if damage == "none" { world } else { first_world() })
+  expect are_alike(saved_plain(tab), if damage == "none" { world } else { first_valley() })
 }
 
 test "a browser that won't save is told so once, plays on, and saves when it can" {
@@ -227,7 +220,7 @@ test "a damaged save is only reported to the first visit that finds it" {
 }
 
 // Villages as close as they can be, and peddlers for the rest, with five weeks of memories.
-pub fn crowded_plain() -> World {
+fn crowded_plain() -> World {
   var world = Landscape.blank.create(1)
   for cell in 0..grid.cell_count { _ = world.found_village(cell) }
   while world.people.size < 1999 { expect world.add_peddler(world.people.size) }
@@ -239,7 +232,7 @@ pub fn crowded_plain() -> World {
 test "a plain of 2,000 people fits in a real browser's storage, and nobody changes on a reload" {
   set_time_limit(480s)
   var world = crowded_plain()
-  tab = viewer.open_saved(world)
+  tab = open_saved(world)
   use_keys(tab, "Peddler", "enter")
   expect world.add_peddler(grid.nearest(25, 20)) and world.people.size == 2000
   world.note_painting()

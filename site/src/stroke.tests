@@ -1,7 +1,4 @@
-import random
-import ./rules/land { Land }
-
-const everything = Camera2d { top_left: vec2(-1000, -1000), size: vec2(2000, 2000) }
+import ./testing/plains { everything }
 
 // A stroke starts by a corner, so that it's often off the plain, and moves up to 8 units each way.
 test "paint follows the pointer, on and off the plain" (is_top_left: Bool, moves: List<(i8, i8)>) {
@@ -61,16 +58,4 @@ test "a move that's all out of view paints nothing, even past a corner" {
   for point in [vec2(21, 18), vec2(25, 16), vec2(16, 25), vec2(16, 25)] {
     expect stroke.move_to(point, shown) == []
   }
-}
-
-// A river that's dragged straight from the top of the plain to the bottom, in many short moves.
-pub fn slowly_dug(seed: Int) -> Land {
-  var rng = random.new(seed), land = Land()
-  (from, to) = (vec2(5 + 40 * F32(rng.float()), -1), vec2(5 + 40 * F32(rng.float()), 38))
-  var stroke = Stroke(from)
-  for k in 1..=170 {
-    for cell in stroke.move_to(from.mix(to, F32(k) / 170), everything) { land.cover(cell, :river) }
-  }
-
-  land
 }

@@ -1,8 +1,9 @@
 import test_tabs { css, open_blank_tab, open_tab, wait }
 import ./rules/land { Land }
 import ./rules/world { World }
-import ./save { Save }
-import ./viewer { click_on, clock, open_blank, open_saved, skip, use_keys, week_13 }
+import ./testing/plains { week_13 }
+import ./testing/saves { text_of }
+import ./viewer { click_on, clock, open_blank, open_saved, skip, use_keys }
 import ./window { covered_controls, is_inside, window_of }
 
 with test_tabs
@@ -28,7 +29,7 @@ test "a click with any tool on any ground changes the plain, or says why it can'
   ground = each(Ground.all)
   var land = Land()
   for cell in 0..grid.cell_count { land.cover(cell, ground) }
-  text = Save { world: World(land, 1), pace: :paused }.to_text()
+  text = text_of(World(land, 1))
   for kind in Tool.all {
     tab = open_blank_tab(browser: kind.name)
     tab.store(:local, "plain", text)

@@ -1,7 +1,10 @@
 import test_tabs { BrowserTab, css, open_tab, wait }
-import ./app { first_world, open_blank_plain, open_page, paint, skip_months }
+import ./app {
+  color_on, is_water, open_blank_plain, open_page, paint, road_of, shows, skip_months, unseen,
+}
 import ./rules/grid
 import ./scene/geometry { center }
+import ./testing/plains { first_valley }
 import ./viewer { click_on, clock, open_blank, skip, use_keys }
 
 with test_tabs
@@ -156,23 +159,23 @@ test "Undo stops following whoever is gone, and follows nobody else in their pla
 test "a river that's dragged through Yarbury is undone a month later, with the roads as they were" {
   set_time_limit(1920s)
   tab = open_page()
-  var world = first_world()
+  var world = first_valley()
   skip_months(tab, edit world, 3)
   yarbury = world.markets.all.first_where(market => market.name == "Yarbury")
     else panic("there is no Yarbury")
   course: List<grid.Cell> = [-10, -3, 4, 10].map(rows => yarbury.place + rows * grid.columns)
-  (bank, road) = (center(course[0]), app.road_of(world, :saturday))
-  (markets, lanes) = (tab.texts(css(".markets li")), road.map(lane => app.color_on(tab, lane)))
+  (bank, road) = (center(course[0]), road_of(world, :saturday))
+  (markets, lanes) = (tab.texts(css(".markets li")), road.map(lane => color_on(tab, lane)))
   paint(tab, "River", course)
-  expect app.is_water(app.color_on(tab, bank))
+  expect is_water(color_on(tab, bank))
   skip_months(tab, edit world, 1)
   expect tab.texts(css(".markets li")) != markets
 
-  app.unseen(tab, () => tab.click("Undo"))
+  unseen(tab, () => tab.click("Undo"))
   expect clock(tab) == "Week 13, 05:00" and tab.attribute("Pause", "aria-pressed") == "true"
   expect tab.texts(css(".markets li")) == markets and tab.is_disabled("Undo")
-  expect not app.is_water(app.color_on(tab, bank))
+  expect not is_water(color_on(tab, bank))
   for k, lane in road {
-    expect app.shows(tab, lane, (lanes[k].r << 16) | (lanes[k].g << 8) | lanes[k].b)
+    expect shows(tab, lane, (lanes[k].r << 16) | (lanes[k].g << 8) | lanes[k].b)
   }
 }

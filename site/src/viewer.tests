@@ -1,11 +1,10 @@
 // Steps that the page's tests share.
 import test_tabs { BrowserTab, css, open_blank_tab, open_tab, wait }
-import ./app
+import ./app { pixel_of }
 import ./rules/grid { Cell }
-import ./rules/land { Ground }
 import ./rules/world { World }
-import ./save { Save }
 import ./scene/geometry { center }
+import ./testing/saves { plain_in, text_of }
 
 // A tab with no GPU is far quicker. Its clock only moves by skipping, and it's painted by keys.
 pub fn open_blank() -> BrowserTab {
@@ -22,7 +21,7 @@ pub fn open_saved(world: World) -> BrowserTab {
   tab.add_gpu()
   tab.set_gpu_drawing(false)
   tab.set_frame_rate(4)
-  tab.store(:local, "plain", Save { world, pace: :paused }.to_text())
+  tab.store(:local, "plain", text_of(world))
   tab.visit("/")
   wait(1s)
   tab
@@ -37,14 +36,8 @@ pub fn open_panel(save: Str) -> BrowserTab {
 }
 
 // The page saves its plain after each stroke, and when it's paused.
-pub fn saved(tab: BrowserTab) -> World {
-  (Save.from_text(tab.stored(:session, "plain") else "") else panic("nothing is saved")).world
-}
-
-pub fn week_13() -> World {
-  var world = app.first_world()
-  world.pass_days(84)
-  world
+pub fn saved_plain(tab: BrowserTab) -> World {
+  plain_in(tab.stored(:session, "plain") else panic("nothing is saved"))
 }
 
 pub fn use_keys(tab: BrowserTab, tool: Str, keys: Str) {
@@ -62,7 +55,7 @@ pub fn skip(tab: BrowserTab, months: Int) {
 pub fn clock(tab: BrowserTab) -> Text { tab.texts(css(".week time"))[0] }
 
 pub fn point_to(tab: BrowserTab, place: Cell) {
-  (x, y) = app.pixel_of(tab, center(place))
+  (x, y) = pixel_of(tab, center(place))
   tab.point_at(css("canvas"), x, y)
 }
 
@@ -83,10 +76,4 @@ pub fn drag_through(tab: BrowserTab, tool: Str, points: [(F64, F64)]) {
   }
 
   tab.pointer_up()
-}
-
-pub fn cells_of(world: World, ground: Ground) -> List<Cell> {
-  List
-    .filled_by(grid.cell_count, cell => Cell(cell))
-    .filter(cell => world.land.ground[cell] == ground)
 }

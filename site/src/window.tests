@@ -1,10 +1,10 @@
 // What can be seen in a window, and how a finger gets about in it.
 import test_tabs { BoundingBox, BrowserTab, css, open_blank_tab, wait }
-import ./app
+import ./app { pixel_of }
 import ./rules/grid { Cell }
 import ./rules/world { World }
-import ./save { text_of }
 import ./scene/geometry { center }
+import ./testing/saves { text_of }
 
 pub data Phone { tab: BrowserTab, window: BoundingBox }
 
@@ -103,7 +103,7 @@ pub fn Phone.swipe_and_tap(self, target: Str) -> Bool {
 pub fn Phone.tap_with(self, tool: Str, place: Cell) {
   @tab.tap(tool)
   wait(250ms)
-  (x, y) = app.pixel_of(@tab, center(place))
+  (x, y) = pixel_of(@tab, center(place))
   (map, page) = (@tab.bounding_box(css("canvas")), @tab.bounding_box(css("main")))
 
   // A step that names the canvas would scroll it into view.

@@ -1,22 +1,8 @@
 import random
+import ../testing/plains { village_at, week_13 }
 import ./land { Ground, Land }
 import ./landscapes { Landscape }
 import ./markets { Receipt }
-
-pub fn valley_at_week_13() -> World {
-  var world = Landscape.valley.create(2)
-  world.pass_days(84)
-  world
-}
-
-pub fn market_named(world: World, name: Str) -> Market {
-  world.markets.all.first_where(market => market.name == name) else panic("there is no {name}")
-}
-
-pub fn village_at(world: World, column: Int, row: Int) -> VillageId {
-  world.register.standing().first_where(village => village.place == grid.nearest(column, row))?.id
-    else panic("there is no village at ({column}, {row})")
-}
 
 fn bought(world: World, village: VillageId) -> List<Text> {
   purchases(world.markets, village)
@@ -25,7 +11,7 @@ fn bought(world: World, village: VillageId) -> List<Text> {
 
 test "at week 13, the 28 villages bought 997 lengths, and two of them bought none" {
   set_time_limit(120s)
-  world = valley_at_week_13()
+  world = week_13()
   expect bought(world, village_at(world, 22, 2))
     == ["Harbury Thu 25", "Harbury Sun 22", "Coldwick Tue 3"]
   expect bought(world, village_at(world, 8, 34)) == ["the wayside Sun 6"]

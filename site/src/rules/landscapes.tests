@@ -1,3 +1,4 @@
+import ../testing/plains { digest_of }
 import ./calendar
 import ./wayfinding
 
@@ -35,12 +36,6 @@ test "an unpainted seed has the history that it has always had" {
   settled = [Landscape.valley, Landscape.banks, Landscape.forest]
   expect settled.map(landscape => fingerprint(landscape.create(2), 35))
     == [659121625, 353614261, 919680645]
-}
-
-pub fn digest_of(text: Str) -> Int {
-  var digest = 0
-  for byte in text.bytes { digest = (digest * 31 + Int(byte)) % 1_000_000_007 }
-  digest
 }
 
 fn story_of_markets(take world: World, days: Size) -> Text {

@@ -10,7 +10,7 @@ fn pass_weeks(edit markets: Markets, weeks: Int, friday_sales: [Receipt]) -> Lis
   events
 }
 
-pub fn sales_at(place: Cell, count: Size, village: Size = 0, peddler: Size = 0) -> List<Receipt> {
+fn sales_at(place: Cell, count: Size, village: Size = 0, peddler: Size = 0) -> List<Receipt> {
   List.filled(count, Receipt { place, deal: Deal { village, peddler } })
 }
 

@@ -1,30 +1,12 @@
 import random
-import ./accounts { market_named, valley_at_week_13 }
+import ../testing/plains { market_named, person_named, play_until, week_13, whereabouts }
 import ./land { Ground }
 import ./landscapes { Landscape }
-import ./names
 import ./onlooker { Onlooker }
 import ./world { World }
 
-pub fn named(world: World, name: Str) -> Person {
-  world.people.first_where(p => names.of_person(p.id) == name) else panic("there is no {name}")
-}
-
-// The market that counts the sales where someone has stopped.
-pub fn whereabouts(world: World, name: Str) -> Text {
-  at = world.markets.find_near(named(world, name).place(), 2) else return "the wayside"
-  world.markets.all[at].name
-}
-
 fn send(edit world: World, name: Str, market: Str) {
-  expect world.send(named(world, name).id, market)
-}
-
-// Returns the trips that couldn't be made.
-pub fn play_until(edit world: World, day: Size, hour: Int) -> ignorable List<Refusal> {
-  var refusals = List<Refusal>()
-  while (world.day, world.minute) < (day, hour * 60) { refusals.append(world.tick()) }
-  refusals
+  expect world.send(person_named(world, name).id, market)
 }
 
 fn have_the_same_history(a: World, b: World) -> Bool {
@@ -36,13 +18,14 @@ fn have_the_same_history(a: World, b: World) -> Bool {
 
 test "one peddler stays where he is, another walks to her market, and then they choose again" {
   set_time_limit(120s)
-  var world = valley_at_week_13()
+  var world = week_13()
   var unsent = copy world
   send(edit world, "Odo Dunn", "Penham")
   send(edit world, "Agnes Cooper", "Dunwick")
   expect world.people == unsent.people
   while world.day == 84 {
-    expect world.tick().is_empty() and named(world, "Odo Dunn").place() == grid.nearest(48, 26)
+    expect world.tick().is_empty()
+      and person_named(world, "Odo Dunn").place() == grid.nearest(48, 26)
   }
 
   unsent.pass_days(1)
@@ -55,30 +38,30 @@ test "one peddler stays where he is, another walks to her market, and then they 
 
 test "a peddler who is on the road finishes the day first" {
   set_time_limit(120s)
-  var world = valley_at_week_13()
+  var world = week_13()
   play_until(edit world, 84, 8)
   var unsent = copy world
-  expect named(world, "Hob Dyer").journey.stage == :outbound
+  expect person_named(world, "Hob Dyer").journey.stage == :outbound
   send(edit world, "Hob Dyer", "Wilham")
   expect world.pass_days(1).is_empty() and whereabouts(world, "Hob Dyer") == "Longton"
   unsent.pass_days(1)
   expect have_the_same_history(world, unsent)
   unsent.tick()
-  expect named(unsent, "Hob Dyer").errand == :ramble
+  expect person_named(unsent, "Hob Dyer").errand == :ramble
   expect world.pass_days(1).is_empty() and whereabouts(world, "Hob Dyer") == "Wilham"
 }
 
 test "a trip to a market that leaves the list is refused at dawn, and changes nothing" {
   set_time_limit(120s)
-  var world = valley_at_week_13()
+  var world = week_13()
   play_until(edit world, 96, 12)
   var unsent = copy world
   send(edit world, "Ralf Hare", "Elmhurst")
-  expect world.foresee(named(world, "Ralf Hare"), "Elmhurst") is :go(_)
+  expect world.foresee(person_named(world, "Ralf Hare"), "Elmhurst") is :go(_)
   expect world.pass_days(1).is_empty()
-    and world.foresee(named(world, "Ralf Hare"), "Elmhurst") == :refuse(:unlisted)
+    and world.foresee(person_named(world, "Ralf Hare"), "Elmhurst") == :refuse(:unlisted)
   expect world.tick() == [Refusal { peddler: 315, market: "Elmhurst", obstacle: :unlisted }]
-  expect named(world, "Ralf Hare").errand == :ramble
+  expect person_named(world, "Ralf Hare").errand == :ramble
   expect world.pass_days(7).is_empty()
   unsent.pass_days(8)
   expect have_the_same_history(world, unsent)
@@ -86,17 +69,17 @@ test "a trip to a market that leaves the list is refused at dawn, and changes no
 
 test "a walk of just six hours will do, and so will the one known spot that's in range" {
   set_time_limit(120s)
-  var world = valley_at_week_13()
+  var world = week_13()
   send(edit world, "Hob Dyer", "Oakby")
   send(edit world, "Ralf Hare", "Brambury")
   expect world.pass_days(1).is_empty() and whereabouts(world, "Hob Dyer") == "Oakby"
-  expect named(world, "Hob Dyer").journey.planned_minutes() == 360
-  expect named(world, "Ralf Hare").place() == grid.nearest(34, 37)
+  expect person_named(world, "Hob Dyer").journey.planned_minutes() == 360
+  expect person_named(world, "Ralf Hare").place() == grid.nearest(34, 37)
 }
 
 test "nobody goes to a market that they don't know, or can't get to in a day" {
   set_time_limit(120s)
-  var world = valley_at_week_13()
+  var world = week_13()
   for cell in grid.neighbors(market_named(world, "Coldham").place) { world.paint(cell, :river) }
   world.paint(market_named(world, "Oakby").place, :woods)
   var unsent = copy world
@@ -117,7 +100,7 @@ test "nobody goes to a market that they don't know, or can't get to in a day" {
 
 test "a stranger who is set down at a market's edge can spend the day there, and trades" {
   set_time_limit(120s)
-  var world = valley_at_week_13()
+  var world = week_13()
   square = market_named(world, "Millstow").place
   for place in [square, square - 2, square - 3] {
     expect world.add_peddler(place) and world.send(world.people.size - 1, "Millstow")
@@ -130,7 +113,7 @@ test "a stranger who is set down at a market's edge can spend the day there, and
 
 test "only a peddler can be sent, only to a listed market, and a second choice replaces the first" {
   set_time_limit(120s)
-  var world = valley_at_week_13()
+  var world = week_13()
   expect not world.send(0, "Harbury") and not world.send(326, "Harbury")
   expect not world.send(325, "Wilhurst") and not world.send(325, "") and not world.call_off(325)
   expect world.send(325, "Ashbury") and not world.send(325, "Ashbury")

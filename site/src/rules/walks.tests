@@ -1,4 +1,5 @@
 import random
+import ../testing/plains { week_13 }
 import ./landscapes { Landscape }
 import ./names
 
@@ -35,8 +36,7 @@ test "last week's walks are the cells that peddlers were seen in, whatever is pa
 
 test "at week 13, 18 peddlers have seven walks each, and Rose Fox's Monday crosses the bridge" {
   set_time_limit(120s)
-  var world = Landscape.valley.create(2)
-  world.pass_days(84)
+  world = week_13()
   for peddler in 308..326 {
     expect world.walks.select(Selection { peddlers: Set.of([peddler]) }, 84).size == 7
   }

@@ -1,5 +1,5 @@
 import ../rules/wayfinding { Reach }
-import ../stroke { slowly_dug }
+import ../testing/plains { slowly_dug }
 
 // The stones that someone could hop to from these points, with no long leap.
 fn stones_reached(starts: [Vec2], stones: [Vec2]) -> List<Vec2> {
