@@ -1,7 +1,8 @@
-import test_tabs { css, open_tab }
+import test_tabs { css }
 import ./rules/grid
 import ./rules/land { Land }
-import ./viewer { open_blank, use_keys }
+import ./testing/tabs { open_page }
+import ./viewer { start_new_plain, use_keys }
 
 fn plain_with(villages: Int, peddlers: Int) -> World {
   var world = World(Land(), 1)
@@ -33,8 +34,9 @@ test "a fair ends the suggestion, but what goes missing afterward is still asked
 
 test "the panel asks a blank plain for villages and peddlers, and then for peddlers"
     with test_tabs {
-  expect open_tab("/", browser: "other").count(css(".advice")) == 0
-  tab = open_blank()
+  expect open_page(:no_gpu, browser: "other").count(css(".advice")) == 0
+  tab = open_page(:no_gpu)
+  start_new_plain(tab, "Blank plain")
   expect tab.texts(css(".advice")) == ["This plain needs villages and peddlers.", suggestion]
   use_keys(tab, "Village", "enter")
   expect tab.texts(css(".advice")) == ["This plain needs peddlers.", suggestion]

@@ -1,6 +1,6 @@
 // These tests find things in the picture by running the same world beside the page's.
 import shading { Vec2, vec2 }
-import test_tabs { BrowserTab, TestColor, css, open_blank_tab, open_tab, wait }
+import test_tabs { BrowserTab, TestColor, css, wait }
 import extra/gestures { Motion }
 import ./rules/calendar { Weekday }
 import ./rules/grid { Cell }
@@ -12,21 +12,11 @@ import ./scene/geometry { center }
 import ./scene/towns { Towns }
 import ./scene/viewport { Viewport }
 import ./testing/plains { first_valley }
+import ./testing/tabs { open_page }
 import ./tools { Tool }
+import ./viewer { start_new_plain }
 
 with test_tabs
-
-// The page starts paused, at the first dawn.
-pub fn open_page() -> BrowserTab {
-  tab = open_blank_tab()
-  tab.add_gpu()
-  tab.resize(1100, 700)
-  tab.set_frame_rate(4)
-  tab.visit("/")
-  tab.click("Pause")
-  wait(600ms)
-  tab
-}
 
 pub fn clock_text(world: World) -> Text {
   "Week {calendar.week_of(world.day)}, {calendar.time_text(world.minute)}"
@@ -97,7 +87,7 @@ fn is_grass(color: TestColor) -> Bool { color.g > 180 and color.g > color.b + 30
 
 test "the river and the grass are drawn, and come back if the GPU is lost" {
   set_time_limit(240s)
-  (tab, world) = (open_page(), first_valley())
+  (tab, world) = (open_page(:gpu_drawing), first_valley())
   expect is_water(color_on(tab, center(cell_of(world, :river))))
   expect is_grass(color_on(tab, center(cell_of(world, :grass))))
   tab.lose_gpu(missing_for: 1s)
@@ -107,7 +97,7 @@ test "the river and the grass are drawn, and come back if the GPU is lost" {
 
 test "villages, fields, woods and fords are drawn" {
   set_time_limit(240s)
-  (tab, world) = (open_page(), first_valley())
+  (tab, world) = (open_page(:gpu_drawing), first_valley())
   village = center(world.villages[0].place)
   expect shows(tab, village + vec2(0.05, -0.8), 0xc9a257)
   expect [0xe6cd7f, 0xb3c47a, 0xd2b48a, 0xd7d488].any(
@@ -119,7 +109,7 @@ test "villages, fields, woods and fords are drawn" {
 
 test "the clock follows the pace" {
   set_time_limit(960s)
-  tab = open_page()
+  tab = open_page(:gpu_drawing)
   var world = first_valley()
   expect tab.texts(css(".week time")) == ["Week 1, 05:00"]
   play_for(tab, edit world, 2s)
@@ -135,7 +125,7 @@ test "the clock follows the pace" {
 
 test "people walk where the world has them, and peddlers put up stalls and then tents" {
   set_time_limit(240s)
-  tab = open_page()
+  tab = open_page(:gpu_drawing)
   var world = first_valley()
   peddlers = world.people.filter(p => p.role == :peddler and world.land.ground[p.place()] == :grass)
   expect shows(tab, center(peddlers[0].place()) - vec2(0, 0.4), 0x33304a)
@@ -178,7 +168,7 @@ pub fn road_of(world: World, day: Weekday) -> List<Vec2> {
 
 test "roads wear in with their weekday's color, and one day's can be picked out" {
   set_time_limit(960s)
-  tab = open_page()
+  tab = open_page(:gpu_drawing)
   var world = first_valley()
   skip_months(tab, edit world, 2)
   (monday, friday) = (road_of(world, :monday), road_of(world, :friday))
@@ -199,7 +189,7 @@ fn start_scene_afresh(tab: BrowserTab) {
 
 test "a market gets a name, a square and tiled houses" {
   set_time_limit(960s)
-  tab = open_page()
+  tab = open_page(:gpu_drawing)
   var world = first_valley()
   expect tab.count(css(".labels span")) == 0
   skip_months(tab, edit world, 2)
@@ -237,16 +227,10 @@ fn drag(tab: BrowserTab, tool: Str, points: [Vec2]) {
   })
 }
 
-pub fn open_blank_plain() -> BrowserTab {
-  tab = open_page()
-  tab.type("Landscape", "Blank plain")
-  tab.click("New plain")
-  tab
-}
-
 test "a river, a ford, a village and a peddler can be painted on a blank plain" {
   set_time_limit(960s)
-  tab = open_blank_plain()
+  tab = open_page(:gpu_drawing)
+  start_new_plain(tab, "Blank plain")
   (crossing, site) = (grid.nearest(15, 20), grid.nearest(30, 10))
   paint(tab, "River", [crossing - 8, crossing + 8])
   expect is_water(color_on(tab, center(crossing)))
@@ -264,7 +248,8 @@ test "a river, a ford, a village and a peddler can be painted on a blank plain" 
 
 test "a river can be dug from the margin and out again, and none is dug along the margin" {
   set_time_limit(240s)
-  tab = open_blank_plain()
+  tab = open_page(:gpu_drawing)
+  start_new_plain(tab, "Blank plain")
   (north, middle, south) = (grid.nearest(0, 10), grid.nearest(0, 20), grid.nearest(0, 30))
   margin = vec2(2, 0)
   drag(tab, "River", [center(north) - margin, center(north + 4)])
@@ -281,9 +266,8 @@ test "a river can be dug from the margin and out again, and none is dug along th
 }
 
 test "a village can be founded from the keyboard" {
-  tab = open_tab("/")
-  tab.type("Landscape", "Blank plain")
-  tab.click("New plain")
+  tab = open_page(:no_gpu)
+  start_new_plain(tab, "Blank plain")
   tab.click("Village")
   tab.press_in(css("canvas"), "enter")
   expect not tab.is_visible("A village needs dry land, away from other villages.")
@@ -301,7 +285,8 @@ fn press_keys(tab: BrowserTab, tool: Tool, keys: Str) {
 // The cursor starts in the middle of the map. A new tool won't compile until it has a case here.
 test "every tool works with keys alone" {
   set_time_limit(960s)
-  tab = open_blank_plain()
+  tab = open_page(:gpu_drawing)
+  start_new_plain(tab, "Blank plain")
   middle = grid.nearest(25, 20)
   for tool in Tool.all.reversed() {
     match tool {
@@ -370,7 +355,7 @@ fn shows_closely(tab: BrowserTab, lens: Viewport, point: Vec2, hex: Int) -> Bool
 
 test "a town has a church, and flies a flag in the color of each of its days" {
   set_time_limit(960s)
-  tab = open_page()
+  tab = open_page(:gpu_drawing)
   var world = first_valley(), towns = Towns()
   skip_months(tab, edit world, 3)
   start_scene_afresh(tab)
@@ -408,7 +393,7 @@ fn gets_a_bridge(take world: World, crossing: Cell) -> Bool {
 
 test "a ford on a busy road gets a bridge" {
   set_time_limit(960s)
-  tab = open_page()
+  tab = open_page(:gpu_drawing)
   var world = first_valley()
   skip_months(tab, edit world, 1)
   crossing = busiest_cells(world).first_where(cell => gets_a_bridge(world, cell))
@@ -435,7 +420,7 @@ fn in_the_air(crowd: Crowd, from: Size, to: Size, share: F32) -> Vec2 {
 
 test "eggs and cloth fly between a buyer and a seller, and are gone when the trading is over" {
   set_time_limit(960s)
-  tab = open_page()
+  tab = open_page(:gpu_drawing)
   var world = first_valley(), crowd = Crowd()
   skip_months(tab, edit world, 1)
   play_for(tab, edit world, 2s)
@@ -468,7 +453,7 @@ test "eggs and cloth fly between a buyer and a seller, and are gone when the tra
 
 test "the panel lists the largest market first, and the latest news first" {
   set_time_limit(240s)
-  tab = open_tab("/")
+  tab = open_page(:no_gpu)
   expect tab.has_text(css(".markets"), "Nobody has told these people")
   tab.click("Skip 4 weeks")
   wait(1s)
@@ -494,7 +479,7 @@ pub fn shows_step(tab: BrowserTab, from: Cell, to: Cell, hex: Int) -> Bool {
 
 test "a peddler who is clicked on gets a pin, a portrait and a drawing of their round" {
   set_time_limit(960s)
-  tab = open_page()
+  tab = open_page(:gpu_drawing)
   var world = first_valley()
   id = world.people.size - 1
   paint(tab, "Look", [world.people[id].place()])
@@ -510,7 +495,7 @@ test "a peddler who is clicked on gets a pin, a portrait and a drawing of their 
 
 test "the plain is dim and blue before sunrise, unless it's paused" {
   set_time_limit(240s)
-  tab = open_page()
+  tab = open_page(:gpu_drawing)
   meadow = center(cell_of(first_valley(), :grass))
   by_day = color_on(tab, meadow)
   unseen(tab, () => tab.click("Stroll"))
@@ -520,7 +505,8 @@ test "the plain is dim and blue before sunrise, unless it's paused" {
 
 test "a window is lit at night, and its light is warm at every hour" {
   set_time_limit(960s)
-  (tab, site) = (open_blank_plain(), grid.nearest(25, 20))
+  (tab, site) = (open_page(:gpu_drawing), grid.nearest(25, 20))
+  start_new_plain(tab, "Blank plain")
   paint(tab, "Village", [site])
   lens = look_closely(tab, center(site))
   window = center(site) + vec2(0.616, 0.25)
@@ -542,7 +528,8 @@ test "a window is lit at night, and its light is warm at every hour" {
 
 test "the shadows of clouds drift over the grass" {
   set_time_limit(240s)
-  tab = open_blank_plain()
+  tab = open_page(:gpu_drawing)
+  start_new_plain(tab, "Blank plain")
   meadows = List.filled_by(20, k => center(grid.nearest(5 + k % 5 * 10, 5 + k / 5 * 10)))
   before = meadows.map(point => color_on(tab, point).g)
   unseen(tab, () => wait(30s))
@@ -553,11 +540,10 @@ test "the shadows of clouds drift over the grass" {
 
 test "every tool fits on a phone" {
   set_time_limit(240s)
-  tab = open_tab("/")
-  tab.resize(390, 800)
+  tab = open_page(:no_gpu, size: (390, 800))
   expect tab.bounding_boxes(css(".tools button")).all(box => box.x + box.width <= 390.0)
 }
 
 test "a browser with no GPU is told so" {
-  expect open_tab("/").is_visible("This page needs a browser with WebGPU.")
+  expect open_page(:no_gpu).is_visible("This page needs a browser with WebGPU.")
 }

@@ -4,7 +4,8 @@ import ./rules/grid
 import ./rules/names
 import ./testing/plains { first_valley, market_named, village_name, week_13 }
 import ./testing/saves { as_saved_before_the_books, plain_in, text_of }
-import ./viewer { clock, open_panel, open_saved, skip, use_keys }
+import ./testing/tabs { open_page }
+import ./viewer { clock, skip, use_keys }
 
 with test_tabs
 
@@ -35,7 +36,7 @@ pub fn chart(tab: BrowserTab) -> List<Text> {
 test "Harbury's card says how it began, and who keeps it" {
   set_time_limit(120s)
   world = week_13()
-  tab = open_panel(text_of(world))
+  tab = open_page(:no_gpu, save: text_of(world))
   open_market(tab, "Harbury")
   expect title(tab) == ["Harbury"]
   expect tab.texts(css(".beginning")) == [
@@ -57,7 +58,7 @@ test "Harbury's card says how it began, and who keeps it" {
 test "Sutby's card is opened, followed up and closed with keys alone" {
   set_time_limit(120s)
   world = week_13()
-  tab = open_panel(text_of(world))
+  tab = open_page(:no_gpu, save: text_of(world))
   row = css("#row-Sutby")
   tab.focus("New plain")
   for _ in 0..15 { tab.press("tab") }
@@ -81,7 +82,7 @@ test "Sutby's card is opened, followed up and closed with keys alone" {
 
 test "Harbury's card keeps up with the clock, and has the same figures after a reload" {
   set_time_limit(480s)
-  tab = open_saved(week_13())
+  tab = open_page(:gpu_not_drawing, save: text_of(week_13()))
   open_market(tab, "Harbury")
   tab.click("Play")
   while tab.texts(css("[aria-current=date]")) != ["Thu"] { wait(500ms) }
@@ -102,7 +103,9 @@ test "Harbury's card keeps up with the clock, and has the same figures after a r
   expect chart(tab).last() == "12:137" and tab.texts(css("#chosen")) == card
 }
 
-fn open_at_week_9() -> BrowserTab { open_panel(text_of(first_valley(after_days: 56))) }
+fn open_at_week_9() -> BrowserTab {
+  open_page(:no_gpu, save: text_of(first_valley(after_days: 56)))
+}
 
 test "a card closes for another plain, and for good when its market leaves the list" {
   set_time_limit(240s)
@@ -143,7 +146,7 @@ test "a chart's columns are as tall as their sales, and it has the latest 52 wee
   }
 
   world.note_painting()
-  tab = open_panel(text_of(world))
+  tab = open_page(:no_gpu, save: text_of(world))
   open_market(tab, "Harbury")
   tab.click("The figures")
   cells = tab.texts(css("details td"))
@@ -160,8 +163,7 @@ test "a chart's columns are as tall as their sales, and it has the latest 52 wee
 test "at 1280 by 800, every market's card shows the whole of its chart with no scrolling" {
   set_time_limit(240s)
   world = week_13()
-  tab = open_panel(text_of(world))
-  tab.resize(1280, 800)
+  tab = open_page(:no_gpu, save: text_of(world), size: (1280, 800))
   if each(false, true) { tab.click("Rounds") }
   for market in world.markets.named().reversed() {
     open_market(tab, market.name)
@@ -185,7 +187,7 @@ const by_market = "By market and weekday"
 test "a village's card names its farmers and what they bought, and each name leads on" {
   set_time_limit(120s)
   world = week_13()
-  tab = open_panel(text_of(world))
+  tab = open_page(:no_gpu, save: text_of(world))
   open_market(tab, "Harbury")
   open_name(tab, village_name(world, 22, 2))
   expect title(tab) == ["{village_name(world, 22, 2)}, village"] and tab.is_focused(css("#chosen"))
@@ -210,7 +212,7 @@ test "a village's card names its farmers and what they bought, and each name lea
 test "week 13 as it was saved before the books says what it never recorded, and then records it" {
   set_time_limit(240s)
   world = week_13()
-  tab = open_panel(as_saved_before_the_books(world))
+  tab = open_page(:no_gpu, save: as_saved_before_the_books(world))
   open_market(tab, "Harbury")
   expect tab.count(css(".toast")) == 0 and unserved(tab) == []
   expect tab.texts(css(".beginning")) == ["How it began is not recorded."]
@@ -237,7 +239,7 @@ test "a save from before the books that's opened in mid-week has just its later 
   while world.minute < 12 * 60 { world.tick() }
   var opened = plain_in(as_saved_before_the_books(world))
   opened.pass_days(1)
-  tab = open_panel(text_of(opened))
+  tab = open_page(:no_gpu, save: text_of(opened))
   open_market(tab, "Harbury")
   expect rows(tab, "By weekday") == ["Wed 11", "Thu 59", "Sun 58"]
   expect rows(tab, "By village").last() == "not recorded 69"

@@ -10,14 +10,16 @@ import ./rules/world { World }
 import ./scene/geometry { center }
 import ./scene/viewport { Viewport }
 import ./testing/plains { cells_of, village_at, week_13 }
+import ./testing/saves { text_of }
+import ./testing/tabs { open_page }
 import ./tools { Tool }
-import ./viewer { drag_through, open_saved, saved_plain }
+import ./viewer { drag_through, saved_plain }
 
 with test_tabs
 
 test "Clear spares Osmere when it's dragged off the map and over the panel" {
   set_time_limit(240s)
-  tab = open_saved(week_13())
+  tab = open_page(:gpu_not_drawing, save: text_of(week_13()))
   tab.click("Zoom in")
   drag_through(tab, "Clear", [(940.0, 405.0), (1250.0, 405.0)])
   world = saved_plain(tab)
@@ -27,7 +29,7 @@ test "Clear spares Osmere when it's dragged off the map and over the panel" {
 
 test "a river that's dragged off the map and back is two stretches, and one stroke" {
   set_time_limit(240s)
-  tab = open_saved(World(Land(), 1))
+  tab = open_page(:gpu_not_drawing, save: text_of(World(Land(), 1)))
   tab.click("Zoom in")
   drag_through(tab, "River", [(900.0, 300.0), (1200.0, 300.0), (1200.0, 500.0), (900.0, 500.0)])
   dug = cells_of(saved_plain(tab), :river).map(cell => (grid.column_of(cell), grid.row_of(cell)))
@@ -68,7 +70,7 @@ test "with any tool, at any zoom, a drag all over the window only changes land t
   (ground, reach) = trial(kind) else return
   var land = Land(), rng = random.new(Int(kind))
   for cell in 0..grid.cell_count { land.cover(cell, ground) }
-  tab = open_saved(World(land, 1))
+  tab = open_page(:gpu_not_drawing, save: text_of(World(land, 1)))
   map = tab.bounding_box(css("canvas"))
   for scale in [2.0, 4.0, viewport.closest] {
     tab.click("Zoom in")

@@ -5,7 +5,9 @@ import ./rules/wayfinding { Reach }
 import ./rules/world { World }
 import ./stroke
 import ./testing/plains { cells_of, slowly_dug }
-import ./viewer { click_on, drag_through, open_saved, point_to, saved_plain, use_keys }
+import ./testing/saves { text_of }
+import ./testing/tabs { open_page }
+import ./viewer { click_on, drag_through, point_to, saved_plain, use_keys }
 
 with test_tabs
 
@@ -19,7 +21,7 @@ fn joins_west_and_east(land: Land) -> Bool {
 
 test "on a river that was dug slowly, a click lays two cells if one would stop in midstream" {
   set_time_limit(480s)
-  tab = open_saved(World(Land(), 1))
+  tab = open_page(:gpu_not_drawing, save: text_of(World(Land(), 1)))
   path = List.filled_by(171, k => (400.0 + 200.0 * F64(k) / 170.0, 50.0 + 4.0 * F64(k)))
   drag_through(tab, "River", path)
   expect not joins_west_and_east(saved_plain(tab).land)
@@ -40,7 +42,7 @@ fn open_wide_river() -> BrowserTab {
     for column in 24..=26 { land.cover(nearest(column, row), :river) }
   }
 
-  open_saved(World(land, 1))
+  open_page(:gpu_not_drawing, save: text_of(World(land, 1)))
 }
 
 fn drag_ford(tab: BrowserTab, from: Cell, to: Cell) {

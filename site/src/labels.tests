@@ -3,7 +3,8 @@ import test_tabs { BrowserTab, css, wait }
 import ./app { look_closely }
 import ./rules/landscapes { Landscape }
 import ./testing/plains { week_13 }
-import ./viewer { open_saved }
+import ./testing/saves { text_of }
+import ./testing/tabs { open_page }
 
 with test_tabs
 
@@ -23,7 +24,7 @@ fn clashes(tab: BrowserTab) -> List<Text> {
 
 test "at week 13, Harbury can be read whole, and no label is under another or a zoom button" {
   set_time_limit(240s)
-  tab = open_saved(week_13())
+  tab = open_page(:gpu_not_drawing, save: text_of(week_13()))
   expect clashes(tab) == []
   shown = tab.texts(css(label_spans))
   expect tab.texts(css(".markets b"))[..9].all(town => shown.has(town))
@@ -34,7 +35,7 @@ test "no label is covered, at any zoom, wherever the map is dragged, in a window
   set_time_limit(480s)
   var world = Landscape.forest.create(5), rng = random.new(1)
   world.pass_days(120)
-  tab = open_saved(world)
+  tab = open_page(:gpu_not_drawing, save: text_of(world))
   for (width, height) in [(1280, 800), (900, 600), (390, 800)] {
     tab.resize(width, height)
     wait(500ms)
@@ -62,7 +63,7 @@ test "no label is covered, at any zoom, wherever the map is dragged, in a window
 test "a label that has given way comes back when there's room" {
   set_time_limit(240s)
   world = week_13()
-  tab = open_saved(world)
+  tab = open_page(:gpu_not_drawing, save: text_of(world))
   name = each("Bramhurst", "Stanham")
   market = world.markets.all.first_where(market => market.name == name) else panic("it's gone")
   _ = look_closely(tab, geometry.center(market.place))

@@ -1,5 +1,5 @@
 import shading { vec2 }
-import test_tabs { BrowserTab, css, open_blank_tab, wait }
+import test_tabs { BrowserTab, css, wait }
 import ./cards { chart, open_market, rows, title }
 import ./rules/accounts
 import ./rules/land { Land }
@@ -7,7 +7,8 @@ import ./rules/names
 import ./scene/geometry { center }
 import ./testing/plains { market_named, village_name, week_13 }
 import ./testing/saves { text_of }
-import ./viewer { click_on, open_saved, point_to, skip }
+import ./testing/tabs { open_page, open_phone }
+import ./viewer { click_on, point_to, skip }
 
 with test_tabs
 
@@ -69,7 +70,7 @@ test "a label, a square and a village open their cards, and looking changes noth
   under_label = market_named(world, "Harbury").place + 3 * grid.columns
   expect world.add_peddler(under_label)
   expect subject_at(center(under_label), crowd_of(world), world) == :person(326)
-  tab = open_saved(world)
+  tab = open_page(:gpu_not_drawing, save: text_of(world))
   click_on(tab, "Look", under_label)
   expect title(tab) == ["Harbury"]
   for name in tab.texts(css(".labels span")) {
@@ -104,7 +105,7 @@ test "a label, a square and a village open their cards, and looking changes noth
 
 test "a river that cuts Yarbury off shows on its card and its village's, until it's undone" {
   set_time_limit(480s)
-  tab = open_saved(week_13())
+  tab = open_page(:gpu_not_drawing, save: text_of(week_13()))
   tab.click("River")
   for row in 21..=29 {
     point_to(tab, grid.nearest(11, row))
@@ -133,7 +134,11 @@ test "a river that cuts Yarbury off shows on its card and its village's, until i
 test "a village that's cleared stays in the figures, and one on its site starts afresh" {
   set_time_limit(480s)
   world = week_13()
-  (tab, site, name) = (open_saved(world), grid.nearest(22, 2), village_name(world, 22, 2))
+  (tab, site, name) = (
+    open_page(:gpu_not_drawing, save: text_of(world)),
+    grid.nearest(22, 2),
+    village_name(world, 22, 2),
+  )
   click_on(tab, "Look", site)
   expect title(tab) == ["{name}, village"]
   click_on(tab, "Clear", site)
@@ -155,15 +160,7 @@ test "a village that's cleared stays in the figures, and one on its site starts 
 
 test "on a phone, a tap on a label or a row shows the market and the top of its card together" {
   set_time_limit(480s)
-  tab = open_blank_tab()
-  tab.add_touch_screen()
-  tab.add_gpu()
-  tab.set_gpu_drawing(false)
-  tab.set_frame_rate(4)
-  tab.resize(390, 664)
-  tab.store(:local, "plain", text_of(week_13()))
-  tab.visit("/")
-  wait(1s)
+  tab = open_phone(:gpu_not_drawing, week_13(), 390, 664).tab
   for name in ["Harbury", "Millstow"] {
     if name == "Harbury" {
       (x, y) = point_to_label(tab, name)

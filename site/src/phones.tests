@@ -3,6 +3,7 @@ import test_tabs { css, wait }
 import ./cards { open_name, title }
 import ./rules/grid
 import ./testing/plains { first_valley, week_13 }
+import ./testing/tabs { open_phone }
 import ./tools { Tool }
 import ./viewer { click_on, skip, use_keys }
 import ./window { Phone, Way, bottom, controls, is_inside, is_readable }
@@ -12,7 +13,7 @@ with test_tabs
 test "on a small phone on its side, a finger gets to Clear, to Harbury's card and to Play" {
   set_time_limit(480s)
   (width, height) = each((667, 375), (780, 360), (568, 320))
-  phone = Phone(week_13(), width, height)
+  phone = open_phone(:no_gpu, week_13(), width, height)
   for swipes in [0, 2, 40] {
     for _ in 0..swipes {
       if not phone.swipe(:to_the_foot) { break }
@@ -46,7 +47,7 @@ fn count_missed(phone: Phone, way: Way) -> Int {
 // A swipe takes half a second, so this plain is young, and its lists are short.
 test "on any phone, swipes from either end of the page bring every control into sight" {
   set_time_limit(960s)
-  var phone = Phone(first_valley(after_days: 28), 390, 664)
+  var phone = open_phone(:no_gpu, first_valley(after_days: 28), 390, 664)
   has_card = each(false, true)
   if has_card { phone.tab.tap(css(".markets li:first-child button")) }
   for (width, height) in if has_card { [(568, 320), (320, 568)] } else { shapes } {
@@ -60,7 +61,7 @@ test "on any phone, swipes from either end of the page bring every control into 
 
 test "at 812 by 325, the map has room for its buttons, and for all of a trip's refusal" {
   set_time_limit(480s)
-  var phone = Phone(week_13(), 812, 325, has_gpu: true)
+  var phone = open_phone(:gpu_not_drawing, week_13(), 812, 325)
   tab = phone.tab
   map = tab.bounding_box(css("canvas"))
   expect map.height >= 163.0
@@ -82,7 +83,7 @@ test "at 812 by 325, the map has room for its buttons, and for all of a trip's r
 // A tool's hint takes some of the map's room, so each size is tried with another.
 test "on any phone on its side, the map has from half to all of the height, clear of the controls" {
   set_time_limit(480s)
-  var phone = Phone(week_13(), 568, 320), rng = random.new(1)
+  var phone = open_phone(:no_gpu, week_13(), 568, 320), rng = random.new(1)
   var sizes: List<(Int, Int)> = [(932, 320), (801, 320), (568, 320), (568, 430), (932, 430)]
   for _ in 0..40 { sizes.push((568 + rng.below(365), 320 + rng.below(111))) }
   for at, (width, height) in sizes {
@@ -106,7 +107,7 @@ test "on any phone on its side, the map has from half to all of the height, clea
 test "on a phone on its side, a portrait or a card opens in sight, wherever the panel was scrolled" {
   set_time_limit(480s)
   world = week_13()
-  phone = Phone(world, 667, 375, has_gpu: true)
+  phone = open_phone(:gpu_not_drawing, world, 667, 375)
   phone.tab.scroll_by(css("aside"), 0.0, 3000.0)
   click_on(phone.tab, "Look", world.people[325].place())
   expect phone.shows(css("#chosen-title")) and phone.shows("Send to")
@@ -119,7 +120,7 @@ test "scrolled to the tools, a ford's reason, Undo's week and the warning about 
   set_time_limit(480s)
   (width, height) = each((667, 375), (390, 664))
   (world, meadow) = (week_13(), grid.nearest(8, 38))
-  phone = Phone(world, width, height, has_gpu: true)
+  phone = open_phone(:gpu_not_drawing, world, width, height)
   tab = phone.tab
   for _ in 0..20 {
     tab.scroll_by(css(".tools p"), 0.0, 20.0)
@@ -149,7 +150,7 @@ test "on any phone, wherever it's scrolled, the newest message shows, however ma
     expect world.send(someone.id, "Harbury")
   }
 
-  var phone = Phone(world, 390, 664)
+  var phone = open_phone(:no_gpu, world, 390, 664)
   tab = phone.tab
   skip(tab, 1)
   expect tab.count(css(".toast")) == 11

@@ -9,7 +9,8 @@ import ./rules/world { World }
 import ./scene/geometry { center }
 import ./testing/plains { village_name, week_13 }
 import ./testing/saves { as_saved_before_the_books, text_of }
-import ./viewer { open_panel, open_saved, skip }
+import ./testing/tabs { open_page }
+import ./viewer { skip }
 
 with test_tabs
 
@@ -20,7 +21,7 @@ fn caption(tab: BrowserTab) -> Text { tab.texts(css(".rounds")).join("") }
 test "Rounds has every peddler's walks, or one weekday's, or those of a market's peddlers" {
   set_time_limit(120s)
   world = week_13()
-  tab = open_panel(text_of(world))
+  tab = open_page(:no_gpu, save: text_of(world))
   tab.click("Rounds")
   expect caption(tab) == "Last week's rounds. 126 walks by 18 peddlers."
   tab.click("Monday's roads")
@@ -38,7 +39,7 @@ test "Rounds has every peddler's walks, or one weekday's, or those of a market's
 test "a save from before the books has no walks, until some are taken" {
   set_time_limit(120s)
   var world = week_13()
-  tab = open_panel(as_saved_before_the_books(world))
+  tab = open_page(:no_gpu, save: as_saved_before_the_books(world))
   tab.click("Rounds")
   expect caption(tab) == "Last week's rounds. No walks to draw. 7 days are not recorded."
   skip(tab, 1)
@@ -62,7 +63,7 @@ fn walks_of(world: World, name: Str) -> List<Walk> {
 test "Rounds dims the roads, and draws just the walks that it should, each in its day's color" {
   set_time_limit(2400s)
   world = week_13()
-  tab = open_saved(world)
+  tab = open_page(:gpu_drawing, save: text_of(world), size: (1280, 800))
   (rose, agnes) = (walks_of(world, "Rose Fox"), walks_of(world, "Agnes Cooper"))
   monday = rose[6]
   expect monday.day == :monday
@@ -72,7 +73,6 @@ test "Rounds dims the roads, and draws just the walks that it should, each in it
   // Only farmers use this road, from (6, 24) to Yarbury.
   road = center(grid.nearest(8, 24)).mix(center(grid.nearest(9, 24)), 0.5)
   lanes = List.filled_by(5, k => road + vec2(0, F32(k - 2) * 0.12))
-  unseen(tab, () => {})
   expect lanes.any(lane => shows(tab, lane, colors[5])) and not shows_step(tab, from, to, colors[0])
 
   unseen(tab, () => tab.click("Rounds"))
@@ -101,7 +101,7 @@ test "Rose Fox's Monday crosses the bridge when she's followed, even after it's 
   monday = walks_of(world, "Rose Fox")[6]
   bridge = monday.cells.find(grid.nearest(21, 18)) else panic("she didn't cross the bridge")
   expect world.paint(grid.nearest(21, 18), :river)
-  tab = open_saved(world)
+  tab = open_page(:gpu_not_drawing, save: text_of(world))
   unseen(tab, () => {
     open_market(tab, "Brambourne")
     open_name(tab, "Rose Fox")

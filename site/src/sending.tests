@@ -1,4 +1,4 @@
-import test_tabs { BrowserTab, css, open_blank_tab, open_tab, wait }
+import test_tabs { BrowserTab, css, wait }
 import ./cards { open_market, open_name, title }
 import ./rules/grid
 import ./rules/land { Land }
@@ -6,7 +6,8 @@ import ./rules/names
 import ./rules/walks { Selection }
 import ./testing/plains { person_named, play_until, week_13, whereabouts }
 import ./testing/saves { text_of }
-import ./viewer { click_on, clock, open_panel, open_saved, saved_plain, skip, use_keys }
+import ./testing/tabs { open_page, open_phone }
+import ./viewer { click_on, clock, saved_plain, skip, use_keys }
 
 with test_tabs
 
@@ -42,7 +43,7 @@ fn play_to(tab: BrowserTab, day: Str) {
 test "Agnes Cooper is sent to Dunwick, and walks there" {
   set_time_limit(480s)
   world = week_13()
-  tab = open_saved(world)
+  tab = open_page(:gpu_not_drawing, save: text_of(world))
   follow(tab, world, "Agnes Cooper")
   expect not tab.is_visible("Call off")
   send(tab, "Dunwick")
@@ -62,7 +63,7 @@ test "Agnes Cooper is sent to Dunwick, and walks there" {
 test "Maud Fuller is sent with keys alone, each choice is a step to undo, and a reload keeps it" {
   set_time_limit(480s)
   world = week_13()
-  tab = open_saved(world)
+  tab = open_page(:gpu_not_drawing, save: text_of(world))
   tab.focus(css("#row-Longton"))
   tab.press("enter")
   tab.press_in(css("#chosen td button", text: "Maud Fuller"), "enter")
@@ -90,7 +91,7 @@ test "Hob Dyer is sent while he's on the road, and goes the next day" {
   set_time_limit(480s)
   var world = week_13()
   play_until(edit world, 84, 8)
-  tab = open_saved(world)
+  tab = open_page(:gpu_not_drawing, save: text_of(world))
   follow_from_card(tab, "Linbury", "Hob Dyer")
   send(tab, "Wilham")
   expect errand(tab) == "Set out for Longton, known for its Mondays."
@@ -103,7 +104,7 @@ test "Hob Dyer is sent while he's on the road, and goes the next day" {
 test "Odo Dunn stays at Penham, while Agnes Cooper goes to Dunwick" {
   set_time_limit(480s)
   world = week_13()
-  tab = open_saved(world)
+  tab = open_page(:gpu_not_drawing, save: text_of(world))
   follow(tab, world, "Agnes Cooper")
   send(tab, "Dunwick")
   follow(tab, world, "Odo Dunn")
@@ -120,7 +121,7 @@ test "Odo Dunn stays at Penham, while Agnes Cooper goes to Dunwick" {
 
 test "a trip that's called off leaves history as it was, and marks no week" {
   set_time_limit(240s)
-  tab = open_panel(text_of(week_13()))
+  tab = open_page(:no_gpu, save: text_of(week_13()))
   follow_from_card(tab, "Sutby", "Agnes Cooper")
   send(tab, "Dunwick")
   tab.click("Call off")
@@ -145,7 +146,7 @@ test "the page says why Ralf Hare won't go to Elmhurst, whether the days are pla
   set_time_limit(480s)
   var world = week_13()
   play_until(edit world, 96, 12)
-  tab = open_saved(world)
+  tab = open_page(:gpu_not_drawing, save: text_of(world))
   follow_from_card(tab, "Elmhurst", "Ralf Hare")
   send(tab, "Elmhurst")
   expect waiting(tab) == "Will go to Elmhurst tomorrow." and messages(tab) == []
@@ -174,7 +175,7 @@ test "every peddler whose trip can't be made is named, however many there are" {
 
   world.paint(grid.nearest(35, 32), :river)
   expect world.send(323, "Dunwick")
-  tab = open_panel(text_of(world))
+  tab = open_page(:no_gpu, save: text_of(world))
   skip(tab, 1)
   expect messages(tab).map(text => "{text.cut_text(" won't go to ").0}")
     == peddlers.map(someone => names.of_person(someone.id))
@@ -186,11 +187,11 @@ test "every peddler whose trip can't be made is named, however many there are" {
 
 test "a new tab opens the plain on which someone was last sent" {
   set_time_limit(240s)
-  tab = open_panel(text_of(week_13()))
-  open_tab("/").click("New plain")
+  tab = open_page(:no_gpu, save: text_of(week_13()))
+  open_page(:no_gpu).click("New plain")
   follow_from_card(tab, "Sutby", "Agnes Cooper")
   send(tab, "Dunwick")
-  later = open_tab("/")
+  later = open_page(:no_gpu)
   follow_from_card(later, "Sutby", "Agnes Cooper")
   expect waiting(later) == "Will go to Dunwick today."
 }
@@ -198,7 +199,7 @@ test "a new tab opens the plain on which someone was last sent" {
 test "every listed market is offered, those that are known first, and a farmer gets no offer" {
   set_time_limit(240s)
   world = week_13()
-  tab = open_panel(text_of(world))
+  tab = open_page(:no_gpu, save: text_of(world))
   follow_from_card(tab, "Sutby", "Agnes Cooper")
   tab.click("Send to")
   known: List<Text> = ["Brambury", "Dunwick", "Sutby"]
@@ -216,7 +217,7 @@ test "every listed market is offered, those that are known first, and a farmer g
 
 test "on a blank plain, there's no market to send a peddler to" {
   set_time_limit(240s)
-  tab = open_saved(World(Land(), 1))
+  tab = open_page(:gpu_not_drawing, save: text_of(World(Land(), 1)))
   use_keys(tab, "Peddler", "enter")
   use_keys(tab, "Look", "enter")
   wait(600ms)
@@ -226,11 +227,7 @@ test "on a blank plain, there's no market to send a peddler to" {
 test "on a phone, a peddler is sent and called off by taps" {
   set_time_limit(480s)
   (width, height) = each((390, 664), (844, 390))
-  tab = open_blank_tab()
-  tab.add_touch_screen()
-  tab.resize(width, height)
-  tab.store(:local, "plain", text_of(week_13()))
-  tab.visit("/")
+  tab = open_phone(:no_gpu, week_13(), width, height).tab
   follow_from_card(tab, "Sutby", "Agnes Cooper")
   for choice in ["Yarbury unknown to them", "Dunwick"] {
     tab.tap("Send to")

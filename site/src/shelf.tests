@@ -1,12 +1,13 @@
 import random
-import test_tabs { BrowserTab, css, open_blank_tab, open_tab, wait }
-import ./app { open_blank_plain, open_page, play_for, skip_months }
+import test_tabs { BrowserTab, css, wait }
+import ./app { play_for, skip_months }
 import ./rules/grid
 import ./rules/landscapes { Landscape }
 import ./rules/world { World }
 import ./testing/plains { are_alike, first_valley }
 import ./testing/saves { text_of, with_a_leap }
-import ./viewer { click_on, clock, open_blank, open_saved, point_to, saved_plain, skip, use_keys }
+import ./testing/tabs { open_page }
+import ./viewer { click_on, clock, point_to, saved_plain, skip, start_new_plain, use_keys }
 
 with test_tabs
 
@@ -18,15 +19,14 @@ fn sales_of(tab: BrowserTab, market: Str) -> Text {
 }
 
 test "a first visit opens the first valley, playing, and has nothing to say" {
-  tab = open_tab("/")
+  tab = open_page(:no_gpu)
   expect are_alike(saved_plain(tab), first_valley())
   expect tab.attribute("Play", "aria-pressed") == "true" and tab.count(css(".toast")) == 0
 }
 
 test "after a reload at week 13, the valley goes on as it would have" {
   set_time_limit(480s)
-  tab = open_page()
-  tab.set_gpu_drawing(false)
+  tab = open_page(:gpu_not_drawing)
   skip(tab, 3)
   panel = tab.texts(css("aside li"))
   tab.reload()
@@ -42,7 +42,7 @@ test "after a reload at week 13, the valley goes on as it would have" {
 
 test "a village that's cleared while its farmers are out comes back by Undo, and outlasts a reload" {
   set_time_limit(480s)
-  tab = open_page()
+  tab = open_page(:gpu_drawing)
   var world = first_valley()
   skip_months(tab, edit world, 1)
   play_for(tab, edit world, 2s)
@@ -63,8 +63,8 @@ test "a village that's cleared while its farmers are out comes back by Undo, and
 
 test "each kind of stroke is saved as soon as it's finished" {
   set_time_limit(240s)
-  (tab, middle) = (open_blank_plain(), grid.nearest(25, 20))
-  tab.set_gpu_drawing(false)
+  (tab, middle) = (open_page(:gpu_not_drawing), grid.nearest(25, 20))
+  start_new_plain(tab, "Blank plain")
   expect saved_plain(tab).people.is_empty()
   use_keys(tab, "Peddler", "enter")
   expect saved_plain(tab).people.size == 1
@@ -85,8 +85,7 @@ test "each kind of stroke is saved as soon as it's finished" {
 
 test "what's watched is saved within five seconds, and the pace comes back too" {
   set_time_limit(240s)
-  tab = open_page()
-  tab.set_gpu_drawing(false)
+  tab = open_page(:gpu_not_drawing)
   tab.click("Stroll")
   for second in 1..=12 {
     wait(1s)
@@ -99,7 +98,7 @@ test "what's watched is saved within five seconds, and the pace comes back too" 
 
 test "a paused page loses nothing, even in the middle of a skip" {
   set_time_limit(240s)
-  tab = open_tab("/")
+  tab = open_page(:no_gpu)
   tab.click("Pause")
   tab.click("Skip 4 weeks")
   wait(200ms)
@@ -112,21 +111,21 @@ test "a save that's cut off, or has a route that leaps, gives way to the first v
   world = first_valley(after_days: 10)
   text = text_of(world)
   damage = each("none", "cut", "leap")
-  tab = open_blank_tab()
-  tab.store(:local, plain_key, match damage {
+  save = match damage {
     "cut" => "{text.first_bytes(text.size / 2)}"
     "leap" => with_a_leap(text, world)
     else => text
-  })
+  }
 
-  tab.visit("/")
+  tab = open_page(:no_gpu, save: save)
   expect tab.is_visible(unreadable) == (damage != "none")
   expect clock(tab) == (if damage == "none" { "Week 2, 05:00" } else { "Week 1, 05:00" })
   expect are_alike(saved_plain(tab), if damage == "none" { world } else { first_valley() })
 }
 
 test "a browser that won't save is told so once, plays on, and saves when it can" {
-  tab = open_blank()
+  tab = open_page(:no_gpu)
+  start_new_plain(tab, "Blank plain")
   tab.set_storage_full(true)
   use_keys(tab, "Peddler", "enter enter")
   expect tab.count(css(".toast")) == 1 and tab.is_visible(unsaved)
@@ -143,8 +142,9 @@ test "a browser that won't save is told so once, plays on, and saves when it can
 fn likeness(tab: BrowserTab) -> (Int, Text) { (saved_plain(tab).people.size, clock(tab)) }
 
 test "a later visit opens the plain that was painted last, however long another is watched" {
-  idler = open_blank()
-  painter = open_tab("/")
+  idler = open_page(:no_gpu)
+  start_new_plain(idler, "Blank plain")
+  painter = open_page(:no_gpu)
   use_keys(painter, "Peddler", "enter")
   skip(painter, 1)
   painter.close()
@@ -154,7 +154,7 @@ test "a later visit opens the plain that was painted last, however long another 
   idler.reload()
   expect likeness(idler) == (0, "Week 9, 05:00")
   idler.close()
-  expect likeness(open_tab("/")) == (1, "Week 5, 05:00")
+  expect likeness(open_page(:no_gpu)) == (1, "Week 5, 05:00")
 }
 
 type Deed = paint | watch | undo | reload | reopen
@@ -165,7 +165,9 @@ data Sketch { peddlers: Int = 0, week: Int = 1, stroke: Int = 0 }
 test "whatever two tabs do, each keeps its own plain, and a new one gets the last painted" {
   set_time_limit(240s)
   var rng = random.new(each(1, 2, 3))
-  var tabs = [open_blank(), open_tab("/")], sketches = [Sketch {}, Sketch {}], kept = Sketch {}
+  first = open_page(:no_gpu)
+  start_new_plain(first, "Blank plain")
+  var tabs = [first, open_page(:no_gpu)], sketches = [Sketch {}, Sketch {}], kept = Sketch {}
   var earlier = [List<Sketch>(), List<Sketch>()]
   for step in 0..40 {
     (at, deed) = (rng.below(2), Deed.all[rng.below(Deed.all.size)])
@@ -190,7 +192,7 @@ test "whatever two tabs do, each keeps its own plain, and a new one gets the las
       }
       :reopen => {
         tabs[at].close()
-        tabs[at] = open_tab("/")
+        tabs[at] = open_page(:no_gpu)
         sketch = kept
         earlier[at].clear()
       }
@@ -204,19 +206,21 @@ test "whatever two tabs do, each keeps its own plain, and a new one gets the las
 }
 
 test "a tab whose own save is damaged says so, and leaves the last painted plain alone" {
-  tab = open_blank()
+  tab = open_page(:no_gpu)
+  start_new_plain(tab, "Blank plain")
   use_keys(tab, "Peddler", "enter")
   tab.store(:session, plain_key, "\{")
   tab.reload()
   expect tab.is_visible(unreadable) and likeness(tab) == (326, "Week 1, 05:00")
-  expect likeness(open_tab("/")) == (1, "Week 1, 05:00")
+  expect likeness(open_page(:no_gpu)) == (1, "Week 1, 05:00")
 }
 
 test "a damaged save is only reported to the first visit that finds it" {
-  tab = open_blank()
+  tab = open_page(:no_gpu)
+  start_new_plain(tab, "Blank plain")
   tab.store(:local, plain_key, "\{")
-  expect open_tab("/").is_visible(unreadable)
-  expect not open_tab("/").is_visible(unreadable)
+  expect open_page(:no_gpu).is_visible(unreadable)
+  expect not open_page(:no_gpu).is_visible(unreadable)
 }
 
 // Villages as close as they can be, and peddlers for the rest, with five weeks of memories.
@@ -232,7 +236,7 @@ fn crowded_plain() -> World {
 test "a plain of 2,000 people fits in a real browser's storage, and nobody changes on a reload" {
   set_time_limit(480s)
   var world = crowded_plain()
-  tab = open_saved(world)
+  tab = open_page(:gpu_not_drawing, save: text_of(world))
   use_keys(tab, "Peddler", "enter")
   expect world.add_peddler(grid.nearest(25, 20)) and world.people.size == 2000
   world.note_painting()

@@ -1,15 +1,17 @@
-import test_tabs { css, open_blank_tab, open_tab, wait }
+import test_tabs { css, wait }
 import ./rules/land { Land }
 import ./rules/world { World }
 import ./testing/plains { week_13 }
 import ./testing/saves { text_of }
-import ./viewer { click_on, clock, open_blank, open_saved, skip, use_keys }
+import ./testing/tabs { open_page }
+import ./viewer { click_on, clock, skip, start_new_plain, use_keys }
 import ./window { covered_controls, is_inside, window_of }
 
 with test_tabs
 
 test "a click with Ford on grass says that a ford needs a river" {
-  tab = open_blank()
+  tab = open_page(:no_gpu)
+  start_new_plain(tab, "Blank plain")
   use_keys(tab, "Ford", "enter")
   expect tab.is_visible("A ford needs a river.")
 }
@@ -31,9 +33,7 @@ test "a click with any tool on any ground changes the plain, or says why it can'
   for cell in 0..grid.cell_count { land.cover(cell, ground) }
   text = text_of(World(land, 1))
   for kind in Tool.all {
-    tab = open_blank_tab(browser: kind.name)
-    tab.store(:local, "plain", text)
-    tab.visit("/")
+    tab = open_page(:no_gpu, save: text, browser: kind.name)
     use_keys(tab, kind.title, "enter")
     outcomes = [tab.is_enabled("Undo"), tab.count(css(".toast")) == 1, is_done(kind, ground)]
     expect (kind, outcomes.count(is_so => is_so)) == (kind, 1)
@@ -42,10 +42,9 @@ test "a click with any tool on any ground changes the plain, or says why it can'
 
 test "refusals leave New plain and Undo uncovered, and aren't steps to undo" {
   set_time_limit(240s)
-  tab = open_tab("/")
+  tab = open_page(:no_gpu)
   skip(tab, 1)
-  tab.type("Landscape", "Blank plain")
-  tab.click("New plain")
+  start_new_plain(tab, "Blank plain")
   use_keys(tab, "Village", "enter right enter")
   use_keys(tab, "Ford", "right right enter")
   messages = tab.bounding_boxes(css(".toast"))
@@ -62,7 +61,7 @@ test "refusals leave New plain and Undo uncovered, and aren't steps to undo" {
 
 test "all seven tools show whole and in one row beside the panel, on a phone that's on its side" {
   set_time_limit(120s)
-  tab = open_tab("/")
+  tab = open_page(:no_gpu)
   for width in [844, 801, 900, 901] {
     tab.resize(width, 390)
     panel = tab.bounding_box(css("aside"))
@@ -77,7 +76,7 @@ test "all seven tools show whole and in one row beside the panel, on a phone tha
 test "no message covers any control, in a window of any shape, wherever it's scrolled" {
   set_time_limit(480s)
   world = week_13()
-  tab = open_saved(world)
+  tab = open_page(:gpu_not_drawing, save: text_of(world))
 
   // A portrait has a button too, and a warning shows beside the most messages that there can be.
   match each("portrait", "card", "neither") {

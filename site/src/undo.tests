@@ -1,11 +1,10 @@
-import test_tabs { BrowserTab, css, open_tab, wait }
-import ./app {
-  color_on, is_water, open_blank_plain, open_page, paint, road_of, shows, skip_months, unseen,
-}
+import test_tabs { BrowserTab, css, wait }
+import ./app { color_on, is_water, paint, road_of, shows, skip_months, unseen }
 import ./rules/grid
 import ./scene/geometry { center }
 import ./testing/plains { first_valley }
-import ./viewer { click_on, clock, open_blank, skip, use_keys }
+import ./testing/tabs { open_page }
+import ./viewer { click_on, clock, skip, start_new_plain, use_keys }
 
 with test_tabs
 
@@ -22,7 +21,7 @@ fn undo_all(tab: BrowserTab) -> Int {
 
 test "Undo takes the clock back, pauses and says which week it is" {
   set_time_limit(240s)
-  tab = open_tab("/")
+  tab = open_page(:no_gpu)
   expect tab.is_disabled("Undo")
   skip(tab, 1)
   markets = tab.texts(css(".markets li"))
@@ -41,7 +40,7 @@ test "Undo takes the clock back, pauses and says which week it is" {
 
 test "Undo stops a skip, and brings back the plain from before New plain" {
   set_time_limit(240s)
-  tab = open_tab("/")
+  tab = open_page(:no_gpu)
   skip(tab, 1)
   chronicle = tab.texts(css(".chronicle li"))
   tab.click("New plain")
@@ -54,13 +53,14 @@ test "Undo stops a skip, and brings back the plain from before New plain" {
 }
 
 test "with nothing to undo, its keys do nothing" {
-  tab = open_tab("/")
+  tab = open_page(:no_gpu)
   tab.press("ctrl+z")
   expect tab.attribute("Play", "aria-pressed") == "true" and tab.count(css(".toast")) == 0
 }
 
 test "holding Ctrl+Z takes back just one stroke" {
-  tab = open_blank()
+  tab = open_page(:no_gpu)
+  start_new_plain(tab, "Blank plain")
   use_keys(tab, "Peddler", "enter enter")
   tab.key_down("ctrl")
   tab.key_down("z")
@@ -82,13 +82,15 @@ test "each Enter is a stroke, unless it changes nothing" {
     ("Look", "enter shift+right", 0),
     ("Peddler", "enter enter enter enter enter enter enter enter enter enter enter", 9),
   )
-  tab = open_blank()
+  tab = open_page(:no_gpu)
+  start_new_plain(tab, "Blank plain")
   use_keys(tab, tool, keys)
   expect undo_all(tab) == 1 + strokes
 }
 
 test "a run of Shift with arrows is one stroke, until Shift is let go or something else is done" {
-  tab = open_blank()
+  tab = open_page(:no_gpu)
+  start_new_plain(tab, "Blank plain")
   use_keys(tab, "River", "left")
   tab.key_down("shift")
   for key in ["right", "right", "down"] { tab.press(key) }
@@ -117,8 +119,8 @@ fn followed(tab: BrowserTab) -> List<Text> { tab.texts(css(".portrait h2")) }
 
 test "of eleven peddlers, Undo takes back ten and leaves the first" {
   set_time_limit(960s)
-  tab = open_blank_plain()
-  tab.set_gpu_drawing(false)
+  tab = open_page(:gpu_not_drawing)
+  start_new_plain(tab, "Blank plain")
   sites = List.filled_by(11, k => grid.nearest(3 + 4 * k, 20))
   for site in sites { click_on(tab, "Peddler", site) }
   click_on(tab, "Look", sites[10])
@@ -132,8 +134,8 @@ test "of eleven peddlers, Undo takes back ten and leaves the first" {
 
 test "Undo stops following whoever is gone, and follows nobody else in their place" {
   set_time_limit(960s)
-  (tab, site) = (open_blank_plain(), grid.nearest(25, 20))
-  tab.set_gpu_drawing(false)
+  (tab, site) = (open_page(:gpu_not_drawing), grid.nearest(25, 20))
+  start_new_plain(tab, "Blank plain")
   click_on(tab, "Peddler", site)
   click_on(tab, "Look", site)
   click_on(tab, "River", site + 5)
@@ -144,8 +146,7 @@ test "Undo stops following whoever is gone, and follows nobody else in their pla
   expect followed(tab).is_empty()
 
   // Two valleys have the same ids, for different people.
-  tab.type("Landscape", "River valley")
-  tab.click("New plain")
+  start_new_plain(tab, "River valley")
   tab.click("New plain")
   for column in 5..45 by 2 {
     if followed(tab).is_empty() { click_on(tab, "Look", grid.nearest(column, 20)) }
@@ -158,7 +159,7 @@ test "Undo stops following whoever is gone, and follows nobody else in their pla
 
 test "a river that's dragged through Yarbury is undone a month later, with the roads as they were" {
   set_time_limit(1920s)
-  tab = open_page()
+  tab = open_page(:gpu_drawing)
   var world = first_valley()
   skip_months(tab, edit world, 3)
   yarbury = world.markets.all.first_where(market => market.name == "Yarbury")

@@ -1,43 +1,20 @@
 // Steps that the page's tests share.
-import test_tabs { BrowserTab, css, open_blank_tab, open_tab, wait }
+import test_tabs { BrowserTab, css, wait }
 import ./app { pixel_of }
 import ./rules/grid { Cell }
 import ./rules/world { World }
 import ./scene/geometry { center }
-import ./testing/saves { plain_in, text_of }
-
-// A tab with no GPU is far quicker. Its clock only moves by skipping, and it's painted by keys.
-pub fn open_blank() -> BrowserTab {
-  tab = open_tab("/")
-  tab.type("Landscape", "Blank plain")
-  tab.click("New plain")
-  tab
-}
-
-// Opens a paused plain from a save, at 1280 by 800, which is quicker than skipping to it. Its
-// frames run, but nothing is drawn.
-pub fn open_saved(world: World) -> BrowserTab {
-  tab = open_blank_tab()
-  tab.add_gpu()
-  tab.set_gpu_drawing(false)
-  tab.set_frame_rate(4)
-  tab.store(:local, "plain", text_of(world))
-  tab.visit("/")
-  wait(1s)
-  tab
-}
-
-// The same with no GPU, so its clock only moves by skipping.
-pub fn open_panel(save: Str) -> BrowserTab {
-  tab = open_blank_tab()
-  tab.store(:local, "plain", save)
-  tab.visit("/")
-  tab
-}
+import ./testing/saves { plain_in }
 
 // The page saves its plain after each stroke, and when it's paused.
 pub fn saved_plain(tab: BrowserTab) -> World {
   plain_in(tab.stored(:session, "plain") else panic("nothing is saved"))
+}
+
+// This is a step to undo.
+pub fn start_new_plain(tab: BrowserTab, landscape: Str) {
+  tab.type("Landscape", landscape)
+  tab.click("New plain")
 }
 
 pub fn use_keys(tab: BrowserTab, tool: Str, keys: Str) {

@@ -1,32 +1,13 @@
 // What can be seen in a window, and how a finger gets about in it.
-import test_tabs { BoundingBox, BrowserTab, css, open_blank_tab, wait }
+import test_tabs { BoundingBox, BrowserTab, css, wait }
 import ./app { pixel_of }
 import ./rules/grid { Cell }
-import ./rules/world { World }
 import ./scene/geometry { center }
-import ./testing/saves { text_of }
 
 pub data Phone { tab: BrowserTab, window: BoundingBox }
 
 pub fn window_of(width: Int, height: Int) -> BoundingBox {
   BoundingBox { x: 0.0, y: 0.0, width: F64(width), height: F64(height) }
-}
-
-// Opens a paused plain. It's far quicker with no GPU, but then the map can't be tapped or played.
-pub fn Phone.new(world: World, width: Int, height: Int, has_gpu: Bool = false) -> Phone {
-  tab = open_blank_tab()
-  tab.add_touch_screen()
-  if has_gpu {
-    tab.add_gpu()
-    tab.set_gpu_drawing(false)
-  }
-
-  tab.set_frame_rate(4)
-  tab.resize(width, height)
-  tab.store(:local, "plain", text_of(world))
-  tab.visit("/")
-  wait(1s)
-  Phone { tab, window: window_of(width, height) }
 }
 
 pub fn Phone.resize(edit self, width: Int, height: Int) {

@@ -3,7 +3,8 @@ import test_tabs
 import ../app { shows, unseen }
 import ../cards { open_market, open_name }
 import ../testing/plains { market_named, village_at, village_name, week_13 }
-import ../viewer { open_saved }
+import ../testing/saves { text_of }
+import ../testing/tabs { open_page }
 
 fn tie(column: Int, row: Int, sales: Int) -> Tie { Tie { place: grid.nearest(column, row), sales } }
 
@@ -24,7 +25,7 @@ test "Harbury is tied to its four villages, even one that's gone, and they to th
 test "the map rings the chosen place, and draws its lines" with test_tabs {
   set_time_limit(480s)
   world = week_13()
-  tab = open_saved(world)
+  tab = open_page(:gpu_not_drawing, save: text_of(world))
   (gold, ink) = (0xffd21f, 0x3b2d24)
   square = center(market_named(world, "Harbury").place)
   sites = [(22, 2), (15, 4), (20, 9), (13, 12)].map(((x, y)) => center(grid.nearest(x, y)))
