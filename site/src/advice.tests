@@ -2,7 +2,7 @@ import test_tabs { css }
 import ./rules/grid
 import ./rules/land { Land }
 import ./testing/tabs { open_page }
-import ./viewer { start_new_plain, use_keys }
+import ./testing/viewer { start_new_plain, use_keys }
 
 fn plain_with(villages: Int, peddlers: Int) -> World {
   var world = World(Land(), 1)

@@ -1,8 +1,6 @@
 // These tests find things in the picture by running the same world beside the page's.
 import shading { Vec2, vec2 }
-import test_tabs { BrowserTab, TestColor, css, wait }
-import extra/gestures { Motion }
-import ./rules/calendar { Weekday }
+import test_tabs { BrowserTab, css, wait }
 import ./rules/grid { Cell }
 import ./rules/land { Ground }
 import ./rules/names
@@ -10,80 +8,23 @@ import ./rules/world { World }
 import ./scene/crowd { Crowd }
 import ./scene/geometry { center }
 import ./scene/towns { Towns }
-import ./scene/viewport { Viewport }
-import ./testing/plains { first_valley }
+import ./testing/picture {
+  color_on, draw_after, is_grass, is_water, road_of, shows, shows_closely, shows_step,
+}
+import ./testing/plains { first_valley, week_13 }
 import ./testing/tabs { open_page }
+import ./testing/viewer {
+  click_on, clock, drag, look_closely, play_for, skip, start_new_plain, use_keys,
+}
 import ./tools { Tool }
-import ./viewer { start_new_plain }
 
 with test_tabs
-
-pub fn clock_text(world: World) -> Text {
-  "Week {calendar.week_of(world.day)}, {calendar.time_text(world.minute)}"
-}
-
-// Plays for less than a day and pauses, and brings the test's world to the same minute.
-pub fn play_for(tab: BrowserTab, edit world: World, time: Duration) {
-  unseen(tab, () => {
-    tab.click("Play")
-    wait(time)
-    tab.click("Pause")
-  })
-
-  shown = tab.texts(css(".week time"))
-  while [clock_text(world)] != shown { world.tick() }
-}
-
-pub fn skip_months(tab: BrowserTab, edit world: World, months: Size) {
-  unseen(tab, () => {
-    for _ in 0..months {
-      tab.click("Skip 4 weeks")
-      wait(1s)
-    }
-  })
-
-  world.pass_days(28 * months)
-}
-
-// Drawing in software is slow, so only the frames after these steps are drawn.
-pub fn unseen(tab: BrowserTab, steps: fn()) {
-  tab.set_gpu_drawing(false)
-  steps()
-  tab.set_gpu_drawing(true)
-  wait(600ms)
-}
-
-pub fn pixel_of(tab: BrowserTab, point: Vec2) -> (F64, F64) {
-  box = tab.bounding_box(css("canvas"))
-  Viewport { width: box.width, height: box.height }.pixel_of(point)
-}
-
-pub fn color_on(tab: BrowserTab, point: Vec2) -> TestColor {
-  (x, y) = pixel_of(tab, point)
-  tab.color_at(css("canvas"), x, y)
-}
 
 // A cell of this ground, from about halfway down the map.
 fn cell_of(world: World, ground: Ground) -> Cell {
   cells = grid.within(grid.nearest(25, 20), 18).filter(cell => world.land.ground[cell] == ground)
   cells[cells.size / 2]
 }
-
-// Whether a color is close to one that's written as in CSS.
-fn is_like(color: TestColor, hex: Int) -> Bool {
-  gaps = [color.r - (hex >> 16), color.g - ((hex >> 8) & 255), color.b - (hex & 255)]
-  gaps.all(gap => gap.abs() < 24)
-}
-
-// Whether the color is at this point, or within a pixel of it.
-pub fn shows(tab: BrowserTab, point: Vec2, hex: Int) -> Bool {
-  (x, y) = pixel_of(tab, point)
-  nudges = [0.0, -1.0, 1.0]
-  nudges.any(dx => nudges.any(dy => is_like(tab.color_at(css("canvas"), x + dx, y + dy), hex)))
-}
-
-pub fn is_water(color: TestColor) -> Bool { color.b > color.r + 30 }
-fn is_grass(color: TestColor) -> Bool { color.g > 180 and color.g > color.b + 30 }
 
 test "the river and the grass are drawn, and come back if the GPU is lost" {
   set_time_limit(240s)
@@ -109,15 +50,14 @@ test "villages, fields, woods and fords are drawn" {
 
 test "the clock follows the pace" {
   set_time_limit(960s)
-  tab = open_page(:gpu_drawing)
+  tab = open_page(:gpu_not_drawing)
   var world = first_valley()
-  expect tab.texts(css(".week time")) == ["Week 1, 05:00"]
+  expect clock(tab) == "Week 1, 05:00"
   play_for(tab, edit world, 2s)
-  expect tab.texts(css(".week time")) == ["Week 1, 10:00"]
-  skip_months(tab, edit world, 1)
-  expect tab.texts(css(".week time")) == ["Week 5, 05:00"]
+  expect clock(tab) == "Week 1, 10:00"
+  skip(tab, 1)
+  expect clock(tab) == "Week 5, 05:00"
   expect tab.texts(css("[aria-current=date]")) == ["Mon"]
-  tab.set_gpu_drawing(false)
   tab.click("Race")
   wait(2s)
   expect tab.texts(css("[aria-current=date]")) == ["Wed"]
@@ -130,7 +70,7 @@ test "people walk where the world has them, and peddlers put up stalls and then 
   peddlers = world.people.filter(p => p.role == :peddler and world.land.ground[p.place()] == :grass)
   expect shows(tab, center(peddlers[0].place()) - vec2(0, 0.4), 0x33304a)
 
-  play_for(tab, edit world, 3500ms)
+  draw_after(tab, () => play_for(tab, edit world, 3500ms))
   alone = world.people.filter(p => {
     p.journey.stage == :stopped
       and world.land.ground[p.place()] == :grass
@@ -145,43 +85,29 @@ test "people walk where the world has them, and peddlers put up stalls and then 
   expect shows(tab, feet - vec2(0, 0.64), 0xe8c965)
   expect shows(tab, center(peddler.place()) - vec2(0, 1.25), 0xd7352f)
 
-  play_for(tab, edit world, 2s)
+  draw_after(tab, () => play_for(tab, edit world, 2s))
   expect not shows(tab, center(peddler.place()) - vec2(0, 1.25), 0xd7352f)
   expect [vec2(0.4, -0.35), vec2(-0.4, -0.35)].any(
     fire => color_on(tab, center(peddler.place()) + fire).r == 255
   )
 }
 
-// Points across all the lanes of the stretch of open road that this day has worn deepest.
-pub fn road_of(world: World, day: Weekday) -> List<Vec2> {
-  land = world.land
-  open = grid.within(grid.nearest(25, 20), 40).filter(cell => {
-    land.has_room_to_trade(cell)
-      and world.markets.find_near(cell, 1) is none
-      and grid.within(cell, 1).all(near => land.ground[near] == :grass)
-  })
-
-  cell = open.max_by(cell => land.wear_on(cell * 3, day)) else panic("there is no such road")
-  middle = center(cell).mix(center(cell + 1), 0.5)
-  List.filled_by(7, k => middle + vec2(0, F32(k - 3) * 0.12))
-}
-
 test "roads wear in with their weekday's color, and one day's can be picked out" {
   set_time_limit(960s)
   tab = open_page(:gpu_drawing)
-  var world = first_valley()
-  skip_months(tab, edit world, 2)
+  draw_after(tab, () => skip(tab, 2))
+  world = first_valley(after_days: 56)
   (monday, friday) = (road_of(world, :monday), road_of(world, :friday))
   expect monday.any(lane => shows(tab, lane, 0xd7352f))
     and friday.any(lane => shows(tab, lane, 0x1c6fd1))
-  unseen(tab, () => tab.click("Friday's roads"))
+  draw_after(tab, () => tab.click("Friday's roads"))
   expect not monday.any(lane => shows(tab, lane, 0xd7352f))
     and friday.any(lane => shows(tab, lane, 0x1c6fd1))
 }
 
 // A scene that starts afresh lays out its houses all at once, just as a test does.
 fn start_scene_afresh(tab: BrowserTab) {
-  unseen(tab, () => {
+  draw_after(tab, () => {
     tab.lose_gpu(missing_for: 1s)
     wait(3s)
   })
@@ -190,9 +116,9 @@ fn start_scene_afresh(tab: BrowserTab) {
 test "a market gets a name, a square and tiled houses" {
   set_time_limit(960s)
   tab = open_page(:gpu_drawing)
-  var world = first_valley()
   expect tab.count(css(".labels span")) == 0
-  skip_months(tab, edit world, 2)
+  draw_after(tab, () => skip(tab, 2))
+  world = first_valley(after_days: 56)
   named = world.markets.all.filter(market => market.rank() != :meeting_place)
 
   // Stanham's label would lie under the zoom buttons.
@@ -212,37 +138,22 @@ test "a market gets a name, a square and tiled houses" {
   )
 }
 
-pub fn paint(tab: BrowserTab, tool: Str, stroke: [Cell]) { drag(tab, tool, stroke.map(center)) }
-
-fn drag(tab: BrowserTab, tool: Str, points: [Vec2]) {
-  unseen(tab, () => {
-    tab.click(tool)
-    for index, point in points {
-      (x, y) = pixel_of(tab, point)
-      tab.point_at(css("canvas"), x, y)
-      if index == 0 { tab.pointer_down() }
-    }
-
-    tab.pointer_up()
-  })
-}
-
 test "a river, a ford, a village and a peddler can be painted on a blank plain" {
   set_time_limit(960s)
   tab = open_page(:gpu_drawing)
   start_new_plain(tab, "Blank plain")
   (crossing, site) = (grid.nearest(15, 20), grid.nearest(30, 10))
-  paint(tab, "River", [crossing - 8, crossing + 8])
+  draw_after(tab, () => drag(tab, "River", [:cell(crossing - 8), :cell(crossing + 8)]))
   expect is_water(color_on(tab, center(crossing)))
-  paint(tab, "Village", [crossing])
+  click_on(tab, "Village", :cell(crossing))
   expect tab.is_visible("A village needs dry land, away from other villages.")
-  paint(tab, "Ford", [crossing])
+  click_on(tab, "Ford", :cell(crossing))
   expect shows(tab, center(crossing), 0xd5cfc0)
-  paint(tab, "Village", [site])
+  click_on(tab, "Village", :cell(site))
   expect shows(tab, center(site) + vec2(0.05, -0.8), 0xc9a257)
-  paint(tab, "Clear", [site])
+  click_on(tab, "Clear", :cell(site))
   expect not shows(tab, center(site) + vec2(0.05, -0.8), 0xc9a257)
-  paint(tab, "Peddler", [site])
+  click_on(tab, "Peddler", :cell(site))
   expect shows(tab, center(site) - vec2(0, 0.4), 0x33304a)
 }
 
@@ -252,14 +163,17 @@ test "a river can be dug from the margin and out again, and none is dug along th
   start_new_plain(tab, "Blank plain")
   (north, middle, south) = (grid.nearest(0, 10), grid.nearest(0, 20), grid.nearest(0, 30))
   margin = vec2(2, 0)
-  drag(tab, "River", [center(north) - margin, center(north + 4)])
-  drag(tab, "River", [center(north + 46), center(north + 49) + margin])
-  drag(tab, "River", [
-    center(middle + 4),
-    center(middle) - margin,
-    center(south) - margin,
-    center(south + 4),
-  ])
+  draw_after(tab, () => {
+    drag(tab, "River", [:point(center(north) - margin), :cell(north + 4)])
+    drag(tab, "River", [:cell(north + 46), :point(center(north + 49) + margin)])
+    drag(tab, "River", [
+      :cell(middle + 4),
+      :point(center(middle) - margin),
+      :point(center(south) - margin),
+      :cell(south + 4),
+    ])
+  })
+
   places: List<Cell> = [north + 1, north + 48, middle + 1, south + 1, grid.nearest(4, 25)]
   expect places.map(place => is_water(color_on(tab, center(place))))
     == [true, true, true, true, false]
@@ -268,18 +182,10 @@ test "a river can be dug from the margin and out again, and none is dug along th
 test "a village can be founded from the keyboard" {
   tab = open_page(:no_gpu)
   start_new_plain(tab, "Blank plain")
-  tab.click("Village")
-  tab.press_in(css("canvas"), "enter")
+  use_keys(tab, "Village", "enter")
   expect not tab.is_visible("A village needs dry land, away from other villages.")
-  tab.press_in(css("canvas"), "enter")
+  tab.press("enter")
   expect tab.is_visible("A village needs dry land, away from other villages.")
-}
-
-fn press_keys(tab: BrowserTab, tool: Tool, keys: Str) {
-  unseen(tab, () => {
-    tab.click(tool.title)
-    for key in keys.words() { tab.press_in(css("canvas"), key) }
-  })
 }
 
 // The cursor starts in the middle of the map. A new tool won't compile until it has a case here.
@@ -291,73 +197,49 @@ test "every tool works with keys alone" {
   for tool in Tool.all.reversed() {
     match tool {
       :clear => {
-        press_keys(tab, :river, "enter")
+        draw_after(tab, () => use_keys(tab, "River", "enter"))
         expect is_water(color_on(tab, center(middle)))
-        press_keys(tab, :clear, "space")
+        draw_after(tab, () => use_keys(tab, "Clear", "space"))
         expect is_grass(color_on(tab, center(middle)))
       }
       :woods => {
-        press_keys(tab, :woods, "up up up up enter down down down down")
+        draw_after(tab, () => use_keys(tab, "Woods", "up up up up enter down down down down"))
         expect color_on(tab, center(grid.nearest(25, 16))).r < 150
       }
       :ford => {
-        press_keys(tab, :river, "left shift+right shift+right left")
-        press_keys(tab, :ford, "enter")
+        draw_after(tab, () => use_keys(tab, "River", "left shift+right shift+right left"))
+        draw_after(tab, () => use_keys(tab, "Ford", "enter"))
         expect shows(tab, center(middle), 0xd5cfc0)
       }
       :river => {
-        press_keys(tab, :river, "right right shift+right shift+right right right right")
+        draw_after(
+          tab,
+          () => use_keys(tab, "River", "right right shift+right shift+right right right right"),
+        )
         expect [3, 6].map(east => is_water(color_on(tab, center(middle + east)))) == [true, false]
       }
       :peddler => {
-        press_keys(tab, :peddler, "enter")
+        draw_after(tab, () => use_keys(tab, "Peddler", "enter"))
         expect shows(tab, center(middle + 7) - vec2(0, 0.4), 0x33304a)
       }
       :village => {
-        press_keys(tab, :village, "down down down down enter up up up up")
+        draw_after(tab, () => use_keys(tab, "Village", "down down down down enter up up up up"))
         expect shows(tab, center(grid.nearest(32, 24)) + vec2(0.05, -0.8), 0xc9a257)
       }
       :look => {
-        press_keys(tab, :look, "enter")
+        draw_after(tab, () => use_keys(tab, "Look", "enter"))
         expect tab.texts(css(".portrait h2")) == ["Agnes Webb, peddler"]
       }
     }
   }
 }
 
-// Zooms in twice, dragging the point toward the middle each time, and returns what's then in view.
-pub fn look_closely(tab: BrowserTab, point: Vec2) -> Viewport {
-  box = tab.bounding_box(css("canvas"))
-  (x, y) = (box.width / 2.0, box.height / 2.0)
-  var lens = Viewport { width: box.width, height: box.height }
-  unseen(tab, () => {
-    tab.click("Look")
-    for _ in 0..2 {
-      tab.click("Zoom in")
-      lens.follow(Motion { x, y, scale: 2.0 })
-      (across, down) = lens.pixel_of(point)
-      (dx, dy) = (((x - across) * 0.8).round(), ((y - down) * 0.8).round())
-      tab.point_at(css("canvas"), x - dx / 2.0, y - dy / 2.0)
-      tab.pointer_down()
-      tab.point_at(css("canvas"), x + dx / 2.0, y + dy / 2.0)
-      tab.pointer_up()
-      lens.follow(Motion { x, y, dx, dy })
-    }
-  })
-
-  lens
-}
-
-fn shows_closely(tab: BrowserTab, lens: Viewport, point: Vec2, hex: Int) -> Bool {
-  (x, y) = lens.pixel_of(point)
-  is_like(tab.color_at(css("canvas"), x, y), hex)
-}
-
 test "a town has a church, and flies a flag in the color of each of its days" {
   set_time_limit(960s)
   tab = open_page(:gpu_drawing)
-  var world = first_valley(), towns = Towns()
-  skip_months(tab, edit world, 3)
+  world = week_13()
+  var towns = Towns()
+  draw_after(tab, () => skip(tab, 3))
   start_scene_afresh(tab)
   towns.update(world)
   town = world.markets.all.first_where(market => {
@@ -394,16 +276,16 @@ fn gets_a_bridge(take world: World, crossing: Cell) -> Bool {
 test "a ford on a busy road gets a bridge" {
   set_time_limit(960s)
   tab = open_page(:gpu_drawing)
-  var world = first_valley()
-  skip_months(tab, edit world, 1)
+  draw_after(tab, () => skip(tab, 1))
+  world = first_valley(after_days: 28)
   crossing = busiest_cells(world).first_where(cell => gets_a_bridge(world, cell))
     else panic("no road is busy enough")
-  paint(tab, "River", [crossing - 3, crossing + 3])
-  paint(tab, "Ford", [crossing])
+  draw_after(tab, () => drag(tab, "River", [:cell(crossing - 3), :cell(crossing + 3)]))
+  click_on(tab, "Ford", :cell(crossing))
   lens = look_closely(tab, center(crossing))
   planks = [center(crossing) - vec2(0.2, 0), center(crossing) + vec2(0.2, 0)]
   expect not planks.any(plank => shows_closely(tab, lens, plank, 0xc39b69))
-  skip_months(tab, edit world, 1)
+  draw_after(tab, () => skip(tab, 1))
   expect planks.all(plank => shows_closely(tab, lens, plank, 0xc39b69))
 
   // It runs from bank to bank, and not along the river.
@@ -421,9 +303,12 @@ fn in_the_air(crowd: Crowd, from: Size, to: Size, share: F32) -> Vec2 {
 test "eggs and cloth fly between a buyer and a seller, and are gone when the trading is over" {
   set_time_limit(960s)
   tab = open_page(:gpu_drawing)
-  var world = first_valley(), crowd = Crowd()
-  skip_months(tab, edit world, 1)
-  play_for(tab, edit world, 2s)
+  var world = first_valley(after_days: 28), crowd = Crowd()
+  draw_after(tab, () => {
+    skip(tab, 1)
+    play_for(tab, edit world, 2s)
+  })
+
   crowd.update(world, F32(world.minute))
 
   flying = world.sales.filter(((made, _)) => world.minute - made is 5..=20)
@@ -445,7 +330,7 @@ test "eggs and cloth fly between a buyer and a seller, and are gone when the tra
   }
 
   sighted.retain(((point, color)) => shows_closely(tab, lens, point, color))
-  play_for(tab, edit world, 1500ms)
+  draw_after(tab, () => play_for(tab, edit world, 1500ms))
   sighted.retain(((point, color)) => not shows_closely(tab, lens, point, color))
   colors = sighted.map(((_, color)) => color)
   expect colors.has(shell) and colors.has(red_cloth)
@@ -455,8 +340,7 @@ test "the panel lists the largest market first, and the latest news first" {
   set_time_limit(240s)
   tab = open_page(:no_gpu)
   expect tab.has_text(css(".markets"), "Nobody has told these people")
-  tab.click("Skip 4 weeks")
-  wait(1s)
+  skip(tab, 1)
   world = first_valley(after_days: 28)
   largest = world.markets.all.sorted_by(market => (-market.houses, -market.weekly_sales()))[0]
   expect tab.texts(css(".markets b"))[0] == largest.name
@@ -468,25 +352,17 @@ test "the panel lists the largest market first, and the latest news first" {
     == world.chronicle.reversed().map(entry => "Week {entry.day / 7 + 1}")
 }
 
-// Whether the color is in one of the lanes on the right of a step.
-pub fn shows_step(tab: BrowserTab, from: Cell, to: Cell, hex: Int) -> Bool {
-  (middle, ahead) = (center(from).mix(center(to), 0.5), center(to) - center(from))
-  List.filled_by(4, k => F32(k) * 0.2 + 0.11).any(aside => {
-    (x, y) = pixel_of(tab, middle + vec2(-ahead.y, ahead.x).normalize_or_zero() * aside)
-    is_like(tab.color_at(css("canvas"), x, y), hex)
-  })
-}
-
 test "a peddler who is clicked on gets a pin, a portrait and a drawing of their round" {
   set_time_limit(960s)
   tab = open_page(:gpu_drawing)
   var world = first_valley()
   id = world.people.size - 1
-  paint(tab, "Look", [world.people[id].place()])
+  click_on(tab, "Look", :cell(world.people[id].place()))
   expect tab.texts(css(".portrait h2")) == ["{names.of_person(id)}, peddler"]
   expect tab.is_visible("Carries 0 eggs and 24 cloth.")
   expect shows(tab, center(world.people[id].place()) - vec2(0, 1.45), 0xffd21f)
-  skip_months(tab, edit world, 1)
+  draw_after(tab, () => skip(tab, 1))
+  world.pass_days(28)
   sunday = world.people[id].journey.way_out()
   expect shows_step(tab, sunday[0], sunday[1], 0xe0519f)
   tab.click("Stop following")
@@ -498,7 +374,7 @@ test "the plain is dim and blue before sunrise, unless it's paused" {
   tab = open_page(:gpu_drawing)
   meadow = center(cell_of(first_valley(), :grass))
   by_day = color_on(tab, meadow)
-  unseen(tab, () => tab.click("Stroll"))
+  draw_after(tab, () => tab.click("Stroll"))
   early = color_on(tab, meadow)
   expect early.r < by_day.r - 25 and early.b > by_day.b - 25
 }
@@ -507,11 +383,11 @@ test "a window is lit at night, and its light is warm at every hour" {
   set_time_limit(960s)
   (tab, site) = (open_page(:gpu_drawing), grid.nearest(25, 20))
   start_new_plain(tab, "Blank plain")
-  paint(tab, "Village", [site])
+  click_on(tab, "Village", :cell(site))
   lens = look_closely(tab, center(site))
   window = center(site) + vec2(0.616, 0.25)
   expect shows_closely(tab, lens, window, 0x4d5560)
-  unseen(tab, () => tab.click("Stroll"))
+  draw_after(tab, () => tab.click("Stroll"))
   (x, y) = lens.pixel_of(window)
   before_sunrise = tab.color_at(css("canvas"), x, y)
   tab.click("Play")
@@ -532,7 +408,7 @@ test "the shadows of clouds drift over the grass" {
   start_new_plain(tab, "Blank plain")
   meadows = List.filled_by(20, k => center(grid.nearest(5 + k % 5 * 10, 5 + k / 5 * 10)))
   before = meadows.map(point => color_on(tab, point).g)
-  unseen(tab, () => wait(30s))
+  draw_after(tab, () => wait(30s))
   changes = List.filled_by(20, k => color_on(tab, meadows[k]).g - before[k])
   expect changes.any(change => change > 4) and changes.any(change => change < -4)
   expect changes.all(change => change.abs() < 16)

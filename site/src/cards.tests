@@ -5,7 +5,7 @@ import ./rules/names
 import ./testing/plains { first_valley, market_named, village_name, week_13 }
 import ./testing/saves { as_saved_before_the_books, plain_in, text_of }
 import ./testing/tabs { open_page }
-import ./viewer { clock, skip, use_keys }
+import ./testing/viewer { clock, press_each, skip, use_keys }
 
 with test_tabs
 
@@ -72,9 +72,9 @@ test "Sutby's card is opened, followed up and closed with keys alone" {
   expect chart(tab).join(" ") == "6:35 7:48 8:36 9:17 10:24 11:24 12:24"
   tab.press("escape")
   expect title(tab) == [] and tab.is_focused(row)
-  for key in "enter tab enter".words() { tab.press(key) }
+  press_each(tab, "enter tab enter")
   expect title(tab) == [] and tab.is_focused(row)
-  for key in "enter tab tab enter".words() { tab.press(key) }
+  press_each(tab, "enter tab tab enter")
   expect title(tab) == ["Agnes Cooper, peddler"] and tab.is_focused(css("#chosen"))
   tab.press("escape")
   expect title(tab) == [] and tab.is_focused(css("canvas"))

@@ -12,8 +12,8 @@ import ./scene/viewport { Viewport }
 import ./testing/plains { cells_of, village_at, week_13 }
 import ./testing/saves { text_of }
 import ./testing/tabs { open_page }
+import ./testing/viewer { Spot, drag, saved_plain }
 import ./tools { Tool }
-import ./viewer { drag_through, saved_plain }
 
 with test_tabs
 
@@ -21,7 +21,7 @@ test "Clear spares Osmere when it's dragged off the map and over the panel" {
   set_time_limit(240s)
   tab = open_page(:gpu_not_drawing, save: text_of(week_13()))
   tab.click("Zoom in")
-  drag_through(tab, "Clear", [(940.0, 405.0), (1250.0, 405.0)])
+  drag(tab, "Clear", [:pixel(940.0, 405.0), :pixel(1250.0, 405.0)])
   world = saved_plain(tab)
   expect (world.villages.size, world.people.size) == (28, 326)
   expect names.of_village(village_at(world, 43, 20)) == "Osmere"
@@ -31,7 +31,9 @@ test "a river that's dragged off the map and back is two stretches, and one stro
   set_time_limit(240s)
   tab = open_page(:gpu_not_drawing, save: text_of(World(Land(), 1)))
   tab.click("Zoom in")
-  drag_through(tab, "River", [(900.0, 300.0), (1200.0, 300.0), (1200.0, 500.0), (900.0, 500.0)])
+  drag(tab, "River", [
+    :pixel(900.0, 300.0), :pixel(1200.0, 300.0), :pixel(1200.0, 500.0), :pixel(900.0, 500.0),
+  ])
   dug = cells_of(saved_plain(tab), :river).map(cell => (grid.column_of(cell), grid.row_of(cell)))
   expect dug == [(35, 17), (36, 17), (37, 17), (35, 23), (36, 23), (37, 23)]
 
@@ -44,7 +46,7 @@ test "a river that's dragged off the map and back is two stretches, and one stro
   expect cells_of(saved_plain(tab), :river) == [] and tab.is_disabled("Undo")
 
   tab.click("Show all")
-  drag_through(tab, "River", [(400.0, 400.0), (400.0, 10.0)])
+  drag(tab, "River", [:pixel(400.0, 400.0), :pixel(400.0, 10.0)])
   expect grid.row_of(cells_of(saved_plain(tab), :river)[0]) == 0
 }
 
@@ -75,8 +77,8 @@ test "with any tool, at any zoom, a drag all over the window only changes land t
   for scale in [2.0, 4.0, viewport.closest] {
     tab.click("Zoom in")
     lens = Viewport { width: map.width, height: map.height, zoom: Zoom.new(scale: scale) }
-    path = List.filled_by(12, _ => (1279.0 * rng.float(), 799.0 * rng.float()))
-    drag_through(tab, kind.title, [(500.0, 400.0)] + path + [(1279.0, 400.0)])
+    path = List.filled_by(12, _ => Spot.pixel(1279.0 * rng.float(), 799.0 * rng.float()))
+    drag(tab, kind.title, [Spot.pixel(500.0, 400.0)] + path + [Spot.pixel(1279.0, 400.0)])
     after = saved_plain(tab).land.ground
     changed = cells_of(World(land, 1), ground).filter(cell => after[cell] != ground)
     farthest = changed.map(cell => overshoot(center(cell), lens)).max() else panic("it did nothing")

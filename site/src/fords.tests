@@ -7,7 +7,7 @@ import ./stroke
 import ./testing/plains { cells_of, slowly_dug }
 import ./testing/saves { text_of }
 import ./testing/tabs { open_page }
-import ./viewer { click_on, drag_through, point_to, saved_plain, use_keys }
+import ./testing/viewer { Spot, click_on, drag, saved_plain, use_keys }
 
 with test_tabs
 
@@ -22,17 +22,17 @@ fn joins_west_and_east(land: Land) -> Bool {
 test "on a river that was dug slowly, a click lays two cells if one would stop in midstream" {
   set_time_limit(480s)
   tab = open_page(:gpu_not_drawing, save: text_of(World(Land(), 1)))
-  path = List.filled_by(171, k => (400.0 + 200.0 * F64(k) / 170.0, 50.0 + 4.0 * F64(k)))
-  drag_through(tab, "River", path)
+  path = List.filled_by(171, k => Spot.pixel(400.0 + 200.0 * F64(k) / 170.0, 50.0 + 4.0 * F64(k)))
+  drag(tab, "River", path)
   expect not joins_west_and_east(saved_plain(tab).land)
-  drag_through(tab, "Ford", [(503.0, 400.0)])
+  drag(tab, "Ford", [:pixel(503.0, 400.0)])
   others = fords(tab).filter(cell => cell != nearest(25, 20))
   expect fords(tab).size == 2 and others.size == 1
   expect [nearest(26, 20), nearest(25, 19), nearest(25, 21)].has(others[0])
   expect joins_west_and_east(saved_plain(tab).land) and tab.count(css(".toast")) == 0
   tab.click("Undo")
   expect fords(tab) == [] and saved_plain(tab).land.ground[nearest(25, 20)] == :river
-  click_on(tab, "Ford", nearest(24, 14))
+  click_on(tab, "Ford", :cell(nearest(24, 14)))
   expect fords(tab) == [nearest(24, 14)]
 }
 
@@ -45,37 +45,29 @@ fn open_wide_river() -> BrowserTab {
   open_page(:gpu_not_drawing, save: text_of(World(land, 1)))
 }
 
-fn drag_ford(tab: BrowserTab, from: Cell, to: Cell) {
-  tab.click("Ford")
-  point_to(tab, from)
-  tab.pointer_down()
-  point_to(tab, to)
-  tab.pointer_up()
-}
-
 test "on a wide river, a click or Enter lays nothing and says why, and a drag lays a ford" {
   set_time_limit(240s)
   tab = open_wide_river()
   use_keys(tab, "Ford", "enter left enter")
   expect tab.count(css(".toast"), showing: too_wide) == 2
   wait(6s)
-  for column in [24, 25] { click_on(tab, "Ford", nearest(column, 20)) }
+  for column in [24, 25] { click_on(tab, "Ford", :cell(nearest(column, 20))) }
   expect tab.count(css(".toast"), showing: too_wide) == 2
   expect fords(tab) == [] and tab.is_disabled("Undo")
-  drag_ford(tab, nearest(23, 20), nearest(27, 20))
+  drag(tab, "Ford", [:cell(nearest(23, 20)), :cell(nearest(27, 20))])
   expect fords(tab) == [nearest(24, 20), nearest(25, 20), nearest(26, 20)]
 }
 
 test "a click finishes a crossing that a drag began" {
   set_time_limit(240s)
   tab = open_wide_river()
-  drag_ford(tab, nearest(23, 20), nearest(24, 20))
+  drag(tab, "Ford", [:cell(nearest(23, 20)), :cell(nearest(24, 20))])
   expect fords(tab) == [nearest(24, 20)]
 
   // The cell is a ford already, so this is no step, and needs no message.
-  click_on(tab, "Ford", nearest(24, 20))
+  click_on(tab, "Ford", :cell(nearest(24, 20)))
   expect fords(tab) == [nearest(24, 20)]
-  click_on(tab, "Ford", nearest(25, 20))
+  click_on(tab, "Ford", :cell(nearest(25, 20)))
   expect fords(tab) == [nearest(24, 20), nearest(25, 20), nearest(26, 20)]
   expect joins_west_and_east(saved_plain(tab).land) and tab.count(css(".toast")) == 0
 }

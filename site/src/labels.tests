@@ -1,10 +1,10 @@
 import random
 import test_tabs { BrowserTab, css, wait }
-import ./app { look_closely }
 import ./rules/landscapes { Landscape }
-import ./testing/plains { week_13 }
+import ./testing/plains { market_named, week_13 }
 import ./testing/saves { text_of }
 import ./testing/tabs { open_page }
+import ./testing/viewer { look_closely }
 
 with test_tabs
 
@@ -65,7 +65,6 @@ test "a label that has given way comes back when there's room" {
   world = week_13()
   tab = open_page(:gpu_not_drawing, save: text_of(world))
   name = each("Bramhurst", "Stanham")
-  market = world.markets.all.first_where(market => market.name == name) else panic("it's gone")
-  _ = look_closely(tab, geometry.center(market.place))
+  _ = look_closely(tab, geometry.center(market_named(world, name).place))
   expect clashes(tab) == [] and tab.texts(css(label_spans)).has(name)
 }

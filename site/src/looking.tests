@@ -1,5 +1,5 @@
 import shading { vec2 }
-import test_tabs { BrowserTab, css, wait }
+import test_tabs { css, wait }
 import ./cards { chart, open_market, rows, title }
 import ./rules/accounts
 import ./rules/land { Land }
@@ -8,7 +8,7 @@ import ./scene/geometry { center }
 import ./testing/plains { market_named, village_name, week_13 }
 import ./testing/saves { text_of }
 import ./testing/tabs { open_page, open_phone }
-import ./viewer { click_on, point_to, skip }
+import ./testing/viewer { Spot, click_on, drag, pixel_of, skip }
 
 with test_tabs
 
@@ -50,20 +50,6 @@ test "at noon, everyone outdoors can be clicked, and so can every village and sq
   }
 }
 
-fn point_to_label(tab: BrowserTab, name: Str) -> (F64, F64) {
-  (label, canvas) =
-    (tab.bounding_box(css(".labels span", text: name)), tab.bounding_box(css("canvas")))
-  (label.x + label.width / 2.0 - canvas.x, label.y + label.height / 2.0 - canvas.y)
-}
-
-pub fn click_label(tab: BrowserTab, name: Str) {
-  (x, y) = point_to_label(tab, name)
-  tab.point_at(css("canvas"), x, y)
-  tab.pointer_down()
-  tab.pointer_up()
-  wait(600ms)
-}
-
 test "a label, a square and a village open their cards, and looking changes nothing" {
   set_time_limit(480s)
   var world = week_13()
@@ -71,18 +57,18 @@ test "a label, a square and a village open their cards, and looking changes noth
   expect world.add_peddler(under_label)
   expect subject_at(center(under_label), crowd_of(world), world) == :person(326)
   tab = open_page(:gpu_not_drawing, save: text_of(world))
-  click_on(tab, "Look", under_label)
+  click_on(tab, "Look", :cell(under_label))
   expect title(tab) == ["Harbury"]
   for name in tab.texts(css(".labels span")) {
-    click_label(tab, name)
+    click_on(tab, "Look", :label(name))
     expect title(tab) == [name]
   }
 
-  click_on(tab, "Look", market_named(world, "Yarbury").place)
+  click_on(tab, "Look", :cell(market_named(world, "Yarbury").place))
   expect title(tab) == ["Yarbury"]
-  click_on(tab, "Look", grid.nearest(8, 34))
+  click_on(tab, "Look", :cell(grid.nearest(8, 34)))
   expect rows(tab, "By market and weekday") == ["the wayside Sun 6"]
-  click_on(tab, "Look", grid.nearest(14, 37))
+  click_on(tab, "Look", :cell(grid.nearest(14, 37)))
   expect title(tab) == []
 
   buyer = world.register.all.first_where(listing => {
@@ -90,7 +76,7 @@ test "a label, a square and a village open their cards, and looking changes noth
       .any(it => it.venue.name(world.markets) == "Wilhurst")
   }) else panic("nobody bought at Wilhurst")
 
-  click_on(tab, "Look", buyer.place)
+  click_on(tab, "Look", :cell(buyer.place))
   expect tab.has_text(css("#chosen"), "Wilhurst (not listed)")
   expect not tab.texts(css("#chosen button")).has("Wilhurst")
 
@@ -106,15 +92,9 @@ test "a label, a square and a village open their cards, and looking changes noth
 test "a river that cuts Yarbury off shows on its card and its village's, until it's undone" {
   set_time_limit(480s)
   tab = open_page(:gpu_not_drawing, save: text_of(week_13()))
-  tab.click("River")
-  for row in 21..=29 {
-    point_to(tab, grid.nearest(11, row))
-    if row == 21 { tab.pointer_down() }
-  }
-
-  tab.pointer_up()
+  drag(tab, "River", List.filled_by(9, k => Spot.cell(grid.nearest(11, 21 + k))))
   skip(tab, 1)
-  click_on(tab, "Look", grid.nearest(6, 24))
+  click_on(tab, "Look", :cell(grid.nearest(6, 24)))
   expect rows(tab, "By market and weekday") == ["Thornham (not listed) Sun 15", "Haybourne Sun 12"]
   open_market(tab, "Yarbury")
   expect tab.has_text(css("#row-Yarbury"), " 8 houses")
@@ -124,7 +104,7 @@ test "a river that cuts Yarbury off shows on its card and its village's, until i
   expect weeks.count(week => week.ends_with("*")) == 1
   tab.click("Undo")
   expect chart(tab).last() == "12:79" and tab.count(css(".painted")) == 0
-  click_on(tab, "Look", grid.nearest(6, 24))
+  click_on(tab, "Look", :cell(grid.nearest(6, 24)))
   expect rows(tab, "By market and weekday") == ["Yarbury Sat 25", "Yarbury Wed 10"]
   skip(tab, 1)
   open_market(tab, "Yarbury")
@@ -139,22 +119,22 @@ test "a village that's cleared stays in the figures, and one on its site starts 
     grid.nearest(22, 2),
     village_name(world, 22, 2),
   )
-  click_on(tab, "Look", site)
+  click_on(tab, "Look", :cell(site))
   expect title(tab) == ["{name}, village"]
-  click_on(tab, "Clear", site)
+  click_on(tab, "Clear", :cell(site))
   expect title(tab) == []
-  click_on(tab, "Village", site)
+  click_on(tab, "Village", :cell(site))
   open_market(tab, "Harbury")
   expect tab.is_visible("137 sales last week") and rows(tab, "By village")[0] == "{name} (gone) 47"
   expect tab.has_text(css(".beginning"), "{name} (gone)")
-  click_on(tab, "Look", site)
+  click_on(tab, "Look", :cell(site))
   expect title(tab) == ["{names.of_village(28)}, village"]
   expect tab.is_visible("There were no purchases last week.")
   expect tab.count(css(".unserved button")) == 2
   tab.click("Undo")
   expect title(tab) == []
   tab.click("Undo")
-  click_on(tab, "Look", site)
+  click_on(tab, "Look", :cell(site))
   expect title(tab) == ["{name}, village"] and tab.is_visible("50 purchases last week")
 }
 
@@ -163,7 +143,7 @@ test "on a phone, a tap on a label or a row shows the market and the top of its 
   tab = open_phone(:gpu_not_drawing, week_13(), 390, 664).tab
   for name in ["Harbury", "Millstow"] {
     if name == "Harbury" {
-      (x, y) = point_to_label(tab, name)
+      (x, y) = pixel_of(tab, :label(name))
       tab.finger_down(css("canvas"), x, y)
       tab.finger_up()
     } else {

@@ -4,9 +4,9 @@ import ./cards { open_name, title }
 import ./rules/grid
 import ./testing/plains { first_valley, week_13 }
 import ./testing/tabs { open_phone }
+import ./testing/viewer { click_on, skip, use_keys }
+import ./testing/window { Phone, Way, bottom, controls, is_inside, is_readable }
 import ./tools { Tool }
-import ./viewer { click_on, skip, use_keys }
-import ./window { Phone, Way, bottom, controls, is_inside, is_readable }
 
 with test_tabs
 
@@ -109,7 +109,7 @@ test "on a phone on its side, a portrait or a card opens in sight, wherever the 
   world = week_13()
   phone = open_phone(:gpu_not_drawing, world, 667, 375)
   phone.tab.scroll_by(css("aside"), 0.0, 3000.0)
-  click_on(phone.tab, "Look", world.people[325].place())
+  click_on(phone.tab, "Look", :cell(world.people[325].place()))
   expect phone.shows(css("#chosen-title")) and phone.shows("Send to")
   phone.tab.tap(css("#row-Harbury"))
   expect title(phone.tab) == ["Harbury"] and phone.shows(css(".beginning"))

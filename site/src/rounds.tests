@@ -1,16 +1,16 @@
 import shading { vec2 }
 import test_tabs { BrowserTab, css }
-import ./app { shows, shows_step, unseen }
 import ./cards { open_market, open_name }
 import ./rules/grid
 import ./rules/names
 import ./rules/walks { Selection }
 import ./rules/world { World }
 import ./scene/geometry { center }
+import ./testing/picture { draw_after, shows, shows_step }
 import ./testing/plains { village_name, week_13 }
 import ./testing/saves { as_saved_before_the_books, text_of }
 import ./testing/tabs { open_page }
-import ./viewer { skip }
+import ./testing/viewer { skip }
 
 with test_tabs
 
@@ -75,12 +75,12 @@ test "Rounds dims the roads, and draws just the walks that it should, each in it
   lanes = List.filled_by(5, k => road + vec2(0, F32(k - 2) * 0.12))
   expect lanes.any(lane => shows(tab, lane, colors[5])) and not shows_step(tab, from, to, colors[0])
 
-  unseen(tab, () => tab.click("Rounds"))
+  draw_after(tab, () => tab.click("Rounds"))
   expect not lanes.any(lane => shows(tab, lane, colors[5]))
   expect shows_walk(tab, monday) and agnes.all(walk => shows_walk(tab, walk))
-  unseen(tab, () => tab.click("Monday's roads"))
+  draw_after(tab, () => tab.click("Monday's roads"))
   expect shows_step(tab, from, to, colors[0]) and not shows_walk(tab, agnes[0])
-  unseen(tab, () => {
+  draw_after(tab, () => {
     tab.click("Monday's roads")
     open_market(tab, "Harbury")
   })
@@ -102,7 +102,7 @@ test "Rose Fox's Monday crosses the bridge when she's followed, even after it's 
   bridge = monday.cells.find(grid.nearest(21, 18)) else panic("she didn't cross the bridge")
   expect world.paint(grid.nearest(21, 18), :river)
   tab = open_page(:gpu_not_drawing, save: text_of(world))
-  unseen(tab, () => {
+  draw_after(tab, () => {
     open_market(tab, "Brambourne")
     open_name(tab, "Rose Fox")
   })

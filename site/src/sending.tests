@@ -7,12 +7,12 @@ import ./rules/walks { Selection }
 import ./testing/plains { person_named, play_until, week_13, whereabouts }
 import ./testing/saves { text_of }
 import ./testing/tabs { open_page, open_phone }
-import ./viewer { click_on, clock, saved_plain, skip, use_keys }
+import ./testing/viewer { click_on, clock, play_to, press_each, saved_plain, skip, use_keys }
 
 with test_tabs
 
 fn follow(tab: BrowserTab, world: World, name: Str) {
-  click_on(tab, "Look", person_named(world, name).place())
+  click_on(tab, "Look", :cell(person_named(world, name).place()))
   expect title(tab) == ["{name}, peddler"]
 }
 
@@ -27,18 +27,8 @@ fn send(tab: BrowserTab, choice: Str) {
   tab.click(css(".destinations button", text: choice))
 }
 
-fn press(tab: BrowserTab, keys: Str) {
-  for key in keys.words() { tab.press(key) }
-}
-
 fn errand(tab: BrowserTab) -> Text { tab.texts(css(".portrait p"))[1] }
 fn waiting(tab: BrowserTab) -> Text { tab.texts(css(".sending p")).join("") }
-
-fn play_to(tab: BrowserTab, day: Str) {
-  tab.click("Play")
-  while tab.texts(css("[aria-current=date]")) != [day] { wait(250ms) }
-  tab.click("Pause")
-}
 
 test "Agnes Cooper is sent to Dunwick, and walks there" {
   set_time_limit(480s)
@@ -67,20 +57,20 @@ test "Maud Fuller is sent with keys alone, each choice is a step to undo, and a 
   tab.focus(css("#row-Longton"))
   tab.press("enter")
   tab.press_in(css("#chosen td button", text: "Maud Fuller"), "enter")
-  press(tab, "tab enter down up enter")
+  press_each(tab, "tab enter down up enter")
   expect waiting(tab) == "Will go to Ashbury today." and tab.is_focused("Send to")
-  press(tab, "enter c enter")
+  press_each(tab, "enter c enter")
   expect waiting(tab) == "Will go to Coldham today."
     and saved_plain(tab).orders.values() == ["Coldham"]
 
   // Neither choosing it again nor leaving the menu is a step, and Escape only closes the menu.
-  press(tab, "enter c enter enter down escape ctrl+z")
+  press_each(tab, "enter c enter enter down escape ctrl+z")
   expect waiting(tab) == "Will go to Ashbury today."
   tab.press("ctrl+z")
   expect title(tab) == ["Maud Fuller, peddler"] and waiting(tab) == "" and tab.is_disabled("Undo")
-  press(tab, "enter c enter tab enter")
+  press_each(tab, "enter c enter tab enter")
   expect waiting(tab) == "" and tab.is_focused(css("#chosen"))
-  press(tab, "tab enter c enter")
+  press_each(tab, "tab enter c enter")
   tab.reload()
   wait(1s)
   play_to(tab, "Tue")

@@ -1,13 +1,14 @@
 import random
 import test_tabs { BrowserTab, css, wait }
-import ./app { play_for, skip_months }
 import ./rules/grid
 import ./rules/landscapes { Landscape }
 import ./rules/world { World }
 import ./testing/plains { are_alike, first_valley }
 import ./testing/saves { text_of, with_a_leap }
 import ./testing/tabs { open_page }
-import ./viewer { click_on, clock, point_to, saved_plain, skip, start_new_plain, use_keys }
+import ./testing/viewer {
+  click_on, clock, drag, play_for, saved_plain, skip, start_new_plain, use_keys,
+}
 
 with test_tabs
 
@@ -42,14 +43,13 @@ test "after a reload at week 13, the valley goes on as it would have" {
 
 test "a village that's cleared while its farmers are out comes back by Undo, and outlasts a reload" {
   set_time_limit(480s)
-  tab = open_page(:gpu_drawing)
-  var world = first_valley()
-  skip_months(tab, edit world, 1)
+  tab = open_page(:gpu_not_drawing)
+  skip(tab, 1)
+  var world = first_valley(after_days: 28)
   play_for(tab, edit world, 2s)
-  tab.set_gpu_drawing(false)
   farmer = world.people.first_where(p => p.role == :farmer and p.journey.is_abroad())
     else panic("nobody is out")
-  click_on(tab, "Clear", farmer.lodging())
+  click_on(tab, "Clear", :cell(farmer.lodging()))
   expect saved_plain(tab).people.size == world.people.size - 11
   tab.click("Undo")
   expect are_alike(saved_plain(tab), world)
@@ -70,16 +70,9 @@ test "each kind of stroke is saved as soon as it's finished" {
   expect saved_plain(tab).people.size == 1
   use_keys(tab, "River", "shift+right")
   expect saved_plain(tab).land.ground[middle + 1] == :river
-  tab.click("Woods")
-  point_to(tab, middle + 5)
-  tab.pointer_down()
-  point_to(tab, middle + 9)
-  tab.pointer_up()
+  drag(tab, "Woods", [:cell(middle + 5), :cell(middle + 9)])
   expect saved_plain(tab).land.ground[middle + 9] == :woods
-  tab.click("Village")
-  point_to(tab, middle - 9)
-  tab.pointer_down()
-  tab.pointer_up()
+  drag(tab, "Village", [:cell(middle - 9)])
   expect saved_plain(tab).villages.size == 1
 }
 

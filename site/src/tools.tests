@@ -4,8 +4,8 @@ import ./rules/world { World }
 import ./testing/plains { week_13 }
 import ./testing/saves { text_of }
 import ./testing/tabs { open_page }
-import ./viewer { click_on, clock, skip, start_new_plain, use_keys }
-import ./window { covered_controls, is_inside, window_of }
+import ./testing/viewer { click_on, clock, skip, start_new_plain, use_keys }
+import ./testing/window { covered_controls, is_inside, window_of }
 
 with test_tabs
 
@@ -81,7 +81,7 @@ test "no message covers any control, in a window of any shape, wherever it's scr
   // A portrait has a button too, and a warning shows beside the most messages that there can be.
   match each("portrait", "card", "neither") {
     "portrait" => {
-      click_on(tab, "Look", world.people[325].place())
+      click_on(tab, "Look", :cell(world.people[325].place()))
       expect tab.is_visible("Stop following")
     }
     "card" => tab.click(css("#row-Harbury"))

@@ -1,10 +1,10 @@
 import test_tabs { BrowserTab, css, wait }
-import ./app { color_on, is_water, paint, road_of, shows, skip_months, unseen }
 import ./rules/grid
 import ./scene/geometry { center }
-import ./testing/plains { first_valley }
+import ./testing/picture { color_on, draw_after, is_water, road_of, shows }
+import ./testing/plains { market_named, week_13 }
 import ./testing/tabs { open_page }
-import ./viewer { click_on, clock, skip, start_new_plain, use_keys }
+import ./testing/viewer { Spot, click_on, clock, drag, skip, start_new_plain, use_keys }
 
 with test_tabs
 
@@ -122,13 +122,13 @@ test "of eleven peddlers, Undo takes back ten and leaves the first" {
   tab = open_page(:gpu_not_drawing)
   start_new_plain(tab, "Blank plain")
   sites = List.filled_by(11, k => grid.nearest(3 + 4 * k, 20))
-  for site in sites { click_on(tab, "Peddler", site) }
-  click_on(tab, "Look", sites[10])
+  for site in sites { click_on(tab, "Peddler", :cell(site)) }
+  click_on(tab, "Look", :cell(sites[10]))
   expect followed(tab) == ["Alys Gosling, peddler"]
   expect undo_all(tab) == 10
-  click_on(tab, "Look", sites[1])
+  click_on(tab, "Look", :cell(sites[1]))
   expect followed(tab).is_empty()
-  click_on(tab, "Look", sites[0])
+  click_on(tab, "Look", :cell(sites[0]))
   expect followed(tab) == ["Agnes Webb, peddler"]
 }
 
@@ -136,20 +136,20 @@ test "Undo stops following whoever is gone, and follows nobody else in their pla
   set_time_limit(960s)
   (tab, site) = (open_page(:gpu_not_drawing), grid.nearest(25, 20))
   start_new_plain(tab, "Blank plain")
-  click_on(tab, "Peddler", site)
-  click_on(tab, "Look", site)
-  click_on(tab, "River", site + 5)
+  click_on(tab, "Peddler", :cell(site))
+  click_on(tab, "Look", :cell(site))
+  click_on(tab, "River", :cell(site + 5))
   tab.click("Undo")
   expect followed(tab) == ["Agnes Webb, peddler"]
   tab.click("Undo")
-  click_on(tab, "Peddler", site + 5)
+  click_on(tab, "Peddler", :cell(site + 5))
   expect followed(tab).is_empty()
 
   // Two valleys have the same ids, for different people.
   start_new_plain(tab, "River valley")
   tab.click("New plain")
   for column in 5..45 by 2 {
-    if followed(tab).is_empty() { click_on(tab, "Look", grid.nearest(column, 20)) }
+    if followed(tab).is_empty() { click_on(tab, "Look", :cell(grid.nearest(column, 20))) }
   }
 
   expect followed(tab).size == 1
@@ -160,19 +160,18 @@ test "Undo stops following whoever is gone, and follows nobody else in their pla
 test "a river that's dragged through Yarbury is undone a month later, with the roads as they were" {
   set_time_limit(1920s)
   tab = open_page(:gpu_drawing)
-  var world = first_valley()
-  skip_months(tab, edit world, 3)
-  yarbury = world.markets.all.first_where(market => market.name == "Yarbury")
-    else panic("there is no Yarbury")
+  draw_after(tab, () => skip(tab, 3))
+  world = week_13()
+  yarbury = market_named(world, "Yarbury")
   course: List<grid.Cell> = [-10, -3, 4, 10].map(rows => yarbury.place + rows * grid.columns)
   (bank, road) = (center(course[0]), road_of(world, :saturday))
   (markets, lanes) = (tab.texts(css(".markets li")), road.map(lane => color_on(tab, lane)))
-  paint(tab, "River", course)
+  draw_after(tab, () => drag(tab, "River", course.map(place => Spot.cell(place))))
   expect is_water(color_on(tab, bank))
-  skip_months(tab, edit world, 1)
+  draw_after(tab, () => skip(tab, 1))
   expect tab.texts(css(".markets li")) != markets
 
-  unseen(tab, () => tab.click("Undo"))
+  draw_after(tab, () => tab.click("Undo"))
   expect clock(tab) == "Week 13, 05:00" and tab.attribute("Pause", "aria-pressed") == "true"
   expect tab.texts(css(".markets li")) == markets and tab.is_disabled("Undo")
   expect not is_water(color_on(tab, bank))

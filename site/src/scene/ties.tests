@@ -1,7 +1,7 @@
 import shading
 import test_tabs
-import ../app { shows, unseen }
 import ../cards { open_market, open_name }
+import ../testing/picture { draw_after, shows }
 import ../testing/plains { market_named, village_at, village_name, week_13 }
 import ../testing/saves { text_of }
 import ../testing/tabs { open_page }
@@ -29,13 +29,13 @@ test "the map rings the chosen place, and draws its lines" with test_tabs {
   (gold, ink) = (0xffd21f, 0x3b2d24)
   square = center(market_named(world, "Harbury").place)
   sites = [(22, 2), (15, 4), (20, 9), (13, 12)].map(((x, y)) => center(grid.nearest(x, y)))
-  unseen(tab, () => open_market(tab, "Harbury"))
+  draw_after(tab, () => open_market(tab, "Harbury"))
   expect shows(tab, square - shading.vec2(0, 1.02), gold)
   for site in sites {
     expect shows(tab, site, gold) and shows(tab, site.mix(square, 0.2), ink)
   }
 
-  unseen(tab, () => open_name(tab, village_name(world, 22, 2)))
+  draw_after(tab, () => open_name(tab, village_name(world, 22, 2)))
   expect shows(tab, sites[0] - shading.vec2(0, 1.02), gold) and shows(tab, square, gold)
   expect not shows(tab, sites[1], gold) and not shows(tab, sites[1].mix(square, 0.2), ink)
 }

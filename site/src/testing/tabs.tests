@@ -1,8 +1,8 @@
 // Opening the page in a tab.
 import test_tabs { BrowserTab, open_blank_tab, wait }
 import ../rules/world { World }
-import ../window { Phone, window_of }
 import ./saves { text_of }
+import ./window { Phone, window_of }
 
 // These go from the quickest to the slowest, so take the first that will do.
 pub type Gpu =

@@ -1,8 +1,7 @@
 // What can be seen in a window, and how a finger gets about in it.
 import test_tabs { BoundingBox, BrowserTab, css, wait }
-import ./app { pixel_of }
-import ./rules/grid { Cell }
-import ./scene/geometry { center }
+import ../rules/grid { Cell }
+import ./viewer { pixel_of }
 
 pub data Phone { tab: BrowserTab, window: BoundingBox }
 
@@ -84,7 +83,7 @@ pub fn Phone.swipe_and_tap(self, target: Str) -> Bool {
 pub fn Phone.tap_with(self, tool: Str, place: Cell) {
   @tab.tap(tool)
   wait(250ms)
-  (x, y) = pixel_of(@tab, center(place))
+  (x, y) = pixel_of(@tab, :cell(place))
   (map, page) = (@tab.bounding_box(css("canvas")), @tab.bounding_box(css("main")))
 
   // A step that names the canvas would scroll it into view.
