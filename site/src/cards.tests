@@ -2,36 +2,13 @@ import test_tabs { BrowserTab, css, wait }
 import ./rules/accounts
 import ./rules/grid
 import ./rules/names
+import ./testing/panel { chart, open_market, open_name, rows, title }
 import ./testing/plains { first_valley, market_named, village_name, week_13 }
 import ./testing/saves { as_saved_before_the_books, plain_in, text_of }
 import ./testing/tabs { open_page }
 import ./testing/viewer { clock, press_each, skip, use_keys }
 
 with test_tabs
-
-pub fn open_market(tab: BrowserTab, name: Str) { tab.click(css(".markets button", showing: name)) }
-
-pub fn title(tab: BrowserTab) -> List<Text> { tab.texts(css("#chosen-title")) }
-
-// Each row of one of the card's tables, as its cells with a space between them.
-pub fn rows(tab: BrowserTab, heading: Str) -> List<Text> {
-  cells = tab.texts(css("#chosen table[aria-label='{heading}'] td"))
-  List.filled_by(cells.size / 2, k => "{cells[2 * k].trim()} {cells[2 * k + 1]}")
-}
-
-// The chart's weeks, as its table has them. Its columns have to say the same.
-pub fn chart(tab: BrowserTab) -> List<Text> {
-  if tab.count(css("details[open]")) == 0 { tab.click("The figures") }
-  cells = tab.texts(css("details td"))
-  weeks = List.filled_by(cells.size / 3, k => (cells[3 * k], cells[3 * k + 1], cells[3 * k + 2]))
-  expect tab.texts(css(".chart small")) == weeks.map(week => week.0)
-  expect tab.texts(css(".chart b")) == weeks.map(week => week.1)
-  expect tab.texts(css(".chart .painted small"))
-    == weeks.filter(week => week.2 == "yes").map(week => week.0)
-  weeks.map(
-    ((number, sales, painted)) => "{number}:{sales}{if painted == "yes" { "*" } else { "" }}"
-  )
-}
 
 test "Harbury's card says how it began, and who keeps it" {
   set_time_limit(120s)
@@ -177,8 +154,6 @@ test "at 1280 by 800, every market's card shows the whole of its chart with no s
   expect title(tab) == ["Harbury"]
   expect tab.texts(css(".chart small")).join(" ") == "2 3 4 5 6 7 8 9 10 11 12"
 }
-
-pub fn open_name(tab: BrowserTab, name: Str) { tab.click(css("#chosen td button", text: name)) }
 
 fn unserved(tab: BrowserTab) -> List<Text> { tab.texts(css(".unserved button")) }
 

@@ -1,10 +1,10 @@
 import shading { vec2 }
 import test_tabs { css, wait }
-import ./cards { chart, open_market, rows, title }
 import ./rules/accounts
 import ./rules/land { Land }
 import ./rules/names
 import ./scene/geometry { center }
+import ./testing/panel { chart, open_market, rows, title }
 import ./testing/plains { market_named, village_name, week_13 }
 import ./testing/saves { text_of }
 import ./testing/tabs { open_page, open_phone }

@@ -1,10 +1,10 @@
 import random
 import test_tabs { css, wait }
-import ./cards { open_name, title }
 import ./rules/grid
+import ./testing/panel { open_name, title }
 import ./testing/plains { first_valley, week_13 }
 import ./testing/tabs { open_phone }
-import ./testing/viewer { click_on, skip, use_keys }
+import ./testing/viewer { click_on, is_pressed, skip, use_keys }
 import ./testing/window { Phone, Way, bottom, controls, is_inside, is_readable }
 import ./tools { Tool }
 
@@ -19,9 +19,9 @@ test "on a small phone on its side, a finger gets to Clear, to Harbury's card an
       if not phone.swipe(:to_the_foot) { break }
     }
 
-    expect phone.swipe_and_tap("Clear") and phone.tab.attribute("Clear", "aria-pressed") == "true"
+    expect phone.swipe_and_tap("Clear") and is_pressed(phone.tab, "Clear")
     expect phone.swipe_and_tap(css("#row-Harbury")) and title(phone.tab) == ["Harbury"]
-    expect phone.swipe_and_tap("Play") and phone.tab.attribute("Play", "aria-pressed") == "true"
+    expect phone.swipe_and_tap("Play") and is_pressed(phone.tab, "Play")
     for control in ["Close card", "Look", "Pause"] { expect phone.swipe_and_tap(control) }
   }
 }

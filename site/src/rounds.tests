@@ -1,16 +1,16 @@
 import shading { vec2 }
 import test_tabs { BrowserTab, css }
-import ./cards { open_market, open_name }
 import ./rules/grid
 import ./rules/names
 import ./rules/walks { Selection }
 import ./rules/world { World }
 import ./scene/geometry { center }
+import ./testing/panel { open_market, open_name }
 import ./testing/picture { draw_after, shows, shows_step }
 import ./testing/plains { village_name, week_13 }
 import ./testing/saves { as_saved_before_the_books, text_of }
 import ./testing/tabs { open_page }
-import ./testing/viewer { skip }
+import ./testing/viewer { is_pressed, skip }
 
 with test_tabs
 
@@ -33,7 +33,7 @@ test "Rounds has every peddler's walks, or one weekday's, or those of a market's
   open_name(tab, village_name(world, 22, 2))
   expect caption(tab) == "Last week's rounds. 126 walks by 18 peddlers."
   tab.click("Rounds")
-  expect caption(tab) == "" and tab.attribute("Rounds", "aria-pressed") == "false"
+  expect caption(tab) == "" and not is_pressed(tab, "Rounds")
 }
 
 test "a save from before the books has no walks, until some are taken" {

@@ -1,34 +1,17 @@
-import test_tabs { BrowserTab, css, wait }
-import ./cards { open_market, open_name, title }
+import test_tabs { css, wait }
 import ./rules/grid
 import ./rules/land { Land }
 import ./rules/names
 import ./rules/walks { Selection }
+import ./testing/panel {
+  errand, follow, follow_from_card, messages, open_market, send, title, waiting,
+}
 import ./testing/plains { person_named, play_until, week_13, whereabouts }
 import ./testing/saves { text_of }
 import ./testing/tabs { open_page, open_phone }
-import ./testing/viewer { click_on, clock, play_to, press_each, saved_plain, skip, use_keys }
+import ./testing/viewer { clock, play_to, press_each, saved_plain, skip, use_keys }
 
 with test_tabs
-
-fn follow(tab: BrowserTab, world: World, name: Str) {
-  click_on(tab, "Look", :cell(person_named(world, name).place()))
-  expect title(tab) == ["{name}, peddler"]
-}
-
-// A tab with no GPU has no map to click on, so this goes by the card of a market where they sell.
-fn follow_from_card(tab: BrowserTab, market: Str, name: Str) {
-  open_market(tab, market)
-  open_name(tab, name)
-}
-
-fn send(tab: BrowserTab, choice: Str) {
-  tab.click("Send to")
-  tab.click(css(".destinations button", text: choice))
-}
-
-fn errand(tab: BrowserTab) -> Text { tab.texts(css(".portrait p"))[1] }
-fn waiting(tab: BrowserTab) -> Text { tab.texts(css(".sending p")).join("") }
 
 test "Agnes Cooper is sent to Dunwick, and walks there" {
   set_time_limit(480s)
@@ -125,11 +108,6 @@ test "a trip that's called off leaves history as it was, and marks no week" {
   tab.click("Undo")
   follow_from_card(tab, "Sutby", "Agnes Cooper")
   expect clock(tab) == "Week 13, 05:00" and waiting(tab) == "Will go to Dunwick today."
-}
-
-// With the oldest first.
-fn messages(tab: BrowserTab) -> List<Text> {
-  tab.texts(css(".toast")).reversed().map(text => text.replace(" ×", ""))
 }
 
 test "the page says why Ralf Hare won't go to Elmhurst, whether the days are played or skipped" {

@@ -7,7 +7,7 @@ import ./testing/plains { are_alike, first_valley }
 import ./testing/saves { text_of, with_a_leap }
 import ./testing/tabs { open_page }
 import ./testing/viewer {
-  click_on, clock, drag, play_for, saved_plain, skip, start_new_plain, use_keys,
+  click_on, clock, drag, is_pressed, play_for, saved_plain, skip, start_new_plain, use_keys,
 }
 
 with test_tabs
@@ -22,7 +22,7 @@ fn sales_of(tab: BrowserTab, market: Str) -> Text {
 test "a first visit opens the first valley, playing, and has nothing to say" {
   tab = open_page(:no_gpu)
   expect are_alike(saved_plain(tab), first_valley())
-  expect tab.attribute("Play", "aria-pressed") == "true" and tab.count(css(".toast")) == 0
+  expect is_pressed(tab, "Play") and tab.count(css(".toast")) == 0
 }
 
 test "after a reload at week 13, the valley goes on as it would have" {
@@ -32,7 +32,7 @@ test "after a reload at week 13, the valley goes on as it would have" {
   panel = tab.texts(css("aside li"))
   tab.reload()
   wait(1s)
-  expect clock(tab) == "Week 13, 05:00" and tab.attribute("Pause", "aria-pressed") == "true"
+  expect clock(tab) == "Week 13, 05:00" and is_pressed(tab, "Pause")
   expect tab.texts(css("aside li")) == panel and tab.texts(css(".markets b"))[0] == "Harbury"
   expect sales_of(tab, "Harbury").contains(" 137 sales a week")
   skip(tab, 1)
@@ -86,7 +86,7 @@ test "what's watched is saved within five seconds, and the pace comes back too" 
   }
 
   tab.reload()
-  expect tab.attribute("Stroll", "aria-pressed") == "true"
+  expect is_pressed(tab, "Stroll")
 }
 
 test "a paused page loses nothing, even in the middle of a skip" {

@@ -4,7 +4,7 @@ import ./scene/geometry { center }
 import ./testing/picture { color_on, draw_after, is_water, road_of, shows }
 import ./testing/plains { market_named, week_13 }
 import ./testing/tabs { open_page }
-import ./testing/viewer { Spot, click_on, clock, drag, skip, start_new_plain, use_keys }
+import ./testing/viewer { Spot, click_on, clock, drag, is_pressed, skip, start_new_plain, use_keys }
 
 with test_tabs
 
@@ -27,13 +27,13 @@ test "Undo takes the clock back, pauses and says which week it is" {
   markets = tab.texts(css(".markets li"))
   use_keys(tab, "River", "enter")
   skip(tab, 1)
-  expect clock(tab) == "Week 9, 05:00" and tab.attribute("Pause", "aria-pressed") == "false"
+  expect clock(tab) == "Week 9, 05:00" and not is_pressed(tab, "Pause")
   match each("button", "ctrl+z", "meta+z") {
     "button" => tab.click("Undo")
     keys => tab.press(keys)
   }
 
-  expect clock(tab) == "Week 5, 05:00" and tab.attribute("Pause", "aria-pressed") == "true"
+  expect clock(tab) == "Week 5, 05:00" and is_pressed(tab, "Pause")
   expect tab.is_visible("Went back to week 5.") and tab.is_disabled("Undo")
   expect tab.texts(css(".markets li")) == markets
 }
@@ -55,7 +55,7 @@ test "Undo stops a skip, and brings back the plain from before New plain" {
 test "with nothing to undo, its keys do nothing" {
   tab = open_page(:no_gpu)
   tab.press("ctrl+z")
-  expect tab.attribute("Play", "aria-pressed") == "true" and tab.count(css(".toast")) == 0
+  expect is_pressed(tab, "Play") and tab.count(css(".toast")) == 0
 }
 
 test "holding Ctrl+Z takes back just one stroke" {
@@ -172,7 +172,7 @@ test "a river that's dragged through Yarbury is undone a month later, with the r
   expect tab.texts(css(".markets li")) != markets
 
   draw_after(tab, () => tab.click("Undo"))
-  expect clock(tab) == "Week 13, 05:00" and tab.attribute("Pause", "aria-pressed") == "true"
+  expect clock(tab) == "Week 13, 05:00" and is_pressed(tab, "Pause")
   expect tab.texts(css(".markets li")) == markets and tab.is_disabled("Undo")
   expect not is_water(color_on(tab, bank))
   for k, lane in road {

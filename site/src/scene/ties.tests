@@ -1,6 +1,6 @@
 import shading
 import test_tabs
-import ../cards { open_market, open_name }
+import ../testing/panel { open_market, open_name }
 import ../testing/picture { draw_after, shows }
 import ../testing/plains { market_named, village_at, village_name, week_13 }
 import ../testing/saves { text_of }

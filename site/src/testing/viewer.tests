@@ -9,6 +9,13 @@ import ../scene/geometry { center }
 import ../scene/viewport { Viewport }
 import ./saves { plain_in }
 
+// Whether a button such as "Pause" or "Rounds" is on.
+pub fn is_pressed(tab: BrowserTab, button: Str) -> Bool {
+  state = tab.attribute(button, "aria-pressed")
+  expect state == "true" or state == "false"
+  state == "true"
+}
+
 // ## The clock
 
 pub fn clock(tab: BrowserTab) -> Text { tab.texts(css(".week time"))[0] }
