@@ -11,7 +11,7 @@ import ./scene/geometry { center }
 import ./scene/viewport { Viewport }
 import ./testing/plains { cells_of, village_at, week_13 }
 import ./testing/saves { text_of }
-import ./testing/tabs { open_page }
+import ./testing/tabs { open_page, open_phone }
 import ./testing/viewer { Spot, drag, saved_plain }
 import ./tools { Tool }
 
@@ -88,4 +88,27 @@ test "with any tool, at any zoom, a drag all over the window only changes land t
     expect kind == :village or farthest > F64(reach) - 0.7
     tab.click("Undo")
   }
+}
+
+test "a pinch digs nothing, and a drag that's cancelled keeps what it dug, for one Undo" {
+  set_time_limit(240s)
+  (tab, map) = (open_phone(:gpu_not_drawing, World(Land(), 1), 844, 390).tab, css("canvas"))
+  tab.tap("River")
+  expect tab.is_disabled("Zoom out")
+  tab.finger_down(map, 240.0, 120.0)
+  tab.finger_down(map, 280.0, 120.0, finger: 2)
+  tab.finger_move(map, 200.0, 120.0)
+  tab.finger_move(map, 320.0, 120.0, finger: 2)
+  tab.finger_up(finger: 2)
+  tab.finger_move(map, 160.0, 140.0)
+  tab.finger_up()
+  expect tab.is_enabled("Zoom out") and tab.is_disabled("Undo")
+  expect cells_of(saved_plain(tab), :river) == []
+
+  tab.finger_down(map, 200.0, 120.0)
+  tab.finger_move(map, 320.0, 120.0)
+  tab.cancel_touch()
+  expect cells_of(saved_plain(tab), :river).size > 1
+  tab.tap("Undo")
+  expect cells_of(saved_plain(tab), :river) == [] and tab.is_disabled("Undo")
 }

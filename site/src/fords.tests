@@ -4,10 +4,11 @@ import ./rules/land { Land }
 import ./rules/wayfinding { Reach }
 import ./rules/world { World }
 import ./stroke
-import ./testing/plains { cells_of, slowly_dug }
+import ./testing/panel { chart, messages, open_market }
+import ./testing/plains { cells_of, slowly_dug, week_13 }
 import ./testing/saves { text_of }
 import ./testing/tabs { open_page }
-import ./testing/viewer { Spot, click_on, drag, saved_plain, use_keys }
+import ./testing/viewer { Spot, click_on, drag, saved_plain, skip, use_keys }
 
 with test_tabs
 
@@ -82,4 +83,20 @@ test "wherever one of these slowly dug rivers is clicked, there's then a way ove
     expect world.lay_crossing(cell)
     expect (cell, joins_west_and_east(world.land)) == (cell, true)
   }
+}
+
+test "at week 13, only a click that lays a ford can be undone, and marks its week" {
+  set_time_limit(480s)
+  world = week_13()
+  tab = open_page(:gpu_not_drawing, save: text_of(world))
+  for place in [nearest(25, 6), nearest(8, 38)] { click_on(tab, "Ford", :cell(place)) }
+  expect messages(tab) == ["A ford needs a river."] and tab.is_disabled("Undo")
+  click_on(tab, "Ford", :cell(nearest(30, 17)))
+  expect fords(tab) == (cells_of(world, :ford) + [nearest(30, 17), nearest(31, 18)]).sorted()
+  tab.reload()
+  skip(tab, 1)
+  open_market(tab, "Harbury")
+  weeks = chart(tab)
+  expect weeks[weeks.size - 4..].join(" ") == "13:109* 14:132 15:134 16:131"
+  expect weeks.count(week => week.ends_with("*")) == 1
 }

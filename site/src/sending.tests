@@ -4,7 +4,7 @@ import ./rules/land { Land }
 import ./rules/names
 import ./rules/walks { Selection }
 import ./testing/panel {
-  errand, follow, follow_from_card, messages, open_market, send, title, waiting,
+  chart, errand, follow, follow_from_card, messages, open_market, send, title, waiting,
 }
 import ./testing/plains { person_named, play_until, week_13, whereabouts }
 import ./testing/saves { text_of }
@@ -101,10 +101,9 @@ test "a trip that's called off leaves history as it was, and marks no week" {
   expect waiting(tab) == "" and saved_plain(tab).orders.is_empty()
   skip(tab, 1)
   open_market(tab, "Harbury")
-  tab.click("The figures")
-  cells = tab.texts(css("details td"))
-  expect cells[cells.size - 12..].join(" ") == "13 126  14 135  15 143  16 134 "
-  expect not cells.has("yes") and tab.count(css(".painted")) == 0
+  weeks = chart(tab)
+  expect weeks[weeks.size - 4..].join(" ") == "13:126 14:135 15:143 16:134"
+  expect not weeks.any(week => week.ends_with("*")) and tab.count(css(".painted")) == 0
   tab.click("Undo")
   follow_from_card(tab, "Sutby", "Agnes Cooper")
   expect clock(tab) == "Week 13, 05:00" and waiting(tab) == "Will go to Dunwick today."

@@ -1,10 +1,14 @@
 import test_tabs { BrowserTab, css, wait }
 import ./rules/grid
 import ./scene/geometry { center }
+import ./testing/panel { follow_from_card, messages, send, title }
 import ./testing/picture { color_on, draw_after, is_water, road_of, shows }
 import ./testing/plains { market_named, week_13 }
+import ./testing/saves { text_of }
 import ./testing/tabs { open_page }
-import ./testing/viewer { Spot, click_on, clock, drag, is_pressed, skip, start_new_plain, use_keys }
+import ./testing/viewer {
+  Spot, click_on, clock, drag, is_pressed, saved_plain, skip, start_new_plain, use_keys,
+}
 
 with test_tabs
 
@@ -178,4 +182,59 @@ test "a river that's dragged through Yarbury is undone a month later, with the r
   for k, lane in road {
     expect shows(tab, lane, (lanes[k].r << 16) | (lanes[k].g << 8) | lanes[k].b)
   }
+}
+
+test "a cleared farmer's portrait comes back by Undo, but their village's card stays closed" {
+  set_time_limit(480s)
+  (tab, upwell) = (open_page(:gpu_not_drawing, save: text_of(week_13())), grid.nearest(22, 2))
+  click_on(tab, "Look", :cell(upwell))
+  tab.click("Agnes Moss")
+  expect title(tab) == ["Agnes Moss, farmer"]
+  click_on(tab, "Clear", :cell(upwell))
+  expect title(tab) == []
+  tab.click("Undo")
+  expect title(tab) == ["Agnes Moss, farmer"]
+
+  click_on(tab, "Look", :cell(upwell))
+  expect title(tab) == ["Upwell, village"]
+  click_on(tab, "Clear", :cell(upwell))
+  tab.click("Undo")
+  expect title(tab) == [] and tab.is_disabled("Undo")
+}
+
+test "sending, painting, calling off and New plain are undone one at a time" {
+  set_time_limit(480s)
+  tab = open_page(:gpu_not_drawing, save: text_of(week_13()))
+  follow_from_card(tab, "Sutby", "Agnes Cooper")
+  send(tab, "Dunwick")
+  click_on(tab, "Peddler", :cell(grid.nearest(8, 38)))
+  tab.click("Call off")
+  tab.click("New plain")
+  for (people, is_waiting) in [(327, false), (327, true), (326, true), (326, false)] {
+    tab.click("Undo")
+    world = saved_plain(tab)
+    expect clock(tab) == "Week 13, 05:00" and world.people.size == people
+    expect world.orders.values() == (if is_waiting { ["Dunwick"] } else { List<Text>() })
+  }
+
+  expect tab.is_disabled("Undo") and saved_plain(tab).painted_weeks == []
+}
+
+test "a refusal and the viewer's choices outlast Undo and New plain, but not a reload" {
+  set_time_limit(240s)
+  tab = open_page(:no_gpu, save: text_of(week_13()))
+  choices = ["Rounds", "Friday's roads", "Woods"]
+  for choice in choices { tab.click(choice) }
+  follow_from_card(tab, "Sutby", "Agnes Cooper")
+  send(tab, "Harbury unknown to them")
+  skip(tab, 1)
+  tab.click("Undo")
+  tab.click("New plain")
+  wait(20s)
+  expect messages(tab)
+    == ["Agnes Cooper won't go to Harbury: they don't remember being there, or hearing of it."]
+  expect choices.all(choice => is_pressed(tab, choice))
+  tab.reload()
+  expect messages(tab) == [] and is_pressed(tab, "Look")
+  expect not choices.any(choice => is_pressed(tab, choice))
 }

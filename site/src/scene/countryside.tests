@@ -1,5 +1,7 @@
+import random as dice
+import ../rules/land { Ground }
 import ../rules/wayfinding { Reach }
-import ../testing/plains { slowly_dug }
+import ../testing/plains { digest_of, slowly_dug }
 
 // The stones that someone could hop to from these points, with no long leap.
 fn stones_reached(starts: [Vec2], stones: [Vec2]) -> List<Vec2> {
@@ -25,4 +27,28 @@ test "the stones of a ford that's laid by a click go from one bank to the other"
     reached = stones_reached(west_bank, stones)
     expect (cell, stones_reached(east_bank, reached).size) == (cell, stones.size)
   }
+}
+
+// Water, fords and bridges at random, which have every way that a cell's neighbors can lie.
+fn marsh(seed: Int) -> Land {
+  var rng = dice.new(seed), land = Land()
+  for cell in 0..grid.cell_count {
+    if rng.below(10) < 2 + seed {
+      land.cover(cell, [Ground.river, Ground.river, Ground.ford, Ground.bridge][rng.below(4)])
+    }
+  }
+
+  land
+}
+
+test "stones and bridges lie where they always have, in any shape of water" {
+  var places = ""
+  for seed in 0..8 {
+    for item in sprites(World(marsh(seed), 1)) {
+      figures = [item.at.x, item.at.y, item.facing.x, item.facing.y].map(geometry.thousandths)
+      places.add("{item.kind.name} {figures[0]} {figures[1]} {figures[2]} {figures[3]},")
+    }
+  }
+
+  expect digest_of(places) == 807_496_390
 }

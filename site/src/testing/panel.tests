@@ -20,19 +20,22 @@ pub fn rows(tab: BrowserTab, heading: Str) -> List<Text> {
   List.filled_by(cells.size / 2, k => "{cells[2 * k].trim()} {cells[2 * k + 1]}")
 }
 
-// The chart's weeks, as its table has them: "13:109*" is a painted week with 109 sales. Its
-// columns have to say the same.
+// The chart's weeks, as its table has them. "13:109*" is a painted week 13, with 109 sales.
 pub fn chart(tab: BrowserTab) -> List<Text> {
   if tab.count(css("details[open]")) == 0 { tab.click("The figures") }
   cells = tab.texts(css("details td"))
   weeks = List.filled_by(cells.size / 3, k => (cells[3 * k], cells[3 * k + 1], cells[3 * k + 2]))
-  expect tab.texts(css(".chart small")) == weeks.map(week => week.0)
-  expect tab.texts(css(".chart b")) == weeks.map(week => week.1)
-  expect tab.texts(css(".chart .painted small"))
-    == weeks.filter(week => week.2 == "yes").map(week => week.0)
-  weeks.map(
-    ((number, sales, painted)) => "{number}:{sales}{if painted == "yes" { "*" } else { "" }}"
-  )
+  painted = weeks.filter(week => week.2 == "yes").map(week => week.0)
+
+  // Its columns have to say the same. Past 13 of them, most have no room for their figures.
+  expect tab.count(css(".chart .painted")) == painted.size
+  if weeks.size <= 13 {
+    expect tab.texts(css(".chart small")) == weeks.map(week => week.0)
+    expect tab.texts(css(".chart b")) == weeks.map(week => week.1)
+    expect tab.texts(css(".chart .painted small")) == painted
+  }
+
+  weeks.map(((number, sales, _)) => "{number}:{sales}{if painted.has(number) { "*" } else { "" }}")
 }
 
 // ## Peddlers
