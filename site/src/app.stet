@@ -31,18 +31,19 @@ view Page() {
     <PlainMap/>
     <Toolbar/>
     <aside id="panel">
-      if session.shows_rounds { <RoundsCaption/> }
-      if session.chosen is some(:person(id)) and session.plain.find(id) is some(someone) {
+      if rounds.shows_rounds { <RoundsCaption/> }
+      if choosing.chosen is some(:person(id)) and session.plain.find(id) is some(someone) {
         <Portrait
           someone={someone}
           errand={session.plain.todays_errand(someone)}
           markets={session.plain.markets}
         />
       }
-      if session.chosen?.market_in(session.plain) is some(market) {
+      if choosing.chosen?.market_in(session.plain) is some(market) {
         <MarketCard key={market.name} market={market}/>
       }
-      if session.chosen is some(:village(id)) and session.plain.register.find(id) is some(village) {
+      if choosing.chosen is some(:village(id))
+          and session.plain.register.find(id) is some(village) {
         <VillageCard key={id} village={village}/>
       }
       <MarketList/>

@@ -6,6 +6,9 @@ import ./rules/calendar { Weekday }
 import ./scene/palette
 import ./session
 
+// The one weekday whose roads and walks are shown, if the viewer has picked one.
+pub var only_day: Weekday? = none
+
 pub view WeekStrip() {
   live today = session.plain.weekday()
 
@@ -18,9 +21,9 @@ pub view WeekStrip() {
         class="plain"
         aria-label="{day.title}'s roads"
         data-tip="Show only {day.title}'s roads"
-        aria-pressed={session.only_day == day}
+        aria-pressed={@only_day == day}
         aria-current={if day == @today { "date" } else { "false" }}
-        on.click={session.toggle_day(day)}
+        on.click={@only_day = if @only_day == day { none } else { day }}
       >
         <DayChip day={day}/>
       </button>

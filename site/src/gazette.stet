@@ -40,7 +40,7 @@ pub view MarketList() {
           <button
             id="row-{market.name}"
             class="plain"
-            aria-current={session.chosen == Subject.of(market)}
+            aria-current={choosing.chosen == Subject.of(market)}
             on.click={choosing.open_from_panel(Subject.of(market))}
           >
             <b>{market.name}</b>

@@ -6,8 +6,10 @@ import shading { Vec2 }
 import extra/gestures { Motion }
 import extra/zoomable/buttons { Buttons }
 import ./choosing
+import ./clock
 import ./labels { Labels }
 import ./looking
+import ./rounds
 import ./rules/grid { Cell }
 import ./scene/daylight
 import ./scene/geometry
@@ -89,9 +91,9 @@ fn viewing() -> Viewing {
   Viewing {
     minute: session.minute(),
     dusk: if has_nights { daylight.dusk_at(session.minute()) } else { 0 },
-    only_day: session.only_day,
-    chosen: session.chosen,
-    shows_rounds: session.shows_rounds,
+    only_day: clock.only_day,
+    chosen: choosing.chosen,
+    shows_rounds: rounds.shows_rounds,
     edits: session.edits,
   }
 }

@@ -1,13 +1,17 @@
 // The button that shows the peddlers' rounds, and the panel's line on which of them are drawn.
+import ./choosing
+import ./clock
 import ./rules/walks { Walk }
 import ./scene/round
 import ./session
 
+pub var shows_rounds = false
+
 pub view RoundsButton() {
   <button
     data-tip="Show where the peddlers walked last week"
-    aria-pressed={session.shows_rounds}
-    on.click={session.toggle_rounds()}
+    aria-pressed={@shows_rounds}
+    on.click={@shows_rounds = not @shows_rounds}
   >
     "Rounds"
   </button>
@@ -23,14 +27,14 @@ pub view RoundsCaption() {
   // These change far less often than the plain does.
   live today = session.plain.day
   live record = session.plain.walks
-  live selection = round.selection(session.plain, session.chosen, session.only_day)
+  live selection = round.selection(session.plain, choosing.chosen, clock.only_day)
   live summary = describe(@record.select(@selection, @today))
   live unrecorded = @record.days_unrecorded(@today)
 
   <section class="rounds">
     <p>
-      <b>"Last {session.only_day?.title else "week"}'s rounds"</b>
-      if session.chosen is some(:market(name, _)) { " of those who sold at {name}" }
+      <b>"Last {clock.only_day?.title else "week"}'s rounds"</b>
+      if choosing.chosen is some(:market(name, _)) { " of those who sold at {name}" }
       ". {@summary}"
       if @unrecorded > 0 {
         " {@unrecorded.with_noun("day is", "days are")} not recorded."

@@ -1,8 +1,9 @@
 // The world that's on show, and how its time passes.
 import extra/undo { History }
 import widgets/toasts
+import ./choosing
 import ./pace { Pace }
-import ./rules/calendar { Weekday, tick_minutes }
+import ./rules/calendar { tick_minutes }
 import ./rules/grid { Cell }
 import ./rules/land { Ground }
 import ./rules/landscapes { Landscape }
@@ -11,7 +12,6 @@ import ./rules/world { World }
 import ./save { Save }
 import ./sending
 import ./shelf
-import ./subject { Subject }
 
 const first_seed = 2
 const undo_depth = 10
@@ -29,13 +29,6 @@ var found = shelf.take_down()
 
 pub var plain = if @found is :kept(kept) { kept.world } else { Landscape.valley.create(first_seed) }
 pub var pace = if @found is :kept(kept) { kept.pace } else { Pace.brisk }
-
-// The one weekday whose roads and walks are shown, if the viewer has picked one.
-pub var only_day: Weekday? = none
-pub var shows_rounds = false
-
-// One card or portrait is open at a time.
-pub var chosen: Subject? = none
 
 // The world moves in whole ticks, and this is how far the picture has got into the next one.
 var spare_minutes = 0.0
@@ -92,7 +85,7 @@ task save_on_leaving {
 
 pub fn start_over(landscape: Landscape) {
   @history.record(Earlier { world: @plain, is_another_plain: true })
-  @chosen = none
+  choosing.forget()
   put_on_show(landscape.create(Random.below(1_000_000)))
 }
 
@@ -101,7 +94,10 @@ pub fn undo() {
   if not @history.undo(edit earlier) { return }
 
   // Ids are given out again after an Undo, and each plain has its own.
-  if earlier.is_another_plain or @chosen?.place_in(earlier.world) is none { @chosen = none }
+  if earlier.is_another_plain or choosing.chosen?.place_in(earlier.world) is none {
+    choosing.forget()
+  }
+
   @pace = :paused
   put_on_show(earlier.world)
   toasts.show("Went back to week {calendar.week_of(@plain.day)}.")
@@ -136,7 +132,7 @@ fn add_to_stroke(change: fn(edit World) -> Bool) -> Bool {
   if @stroke is :idle { @stroke = :begun(@plain) }
   if not change(edit @plain) { return false }
   @plain.note_painting()
-  close_card_if_gone()
+  choosing.close_card_if_gone()
   if replace(edit @stroke, :recorded) is :begun(before) {
     @history.record(Earlier { world: before, is_another_plain: false })
   }
@@ -169,27 +165,13 @@ pub fn set_pace(next: Pace) {
   save_changes()
 }
 
-pub fn choose(subject: Subject?) { @chosen = subject }
-
-// It stays closed even if its market is listed again.
-fn close_card_if_gone() {
-  if @chosen is some(:person(_)) { return }
-  if @chosen?.place_in(@plain) is none { @chosen = none }
-}
-
-pub fn toggle_day(day: Weekday) {
-  @only_day = if @only_day == day { none } else { day }
-}
-
-pub fn toggle_rounds() { @shows_rounds = not @shows_rounds }
-
 // The days go by one at a time, so that the page stays live and the roads can be seen to grow.
 pub action skip_month() {
   skip if running
 
   for _ in 0..28 {
     sending.report(@plain.pass_days(1))
-    close_card_if_gone()
+    choosing.close_card_if_gone()
     await sleep(20ms)
   }
 
@@ -200,7 +182,7 @@ pub fn pass_time(seconds: F64) {
   @spare_minutes += seconds * @pace.minutes_a_second
   while @spare_minutes >= F64(tick_minutes) {
     sending.report(@plain.tick())
-    close_card_if_gone()
+    choosing.close_card_if_gone()
     @spare_minutes -= F64(tick_minutes)
   }
 }
