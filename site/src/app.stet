@@ -4,6 +4,7 @@ import widgets/tooltips
 import ./cards { MarketCard, VillageCard }
 import ./choosing
 import ./clock { PaceButtons, WeekStrip }
+import ./editing
 import ./gazette { Chronicle, MarketList, Unserved }
 import ./map { PlainMap }
 import ./portrait { Portrait }
@@ -17,7 +18,7 @@ fn press_key(event: KeyEvent) {
     event.prevent_default()
 
     // There's no Redo, so keys that are held too long mustn't take back ten strokes.
-    if not event.repeat { session.undo() }
+    if not event.repeat { editing.undo() }
   }
 }
 

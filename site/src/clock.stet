@@ -5,6 +5,7 @@ import ./rounds { RoundsButton }
 import ./rules/calendar { Weekday }
 import ./scene/palette
 import ./session
+import ./timing
 
 // The one weekday whose roads and walks are shown, if the viewer has picked one.
 pub var only_day: Weekday? = none
@@ -46,8 +47,8 @@ pub view PaceButtons() {
         <button
           aria-label={pace.title}
           data-tip={pace.title}
-          aria-pressed={session.pace == pace}
-          on.click={session.set_pace(pace)}
+          aria-pressed={timing.pace == pace}
+          on.click={timing.set_pace(pace)}
         >
           match pace {
             :paused => <Icon name={icons.pause}/>
@@ -58,7 +59,7 @@ pub view PaceButtons() {
         </button>
       }
     </div>
-    <button disabled={session.skip_month.running} on.click={session.skip_month()}>
+    <button disabled={timing.skip_month.running} on.click={timing.skip_month()}>
       "Skip 4 weeks"
     </button>
   </div>

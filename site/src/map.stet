@@ -7,6 +7,7 @@ import extra/gestures { Motion }
 import extra/zoomable/buttons { Buttons }
 import ./choosing
 import ./clock
+import ./editing
 import ./labels { Labels }
 import ./looking
 import ./rounds
@@ -18,6 +19,7 @@ import ./scene/viewport { Viewport }
 import ./session
 import ./stroke { Stroke }
 import ./subject { Subject }
+import ./timing
 import ./tools
 
 // A hidden tab gets no frames, so there's a limit to the time that one frame makes up.
@@ -43,6 +45,11 @@ live cursor = if @lens.shows(geometry.center(@last_cursor)) {
 // Only the picture knows where people are drawn, so a click on one waits for the next frame.
 var clicked: Vec2? = none
 
+// The picture is laid out afresh whenever this changes.
+var restarts = 0
+
+pub fn start_picture_afresh() { @restarts += 1 }
+
 // A browser may take its GPU away, as after a long sleep. The world waits until it's back.
 task find_gpu {
   loop {
@@ -58,7 +65,7 @@ task find_gpu {
 
 task play {
   run while @has_gpu == true and @screen is some(canvas)
-  restart on session.restarts
+  restart on @restarts
 
   var picture = Scene()
   var last_frame = await Window.next_frame()
@@ -68,7 +75,7 @@ task play {
     last_frame = now
     measure(canvas)
     if @clicked.take() is some(point) { look_at(point, picture) }
-    session.pass_time(seconds)
+    timing.pass_time(seconds)
     picture.update(session.plain, viewing(), F32(seconds))
     picture.draw(session.plain, canvas, @lens.camera())
   }
@@ -87,14 +94,14 @@ fn look_at(point: Vec2, picture: Scene) {
 
 fn viewing() -> Viewing {
   // Nights would flicker while the days race by, and a paused map is easier to read by daylight.
-  has_nights = session.pace is :stroll | :brisk and not session.skip_month.running
+  has_nights = timing.pace is :stroll | :brisk and not timing.skip_month.running
   Viewing {
-    minute: session.minute(),
-    dusk: if has_nights { daylight.dusk_at(session.minute()) } else { 0 },
+    minute: timing.minute(),
+    dusk: if has_nights { daylight.dusk_at(timing.minute()) } else { 0 },
     only_day: clock.only_day,
     chosen: choosing.chosen,
     shows_rounds: rounds.shows_rounds,
-    edits: session.edits,
+    revision: session.revision,
   }
 }
 
@@ -114,7 +121,7 @@ fn point_under(event: PointerEvent) -> Vec2 { @lens.point_under(event.x, event.y
 
 // Nothing is painted yet, since this may be the first finger of a pinch.
 fn press(event: PointerEvent) {
-  session.end_stroke()
+  editing.end_edit()
   @pointers.press(event)
   is_painting = tools.tool != :look and event.button == 0 and @pointers.count() == 1
   @stroke = if is_painting { Stroke(point_under(event)) } else { none }
@@ -146,12 +153,12 @@ fn cancel(event: PointerEvent) {
 
 fn end_drag() {
   @stroke = none
-  session.end_stroke()
+  editing.end_edit()
 }
 
 // A key that's touched in the middle of a drag doesn't cut it in two.
 fn end_key_stroke() {
-  if @stroke is none { session.end_stroke() }
+  if @stroke is none { editing.end_edit() }
 }
 
 table arrow(key: Str) -> (Int, Int)? {

@@ -163,7 +163,7 @@ fn play_and_draw(take world: World) {
       only_day: none,
       chosen: none,
       shows_rounds: true,
-      edits: 0,
+      revision: 0,
     }
 
     scene.update(world, viewing, 1)

@@ -2,6 +2,7 @@
 import icons { Icon }
 import widgets/menus
 import widgets/toasts
+import ./editing
 import ./rules/calendar
 import ./rules/names
 import ./rules/orders { Obstacle, Refusal }
@@ -65,7 +66,7 @@ pub view Sending(someone: Person) {
         for choice in @choices {
           <menus.RadioItem
             checked={@waiting == choice.name}
-            on.click={session.send(someone.id, choice.name)}
+            on.click={editing.send(someone.id, choice.name)}
           >
             {choice.name}
             if not choice.is_known { " " <small>"unknown to them"</small> }
@@ -74,7 +75,7 @@ pub view Sending(someone: Person) {
       </menus.Menu>
     }
     if @waiting is not none {
-      <button class="small" on.click={session.call_off(someone.id)}>"Call off"</button>
+      <button class="small" on.click={editing.call_off(someone.id)}>"Call off"</button>
     }
   </div>
 }

@@ -1,6 +1,7 @@
 // What the viewer can paint on the plain.
 import icons { Icon }
 import widgets/toasts
+import ./editing
 import ./rules/grid { Cell }
 import ./rules/land { Ground }
 import ./rules/landscapes { Landscape }
@@ -22,13 +23,13 @@ pub var tool = Tool.look
 pub fn dab(place: Cell) {
   ground = session.plain.land.ground[place]
   match @tool {
-    :village => if not session.found_village(place) {
+    :village => if not editing.found_village(place) {
       toasts.show("A village needs dry land, away from other villages.")
     }
-    :peddler => if not session.add_peddler(place) { toasts.show("A peddler needs dry land.") }
+    :peddler => if not editing.add_peddler(place) { toasts.show("A peddler needs dry land.") }
     :ford => if not ground.is_wet {
       toasts.show("A ford needs a river.")
-    } else if ground == :river and not session.lay_crossing(place) {
+    } else if ground == :river and not editing.lay_crossing(place) {
       toasts.show("There's no short crossing here. Drag to lay a longer ford.")
     }
     :woods => if not spread(place, :woods) and ground != :woods { toasts.show("Woods need grass.") }
@@ -41,9 +42,9 @@ pub fn drag(cells: [Cell]) {
   for place in cells {
     match @tool {
       :look | :peddler => {}
-      :village => _ = session.found_village(place)
-      :river => session.paint(place, :river)
-      :ford => session.paint(place, :ford)
+      :village => _ = editing.found_village(place)
+      :river => editing.paint(place, :river)
+      :ford => editing.paint(place, :ford)
       :woods => _ = spread(place, :woods)
       :clear => _ = spread(place, :grass)
     }
@@ -54,7 +55,7 @@ pub fn drag(cells: [Cell]) {
 fn spread(place: Cell, ground: Ground) -> Bool {
   var has_changed = false
   for cell in grid.within(place, 1) {
-    if session.paint(cell, ground) { has_changed = true }
+    if editing.paint(cell, ground) { has_changed = true }
   }
 
   has_changed
@@ -72,13 +73,13 @@ pub view Toolbar() {
       }
     </div>
     <div class="restart">
-      <button disabled={not session.history.can_undo()} on.click={session.undo()}>
+      <button disabled={not editing.can_undo} on.click={editing.undo()}>
         <Icon name={icons.undo_2}/>"Undo"
       </button>
       <select aria-label="Landscape" value={edit @landscape}>
         for choice in Landscape.all { <option value={choice.name}>{choice.title}</option> }
       </select>
-      <button on.click={session.start_over(@landscape)}>"New plain"</button>
+      <button on.click={editing.start_new_plain(@landscape)}>"New plain"</button>
     </div>
     <p>{@tool.hint}</p>
   </footer>

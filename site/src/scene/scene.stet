@@ -32,7 +32,7 @@ pub data Viewing {
   only_day: Weekday?,
   chosen: Subject?,
   shows_rounds: Bool = false,
-  edits: Int,
+  revision: Int,
 }
 
 // All that the rounds depend on, since they're only laid out again when that changes.
@@ -67,9 +67,9 @@ pub fn Scene.update(edit self, world: World, viewing: Viewing, seconds: F32) {
   @chosen = viewing.chosen
   @dusk = shading.mix(@dusk, viewing.dusk, min(seconds * 8, 1))
   @seconds += F64(seconds)
-  if @surveyed != (world.day, viewing.edits) {
+  if @surveyed != (world.day, viewing.revision) {
     @survey(world)
-    @surveyed = (world.day, viewing.edits)
+    @surveyed = (world.day, viewing.revision)
   }
 
   if @seconds >= @roads_due {

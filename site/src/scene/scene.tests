@@ -1,6 +1,6 @@
 import ../rules/land { Land }
 
-const by_day = Viewing { minute: 300, dusk: 0, only_day: none, chosen: none, edits: 0 }
+const by_day = Viewing { minute: 300, dusk: 0, only_day: none, chosen: none, revision: 0 }
 
 fn plain_with_a_road() -> World {
   var land = Land()
