@@ -119,16 +119,16 @@ test "a market gets a name, a square and tiled houses" {
   expect tab.count(css(".labels span")) == 0
   draw_after(tab, () => skip(tab, 2))
   world = first_valley(after_days: 56)
-  named = world.markets.all.filter(market => market.rank() != :meeting_place)
+  listed = world.markets.all.filter(market => market.rank() != :meeting_place)
 
   // Stanham's label would lie under the zoom buttons.
   expect tab.texts(css(".labels span"))
-    == named.map(market => market.name).filter(name => name != "Stanham")
+    == listed.map(market => market.name).filter(name => name != "Stanham")
 
   start_scene_afresh(tab)
   var towns = Towns()
   towns.update(world)
-  quiet = named.filter(market => world.people.all(someone => someone.place() != market.place))
+  quiet = listed.filter(market => world.people.all(someone => someone.place() != market.place))
   town = quiet.max_by(market => market.houses) else panic("no market has grown")
   expect shows(tab, center(town.place) + vec2(0, 0.4), 0xeadfc6)
   nearest = towns.plots[town.name].max_by(plot => geometry.thousandths(plot.y))

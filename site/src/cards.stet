@@ -11,7 +11,7 @@ import ./rules/calendar { Weekday }
 import ./rules/markets { Market, weeks_kept }
 import ./rules/names
 import ./rules/person { Role }
-import ./rules/register { Listing }
+import ./rules/register { VillageRecord }
 import ./rules/world { World }
 import ./session
 import ./subject { Subject }
@@ -101,20 +101,20 @@ pub view MarketCard(market: Market) {
   </Card>
 }
 
-fn lines_by_market(village: Listing, world: World) -> List<Line> {
+fn lines_by_market(village: VillageRecord, world: World) -> List<Line> {
   accounts.purchases(world.markets, village.id).map(purchase => {
     mention = mentions.of_venue(purchase.venue, world.markets)
     Line { mention, day: purchase.day, sales: purchase.count }
   })
 }
 
-fn farmers_of(village: Listing) -> List<Mention> {
+fn farmers_of(village: VillageRecord) -> List<Mention> {
   village.farmers
     .map(id => Mention { name: names.of_person(id), opens: Subject.person(id) })
     .sorted_by(mention => mention.name[..])
 }
 
-pub view VillageCard(village: Listing) {
+pub view VillageCard(village: VillageRecord) {
   live lines = lines_by_market(village, session.plain)
   live total = @lines.sum(line => line.sales)
   live unrecorded = accounts.unrecorded_days(village, session.plain.day)

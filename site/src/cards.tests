@@ -142,7 +142,7 @@ test "at 1280 by 800, every market's card shows the whole of its chart with no s
   world = week_13()
   tab = open_page(:no_gpu, save: text_of(world), size: (1280, 800))
   if each(false, true) { tab.click("Rounds") }
-  for market in world.markets.named().reversed() {
+  for market in world.markets.listed().reversed() {
     open_market(tab, market.name)
     card = tab.bounding_box(css("#chosen"))
     expect card.y >= 0.0 and card.y + card.height <= 800.0

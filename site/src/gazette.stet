@@ -21,12 +21,12 @@ expect describe(:fair_began("Ashton", :friday)) == "A Friday fair takes root at 
 expect describe(:grew("Ashton", :town)) == "Ashton grows into a market town."
 
 pub view MarketList() {
-  live named = session.plain.markets.named()
+  live listed = session.plain.markets.listed()
 
   <section class="markets">
     <h2>"Markets"</h2>
     for line in advice.for_plain(session.plain) { <p class="advice">{line}</p> }
-    if @named.is_empty() {
+    if @listed.is_empty() {
       <p>
         "Nobody has told these people where or when to trade. Farmers walk out with eggs, peddlers carry cloth, and each remembers where they found the other, and on which day."
       </p>
@@ -35,7 +35,7 @@ pub view MarketList() {
       </p>
     }
     <ol>
-      for market in @named key market.name {
+      for market in @listed key market.name {
         <li>
           <button
             id="row-{market.name}"

@@ -50,7 +50,7 @@ fn boxes_with_room(
   measurements: Measurements,
 ) -> Map<Text, Rect> {
   var names = List<Text>(), boxes = List<Rect>()
-  for market in markets.named() {
+  for market in markets.listed() {
     (width, height) = measurements.sizes.get(market.name) else continue
     (x, y) = anchor_of(market, lens)
     names.push(market.name)
@@ -87,7 +87,7 @@ pub view Labels(markets: Markets, lens: Viewport) {
 
   <div class="labels" class.distant={lens.pixels_per_unit() < 13.0} aria-hidden="true">
     for market in markets.all key market.name {
-      if market.rank() == :meeting_place { continue }
+      if not market.is_listed() { continue }
       (x, y) = anchor_of(market, lens)
       <span
         class="rank-{market.rank().name}"

@@ -20,7 +20,7 @@ pub fn subject_at(point: Vec2, crowd: Crowd, world: World) -> Subject? {
 // A village that's founded on a square wins, since the market still has its label and its row.
 fn place_at(point: Vec2, world: World) -> Subject? {
   villages = world.register.standing().map(it => (Subject.village(it.id), it.place, village_reach))
-  squares = world.markets.named().map(it => (Subject.of(it), it.place, square_reach))
+  squares = world.markets.listed().map(it => (Subject.of(it), it.place, square_reach))
   (villages + squares)
     .filter(((_, place, reach)) => gap(point, place) < reach)
     .min_by(((_, place, _)) => geometry.thousandths(gap(point, place)))

@@ -40,8 +40,8 @@ test "at noon, everyone outdoors can be clicked, and so can every village and sq
     expect subject_at(feet - vec2(0, 0.4), crowd, world) == :person(someone.id)
   }
 
-  for listing in world.register.all {
-    expect subject_at(center(listing.place), Crowd(), world) == :village(listing.id)
+  for record in world.register.all {
+    expect subject_at(center(record.place), Crowd(), world) == :village(record.id)
   }
 
   for market in world.markets.all {
@@ -71,8 +71,8 @@ test "a label, a square and a village open their cards, and looking changes noth
   click_on(tab, "Look", :cell(grid.nearest(14, 37)))
   expect title(tab) == []
 
-  buyer = world.register.all.first_where(listing => {
-    accounts.purchases(world.markets, listing.id)
+  buyer = world.register.all.first_where(record => {
+    accounts.purchases(world.markets, record.id)
       .any(it => it.venue.name(world.markets) == "Wilhurst")
   }) else panic("nobody bought at Wilhurst")
 

@@ -21,7 +21,7 @@ pub fn of_party(party: Party, world: World) -> Mention {
 pub fn of_venue(venue: Venue, markets: Markets) -> Mention {
   name = venue.name(markets)
   match venue {
-    :market(at) if markets.all[at].rank() == :meeting_place => Mention { name, note: "not listed" }
+    :market(at) if not markets.all[at].is_listed() => Mention { name, note: "not listed" }
     :market(at) => Mention { name, opens: Subject.of(markets.all[at]) }
     :deserted(_) => Mention { name, note: "gone" }
     :wayside => Mention { name }

@@ -48,7 +48,7 @@ test "a plain that's saved with trips waiting or under way goes on as its unsave
   var twin = copy world
   while world.day < 88 {
     someone = rng.choice(world.people.filter(p => p.role == :peddler)) else panic("there are some")
-    near = world.markets.named().filter(it => grid.distance(it.place, someone.place()) < 8)
+    near = world.markets.listed().filter(it => grid.distance(it.place, someone.place()) < 8)
     if rng.choice(near) is some(market) {
       expect world.send(someone.id, market.name) == twin.send(someone.id, market.name)
     }
@@ -207,8 +207,8 @@ test "week 13, as it was saved before the books, opens with a name for each vill
   expect (text.size, digest_of(text)) == (415_442, 539_643_218)
   opened = plain_in(text)
   expect opened.people == world.people and opened.land == world.land
-  expect opened.register.all.map(listing => (listing.id, listing.place, listing.farmers))
-    == world.register.all.map(listing => (listing.id, listing.place, listing.farmers))
+  expect opened.register.all.map(record => (record.id, record.place, record.farmers))
+    == world.register.all.map(record => (record.id, record.place, record.farmers))
   expect brought_back(opened).register == opened.register
 }
 

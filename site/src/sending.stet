@@ -39,7 +39,7 @@ data Choice { key name: Text, is_known: Bool }
 
 // A peddler only knows a few of the markets, so those come first.
 fn choices_for(someone: Person, world: World) -> List<Choice> {
-  choices = world.markets.named().map(market => {
+  choices = world.markets.listed().map(market => {
     is_known = world.markets.counts_sales_at(market.name, someone.journey.stopping_place())
       or not orders.notes_on(market.name, world.markets, someone).is_empty()
     Choice { name: market.name, is_known }

@@ -136,7 +136,7 @@ test "every peddler whose trip can't be made is named, however many there are" {
   var world = week_13()
   peddlers = world.people.filter(p => p.role == :peddler)
   for someone in peddlers {
-    farthest = world.markets.named().max_by(market => grid.distance(market.place, someone.place()))
+    farthest = world.markets.listed().max_by(market => grid.distance(market.place, someone.place()))
     expect world.send(someone.id, farthest?.name else "")
   }
 

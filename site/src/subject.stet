@@ -12,7 +12,7 @@ pub fn Subject.of(market: Market) -> Subject { :market(market.name, market.begin
 
 // Only a market that's listed has a card.
 pub fn Subject.market_in(self, world: World) -> read Market? {
-  world.markets.all.first_where(it => Subject.of(it) == self and it.rank() != :meeting_place)
+  world.markets.all.first_where(it => Subject.of(it) == self and it.is_listed())
 }
 
 // Returns none if they aren't there any more.

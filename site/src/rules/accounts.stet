@@ -5,7 +5,7 @@ import ./markets { Deal, Gathering, Market, Markets }
 import ./memory { PersonId }
 import ./names
 import ./person { Role }
-import ./register { Listing, VillageId }
+import ./register { VillageRecord, VillageId }
 import ./world { World }
 
 // ## A market's sales
@@ -184,7 +184,7 @@ fn purchases_at(venue: Venue, markets: Markets, village: VillageId) -> List<Purc
 }
 
 // The days of last week that came before the village's purchases were recorded.
-pub fn unrecorded_days(village: Listing, today: Size) -> List<Weekday> {
+pub fn unrecorded_days(village: VillageRecord, today: Size) -> List<Weekday> {
   first = max(today - 7, 0)
   List.filled_by(max(village.recorded_from - first, 0), k => calendar.weekday_of(first + k))
 }

@@ -17,7 +17,7 @@ test "at week 13, the 28 villages bought 997 lengths, and two of them bought non
   expect bought(world, village_at(world, 8, 34)) == ["the wayside Sun 6"]
   expect Set.of(unserved(world)) == Set.of([village_at(world, 21, 37), village_at(world, 23, 29)])
 
-  listed = world.markets.named().map(market => market.name)
+  listed = world.markets.listed().map(market => market.name)
   var totals = Map<Text, Int>()
   for village in world.register.all {
     for purchase in purchases(world.markets, village.id) {

@@ -127,14 +127,21 @@ pub fn Market.rank(self) -> Rank {
   if @fair_days().is_empty() { :meeting_place } else { :fair }
 }
 
-// The markets that are more than meeting places, with the largest first.
-pub fn Markets.named(self) -> List<Market> {
+// Only a listed market has a row, a label, a square and a card, and can have a peddler sent to it.
+pub fn Market.is_listed(self) -> Bool { @rank() != :meeting_place }
+
+// With the largest first.
+pub fn Markets.listed(self) -> List<Market> {
   claim is_permutation(result, @all.filter(market => market.rank() != :meeting_place))
   claim every at in 1..result.size { may_come_before(result[at - 1], result[at]) }
 
   @all
-    .filter(market => market.rank() != :meeting_place)
+    .filter(market => market.is_listed())
     .sorted_by(market => (-market.houses, -market.weekly_sales(), market.name[..]))
+}
+
+pub fn Markets.is_listed(self, name: Str) -> Bool {
+  @all.any(market => market.name == name and market.is_listed())
 }
 
 spec fn may_come_before(a: Market, b: Market) -> Bool {
@@ -148,10 +155,6 @@ pub fn Markets.find_near(self, place: Cell, radius: Int) -> Int? {
   nearest = try @all.map(market => grid.distance(market.place, place)).min()
   if nearest > radius { return none }
   @all.find_where(market => grid.distance(market.place, place) == nearest)
-}
-
-pub fn Markets.lists(self, name: Str) -> Bool {
-  @all.any(market => market.name == name and market.rank() != :meeting_place)
 }
 
 // Whether a sale at this place would go to the market of this name.

@@ -34,8 +34,8 @@ pub fn judge(
     markets.counts_sales_at(market, note.place) and reach.minutes_to(note.place) is not none
   }
 
-  claim (result == :refuse(:unlisted)) == not markets.lists(market)
-  claim if markets.lists(market) {
+  claim (result == :refuse(:unlisted)) == not markets.is_listed(market)
+  claim if markets.is_listed(market) {
     match result {
       :go(:stay) => is_there
       :go(:sent(note)) => not is_there and markets.counts_sales_at(market, note.place)
@@ -47,7 +47,7 @@ pub fn judge(
 
   claim if result is :go(errand) { plans.can_take_up(errand, someone, reach) }
 
-  if not markets.lists(market) { return :refuse(:unlisted) }
+  if not markets.is_listed(market) { return :refuse(:unlisted) }
   if markets.counts_sales_at(market, camp) { return :go(:stay) }
   known = notes_on(market, markets, someone)
   if known.is_empty() { return :refuse(:unknown) }

@@ -129,7 +129,7 @@ test "every rule is kept when peddlers are sent anywhere at any hour, whatever i
   while world.day < 63 {
     watcher.watch_tick(edit world)
     someone = rng.choice(world.people.filter(p => p.role == :peddler)) else panic("there are some")
-    near = world.markets.named().filter(it => grid.distance(it.place, someone.place()) < 16)
+    near = world.markets.listed().filter(it => grid.distance(it.place, someone.place()) < 16)
     if rng.choice(near) is some(market) { _ = world.send(someone.id, market.name) }
     if rng.chance(0.1) { _ = world.call_off(someone.id) }
     if rng.chance(0.1) {
@@ -160,7 +160,10 @@ test "trips that are called off or refused leave a seed's history as it was, and
   var world = landscape.create(5), unsent = landscape.create(5), rng = random.new(5), refused = 0
   while world.day < 56 {
     someone = rng.choice(world.people.filter(p => p.role == :peddler)) else panic("there are some")
-    if rng.choice(world.markets.named()) is some(market) { _ = world.send(someone.id, market.name) }
+    if rng.choice(world.markets.listed()) is some(market) {
+      _ = world.send(someone.id, market.name)
+    }
+
     var foreseen = List<Refusal>()
     if world.minute == 5 * 60 { foreseen = call_off_those_who_would_go(edit world) }
     expect world.tick() == foreseen

@@ -9,7 +9,7 @@ import ./memory { PersonId }
 pub type VillageId = Size
 
 // Its purchases weren't recorded before the day `recorded_from`, if it came from an older save.
-pub data Listing {
+pub data VillageRecord {
   id: VillageId,
   place: Cell,
   farmers: List<PersonId>,
@@ -18,12 +18,15 @@ pub data Listing {
   gone_on: Size? = none,
 }
 
-pub fn Listing.stood_all_last_week(self, today: Size) -> Bool {
+pub fn VillageRecord.stood_all_last_week(self, today: Size) -> Bool {
   @first_whole_day <= today - 7 and (@gone_on else today) == today
 }
 
 // A village that's gone is kept for as long as last week's sales can include its own.
-pub type Register { pub readonly all: List<Listing> = [], pub readonly next_id: VillageId = 0 }
+pub type Register {
+  pub readonly all: List<VillageRecord> = [],
+  pub readonly next_id: VillageId = 0,
+}
   // No two villages share an id, which is what each is named from.
   // allow(slow-guard): it's only checked as a save is read.
   claim every later in 0..@all.size {
@@ -31,9 +34,9 @@ pub type Register { pub readonly all: List<Listing> = [], pub readonly next_id: 
   }
   // No id is given out again, and none passes to another village.
   claim every method {
-    @next_id >= old @next_id and every listing in @all {
-      listing.id >= old @next_id or any was in old @all {
-        was.id == listing.id and was.place == listing.place and was.farmers == listing.farmers
+    @next_id >= old @next_id and every record in @all {
+      record.id >= old @next_id or any was in old @all {
+        was.id == record.id and was.place == record.place and was.farmers == record.farmers
       }
     }
   }
@@ -43,26 +46,28 @@ pub Register is Json
 pub fn Register.new() -> Register { Register {} }
 
 pub fn Register.could_have_arisen(self, today: Size, arrivals: Size) -> Bool {
-  counts.could_have_arisen([@next_id]) and @all.all(listing => {
-    listing.first_whole_day <= today + 1
-      and listing.recorded_from <= today
-      and (listing.gone_on else 0) <= today
-      and listing.farmers.all(farmer => farmer < arrivals)
+  counts.could_have_arisen([@next_id]) and @all.all(record => {
+    record.first_whole_day <= today + 1
+      and record.recorded_from <= today
+      and (record.gone_on else 0) <= today
+      and record.farmers.all(farmer => farmer < arrivals)
   })
 }
 
-pub fn Register.standing(self) -> List<Listing> { @all.filter(listing => listing.gone_on is none) }
+pub fn Register.standing(self) -> List<VillageRecord> {
+  @all.filter(record => record.gone_on is none)
+}
 
-pub fn Register.find(self, id: VillageId) -> read Listing? {
-  @all.first_where(listing => listing.id == id)
+pub fn Register.find(self, id: VillageId) -> read VillageRecord? {
+  @all.first_where(record => record.id == id)
 }
 
 pub fn Register.still_stands(self, id: VillageId) -> Bool {
-  @find(id) is some(listing) and listing.gone_on is none
+  @find(id) is some(record) and record.gone_on is none
 }
 
 pub fn Register.home_of(self, farmer: PersonId) -> VillageId? {
-  @all.first_where(listing => listing.farmers.has(farmer))?.id
+  @all.first_where(record => record.farmers.has(farmer))?.id
 }
 
 pub fn Register.enter(
@@ -74,16 +79,16 @@ pub fn Register.enter(
   recorded_from: Size,
 ) {
   first_whole_day = if minute == calendar.dawn { today } else { today + 1 }
-  @all.push(Listing { id: @next_id, place, farmers, first_whole_day, recorded_from })
+  @all.push(VillageRecord { id: @next_id, place, farmers, first_whole_day, recorded_from })
   @next_id += 1
 }
 
 pub fn Register.mark_as_gone(edit self, place: Cell, today: Size) {
-  for edit listing in @all {
-    if listing.place == place and listing.gone_on is none { listing.gone_on = today }
+  for edit record in @all {
+    if record.place == place and record.gone_on is none { record.gone_on = today }
   }
 }
 
 pub fn Register.close_day(edit self, today: Size) {
-  @all.retain(listing => today - (listing.gone_on else today) < 7)
+  @all.retain(record => today - (record.gone_on else today) < 7)
 }

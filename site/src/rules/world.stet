@@ -122,7 +122,7 @@ pub fn World.could_have_arisen(self) -> Bool {
     and @markets.could_have_arisen(@day, @register.next_id, @next_id)
     and @walks.could_have_arisen(@day)
     and @register.could_have_arisen(@day, @next_id)
-    and @register.standing().map(listing => (listing.place, listing.farmers))
+    and @register.standing().map(record => (record.place, record.farmers))
       == @villages.map(village => (village.place, @farmers_of(village.place)))
 }
 
@@ -249,11 +249,12 @@ fn World.abandon(edit self, at: Int) {
 
 // The order waits for the next dawn. These two return whether anything changed.
 pub fn World.send(edit self, id: PersonId, market: Str) -> Bool {
-  claim result == (@has_peddler(id) and @markets.lists(market) and old @orders.get(id) != market)
+  claim result
+    == (@has_peddler(id) and @markets.is_listed(market) and old @orders.get(id) != market)
   claim if result { @orders.get(id) == market } else { identical(self, old self) }
   claim @differs_only_in_the_order_of(id, old self)
 
-  if not @has_peddler(id) or not @markets.lists(market) { return false }
+  if not @has_peddler(id) or not @markets.is_listed(market) { return false }
   if @orders.get(id) == market { return false }
   @orders[id] = market
   true
@@ -482,7 +483,7 @@ spec fn has_answered(
   if someone.role == :farmer { return not someone.errand.is_ordered() }
   market = waiting.get(someone.id) else return not someone.errand.is_ordered()
   if someone.errand.is_ordered() {
-    markets.lists(market) and markets.counts_sales_at(market, someone.journey.route.end())
+    markets.is_listed(market) and markets.counts_sales_at(market, someone.journey.route.end())
   } else {
     any refusal in refusals { refusal.peddler == someone.id and refusal.market == market }
   }

@@ -58,7 +58,7 @@ pub fn Towns.sprites(self, world: World) -> List<Sprite> {
   var found = List<Sprite>()
   for market in world.markets.all {
     for index, plot in @plots[market.name] { found.push(building(market, index, plot)) }
-    if market.rank() == :meeting_place { continue }
+    if not market.is_listed() { continue }
     size = square_size(market, world.land)
     if size > 0 {
       found.push(Sprite { kind: :square, at: center(market.place), size })
