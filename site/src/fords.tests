@@ -3,7 +3,7 @@ import ./rules/grid { Cell, nearest }
 import ./rules/land { Land }
 import ./rules/wayfinding { Reach }
 import ./rules/world { World }
-import ./stroke
+import ./pointer_path
 import ./testing/panel { chart, messages, open_market }
 import ./testing/plains { cells_of, slowly_dug, week_13 }
 import ./testing/saves { text_of }
@@ -65,7 +65,7 @@ test "a click finishes a crossing that a drag began" {
   drag(tab, "Ford", [:cell(nearest(23, 20)), :cell(nearest(24, 20))])
   expect fords(tab) == [nearest(24, 20)]
 
-  // The cell is a ford already, so this is no step, and needs no message.
+  // The cell is a ford already, so this is no edit, and needs no message.
   click_on(tab, "Ford", :cell(nearest(24, 20)))
   expect fords(tab) == [nearest(24, 20)]
   click_on(tab, "Ford", :cell(nearest(25, 20)))

@@ -17,7 +17,7 @@ import ./scene/geometry
 import ./scene/scene { Scene, Viewing }
 import ./scene/viewport { Viewport }
 import ./session
-import ./stroke { Stroke }
+import ./pointer_path { PointerPath }
 import ./subject { Subject }
 import ./timing
 import ./tools
@@ -30,8 +30,8 @@ var has_gpu: Bool? = none
 var lens = Viewport {}
 var pointers = gestures.Pointers.new()
 
-// The stroke of paint that's being made, if there is one.
-var stroke: Stroke? = none
+// It's only there while the pointer is painting.
+var path: PointerPath? = none
 
 // The cell that the keys act on. If it has been dragged or zoomed out of view, they use the middle.
 var last_cursor = grid.nearest(grid.columns / 2, grid.rows / 2)
@@ -124,13 +124,13 @@ fn press(event: PointerEvent) {
   editing.end_edit()
   @pointers.press(event)
   is_painting = tools.tool != :look and event.button == 0 and @pointers.count() == 1
-  @stroke = if is_painting { Stroke(point_under(event)) } else { none }
+  @path = if is_painting { PointerPath(point_under(event)) } else { none }
 }
 
 fn move(event: PointerEvent) {
   motion = @pointers.move(event) else return
-  if edit @stroke is some(line) {
-    tools.drag(line.move_to(point_under(event), @lens.camera()))
+  if edit @path is some(path) {
+    tools.drag(path.move_to(point_under(event), @lens.camera()))
   } else {
     @lens.follow(motion)
   }
@@ -139,7 +139,7 @@ fn move(event: PointerEvent) {
 fn lift(event: PointerEvent) {
   is_tap = @pointers.lift(event)
   if is_tap and tools.tool == :look { @clicked = point_under(event) }
-  if is_tap and @stroke is not none and geometry.cell_under(point_under(event)) is some(place) {
+  if is_tap and @path is not none and geometry.cell_under(point_under(event)) is some(place) {
     tools.dab(place)
   }
 
@@ -152,13 +152,13 @@ fn cancel(event: PointerEvent) {
 }
 
 fn end_drag() {
-  @stroke = none
+  @path = none
   editing.end_edit()
 }
 
 // A key that's touched in the middle of a drag doesn't cut it in two.
 fn end_key_stroke() {
-  if @stroke is none { editing.end_edit() }
+  if @path is none { editing.end_edit() }
 }
 
 table arrow(key: Str) -> (Int, Int)? {

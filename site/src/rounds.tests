@@ -46,7 +46,7 @@ test "a save from before the books has no walks, until some are taken" {
 
   // One peddler spent a day of week 16 in the cell where they woke up.
   world.pass_days(28)
-  expect world.people[308..].sum(peddler => peddler.trips.count(trip => trip.from == trip.to)) == 1
+  expect world.people[308..].sum(peddler => peddler.outings.count(it => it.from == it.to)) == 1
   expect caption(tab) == "Last week's rounds. 125 walks by 18 peddlers."
 }
 

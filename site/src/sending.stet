@@ -5,7 +5,7 @@ import widgets/toasts
 import ./editing
 import ./rules/calendar
 import ./rules/names
-import ./rules/orders { Obstacle, Refusal }
+import ./rules/trips { Obstacle, Refusal }
 import ./rules/person { Person }
 import ./rules/world { World }
 import ./session
@@ -41,7 +41,7 @@ data Choice { key name: Text, is_known: Bool }
 fn choices_for(someone: Person, world: World) -> List<Choice> {
   choices = world.markets.listed().map(market => {
     is_known = world.markets.counts_sales_at(market.name, someone.journey.stopping_place())
-      or not orders.notes_on(market.name, world.markets, someone).is_empty()
+      or not trips.notes_on(market.name, world.markets, someone).is_empty()
     Choice { name: market.name, is_known }
   })
 
@@ -49,7 +49,7 @@ fn choices_for(someone: Person, world: World) -> List<Choice> {
 }
 
 pub view Sending(someone: Person) {
-  live waiting = session.plain.orders.get(someone.id)
+  live waiting = session.plain.trips.get(someone.id)
   live choices = choices_for(someone, session.plain)
 
   <div class="sending">

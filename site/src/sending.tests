@@ -30,10 +30,10 @@ test "Agnes Cooper is sent to Dunwick, and walks there" {
   tuesday = saved_plain(tab)
   walk = tuesday.walks.select(Selection { peddlers: Set.of([323]), day: :monday }, tuesday.day)[0]
   expect (walk.cells.first(), walk.cells.last()) == (grid.nearest(29, 27), grid.nearest(35, 32))
-  expect waiting(tab) == "" and tuesday.orders.is_empty()
+  expect waiting(tab) == "" and tuesday.trips.is_empty()
 }
 
-test "Maud Fuller is sent with keys alone, each choice is a step to undo, and a reload keeps it" {
+test "Maud Fuller is sent with keys alone, each choice is an edit to undo, and a reload keeps it" {
   set_time_limit(480s)
   world = week_13()
   tab = open_page(:gpu_not_drawing, save: text_of(world))
@@ -44,9 +44,9 @@ test "Maud Fuller is sent with keys alone, each choice is a step to undo, and a 
   expect waiting(tab) == "Will go to Ashbury today." and tab.is_focused("Send to")
   press_each(tab, "enter c enter")
   expect waiting(tab) == "Will go to Coldham today."
-    and saved_plain(tab).orders.values() == ["Coldham"]
+    and saved_plain(tab).trips.values() == ["Coldham"]
 
-  // Neither choosing it again nor leaving the menu is a step, and Escape only closes the menu.
+  // Neither choosing it again nor leaving the menu is an edit, and Escape only closes the menu.
   press_each(tab, "enter c enter enter down escape ctrl+z")
   expect waiting(tab) == "Will go to Ashbury today."
   tab.press("ctrl+z")
@@ -98,7 +98,7 @@ test "a trip that's called off leaves history as it was, and marks no week" {
   follow_from_card(tab, "Sutby", "Agnes Cooper")
   send(tab, "Dunwick")
   tab.click("Call off")
-  expect waiting(tab) == "" and saved_plain(tab).orders.is_empty()
+  expect waiting(tab) == "" and saved_plain(tab).trips.is_empty()
   skip(tab, 1)
   open_market(tab, "Harbury")
   weeks = chart(tab)

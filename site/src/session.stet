@@ -1,7 +1,7 @@
 // The plain that's on show. Time moves it on from timing.stet, and the viewer changes it from
 // editing.stet.
 import ./rules/landscapes { Landscape }
-import ./rules/orders { Refusal }
+import ./rules/trips { Refusal }
 import ./rules/world { World }
 import ./shelf
 

@@ -2,7 +2,7 @@
 import ./choosing
 import ./pace { Pace }
 import ./rules/calendar { tick_minutes }
-import ./rules/orders { Refusal }
+import ./rules/trips { Refusal }
 import ./saving
 import ./sending
 import ./session

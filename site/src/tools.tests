@@ -40,7 +40,7 @@ test "a click with any tool on any ground changes the plain, or says why it can'
   }
 }
 
-test "refusals leave New plain and Undo uncovered, and aren't steps to undo" {
+test "refusals leave New plain and Undo uncovered, and aren't edits to undo" {
   set_time_limit(240s)
   tab = open_page(:no_gpu)
   skip(tab, 1)

@@ -12,15 +12,15 @@ import ./testing/viewer {
 
 with test_tabs
 
-// Undoes all that it can, and counts the steps.
+// Undoes all that it can, and counts the edits.
 fn undo_all(tab: BrowserTab) -> Int {
-  var steps = 0
+  var edits = 0
   while tab.is_enabled("Undo") {
     tab.click("Undo")
-    steps += 1
+    edits += 1
   }
 
-  steps
+  edits
 }
 
 test "Undo takes the clock back, pauses and says which week it is" {
@@ -74,7 +74,7 @@ test "holding Ctrl+Z takes back just one stroke" {
   expect undo_all(tab) == 2
 }
 
-// The first step is always "New plain".
+// The first edit is always "New plain".
 test "each Enter is a stroke, unless it changes nothing" {
   (tool, keys, strokes) = each(
     ("Peddler", "enter enter", 2),
@@ -214,7 +214,7 @@ test "sending, painting, calling off and New plain are undone one at a time" {
     tab.click("Undo")
     world = saved_plain(tab)
     expect clock(tab) == "Week 13, 05:00" and world.people.size == people
-    expect world.orders.values() == (if is_waiting { ["Dunwick"] } else { List<Text>() })
+    expect world.trips.values() == (if is_waiting { ["Dunwick"] } else { List<Text>() })
   }
 
   expect tab.is_disabled("Undo") and saved_plain(tab).painted_weeks == []

@@ -38,7 +38,7 @@ pub spec fn Memory.has_visited(self, place: Cell, day: Weekday) -> Bool {
   }
 }
 
-// One wasted trip dents a good memory, and it takes a few to spoil it.
+// One wasted outing dents a good memory, and it takes a few to spoil it.
 pub fn Memory.record_visit(edit self, place: Cell, day: Weekday, payoff: Worth) {
   claim every note in @notes {
     (old @notes).has(note) or (note.place == place and note.day == day and note.source == :visit)

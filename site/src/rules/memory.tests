@@ -4,7 +4,7 @@ fn after_visit(payoff: Worth) -> Memory {
   memory
 }
 
-test "each weekday at a place is remembered separately, and a wasted trip lowers its worth" {
+test "each weekday at a place is remembered separately, and a wasted outing lowers its worth" {
   var memory = after_visit(500)
   memory.record_visit(7, :monday, 400)
   memory.record_visit(7, :friday, 0)

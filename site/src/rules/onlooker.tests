@@ -7,7 +7,7 @@ import ./land { Land }
 import ./markets { Market }
 import ./meetings { Sale }
 import ./memory { Note, PersonId }
-import ./orders { Orders, Refusal }
+import ./trips { Trips, Refusal }
 import ./person { Person }
 import ./world { World }
 
@@ -33,9 +33,9 @@ data Record {
 pub data Tally {
   sales: Int = 0,
   return_visits: Int = 0,
-  trips_on_news: Int = 0,
+  outings_on_news: Int = 0,
   wades: Int = 0,
-  trips_ordered: Int = 0,
+  trips_made: Int = 0,
   trips_refused: Int = 0,
 }
 
@@ -64,12 +64,12 @@ pub fn Onlooker.watch_tick(edit self, edit world: World) {
     (@morning_land, @morning_markets) = (world.land, world.markets.all)
   }
 
-  waiting = copy world.orders
+  waiting = copy world.trips
   refusals = world.tick()
   if is_dawn {
-    @check_orders(waiting, refusals, world)
+    @check_trips(waiting, refusals, world)
   } else {
-    expect world.orders == waiting and refusals.is_empty()
+    expect world.trips == waiting and refusals.is_empty()
   }
 
   // The night clears the list of sales, so one in the last tick would show as goods gone astray.
@@ -134,12 +134,12 @@ fn Onlooker.check_destination(edit self, someone: Person) {
     @tally.return_visits += 1
   } else {
     expect @records[someone.id].news.has(destination)
-    @tally.trips_on_news += 1
+    @tally.outings_on_news += 1
   }
 }
 
-fn Onlooker.check_orders(edit self, waiting: Orders, refusals: [Refusal], world: World) {
-  expect world.orders.is_empty() and refusals.all(it => waiting.get(it.peddler) == it.market)
+fn Onlooker.check_trips(edit self, waiting: Trips, refusals: [Refusal], world: World) {
+  expect world.trips.is_empty() and refusals.all(it => waiting.get(it.peddler) == it.market)
   for someone in world.people {
     is_refused = refusals.any(refusal => refusal.peddler == someone.id)
     market = if is_refused { none } else { waiting.get(someone.id) }
@@ -147,7 +147,7 @@ fn Onlooker.check_orders(edit self, waiting: Orders, refusals: [Refusal], world:
     @records[someone.id].sent_to = market
   }
 
-  @tally.trips_ordered += waiting.size - refusals.size
+  @tally.trips_made += waiting.size - refusals.size
   @tally.trips_refused += refusals.size
 }
 

@@ -24,13 +24,14 @@ pub data Goods { eggs: Size, cloth: Size }
 // trade.
 pub type Errand = rest | ramble | follow(Note) | sent(Note) | stay
 
-pub fn Errand.is_ordered(self) -> Bool { self is :sent(_) | :stay }
+// Whether it's one that the viewer sent them on.
+pub fn Errand.is_trip(self) -> Bool { self is :sent(_) | :stay }
 
 // Where someone woke up on one day, and where they stopped.
-pub data Trip { from: Cell, to: Cell }
+pub data Outing { from: Cell, to: Cell }
 
 // `deals` counts today's trades, and `company` is the largest crowd that they've stood in today.
-// `trips` are those of the last seven days, with the latest first.
+// `outings` are those of the last seven days, with the latest first.
 pub type Person {
   pub readonly id: PersonId,
   pub readonly role: Role,
@@ -39,7 +40,7 @@ pub type Person {
   pub readonly errand: Errand = :rest,
   pub readonly journey: Journey,
   pub readonly deals: Size = 0,
-  pub readonly trips: List<Trip> = [],
+  pub readonly outings: List<Outing> = [],
   company: Size = 0,
 }
   // Nobody walks for longer than they planned, or plans over six hours. The figure is written out,
@@ -61,7 +62,8 @@ pub type Person {
   // There are only two ways to learn anything.
   claim every method except [listen, reflect] { @has_learned_nothing(old self) }
 
-pub Person is Json
+// Saves keep an older name for outings.
+pub Person is Json { outings as "trips" }
 
 pub fn Person.new(id: PersonId, role: Role, place: Cell, eggs: Size = 0) -> Person {
   claim result.memory.notes.is_empty()
@@ -75,7 +77,7 @@ pub fn Person.place(self) -> Cell { @journey.place() }
 // Where they woke up, which for a farmer is always their village.
 pub fn Person.lodging(self) -> Cell { @journey.route.cells[0] }
 
-pub fn Person.camps(self) -> List<Cell> { @trips.map(trip => trip.to) }
+pub fn Person.camps(self) -> List<Cell> { @outings.map(outing => outing.to) }
 
 pub fn Role.one_way_range(self) -> Size {
   if self == :farmer { range / 2 } else { range }
@@ -90,8 +92,8 @@ pub fn Person.could_have_arisen(self, days: Size, arrivals: Size) -> Bool {
 
   has_room
     and has_real_tellers
-    and (@role == :peddler or not @errand.is_ordered())
-    and @trips.size <= min(days, 7)
+    and (@role == :peddler or not @errand.is_trip())
+    and @outings.size <= min(days, 7)
     and counts.could_have_arisen([@goods.eggs, @goods.cloth, @deals])
 }
 
@@ -265,8 +267,8 @@ pub fn Person.reflect(edit self, today: Weekday) {
     @memory.record_visit(@journey.stopping_place(), today, @payoff())
   }
 
-  @trips.insert(0, Trip { from: @lodging(), to: @journey.stopping_place() })
-  @trips.truncate(7)
+  @outings.insert(0, Outing { from: @lodging(), to: @journey.stopping_place() })
+  @outings.truncate(7)
   (@deals, @company) = (0, 0)
 }
 

@@ -10,7 +10,7 @@ import ./route { Route }
 import ./wayfinding { Reach }
 
 const eggs_worth_carrying = 4
-const trips_a_week = 2
+const outings_a_week = 2
 
 // About how many cells a peddler expects to cover in a morning.
 const peddlers_stage = 13
@@ -24,26 +24,22 @@ type Hope = Int where 0 <= it <= 5000
 
 data Prospect { place: Cell, hope: Hope }
 
-// `reach` is what's in range of where the person woke up. An errand that's `ordered` takes the
-// place of what they would have chosen.
+// `reach` is what's in range of where the person woke up. A `trip` that they're sent on takes
+// the place of what they would have chosen.
 pub fn begin_day(
   edit someone: Person,
   land: Land,
   reach: Reach,
   today: Weekday,
   edit rng: Rng,
-  ordered: Errand? = none,
+  trip: Errand? = none,
 ) {
   proved require reach.is_for(land, someone.place(), someone.role.one_way_range())
-  proved require if ordered is some(given) {
+  proved require if trip is some(given) {
     someone.role == :peddler and can_take_up(given, someone, reach)
   }
 
-  claim if ordered is some(given) {
-    someone.errand == given
-  } else {
-    not someone.errand.is_ordered()
-  }
+  claim if trip is some(given) { someone.errand == given } else { not someone.errand.is_trip() }
 
   claim someone.has_planned(old someone, land) and someone.journey.is_on_time(calendar.dawn)
   claim someone.place() == old someone.place() and someone.journey.minutes_walked() == 0
@@ -53,7 +49,7 @@ pub fn begin_day(
 
   // A peddler may come within range of a far place later in the week, but a farmer never will.
   if someone.role == :farmer { someone.forget(place => reach.minutes_to(place) is none) }
-  errand = ordered else choose_errand(someone, reach, today, edit rng)
+  errand = trip else choose_errand(someone, reach, today, edit rng)
   (way, sets_out) = match errand {
     :rest | :stay => (List<Cell>(), calendar.dawn)
     :ramble => (ramble(someone, land, edit rng), calendar.dawn + rng.below(2 * hour))
@@ -66,7 +62,7 @@ pub fn begin_day(
 
 fn choose_errand(someone: Person, reach: Reach, today: Weekday, edit rng: Rng) -> Errand {
   proved require someone.role == :peddler or are_in_reach(someone.memory.notes, reach)
-  claim can_take_up(result, someone, reach) and not result.is_ordered()
+  claim can_take_up(result, someone, reach) and not result.is_trip()
 
   known = someone.memory.notes.filter(note => note.worth >= memory.worthwhile)
   match someone.role {
@@ -92,7 +88,7 @@ fn farmers_errand(
       options.any(note => note.day == day and appeal(note, reach) > appeal(best, reach))
     })
 
-    if better_days < trips_a_week { return :follow(best) }
+    if better_days < outings_a_week { return :follow(best) }
   }
 
   if eggs < person.full_basket - 2 or not rng.chance(0.2) { return :rest }

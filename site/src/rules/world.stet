@@ -9,7 +9,7 @@ import ./land { Ground, Land }
 import ./markets { Deal, Event, Markets, Receipt }
 import ./meetings { Sale }
 import ./memory { Note, PersonId }
-import ./orders { Orders, Refusal, Verdict }
+import ./trips { Trips, Refusal, Verdict }
 import ./person { Errand, Person, Role }
 import ./plans
 import ./register { Register }
@@ -23,8 +23,9 @@ const chronicle_length = 40
 pub data Village { place: Cell, fields: List<Cell> }
 pub data Entry { day: Size, event: Event }
 
-// `people` are in order of id. `sales` are today's, each with the minute when it was made. Those
-// whose ids are less than `planners` have made today's plan.
+// `people` are in order of id. `sales` are today's, each with the minute when it was made. `trips`
+// are those that are waiting for dawn. Those whose ids are less than `planners` have made today's
+// plan.
 pub type World {
   pub readonly land: Land,
   pub readonly villages: List<Village> = [],
@@ -35,7 +36,7 @@ pub type World {
   pub readonly chronicle: List<Entry> = [],
   pub readonly walks: Walks = Walks(),
   pub readonly painted_weeks: List<Int> = [],
-  pub readonly orders: Orders = Map(),
+  pub readonly trips: Trips = Map(),
   pub readonly day: Size = 0,
   pub readonly minute: Int = calendar.dawn,
   next_id: PersonId = 0,
@@ -77,9 +78,7 @@ pub type World {
     identical(@markets, old @markets) and identical(@walks, old @walks)
   }
   // Painting sends nobody, and calls nobody off.
-  claim every pub method except [tick, pass_days, send, call_off] {
-    identical(@orders, old @orders)
-  }
+  claim every pub method except [tick, pass_days, send, call_off] { identical(@trips, old @trips) }
   // Only time changes a person. The viewer can add people, who know nothing, or take them away.
   claim every pub method except [tick, pass_days] {
     @day == old @day and @minute == old @minute and every someone in @people {
@@ -90,8 +89,9 @@ pub type World {
     }
   }
 
-// A save is refused if it breaks a claim of this type, or of one inside it.
-pub World is Json
+// A save is refused if it breaks a claim of this type, or of one inside it. Saves have always
+// called the waiting trips "orders", and use "trips" for a person's outings.
+pub World is Json { trips as "orders" }
 
 pub fn World.new(take land: Land, seed: Int) -> World { World { land, rng: random.new(seed) } }
 
@@ -117,7 +117,7 @@ pub fn World.could_have_arisen(self) -> Bool {
     and @sales.all(((made, sale)) => {
       calendar.dawn < made <= @minute and sale.has_a_going_price() and sale.seller < @next_id
     })
-    and @orders.all((id, _) => @has_peddler(id))
+    and @trips.all((id, _) => @has_peddler(id))
     and @chronicle.all(entry => entry.day < @day)
     and @markets.could_have_arisen(@day, @register.next_id, @next_id)
     and @walks.could_have_arisen(@day)
@@ -247,24 +247,23 @@ fn World.abandon(edit self, at: Int) {
 
 // ## Sending
 
-// The order waits for the next dawn. These two return whether anything changed.
+// The trip waits for the next dawn. These two return whether anything changed.
 pub fn World.send(edit self, id: PersonId, market: Str) -> Bool {
-  claim result
-    == (@has_peddler(id) and @markets.is_listed(market) and old @orders.get(id) != market)
-  claim if result { @orders.get(id) == market } else { identical(self, old self) }
-  claim @differs_only_in_the_order_of(id, old self)
+  claim result == (@has_peddler(id) and @markets.is_listed(market) and old @trips.get(id) != market)
+  claim if result { @trips.get(id) == market } else { identical(self, old self) }
+  claim @differs_only_in_the_trip_of(id, old self)
 
   if not @has_peddler(id) or not @markets.is_listed(market) { return false }
-  if @orders.get(id) == market { return false }
-  @orders[id] = market
+  if @trips.get(id) == market { return false }
+  @trips[id] = market
   true
 }
 
 pub fn World.call_off(edit self, id: PersonId) -> Bool {
-  claim result == old @orders.has(id) and not @orders.has(id)
-  claim @differs_only_in_the_order_of(id, old self)
+  claim result == old @trips.has(id) and not @trips.has(id)
+  claim @differs_only_in_the_trip_of(id, old self)
 
-  @orders.swap_remove(id) is not none
+  @trips.swap_remove(id) is not none
 }
 
 // What would come of a trip to this market, if nothing changed before the next dawn.
@@ -272,7 +271,7 @@ pub fn World.foresee(self, someone: Person, market: Str) -> Verdict {
   camp = someone.journey.stopping_place()
   reach = Reach(@land, camp, someone.role.one_way_range())
   day = if @minute == calendar.dawn { @day } else { @day + 1 }
-  orders.judge(market, @markets, someone, camp, reach, calendar.weekday_of(day))
+  trips.judge(market, @markets, someone, camp, reach, calendar.weekday_of(day))
 }
 
 // ## Passing time
@@ -311,12 +310,12 @@ pub fn World.tick(edit self) -> ignorable List<Refusal> {
     }
   }
 
-  // An order waits for dawn, and is then either obeyed or refused. So it's good for just one trip.
+  // A trip waits for dawn, and is then either made or refused. So sending is good for just one day.
   claim if old @minute == calendar.dawn {
-    @orders.is_empty()
-      and every someone in @people { has_answered(someone, old @orders, old @markets, result) }
+    @trips.is_empty()
+      and every someone in @people { has_answered(someone, old @trips, old @markets, result) }
   } else {
-    identical(@orders, old @orders) and result.is_empty()
+    identical(@trips, old @trips) and result.is_empty()
   }
 
   claim have_kept_time(old @people, @people, old @minute + tick_minutes)
@@ -325,8 +324,8 @@ pub fn World.tick(edit self) -> ignorable List<Refusal> {
   today = @weekday()
   var refusals = List<Refusal>()
   if @minute == calendar.dawn {
-    refusals = make_plans(edit @people, @land, @orders, @markets, today, edit @rng)
-    @orders.clear()
+    refusals = make_plans(edit @people, @land, @trips, @markets, today, edit @rng)
+    @trips.clear()
     @planners = @next_id
   }
 
@@ -357,11 +356,11 @@ pub fn World.pass_days(edit self, days: Size) -> ignorable List<Refusal> {
   refusals
 }
 
-// An order that's refused throws no dice, so the day goes just as it would have without it.
+// A trip that's refused throws no dice, so the day goes just as it would have without it.
 fn make_plans(
   edit people: [Person],
   land: Land,
-  waiting: Orders,
+  waiting: Trips,
   markets: Markets,
   today: Weekday,
   edit rng: Rng,
@@ -386,15 +385,15 @@ fn make_plans(
     (start, range) = (someone.place(), someone.role.one_way_range())
     if not reaches.has((start, range)) { reaches[(start, range)] = Reach(land, start, range) }
     reach = reaches[(start, range)]
-    var ordered: Errand? = none
+    var trip: Errand? = none
     if someone.role == :peddler and waiting.get(someone.id) is some(market) {
-      match orders.judge(market, markets, someone, start, reach, today) {
-        :go(errand) => ordered = errand
+      match trips.judge(market, markets, someone, start, reach, today) {
+        :go(errand) => trip = errand
         :refuse(obstacle) => refusals.push(Refusal { peddler: someone.id, market, obstacle })
       }
     }
 
-    plans.begin_day(edit someone, land, reach, today, edit rng, ordered: ordered)
+    plans.begin_day(edit someone, land, reach, today, edit rng, trip: trip)
   }
 
   refusals
@@ -466,23 +465,22 @@ spec fn World.has_village_at(self, place: Cell) -> Bool {
   any village in @villages { village.place == place }
 }
 
-spec fn World.differs_only_in_the_order_of(self, id: PersonId, before: World) -> Bool {
-  identical(self, World { ..before, orders: @orders }) and every other: PersonId {
-    other == id or @orders.get(other) == before.orders.get(other)
-  }
+spec fn World.differs_only_in_the_trip_of(self, id: PersonId, before: World) -> Bool {
+  identical(self, World { ..before, trips: @trips })
+    and every other: PersonId { other == id or @trips.get(other) == before.trips.get(other) }
 }
 
 // A peddler who was waiting has a route that ends at their market, or else is named in a refusal.
 // Nobody else is on an errand that they didn't choose.
 spec fn has_answered(
   someone: Person,
-  waiting: Orders,
+  waiting: Trips,
   markets: Markets,
   refusals: [Refusal],
 ) -> Bool {
-  if someone.role == :farmer { return not someone.errand.is_ordered() }
-  market = waiting.get(someone.id) else return not someone.errand.is_ordered()
-  if someone.errand.is_ordered() {
+  if someone.role == :farmer { return not someone.errand.is_trip() }
+  market = waiting.get(someone.id) else return not someone.errand.is_trip()
+  if someone.errand.is_trip() {
     markets.is_listed(market) and markets.counts_sales_at(market, someone.journey.route.end())
   } else {
     any refusal in refusals { refusal.peddler == someone.id and refusal.market == market }

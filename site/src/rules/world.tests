@@ -104,7 +104,7 @@ test "fairs, towns and weekly rounds appear by themselves, with every rule kept"
     > first.size / 2
   expect world.markets.all.count(market => market.rank() is :town | :borough) >= 5
   expect Weekday.all.all(day => world.markets.all.any(market => market.fair_days().has(day)))
-  expect watcher.tally.return_visits > 1000 and watcher.tally.trips_on_news > 100
+  expect watcher.tally.return_visits > 1000 and watcher.tally.outings_on_news > 100
 }
 
 test "a ford needs a river, and a village that is painted over leaves with its farmers" {
@@ -135,7 +135,7 @@ test "every rule is kept whatever is painted, at any hour" {
   expect farmers.all(p => world.villages.any(village => village.place == p.place()))
 }
 
-// Paint that's scattered at random seldom lands on anyone, so a Stroke is aimed at a person.
+// Paint that's scattered at random seldom lands on anyone, so these strokes are aimed at people.
 type Aim = feet | halfway | destination | lodging
 type Paint = cell(Ground) | ring(Ground) | village | peddler
 data Stroke { after_ticks: u8, target: u8, aim: Aim, paint: Paint }
@@ -149,7 +149,7 @@ fn busy_corner(edit watcher: Onlooker) -> World {
   }
 
   watcher.watch_days(edit world, 28)
-  expect watcher.tally.trips_on_news > 0
+  expect watcher.tally.outings_on_news > 0
   world
 }
 

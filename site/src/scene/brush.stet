@@ -31,7 +31,7 @@ pub fn block(p: Vec2, center: Vec2, half_size: Vec2) -> F32 {
   max(abs(p.x - center.x) - half_size.x, abs(p.y - center.y) - half_size.y)
 }
 
-pub fn stroke(p: Vec2, from: Vec2, to: Vec2, radius: F32) -> F32 {
+pub fn segment(p: Vec2, from: Vec2, to: Vec2, radius: F32) -> F32 {
   along = saturate((p - from).dot(to - from) / max((to - from).length_squared(), 0.0001))
   disc(p, from.mix(to, along), radius)
 }

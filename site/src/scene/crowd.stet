@@ -31,7 +31,7 @@ pub fn Crowd.position_of(self, id: PersonId) -> Vec2? { @figures.get(id)?.at }
 pub fn Crowd.person_under(self, point: Vec2, world: World) -> PersonId? {
   @nearest(point, world, (feet, role) => {
     head = feet - vec2(0, if role == :peddler { 0.75 } else { 0.45 })
-    brush.stroke(point, feet, head, 0.3) < 0
+    brush.segment(point, feet, head, 0.3) < 0
   })
 }
 

@@ -1,6 +1,6 @@
 // Pictures of people and their goods. Each stands at the origin and faces along `p.x`.
 import shading { Rgb, Vec2, abs, cos, fract, sin, smoothstep, srgb, vec2 }
-import ./brush { Brush, block, disc, oval, stroke, taper }
+import ./brush { Brush, block, disc, oval, segment, taper }
 import ./palette { ink }
 
 const skin = srgb(0xf2c9a0)
@@ -20,7 +20,7 @@ pub fn farmer(edit pen: Brush, p: Vec2, smock: Rgb, stride: F32, has_eggs: Bool)
   if has_eggs {
     pen.inked(disc(vec2(abs(q.x - 0.25), q.y), vec2(0.06, 0.43), 0.075), shell)
   } else {
-    pen.inked(stroke(q, vec2(0.22, 0.36), vec2(0.33, 0.56), 0.06), bolts[0])
+    pen.inked(segment(q, vec2(0.22, 0.36), vec2(0.33, 0.56), 0.06), bolts[0])
   }
 
   pen.inked(taper(q, vec2(0.25, 0.25), 0.14, 0.09, 0.14), wicker)
@@ -30,10 +30,10 @@ pub fn peddler(edit pen: Brush, p: Vec2, stride: F32) {
   q = legs(edit pen, p, stride)
   for k, bolt in bolts {
     height = 0.44 + F32(k) * 0.18
-    pen.inked(stroke(q, vec2(-0.3, height), vec2(-0.1, height + 0.03), 0.09), bolt)
+    pen.inked(segment(q, vec2(-0.3, height), vec2(-0.1, height + 0.03), 0.09), bolt)
   }
 
-  pen.wash(stroke(q, vec2(0.3 + sin(stride) * 0.06, 0), vec2(0.25, 0.8), 0.022), ink)
+  pen.wash(segment(q, vec2(0.3 + sin(stride) * 0.06, 0), vec2(0.25, 0.8), 0.022), ink)
   pen.inked(taper(q, vec2(0.02, 0.18), 0.46, 0.17, 0.1), long_coat)
   pen.inked(disc(q, vec2(0.06, 0.73), 0.11), skin)
   pen.inked(taper(q, vec2(0.06, 0.8), 0.17, 0.16, 0.03), bolts[0])
@@ -43,7 +43,7 @@ pub fn peddler(edit pen: Brush, p: Vec2, stride: F32) {
 fn legs(edit pen: Brush, p: Vec2, stride: F32) -> Vec2 {
   pen.shadow(p, 0.3)
   foot = vec2(0.05 + abs(sin(stride)) * 0.12, 0.02)
-  pen.wash(stroke(vec2(abs(p.x), p.y), vec2(0.04, 0.26), foot, 0.036), ink)
+  pen.wash(segment(vec2(abs(p.x), p.y), vec2(0.04, 0.26), foot, 0.036), ink)
   p - vec2(0, abs(cos(stride)) * 0.04)
 }
 

@@ -31,9 +31,11 @@ pub fn of(someone: Person, world: World, only: Weekday? = none) -> List<Strand> 
 
 fn arcs(someone: Person, today: Size) -> List<Strand> {
   var found = List<Strand>()
-  for days_before, trip in someone.trips {
+  for days_before, outing in someone.outings {
     day = calendar.weekday_of(today - 1 - days_before)
-    if trip.from != trip.to { found.append(arc(center(trip.from), center(trip.to), day)) }
+    if outing.from != outing.to {
+      found.append(arc(center(outing.from), center(outing.to), day))
+    }
   }
 
   found

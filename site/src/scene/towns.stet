@@ -47,7 +47,7 @@ fn Towns.is_free(self, plot: Vec2, land: Land) -> Bool {
   cell = geometry.cell_under(plot) else return false
   is_on_road = grid.neighbors(cell).any(next => {
     land.total_wear(grid.link(cell, next)) >= road_wear
-      and brush.stroke(plot - vec2(0, 0.15), center(cell), center(next), 0.38) < 0
+      and brush.segment(plot - vec2(0, 0.15), center(cell), center(next), 0.38) < 0
   })
 
   not is_on_road

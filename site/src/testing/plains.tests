@@ -6,11 +6,11 @@ import ../rules/land { Ground, Land }
 import ../rules/landscapes { Landscape }
 import ../rules/markets { Market }
 import ../rules/names
-import ../rules/orders { Refusal }
+import ../rules/trips { Refusal }
 import ../rules/person { Person }
 import ../rules/register { VillageId }
 import ../rules/world { World }
-import ../stroke { Stroke }
+import ../pointer_path { PointerPath }
 
 // ## Plains
 
@@ -30,9 +30,9 @@ pub const everything = Camera2d { top_left: vec2(-1000, -1000), size: vec2(2000,
 pub fn slowly_dug(seed: Int) -> Land {
   var rng = random.new(seed), land = Land()
   (from, to) = (vec2(5 + 40 * F32(rng.float()), -1), vec2(5 + 40 * F32(rng.float()), 38))
-  var stroke = Stroke(from)
+  var path = PointerPath(from)
   for k in 1..=170 {
-    for cell in stroke.move_to(from.mix(to, F32(k) / 170), everything) { land.cover(cell, :river) }
+    for cell in path.move_to(from.mix(to, F32(k) / 170), everything) { land.cover(cell, :river) }
   }
 
   land
@@ -90,7 +90,7 @@ pub fn are_alike(a: World, b: World) -> Bool {
     and a.register == b.register
     and a.walks == b.walks
     and a.painted_weeks == b.painted_weeks
-    and a.orders == b.orders
+    and a.trips == b.trips
     and a.chronicle == b.chronicle
 }
 

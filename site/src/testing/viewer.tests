@@ -54,7 +54,7 @@ pub fn start_new_plain(tab: BrowserTab, landscape: Str) {
   tab.click("New plain")
 }
 
-// The page saves its plain after each stroke, and when it's paused.
+// The page saves its plain after each edit, and when it's paused.
 pub fn saved_plain(tab: BrowserTab) -> World {
   plain_in(tab.stored(:session, "plain") else panic("nothing is saved"))
 }

@@ -33,7 +33,7 @@ test "one peddler stays where he is, another walks to her market, and then they 
   expect both.map(name => whereabouts(unsent, name)) == ["Millstow", "Brambury"]
   expect both.map(name => whereabouts(world, name)) == ["Penham", "Dunwick"]
   world.tick()
-  expect world.orders.is_empty() and world.people.all(p => not p.errand.is_ordered())
+  expect world.trips.is_empty() and world.people.all(p => not p.errand.is_trip())
 }
 
 test "a peddler who is on the road finishes the day first" {
@@ -90,7 +90,7 @@ test "nobody goes to a market that they don't know, or can't get to in a day" {
   expect world.send(326, "Millstow")
   send(edit world, "Hob Dyer", "Oakby")
   send(edit world, "Maud Fuller", "Coldham")
-  expect world.orders.map((id, market) => world.foresee(world.people[id], market))
+  expect world.trips.map((id, market) => world.foresee(world.people[id], market))
     == [:refuse(:unknown), :refuse(:too_far), :refuse(:too_far)]
   expect world.pass_days(7).map(refusal => (refusal.peddler, refusal.obstacle))
     == [(324, :too_far), (325, :too_far), (326, :unknown)]
@@ -118,7 +118,7 @@ test "only a peddler can be sent, only to a listed market, and a second choice r
   expect not world.send(325, "Wilhurst") and not world.send(325, "") and not world.call_off(325)
   expect world.send(325, "Ashbury") and not world.send(325, "Ashbury")
   expect world.send(324, "Wilham") and world.send(325, "Coldham") and world.call_off(324)
-  expect world.orders.keys() == [325] and world.orders.get(325) == "Coldham"
+  expect world.trips.keys() == [325] and world.trips.get(325) == "Coldham"
 }
 
 test "every rule is kept when peddlers are sent anywhere at any hour, whatever is painted" {
@@ -137,14 +137,14 @@ test "every rule is kept when peddlers are sent anywhere at any hour, whatever i
     }
   }
 
-  expect watcher.tally.trips_ordered > 50 and watcher.tally.trips_refused > 50
+  expect watcher.tally.trips_made > 50 and watcher.tally.trips_refused > 50
 }
 
 // Returns the refusals that are foreseen for the rest.
 fn call_off_those_who_would_go(edit world: World) -> List<Refusal> {
   var foreseen = List<Refusal>()
-  for peddler in world.orders.keys().sorted() {
-    market = copy world.orders[peddler]
+  for peddler in world.trips.keys().sorted() {
+    market = copy world.trips[peddler]
     match world.foresee(world.people[peddler], market) {
       :go(_) => expect world.call_off(peddler)
       :refuse(obstacle) => foreseen.push(Refusal { peddler, market, obstacle })

@@ -1,4 +1,4 @@
-// The cells that a stroke of paint crosses.
+// The cells that the pointer crosses as it drags a tool.
 import shading { Camera2d, Vec2, vec2 }
 import ./rules/grid { Cell }
 import ./scene/brush
@@ -8,13 +8,13 @@ import ./scene/geometry
 const samples_per_unit = 4
 
 // The pointer may be off the plain, or even off the canvas.
-pub type Stroke { pointer: Vec2 }
+pub type PointerPath { pointer: Vec2 }
 
-pub fn Stroke.new(start: Vec2) -> Stroke { Stroke { pointer: start } }
+pub fn PointerPath.new(start: Vec2) -> PointerPath { PointerPath { pointer: start } }
 
 // Returns an unbroken chain of cells for the part of the move that's over the plain and in view, so
-// that a quick stroke leaves no gaps, even at the edge.
-pub fn Stroke.move_to(edit self, point: Vec2, shown: Camera2d) -> List<Cell> {
+// that a quick drag leaves no gaps, even at the edge.
+pub fn PointerPath.move_to(edit self, point: Vec2, shown: Camera2d) -> List<Cell> {
   (from, to) = part_shown(replace(edit @pointer, point), point, shown) else return []
   pieces = max(((to - from).length() * samples_per_unit).ceil().to_int_clamped(), 1)
   passed = List
@@ -46,12 +46,12 @@ fn part_shown(from: Vec2, to: Vec2, shown: Camera2d) -> (Vec2, Vec2)? {
 }
 
 // It's as short as can be, which keeps a river narrow enough to ford. `grid.line` is too, but bows
-// away from a long path.
-fn chain_between(first: Cell, last: Cell, path: (Vec2, Vec2)) -> List<Cell> {
+// away from a long line.
+fn chain_between(first: Cell, last: Cell, line: (Vec2, Vec2)) -> List<Cell> {
   var chain: List<Cell> = [first], here = first
   while here != last {
     here = grid.neighbors(here).min_by(next => {
-      gap = brush.stroke(geometry.center(next), path.0, path.1, 0)
+      gap = brush.segment(geometry.center(next), line.0, line.1, 0)
       (grid.distance(next, last), geometry.thousandths(gap))
     }) else panic("every cell has a neighbor")
 

@@ -1,5 +1,6 @@
-// What comes of sending a peddler to a market. The viewer can read the list of markets, but the
-// peddler can't, so they only go by a note of their own, and no further than their range.
+// A trip is what a peddler makes when the viewer sends them to a market. The viewer can read the
+// list of markets, but the peddler can't, so they only go by a note of their own, and no further
+// than their range.
 import ./calendar { Weekday }
 import ./grid { Cell }
 import ./markets { Markets }
@@ -8,9 +9,9 @@ import ./person { Errand, Person }
 import ./plans
 import ./wayfinding { Reach }
 
-// The market that each peddler is waiting to go to. No order outlasts a dawn, which is too short a
+// The market that each peddler is waiting to go to. No trip waits past a dawn, which is too short a
 // time for a market's name to pass to another that's listed.
-pub type Orders = Map<PersonId, Text>
+pub type Trips = Map<PersonId, Text>
 
 pub type Obstacle = unlisted | unknown | too_far
 pub type Verdict = go(Errand) | refuse(Obstacle)
