@@ -68,7 +68,7 @@ fn dig_river(edit land: Land, spring: Cell, mouth: Cell, edit rng: Rng) -> List<
   course
 }
 
-// A ford only leads anywhere if the river is one cell wide there.
+// These fords are one cell each, so they're spread along the narrows, where one cell is enough.
 fn lay_fords(edit land: Land, river: [Cell], count: Int) {
   narrows = river.filter(cell => grid.neighbors(cell).count(next => land.ground[next].is_wet) == 2)
   for ford in 0..count {

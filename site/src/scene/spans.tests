@@ -1,7 +1,9 @@
-import random as dice
+import random
 import ../rules/land { Ground }
 import ../rules/wayfinding { Reach }
+import ../rules/world { World }
 import ../testing/plains { digest_of, slowly_dug }
+import ./countryside
 
 // The stones that someone could hop to from these points, with no long leap.
 fn stones_reached(starts: [Vec2], stones: [Vec2]) -> List<Vec2> {
@@ -23,7 +25,7 @@ test "the stones of a ford that's laid by a click go from one bank to the other"
     dry = grid.within(cell, 2).filter(near => not world.land.ground[near].is_wet)
     west_bank = dry.filter(near => west.minutes_to(near) is not none).map(center)
     east_bank = dry.filter(near => west.minutes_to(near) is none).map(center)
-    stones = sprites(world).map(stone => stone.at)
+    stones = countryside.sprites(world).map(stone => stone.at)
     reached = stones_reached(west_bank, stones)
     expect (cell, stones_reached(east_bank, reached).size) == (cell, stones.size)
   }
@@ -31,7 +33,7 @@ test "the stones of a ford that's laid by a click go from one bank to the other"
 
 // Water, fords and bridges at random, which have every way that a cell's neighbors can lie.
 fn marsh(seed: Int) -> Land {
-  var rng = dice.new(seed), land = Land()
+  var rng = random.new(seed), land = Land()
   for cell in 0..grid.cell_count {
     if rng.below(10) < 2 + seed {
       land.cover(cell, [Ground.river, Ground.river, Ground.ford, Ground.bridge][rng.below(4)])
@@ -44,7 +46,7 @@ fn marsh(seed: Int) -> Land {
 test "stones and bridges lie where they always have, in any shape of water" {
   var places = ""
   for seed in 0..8 {
-    for item in sprites(World(marsh(seed), 1)) {
+    for item in countryside.sprites(World(marsh(seed), 1)) {
       figures = [item.at.x, item.at.y, item.facing.x, item.facing.y].map(geometry.thousandths)
       places.add("{item.kind.name} {figures[0]} {figures[1]} {figures[2]} {figures[3]},")
     }
