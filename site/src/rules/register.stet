@@ -8,7 +8,9 @@ import ./memory { PersonId }
 
 pub type VillageId = Size
 
-// Its purchases weren't recorded before the day `recorded_from`, if it came from an older save.
+// What the books know of a village, which may be gone. While it stands, the world has a Village for
+// it too. Its purchases weren't recorded before the day `recorded_from`, if it came from an older
+// save.
 pub data VillageRecord {
   id: VillageId,
   place: Cell,
@@ -70,7 +72,29 @@ pub fn Register.home_of(self, farmer: PersonId) -> VillageId? {
   @all.first_where(record => record.farmers.has(farmer))?.id
 }
 
-pub fn Register.enter(
+// A village that has just been founded bought nothing before, so none of its days is unrecorded.
+pub fn Register.enter_founded(
+  edit self,
+  place: Cell,
+  take farmers: List<PersonId>,
+  today: Size,
+  minute: Int,
+) {
+  @enter(place, farmers, today, minute, recorded_from: 0)
+}
+
+// One from before the books were kept may have bought anything until today.
+pub fn Register.enter_from_old_save(
+  edit self,
+  place: Cell,
+  take farmers: List<PersonId>,
+  today: Size,
+  minute: Int,
+) {
+  @enter(place, farmers, today, minute, recorded_from: today)
+}
+
+fn Register.enter(
   edit self,
   place: Cell,
   take farmers: List<PersonId>,

@@ -20,7 +20,11 @@ const farmers_per_village = 11
 const village_spacing = 5
 const chronicle_length = 40
 
+// A village as it stands on the land, which goes as soon as it's cleared. The books keep their own
+// VillageRecord of it in `register`, which gives it a name and outlasts it, so that last week's
+// sales still have a buyer. `found_village` and `abandon` keep the two in step by changing both.
 pub data Village { place: Cell, fields: List<Cell> }
+
 pub data Entry { day: Size, event: Event }
 
 // `people` are in order of id. `sales` are today's, each with the minute when it was made. `trips`
@@ -122,15 +126,19 @@ pub fn World.could_have_arisen(self) -> Bool {
     and @markets.could_have_arisen(@day, @register.next_id, @next_id)
     and @walks.could_have_arisen(@day)
     and @register.could_have_arisen(@day, @next_id)
-    and @register.standing().map(record => (record.place, record.farmers))
-      == @villages.map(village => (village.place, @farmers_of(village.place)))
+    and @register_is_in_step()
+}
+
+fn World.register_is_in_step(self) -> Bool {
+  @register.standing().map(record => (record.place, record.farmers))
+    == @villages.map(village => (village.place, @farmers_of(village.place)))
 }
 
 // A save from before the books were kept has villages that were never entered in them.
 pub fn World.enter_old_villages(edit self) {
   if @register.next_id > 0 { return }
   for place in @villages.map(village => village.place) {
-    @register.enter(place, @farmers_of(place), @day, @minute, @day)
+    @register.enter_from_old_save(place, @farmers_of(place), @day, @minute)
   }
 }
 
@@ -155,7 +163,7 @@ pub fn World.found_village(edit self, place: Cell) -> Bool {
   for cell in fields { @land.cover(cell, :fields) }
   @villages.push(Village { place, fields })
   for _ in 0..farmers_per_village { @welcome(:farmer, place) }
-  @register.enter(place, @farmers_of(place), @day, @minute, 0)
+  @register.enter_founded(place, @farmers_of(place), @day, @minute)
   true
 }
 
@@ -425,7 +433,9 @@ fn World.end_day(edit self) {
   turn_in(edit @people, @weekday())
   meetings.talk_by_the_fire(edit @people, @minute, edit @rng)
   @land.regrow()
-  @write_chronicle()
+  market_news = @enter_sales()
+  bridges = @land.build_bridges()
+  @write_chronicle(market_news + bridges.map(place => Event.bridged(place)))
   @register.close_day(@day)
   @walks.close_day(@people)
   @sales.clear()
@@ -443,19 +453,22 @@ fn turn_in(edit people: [Person], today: Weekday) {
   }
 }
 
-fn World.write_chronicle(edit self) {
+// Enters today's sales in the books, and returns what that has brought about at the markets.
+fn World.enter_sales(edit self) -> List<Event> {
   claim @has_entered_the_sales_of(old self)
 
   receipts = @sales.map(((_, sale)) => receipt_for(sale, @register))
-  var events = @markets.close_day(@day, receipts, @land)
-  for place in @land.build_bridges() { events.push(:bridged(place)) }
-  for event in events { @chronicle.push(Entry { day: @day, event }) }
-  @chronicle.remove_range(0, max(@chronicle.size - chronicle_length, 0))
+  @markets.close_day(@day, receipts, @land)
 }
 
 fn receipt_for(sale: Sale, register: Register) -> Receipt {
   deal = Deal { village: register.home_of(sale.buyer), peddler: sale.seller }
   Receipt { place: sale.place, deal }
+}
+
+fn World.write_chronicle(edit self, events: [Event]) {
+  for event in events { @chronicle.push(Entry { day: @day, event }) }
+  @chronicle.remove_range(0, max(@chronicle.size - chronicle_length, 0))
 }
 
 // ## What the claims mean
