@@ -17,7 +17,7 @@ fn press_key(event: KeyEvent) {
   if shortcuts.keys_of(event) == "mod+z" {
     event.prevent_default()
 
-    // There's no Redo, so keys that are held too long mustn't take back ten strokes.
+    // There's no Redo, so keys that are held too long mustn't take back ten edits.
     if not event.repeat { editing.undo() }
   }
 }

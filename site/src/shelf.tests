@@ -134,7 +134,7 @@ test "a browser that won't save is told so once, plays on, and saves when it can
 // How many people and days a tab's plain has had, which tells these tests' plains apart.
 fn likeness(tab: BrowserTab) -> (Int, Text) { (saved_plain(tab).people.size, clock(tab)) }
 
-test "a later visit opens the plain that was painted last, however long another is watched" {
+test "a later visit opens the plain that was revised last, however long another is watched" {
   idler = open_page(:no_gpu)
   start_new_plain(idler, "Blank plain")
   painter = open_page(:no_gpu)
@@ -152,10 +152,10 @@ test "a later visit opens the plain that was painted last, however long another 
 
 type Deed = paint | watch | undo | reload | reopen
 
-// A model of one tab's plain. `stroke` numbers the last thing that was painted on it.
-data Sketch { peddlers: Int = 0, week: Int = 1, stroke: Int = 0 }
+// A model of one tab's plain. `revision` numbers the last edit or Undo that was made on it.
+data Sketch { peddlers: Int = 0, week: Int = 1, revision: Int = 0 }
 
-test "whatever two tabs do, each keeps its own plain, and a new one gets the last painted" {
+test "whatever two tabs do, each keeps its own plain, and a new one gets the last revised" {
   set_time_limit(240s)
   var rng = random.new(each(1, 2, 3))
   first = open_page(:no_gpu)
@@ -169,14 +169,14 @@ test "whatever two tabs do, each keeps its own plain, and a new one gets the las
       :paint => {
         use_keys(tabs[at], "Peddler", "enter")
         earlier[at].push(sketch)
-        sketch = Sketch { ..sketch, peddlers: sketch.peddlers + 1, stroke: step + 1 }
+        sketch = Sketch { ..sketch, peddlers: sketch.peddlers + 1, revision: step + 1 }
       }
       :watch => {
         skip(tabs[at], 1)
         sketch.week += 4
       }
       :undo => {
-        sketch = Sketch { ..earlier[at].pop() else continue, stroke: step + 1 }
+        sketch = Sketch { ..earlier[at].pop() else continue, revision: step + 1 }
         tabs[at].click("Undo")
       }
       :reload => {
@@ -191,14 +191,14 @@ test "whatever two tabs do, each keeps its own plain, and a new one gets the las
       }
     }
 
-    if sketch.stroke >= kept.stroke { kept = sketch }
+    if sketch.revision >= kept.revision { kept = sketch }
     for k, tab in tabs {
       expect likeness(tab) == (sketches[k].peddlers, "Week {sketches[k].week}, 05:00")
     }
   }
 }
 
-test "a tab whose own save is damaged says so, and leaves the last painted plain alone" {
+test "a tab whose own save is damaged says so, and leaves the last revised plain alone" {
   tab = open_page(:no_gpu)
   start_new_plain(tab, "Blank plain")
   use_keys(tab, "Peddler", "enter")
